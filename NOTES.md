@@ -1,0 +1,29 @@
+# Notes
+
+## Open questions for the owner
+- **Is a sheet's price the customer's price?** The brief says that a quote charges for exactly the sheets drawn, so there's no line for labor, hardware, markup or tax. Whatever the shop wants to earn has to be in the price of a sheet.
+- **Inches and dollars?** The brief names no units. Lengths are in inches, to 1/32, and prices are in US dollars.
+- **Is one kind of plywood enough?** The brief speaks of one sheet size and price. Backs are usually thinner than boxes, so the owner may list several kinds, and each panel of a template names one.
+- **What about a stretcher, or a pair of doors?** A panel's side is always a width, height or depth less an allowance, as the brief says. So a template can't say "4 inches" or "half the width".
+- **Does "largest" mean by area?** It does here. Of two panels with the same area, the longer goes first.
+
+## Rules that always hold
+
+### Who may do what
+- Nobody sees anything without an account, and only an owner can invite someone.
+- Only an owner changes the plywood, the templates, the saw or the shop's details. Estimators can read them.
+- A job is seen and changed only by its estimator and by owners. Only they can issue its quotes, or record what the customer answered.
+- Everyone in the shop can read every issued quote, so that anyone can answer the phone or run the saw.
+
+### Layouts
+- Each side of a panel is its cabinet's width, height or depth, less the template's allowance.
+- Every panel of a job appears exactly once, on a sheet of the plywood that its template names.
+- Every panel lies inside its sheet's trimmed edges, and at least a blade's width from every other.
+- A panel whose grain matters is never turned. Its length runs along the sheet's length.
+- Panels are placed largest first, and every cut goes straight across the piece that it's made in.
+
+### Quotes
+- A quote charges for exactly the sheets drawn, and no sheet is drawn empty.
+- An issued quote is never changed or deleted, whatever happens to the templates, the prices or its job.
+- Nobody issues a price or a layout other than the one on their screen.
+- A job that has a panel that can't be cut gets no price and no quote.
