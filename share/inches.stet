@@ -1,0 +1,76 @@
+// Lengths as a cabinet shop writes them, such as 23 1/4. They're counted in whole 32nds of an inch,
+// so sums are exact, and a panel that just fits is never lost to rounding.
+
+pub const steps_per_inch = 32
+
+pub type Inches = distinct Int
+
+pub const inch = Inches(steps_per_inch)
+
+// No sheet or cabinet is longer than 20 feet.
+pub const longest = inch * 240
+
+// The side of a sheet, a cabinet or a panel.
+pub type Span = Inches where 0 < it <= longest, "Enter more than 0 and at most 240 inches."
+
+// A distance that may be nothing, such as an allowance.
+pub type Offset = Inches where 0 <= it <= longest, "Enter from 0 to 240 inches."
+
+pub Inches is Shown {
+  fn text(self) -> Text {
+    if self < 0 { return "-{-self}" }
+    (whole, steps) = (Int(self) / steps_per_inch, Int(self) % steps_per_inch)
+    if steps == 0 { return "{whole}" }
+    if whole == 0 { fraction_text(steps) } else { "{whole} {fraction_text(steps)}" }
+  }
+}
+
+pub Inches is FromText {
+  misfit = "must be inches to the nearest 1/32, as in 23 1/4 or 23.25"
+
+  fn read(text: Str) -> Inches? {
+    typed = text.trim()
+    number = (typed.strip_suffix("\"") else typed).trim()
+    if number.strip_prefix("-") is some(rest) { return Inches(-(try read_steps(rest))) }
+    Inches(try read_steps(number))
+  }
+}
+
+fn fraction_text(steps: Int) -> Text {
+  var top = steps, bottom = steps_per_inch
+  while top % 2 == 0 { (top, bottom) = (top / 2, bottom / 2) }
+  "{top}/{bottom}"
+}
+
+// Reads 23, 23.25, 1/4, 23 1/4 or 23-1/4.
+fn read_steps(number: Str) -> Int? {
+  if number.has('/') { return read_fraction(number.replace("-", " ")) }
+  (whole, some(decimals)) = number.cut('.') else return try read_digits(number) * steps_per_inch
+  top = try read_digits("{whole}{decimals}")
+  if decimals.size > 6 { return none }
+  exact_steps(top, Int(10).pow(decimals.size))
+}
+
+fn read_fraction(number: Str) -> Int? {
+  (whole, fraction) = match number.words().list() {
+    [only] => ("0", only)
+    [first, second] => (first, second)
+    else => return none
+  }
+
+  (top, bottom) = fraction.cut('/')
+  try read_digits(whole) * steps_per_inch
+    + try exact_steps(try read_digits(top), try read_digits(try bottom))
+}
+
+// A length that falls between two 32nds is refused, since to round it would change a panel unseen.
+fn exact_steps(top: Int, bottom: Int) -> Int? {
+  if bottom == 0 or top * steps_per_inch % bottom != 0 { return none }
+  top * steps_per_inch / bottom
+}
+
+// The limit keeps the sums above from overflowing.
+fn read_digits(digits: Str) -> Int? {
+  if digits.size > 15 { return none }
+  Int(try digits.parse_digits(10))
+}

@@ -1,0 +1,24 @@
+test "a length is read in each way that people write one" {
+  typed = each("23 1/4", "23-1/4", "23.25", "23.250", " 23  2/8 ", `23 1/4"`, "93/4")
+  expect Inches.read(typed) == Inches(744)
+  expect Inches.read(each(".5", "0.5", "1/2")) == Inches(16)
+  expect Inches.read("96") == inch * 96
+}
+
+test "a length is refused if it would have to be rounded or guessed at" {
+  expect Inches.read(each("23.3", "1/64", "1/3", "1/0", "", ".", "2 3", "1 2 1/2")) is none
+  expect Inches.read(each("1/2/3", "1.5/2", "600mm", "--1", "-", "9999999999999999999")) is none
+}
+
+test "a length is written with its fraction in lowest terms" {
+  expect [0, 1, 16, 23, 32, 744, -8].map(steps => "{Inches(steps)}")
+    == ["0", "1/32", "1/2", "23/32", "1", "23 1/4", "-1/4"]
+}
+
+test "every length reads back as it was written" {
+  for steps in -Int(longest)..=Int(longest) {
+    expect Inches.read("{Inches(steps)}") == Inches(steps)
+  }
+}
+
+test "no text makes the reader panic" (typed: Text) { _ = Inches.read(typed) }
