@@ -5,7 +5,7 @@ import ./main { play }
 
 test "plywood is added once its mistakes are mended" with scenarios, test_tabs {
   play(() => {
-    tab = signed_in("admin").open_tab("/")
+    tab = signed_in("owner").open_tab("/")
     tab.type("Name", "Birch")
     tab.type("Length", "96.3")
     tab.type("Width", "0")

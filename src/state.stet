@@ -4,6 +4,7 @@ import server/members
 import server/saved_state
 import server/store
 import ../share/catalog { Plywood }
+import ./roles
 import ./roles { Role }
 
 // A form shows the message that follows each `where`.
@@ -28,30 +29,25 @@ pub const store_options: saved_state.Options = saved_state.Options {
   members: members.Options {
     token_transport: :cookie,
     names: :confirmed_emails,
-    // So that an admin who leaves can be removed by another. Any admin can then demote or disable
-    // the rest, so say that in your README.
-    top_role: Role.admin.rank(),
+    top_role: Role.owner.rank(),  // So that an owner who leaves can be removed by another.
   },
 }
 
 pub State is saved_state.Stored {
   keeps_members = true
   keeps_jobs = true
-  staff_role = Role.staff.rank()  // The lowest rank for an export that takes `Staff`.
+  staff_role = Role.owner.rank()  // The lowest rank for an export that takes `Staff`.
 
-  // This runs after every change, whichever mutation, job or sign-up made it. If a rule is broken,
-  // nothing is saved. To add a rule, copy one of these, and test it in state.tests.
+  // This runs after every change, whichever mutation made it. If a rule is broken, nothing is
+  // saved.
   fn rules(before: State, after: State, edit tx: saved_state.Tx) {
-    // A new table won't compile until it's listed here. Give it a rule, or write `name: _`.
     State { names, plywoods } = after
+    is_owner = roles.is_owner(tx.role)
 
     only_own_name = names.all_changes(before.names, (member_id, _, _) => member_id == tx.user_id)
-    tx.guard_rule(
-      "only staff can set someone else's name",
-      only_own_name or tx.role >= Role.staff.rank(),
-    )
+    tx.guard_rule("only an owner sets someone else's name", is_owner or only_own_name)
 
     is_same_catalog = plywoods.all_changes(before.plywoods, (_, _, _) => false)
-    tx.guard_rule("only staff change the plywood", is_same_catalog or tx.role >= Role.staff.rank())
+    tx.guard_rule("only an owner changes the catalog", is_owner or is_same_catalog)
   }
 }

@@ -11,15 +11,15 @@ fn is_allowed(user_id: Str, role: Int = 0, make_edit: fn(edit State)) -> Bool {
   tx.broken_rule is none  // It's an Error, whose text() is the rule's message, or else its name.
 }
 
-test "only staff can set someone else's name" {
+test "only an owner sets someone else's name" {
   expect is_allowed("ann", current => current.names.put("ann", "Ann"))
   expect not is_allowed("bo", current => current.names.put("ann", "Ann"))
-  expect is_allowed("bo", Role.staff.rank(), current => current.names.put("ann", "Ann"))
+  expect is_allowed("bo", Role.owner.rank(), current => current.names.put("ann", "Ann"))
 }
 
-test "only staff change the plywood" {
+test "only an owner changes the catalog" {
   plywood = Plywood { name: "Birch", length: inch * 96, width: inch * 48, price: 80 }
   birch = SavedPlywood { plywood, priced_at: Moment.epoch() }
-  expect is_allowed("olga", Role.staff.rank(), current => current.plywoods.put("birch", birch))
+  expect is_allowed("olga", Role.owner.rank(), current => current.plywoods.put("birch", birch))
   expect not is_allowed("ann", current => current.plywoods.put("birch", birch))
 }

@@ -1,14 +1,13 @@
 // The kinds of plywood that the shop buys.
 import locale
 import ../../src/plywood
-import ./layout { Field, Layout }
+import ./layout { Field, Shell }
 
-view PlywoodScreen() at "/" in Layout {
+view PlywoodScreen() at "/" in Shell {
   live plywoods = await Server.plywood.list()
 
   <header>
     <h1>"Plywood"</h1>
-    <button on.click={Server.sign_out("/")}>"Sign out"</button>
   </header>
   <ul class="list">
     for listed in @plywoods {
