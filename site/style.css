@@ -6,6 +6,24 @@
 .account { flex-wrap: nowrap; justify-content: space-between }
 .account > a { display: flex; align-items: center; gap: .5rem; min-width: 0; color: inherit; text-decoration: none }
 
+.lines { white-space: pre-line }
+.side-by-side { display: grid; grid-auto-flow: column; grid-auto-columns: 1fr; gap: .75rem }
+.inches::after { content: "in" / ""; color: var(--muted-foreground) }
+.tiles { display: grid; grid-template-columns: repeat(auto-fill, minmax(16rem, 1fr)); gap: 1rem; padding: 0; list-style: none }
+.tiles > li { margin: 0 }
+
+/* A sheet of plywood looks the same by day and by night. */
+:root { --veneer: #ecd9b4; --veneer-edge: #b8935a; --pencil: #3d2b17 }
+
+.swatch {
+  display: grid; place-items: center; width: 100%; max-height: 9rem;
+  border: 1px solid var(--veneer-edge); border-radius: 3px;
+  background: repeating-linear-gradient(179deg, transparent 0 6px, #b8935a2e 6px 7px, transparent 7px 10px, #b8935a1c 10px 12px), var(--veneer);
+  color: var(--pencil); font-weight: 600;
+}
+.price { color: var(--muted-foreground) }
+.price strong { color: var(--foreground); font-size: 1.25rem }
+
 /* Signing in */
 .welcome { display: grid; place-items: center; min-height: 100dvh; padding: 1rem }
 .sign-in { width: 100%; max-width: 24rem; margin-inline: auto }

@@ -13,6 +13,7 @@ test "each route keeps users apart" with scenarios {
     :shared("/_calls/account/join"),
     :shared("/_calls/reset/*"),
     :shared("/_calls/plywood/list"),
+    :shared("/_calls/shop/details"),
   ])
 }
 
@@ -41,7 +42,11 @@ fn set_up_users(name: Str) -> Customer {
   Customer {
     people: [user],
     staff: [copy owner],  // They may see every user's data.
-    staff_only: ["/_calls/people/*", "/_calls/plywood/* except /_calls/plywood/list"],
+    staff_only: [
+      "/_calls/people/*",
+      "/_calls/plywood/* except /_calls/plywood/list",
+      "/_calls/shop/update",
+    ],
     refused: [(signed_out, "/_calls/account/me")],
     leavers: [(leaver, owner.new_call(Server.people.set_disabled(leaver_id, true)))],
   }

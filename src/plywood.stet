@@ -1,16 +1,54 @@
 // The kinds of plywood that the shop buys. Everyone can read them, and an owner sets them.
+import calls { Edit, Seen }
+import unicode
 import server/backend { Staff, Tx, User }
 import ../share/catalog { Plywood }
 import ./state { SavedPlywood, State }
 
-pub data ListedPlywood { key id: Text, plywood: Plywood }
+pub data ListedPlywood { key id: Text, plywood: Plywood, priced_at: Moment }
+
+fn listed(id: Str, saved: SavedPlywood) -> ListedPlywood {
+  ListedPlywood { id, plywood: saved.plywood, priced_at: saved.priced_at }
+}
 
 export query list(_user: User, db: State) -> List<ListedPlywood> {
-  db.plywoods.all().map(row => ListedPlywood { id: row.key(), plywood: row.value().plywood })
+  db.plywoods.all().map(row => listed(row.key(), row.value()))
 }
 
 export mutation add(_owner: Staff, edit db: State, edit tx: Tx, plywood: Plywood) -> Text {
   id = tx.new_id()
+  check_name_is_free(db, id, plywood.name)
   db.plywoods.insert(id, SavedPlywood { plywood, priced_at: tx.now })
   id
+}
+
+export mutation update(
+  _owner: Staff,
+  edit db: State,
+  edit tx: Tx,
+  id: Text,
+  change: Edit<Plywood>,
+) -> Plywood {
+  saved = db.plywoods.get(id) else fail calls.not_found("That plywood has been removed.")
+  plywood = change.over(saved.plywood)
+  check_name_is_free(db, id, plywood.name)
+  priced_at = if plywood.price == saved.plywood.price { saved.priced_at } else { tx.now }
+  db.plywoods.put(id, SavedPlywood { plywood, priced_at })
+  plywood
+}
+
+export mutation remove(_owner: Staff, edit db: State, seen: Seen<ListedPlywood>) {
+  id = seen.value.id
+  saved = db.plywoods.get(id) else return
+  seen.check_unchanged(listed(id, saved))
+  db.plywoods.remove(id)
+}
+
+// A template's panels choose their plywood by its name.
+fn check_name_is_free(db: State, id: Str, name: Str) {
+  for row in db.plywoods.all() {
+    if row.key() != id and unicode.name_key(row.value().plywood.name) == unicode.name_key(name) {
+      fail calls.invalid("Another plywood already has that name.", field: "name")
+    }
+  }
 }

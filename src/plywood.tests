@@ -1,26 +1,80 @@
 import test_tabs { css }
-import server/scenarios
-import ./account { signed_in }
+import server/scenarios { TestClient, wait }
+import ../share/catalog { Price }
+import ../share/inches { inch }
+import ./account { joined, signed_in }
 import ./main { play }
+
+pub fn four_by_eight(name: Str, price: Price) -> Plywood {
+  Plywood { name, length: inch * 96, width: inch * 48, price }
+}
+
+pub fn set_price(owner: TestClient, name: Str, price: Price) {
+  saved = owner.send(Server.plywood.list()).first_where(it => it.plywood.name == name) else never
+  change = Edit.of(saved.plywood, Plywood { ..saved.plywood, price })
+  _ = owner.send(Server.plywood.update(saved.id, change))
+}
 
 test "plywood is added once its mistakes are mended" with scenarios, test_tabs {
   play(() => {
     tab = signed_in("owner").open_tab("/")
-    tab.type("Name", "Birch")
-    tab.type("Length", "96.3")
-    tab.type("Width", "0")
-    tab.type("Price per sheet", "0")
     tab.click("Add plywood")
+    tab.type("Name", "Birch")
+    tab.type("Length, along the grain", "96.3")
+    tab.type("Width", "4")
+    tab.type("Price per sheet, in dollars", "0")
+    tab.click("Save")
     expect tab.texts(css(".field-error")) == [
       "This must be inches to the nearest 1/32, as in 23 1/4 or 23.25.",
-      "Enter more than 0 and at most 240 inches.",
+      "Enter from 12 to 240 inches.",
       "Enter a price from $0.01 to $10,000.",
     ]
 
-    tab.type("Length", "96.5")
+    tab.type("Length, along the grain", "96.5")
     tab.type("Width", "48")
-    tab.type("Price per sheet", "82.50")
-    tab.click("Add plywood")
-    expect tab.texts(css("li")) == ["Birch: 96 1/2 × 48, $82.50"]
+    tab.type("Price per sheet, in dollars", "82.50")
+    tab.click("Save")
+    expect tab.texts(css(".plywood h3, .plywood .swatch, .plywood .price"))
+      == ["96 1/2 × 48 in", "Birch", "$82.50 a sheet"]
+  })
+}
+
+test "a plywood's date follows its price, and not its name" with scenarios, test_tabs {
+  play(() => {
+    owner = signed_in("owner")
+    _ = owner.send(Server.plywood.add(four_by_eight("Birch", 80)))
+    wait(24h)
+    tab = owner.open_tab("/")
+    tab.click("Edit Birch")
+    tab.type("Name", "Baltic birch")
+    tab.click("Save")
+    expect tab.is_visible("Priced Mar 1, 2027")
+    tab.click("Edit Baltic birch")
+    tab.type("Price per sheet, in dollars", "95")
+    tab.click("Save")
+    expect tab.is_visible("Priced Mar 2, 2027") and tab.is_visible("$95.00 a sheet")
+
+    tab.click("Remove Baltic birch")
+    tab.click("Remove")
+    expect tab.count(css(".plywood")) == 0
+  })
+}
+
+test "two plywoods can't share a name" with scenarios {
+  play(() => {
+    owner = signed_in("owner")
+    _ = owner.send(Server.plywood.add(four_by_eight("Birch", 80)))
+    expect owner.send(Server.plywood.add(four_by_eight(" birch", 90))) fails e
+      and e.message == "Another plywood already has that name."
+  })
+}
+
+test "an estimator reads the prices and can't change them" with scenarios, test_tabs {
+  play(() => {
+    _ = signed_in("owner").send(Server.plywood.add(four_by_eight("Birch", 80)))
+    ann = joined("ann")
+    tab = ann.open_tab("/")
+    expect tab.is_visible("$80.00 a sheet") and tab.count(css("main button")) == 0
+    expect set_price(ann, "Birch", 1) fails e and e.kind is :forbidden
   })
 }

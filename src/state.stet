@@ -3,7 +3,7 @@
 import server/members
 import server/saved_state
 import server/store
-import ../share/catalog { Plywood }
+import ../share/catalog { Plywood, Shop }
 import ./roles
 import ./roles { Role }
 
@@ -17,6 +17,7 @@ pub data SavedPlywood { plywood: Plywood, priced_at: Moment }
 pub type State {
   // By user id. Show these to others, and not email addresses.
   pub names: store.Table<Text, UserName> = store.Table(),
+  pub shop: Shop = Shop {},
   pub plywoods: store.Table<Text, SavedPlywood> = store.Table(),  // by id
 }
 
@@ -41,13 +42,14 @@ pub State is saved_state.Stored {
   // This runs after every change, whichever mutation made it. If a rule is broken, nothing is
   // saved.
   fn rules(before: State, after: State, edit tx: saved_state.Tx) {
-    State { names, plywoods } = after
+    State { names, shop, plywoods } = after
     is_owner = roles.is_owner(tx.role)
 
     only_own_name = names.all_changes(before.names, (member_id, _, _) => member_id == tx.user_id)
     tx.guard_rule("only an owner sets someone else's name", is_owner or only_own_name)
 
-    is_same_catalog = plywoods.all_changes(before.plywoods, (_, _, _) => false)
+    is_same_catalog =
+      shop == before.shop and plywoods.all_changes(before.plywoods, (_, _, _) => false)
     tx.guard_rule("only an owner changes the catalog", is_owner or is_same_catalog)
   }
 }

@@ -22,4 +22,5 @@ test "only an owner changes the catalog" {
   birch = SavedPlywood { plywood, priced_at: Moment.epoch() }
   expect is_allowed("olga", Role.owner.rank(), current => current.plywoods.put("birch", birch))
   expect not is_allowed("ann", current => current.plywoods.put("birch", birch))
+  expect not is_allowed("ann", current => { current.shop.saw.kerf = inch / 32 })
 }

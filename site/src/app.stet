@@ -5,8 +5,8 @@ import site
 import ./layout { Layout }
 import ./account_screen
 import ./people_screen
-import ./plywood_screen
 import ./reset_screens
+import ./shop_screen
 import ./sign_in { SignInForm }
 
 // The page's settings, which an ordinary app leaves as they are.

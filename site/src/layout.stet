@@ -77,3 +77,12 @@ pub view FormButtons(save: Str, on.cancel) {
 // An input and its label. If what's typed is refused, Stet puts the reason after the label, inside
 // the div.
 pub view Field(label: Str, ...input) {<div><label>{label} <input .../></label></div>}
+
+// A field for a length. The style sheet writes its unit, so that the label is just its name.
+pub view InchField(label: Str, ...input) {
+  <div>
+    <label>
+      {label} <span class="input inches"><input autocomplete="off" required .../></span>
+    </label>
+  </div>
+}
