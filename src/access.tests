@@ -14,6 +14,7 @@ test "each route keeps users apart" with scenarios {
     :shared("/_calls/reset/*"),
     :shared("/_calls/plywood/list"),
     :shared("/_calls/shop/details"),
+    :shared("/_calls/templates/list /_calls/templates/one"),
   ])
 }
 
@@ -33,6 +34,12 @@ test "only an owner can tell what an estimator's email address is" with scenario
   })
 }
 
+// What an estimator may use follows `except`, so that a route that's added later is refused too.
+const only_for_owners = """
+  /_calls/people/* /_calls/plywood/* /_calls/shop/* /_calls/templates/*
+  except /_calls/plywood/list /_calls/shop/details /_calls/templates/list /_calls/templates/one
+  """
+
 // This is called for each of two users, on one server. If the test can't make an export work, it
 // prints a line to add here, and a release waits for that.
 fn set_up_users(name: Str) -> Customer {
@@ -42,11 +49,7 @@ fn set_up_users(name: Str) -> Customer {
   Customer {
     people: [user],
     staff: [copy owner],  // They may see every user's data.
-    staff_only: [
-      "/_calls/people/*",
-      "/_calls/plywood/* except /_calls/plywood/list",
-      "/_calls/shop/update",
-    ],
+    staff_only: [only_for_owners],
     refused: [(signed_out, "/_calls/account/me")],
     leavers: [(leaver, owner.new_call(Server.people.set_disabled(leaver_id, true)))],
   }

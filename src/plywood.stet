@@ -41,6 +41,10 @@ export mutation remove(_owner: Staff, edit db: State, seen: Seen<ListedPlywood>)
   id = seen.value.id
   saved = db.plywoods.get(id) else return
   seen.check_unchanged(listed(id, saved))
+  if db.template_using(id) is some(name) {
+    fail calls.invalid("The template “{name}” uses this plywood. Change that first.")
+  }
+
   db.plywoods.remove(id)
 }
 

@@ -8,6 +8,7 @@ import ./plywood
 import ./reset
 import ./shop
 import ./state { database }
+import ./templates
 
 // To keep one user from filling the server, add `calls_per_tenant` (`stet doc OVERLOAD`).
 pub fn config() -> http.Config {
@@ -23,6 +24,7 @@ pub fn add(edit router: backend.Router) {
   plywood.add_routes(edit router)
   reset.add_routes(edit router)
   shop.add_routes(edit router)
+  templates.add_routes(edit router)
   backend.add_sign_out(edit router, database)
   router.background(() => account_mail.send_codes(database))
   router.background(() => account_mail.send_links(database))

@@ -4,6 +4,7 @@ import server/members
 import server/saved_state
 import server/store
 import ../share/catalog { Plywood, Shop }
+import ../share/template { Template }
 import ./roles
 import ./roles { Role }
 
@@ -14,11 +15,15 @@ pub type UserName = Text
 // `priced_at` is when its price was last set.
 pub data SavedPlywood { plywood: Plywood, priced_at: Moment }
 
+// A retired template stays in the jobs that have it, and can't be added to others.
+pub data SavedTemplate { template: Template, is_retired: Bool = false }
+
 pub type State {
   // By user id. Show these to others, and not email addresses.
   pub names: store.Table<Text, UserName> = store.Table(),
   pub shop: Shop = Shop {},
-  pub plywoods: store.Table<Text, SavedPlywood> = store.Table(),  // by id
+  pub plywoods: store.Table<Text, SavedPlywood> = store.Table(),    // by id
+  pub templates: store.Table<Text, SavedTemplate> = store.Table(),  // by id
 }
 
 pub State is store.Tables
@@ -42,14 +47,41 @@ pub State is saved_state.Stored {
   // This runs after every change, whichever mutation made it. If a rule is broken, nothing is
   // saved.
   fn rules(before: State, after: State, edit tx: saved_state.Tx) {
-    State { names, shop, plywoods } = after
+    State { names, shop, plywoods, templates } = after
     is_owner = roles.is_owner(tx.role)
 
     only_own_name = names.all_changes(before.names, (member_id, _, _) => member_id == tx.user_id)
     tx.guard_rule("only an owner sets someone else's name", is_owner or only_own_name)
 
-    is_same_catalog =
-      shop == before.shop and plywoods.all_changes(before.plywoods, (_, _, _) => false)
+    is_same_catalog = shop == before.shop
+      and plywoods.all_changes(before.plywoods, (_, _, _) => false)
+      and templates.all_changes(before.templates, (_, _, _) => false)
     tx.guard_rule("only an owner changes the catalog", is_owner or is_same_catalog)
   }
+
+  // These are true of all the rows, and a new release tests them as it starts.
+  fn invariants(before: State, after: State, edit checks: saved_state.Checks) {
+    State { plywoods, templates, .. } = after
+
+    has_plywood = templates.all_new_values(
+      before.templates,
+      saved => saved.template.panels,
+      rules => rules.all(rule => plywoods.has(rule.plywood_id)),
+    )
+      and plywoods.all_changes(before.plywoods, (id, _, now) => {
+        now is not none or after.template_using(id) is none
+      })
+
+    checks.guard_rule("a template's plywood exists", has_plywood)
+  }
+}
+
+// Returns the name of the first template that has a panel of this plywood.
+pub fn State.template_using(self, plywood_id: Str) -> Text? {
+  for row in @templates.all() {
+    template = row.value().template
+    if template.panels.any(rule => rule.plywood_id == plywood_id) { return template.name }
+  }
+
+  none
 }

@@ -1,26 +1,47 @@
 // These tests break each rule in `State.rules` on purpose. The mutations never do, so nothing else
-// would notice if a rule were weakened or removed. The same works for a rule that you add.
+// would notice if a rule were weakened or removed.
 import ../share/inches { inch }
+import ./plywood { four_by_eight }
+import ./templates { box_template }
 
-// Returns whether the rules let `user_id` make this edit.
-fn is_allowed(user_id: Str, role: Int = 0, make_edit: fn(edit State)) -> Bool {
-  before = State {}
-  var after = copy before, tx = saved_state.fake_tx(user_id, Moment.epoch(), role)
+fn saved_plywood(name: Str) -> SavedPlywood {
+  SavedPlywood { plywood: four_by_eight(name, 80), priced_at: Moment.epoch() }
+}
+
+fn sample_state() -> State {
+  var sample = State {}
+  for id in ["birch", "backer", "spare"] { sample.plywoods.put(id, saved_plywood(id)) }
+  sample.templates.put("box", SavedTemplate { template: box_template() })
+  sample
+}
+
+// Returns the name of the rule that stops this edit, or "" if none does. Olga is the owner.
+fn broken_rule(user_id: Str, make_edit: fn(edit State)) -> Text {
+  role = if user_id == "olga" { Role.owner } else { Role.estimator }
+  before = sample_state()
+  var after = copy before, tx = saved_state.fake_tx(user_id, Moment.epoch(), role.rank())
   make_edit(edit after)
   saved_state.run_rules(before, after, edit tx)
-  tx.broken_rule is none  // It's an Error, whose text() is the rule's message, or else its name.
+  tx.broken_rule?.text() else ""
 }
 
 test "only an owner sets someone else's name" {
-  expect is_allowed("ann", current => current.names.put("ann", "Ann"))
-  expect not is_allowed("bo", current => current.names.put("ann", "Ann"))
-  expect is_allowed("bo", Role.owner.rank(), current => current.names.put("ann", "Ann"))
+  expect broken_rule(each("ann", "olga"), db => db.names.put("ann", "Ann")) == ""
+  expect broken_rule("bo", db => db.names.put("ann", "Ann")).contains("someone else's name")
 }
 
 test "only an owner changes the catalog" {
-  plywood = Plywood { name: "Birch", length: inch * 96, width: inch * 48, price: 80 }
-  birch = SavedPlywood { plywood, priced_at: Moment.epoch() }
-  expect is_allowed("olga", Role.owner.rank(), current => current.plywoods.put("birch", birch))
-  expect not is_allowed("ann", current => current.plywoods.put("birch", birch))
-  expect not is_allowed("ann", current => { current.shop.saw.kerf = inch / 32 })
+  (user_id, expected) = each(("olga", ""), ("ann", "only an owner changes the catalog"))
+  expect broken_rule(user_id, db => db.plywoods.put("oak", saved_plywood("Oak"))) == expected
+  expect broken_rule(user_id, db => db.plywoods.remove("spare")) == expected
+  expect broken_rule(user_id, db => { db.shop.saw.kerf = inch / 32 }) == expected
+  retired = SavedTemplate { template: box_template(), is_retired: true }
+  expect broken_rule(user_id, db => db.templates.put("box", retired)) == expected
+}
+
+test "a template's plywood exists" {
+  rule = "a template's plywood exists"
+  expect broken_rule("olga", db => db.plywoods.remove("backer")) == rule
+  of_oak = SavedTemplate { template: box_template("oak") }
+  expect broken_rule("olga", db => db.templates.put(each("box", "new"), of_oak)) == rule
 }
