@@ -6,10 +6,13 @@
 .account { flex-wrap: nowrap; justify-content: space-between }
 .account > a { display: flex; align-items: center; gap: .5rem; min-width: 0; color: inherit; text-decoration: none }
 
+.grow { flex: 1; min-width: 0 }
+.nowrap { flex-wrap: nowrap }
 .lines { white-space: pre-line }
 .side-by-side { display: grid; grid-auto-flow: column; grid-auto-columns: 1fr; gap: .75rem }
 .inches::after { content: "in" / ""; color: var(--muted-foreground) }
 .tiles { display: grid; grid-template-columns: repeat(auto-fill, minmax(16rem, 1fr)); gap: 1rem; padding: 0; list-style: none }
+.tiles.large { grid-template-columns: repeat(auto-fill, minmax(min(27rem, 100%), 1fr)) }
 .tiles > li { margin: 0 }
 
 /* A sheet of plywood looks the same by day and by night. */
@@ -23,6 +26,18 @@
 }
 .price { color: var(--muted-foreground) }
 .price strong { color: var(--foreground); font-size: 1.25rem }
+
+/* Templates */
+.template { align-content: start }
+.formula { font-size: .875rem; text-align: end }
+.rule { display: grid; grid-template-columns: 1.3fr 5.5rem 2fr 2fr 1.4fr; gap: .75rem 1rem; align-items: start }
+.rule .side-by-side { gap: .375rem }
+.rule-foot { grid-column: 1 / -1 }
+
+@media (width < 75rem) {
+  .rule { grid-template-columns: 1fr 5.5rem }
+  .rule > :nth-child(n + 3) { grid-column: 1 / -1 }
+}
 
 /* Signing in */
 .welcome { display: grid; place-items: center; min-height: 100dvh; padding: 1rem }

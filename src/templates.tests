@@ -1,4 +1,5 @@
 import calls { Seen }
+import test_tabs { BrowserTab, css }
 import server/scenarios { TestClient }
 import ../share/inches { Offset, inch }
 import ../share/template { CabinetSize, Dimension, PanelRule, SideRule }
@@ -94,5 +95,75 @@ test "an estimator can't write, edit or retire a template" with scenarios {
       and e.kind is :forbidden
     expect edit_template(ann, id, box => { box.name = "Mine" }) fails e and e.kind is :forbidden
     expect ann.send(Server.templates.set_retired(id, true)) fails e and e.kind is :forbidden
+  })
+}
+
+// ## Through the page
+
+fn in_row(number: Int, selector: Str) -> Text { css("[aria-label='Panel {number}'] {selector}") }
+
+fn shown_rules(tab: BrowserTab) -> List<Text> { tab.texts(css(".template li small, .formula")) }
+
+test "an owner writes a template, and sees each panel's size as they type"
+    with scenarios, test_tabs {
+  play(() => {
+    owner = signed_in("owner")
+    _ = owner.send(Server.plywood.add(four_by_eight("Birch", 80)))
+    tab = owner.open_tab("/templates")
+    tab.click("New template")
+    tab.type("Name", "Crate")
+    for (label, typed) in [("Width", "30"), ("Height", "34 1/2"), ("Depth", "24")] {
+      tab.type(label, typed)
+    }
+
+    tab.type("Panel", "Side")
+    tab.type("How many", "2")
+    tab.type("Width allowance", "24")
+    expect tab.texts(css("output")) == ["Nothing is left at the usual size"]
+    tab.type("Width allowance", "3/4")
+
+    tab.click("Add a panel")
+    tab.type(in_row(2, "[placeholder=Side]"), "Floor")
+    tab.type(in_row(2, "> :nth-child(3) select"), "width")
+    tab.type(in_row(2, "[aria-label='Length allowance']"), "1.5")
+    tab.click(in_row(2, "[type=checkbox]"))
+    expect tab.texts(css("output"))
+      == ["34 1/2 × 23 1/4 in at the usual size", "28 1/2 × 24 in at the usual size"]
+
+    tab.click("Save template")
+    expect tab.is_visible("3 panels, usually 30 W × 34 1/2 H × 24 D")
+    expect shown_rules(tab) == [
+      "Birch, along the grain", "height by depth − 3/4",
+      "Birch, may be turned", "width − 1 1/2 by depth",
+    ]
+  })
+}
+
+test "a copy is edited without touching the original, and can't lose every panel"
+    with scenarios, test_tabs {
+  play(() => {
+    owner = signed_in("owner")
+    _ = stock_shop(owner)
+    tab = owner.open_tab("/templates")
+    tab.click("More for Box")
+    tab.click("Make a copy")
+    tab.click("Remove panel 2")
+    tab.click("Save template")
+    expect tab.texts(css(".template h3")) == ["Box", "Box (copy)"]
+    expect tab.texts(css(".template hgroup p")).map(line => Text(line.first_bytes(1))) == ["4", "3"]
+
+    tab.click("Edit Box (copy)")
+    tab.click("Remove panel 2")
+    tab.click("Remove panel 1")
+    tab.click("Save template")
+    expect tab.has_text(css("form"), "A template has from 1 to 26 rows of panels.")
+  })
+}
+
+test "an estimator reads the templates without any buttons" with scenarios, test_tabs {
+  play(() => {
+    _ = stock_shop(signed_in("owner"))
+    tab = joined("ann").open_tab("/templates")
+    expect shown_rules(tab).size == 6 and tab.count(css("main button, main a")) == 0
   })
 }

@@ -8,6 +8,8 @@ import ./people_screen
 import ./reset_screens
 import ./shop_screen
 import ./sign_in { SignInForm }
+import ./template_editor
+import ./templates_screen
 
 // The page's settings, which an ordinary app leaves as they are.
 const config = site.Config {}

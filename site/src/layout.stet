@@ -27,7 +27,6 @@ pub view Lobby(children: view()) in Layout { <main class="flow narrow">children(
 // Goes around the screens that need an account.
 pub view Shell(children: view()) in Layout {
   live me = await Server.account.me()
-  live section = router.segments().first() else ""
 
   // Shows what the rest of the shop has done meanwhile.
   task live { await Server.follow_changes() }
@@ -36,13 +35,10 @@ pub view Shell(children: view()) in Layout {
     <header>
       <a class="brand" href="/"><Icon name={icons.layout_dashboard}/>"Cabinet Quotes"</a>
       <nav>
-        <a href="/" aria-current={if @section == "" { "page" }}>
-          <Icon name={icons.layers}/>"Plywood"
-        </a>
+        <NavLink href="/templates" icon={icons.ruler} label="Templates"/>
+        <NavLink href="/" icon={icons.layers} label="Plywood"/>
         if @me.is_owner {
-          <a href="/people" aria-current={if @section == "people" { "page" }}>
-            <Icon name={icons.users}/>"People"
-          </a>
+          <NavLink href="/people" icon={icons.users} label="People"/>
         }
       </nav>
       <div class="row account">
@@ -59,30 +55,10 @@ pub view Shell(children: view()) in Layout {
   </div>
 }
 
-// A dialog around a form, which ends with `FormButtons`.
-pub view FormDialog(title: Str, on.close, children: view()) {
-  <dialog.AlertDialog aria-label={title} class="stack" on.close={on.close()}>
-    <h2>{title}</h2>
-    children()
-  </dialog.AlertDialog>
-}
+view NavLink(href: Href, icon: icons.Drawing, label: Str) {
+  live is_current = "{href}" == "/{router.segments().first() else ""}"
 
-pub view FormButtons(save: Str, on.cancel) {
-  <footer>
-    <button type="button" on.click={on.cancel()}>"Cancel"</button>
-    <button class="primary">{save}</button>
-  </footer>
-}
-
-// An input and its label. If what's typed is refused, Stet puts the reason after the label, inside
-// the div.
-pub view Field(label: Str, ...input) {<div><label>{label} <input .../></label></div>}
-
-// A field for a length. The style sheet writes its unit, so that the label is just its name.
-pub view InchField(label: Str, ...input) {
-  <div>
-    <label>
-      {label} <span class="input inches"><input autocomplete="off" required .../></span>
-    </label>
-  </div>
+  <a href={href} aria-current={if @is_current { "page" }}>
+    <Icon name={icon}/>{label}
+  </a>
 }

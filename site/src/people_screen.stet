@@ -4,7 +4,8 @@ import extra/data_table
 import widgets/menus
 import widgets/toasts
 import ../../src/people { Person }
-import ./layout { Field, FormButtons, FormDialog, Shell }
+import ./form_parts { Field, FormButtons, FormDialog }
+import ./layout { Shell }
 
 view PeopleScreen() at "/people" in Shell {
   live everyone = await Server.people.list()

@@ -4,7 +4,7 @@ import ../../share/catalog { Plywood, Shop }
 import ../../share/inches { inch }
 import ../../src/plywood { ListedPlywood }
 import ../../src/shop
-import ./layout { Field, FormButtons, FormDialog, InchField }
+import ./form_parts { Field, FormButtons, FormDialog, InchField }
 
 pub view NewPlywoodDialog(on.close) {
   var draft = Draft<Plywood>.blank().preset((edit new) => {

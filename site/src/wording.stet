@@ -2,7 +2,16 @@
 import locale
 import ../../share/catalog { Dollars }
 import ../../share/inches { Inches }
+import ../../share/template { CabinetSize, SideRule }
 
 pub fn money(amount: Dollars) -> Text { locale.money(amount, "USD") }
 
 pub fn by(length: Inches, width: Inches) -> Text { "{length} × {width} in" }
+
+pub fn outside_size(size: CabinetSize) -> Text {
+  "{size.width} W × {size.height} H × {size.depth} D"
+}
+
+pub fn formula(side: SideRule) -> Text {
+  if side.allowance == 0 { side.dimension.name } else { "{side.dimension.name} − {side.allowance}" }
+}

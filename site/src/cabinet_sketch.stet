@@ -1,0 +1,16 @@
+// A small drawing of a cabinet, so that its proportions can be seen at a glance.
+import ../../share/template { CabinetSize }
+
+pub view CabinetSketch(size: CabinetSize) {
+  (width, height) = (Int(size.width), Int(size.height))
+  slant = Int(size.depth) * 2 / 5  // The depth is foreshortened, and runs up and to the right.
+
+  <svg class="sketch" viewBox="0 0 {width + slant} {height + slant}" aria-hidden="true">
+    <polygon class="top" points="0,{slant} {slant},0 {width + slant},0 {width},{slant}"/>
+    <polygon
+      class="side"
+      points="{width},{slant} {width + slant},0 {width + slant},{height} {width},{height + slant}"
+    />
+    <rect class="front" y={slant} width={width} height={height}/>
+  </svg>
+}

@@ -1,0 +1,157 @@
+// Where an owner writes a template, and sees what each panel comes to as they type.
+import editing { Draft }
+import icons { Icon }
+import router
+import ../../share/template {
+  CabinetSize, Dimension, PanelRule, SideRule, Template, max_panel_rules,
+}
+import ../../src/plywood { ListedPlywood }
+import ../../src/templates
+import ./form_parts { Field, FormButtons, InchField, SizeFields }
+import ./layout { Shell }
+import ./wording { by }
+
+// `like` is the id of a template to start from.
+view NewTemplateScreen(like: Text? = none) at "/templates/new" in Shell {
+  live plywoods = await Server.plywood.list()
+  live all_templates = await Server.templates.list()
+  live model = @all_templates.first_where(listed => listed.id == like)?.template
+  var draft = Draft<Template>.blank().preset((edit new) => {
+    if @model is some(original) {
+      new.set(Template { ..original, name: "{original.name.first_bytes(70)} (copy)" })
+    } else {
+      start_row(edit new.panels.add(), 0, @plywoods)
+    }
+  })
+
+  <title>"New template"</title>
+  <h1>"New template"</h1>
+  <form
+    edits={edit @draft}
+    key={1}
+    on.submit={
+      _ = await Server.templates.add(form)
+      router.push("/templates")
+    }
+  >
+    <TemplateFields design={edit @draft} plywoods={@plywoods}/>
+  </form>
+}
+
+view EditTemplateScreen(id: Text) at "/templates/{id}" in Shell {
+  live plywoods = await Server.plywood.list()
+  live listed = await Server.templates.one(id)
+  var draft = Draft.of(@listed.template)
+
+  <title>{@listed.template.name}</title>
+  <hgroup>
+    <h1>{@listed.template.name}</h1>
+    <p>"Jobs follow a change at once. Issued quotes keep the panels that they had."</p>
+  </hgroup>
+  <form
+    edits={edit @draft}
+    key={id}
+    on.submit={
+      await Server.templates.update(id, form)
+      router.push("/templates")
+    }
+  >
+    <TemplateFields design={edit @draft} plywoods={@plywoods}/>
+  </form>
+}
+
+fn start_row(edit rule: Draft<PanelRule>, id: Int, plywoods: [ListedPlywood]) {
+  rule.id.set(id)
+  rule.length.set(SideRule { dimension: :height })
+  rule.width.set(SideRule { dimension: :depth })
+  if plywoods.first() is some(first) { rule.plywood_id.set(first.id) }
+}
+
+view TemplateFields(edit design: Draft<Template>, plywoods: [ListedPlywood]) {
+  <div class="columns">
+    <Field label="Name" value={edit @design.name} placeholder="Base cabinet" required/>
+    <SizeFields size={edit @design.usual_size}/>
+  </div>
+  <p class="muted">"That's its usual size, which estimators start from and can change."</p>
+  <h2>"Panels"</h2>
+  for i, _ in @design.panels {
+    <RuleFields
+      rule={edit @design.panels[i]}
+      number={i + 1}
+      size={@design.usual_size.value()}
+      plywoods={plywoods}
+      on.remove={_ = @design.panels.remove(i)}
+    />
+  }
+  <div>
+    <button
+      type="button"
+      disabled={@design.panels.size >= max_panel_rules}
+      on.click={start_row(edit @design.panels.add(), Random.below(1 << 50), plywoods)}
+    >
+      <Icon name={icons.plus}/>"Add a panel"
+    </button>
+  </div>
+  <FormButtons save="Save template" on.cancel={router.push("/templates")}/>
+}
+
+view RuleFields(
+  edit rule: Draft<PanelRule>,
+  number: Int,
+  size: CabinetSize?,
+  plywoods: [ListedPlywood],
+  on.remove,
+) {
+  <div class="card rule" role="group" aria-label="Panel {number}">
+    <Field label="Panel" value={edit @rule.name} placeholder="Side" required/>
+    <Field label="How many" value={edit @rule.count} inputmode="numeric" required/>
+    <SideFields side={edit @rule.length} label="Length"/>
+    <SideFields side={edit @rule.width} label="Width"/>
+    <label>
+      "Plywood"
+      <select value={edit @rule.plywood_id}>
+        for listed in plywoods { <option value={listed.id}>{listed.plywood.name}</option> }
+      </select>
+    </label>
+    <div class="row rule-foot">
+      <label>
+        <input type="checkbox" checked={edit @rule.grain_matters}/>
+        "The grain has to run along its length"
+      </label>
+      <SizePreview length={@rule.length.value()} width={@rule.width.value()} size={size}/>
+      <button
+        type="button"
+        class="ghost icon small"
+        aria-label="Remove panel {number}"
+        on.click={on.remove()}
+      >
+        <Icon name={icons.trash_2}/>
+      </button>
+    </div>
+  </div>
+}
+
+view SideFields(edit side: Draft<SideRule>, label: Str) {
+  <div class="side-by-side">
+    <label>
+      "{label} is its"
+      <select value={edit @side.dimension}>
+        for dimension in Dimension.all { <option value={dimension.name}>{dimension.name}</option> }
+      </select>
+    </label>
+    <InchField label="less" aria-label="{label} allowance" value={edit @side.allowance}/>
+  </div>
+}
+
+view SizePreview(length: SideRule?, width: SideRule?, size: CabinetSize?) {
+  <output class="end muted">
+    if (length, width, size) is (some(length_rule), some(width_rule), some(usual)) {
+      (long, wide) = (length_rule.applied_to(usual), width_rule.applied_to(usual))
+      if long > 0 and wide > 0 {
+        "{by(long, wide)} at the usual size"
+      } else {
+        <span class="danger">"Nothing is left at the usual size"</span>
+      }
+    }
+  </output>
+}
