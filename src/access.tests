@@ -36,7 +36,7 @@ test "only an owner can tell what an estimator's email address is" with scenario
 
 // What an estimator may use follows `except`, so that a route that's added later is refused too.
 const only_for_owners = """
-  /_calls/people/* /_calls/plywood/* /_calls/shop/* /_calls/templates/*
+  /_calls/people/* /_calls/plywood/* /_calls/shop/* /_calls/starter_catalog/* /_calls/templates/*
   except /_calls/plywood/list /_calls/shop/details /_calls/templates/list /_calls/templates/one
   """
 

@@ -17,7 +17,7 @@ pub fn set_price(owner: TestClient, name: Str, price: Price) {
 
 test "plywood is added once its mistakes are mended" with scenarios, test_tabs {
   play(() => {
-    tab = signed_in("owner").open_tab("/")
+    tab = signed_in("owner").open_tab("/plywood")
     tab.click("Add plywood")
     tab.type("Name", "Birch")
     tab.type("Length, along the grain", "96.3")
@@ -44,7 +44,7 @@ test "a plywood's date follows its price, and not its name" with scenarios, test
     owner = signed_in("owner")
     _ = owner.send(Server.plywood.add(four_by_eight("Birch", 80)))
     wait(24h)
-    tab = owner.open_tab("/")
+    tab = owner.open_tab("/plywood")
     tab.click("Edit Birch")
     tab.type("Name", "Baltic birch")
     tab.click("Save")
@@ -73,7 +73,7 @@ test "an estimator reads the prices and can't change them" with scenarios, test_
   play(() => {
     _ = signed_in("owner").send(Server.plywood.add(four_by_eight("Birch", 80)))
     ann = joined("ann")
-    tab = ann.open_tab("/")
+    tab = ann.open_tab("/plywood")
     expect tab.is_visible("$80.00 a sheet") and tab.count(css("main button")) == 0
     expect set_price(ann, "Birch", 1) fails e and e.kind is :forbidden
   })

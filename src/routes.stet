@@ -7,6 +7,7 @@ import ./people
 import ./plywood
 import ./reset
 import ./shop
+import ./starter_catalog
 import ./state { database }
 import ./templates
 
@@ -24,6 +25,7 @@ pub fn add(edit router: backend.Router) {
   plywood.add_routes(edit router)
   reset.add_routes(edit router)
   shop.add_routes(edit router)
+  starter_catalog.add_routes(edit router)
   templates.add_routes(edit router)
   backend.add_sign_out(edit router, database)
   router.background(() => account_mail.send_codes(database))

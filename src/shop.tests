@@ -6,7 +6,7 @@ import ./main { play }
 test "an owner sets the saw and the letterhead, and a blade has to have a width"
     with scenarios, test_tabs {
   play(() => {
-    tab = signed_in("owner").open_tab("/")
+    tab = signed_in("owner").open_tab("/plywood")
     tab.click("Edit the saw and letterhead")
     expect tab.value("Blade width") == "1/8"
     tab.type("Blade width", "0")

@@ -2,7 +2,9 @@
 // import that file here.
 import calls { CallError }
 import site
-import ./layout { Layout }
+import ../../src/account
+import ./first_steps { FirstSteps }
+import ./layout { Layout, Shell }
 import ./account_screen
 import ./people_screen
 import ./reset_screens
@@ -13,6 +15,12 @@ import ./templates_screen
 
 // The page's settings, which an ordinary app leaves as they are.
 const config = site.Config {}
+
+view Home() at "/" in Shell {
+  live me = await Server.account.me()
+
+  <FirstSteps is_owner={@me.is_owner}/>
+}
 
 // This takes a screen's place if there's no such address, or if a query that the screen awaits is
 // refused.

@@ -36,7 +36,7 @@ pub view Shell(children: view()) in Layout {
       <a class="brand" href="/"><Icon name={icons.layout_dashboard}/>"Cabinet Quotes"</a>
       <nav>
         <NavLink href="/templates" icon={icons.ruler} label="Templates"/>
-        <NavLink href="/" icon={icons.layers} label="Plywood"/>
+        <NavLink href="/plywood" icon={icons.layers} label="Plywood"/>
         if @me.is_owner {
           <NavLink href="/people" icon={icons.users} label="People"/>
         }

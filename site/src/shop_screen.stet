@@ -11,13 +11,13 @@ import ./layout { Shell }
 import ./shop_forms { EditPlywoodDialog, NewPlywoodDialog, ShopDialog }
 import ./wording { by, money }
 
-view ShopScreen() at "/" in Shell {
+view ShopScreen() at "/plywood" in Shell {
   live me = await Server.account.me()
   live plywoods = await Server.plywood.list()
   live details = await Server.shop.details()
   var is_adding = false
 
-  <title>"Shop"</title>
+  <title>"Plywood"</title>
   <header>
     <hgroup>
       <h1>"Plywood"</h1>

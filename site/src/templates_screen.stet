@@ -6,6 +6,7 @@ import ../../src/account
 import ../../src/plywood { ListedPlywood }
 import ../../src/templates { ListedTemplate }
 import ./cabinet_sketch { CabinetSketch }
+import ./first_steps { FirstSteps }
 import ./layout { Shell }
 import ./wording { formula, outside_size }
 
@@ -25,7 +26,7 @@ view TemplatesScreen() at "/templates" in Shell {
     }
   </header>
   if @plywoods.is_empty() {
-    <p class="empty">"There are no templates yet. An owner has to add some plywood first."</p>
+    <FirstSteps is_owner={@me.is_owner}/>
   } else if @all_templates.is_empty() {
     <p class="empty">"There are no templates yet. An owner writes one for each kind of cabinet."</p>
   }
