@@ -10,7 +10,7 @@
 .nowrap { flex-wrap: nowrap }
 .lines { white-space: pre-line }
 .side-by-side { display: grid; grid-auto-flow: column; grid-auto-columns: 1fr; gap: .75rem }
-.inches::after { content: "in" / ""; color: var(--muted-foreground) }
+.inches::after { content: "in" / ""; padding-inline-end: .375rem; color: var(--muted-foreground) }
 .tiles { display: grid; grid-template-columns: repeat(auto-fill, minmax(16rem, 1fr)); gap: 1rem; padding: 0; list-style: none }
 .tiles.large { grid-template-columns: repeat(auto-fill, minmax(min(27rem, 100%), 1fr)) }
 .tiles > li { margin: 0 }
@@ -30,6 +30,8 @@
 /* Templates */
 .template { align-content: start }
 .formula { font-size: .875rem; text-align: end }
+.template-form { max-width: none }
+.template-form > .columns { max-width: 48rem }
 .rule { display: grid; grid-template-columns: 1.3fr 5.5rem 2fr 2fr 1.4fr; gap: .75rem 1rem; align-items: start }
 .rule .side-by-side { gap: .375rem }
 .rule-foot { grid-column: 1 / -1 }

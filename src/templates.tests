@@ -133,8 +133,8 @@ test "an owner writes a template, and sees each panel's size as they type"
     tab.click("Save template")
     expect tab.is_visible("3 panels, usually 30 W × 34 1/2 H × 24 D")
     expect shown_rules(tab) == [
-      "Birch, along the grain", "height by depth − 3/4",
-      "Birch, may be turned", "width − 1 1/2 by depth",
+      "Birch, along the grain", "height × (depth − 3/4)",
+      "Birch, may be turned", "(width − 1 1/2) × depth",
     ]
   })
 }

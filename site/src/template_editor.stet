@@ -27,6 +27,7 @@ view NewTemplateScreen(like: Text? = none) at "/templates/new" in Shell {
   <title>"New template"</title>
   <h1>"New template"</h1>
   <form
+    class="template-form"
     edits={edit @draft}
     key={1}
     on.submit={
@@ -49,6 +50,7 @@ view EditTemplateScreen(id: Text) at "/templates/{id}" in Shell {
     <p>"Jobs follow a change at once. Issued quotes keep the panels that they had."</p>
   </hgroup>
   <form
+    class="template-form"
     edits={edit @draft}
     key={id}
     on.submit={

@@ -77,6 +77,6 @@ view RuleRow(rule: PanelRule, plywoods: [ListedPlywood]) {
 
   <li>
     <div>"{rule.count} × {rule.name}"<small>"{plywood_name}, {grain}"</small></div>
-    <span class="formula">"{formula(rule.length)} by {formula(rule.width)}"</span>
+    <span class="formula">"{formula(rule.length)} × {formula(rule.width)}"</span>
   </li>
 }

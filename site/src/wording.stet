@@ -13,5 +13,9 @@ pub fn outside_size(size: CabinetSize) -> Text {
 }
 
 pub fn formula(side: SideRule) -> Text {
-  if side.allowance == 0 { side.dimension.name } else { "{side.dimension.name} − {side.allowance}" }
+  if side.allowance == 0 {
+    side.dimension.name
+  } else {
+    "({side.dimension.name} − {side.allowance})"
+  }
 }
