@@ -1,0 +1,53 @@
+// A sheet of plywood with panels laid out on it. It's seen with its length, and so its grain,
+// running from left to right.
+import ./catalog { Name, Plywood, Saw }
+import ./inches { Inches, Offset, Span }
+
+// `item` is the position of its cabinet in the job, and `row` that of its rule in the template.
+pub data Panel {
+  item: Size,
+  row: Size,
+  name: Name,
+  plywood: Plywood,
+  length: Span,
+  width: Span,
+  grain_matters: Bool,
+}
+
+// Each edge is measured from the sheet's top left corner.
+pub data Rect { left: Offset, top: Offset, right: Offset, bottom: Offset }
+
+pub data Placement { panel: Panel, place: Rect }
+
+// A rip runs along the grain, and a crosscut across it.
+pub type Direction = rip | crosscut
+
+// A cut goes straight across the whole of `piece`. It keeps that much from the piece's top edge for
+// a rip, or from its left edge for a crosscut, and the blade runs just beyond.
+pub data Cut { piece: Rect, direction: Direction, keeps: Span }
+
+// The cuts are in an order in which they can be made, and `offcuts` is what's left after them.
+pub data Sheet {
+  plywood: Plywood,
+  placements: List<Placement> = [],
+  cuts: List<Cut> = [],
+  offcuts: List<Rect> = [],
+}
+
+pub fn Rect.length(self) -> Inches { @right - @left }
+pub fn Rect.width(self) -> Inches { @bottom - @top }
+
+// Areas are only compared with each other, so they have no unit.
+pub fn area(length: Inches, width: Inches) -> Int { Int(length) * Int(width) }
+pub fn Rect.area(self) -> Int { area(@length(), @width()) }
+pub fn Panel.area(self) -> Int { area(@length, @width) }
+
+// What's left of a sheet once its factory edges are trimmed.
+pub fn trimmed(plywood: Plywood, saw: Saw) -> Rect {
+  Rect {
+    left: saw.trim,
+    top: saw.trim,
+    right: plywood.length - saw.trim,
+    bottom: plywood.width - saw.trim,
+  }
+}
