@@ -1,0 +1,168 @@
+// Lays panels out on sheets, largest first. Where each one goes is a guess, so this tries several
+// strategies and keeps the one that takes the fewest sheets. The claims hold for all of them.
+import ../share/catalog { Plywood, Saw }
+import ../share/sheet { Direction, Panel, Rect, Sheet, area, trimmed }
+import ./sawing { Stance, cut_out, is_workable, stances }
+import ./sheet_rules { is_sound, times_drawn }
+
+// Which offcut a panel goes in: the one that it fills most nearly in one direction, or else the
+// smallest, with its long side along the grain or across it if it may be turned.
+type Fit = snug | lengthwise | crosswise
+
+// Which of a panel's two cuts goes across the whole offcut.
+type Split = rip_first | crosscut_first | largest_offcut
+
+data Strategy { fit: Fit, split: Split }
+
+data Spot { sheet: Size, offcut: Size, stance: Stance }
+
+pub fn fits_on_sheet(panel: Panel, saw: Saw) -> Bool {
+  spec along = panel.plywood.length - saw.trim * 2
+  spec across = panel.plywood.width - saw.trim * 2
+  claim result
+    == ((panel.length <= along and panel.width <= across)
+      or (not panel.grain_matters and panel.width <= along and panel.length <= across))
+
+  stances(panel).any(stance => stance.fits(trimmed(panel.plywood, saw)))
+}
+
+// The sheets of each plywood come together, in the order that the panels first name them.
+pub fn lay_out(panels: [Panel], saw: Saw) -> List<Sheet> {
+  proved require every panel in panels { fits_on_sheet(panel, saw) }
+
+  // Every panel is drawn exactly once, and nothing else is drawn.
+  claim every panel: Panel { times_drawn(result, panel) == panels.count_of(panel) }
+
+  // Each is on its own plywood, inside the trim, clear of the others and true to its grain.
+  claim every sheet in result { is_sound(sheet, saw) }
+
+  // No customer pays for a blank sheet.
+  claim every sheet in result { not sheet.placements.is_empty() }
+
+  var sheets = List<Sheet>(), waiting: List<Panel> = copy panels
+  while not waiting.is_empty() {
+    invariant every panel in waiting { fits_on_sheet(panel, saw) }
+    invariant every panel: Panel {
+      times_drawn(sheets, panel) + waiting.count_of(panel) == panels.count_of(panel)
+    }
+
+    plywood = copy waiting[0].plywood
+    batch = waiting.filter(panel => panel.plywood == plywood)
+    waiting = waiting.filter(panel => panel.plywood != plywood)
+    sheets.extend(pack_best(largest_first(batch), plywood, saw))
+  }
+
+  sheets
+}
+
+fn largest_first(panels: [Panel]) -> List<Panel> {
+  claim is_permutation(result, panels)
+
+  panels.sorted_by(panel => (-panel.area(), -Int(max(panel.length, panel.width))))
+}
+
+spec fn is_ready_to_pack(panels: [Panel], plywood: Plywood, saw: Saw) -> Bool {
+  (every panel in panels { panel.plywood == plywood and fits_on_sheet(panel, saw) })
+    and every i in 1..panels.size { panels[i - 1].area() >= panels[i].area() }
+}
+
+spec fn is_packing_of(sheets: [Sheet], panels: [Panel], saw: Saw) -> Bool {
+  (every panel: Panel { times_drawn(sheets, panel) == panels.count_of(panel) })
+    and every sheet in sheets { is_sound(sheet, saw) and not sheet.placements.is_empty() }
+}
+
+fn pack_best(panels: [Panel], plywood: Plywood, saw: Saw) -> List<Sheet> {
+  proved require is_ready_to_pack(panels, plywood, saw)
+  claim is_packing_of(result, panels, saw)
+
+  strategies = Fit.all.flat_map(fit => Split.all.map(split => Strategy { fit, split }))
+  var best = pack(panels, plywood, saw, strategies[0])
+  for strategy in strategies[1..] {
+    sheets = pack(panels, plywood, saw, strategy)
+    if sheets.size < best.size { best = sheets }
+  }
+
+  best
+}
+
+fn pack(panels: [Panel], plywood: Plywood, saw: Saw, strategy: Strategy) -> List<Sheet> {
+  proved require is_ready_to_pack(panels, plywood, saw)
+  claim is_packing_of(result, panels, saw)
+
+  var sheets = List<Sheet>()
+  for done, panel in panels {
+    invariant every other: Panel { times_drawn(sheets, other) == panels[..done].count_of(other) }
+    invariant every sheet in sheets {
+      is_workable(sheet, saw) and sheet.plywood == plywood and not sheet.placements.is_empty()
+    }
+
+    var found = find_spot(sheets, panel, strategy.fit)
+    if found is none {
+      sheets.push(Sheet { plywood, offcuts: [trimmed(plywood, saw)] })
+      found = find_spot(sheets, panel, strategy.fit)
+    }
+
+    spot = found else panic("every panel fits on a blank sheet")
+    edit sheet = sheets[spot.sheet]
+    first_cut = choose_first_cut(sheet.offcuts[spot.offcut], spot.stance, strategy.split)
+    cut_out(edit sheet, spot.offcut, panel, spot.stance, first_cut, saw)
+  }
+
+  sheets
+}
+
+spec fn has_room(sheet: Sheet, panel: Panel) -> Bool {
+  any offcut in sheet.offcuts {
+    any stance in stances(panel) { stance.fits(offcut) }
+  }
+}
+
+fn find_spot(sheets: [Sheet], panel: Panel, fit: Fit) -> Spot? {
+  claim if result is some(spot) {
+    spot.sheet < sheets.size
+      and spot.offcut < sheets[spot.sheet].offcuts.size
+      and stances(panel).has(spot.stance)
+      and spot.stance.fits(sheets[spot.sheet].offcuts[spot.offcut])
+  }
+
+  // A new sheet is never begun while an offcut could take the panel.
+  claim if result is none {
+    every sheet in sheets { not has_room(sheet, panel) }
+  }
+
+  ways = stances(panel)
+  var best: Spot? = none, least = (0, 0)
+  for i, sheet in sheets {
+    for j, offcut in sheet.offcuts {
+      for stance in ways {
+        if not stance.fits(offcut) { continue }
+        cost = cost_of(offcut, stance, fit)
+        if best is none or cost < least {
+          (best, least) = (Spot { sheet: i, offcut: j, stance }, cost)
+        }
+      }
+    }
+  }
+
+  best
+}
+
+// The second number breaks a tie.
+fn cost_of(offcut: Rect, stance: Stance, fit: Fit) -> (Int, Int) {
+  (right, below) = (Int(offcut.length() - stance.along), Int(offcut.width() - stance.across))
+  match fit {
+    :snug => (min(right, below), max(right, below))
+    :lengthwise => (offcut.area(), right)
+    :crosswise => (offcut.area(), below)
+  }
+}
+
+fn choose_first_cut(offcut: Rect, stance: Stance, split: Split) -> Direction {
+  after_rip = area(offcut.length(), offcut.width() - stance.across)
+  after_crosscut = area(offcut.length() - stance.along, offcut.width())
+  match split {
+    :rip_first => :rip
+    :crosscut_first => :crosscut
+    :largest_offcut => if after_rip >= after_crosscut { :rip } else { :crosscut }
+  }
+}

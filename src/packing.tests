@@ -1,0 +1,64 @@
+import ../share/inches { Inches, inch }
+import ./plywood { four_by_eight }
+import ./sawing { birch_panel, describe }
+
+fn places(panels: [Panel], saw: Saw = Saw {}) -> List<List<Text>> {
+  lay_out(panels, saw).map(sheet => sheet.placements.map(placed => describe(placed.place)))
+}
+
+fn sheets_for(count: Size, panel: Panel, saw: Saw = Saw {}) -> Int {
+  lay_out(List.filled(count, panel), saw).size
+}
+
+test "no panels take no sheets" { expect lay_out([], Saw {}).is_empty() }
+
+test "two half sheets don't come out of one, since the blade needs room" {
+  expect sheets_for(2, birch_panel("96", "24")) == 2
+  expect sheets_for(2, birch_panel("96", "23 31/32")) == 2
+  expect places(List.filled(2, birch_panel("96", "23 15/16")))
+    == [["96 x 23 15/16 at 0, 0", "96 x 23 15/16 at 0, 24 1/16"]]
+  expect sheets_for(2, birch_panel("95", "23 15/16"), Saw { trim: inch / 32 }) == 2
+}
+
+test "a panel is turned to save a sheet, unless its grain matters" {
+  expect sheets_for(3, birch_panel("47", "30")) == 2
+  expect sheets_for(3, birch_panel("47", "30", grain_matters: false)) == 1
+  expect not fits_on_sheet(birch_panel("40", "60"), Saw {})
+  expect places([birch_panel("40", "60", grain_matters: false)]) == [["60 x 40 at 0, 0"]]
+}
+
+test "the largest panel is placed first, and the small ones fill its offcuts" {
+  panels = [birch_panel("10", "10"), birch_panel("90", "40"), birch_panel("80", "7")]
+  expect places(panels) == [["90 x 40 at 0, 0", "80 x 7 at 0, 40 1/8"], ["10 x 10 at 0, 0"]]
+}
+
+test "panels of different plywood never share a sheet" {
+  small = birch_panel("10", "10")
+  of_oak = Panel { ..small, plywood: four_by_eight("Oak", 120) }
+  sheets = lay_out([small, of_oak, small], Saw {})
+  expect sheets.map(sheet => "{sheet.placements.size} {sheet.plywood.name}") == ["2 Birch", "1 Oak"]
+}
+
+test "the strategy with the fewest sheets wins" {
+  shelves = List.filled(8, birch_panel("46", "11", grain_matters: false)) + [birch_panel("95", "3")]
+  crosscutting = Strategy { fit: :crosswise, split: :crosscut_first }
+  expect pack(largest_first(shelves), shelves[0].plywood, Saw {}, crosscutting).size == 2
+  expect lay_out(shelves, Saw {}).size == 1
+}
+
+// Any of these fits on a trimmed sheet.
+pub data DrawnPanel { length: u16, width: u16, grain_matters: Bool, count: u8 }
+
+pub fn panels_of(drawn: [DrawnPanel]) -> List<Panel> {
+  drawn.flat_map(it => {
+    (length, width) = (Inches(Int(it.length) % 2_944 + 1), Inches(Int(it.width) % 1_408 + 1))
+    List.filled(Int(it.count) % 4 + 1, birch_panel("{length}", "{width}", it.grain_matters))
+  })
+}
+
+test "on each sheet, the panels come largest first" (drawn: List<DrawnPanel>, saw: Saw) {
+  for sheet in lay_out(panels_of(drawn), saw) {
+    areas = sheet.placements.map(placed => placed.panel.area())
+    expect areas == areas.sorted().reversed()
+  }
+}
