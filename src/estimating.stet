@@ -1,0 +1,157 @@
+// Turns a job's cabinets into panels, lays those out, and prices the sheets.
+import ../share/catalog { Plywood, Saw }
+import ../share/inches { Span }
+import ../share/job { Cabinet, max_panels }
+import ../share/plan { Item, Part, Plan }
+import ../share/sheet { Panel, trimmed }
+import ../share/template { CabinetSize, PanelRule, SideRule, Template }
+import ./packing { fits_on_sheet, lay_out }
+import ./sheet_rules { is_sound, times_drawn }
+
+// All that an estimate depends on, besides its cabinets. The maps go by id.
+pub data Catalog { saw: Saw, plywoods: Map<Text, Plywood>, templates: Map<Text, Template> }
+
+// Why there's no price, in an estimator's words.
+pub data Problem { reason: Text }
+
+pub fn plan_for(cabinets: [Cabinet], catalog: Catalog) -> Plan {
+  // Each cabinet gives the panels that its template says, at the sizes that it says.
+  claim if succeeds {
+    result.items.size == cabinets.size
+      and every i, item in result.items { is_item_for(item, i, cabinets[i], catalog) }
+  }
+
+  // Each of those panels is drawn exactly once, and nothing else is drawn.
+  claim if succeeds {
+    every panel: Panel {
+      times_drawn(result.sheets, panel) == times_wanted(result.items, panel)
+    }
+  }
+
+  // Every sheet has room for the shop's blade, keeps the grain, and has something on it.
+  claim if succeeds {
+    result.saw == catalog.saw and every sheet in result.sheets {
+      is_sound(sheet, catalog.saw) and not sheet.placements.is_empty()
+    }
+  }
+
+  // The price is that of the sheets drawn.
+  claim if succeeds {
+    result.total == result.sheets.sum(sheet => sheet.plywood.price)
+  }
+
+  var items = List<Item>()
+  for i, cabinet in cabinets { items.push(item_for(i, cabinet, catalog)) }
+
+  count = items.sum(item => item.parts.sum(part => part.count))
+  if count > max_panels {
+    fail Problem {
+      reason: "This job has {count.with_commas()} panels. Split it into jobs of up to {max_panels.with_commas()}.",
+    }
+  }
+
+  sheets = lay_out(panels_of(items), catalog.saw)
+  total = sheets.sum(sheet => sheet.plywood.price)
+  Plan { saw: catalog.saw, items, sheets, total }
+}
+
+spec fn is_item_for(item: Item, position: Int, cabinet: Cabinet, catalog: Catalog) -> Bool {
+  catalog.templates.get(cabinet.template_id) is some(template)
+    and item.size == cabinet.size
+    and item.quantity == cabinet.quantity
+    and item.parts.size == template.panels.size
+    and every row, part in item.parts {
+      part.panel.item == position
+        and part.panel.row == row
+        and follows_rule(part, template.panels[row], cabinet, catalog)
+    }
+}
+
+spec fn follows_rule(part: Part, rule: PanelRule, cabinet: Cabinet, catalog: Catalog) -> Bool {
+  part.count == rule.count * cabinet.quantity
+    and part.panel.length == rule.length.applied_to(cabinet.size)
+    and part.panel.width == rule.width.applied_to(cabinet.size)
+    and part.panel.grain_matters == rule.grain_matters
+    and catalog.plywoods.get(rule.plywood_id) == part.panel.plywood
+    and fits_on_sheet(part.panel, catalog.saw)
+}
+
+spec fn times_in(parts: [Part], panel: Panel) -> Int {
+  parts.sum(part => if part.panel == panel { part.count } else { 0 })
+}
+
+spec fn times_wanted(items: [Item], panel: Panel) -> Int {
+  items.sum(item => times_in(item.parts, panel))
+}
+
+fn panels_of(items: [Item]) -> List<Panel> {
+  claim every panel: Panel { result.count_of(panel) == times_wanted(items, panel) }
+  claim every panel in result {
+    any item in items {
+      any part in item.parts { part.panel == panel }
+    }
+  }
+
+  var panels = List<Panel>()
+  for i, item in items {
+    invariant every panel: Panel { panels.count_of(panel) == times_wanted(items[..i], panel) }
+
+    for j, part in item.parts {
+      invariant every panel: Panel {
+        panels.count_of(panel) == times_wanted(items[..i], panel) + times_in(item.parts[..j], panel)
+      }
+
+      panels.extend(List.filled(part.count, part.panel))
+    }
+  }
+
+  panels
+}
+
+// Fails if one of the cabinet's panels can't be cut.
+pub fn item_for(position: Size, cabinet: Cabinet, catalog: Catalog) -> Item {
+  claim if succeeds { is_item_for(result, position, cabinet, catalog) }
+
+  template = catalog.templates.get(cabinet.template_id) else panic("templates aren't deleted")
+  var parts = List<Part>()
+  for row, rule in template.panels {
+    panel = panel_for(position, row, rule, cabinet, catalog)
+    parts.push(Part { panel, count: rule.count * cabinet.quantity })
+  }
+
+  Cabinet { size, quantity, label, .. } = cabinet
+  Item { template_name: template.name, size, quantity, label, parts }
+}
+
+fn panel_for(item: Size, row: Size, rule: PanelRule, cabinet: Cabinet, catalog: Catalog) -> Panel {
+  plywood = catalog.plywoods.get(rule.plywood_id) else panic("a template's plywood exists")
+  length = side_of(rule.name, rule.length, cabinet.size)
+  width = side_of(rule.name, rule.width, cabinet.size)
+  panel = Panel {
+    item,
+    row,
+    name: rule.name,
+    plywood,
+    length,
+    width,
+    grain_matters: rule.grain_matters,
+  }
+
+  if not fits_on_sheet(panel, catalog.saw) { fail too_large(panel, catalog.saw) }
+  panel
+}
+
+fn side_of(name: Str, side: SideRule, size: CabinetSize) -> Span {
+  Span.of(side.applied_to(size)) else fail Problem {
+    reason: "“{name}” needs a {side.dimension.name} of more than {side.allowance} in.",
+  }
+}
+
+fn too_large(panel: Panel, saw: Saw) -> Problem {
+  sheet = trimmed(panel.plywood, saw)
+  is_for_grain = fits_on_sheet(Panel { ..panel, grain_matters: false }, saw)
+  ending = if is_for_grain { " It can't be turned, since its grain matters." } else { "" }
+  Problem {
+    reason: "“{panel.name}” is {panel.length} × {panel.width} in, and a sheet of {panel.plywood.name} gives only {sheet.length()} × {sheet.width()}.{ending}",
+  }
+}

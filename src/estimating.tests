@@ -1,0 +1,84 @@
+import ../share/inches { inch }
+import ../share/job { Quantity }
+import ../share/plan { percent_used }
+import ./plywood { four_by_eight }
+import ./templates { box_template, sized }
+
+pub fn sample_catalog(saw: Saw = Saw {}) -> Catalog {
+  var catalog = Catalog { saw, plywoods: Map(), templates: Map() }
+  catalog.plywoods["birch"] = four_by_eight("Birch", 80)
+  catalog.plywoods["backer"] = four_by_eight("Backer", 30)
+  catalog.templates["box"] = box_template()
+  catalog
+}
+
+pub fn boxes(quantity: Quantity, size: CabinetSize, template_id: Str = "box") -> Cabinet {
+  Cabinet { template_id, size, quantity }
+}
+
+fn reason_against(cabinets: [Cabinet], saw: Saw = Saw {}) -> Text {
+  _ = plan_for(cabinets, sample_catalog(saw)) catch problem { return problem.reason }
+  ""
+}
+
+test "a cabinet's panels are its dimensions less the allowances, times its quantity" {
+  parts = item_for(0, boxes(3, sized(30, 36, 24)), sample_catalog()).parts
+  expect parts.map(it => "{it.count} {it.panel.name} {it.panel.length} x {it.panel.width}")
+    == ["6 Side 36 x 24", "3 Shelf 28 1/2 x 23", "3 Back 35 1/2 x 29 1/2"]
+}
+
+// Two 24-inch sides and a blade are wider than a sheet, so each sheet gives only two sides.
+test "the price is that of the sheets that it takes, which is more than the area suggests" {
+  plan = plan_for([boxes(3, sized(30, 36, 24))], sample_catalog())
+  expect plan.charges().map(it => (it.plywood.name[..], it.sheet_count, it.by_area, it.amount))
+    == [("Birch", 3, 2, 240), ("Backer", 1, 1, 30)]
+  expect plan.total == 270 and plan.panel_count() == 12
+  expect percent_used(plan.sheets) == 55
+}
+
+test "a job with no cabinets costs nothing" {
+  plan = plan_for([], sample_catalog())
+  expect plan.total == 0 and plan.charges().is_empty() and percent_used(plan.sheets) == 0
+}
+
+test "one panel that can't be cut stops the whole estimate, and is named" {
+  good = boxes(1, sized(30, 36, 24))
+  expect reason_against([good, boxes(1, sized(30, 36, 1))])
+    == "“Shelf” needs a depth of more than 1 in."
+  expect reason_against([good, boxes(1, sized(30, 97, 24))])
+    == "“Side” is 97 × 24 in, and a sheet of Birch gives only 96 × 48."
+  expect reason_against([boxes(1, sized(30, 36, 49))]).ends_with("since its grain matters.")
+}
+
+test "a panel as long as the sheet fits until the edges are trimmed" {
+  tall = boxes(1, sized(30, 96, 24))
+  expect reason_against([tall]) == ""
+  expect reason_against([tall], Saw { trim: inch / 4 }).ends_with("gives only 95 1/2 × 47 1/2.")
+}
+
+test "a job may have 2,000 panels and no more" {
+  hundreds = List.filled(10, boxes(50, sized(40, 90, 40)))
+  expect reason_against(hundreds + [boxes(1, sized(30, 36, 24))])
+    == "This job has 2,004 panels. Split it into jobs of up to 2,000."
+  expect plan_for(hundreds, sample_catalog()).panel_count() == 2_000
+}
+
+// Any of these can be cut.
+pub data DrawnBox { width: u8, height: u8, depth: u8, quantity: u8 }
+
+pub fn cabinets_of(drawn: [DrawnBox]) -> List<Cabinet> {
+  drawn[..min(drawn.size, 20)].map(box => {
+    size = sized(Int(box.width) % 43 + 2, Int(box.height) % 92 + 1, Int(box.depth) % 43 + 2)
+    boxes(Int(box.quantity) % 3 + 1, size)
+  })
+}
+
+test "the charges add up to the total, and area alone never asks for more sheets" (
+  drawn: List<DrawnBox>,
+  saw: Saw,
+) {
+  plan = plan_for(cabinets_of(drawn), sample_catalog(saw))
+  expect plan.charges().sum(charge => charge.amount) == plan.total
+  expect plan.charges().sum(charge => charge.sheet_count) == plan.sheets.size
+  expect plan.charges().all(charge => 1 <= charge.by_area <= charge.sheet_count)
+}
