@@ -6,6 +6,9 @@ import ./inches { Inches, inch, longest }
 pub type Name = Text
   where not it.is_blank() and it.char_count() <= 80, "Enter a name of up to 80 characters."
 
+// A long name is shortened to make room.
+pub fn name_of_copy(name: Name) -> Name { "{name.first_bytes(73)} (copy)" }
+
 pub type Note = Text where it.char_count() <= 1_000, "Keep this to 1,000 characters."
 
 pub type Dollars = Decimal(2)

@@ -8,8 +8,10 @@ pub data JobDetails { customer: Name, title: Name, notes: Note = "" }
 pub type Label = Text where it.char_count() <= 80, "Keep this to 80 characters."
 pub type Quantity = Int where 1 <= it <= 99, "Enter from 1 to 99."
 
-// A line of a job. The label may say where the cabinets go.
+// The label may say where the cabinets go.
 pub data Cabinet { template_id: Text, size: CabinetSize, quantity: Quantity = 1, label: Label = "" }
+
+pub data Line { key id: Text, cabinet: Cabinet }
 
 // A job is laid out afresh each time that it's shown, and these keep that quick.
 pub const max_cabinets = 200

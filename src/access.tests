@@ -1,20 +1,25 @@
 import server/access_test { Customer }
 import server/scenarios { anonymous }
 import server/two_worlds
+import ../share/job { JobDetails }
+import ../share/template { Template }
 import ./account { joined, signed_in }
+import ./jobs { add_kitchen, set_quantity }
 import ./main { play }
 import ./people { invited }
+import ./templates { ListedTemplate, stock_shop }
 
 // This finds each export by itself, and fails if one lets an estimator see or change what's
 // another's, or use what's only for owners. What the whole shop shares is listed here.
 test "each route keeps users apart" with scenarios {
   set_time_limit(5m)
-  access_test.run(play, set_up_users, [
+  access_test.run(play_with_catalog, set_up_users, [
     :shared("/_calls/account/join"),
     :shared("/_calls/reset/*"),
     :shared("/_calls/plywood/list"),
     :shared("/_calls/shop/details"),
     :shared("/_calls/templates/list /_calls/templates/one"),
+    :shared_input("/_calls/cabinets/*", "template_id"),
   ])
 }
 
@@ -34,18 +39,47 @@ test "only an owner can tell what an estimator's email address is" with scenario
   })
 }
 
+test "an estimator can't tell that another has a job" with scenarios {
+  set_time_limit(5m)
+  two_worlds.run(play, worlds => {
+    (ann, bo, box) = (joined("ann"), joined("bo"), stock_shop(signed_in("owner")))
+    own_id = add_kitchen(bo, box)
+    details = JobDetails { customer: "Okafor", title: "Study" }
+    _ = worlds.secretly(owner: ann, outsiders: [bo, anonymous()], () => {
+      ann.post_call(Server.jobs.add(details))
+    })
+
+    set_quantity(bo, own_id, 2)  // The test can't make up a call whose ids have to agree.
+  })
+}
+
 // What an estimator may use follows `except`, so that a route that's added later is refused too.
 const only_for_owners = """
   /_calls/people/* /_calls/plywood/* /_calls/shop/* /_calls/starter_catalog/* /_calls/templates/*
+  /_calls/jobs/hand_over
   except /_calls/plywood/list /_calls/shop/details /_calls/templates/list /_calls/templates/one
   """
+
+fn play_with_catalog(scene: fn()) {
+  play(() => {
+    _ = stock_shop(signed_in("owner"))
+    scene()
+  })
+}
 
 // This is called for each of two users, on one server. If the test can't make an export work, it
 // prints a line to add here, and a release waits for that.
 fn set_up_users(name: Str) -> Customer {
-  (user, signed_out, owner) = (joined(name), joined("old-{name}"), signed_in("owner"))
+  ((user, user_id), signed_out, owner) = (invited(name), joined("old-{name}"), signed_in("owner"))
   expect signed_out.post("/_calls/sign_out", "").status() == 204
   (leaver, leaver_id) = invited("left-{name}", :owner)
+  ListedTemplate { id: box, template, .. } = copy owner.send(Server.templates.list())[0]
+  variant = Template { ..template, name: "Box {access_test.names.find(name) else 0}" }
+  _ = owner.send(Server.templates.add(variant))
+
+  _ = add_kitchen(leaver, box, "left-{name}")
+  set_quantity(user, add_kitchen(user, box, name), 2)
+  owner.send(Server.jobs.hand_over(add_kitchen(owner, box, name), user_id))
   Customer {
     people: [user],
     staff: [copy owner],  // They may see every user's data.

@@ -3,6 +3,9 @@ import server/backend
 import server/http
 import ./account
 import ./account_mail
+import ./cabinets
+import ./estimates
+import ./jobs
 import ./people
 import ./plywood
 import ./reset
@@ -21,6 +24,9 @@ pub fn config() -> http.Config {
 // A file's add_routes serves its queries and mutations.
 pub fn add(edit router: backend.Router) {
   account.add_routes(edit router)
+  cabinets.add_routes(edit router)
+  estimates.add_routes(edit router)
+  jobs.add_routes(edit router)
   people.add_routes(edit router)
   plywood.add_routes(edit router)
   reset.add_routes(edit router)

@@ -1,9 +1,11 @@
 // What the server saves, and the rules that it follows. Rows are held in memory, and each change is
 // synced to a log on disk before the reply is sent.
 import server/members
+import server/private_rows { Private }
 import server/saved_state
 import server/store
 import ../share/catalog { Plywood, Shop }
+import ../share/job { JobDetails, Line }
 import ../share/template { Template }
 import ./roles
 import ./roles { Role }
@@ -18,12 +20,22 @@ pub data SavedPlywood { plywood: Plywood, priced_at: Moment }
 // A retired template stays in the jobs that have it, and can't be added to others.
 pub data SavedTemplate { template: Template, is_retired: Bool = false }
 
+// A job is saved as a private row, whose owner is its estimator.
+pub data SavedJob { details: JobDetails, lines: List<Line> = [], changed_at: Moment }
+
+pub data JobIndexes { estimator: store.Index<Text> }
+
+pub JobIndexes is store.Indexes<Text, Private<SavedJob>> {
+  fn add_keys(edit self, _id: Text, job: Private<SavedJob>) { @estimator.add(job.owner) }
+}
+
 pub type State {
   // By user id. Show these to others, and not email addresses.
   pub names: store.Table<Text, UserName> = store.Table(),
   pub shop: Shop = Shop {},
   pub plywoods: store.Table<Text, SavedPlywood> = store.Table(),    // by id
   pub templates: store.Table<Text, SavedTemplate> = store.Table(),  // by id
+  pub jobs: store.Table<Text, Private<SavedJob>, store.InMemory, JobIndexes> = store.Table(),
 }
 
 pub State is store.Tables
@@ -47,7 +59,7 @@ pub State is saved_state.Stored {
   // This runs after every change, whichever mutation made it. If a rule is broken, nothing is
   // saved.
   fn rules(before: State, after: State, edit tx: saved_state.Tx) {
-    State { names, shop, plywoods, templates } = after
+    State { names, shop, plywoods, templates, jobs } = after
     is_owner = roles.is_owner(tx.role)
 
     only_own_name = names.all_changes(before.names, (member_id, _, _) => member_id == tx.user_id)
@@ -57,6 +69,13 @@ pub State is saved_state.Stored {
       and plywoods.all_changes(before.plywoods, (_, _, _) => false)
       and templates.all_changes(before.templates, (_, _, _) => false)
     tx.guard_rule("only an owner changes the catalog", is_owner or is_same_catalog)
+
+    keeps_templates = templates.all_changes(before.templates, (_, _, now) => now is not none)
+    tx.guard_rule("a template is never deleted", keeps_templates)
+
+    only_own_jobs = jobs.all_old_rows(before.jobs, job => job.owner == tx.user_id)
+      and jobs.all_new_values(before.jobs, job => job.owner, id => id == tx.user_id)
+    tx.guard_rule("only its estimator or an owner changes a job", is_owner or only_own_jobs)
   }
 
   // These are true of all the rows, and a new release tests them as it starts.

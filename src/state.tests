@@ -8,10 +8,16 @@ fn saved_plywood(name: Str) -> SavedPlywood {
   SavedPlywood { plywood: four_by_eight(name, 80), priced_at: Moment.epoch() }
 }
 
+fn job_of(estimator_id: Str, title: Str = "Kitchen") -> Private<SavedJob> {
+  details = JobDetails { customer: "Ruiz", title }
+  Private(estimator_id, SavedJob { details, changed_at: Moment.epoch() })
+}
+
 fn sample_state() -> State {
   var sample = State {}
   for id in ["birch", "backer", "spare"] { sample.plywoods.put(id, saved_plywood(id)) }
   sample.templates.put("box", SavedTemplate { template: box_template() })
+  sample.jobs.put("kitchen", job_of("ann"))
   sample
 }
 
@@ -44,4 +50,17 @@ test "a template's plywood exists" {
   expect broken_rule("olga", db => db.plywoods.remove("backer")) == rule
   of_oak = SavedTemplate { template: box_template("oak") }
   expect broken_rule("olga", db => db.templates.put(each("box", "new"), of_oak)) == rule
+}
+
+test "a template is never deleted" {
+  expect broken_rule("olga", db => db.templates.remove("box")) == "a template is never deleted"
+}
+
+test "only its estimator or an owner changes a job" {
+  rule = "only its estimator or an owner changes a job"
+  (user_id, expected) = each(("olga", ""), ("ann", ""), ("bo", rule))
+  expect broken_rule(user_id, db => db.jobs.put("kitchen", job_of("ann", "Bath"))) == expected
+  expect broken_rule(user_id, db => db.jobs.put("new", job_of("ann"))) == expected
+  expect broken_rule(user_id, db => db.jobs.remove("kitchen")) == expected
+  expect broken_rule(each("ann", "bo"), db => db.jobs.put("kitchen", job_of("bo"))) == rule
 }

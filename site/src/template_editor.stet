@@ -2,6 +2,7 @@
 import editing { Draft }
 import icons { Icon }
 import router
+import ../../share/catalog { name_of_copy }
 import ../../share/template {
   CabinetSize, Dimension, PanelRule, SideRule, Template, max_panel_rules,
 }
@@ -18,7 +19,7 @@ view NewTemplateScreen(like: Text? = none) at "/templates/new" in Shell {
   live model = @all_templates.first_where(listed => listed.id == like)?.template
   var draft = Draft<Template>.blank().preset((edit new) => {
     if @model is some(original) {
-      new.set(Template { ..original, name: "{original.name.first_bytes(70)} (copy)" })
+      new.set(Template { ..original, name: name_of_copy(original.name) })
     } else {
       start_row(edit new.panels.add(), 0, @plywoods)
     }

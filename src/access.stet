@@ -1,0 +1,45 @@
+// Who may see and change a job. Jobs are private rows, and `read_job` is the only way into one. The
+// catalog needs nothing here, since everyone reads it and its mutations take `Staff`.
+import calls
+import server/backend { User }
+import server/private_rows { Private }
+import ./roles
+import ./state { SavedJob, State }
+
+// A job that the user may read and change, with the id of the estimator that it belongs to.
+pub data OpenJob { id: Text, estimator_id: Text, job: SavedJob }
+
+fn may_open(user: User, stored: Private<SavedJob>) -> Bool {
+  stored.owner == user.id or roles.is_owner(user.role)
+}
+
+pub fn read_job(user: User, stored: Private<SavedJob>) -> read SavedJob? {
+  from stored
+
+  // A job is read only by its estimator or an owner.
+  claim if result is not none {
+    stored.owner == user.id or user.role >= roles.Role.owner.rank()
+  }
+
+  if not may_open(user, stored) { return none }
+  stored.read(private_rows.read_as(stored.owner))
+}
+
+// Someone else's job gets the same answer as one that doesn't exist.
+pub fn job(db: State, user: User, id: Str) -> OpenJob {
+  if db.jobs.get(id) is some(stored) and read_job(user, stored) is some(saved) {
+    return OpenJob { id, estimator_id: stored.owner, job: saved }
+  }
+
+  fail calls.not_found("That job has been deleted, or belongs to another estimator.")
+}
+
+pub fn jobs(db: State, user: User) -> List<OpenJob> {
+  ids = if roles.is_owner(user.role) {
+    db.jobs.all().keys()
+  } else {
+    db.jobs.all_with_key(it => it.estimator, user.id).keys()
+  }
+
+  ids.map(id => job(db, user, id))
+}

@@ -1,0 +1,53 @@
+// What a job would take and cost today. Nothing here is saved.
+import server/backend { User }
+import ../share/job { JobDetails, Line }
+import ../share/plan { Plan }
+import ./access
+import ./estimating { Catalog, item_for, plan_for }
+import ./jobs { ListedJob }
+import ./state { SavedJob, State }
+
+// `problem` says why one of its panels can't be cut.
+pub data ShownLine { line: Line, template_name: Text, problem: Text? }
+
+pub type Estimate = priced(Plan) | unpriced(reason: Text)
+
+pub data ShownJob {
+  summary: ListedJob,
+  details: JobDetails,
+  lines: List<ShownLine>,
+  estimate: Estimate,
+}
+
+export query of_job(user: User, db: State, id: Text) -> ShownJob {
+  (open, catalog) = (access.job(db, user, id), catalog_in(db))
+  ShownJob {
+    summary: jobs.listed(db, open),
+    details: open.job.details,
+    lines: open.job.lines.map(line => shown_line(line, catalog)),
+    estimate: estimate(open.job, catalog),
+  }
+}
+
+pub fn catalog_in(db: State) -> Catalog {
+  var catalog = Catalog { saw: db.shop.saw, plywoods: Map(), templates: Map() }
+  for row in db.plywoods.all() { catalog.plywoods[row.key()] = row.value().plywood }
+  for row in db.templates.all() { catalog.templates[row.key()] = row.value().template }
+  catalog
+}
+
+pub fn estimate(job: SavedJob, catalog: Catalog) -> Estimate {
+  if job.lines.is_empty() {
+    return :unpriced("Add a cabinet to see its sheets and its price.")
+  }
+
+  cabinets = job.lines.map(line => line.cabinet)
+  :priced(plan_for(cabinets, catalog) catch problem { return :unpriced(problem.reason) })
+}
+
+fn shown_line(line: Line, catalog: Catalog) -> ShownLine {
+  template = catalog.templates.get(line.cabinet.template_id) else panic("templates aren't deleted")
+  var shown = ShownLine { line, template_name: template.name, problem: none }
+  _ = item_for(0, line.cabinet, catalog) catch problem { shown.problem = problem.reason }
+  shown
+}

@@ -1,0 +1,85 @@
+// A job is a customer's list of cabinets. access.stet says whose it is.
+import calls { Edit, Seen }
+import fields
+import server/backend { Staff, Tx, User }
+import server/private_rows { Private }
+import ../share/catalog
+import ../share/job { JobDetails }
+import ./access { OpenJob }
+import ./account
+import ./state { SavedJob, State }
+
+pub data ListedJob {
+  key id: Text,
+  customer: Text,
+  title: Text,
+  estimator: Text,
+  cabinet_count: Int,
+  changed_at: Moment,
+}
+
+pub ListedJob is fields.Fields
+
+pub fn listed(db: State, open: OpenJob) -> ListedJob {
+  ListedJob {
+    id: open.id,
+    customer: open.job.details.customer,
+    title: open.job.details.title,
+    estimator: account.name_of(db, open.estimator_id),
+    cabinet_count: open.job.lines.sum(line => line.cabinet.quantity),
+    changed_at: open.job.changed_at,
+  }
+}
+
+pub fn save(edit db: State, tx: Tx, open: OpenJob) {
+  db.jobs.put(open.id, Private(open.estimator_id, SavedJob { ..open.job, changed_at: tx.now }))
+}
+
+export query list(user: User, db: State) -> List<ListedJob> {
+  access.jobs(db, user).map(open => listed(db, open))
+}
+
+export mutation add(user: User, edit db: State, edit tx: Tx, details: JobDetails) -> Text {
+  id = tx.new_id()
+  db.jobs.insert(id, Private(user.id, SavedJob { details, changed_at: tx.now }))
+  id
+}
+
+export mutation update(
+  user: User,
+  edit db: State,
+  edit tx: Tx,
+  id: Text,
+  change: Edit<JobDetails>,
+) -> JobDetails {
+  var open = access.job(db, user, id)
+  open.job.details = change.over(open.job.details)
+  save(edit db, tx, open)
+  open.job.details
+}
+
+// Starts a job of the user's own with the same cabinets, as for a second option. Returns its id.
+export mutation duplicate(user: User, edit db: State, edit tx: Tx, id: Text) -> Text {
+  var job = access.job(db, user, id).job
+  job.details.title = catalog.name_of_copy(job.details.title)
+  copy_id = tx.new_id()
+  save(edit db, tx, OpenJob { id: copy_id, estimator_id: user.id, job })
+  copy_id
+}
+
+export mutation hand_over(owner: Staff, edit db: State, edit tx: Tx, id: Text, estimator_id: Text) {
+  open = access.job(db, User.of_staff(owner), id)
+  can_sign_in =
+    tx.members.get(estimator_id) is some(member) and not (member.invited or member.disabled)
+  if not can_sign_in {
+    fail calls.invalid("That person can't sign in, so they can't take a job.")
+  }
+
+  save(edit db, tx, OpenJob { ..open, estimator_id })
+}
+
+export mutation delete(user: User, edit db: State, seen: Seen<ListedJob>) {
+  open = access.job(db, user, seen.value.id)
+  seen.check_unchanged(listed(db, open))
+  db.jobs.remove(open.id)
+}
