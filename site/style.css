@@ -41,6 +41,26 @@
   .rule > :nth-child(n + 3) { grid-column: 1 / -1 }
 }
 
+/* A job */
+.workbench { display: grid; grid-template-columns: minmax(0, 1fr) 20rem; gap: 1rem; align-items: start }
+.cabinets { --sketch-size: 2.25rem }
+.cabinets > li { flex-wrap: nowrap }
+.new-cabinet { display: grid; grid-template-columns: 1fr 2fr; gap: .75rem; max-width: none; padding: 1rem; border-radius: var(--radius); background: var(--muted) }
+.new-cabinet > .count-and-label { grid-area: 2 / 1 / auto / -1; margin-inline-end: 9.25rem }
+.new-cabinet > button { grid-area: 2 / 2; place-self: end; background: var(--card); border: 1px solid var(--input) }
+.count-and-label { display: grid; grid-template-columns: 5.5rem 1fr; gap: .75rem }
+.price-card .total { font-size: 2.25rem; font-weight: 700; line-height: 1; letter-spacing: -.02em }
+.by-area { padding: .625rem .75rem; border-radius: var(--radius); background: var(--muted); font-size: .875rem }
+
+@media (width < 70rem) {
+  .workbench { grid-template-columns: minmax(0, 1fr) }
+}
+
+@media (width < 40rem) {
+  .new-cabinet { grid-template-columns: 1fr; padding: .75rem }
+  .new-cabinet > .count-and-label, .new-cabinet > button { grid-area: auto; margin: 0; justify-self: stretch }
+}
+
 /* Signing in */
 .welcome { display: grid; place-items: center; min-height: 100dvh; padding: 1rem }
 .sign-in { width: 100%; max-width: 24rem; margin-inline: auto }

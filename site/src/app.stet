@@ -2,10 +2,10 @@
 // import that file here.
 import calls { CallError }
 import site
-import ../../src/account
-import ./first_steps { FirstSteps }
-import ./layout { Layout, Shell }
+import ./layout { Layout }
 import ./account_screen
+import ./job_screen
+import ./jobs_screen
 import ./people_screen
 import ./reset_screens
 import ./shop_screen
@@ -16,12 +16,6 @@ import ./templates_screen
 // The page's settings, which an ordinary app leaves as they are.
 const config = site.Config {}
 
-view Home() at "/" in Shell {
-  live me = await Server.account.me()
-
-  <FirstSteps is_owner={@me.is_owner}/>
-}
-
 // This takes a screen's place if there's no such address, or if a query that the screen awaits is
 // refused.
 view ErrorPage(error: CallError) at else in Layout {
@@ -31,7 +25,7 @@ view ErrorPage(error: CallError) at else in Layout {
   } else {
     <main class="flow narrow">
       <h1>{error.message}</h1>
-      <a href="/">"Back to the shop"</a>
+      <a href="/">"Back to the jobs"</a>
     </main>
   }
 }

@@ -14,3 +14,13 @@ pub view CabinetSketch(size: CabinetSize) {
     <rect class="front" y={slant} width={width} height={height}/>
   </svg>
 }
+
+// Each line of a job has a number and a tint, which its panels have in the drawings too.
+pub view ItemNumber(position: Size) {
+  <span class="item-number" style.background-color="hsl({hue_of(position)} 55% 80%)">
+    "{position + 1}"
+  </span>
+}
+
+// Steps of this size keep neighbors' tints far apart.
+pub fn hue_of(position: Size) -> Int { (36 + position * 137) % 360 }

@@ -35,6 +35,7 @@ pub view Shell(children: view()) in Layout {
     <header>
       <a class="brand" href="/"><Icon name={icons.layout_dashboard}/>"Cabinet Quotes"</a>
       <nav>
+        <NavLink href="/" icon={icons.hammer} label="Jobs"/>
         <NavLink href="/templates" icon={icons.ruler} label="Templates"/>
         <NavLink href="/plywood" icon={icons.layers} label="Plywood"/>
         if @me.is_owner {
@@ -56,7 +57,8 @@ pub view Shell(children: view()) in Layout {
 }
 
 view NavLink(href: Href, icon: icons.Drawing, label: Str) {
-  live is_current = "{href}" == "/{router.segments().first() else ""}"
+  live section = router.segments().first() else ""
+  live is_current = "{href}" == if @section == "jobs" { "/" } else { "/{@section}" }
 
   <a href={href} aria-current={if @is_current { "page" }}>
     <Icon name={icon}/>{label}

@@ -19,3 +19,5 @@ pub fn formula(side: SideRule) -> Text {
     "({side.dimension.name} − {side.allowance})"
   }
 }
+
+pub fn sheet_count(count: Int) -> Text { count.with_noun("sheet", "sheets") }

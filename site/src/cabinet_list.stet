@@ -1,0 +1,139 @@
+// A job's cabinets, with the forms that add and change them.
+import calls
+import editing { Draft }
+import icons { Icon }
+import ../../share/job { Cabinet, Line }
+import ../../src/cabinets
+import ../../src/estimates { ShownLine }
+import ../../src/templates { ListedTemplate }
+import ./cabinet_sketch { CabinetSketch, ItemNumber }
+import ./form_parts { Field, FormButtons, FormDialog, SizeFields }
+import ./wording { outside_size }
+
+pub view CabinetList(job_id: Text, lines: [ShownLine], all_templates: [ListedTemplate]) {
+  live offered = all_templates.filter(listed => not listed.is_retired)
+
+  <div class="card stack">
+    <h2>"Cabinets"</h2>
+    if not lines.is_empty() {
+      <ul class="list cabinets">
+        for i, shown in lines key shown.line.id {
+          <CabinetRow job_id={job_id} position={i} shown={shown} all_templates={all_templates}/>
+        }
+      </ul>
+    }
+    if @offered.is_empty() {
+      <p class="empty">"An owner has to write a template before cabinets can be added."</p>
+    } else {
+      <NewCabinetForm job_id={job_id} offered={@offered}/>
+    }
+  </div>
+}
+
+view CabinetRow(job_id: Text, position: Size, shown: ShownLine, all_templates: [ListedTemplate]) {
+  live cabinet = shown.line.cabinet
+  live decision = calls.deciding_on(shown.line)
+  live offered = all_templates.filter(it => not it.is_retired or it.id == @cabinet.template_id)
+  var is_editing = false
+
+  <li>
+    <ItemNumber position={position}/>
+    <CabinetSketch size={@cabinet.size}/>
+    <div class="grow">
+      <strong>"{@cabinet.quantity} × {shown.template_name}"</strong>
+      if not @cabinet.label.is_blank() { <span class="muted">" {@cabinet.label}"</span> }
+      <small>{outside_size(@cabinet.size)}</small>
+      if shown.problem is some(problem) { <small class="danger">{problem}</small> }
+    </div>
+    <button
+      class="ghost icon small"
+      aria-label="Edit cabinet {position + 1}"
+      on.click={@is_editing = true}
+    >
+      <Icon name={icons.pencil}/>
+    </button>
+    <button
+      class="ghost icon small"
+      aria-label="Remove cabinet {position + 1}"
+      on.click={await Server.cabinets.remove(job_id, @decision.seen)}
+    >
+      <Icon name={icons.trash_2}/>
+    </button>
+    if @is_editing {
+      <EditCabinetDialog
+        job_id={job_id}
+        line={shown.line}
+        offered={@offered}
+        on.close={@is_editing = false}
+      />
+    }
+  </li>
+}
+
+view NewCabinetForm(job_id: Text, offered: [ListedTemplate]) {
+  // The next cabinet is often of the same kind as the last.
+  var last_used = ""
+  live suggested = offered.first_where(listed => listed.id == @last_used) else offered[0]
+  var draft = Draft<Cabinet>.blank().preset((edit new) => {
+    new.template_id.set(@suggested.id)
+    new.size.set(@suggested.template.usual_size)
+  })
+
+  <form
+    class="new-cabinet"
+    edits={edit @draft}
+    key={job_id}
+    on.submit={
+      await Server.cabinets.add(job_id, form)
+      @last_used = @draft.template_id.text()
+      form.reset()
+    }
+  >
+    <CabinetFields cabinet={edit @draft} offered={offered} takes_usual_size={true}/>
+    <button><Icon name={icons.plus}/>"Add cabinet"</button>
+  </form>
+}
+
+view EditCabinetDialog(job_id: Text, line: Line, offered: [ListedTemplate], on.close) {
+  var draft = Draft.of(line.cabinet)
+
+  <FormDialog title="Edit cabinet" on.close={on.close()}>
+    <form
+      edits={edit @draft}
+      key={line.id}
+      on.submit={
+        await Server.cabinets.update(job_id, line.id, form)
+        on.close()
+      }
+    >
+      <CabinetFields cabinet={edit @draft} offered={offered} takes_usual_size={false}/>
+      <FormButtons save="Save" on.cancel={on.close()}/>
+    </form>
+  </FormDialog>
+}
+
+// With `takes_usual_size`, choosing a template fills in its size.
+view CabinetFields(
+  edit cabinet: Draft<Cabinet>,
+  offered: [ListedTemplate],
+  takes_usual_size: Bool,
+) {
+  fn follow_template() {
+    chosen = offered.first_where(listed => listed.id == @cabinet.template_id.text()) else return
+    if takes_usual_size { @cabinet.size.set(chosen.template.usual_size) }
+  }
+
+  <label>
+    "Template"
+    <select value={edit @cabinet.template_id} on.change={follow_template()}>
+      for listed in offered {
+        <option value={listed.id}>{listed.template.name}</option>
+      }
+    </select>
+  </label>
+  <SizeFields size={edit @cabinet.size}/>
+  <div class="count-and-label">
+    <Field label="Quantity" value={edit @cabinet.quantity} inputmode="numeric" required/>
+    <Field label="Label, if any" value={edit @cabinet.label} placeholder="Left of the stove"/>
+  </div>
+}

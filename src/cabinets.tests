@@ -1,0 +1,117 @@
+// An estimator's work on a job, through the page.
+import test_tabs { BrowserTab, css }
+import server/scenarios { becomes_true, wait }
+import ./account { joined, signed_in }
+import ./jobs { add_kitchen, shown }
+import ./main { play }
+import ./people { invited }
+import ./plywood { set_price }
+import ./templates { stock_shop }
+import ./starter_catalog
+
+with scenarios, test_tabs
+
+fn total(tab: BrowserTab) -> Text { tab.texts(css(".price-card .total")).join("") }
+
+test "an estimator starts a job, and its price follows each cabinet" {
+  play(() => {
+    _ = stock_shop(signed_in("owner"))
+    tab = joined("ann").open_tab("/")
+    expect tab.is_visible("There are no jobs yet. Start one with New job.")
+    tab.click("New job")
+    tab.type("Customer", "Ruiz")
+    tab.type("Job", "Kitchen")
+    tab.click("Start job")
+    expect tab.is_visible("Add a cabinet to see its sheets and its price.")
+
+    expect tab.value("Height") == "36"
+    tab.type("Quantity", "3")
+    tab.click("Add cabinet")
+    expect total(tab) == "$270.00"
+    expect tab.texts(css(".charges small, .charges .number"))
+      == ["3 sheets at $80.00", "$240.00", "1 sheet at $30.00", "$30.00"]
+    expect tab.is_visible("By area alone you'd have counted 3 sheets, and lost $80.00.")
+
+    // At this depth two rows of sides fit on a sheet.
+    tab.click("Edit cabinet 1")
+    tab.type(css("dialog .side-by-side > :nth-child(3) input"), "23 15/16")
+    tab.click("Save")
+    expect tab.is_visible("30 W × 36 H × 23 15/16 D") and total(tab) == "$190.00"
+    expect tab.is_visible("By area alone you'd have counted 3 sheets too.")
+
+    tab.click("Remove cabinet 1")
+    expect total(tab) == ""
+  })
+}
+
+test "a cabinet that can't be cut is marked, and the job has no price until it's mended" {
+  play(() => {
+    owner = signed_in("owner")
+    tab = owner.open_tab("/jobs/{add_kitchen(owner, stock_shop(owner))}")
+    tab.type("Height", "100")
+    tab.click("Add cabinet")
+    expect tab.texts(css(".cabinets li:nth-child(2) .danger"))
+      == ["“Side” is 100 × 24 in, and a sheet of Birch gives only 96 × 48."]
+    expect tab.count(css(".cabinets .danger")) == 1 and total(tab) == ""
+    tab.click("Remove cabinet 2")
+    expect total(tab) == "$270.00"
+  })
+}
+
+test "choosing a template fills in its usual size, and it's offered again for the next cabinet" {
+  play(() => {
+    owner = signed_in("owner")
+    owner.send(Server.starter_catalog.load())
+    all_templates = owner.send(Server.templates.list())
+    tab = owner.open_tab("/jobs/{add_kitchen(owner, all_templates[0].id)}")
+    tab.type("Template", all_templates[3].id)
+    expect tab.value("Height") == "84"
+    tab.type("Height", "90")
+    tab.click("Add cabinet")
+    expect tab.texts(css(".cabinets strong")) == ["3 × Base cabinet", "1 × Tall pantry"]
+    expect tab.value("Template") == all_templates[3].id and tab.value("Height") == "84"
+  })
+}
+
+test "an open job follows the owner's new price" {
+  play(() => {
+    (owner, ann) = (signed_in("owner"), joined("ann"))
+    tab = ann.open_tab("/jobs/{add_kitchen(ann, stock_shop(owner))}")
+    set_price(owner, "Birch", 100)
+    expect becomes_true(15s, () => total(tab) == "$330.00")
+  })
+}
+
+test "a cabinet is added once, whatever the network does" {
+  play(() => {
+    owner = signed_in("owner")
+    id = add_kitchen(owner, stock_shop(owner))
+    tab = owner.open_tab("/jobs/{id}")
+    tab.set_network(each(:lost_request(1), :lost_reply(1), :repeat(5s)))
+    tab.click("Add cabinet")
+    wait(45s)
+    expect shown(owner, id).lines.size == 2
+  })
+}
+
+test "an owner copies a job, hands the copy over, and deletes the first" {
+  play(() => {
+    (owner, (bo, bo_id)) = (signed_in("owner"), invited("bo"))
+    id = add_kitchen(owner, stock_shop(owner))
+    tab = owner.open_tab("/jobs/{id}")
+    tab.click("More for this job")
+    tab.click("Make a copy")
+    tab.click("More for this job")
+    tab.click("Hand over…")
+    tab.type("To", bo_id)
+    tab.click("Hand over")
+    expect tab.is_visible("For Ruiz, by bo")
+    expect bo.open_tab("/").texts(css("tbody tr > *"))[..3] == ["Ruiz", "Kitchen (copy)", "3"]
+
+    tab.visit("/jobs/{id}")
+    tab.click("More for this job")
+    tab.click("Delete job")
+    tab.click("Delete")
+    expect tab.address() == "/" and tab.count(css("tbody tr")) == 1
+  })
+}
