@@ -15,6 +15,8 @@
 .tiles.large { grid-template-columns: repeat(auto-fill, minmax(min(27rem, 100%), 1fr)) }
 .tiles > li { margin: 0 }
 
+@media print { .screen-only { display: none } }
+
 /* A sheet of plywood looks the same by day and by night. */
 :root { --veneer: #ecd9b4; --veneer-edge: #b8935a; --pencil: #3d2b17 }
 

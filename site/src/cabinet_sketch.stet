@@ -17,7 +17,7 @@ pub view CabinetSketch(size: CabinetSize) {
 
 // Each line of a job has a number and a tint, which its panels have in the drawings too.
 pub view ItemNumber(position: Size) {
-  <span class="item-number" style.background-color="hsl({hue_of(position)} 55% 80%)">
+  <span class="item-number" style.background-color="hsl({hue_of(position)} 44% 80%)">
     "{position + 1}"
   </span>
 }

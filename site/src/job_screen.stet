@@ -11,6 +11,7 @@ import ../../src/templates
 import ./cabinet_list { CabinetList }
 import ./job_forms { EditJobDialog, HandOverDialog }
 import ./layout { Shell }
+import ./plan_tabs { PlanTabs }
 import ./price_card { PriceCard }
 
 view JobScreen(id: Text) at "/jobs/{id}" in Shell {
@@ -25,6 +26,7 @@ view JobScreen(id: Text) at "/jobs/{id}" in Shell {
     <CabinetList job_id={id} lines={@job.lines} all_templates={@all_templates}/>
     <PriceCard job={@job}/>
   </div>
+  if @job.estimate is :priced(plan) { <PlanTabs plan={plan}/> }
 }
 
 view JobHeader(job: ShownJob, is_owner: Bool) {

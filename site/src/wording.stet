@@ -2,6 +2,7 @@
 import locale
 import ../../share/catalog { Dollars }
 import ../../share/inches { Inches }
+import ../../share/sheet { Panel }
 import ../../share/template { CabinetSize, SideRule }
 
 pub fn money(amount: Dollars) -> Text { locale.money(amount, "USD") }
@@ -21,3 +22,6 @@ pub fn formula(side: SideRule) -> Text {
 }
 
 pub fn sheet_count(count: Int) -> Text { count.with_noun("sheet", "sheets") }
+
+// Names a panel by its line of the job and its row of the template, as in 3B.
+pub fn mark(panel: Panel) -> Text { "{panel.item + 1}{Char(u8(Int('A') + panel.row))}" }

@@ -1,0 +1,87 @@
+// The drawings and the cut list, read back from the page. A unit of a drawing is 1/32 inch.
+import test_tabs { BrowserTab, css }
+import server/scenarios
+import ../share/inches { Inches }
+import ./account { signed_in }
+import ./jobs { add_kitchen }
+import ./main { play }
+import ./templates { stock_shop }
+
+fn open_kitchen() -> BrowserTab {
+  owner = signed_in("owner")
+  owner.open_tab("/jobs/{add_kitchen(owner, stock_shop(owner))}")
+}
+
+fn rectangle(tab: BrowserTab, selector: Str) -> Text {
+  sides = ["width", "height", "x", "y"].map(name => {
+    Inches(tab.attribute(css(selector), name)?.to_int() else panic("{selector} has no {name}"))
+  })
+
+  "{sides[0]} x {sides[1]} at {sides[2]}, {sides[3]}"
+}
+
+// Gives each panel on a sheet, with the rectangle that's drawn for it.
+pub fn drawn_on(tab: BrowserTab, number: Int) -> List<Text> {
+  panels = "figure:nth-child({number}) svg > .panel"
+  (names, offcuts) = (
+    tab.texts(css("{panels} text:first-child")),
+    tab.count(css("figure:nth-child({number}) .offcut")),
+  )
+  List.filled_by(tab.count(css(panels)), i => {
+    "{names[i]}: {rectangle(tab, "{panels}:nth-of-type({offcuts + i + 1}) rect")}"
+  })
+}
+
+test "every sheet is drawn, with each panel to scale" with scenarios, test_tabs {
+  play(() => {
+    tab = open_kitchen()
+    expect tab.texts(css("figcaption span"))
+      == ["Birch, 80% used", "Birch, 37% used", "Birch, 37% used", "Backer, 68% used"]
+    expect tab.attribute(css("figure:first-child svg"), "viewBox") == "0 0 3072 1536"
+
+    sides: List<Text> = ["1A Side: 36 x 24 at 0, 0", "1A Side: 36 x 24 at 36 1/8, 0"]
+    shelves = ["0", "28 5/8", "57 1/4"].map(left => "1B Shelf: 28 1/2 x 23 at {left}, 24 1/8")
+    expect drawn_on(tab, 1) == sides + shelves
+    expect drawn_on(tab, 2) == sides and drawn_on(tab, 3) == sides
+
+    // Only the backs may be turned, and they're the only panels without stripes.
+    expect drawn_on(tab, 4)
+      == ["0", "29 5/8", "59 1/4"].map(left => "1C Back: 29 1/2 x 35 1/2 at {left}, 0")
+    expect tab.count(css(".grain")) == 9 and tab.count(css("figure:nth-child(4) .grain")) == 0
+    expect tab.texts(css("figure:nth-child(2) .offcut text")).sorted()
+      == ["23 3/4 × 24", "96 × 23 7/8"]
+  })
+}
+
+test "a sheet's cuts are listed in order, and the chosen one is marked" with scenarios, test_tabs {
+  play(() => {
+    tab = open_kitchen()
+    tab.click("Cuts for sheet 1")
+    tab.click("Next sheet")
+    expect tab.texts(css(".cut-steps li")) == [
+      "Rip at 24 from 96 × 48",
+      "Crosscut at 36 from 96 × 24",
+      "Crosscut at 36 from 59 7/8 × 24",
+    ]
+    expect tab.texts(css(".panel-key li")) == ["1A Side, 2 at 36 × 24"]
+    expect rectangle(tab, ".blade") == "96 x 1/8 at 0, 24"
+
+    tab.click(css(".cut-steps li:nth-child(3) button"))
+    expect rectangle(tab, ".piece") == "59 7/8 x 24 at 36 1/8, 0"
+    expect rectangle(tab, ".blade") == "1/8 x 24 at 72 1/8, 0"
+  })
+}
+
+test "the cut list has each panel's count, size and sheets" with scenarios, test_tabs {
+  play(() => {
+    tab = open_kitchen()
+    expect tab.is_visible("Sheets (4)")
+    tab.click("Panels (12)")
+    expect tab.texts(css("tbody tr > *")).join(" | ")
+      == [
+        "1A | Side | Box | 6 | 36 | 24 | Birch | Along its length | 1, 2, 3",
+        "1B | Shelf | Box | 3 | 28 1/2 | 23 | Birch | Along its length | 1",
+        "1C | Back | Box | 3 | 35 1/2 | 29 1/2 | Backer | Either way | 4",
+      ].join(" | ")
+  })
+}
