@@ -1,10 +1,11 @@
-// Who may see and change a job. Jobs are private rows, and `read_job` is the only way into one. The
-// catalog needs nothing here, since everyone reads it and its mutations take `Staff`.
+// Who may see and change a job. Jobs are private rows, and `read_job` is the only way into one.
+// Everyone with an account reads the catalog and the quotes, and the catalog's mutations take
+// `Staff`.
 import calls
 import server/backend { User }
 import server/private_rows { Private }
 import ./roles
-import ./state { SavedJob, State }
+import ./state { Quote, SavedJob, State }
 
 // A job that the user may read and change, with the id of the estimator that it belongs to.
 pub data OpenJob { id: Text, estimator_id: Text, job: SavedJob }
@@ -42,4 +43,14 @@ pub fn jobs(db: State, user: User) -> List<OpenJob> {
   }
 
   ids.map(id => job(db, user, id))
+}
+
+pub fn may_answer(db: State, user: User, quote: Quote) -> Bool {
+  db.jobs.get(quote.job_id) is some(stored) and may_open(user, stored)
+}
+
+pub fn check_may_answer(db: State, user: User, quote: Quote) {
+  if not may_answer(db, user, quote) {
+    fail calls.forbidden("Only the job's estimator or an owner can record the customer's answer.")
+  }
 }

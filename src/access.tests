@@ -7,6 +7,7 @@ import ./account { joined, signed_in }
 import ./jobs { add_kitchen, set_quantity }
 import ./main { play }
 import ./people { invited }
+import ./quoting { answering, issue_now }
 import ./templates { ListedTemplate, stock_shop }
 
 // This finds each export by itself, and fails if one lets an estimator see or change what's
@@ -17,6 +18,7 @@ test "each route keeps users apart" with scenarios {
     :shared("/_calls/account/join"),
     :shared("/_calls/reset/*"),
     :shared("/_calls/plywood/list"),
+    :shared("/_calls/quotes/*"),
     :shared("/_calls/shop/details"),
     :shared("/_calls/templates/list /_calls/templates/one"),
     :shared_input("/_calls/cabinets/*", "template_id"),
@@ -79,6 +81,7 @@ fn set_up_users(name: Str) -> Customer {
 
   _ = add_kitchen(leaver, box, "left-{name}")
   set_quantity(user, add_kitchen(user, box, name), 2)
+  user.send(answering(issue_now(user, add_kitchen(user, box, name)), :open, :declined))
   owner.send(Server.jobs.hand_over(add_kitchen(owner, box, name), user_id))
   Customer {
     people: [user],

@@ -1,8 +1,12 @@
 // What a job would take and cost today. Nothing here is saved.
+import codec
+import json { Json }
+import sha256
 import server/backend { User }
+import ../share/catalog { Dollars }
 import ../share/job { JobDetails, Line }
 import ../share/plan { Plan }
-import ./access
+import ./access { OpenJob }
 import ./estimating { Catalog, item_for, plan_for }
 import ./jobs { ListedJob }
 import ./state { SavedJob, State }
@@ -12,20 +16,27 @@ pub data ShownLine { line: Line, template_name: Text, problem: Text? }
 
 pub type Estimate = priced(Plan) | unpriced(reason: Text)
 
+// What an estimator agrees to by issuing a quote. The fingerprint stands for the whole plan, and
+// for the names on it.
+pub data Offer { job_id: Text, total: Dollars, fingerprint: Text }
+
 pub data ShownJob {
   summary: ListedJob,
   details: JobDetails,
   lines: List<ShownLine>,
   estimate: Estimate,
+  offer: Offer?,
 }
 
 export query of_job(user: User, db: State, id: Text) -> ShownJob {
   (open, catalog) = (access.job(db, user, id), catalog_in(db))
+  today = estimate(open.job, catalog)
   ShownJob {
     summary: jobs.listed(db, open),
     details: open.job.details,
     lines: open.job.lines.map(line => shown_line(line, catalog)),
-    estimate: estimate(open.job, catalog),
+    offer: if today is :priced(plan) { offer_of(db, open, plan) } else { none },
+    estimate: today,
   }
 }
 
@@ -43,6 +54,21 @@ pub fn estimate(job: SavedJob, catalog: Catalog) -> Estimate {
 
   cabinets = job.lines.map(line => line.cabinet)
   :priced(plan_for(cabinets, catalog) catch problem { return :unpriced(problem.reason) })
+}
+
+data Contents { names: List<Text>, plan: Plan }
+
+Contents is Json
+
+pub fn offer_of(db: State, open: OpenJob, plan: Plan) -> Offer {
+  details = open.job.details
+  contents = Contents {
+    names: [db.shop.name, db.shop.contact, details.customer, details.title],
+    plan,
+  }
+
+  fingerprint = codec.hex(sha256.sha256(json.encode(contents)))
+  Offer { job_id: open.id, total: plan.total, fingerprint }
 }
 
 fn shown_line(line: Line, catalog: Catalog) -> ShownLine {

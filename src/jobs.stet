@@ -80,6 +80,10 @@ export mutation hand_over(owner: Staff, edit db: State, edit tx: Tx, id: Text, e
 
 export mutation delete(user: User, edit db: State, seen: Seen<ListedJob>) {
   open = access.job(db, user, seen.value.id)
+  if db.latest_quote(open.id) is not none {
+    fail calls.invalid("This job has been quoted, so it stays on record.")
+  }
+
   seen.check_unchanged(listed(db, open))
   db.jobs.remove(open.id)
 }

@@ -8,6 +8,8 @@ import ./estimates
 import ./jobs
 import ./people
 import ./plywood
+import ./quotes
+import ./quoting
 import ./reset
 import ./shop
 import ./starter_catalog
@@ -29,6 +31,8 @@ pub fn add(edit router: backend.Router) {
   jobs.add_routes(edit router)
   people.add_routes(edit router)
   plywood.add_routes(edit router)
+  quotes.add_routes(edit router)
+  quoting.add_routes(edit router)
   reset.add_routes(edit router)
   shop.add_routes(edit router)
   starter_catalog.add_routes(edit router)

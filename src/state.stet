@@ -4,8 +4,9 @@ import server/members
 import server/private_rows { Private }
 import server/saved_state
 import server/store
-import ../share/catalog { Plywood, Shop }
+import ../share/catalog { Dollars, Plywood, Shop }
 import ../share/job { JobDetails, Line }
+import ../share/plan { Plan }
 import ../share/template { Template }
 import ./roles
 import ./roles { Role }
@@ -29,6 +30,29 @@ pub JobIndexes is store.Indexes<Text, Private<SavedJob>> {
   fn add_keys(edit self, _id: Text, job: Private<SavedJob>) { @estimator.add(job.owner) }
 }
 
+// What lists show of an issued quote. `fingerprint` tells whether its job has changed since.
+pub data Quote {
+  job_id: Text,
+  customer: Text,
+  title: Text,
+  issued_by: Text,
+  issued_at: Moment,
+  total: Dollars,
+  sheet_count: Int,
+  fingerprint: Text,
+}
+
+pub data QuoteIndexes { job: store.Index<Text> }
+
+pub QuoteIndexes is store.Indexes<Int, Quote> {
+  fn add_keys(edit self, _number: Int, quote: Quote) { @job.add(quote.job_id) }
+}
+
+// The rest of a quote. These are large and are kept forever, so they stay on the disk.
+pub data QuoteBody { shop_name: Text, contact: Text, plan: Plan }
+
+pub type Answer = accepted | declined
+
 pub type State {
   // By user id. Show these to others, and not email addresses.
   pub names: store.Table<Text, UserName> = store.Table(),
@@ -36,6 +60,11 @@ pub type State {
   pub plywoods: store.Table<Text, SavedPlywood> = store.Table(),    // by id
   pub templates: store.Table<Text, SavedTemplate> = store.Table(),  // by id
   pub jobs: store.Table<Text, Private<SavedJob>, store.InMemory, JobIndexes> = store.Table(),
+
+  // These go by the quote's number.
+  pub quotes: store.Table<Int, Quote, store.InMemory, QuoteIndexes> = store.Table(),
+  pub quote_bodies: store.Table<Int, QuoteBody, store.OnDisk> = store.Table(),
+  pub answers: store.Table<Int, Answer> = store.Table(),
 }
 
 pub State is store.Tables
@@ -59,7 +88,7 @@ pub State is saved_state.Stored {
   // This runs after every change, whichever mutation made it. If a rule is broken, nothing is
   // saved.
   fn rules(before: State, after: State, edit tx: saved_state.Tx) {
-    State { names, shop, plywoods, templates, jobs } = after
+    State { names, shop, plywoods, templates, jobs, quotes, quote_bodies, answers: _ } = after
     is_owner = roles.is_owner(tx.role)
 
     only_own_name = names.all_changes(before.names, (member_id, _, _) => member_id == tx.user_id)
@@ -76,6 +105,10 @@ pub State is saved_state.Stored {
     only_own_jobs = jobs.all_old_rows(before.jobs, job => job.owner == tx.user_id)
       and jobs.all_new_values(before.jobs, job => job.owner, id => id == tx.user_id)
     tx.guard_rule("only its estimator or an owner changes a job", is_owner or only_own_jobs)
+
+    keeps_quotes = quotes.all_old_rows(before.quotes, _ => false)
+      and quote_bodies.all_old_rows(before.quote_bodies, _ => false)
+    tx.guard_rule("an issued quote never changes", keeps_quotes)
   }
 
   // These are true of all the rows, and a new release tests them as it starts.
@@ -103,4 +136,12 @@ pub fn State.template_using(self, plywood_id: Str) -> Text? {
   }
 
   none
+}
+
+pub fn State.next_quote_number(self) -> Int { 1_001 + @quotes.size() }
+
+// Returns the job's newest quote, with its number.
+pub fn State.latest_quote(self, job_id: Str) -> (Int, Quote)? {
+  number = try @quotes.all_with_key(it => it.job, job_id).keys().max()
+  (number, try @quotes.get(number))
 }

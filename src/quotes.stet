@@ -1,0 +1,78 @@
+// Reading issued quotes, which everyone in the shop may do. Nothing here looks at the catalog.
+import calls
+import fields
+import server/backend { User }
+import ../share/catalog { Dollars }
+import ../share/plan { Plan }
+import ./access
+import ./state { Quote, State }
+
+// Only a job's latest quote stands, and the rest are replaced.
+pub type Status = open | accepted | declined | replaced
+
+pub data Standing { number: Int, status: Status }
+
+pub data ListedQuote {
+  key number: Int,
+  status: Status,
+  customer: Text,
+  title: Text,
+  issued_by: Text,
+  issued_at: Moment,
+  sheet_count: Int,
+  total: Dollars,
+}
+
+pub ListedQuote is fields.Fields
+
+// `job_id` is none unless the user may open the job, and so record an answer.
+pub data ShownQuote {
+  summary: ListedQuote,
+  shop_name: Text,
+  contact: Text,
+  plan: Plan,
+  latest_number: Int,
+  job_id: Text?,
+}
+
+pub fn find(db: State, number: Int) -> Quote {
+  db.quotes.get(number) else fail calls.not_found("There's no quote with that number.")
+}
+
+fn latest_number(db: State, quote: Quote) -> Int {
+  (db.latest_quote(quote.job_id) else panic("its job has at least this quote")).0
+}
+
+pub fn standing(db: State, number: Int, quote: Quote) -> Standing {
+  if latest_number(db, quote) != number { return Standing { number, status: :replaced } }
+  status: Status = match db.answers.get(number) {
+    some(:accepted) => :accepted
+    some(:declined) => :declined
+    none => :open
+  }
+
+  Standing { number, status }
+}
+
+pub fn listed(db: State, number: Int, quote: Quote) -> ListedQuote {
+  Quote { customer, title, issued_by, issued_at, sheet_count, total, .. } = quote
+  status = standing(db, number, quote).status
+  ListedQuote { number, status, customer, title, issued_by, issued_at, sheet_count, total }
+}
+
+export query list(_user: User, db: State) -> List<ListedQuote> {
+  db.quotes.all().map(row => listed(db, row.key(), row.value()))
+}
+
+export query one(user: User, db: State, number: Int) -> ShownQuote {
+  quote = find(db, number)
+  body = db.quote_bodies.get(number) else panic("a quote is saved with its body")
+  ShownQuote {
+    summary: listed(db, number, quote),
+    shop_name: body.shop_name,
+    contact: body.contact,
+    plan: body.plan,
+    latest_number: latest_number(db, quote),
+    job_id: if access.may_answer(db, user, quote) { quote.job_id } else { none },
+  }
+}

@@ -1,0 +1,72 @@
+// Issuing a quote, which saves a job's estimate for good, and recording the customer's answer.
+import calls { Seen }
+import server/backend { Tx, User }
+import ./access
+import ./account
+import ./estimates { Offer }
+import ./quotes { Standing }
+import ./state { Quote, QuoteBody, State }
+
+pub type Answer = state.Answer
+
+// The page sends only what it showed. The layout and the price are worked out again here, and the
+// call is refused unless they're the same. Returns the quote's number.
+export mutation issue(user: User, edit db: State, edit tx: Tx, seen: Seen<Offer>) -> Int {
+  open = access.job(db, user, seen.value.job_id)
+  plan = match estimates.estimate(open.job, estimates.catalog_in(db)) {
+    :priced(priced) => priced
+    :unpriced(reason) => fail calls.invalid(reason)
+  }
+
+  offer = estimates.offer_of(db, open, plan)
+  seen.check_unchanged(
+    offer,
+    message: "The job, a template or a price has just changed. Check the new estimate, and issue it again.",
+  )
+  check_may_replace(db, open.id, offer)
+
+  number = db.next_quote_number()
+  quote = Quote {
+    job_id: open.id,
+    customer: open.job.details.customer,
+    title: open.job.details.title,
+    issued_by: account.name_of(db, user.id),
+    issued_at: tx.now,
+    total: plan.total,
+    sheet_count: plan.sheets.size,
+    fingerprint: offer.fingerprint,
+  }
+
+  db.quotes.insert(number, quote)
+  db.quote_bodies.insert(number, QuoteBody {
+    shop_name: db.shop.name,
+    contact: db.shop.contact,
+    plan,
+  })
+
+  number
+}
+
+fn check_may_replace(db: State, job_id: Str, offer: Offer) {
+  (number, latest) = db.latest_quote(job_id) else return
+  if db.answers.get(number) == some(:accepted) {
+    fail calls.invalid(
+      "The customer has accepted quote {number}. Reopen that before issuing another."
+    )
+  }
+
+  if latest.fingerprint == offer.fingerprint {
+    fail calls.invalid("Quote {number} already has this layout and price.")
+  }
+}
+
+// With no answer, the quote is open again.
+export mutation set_answer(user: User, edit db: State, seen: Seen<Standing>, answer: Answer?) {
+  number = seen.value.number
+  quote = quotes.find(db, number)
+  access.check_may_answer(db, user, quote)
+  standing = quotes.standing(db, number, quote)
+  if standing.status is :replaced { fail calls.invalid("A newer quote has replaced this one.") }
+  seen.check_unchanged(standing)
+  if answer is some(given) { db.answers.put(number, given) } else { db.answers.remove(number) }
+}

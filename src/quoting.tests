@@ -1,0 +1,167 @@
+import calls { ExportCall, Edit }
+import tasks
+import server/scenarios { TestClient, anonymous, kill, start }
+import ../share/catalog { Saw, Shop }
+import ../share/inches { inch }
+import ./account { joined, signed_in }
+import ./jobs { add_kitchen, set_quantity, shown }
+import ./main { play }
+import ./plywood { set_price }
+import ./quotes { Status }
+import ./templates { edit_template, stock_shop }
+import ./shop
+import ./cabinets
+
+with scenarios
+
+// The call that issues the job as it's shown now.
+fn issuing(client: TestClient, job_id: Str) -> ExportCall<Int> {
+  Server.quoting.issue(Seen.of(shown(client, job_id).offer else panic("it has no price")))
+}
+
+pub fn issue_now(client: TestClient, job_id: Str) -> Int { client.send(issuing(client, job_id)) }
+
+pub fn answering(number: Int, seen: Status, answer: Answer?) -> ExportCall<()> {
+  Server.quoting.set_answer(Seen.of(Standing { number, status: seen }), answer)
+}
+
+fn statuses(client: TestClient) -> List<Status> {
+  client.send(Server.quotes.list()).map(quote => quote.status)
+}
+
+fn widen_blade(owner: TestClient) {
+  shop = owner.send(Server.shop.details())
+  wider = Shop { name: "New name", saw: Saw { kerf: inch / 4 } }
+  _ = owner.send(Server.shop.update(Edit.of(shop, wider)))
+}
+
+test "a quote keeps its layout and price through every change, and a restart" {
+  play(() => {
+    (owner, ann) = (signed_in("owner"), joined("ann"))
+    box = stock_shop(owner)
+    id = add_kitchen(ann, box)
+    :priced(estimated) = shown(ann, id).estimate else never
+    expect issue_now(ann, id) == 1001
+    issued = ann.send(Server.quotes.one(1001))
+    expect issued.plan == estimated and issued.summary.total == 270
+
+    set_price(owner, "Birch", 100)
+    edit_template(owner, box, design => {
+      design.panels[2].plywood_id = design.panels[0].plywood_id
+    })
+
+    owner.send(Server.plywood.remove(Seen.of(owner.send(Server.plywood.list())[1])))
+    widen_blade(owner)
+    set_quantity(ann, id, 7)
+    _ = ann.send(Server.account.rename(Edit.of("ann", "Ann Lee")))
+    kill()
+    start([])
+    expect ann.send(Server.quotes.one(1001)) == issued
+    expect shown(ann, id).estimate is :priced(today) and today.total > 270
+  })
+}
+
+test "nothing is issued from a screen that's behind, even if the total is the same" {
+  play(() => {
+    (owner, ann) = (signed_in("owner"), joined("ann"))
+    box = stock_shop(owner)
+    id = add_kitchen(ann, box)
+    stale = issuing(ann, id)
+    match each(1..=4) {
+      1 => set_price(owner, "Backer", 31)
+      2 => set_quantity(owner, id, 2)
+      3 => edit_template(owner, box, design => { design.panels[1].width.allowance = inch * 2 })
+      else => widen_blade(owner)
+    }
+
+    expect ann.send(stale) fails e and e.message.contains("Check the new estimate")
+    expect statuses(ann).is_empty()
+  })
+}
+
+test "a caller can't name their own price, or quote a job that's empty or can't be cut" {
+  play(() => {
+    owner = signed_in("owner")
+    box = stock_shop(owner)
+    id = add_kitchen(owner, box)
+    offer = shown(owner, id).offer else never
+    expect owner.send(Server.quoting.issue(Seen.of(Offer { ..offer, total: 1 }))) fails e
+      and e.code == "changed_elsewhere"
+
+    edit_template(owner, box, design => { design.panels[1].width.allowance = inch * 24 })
+    expect owner.send(Server.quoting.issue(Seen.of(offer))) fails e
+      and e.message == "“Shelf” needs a depth of more than 24 in."
+
+    owner.send(Server.cabinets.remove(id, Seen.of(shown(owner, id).lines[0].line)))
+    expect owner.send(Server.quoting.issue(Seen.of(offer))) fails e
+      and e.message.starts_with("Add a cabinet")
+  })
+}
+
+test "when people issue at once, each job gets one quote and each quote its own number" {
+  play(() => {
+    simulate(only: [], () => {
+      (owner, ann, bo) = (signed_in("owner"), joined("ann"), joined("bo"))
+      box = stock_shop(owner)
+      (anns, bos) = (add_kitchen(ann, box, "Ruiz"), add_kitchen(bo, box, "Okafor"))
+      racers = [(copy owner, copy anns), (ann, anns), (copy owner, copy bos), (bo, bos)]
+      sent = racers.map(((client, id)) => issuing(client, id))
+      replies = tasks.map_index(4, i => racers[i].0.post_call(sent[i]))
+      expect replies.count(reply => reply.contains("already has this layout and price")) == 2
+
+      issued = owner.send(Server.quotes.list())
+      expect issued.map(quote => quote.number) == [1001, 1002]
+      expect issued.map(quote => quote.customer).sorted() == ["Okafor", "Ruiz"]
+    })
+  })
+}
+
+test "a quote is saved once and whole, even if the server crashes or its disk fails" {
+  set_time_limit(3m)
+  play(() => {
+    owner = signed_in("owner")
+    call = issuing(owner, add_kitchen(owner, stock_shop(owner)))
+    same_call = owner.with_header("idempotency-key", "first-quote")
+    _ = simulate(() => same_call.post_call(call))
+    expect same_call.send(call) == 1001 and statuses(owner) == [:open]
+    expect owner.send(Server.quotes.one(1001)).plan.sheets.size == 4
+  })
+}
+
+test "a new quote replaces the last, unless the customer has accepted that" {
+  play(() => {
+    owner = signed_in("owner")
+    id = add_kitchen(owner, stock_shop(owner))
+    owner.send(answering(issue_now(owner, id), :open, :accepted))
+    set_quantity(owner, id, 1)
+    expect issue_now(owner, id) fails e and e.message.contains("has accepted quote 1001")
+    expect owner.send(answering(1001, :open, :declined)) fails e and e.code == "changed_elsewhere"
+
+    owner.send(answering(1001, :accepted, each(none, some(:declined))))
+    expect issue_now(owner, id) == 1002 and statuses(owner) == [:replaced, :open]
+    expect owner.send(answering(1001, each(:open, :replaced), :accepted)) fails e
+      and e.message == "A newer quote has replaced this one."
+  })
+}
+
+test "another estimator reads a quote but can't issue or answer one, and a visitor can't read it" {
+  play(() => {
+    (ann, bo) = (joined("ann"), joined("bo"))
+    id = add_kitchen(ann, stock_shop(signed_in("owner")))
+    expect bo.send(issuing(ann, id)) fails e and e.kind is :not_found
+    number = issue_now(ann, id)
+    expect bo.send(Server.quotes.one(number)).job_id is none
+    expect bo.send(answering(number, :open, :declined)) fails e and e.kind is :forbidden
+    expect anonymous().send(Server.quotes.one(number)) fails e and e.kind is :signed_out
+  })
+}
+
+test "a job that has been quoted can't be deleted" {
+  play(() => {
+    owner = signed_in("owner")
+    id = add_kitchen(owner, stock_shop(owner))
+    _ = issue_now(owner, id)
+    expect owner.send(Server.jobs.delete(Seen.of(shown(owner, id).summary))) fails e
+      and e.message == "This job has been quoted, so it stays on record."
+  })
+}
