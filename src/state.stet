@@ -8,6 +8,7 @@ import ../share/catalog { Dollars, Plywood, Shop }
 import ../share/job { JobDetails, Line }
 import ../share/plan { Plan }
 import ../share/template { Template }
+import ./audit
 import ./roles
 import ./roles { Role }
 
@@ -88,7 +89,7 @@ pub State is saved_state.Stored {
   // This runs after every change, whichever mutation made it. If a rule is broken, nothing is
   // saved.
   fn rules(before: State, after: State, edit tx: saved_state.Tx) {
-    State { names, shop, plywoods, templates, jobs, quotes, quote_bodies, answers: _ } = after
+    State { names, shop, plywoods, templates, jobs, quotes, quote_bodies, answers } = after
     is_owner = roles.is_owner(tx.role)
 
     only_own_name = names.all_changes(before.names, (member_id, _, _) => member_id == tx.user_id)
@@ -109,11 +110,35 @@ pub State is saved_state.Stored {
     keeps_quotes = quotes.all_old_rows(before.quotes, _ => false)
       and quote_bodies.all_old_rows(before.quote_bodies, _ => false)
     tx.guard_rule("an issued quote never changes", keeps_quotes)
+
+    charges_for_sheets = quotes.all_changes(before.quotes, (number, _, quote) => {
+      quote_bodies.get(number) is some(body)
+        and quote?.sheet_count == body.plan.sheets.size
+        and quote?.total == body.plan.sheets.sum(sheet => sheet.plywood.price)
+    })
+
+    tx.guard_rule("a quote charges for exactly the sheets drawn", charges_for_sheets)
+
+    can_be_built =
+      quote_bodies.all_new_values(before.quote_bodies, body => body.plan, audit.can_be_built)
+    tx.guard_rule("a quote's sheets give each of its panels, by straight cuts", can_be_built)
+
+    only_own_quotes = quotes.all_new_values(
+      before.quotes,
+      quote => quote.job_id,
+      id => before.is_estimator_of(id, tx.user_id),
+    )
+      and answers.all_changes(before.answers, (number, _, _) => {
+        before.quotes.get(number) is some(quote)
+          and before.is_estimator_of(quote.job_id, tx.user_id)
+      })
+
+    tx.guard_rule("only its estimator or an owner quotes a job", is_owner or only_own_quotes)
   }
 
   // These are true of all the rows, and a new release tests them as it starts.
   fn invariants(before: State, after: State, edit checks: saved_state.Checks) {
-    State { plywoods, templates, .. } = after
+    State { plywoods, templates, jobs, quotes, .. } = after
 
     has_plywood = templates.all_new_values(
       before.templates,
@@ -125,7 +150,18 @@ pub State is saved_state.Stored {
       })
 
     checks.guard_rule("a template's plywood exists", has_plywood)
+
+    has_job = quotes.all_new_values(before.quotes, quote => quote.job_id, id => jobs.has(id))
+      and jobs.all_changes(before.jobs, (id, _, now) => {
+        now is not none or quotes.count_by(it => it.job, id) == 0
+      })
+
+    checks.guard_rule("a quote's job exists", has_job)
   }
+}
+
+fn State.is_estimator_of(self, job_id: Str, user_id: Str) -> Bool {
+  @jobs.get(job_id) is some(job) and job.owner == user_id
 }
 
 // Returns the name of the first template that has a panel of this plywood.

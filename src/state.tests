@@ -1,6 +1,7 @@
 // These tests break each rule in `State.rules` on purpose. The mutations never do, so nothing else
 // would notice if a rule were weakened or removed.
 import ../share/inches { inch }
+import ./audit { kitchen_plan }
 import ./plywood { four_by_eight }
 import ./templates { box_template }
 
@@ -13,11 +14,36 @@ fn job_of(estimator_id: Str, title: Str = "Kitchen") -> Private<SavedJob> {
   Private(estimator_id, SavedJob { details, changed_at: Moment.epoch() })
 }
 
+fn add_quote(
+  edit db: State,
+  number: Int,
+  job_id: Str,
+  total: Dollars = 270,
+  plan: Plan = kitchen_plan(),
+) {
+  quote = Quote {
+    job_id,
+    customer: "Ruiz",
+    title: "Kitchen",
+    issued_by: "Ann",
+    issued_at: Moment.epoch(),
+    total,
+    sheet_count: plan.sheets.size,
+    fingerprint: "",
+  }
+
+  db.quotes.put(number, quote)
+  db.quote_bodies.put(number, QuoteBody { shop_name: "Shop", contact: "", plan })
+}
+
+// Ann has a job that hasn't been quoted, and Cy has one that has.
 fn sample_state() -> State {
   var sample = State {}
   for id in ["birch", "backer", "spare"] { sample.plywoods.put(id, saved_plywood(id)) }
   sample.templates.put("box", SavedTemplate { template: box_template() })
   sample.jobs.put("kitchen", job_of("ann"))
+  sample.jobs.put("study", job_of("cy"))
+  add_quote(edit sample, 1001, "study")
   sample
 }
 
@@ -63,4 +89,42 @@ test "only its estimator or an owner changes a job" {
   expect broken_rule(user_id, db => db.jobs.put("new", job_of("ann"))) == expected
   expect broken_rule(user_id, db => db.jobs.remove("kitchen")) == expected
   expect broken_rule(each("ann", "bo"), db => db.jobs.put("kitchen", job_of("bo"))) == rule
+}
+
+test "an issued quote never changes, even for an owner" {
+  rule = "an issued quote never changes"
+  expect broken_rule("olga", db => {
+    _ = db.quotes.update(1001, it => { it.total = 1 })
+  }) == rule
+
+  expect broken_rule("olga", db => db.quotes.remove(1001)) == rule
+  expect broken_rule("olga", db => db.quote_bodies.remove(1001)) == rule
+  expect broken_rule("olga", db => {
+    _ = db.quote_bodies.update(1001, body => body.plan.sheets.reverse())
+  }) == rule
+}
+
+test "a quote charges for exactly the sheets drawn" {
+  expect broken_rule("ann", db => add_quote(edit db, 1002, "kitchen")) == ""
+  expect broken_rule("ann", db => add_quote(edit db, 1002, "kitchen", total: each(190, 270.01)))
+    == "a quote charges for exactly the sheets drawn"
+}
+
+test "a quote can't be made cheaper by leaving a sheet out" {
+  var short = kitchen_plan()
+  _ = short.sheets.remove(1)
+  expect broken_rule("ann", db => add_quote(edit db, 1002, "kitchen", total: 190, plan: short))
+    == "a quote's sheets give each of its panels, by straight cuts"
+}
+
+test "only its estimator or an owner quotes a job" {
+  rule = "only its estimator or an owner quotes a job"
+  (user_id, expected) = each(("olga", ""), ("cy", ""), ("ann", rule))
+  expect broken_rule(user_id, db => add_quote(edit db, 1002, "study")) == expected
+  expect broken_rule(user_id, db => db.answers.put(1001, :accepted)) == expected
+}
+
+test "a quote's job exists" {
+  expect broken_rule("olga", db => db.jobs.remove("study")) == "a quote's job exists"
+  expect broken_rule("olga", db => add_quote(edit db, 1002, "gone")) == "a quote's job exists"
 }
