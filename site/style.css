@@ -52,6 +52,7 @@
 .new-cabinet > button { grid-area: 2 / 2; place-self: end; background: var(--card); border: 1px solid var(--input) }
 .count-and-label { display: grid; grid-template-columns: 5.5rem 1fr; gap: .75rem }
 .price-card .total { font-size: 2.25rem; font-weight: 700; line-height: 1; letter-spacing: -.02em }
+.standing { color: var(--muted-foreground); font-size: .875rem }
 .by-area { padding: .625rem .75rem; border-radius: var(--radius); background: var(--muted); font-size: .875rem }
 
 @media (width < 70rem) {

@@ -106,7 +106,8 @@ test "an owner copies a job, hands the copy over, and deletes the first" {
     tab.type("To", bo_id)
     tab.click("Hand over")
     expect tab.is_visible("For Ruiz, by bo")
-    expect bo.open_tab("/").texts(css("tbody tr > *"))[..3] == ["Ruiz", "Kitchen (copy)", "3"]
+    expect bo.open_tab("/").texts(css("tbody tr > *"))[..5]
+      == ["Ruiz", "Kitchen (copy)", "Mar 1, 2027", "Not quoted", "3"]
 
     tab.visit("/jobs/{id}")
     tab.click("More for this job")

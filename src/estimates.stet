@@ -9,6 +9,7 @@ import ../share/plan { Plan }
 import ./access { OpenJob }
 import ./estimating { Catalog, item_for, plan_for }
 import ./jobs { ListedJob }
+import ./quotes { ListedQuote }
 import ./state { SavedJob, State }
 
 // `problem` says why one of its panels can't be cut.
@@ -26,17 +27,23 @@ pub data ShownJob {
   lines: List<ShownLine>,
   estimate: Estimate,
   offer: Offer?,
+  quotes: List<ListedQuote>,  // newest first
+  is_as_quoted: Bool,         // whether a new quote would be the same as the latest
 }
 
 export query of_job(user: User, db: State, id: Text) -> ShownJob {
   (open, catalog) = (access.job(db, user, id), catalog_in(db))
   today = estimate(open.job, catalog)
+  offer = if today is :priced(plan) { offer_of(db, open, plan) } else { none }
   ShownJob {
     summary: jobs.listed(db, open),
     details: open.job.details,
     lines: open.job.lines.map(line => shown_line(line, catalog)),
-    offer: if today is :priced(plan) { offer_of(db, open, plan) } else { none },
     estimate: today,
+    is_as_quoted: db.latest_quote(id) is some((_, latest))
+      and latest.fingerprint == offer?.fingerprint,
+    offer,
+    quotes: quotes.of_job(db, id),
   }
 }
 

@@ -3,10 +3,11 @@ import calls { Edit, Seen }
 import fields
 import server/backend { Staff, Tx, User }
 import server/private_rows { Private }
-import ../share/catalog
+import ../share/catalog { Dollars }
 import ../share/job { JobDetails }
 import ./access { OpenJob }
 import ./account
+import ./quotes { Status }
 import ./state { SavedJob, State }
 
 pub data ListedJob {
@@ -16,11 +17,14 @@ pub data ListedJob {
   estimator: Text,
   cabinet_count: Int,
   changed_at: Moment,
+  status: Status?,  // These two are its latest quote's.
+  quoted: Dollars?,
 }
 
 pub ListedJob is fields.Fields
 
 pub fn listed(db: State, open: OpenJob) -> ListedJob {
+  latest = db.latest_quote(open.id).map(((number, quote)) => quotes.listed(db, number, quote))
   ListedJob {
     id: open.id,
     customer: open.job.details.customer,
@@ -28,6 +32,8 @@ pub fn listed(db: State, open: OpenJob) -> ListedJob {
     estimator: account.name_of(db, open.estimator_id),
     cabinet_count: open.job.lines.sum(line => line.cabinet.quantity),
     changed_at: open.job.changed_at,
+    status: latest?.status,
+    quoted: latest?.total,
   }
 }
 

@@ -60,6 +60,11 @@ pub fn listed(db: State, number: Int, quote: Quote) -> ListedQuote {
   ListedQuote { number, status, customer, title, issued_by, issued_at, sheet_count, total }
 }
 
+pub fn of_job(db: State, job_id: Str) -> List<ListedQuote> {
+  oldest_first = db.quotes.all_with_key(it => it.job, job_id)
+  oldest_first.reversed().map(row => listed(db, row.key(), row.value()))
+}
+
 export query list(_user: User, db: State) -> List<ListedQuote> {
   db.quotes.all().map(row => listed(db, row.key(), row.value()))
 }

@@ -7,6 +7,8 @@ import ./account_screen
 import ./job_screen
 import ./jobs_screen
 import ./people_screen
+import ./quote_screen
+import ./quotes_screen
 import ./reset_screens
 import ./shop_screen
 import ./sign_in { SignInForm }

@@ -64,7 +64,9 @@ view JobHeader(job: ShownJob, is_owner: Bool) {
         if is_owner {
           <menus.MenuItem on.click={@is_handing_over = true}>"Hand over…"</menus.MenuItem>
         }
-        <menus.MenuItem on.click={delete()}>"Delete job"</menus.MenuItem>
+        if job.quotes.is_empty() {
+          <menus.MenuItem on.click={delete()}>"Delete job"</menus.MenuItem>
+        }
       </menus.Menu>
     </div>
   </header>

@@ -8,6 +8,8 @@ import ../../src/plywood
 import ./first_steps { FirstSteps }
 import ./job_forms { NewJobDialog }
 import ./layout { Shell }
+import ./status_badge { StatusBadge }
+import ./wording { money }
 
 view JobsScreen() at "/" in Shell {
   live me = await Server.account.me()
@@ -46,8 +48,10 @@ view JobTable(rows: List<ListedJob>, shows_estimators: Bool) {
       filter: shows_estimators,
       hidden: not shows_estimators,
     ),
-    data_table.column("cabinet_count", "Cabinets"),
     data_table.column("changed_at", "Changed"),
+    data_table.column("status", "Quote"),
+    data_table.column("cabinet_count", "Cabinets"),
+    data_table.column("quoted", "Quoted"),
   ]
   live table = data_table.table(rows, job => job.id, @columns, default_sort: "-changed_at")
 
@@ -56,6 +60,12 @@ view JobTable(rows: List<ListedJob>, shows_estimators: Bool) {
       match field {
         "customer" => <a class="row-link" href="/jobs/{job.id}">{job.customer}</a>
         "changed_at" => "{locale.moment_date(job.changed_at)}"
+        "status" => if job.status is some(status) {
+          <StatusBadge status={status}/>
+        } else {
+          <span class="muted">"Not quoted"</span>
+        }
+        "quoted" => "{job.quoted.map(money) else "–"}"
         else => "{@table.cell_text(job, field)}"
       }
     }

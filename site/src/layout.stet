@@ -36,6 +36,7 @@ pub view Shell(children: view()) in Layout {
       <a class="brand" href="/"><Icon name={icons.layout_dashboard}/>"Cabinet Quotes"</a>
       <nav>
         <NavLink href="/" icon={icons.hammer} label="Jobs"/>
+        <NavLink href="/quotes" icon={icons.file_text} label="Quotes"/>
         <NavLink href="/templates" icon={icons.ruler} label="Templates"/>
         <NavLink href="/plywood" icon={icons.layers} label="Plywood"/>
         if @me.is_owner {

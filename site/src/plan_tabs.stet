@@ -14,6 +14,7 @@ pub view PlanTabs(plan: Plan) {
 
   <tabs.Tabs
     id="plan"
+    class="screen-only"
     aria-label="Layout"
     items={Tab.all}
     selected={@selected}

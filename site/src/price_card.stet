@@ -1,17 +1,30 @@
-// What a job costs today, and what it would seem to cost by area alone.
+// What a job costs today, the button that issues it, and the quotes that it has had.
+import calls
+import locale
+import router
+import widgets/dialog
 import ../../share/plan { Charge, Plan }
-import ../../src/estimates { ShownJob }
+import ../../src/estimates { Offer, ShownJob }
+import ../../src/quotes { ListedQuote }
+import ../../src/quoting
+import ./status_badge { StatusBadge }
 import ./wording { money, sheet_count }
 
 pub view PriceCard(job: ShownJob) {
-  <aside class="card stack price-card">
-    <h2>"Price today"</h2>
-    match job.estimate {
-      :priced(plan) => <Price plan={plan}/>
-      :unpriced(reason) => <p class={if job.lines.is_empty() { "muted" } else { "alert danger" }}>
-        {reason}
-      </p>
-    }
+  <aside class="stack">
+    <div class="card stack price-card">
+      <h2>"Price today"</h2>
+      match job.estimate {
+        :priced(plan) => <Price plan={plan}/>
+        :unpriced(reason) => <p class={if job.lines.is_empty() { "muted" } else { "alert danger" }}>
+          {reason}
+        </p>
+      }
+      if job.offer is some(offer) {
+        <IssueButton offer={offer} latest={job.quotes.first()} is_as_quoted={job.is_as_quoted}/>
+      }
+    </div>
+    if not job.quotes.is_empty() { <QuoteHistory issued={job.quotes}/> }
   </aside>
 }
 
@@ -19,8 +32,13 @@ view Price(plan: Plan) {
   live charges = plan.charges()
 
   <p class="total">{money(plan.total)}</p>
+  <Charges charges={@charges}/>
+  <AreaComparison charges={@charges}/>
+}
+
+pub view Charges(charges: [Charge]) {
   <ul class="list charges">
-    for charge in @charges key charge.plywood.name {
+    for charge in charges key charge.plywood.name {
       <li>
         <div>
           {charge.plywood.name}
@@ -30,7 +48,6 @@ view Price(plan: Plan) {
       </li>
     }
   </ul>
-  <AreaComparison charges={@charges}/>
 }
 
 view AreaComparison(charges: [Charge]) {
@@ -41,4 +58,61 @@ view AreaComparison(charges: [Charge]) {
     "By area alone you'd have counted {sheet_count(by_area)}"
     if shortfall > 0 { ", and lost " <strong>{money(shortfall)}</strong> "." } else { " too." }
   </p>
+}
+
+view IssueButton(offer: Offer, latest: ListedQuote?, is_as_quoted: Bool) {
+  live decision = calls.deciding_on(offer)
+
+  action issue() {
+    skip if running
+
+    // If the estimate changes while they're being asked, this is still the one that they're told
+    // of.
+    seen = copy @decision.seen
+    question = "Issue a quote for {money(seen.value.total)}?"
+    if await dialog.confirm(
+      question,
+      "Its layout and price can't be changed afterward.",
+      accept: "Issue",
+    ) {
+      number = await Server.quoting.issue(seen)
+      router.push("/quotes/{number}")
+    }
+  }
+
+  match latest {
+    none => <button class="primary" on.click={issue()}>"Issue quote"</button>
+    some(quote) if is_as_quoted => <p class="standing">
+      "Nothing has changed since quote {quote.number}."
+    </p>
+    some(quote) if quote.status is :accepted => {
+      <p class="standing">
+        "The customer has accepted quote {quote.number}, at {money(quote.total)}. To issue another, reopen it."
+      </p>
+    }
+    some(quote) => {
+      <p class="standing">
+        "The job or the catalog has changed since quote {quote.number}, which stays at {money(quote.total)}."
+      </p>
+      <button class="primary" on.click={issue()}>"Issue a new quote"</button>
+    }
+  }
+}
+
+view QuoteHistory(issued: [ListedQuote]) {
+  <div class="card stack">
+    <h2>"Quotes"</h2>
+    <ul class="list history">
+      for quote in issued {
+        <li>
+          <div>
+            <a href="/quotes/{quote.number}">"Quote {quote.number}"</a>
+            <small>{locale.moment_date(quote.issued_at)}</small>
+          </div>
+          <StatusBadge status={quote.status}/>
+          <span class="number">{money(quote.total)}</span>
+        </li>
+      }
+    </ul>
+  </div>
 }

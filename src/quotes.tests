@@ -1,0 +1,146 @@
+// Issuing and reading quotes, through the page.
+import test_tabs { BrowserTab, css }
+import server/scenarios { becomes_true, wait }
+import ./account { joined, signed_in }
+import ./estimates { drawn_on }
+import ./jobs { add_kitchen, set_quantity }
+import ./main { play }
+import ./plywood { set_price }
+import ./quoting { answering, issue_now }
+import ./templates { edit_template, stock_shop }
+
+with scenarios, test_tabs
+
+fn drawings(tab: BrowserTab) -> List<List<Text>> {
+  List.filled_by(tab.count(css("figure")), i => drawn_on(tab, i + 1))
+}
+
+fn figures(tab: BrowserTab) -> List<Text> {
+  tab.texts(css(".charges small, .charges .number, .sum > *"))
+}
+
+const kitchen_figures: List<Text> = [
+  "3 sheets at $80.00", "$240.00", "1 sheet at $30.00", "$30.00", "Total for 4 sheets", "$270.00",
+]
+
+test "a quote shows what was estimated, and still does after the owner's changes" {
+  play(() => {
+    (owner, ann) = (signed_in("owner"), joined("ann"))
+    box = stock_shop(owner)
+    tab = ann.open_tab("/jobs/{add_kitchen(ann, box)}")
+    estimated = drawings(tab)
+    tab.click("Issue quote")
+    expect tab.is_visible("Issue a quote for $270.00?")
+    tab.click("Issue")
+    expect tab.address() == "/quotes/1001" and tab.is_visible("Issued Mar 1, 2027 by ann")
+    expect tab.is_visible("Kitchen for Ruiz") and tab.has_text(css(".items"), "3 × Box")
+    expect figures(tab) == kitchen_figures and drawings(tab) == estimated and estimated.size == 4
+
+    tab.click("Open the job")
+    expect tab.is_visible("Nothing has changed since quote 1001.")
+    set_price(owner, "Birch", 100)
+    edit_template(owner, box, design => { design.panels[0].count = 4 })
+    tab.reload()
+    expect tab.is_visible(
+      "The job or the catalog has changed since quote 1001, which stays at $270.00."
+    )
+    expect tab.texts(css(".total")) == ["$630.00"]
+
+    tab.click("Issue a new quote")
+    tab.click("Issue")
+    expect tab.texts(css(".sum > *")) == ["Total for 7 sheets", "$630.00"]
+    tab.visit("/quotes/1001")
+    expect figures(tab) == kitchen_figures and drawings(tab) == estimated
+    expect tab.is_visible("This quote has been replaced by quote 1002.")
+    expect not tab.is_visible("Mark accepted")
+  })
+}
+
+test "a price that changes while the estimator is being asked isn't issued" {
+  play(() => {
+    (owner, ann) = (signed_in("owner"), joined("ann"))
+    tab = ann.open_tab("/jobs/{add_kitchen(ann, stock_shop(owner))}")
+    tab.click("Issue quote")
+    set_price(owner, "Birch", 100)
+    wait(each(0s, 20s))
+    tab.click("Issue")
+    expect tab.has_text(css("body"), "changed") and ann.send(Server.quotes.list()).is_empty()
+
+    expect becomes_true(15s, () => tab.texts(css(".total")) == ["$330.00"])
+    tab.click("Issue quote")
+    expect tab.is_visible("Issue a quote for $330.00?")
+    tab.click("Issue")
+    expect tab.texts(css(".sum strong")) == ["$330.00"]
+  })
+}
+
+test "a quote is issued once, whatever the network does" {
+  play(() => {
+    owner = signed_in("owner")
+    tab = owner.open_tab("/jobs/{add_kitchen(owner, stock_shop(owner))}")
+    tab.click("Issue quote")
+    tab.set_network(each(:lost_request(1), :lost_reply(1), :repeat(5s)))
+    tab.click("Issue")
+    wait(45s)
+    expect tab.address() == "/quotes/1001" and owner.send(Server.quotes.list()).size == 1
+  })
+}
+
+test "the job's estimator records the answer, and another can only read the quote" {
+  play(() => {
+    (ann, bo) = (joined("ann"), joined("bo"))
+    id = add_kitchen(ann, stock_shop(signed_in("owner")))
+    address = "/quotes/{issue_now(ann, id)}"
+    other = bo.open_tab(address)
+    expect figures(other) == kitchen_figures
+      and other.texts(css("main header :is(a, button)")) == ["Print"]
+
+    tab = ann.open_tab(address)
+    tab.click("Mark accepted")
+    expect becomes_true(15s, () => other.texts(css("main .badge")) == ["Accepted"])
+    set_quantity(ann, id, 1)
+    tab.click("Open the job")
+    expect tab.has_text(css(".standing"), "accepted quote 1001")
+      and not tab.is_visible("Issue a new quote")
+    tab.click("Quote 1001")
+    tab.click("Reopen")
+    expect tab.texts(css("main .badge")) == ["Open"]
+  })
+}
+
+test "the lists show each quote, and count only a job's latest" {
+  play(() => {
+    owner = signed_in("owner")
+    tab = owner.open_tab("/quotes")
+    expect tab.texts(css(".stats dt + dd")) == ["$0.00", "$0.00", "$0.00"]
+
+    box = stock_shop(owner)
+    ids = ["Ruiz", "Okafor", "Lund", "Draft"].map(customer => add_kitchen(owner, box, customer))
+    _ = (issue_now(owner, ids[0]), issue_now(owner, ids[1]))
+    set_quantity(owner, ids[0], 1)
+    _ = issue_now(owner, ids[0])
+    owner.send(answering(issue_now(owner, ids[2]), :open, :accepted))
+    tab.reload()
+    expect tab.texts(css(".stats dd"))
+      == ["$380.00", "2 quotes", "$270.00", "1 quote", "$0.00", "0 quotes"]
+    expect rows(tab) == [
+      "1004 | Lund | Kitchen | Owner | Mar 1, 2027 | Accepted | 4 | $270.00",
+      "1003 | Ruiz | Kitchen | Owner | Mar 1, 2027 | Open | 2 | $110.00",
+      "1002 | Okafor | Kitchen | Owner | Mar 1, 2027 | Open | 4 | $270.00",
+      "1001 | Ruiz | Kitchen | Owner | Mar 1, 2027 | Replaced | 4 | $270.00",
+    ]
+
+    tab.click("Jobs")
+    expect rows(tab) == [
+      "Ruiz | Kitchen | Owner | Mar 1, 2027 | Open | 1 | $110.00",
+      "Draft | Kitchen | Owner | Mar 1, 2027 | Not quoted | 3 | –",
+      "Lund | Kitchen | Owner | Mar 1, 2027 | Accepted | 3 | $270.00",
+      "Okafor | Kitchen | Owner | Mar 1, 2027 | Open | 3 | $270.00",
+    ]
+  })
+}
+
+fn rows(tab: BrowserTab) -> List<Text> {
+  cells = tab.texts(css("tbody tr > *"))
+  cells.chunks(tab.count(css("thead th"))).map(row => row.join(" | "))
+}
