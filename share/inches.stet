@@ -18,10 +18,7 @@ pub type Offset = Inches where 0 <= it <= longest, "Enter from 0 to 240 inches."
 
 pub Inches is Shown {
   fn text(self) -> Text {
-    if self < 0 { return "-{-self}" }
-    (whole, steps) = (Int(self) / steps_per_inch, Int(self) % steps_per_inch)
-    if steps == 0 { return "{whole}" }
-    if whole == 0 { fraction_text(steps) } else { "{whole} {fraction_text(steps)}" }
+    if self < 0 { "-{steps_text(Int(-self))}" } else { steps_text(Int(self)) }
   }
 }
 
@@ -34,6 +31,12 @@ pub Inches is FromText {
     if number.strip_prefix("-") is some(rest) { return Inches(-(try read_steps(rest))) }
     Inches(try read_steps(number))
   }
+}
+
+fn steps_text(steps: Int) -> Text {
+  (whole, rest) = (steps / steps_per_inch, steps % steps_per_inch)
+  if rest == 0 { return "{whole}" }
+  if whole == 0 { fraction_text(rest) } else { "{whole} {fraction_text(rest)}" }
 }
 
 fn fraction_text(steps: Int) -> Text {

@@ -8,6 +8,7 @@
 
 .grow { flex: 1; min-width: 0 }
 .nowrap { flex-wrap: nowrap }
+.stats { margin-block-end: 1.75rem }
 .lines { white-space: pre-line }
 .side-by-side { display: grid; grid-auto-flow: column; grid-auto-columns: 1fr; gap: .75rem }
 .inches::after { content: "in" / ""; padding-inline-end: .375rem; color: var(--muted-foreground) }
@@ -29,21 +30,25 @@
 .price { color: var(--muted-foreground) }
 .price strong { color: var(--foreground); font-size: 1.25rem }
 
+.first-steps { display: grid; grid-template-columns: repeat(auto-fit, minmax(min(20rem, 100%), 1fr)); gap: 2rem; align-items: center; padding: clamp(1rem, 3vw, 2.5rem) }
+
 /* Templates */
 .template { align-content: start }
 .formula { font-size: .875rem; text-align: end }
 .template-form { max-width: none }
 .template-form > .columns { max-width: 48rem }
-.rule { display: grid; grid-template-columns: 1.3fr 5.5rem 2fr 2fr 1.4fr; gap: .75rem 1rem; align-items: start }
-.rule .side-by-side { gap: .375rem }
+.rule { display: grid; grid-template-columns: 1.3fr 5rem 2.3fr 2.3fr 1.4fr; gap: .75rem 1rem; align-items: start }
+.rule .side-by-side { grid-template-columns: 1fr 6rem; gap: .375rem }
 .rule-foot { grid-column: 1 / -1 }
 
-@media (width < 75rem) {
+@media (width < 82rem) {
   .rule { grid-template-columns: 1fr 5.5rem }
   .rule > :nth-child(n + 3) { grid-column: 1 / -1 }
 }
 
 /* A job */
+.history { padding: 0; list-style: none }
+.history > li { margin: 0; padding: .5rem .875rem }
 .workbench { display: grid; grid-template-columns: minmax(0, 1fr) 20rem; gap: 1rem; align-items: start }
 .cabinets { --sketch-size: 2.25rem }
 .cabinets > li { flex-wrap: nowrap }
@@ -52,6 +57,7 @@
 .new-cabinet > button { grid-area: 2 / 2; place-self: end; background: var(--card); border: 1px solid var(--input) }
 .count-and-label { display: grid; grid-template-columns: 5.5rem 1fr; gap: .75rem }
 .price-card .total { font-size: 2.25rem; font-weight: 700; line-height: 1; letter-spacing: -.02em }
+@media screen { .cut-list { max-height: 80vh } }
 .standing { color: var(--muted-foreground); font-size: .875rem }
 .by-area { padding: .625rem .75rem; border-radius: var(--radius); background: var(--muted); font-size: .875rem }
 
@@ -65,7 +71,9 @@
 }
 
 /* Signing in */
-.welcome { display: grid; place-items: center; min-height: 100dvh; padding: 1rem }
+.welcome { display: flex; flex-wrap: wrap-reverse; align-items: center; align-content: center; justify-content: center; gap: 2rem 4rem; min-height: 100dvh; padding: 1.5rem }
+.welcome > .sign-in { margin: 0 }
+.welcome > :first-child { flex: 0 1 36rem }
 .sign-in { width: 100%; max-width: 24rem; margin-inline: auto }
 .signed-out { visibility: hidden }
 .sign-in-again { width: 26rem; border: 0; background: none; box-shadow: none }

@@ -53,6 +53,8 @@ test "a cabinet that can't be cut is marked, and the job has no price until it's
     expect tab.texts(css(".cabinets li:nth-child(2) .danger"))
       == ["“Side” is 100 × 24 in, and a sheet of Birch gives only 96 × 48."]
     expect tab.count(css(".cabinets .danger")) == 1 and total(tab) == ""
+    expect tab.is_visible("There's no price, since cabinet 2 can't be cut.")
+    expect not tab.is_visible("Issue quote")
     tab.click("Remove cabinet 2")
     expect total(tab) == "$270.00"
   })

@@ -49,7 +49,10 @@ test "a quote shows what was estimated, and still does after the owner's changes
     tab.click("Issue a new quote")
     tab.click("Issue")
     expect tab.texts(css(".sum > *")) == ["Total for 7 sheets", "$630.00"]
-    tab.visit("/quotes/1001")
+    tab.click("Open the job")
+    expect tab.texts(css(".history :is(a, strong, .badge)"))
+      == ["Quote 1002", "$630.00", "Open", "Quote 1001", "$270.00", "Replaced"]
+    tab.click("Quote 1001")
     expect figures(tab) == kitchen_figures and drawings(tab) == estimated
     expect tab.is_visible("This quote has been replaced by quote 1002.")
     expect not tab.is_visible("Mark accepted")
@@ -129,6 +132,9 @@ test "the lists show each quote, and count only a job's latest" {
       "1002 | Okafor | Kitchen | Owner | Mar 1, 2027 | Open | 4 | $270.00",
       "1001 | Ruiz | Kitchen | Owner | Mar 1, 2027 | Replaced | 4 | $270.00",
     ]
+
+    tab.type(css("input[type=search]"), "1002")
+    expect becomes_true(2s, () => rows(tab).size == 1) and rows(tab)[0].contains("Okafor")
 
     tab.click("Jobs")
     expect rows(tab) == [

@@ -10,6 +10,7 @@ import ./people_screen
 import ./quote_screen
 import ./quotes_screen
 import ./reset_screens
+import ./sample_sheet { SampleSheet }
 import ./shop_screen
 import ./sign_in { SignInForm }
 import ./template_editor
@@ -23,7 +24,16 @@ const config = site.Config {}
 view ErrorPage(error: CallError) at else in Layout {
   // If a session has just ended, the layout is already offering a sign-in.
   if error.kind is :signed_out and not Server.session_ended {
-    <main class="welcome"><SignInForm/></main>
+    <main class="welcome">
+      <div class="stack">
+        <h1>"Quote the sheets that a job really takes."</h1>
+        <p class="muted">
+          "Every panel is laid out, with room for the blade and true to its grain."
+        </p>
+        <SampleSheet/>
+      </div>
+      <SignInForm/>
+    </main>
   } else {
     <main class="flow narrow">
       <h1>{error.message}</h1>

@@ -18,6 +18,7 @@ pub view CabinetList(job_id: Text, lines: [ShownLine], all_templates: [ListedTem
     if not lines.is_empty() {
       <ul class="list cabinets">
         for i, shown in lines key shown.line.id {
+          // allow(old-index): the position only numbers the row, and its calls go by the line's id.
           <CabinetRow job_id={job_id} position={i} shown={shown} all_templates={all_templates}/>
         }
       </ul>
@@ -43,7 +44,7 @@ view CabinetRow(job_id: Text, position: Size, shown: ShownLine, all_templates: [
       <strong>"{@cabinet.quantity} × {shown.template_name}"</strong>
       if not @cabinet.label.is_blank() { <span class="muted">" {@cabinet.label}"</span> }
       <small>{outside_size(@cabinet.size)}</small>
-      if shown.problem is some(problem) { <small class="danger">{problem}</small> }
+      if shown.problem is some(problem) { <small><span class="danger">{problem}</span></small> }
     </div>
     <button
       class="ghost icon small"

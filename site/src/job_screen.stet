@@ -1,18 +1,22 @@
 // One job: its cabinets, and the sheets and price that they come to today.
 import calls
 import icons { Icon }
+import locale
 import router
 import widgets/dialog
 import widgets/menus
 import ../../src/account
 import ../../src/estimates { ShownJob }
 import ../../src/jobs
+import ../../src/quotes { ListedQuote }
 import ../../src/templates
 import ./cabinet_list { CabinetList }
 import ./job_forms { EditJobDialog, HandOverDialog }
 import ./layout { Shell }
 import ./plan_tabs { PlanTabs }
 import ./price_card { PriceCard }
+import ./status_badge { StatusBadge }
+import ./wording { money }
 
 view JobScreen(id: Text) at "/jobs/{id}" in Shell {
   live me = await Server.account.me()
@@ -22,6 +26,7 @@ view JobScreen(id: Text) at "/jobs/{id}" in Shell {
   <title>"{@job.details.customer}: {@job.details.title}"</title>
   <JobHeader job={@job} is_owner={@me.is_owner}/>
   if not @job.details.notes.is_blank() { <p class="lines muted">{@job.details.notes}</p> }
+  if not @job.quotes.is_empty() { <QuoteHistory issued={@job.quotes}/> }
   <div class="workbench">
     <CabinetList job_id={id} lines={@job.lines} all_templates={@all_templates}/>
     <PriceCard job={@job}/>
@@ -76,4 +81,17 @@ view JobHeader(job: ShownJob, is_owner: Bool) {
   if @is_handing_over {
     <HandOverDialog id={@id} on.close={@is_handing_over = false}/>
   }
+}
+
+view QuoteHistory(issued: [ListedQuote]) {
+  <ul class="row history" aria-label="This job's quotes">
+    for quote in issued {
+      <li class="card row">
+        <a href="/quotes/{quote.number}">"Quote {quote.number}"</a>
+        <strong>{money(quote.total)}</strong>
+        <small class="muted">{locale.moment_date(quote.issued_at)}</small>
+        <StatusBadge status={quote.status}/>
+      </li>
+    }
+  </ul>
 }

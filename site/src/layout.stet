@@ -32,7 +32,7 @@ pub view Shell(children: view()) in Layout {
   task live { await Server.follow_changes() }
 
   <div class="shell side">
-    <header>
+    <header class="screen-only">
       <a class="brand" href="/"><Icon name={icons.layout_dashboard}/>"Cabinet Quotes"</a>
       <nav>
         <NavLink href="/" icon={icons.hammer} label="Jobs"/>

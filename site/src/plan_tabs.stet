@@ -93,9 +93,9 @@ view CutList(plan: Plan) {
     data_table.column("grain", "Grain"),
     data_table.column("sheets", "On sheets", sortable: false, cell_class: "wrap"),
   ]
-  live table = data_table.table(rows_of(plan), row => row.mark, @columns)
+  live table = data_table.table(rows_of(plan), row => row.mark, @columns, is_paged: false)
 
-  <DataTable table={@table} label="Panels">
+  <DataTable table={@table} label="Panels" class="cut-list">
     view cell(row, field) {
       match field {
         "length" => "{Inches(row.length)}"

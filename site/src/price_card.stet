@@ -1,31 +1,34 @@
-// What a job costs today, the button that issues it, and the quotes that it has had.
+// What a job costs today, and the button that issues it as a quote.
 import calls
-import locale
 import router
 import widgets/dialog
 import ../../share/plan { Charge, Plan }
-import ../../src/estimates { Offer, ShownJob }
+import ../../src/estimates { Offer, ShownJob, ShownLine }
 import ../../src/quotes { ListedQuote }
 import ../../src/quoting
-import ./status_badge { StatusBadge }
 import ./wording { money, sheet_count }
 
 pub view PriceCard(job: ShownJob) {
-  <aside class="stack">
-    <div class="card stack price-card">
-      <h2>"Price today"</h2>
-      match job.estimate {
-        :priced(plan) => <Price plan={plan}/>
-        :unpriced(reason) => <p class={if job.lines.is_empty() { "muted" } else { "alert danger" }}>
-          {reason}
-        </p>
-      }
-      if job.offer is some(offer) {
-        <IssueButton offer={offer} latest={job.quotes.first()} is_as_quoted={job.is_as_quoted}/>
-      }
-    </div>
-    if not job.quotes.is_empty() { <QuoteHistory issued={job.quotes}/> }
+  <aside class="card stack price-card">
+    <h2>"Price today"</h2>
+    match job.estimate {
+      :priced(plan) => <Price plan={plan}/>
+      :unpriced(reason) => <NoPrice lines={job.lines} reason={reason}/>
+    }
+    if job.offer is some(offer) {
+      <IssueButton offer={offer} latest={job.quotes.first()} is_as_quoted={job.is_as_quoted}/>
+    }
   </aside>
+}
+
+view NoPrice(lines: [ShownLine], reason: Str) {
+  if lines.is_empty() {
+    <p class="muted">{reason}</p>
+  } else if lines.find_where(line => line.problem is not none) is some(position) {
+    <p class="alert danger">"There's no price, since cabinet {position + 1} can't be cut."</p>
+  } else {
+    <p class="alert danger">{reason}</p>
+  }
 }
 
 view Price(plan: Plan) {
@@ -97,22 +100,4 @@ view IssueButton(offer: Offer, latest: ListedQuote?, is_as_quoted: Bool) {
       <button class="primary" on.click={issue()}>"Issue a new quote"</button>
     }
   }
-}
-
-view QuoteHistory(issued: [ListedQuote]) {
-  <div class="card stack">
-    <h2>"Quotes"</h2>
-    <ul class="list history">
-      for quote in issued {
-        <li>
-          <div>
-            <a href="/quotes/{quote.number}">"Quote {quote.number}"</a>
-            <small>{locale.moment_date(quote.issued_at)}</small>
-          </div>
-          <StatusBadge status={quote.status}/>
-          <span class="number">{money(quote.total)}</span>
-        </li>
-      }
-    </ul>
-  </div>
 }

@@ -34,7 +34,7 @@ view QuoteToolbar(quote: ShownQuote) {
 
   <header class="screen-only">
     <div class="row"><h1>"Quote {number}"</h1><StatusBadge status={status}/></div>
-    <div class="row">
+    <div class="row end">
       if quote.job_id is some(id) {
         <a class="button ghost" href="/jobs/{id}">"Open the job"</a>
         <AnswerButtons standing={Standing { number, status }}/>

@@ -23,10 +23,12 @@ view QuotesScreen() at "/quotes" in Shell {
     data_table.table(@all_quotes, quote => "{quote.number}", @columns, default_sort: "-number")
 
   <title>"Quotes"</title>
-  <hgroup>
-    <h1>"Quotes"</h1>
-    <p>"Each keeps the layout and the price that it was issued with."</p>
-  </hgroup>
+  <header>
+    <hgroup>
+      <h1>"Quotes"</h1>
+      <p>"Each keeps the layout and the price that it was issued with."</p>
+    </hgroup>
+  </header>
   <dl class="stats">
     <Tally label="Waiting for an answer" status={:open} all_quotes={@all_quotes}/>
     <Tally label="Accepted" status={:accepted} all_quotes={@all_quotes}/>

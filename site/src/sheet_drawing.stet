@@ -9,7 +9,13 @@ pub view SheetDrawing(sheet: Sheet, label: Str, is_large: Bool = false, children
   (length, width) = (Int(sheet.plywood.length), Int(sheet.plywood.width))
   font_size = max(length, width) / (if is_large { 60 } else { 42 })
 
-  <svg class="sheet" viewBox="0 0 {length} {width}" role="img" aria-label={label}>
+  <svg
+    class="sheet"
+    class.large={is_large}
+    viewBox="0 0 {length} {width}"
+    role="img"
+    aria-label={label}
+  >
     // This shows only where the blade and the trim take wood away.
     <rect class="sawdust" width={length} height={width}/>
     for i, offcut in sheet.offcuts key i {

@@ -12,7 +12,7 @@ pub view SheetGallery(plan: Plan) {
   var opened: Size? = none
 
   <p class="muted legend">
-    "The grain runs from left to right, and striped panels have to follow it. Pale areas are offcuts. "
+    "Sizes are in inches. The grain runs from left to right, and striped panels have to follow it. Pale areas are offcuts. "
     "The blade takes {plan.saw.kerf} in"
     if plan.saw.trim > 0 { ", and each edge loses {plan.saw.trim} in." } else { "." }
   </p>

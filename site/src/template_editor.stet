@@ -73,9 +73,11 @@ fn start_row(edit rule: Draft<PanelRule>, id: Int, plywoods: [ListedPlywood]) {
 view TemplateFields(edit design: Draft<Template>, plywoods: [ListedPlywood]) {
   <div class="columns">
     <Field label="Name" value={edit @design.name} placeholder="Base cabinet" required/>
-    <SizeFields size={edit @design.usual_size}/>
+    <div>
+      <SizeFields size={edit @design.usual_size}/>
+      <small class="muted">"Its usual size, which estimators start from"</small>
+    </div>
   </div>
-  <p class="muted">"That's its usual size, which estimators start from and can change."</p>
   <h2>"Panels"</h2>
   for i, _ in @design.panels {
     <RuleFields
@@ -137,9 +139,11 @@ view RuleFields(
 view SideFields(edit side: Draft<SideRule>, label: Str) {
   <div class="side-by-side">
     <label>
-      "{label} is its"
+      "{label} of the panel"
       <select value={edit @side.dimension}>
-        for dimension in Dimension.all { <option value={dimension.name}>{dimension.name}</option> }
+        for dimension in Dimension.all {
+          <option value={dimension.name}>"Cabinet {dimension.name}"</option>
+        }
       </select>
     </label>
     <InchField label="less" aria-label="{label} allowance" value={edit @side.allowance}/>
