@@ -69,7 +69,7 @@ export mutation duplicate(user: User, edit db: State, edit tx: Tx, id: Text) -> 
   var job = access.job(db, user, id).job
   job.details.title = catalog.name_of_copy(job.details.title)
   copy_id = tx.new_id()
-  save(edit db, tx, OpenJob { id: copy_id, estimator_id: user.id, job })
+  db.jobs.insert(copy_id, Private(user.id, SavedJob { ..job, changed_at: tx.now }))
   copy_id
 }
 

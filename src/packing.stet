@@ -102,6 +102,7 @@ fn pack(panels: [Panel], plywood: Plywood, saw: Saw, strategy: Strategy) -> List
       found = find_spot(sheets, panel, strategy.fit)
     }
 
+    prove found is not none  // So the next line never panics.
     spot = found else panic("every panel fits on a blank sheet")
     edit sheet = sheets[spot.sheet]
     first_cut = choose_first_cut(sheet.offcuts[spot.offcut], spot.stance, strategy.split)

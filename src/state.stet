@@ -86,8 +86,8 @@ pub State is saved_state.Stored {
   keeps_jobs = true
   staff_role = Role.owner.rank()  // The lowest rank for an export that takes `Staff`.
 
-  // This runs after every change, whichever mutation made it. If a rule is broken, nothing is
-  // saved.
+  // This runs after every change, and if a rule is broken, nothing is saved. A rule that has a
+  // `proved require` is also proved for every mutation, including any that's added later.
   fn rules(before: State, after: State, edit tx: saved_state.Tx) {
     State { names, shop, plywoods, templates, jobs, quotes, quote_bodies, answers } = after
     is_owner = roles.is_owner(tx.role)
@@ -98,18 +98,23 @@ pub State is saved_state.Stored {
     is_same_catalog = shop == before.shop
       and plywoods.all_changes(before.plywoods, (_, _, _) => false)
       and templates.all_changes(before.templates, (_, _, _) => false)
-    tx.guard_rule("only an owner changes the catalog", is_owner or is_same_catalog)
+    kept_catalog = tx.keeps_rule("only an owner changes the catalog", is_owner or is_same_catalog)
+    proved require kept_catalog
 
-    keeps_templates = templates.all_changes(before.templates, (_, _, now) => now is not none)
-    tx.guard_rule("a template is never deleted", keeps_templates)
+    templates_stay = templates.all_changes(before.templates, (_, _, now) => now is not none)
+    kept_templates = tx.keeps_rule("a template is never deleted", templates_stay)
+    proved require kept_templates
 
     only_own_jobs = jobs.all_old_rows(before.jobs, job => job.owner == tx.user_id)
       and jobs.all_new_values(before.jobs, job => job.owner, id => id == tx.user_id)
-    tx.guard_rule("only its estimator or an owner changes a job", is_owner or only_own_jobs)
+    kept_jobs =
+      tx.keeps_rule("only its estimator or an owner changes a job", is_owner or only_own_jobs)
+    proved require kept_jobs
 
-    keeps_quotes = quotes.all_old_rows(before.quotes, _ => false)
+    quotes_stay = quotes.all_old_rows(before.quotes, _ => false)
       and quote_bodies.all_old_rows(before.quote_bodies, _ => false)
-    tx.guard_rule("an issued quote never changes", keeps_quotes)
+    kept_quotes = tx.keeps_rule("an issued quote never changes", quotes_stay)
+    proved require kept_quotes
 
     charges_for_sheets = quotes.all_changes(before.quotes, (number, _, quote) => {
       quote_bodies.get(number) is some(body)
@@ -117,7 +122,8 @@ pub State is saved_state.Stored {
         and quote?.total == body.plan.sheets.sum(sheet => sheet.plywood.price)
     })
 
-    tx.guard_rule("a quote charges for exactly the sheets drawn", charges_for_sheets)
+    kept_totals = tx.keeps_rule("a quote charges for exactly the sheets drawn", charges_for_sheets)
+    proved require kept_totals
 
     can_be_built =
       quote_bodies.all_new_values(before.quote_bodies, body => body.plan, audit.can_be_built)
@@ -133,7 +139,9 @@ pub State is saved_state.Stored {
           and before.is_estimator_of(quote.job_id, tx.user_id)
       })
 
-    tx.guard_rule("only its estimator or an owner quotes a job", is_owner or only_own_quotes)
+    kept_quoting =
+      tx.keeps_rule("only its estimator or an owner quotes a job", is_owner or only_own_quotes)
+    proved require kept_quoting
   }
 
   // These are true of all the rows, and a new release tests them as it starts.
