@@ -118,3 +118,17 @@ test "an owner copies a job, hands the copy over, and deletes the first" {
     expect tab.address() == "/" and tab.count(css("tbody tr")) == 1
   })
 }
+
+test "a template that's retired is no longer offered, until it's brought back" {
+  play(() => {
+    owner = signed_in("owner")
+    job = owner.open_tab("/jobs/{add_kitchen(owner, stock_shop(owner))}")
+    office = owner.open_tab("/templates")
+    office.click("More for Box")
+    office.click("Retire")
+    expect becomes_true(15s, () => not job.is_visible("Add cabinet")) and total(job) == "$270.00"
+    office.click("More for Box")
+    office.click("Bring back")
+    expect becomes_true(15s, () => job.is_visible("Add cabinet"))
+  })
+}

@@ -85,3 +85,15 @@ test "the cut list has each panel's count, size and sheets" with scenarios, test
       ].join(" | ")
   })
 }
+
+test "a panel's mark follows its cabinet's number" with scenarios, test_tabs {
+  play(() => {
+    tab = open_kitchen()
+    tab.type("Height", "90")
+    tab.click("Add cabinet")
+    expect tab.texts(css(".cabinets .item-number")) == ["1", "2"]
+    expect drawn_on(tab, 1)[0] == "2A Side: 90 x 24 at 0, 0"
+    tab.click("Remove cabinet 1")
+    expect drawn_on(tab, 1)[0] == "1A Side: 90 x 24 at 0, 0"
+  })
+}

@@ -1,5 +1,6 @@
+import tasks
 import server/scenarios { TestClient, anonymous, kill, start }
-import ../share/job { Cabinet, Quantity }
+import ../share/job { Cabinet, Quantity, max_cabinets }
 import ./account { joined, signed_in }
 import ./estimates { ShownJob }
 import ./estimating { boxes }
@@ -117,5 +118,32 @@ test "a cabinet is added once, even if it's sent again after the server is kille
     start([])
     same_call.send(adding)
     expect shown(owner, id).lines.size == 2
+  })
+}
+
+test "an estimator and an owner add cabinets at the same moment, and none is lost" with scenarios {
+  play(() => {
+    simulate(only: [], () => {
+      people = [signed_in("owner"), joined("ann")]
+      box = stock_shop(people[0])
+      id = add_kitchen(people[1], box)
+      _ = tasks.map_index(4, i => {
+        people[i % 2].post_call(Server.cabinets.add(id, boxes(1, sized(10 + i, 30, 12), box)))
+      })
+
+      expect shown(people[1], id).summary.cabinet_count == 7
+    })
+  })
+}
+
+test "a job that's full takes no more cabinets" with scenarios {
+  set_time_limit(2m)
+  play(() => {
+    owner = signed_in("owner")
+    box = stock_shop(owner)
+    id = add_kitchen(owner, box)
+    adding = Server.cabinets.add(id, boxes(1, sized(18, 30, 12), box))
+    for _ in 1..max_cabinets { owner.send(adding) }
+    expect owner.send(adding) fails e and e.message.starts_with("A job can list 200 cabinets.")
   })
 }

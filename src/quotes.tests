@@ -111,6 +111,29 @@ test "the job's estimator records the answer, and another can only read the quot
   })
 }
 
+test "a job's notes stay off its quote, and its new title needs a new one" {
+  play(() => {
+    (ann, bo) = (joined("ann"), joined("bo"))
+    id = add_kitchen(ann, stock_shop(signed_in("owner")))
+    _ = issue_now(ann, id)
+    tab = ann.open_tab("/jobs/{id}")
+    tab.click("Edit details")
+    tab.type("Notes, which aren't on the quote", "Slow to pay")
+    tab.click("Save")
+    expect tab.is_visible("Slow to pay") and tab.is_visible("Nothing has changed since quote 1001.")
+
+    tab.click("Edit details")
+    tab.type("Job", "Galley")
+    tab.click("Save")
+    tab.click("Issue a new quote")
+    tab.click("Issue")
+    other = bo.open_tab("/quotes/1002")
+    expect other.is_visible("Galley for Ruiz") and not other.received_text().contains("Slow to pay")
+    other.visit("/quotes/1001")
+    expect other.is_visible("Kitchen for Ruiz")
+  })
+}
+
 test "the lists show each quote, and count only a job's latest" {
   play(() => {
     owner = signed_in("owner")

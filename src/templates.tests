@@ -167,3 +167,20 @@ test "an estimator reads the templates without any buttons" with scenarios, test
     expect shown_rules(tab).size == 6 and tab.count(css("main button, main a")) == 0
   })
 }
+
+test "an owner's edit doesn't undo another's, made while the editor was open"
+    with scenarios, test_tabs {
+  play(() => {
+    owner = signed_in("owner")
+    id = stock_shop(owner)
+    tab = owner.open_tab("/templates/{id}")
+    tab.type(in_row(1, "[aria-label='Width allowance']"), "3/4")
+    edit_template(owner, id, box => { box.panels[1].count = 5 })
+    tab.click("Save template")
+    expect tab.address() == "/templates/{id}"
+
+    tab.click("Save template")
+    panels = owner.send(Server.templates.one(id)).template.panels
+    expect panels[0].width.allowance == inch * 3 / 4 and panels[1].count == 5
+  })
+}
