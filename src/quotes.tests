@@ -34,6 +34,7 @@ test "a quote shows what was estimated, and still does after the owner's changes
     tab.click("Issue")
     expect tab.address() == "/quotes/1001" and tab.is_visible("Issued Mar 1, 2027 by ann")
     expect tab.is_visible("Kitchen for Ruiz") and tab.has_text(css(".items"), "3 × Box")
+    expect tab.texts(css(".items small")) == ["30 W × 36 H × 24 D"]
     expect figures(tab) == kitchen_figures and drawings(tab) == estimated and estimated.size == 4
 
     tab.click("Open the job")

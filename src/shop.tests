@@ -1,7 +1,13 @@
 import test_tabs { css }
 import server/scenarios
+import ../share/catalog { Saw }
+import ../share/inches { inch }
 import ./account { signed_in }
+import ./estimates { drawn_on }
+import ./jobs { add_kitchen }
 import ./main { play }
+import ./quoting { issue_now }
+import ./templates { stock_shop }
 
 test "an owner sets the saw and the letterhead, and a blade has to have a width"
     with scenarios, test_tabs {
@@ -18,5 +24,20 @@ test "an owner sets the saw and the letterhead, and a blade has to have a width"
     tab.type("Shop's name", "Berg & Daughters")
     tab.click("Save")
     expect tab.texts(css(".stats dt + dd")) == ["3/32 in", "1/4 in", "Berg & Daughters"]
+  })
+}
+
+test "a quote is laid out for the shop's saw, under its letterhead" with scenarios, test_tabs {
+  play(() => {
+    owner = signed_in("owner")
+    saw = Saw { kerf: inch / 4, trim: inch / 2 }
+    shop = Shop { name: "Berg & Daughters", contact: "220 Mill Road", saw }
+    _ = owner.send(Server.shop.update(Edit.of(Shop {}, shop)))
+    tab = owner.open_tab("/quotes/{issue_now(owner, add_kitchen(owner, stock_shop(owner)))}")
+
+    expect tab.texts(css(".letterhead > :first-child > *")) == ["Berg & Daughters", "220 Mill Road"]
+    expect tab.has_text(css(".legend"), "The blade takes 1/4 in, and each edge loses 1/2 in.")
+    expect drawn_on(tab, 1)[..2]
+      == ["1A Side: 36 x 24 at 1/2, 1/2", "1A Side: 36 x 24 at 36 3/4, 1/2"]
   })
 }
