@@ -27,3 +27,20 @@
 - An issued quote is never changed or deleted, whatever happens to the templates, the prices or its job.
 - Nobody issues a price or a layout other than the one on their screen.
 - A job that has a panel that can't be cut gets no price and no quote.
+
+## Other rules
+- A length that isn't a whole number of 32nds is refused, and never rounded.
+- A job follows the catalog as it changes. A cabinet that can't be cut is still saved, and says what's wrong.
+- A job lists up to 200 cabinets, each up to 99 times, and gets a price for up to 2,000 panels. A template has up to 26 rows of panels, each up to 20 times.
+- Offcuts serve only the job that made them. Each job starts from whole sheets.
+- The edge trim includes the blade's width for that cut. A panel may touch the trimmed edge.
+- Quotes are numbered from 1001. A job's new quote replaces its last, and only the latest can be accepted, declined or reopened. Quotes don't expire.
+- A job gets no new quote while its latest is accepted, or if the new one would say just the same.
+- A quote keeps the customer, the title, the letterhead and the issuer's name that it was issued with. It never shows the job's notes.
+- A job that has been quoted can't be deleted.
+- An owner can hand a job to anyone who can sign in. A copy of a job belongs to whoever made it, and has no quotes.
+- A template is retired, and never deleted. It stays in the jobs that have it and in their copies, and can't be added to one.
+- A plywood can't be removed while any template uses it, even a retired one.
+- No two plywoods, and no two templates, have the same name.
+- The starter set loads only into a shop that has no plywood.
+- Owners can demote or disable each other, but not themselves.
