@@ -61,9 +61,13 @@ fn largest_first(panels: [Panel]) -> List<Panel> {
   panels.sorted_by(panel => (-panel.area(), -Int(max(panel.length, panel.width))))
 }
 
+spec fn is_no_smaller(a: Panel, b: Panel) -> Bool {
+  Int(a.length) * Int(a.width) >= Int(b.length) * Int(b.width)
+}
+
 spec fn is_ready_to_pack(panels: [Panel], plywood: Plywood, saw: Saw) -> Bool {
   (every panel in panels { panel.plywood == plywood and fits_on_sheet(panel, saw) })
-    and every i in 1..panels.size { panels[i - 1].area() >= panels[i].area() }
+    and every i in 1..panels.size { is_no_smaller(panels[i - 1], panels[i]) }
 }
 
 spec fn is_packing_of(sheets: [Sheet], panels: [Panel], saw: Saw) -> Bool {
