@@ -29,7 +29,7 @@
 - A job that has a panel that can't be cut gets no price and no quote.
 
 ## Other rules
-- A length that isn't a whole number of 32nds is refused, and never rounded.
+- A length that isn't a whole number of 32nds is refused, and never rounded. So is a fraction such as 231/4, which has probably lost a space.
 - A job follows the catalog as it changes. A cabinet that can't be cut is still saved, and says what's wrong.
 - A job lists up to 200 cabinets, each up to 99 times, and gets a price for up to 2,000 panels. A template has up to 26 rows of panels, each up to 20 times.
 - Offcuts serve only the job that made them. Each job starts from whole sheets.

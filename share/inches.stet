@@ -61,14 +61,17 @@ fn read_fraction(number: Str) -> Int? {
     else => return none
   }
 
-  (top, bottom) = fraction.cut('/')
-  try read_digits(whole) * steps_per_inch
-    + try exact_steps(try read_digits(top), try read_digits(try bottom))
+  (above, below) = fraction.cut('/')
+  (top, bottom) = (try read_digits(above), try read_digits(try below))
+
+  // 231/4 is far likelier to be 23 1/4 with its space left out than to mean 57 3/4.
+  if top >= bottom { return none }
+  try read_digits(whole) * steps_per_inch + try exact_steps(top, bottom)
 }
 
 // A length that falls between two 32nds is refused, since to round it would change a panel unseen.
 fn exact_steps(top: Int, bottom: Int) -> Int? {
-  if bottom == 0 or top * steps_per_inch % bottom != 0 { return none }
+  if top * steps_per_inch % bottom != 0 { return none }
   top * steps_per_inch / bottom
 }
 

@@ -1,5 +1,5 @@
 test "a length is read in each way that people write one" {
-  typed = each("23 1/4", "23-1/4", "23.25", "23.250", " 23  2/8 ", `23 1/4"`, "93/4")
+  typed = each("23 1/4", "23-1/4", "23.25", "23.250", " 23  2/8 ", `23 1/4"`)
   expect Inches.read(typed) == Inches(744)
   expect Inches.read(each(".5", "0.5", "1/2")) == Inches(16)
   expect Inches.read("96") == inch * 96
@@ -7,6 +7,7 @@ test "a length is read in each way that people write one" {
 
 test "a length is refused if it would have to be rounded or guessed at" {
   expect Inches.read(each("23.3", "1/64", "1/3", "1/0", "", ".", "2 3", "1 2 1/2")) is none
+  expect Inches.read(each("231/4", "11/2", "2 4/4")) is none
   expect Inches.read(each("1/2/3", "1.5/2", "600mm", "--1", "-", "9999999999999999999")) is none
 }
 
