@@ -15,7 +15,7 @@ pub data Catalog { saw: Saw, plywoods: Map<Text, Plywood>, templates: Map<Text, 
 pub data Problem { reason: Text }
 
 pub fn plan_for(cabinets: [Cabinet], catalog: Catalog) -> Plan {
-  // Each cabinet gives the panels that its template says, at the sizes that it says.
+  // Each cabinet gives the panels that its template says, with the names and sizes that it says.
   claim if succeeds {
     result.items.size == cabinets.size
       and every i, item in result.items { is_item_for(item, i, cabinets[i], catalog) }
@@ -57,6 +57,8 @@ pub fn plan_for(cabinets: [Cabinet], catalog: Catalog) -> Plan {
 
 spec fn is_item_for(item: Item, position: Int, cabinet: Cabinet, catalog: Catalog) -> Bool {
   catalog.templates.get(cabinet.template_id) is some(template)
+    and item.template_name == template.name
+    and item.label == cabinet.label
     and item.size == cabinet.size
     and item.quantity == cabinet.quantity
     and item.parts.size == template.panels.size
@@ -69,6 +71,7 @@ spec fn is_item_for(item: Item, position: Int, cabinet: Cabinet, catalog: Catalo
 
 spec fn follows_rule(part: Part, rule: PanelRule, cabinet: Cabinet, catalog: Catalog) -> Bool {
   part.count == rule.count * cabinet.quantity
+    and part.panel.name == rule.name
     and part.panel.length == rule.length.applied_to(cabinet.size)
     and part.panel.width == rule.width.applied_to(cabinet.size)
     and part.panel.grain_matters == rule.grain_matters

@@ -27,6 +27,21 @@ test "a cabinet's panels are its dimensions less the allowances, times its quant
     == ["6 Side 36 x 24", "3 Shelf 28 1/2 x 23", "3 Back 35 1/2 x 29 1/2"]
 }
 
+test "each item has its own template's name and its own cabinet's label" {
+  var catalog = sample_catalog()
+  catalog.templates["shelves"] = Template {
+    ..box_template(),
+    name: "Shelves",
+    panels: [box_template().panels[1]],
+  }
+
+  island = Cabinet { ..boxes(1, sized(30, 36, 24), "shelves"), label: "Island" }
+  plan = plan_for([island, boxes(1, sized(30, 36, 24))], catalog)
+  expect plan.items.map(it => "{it.template_name} ({it.label})") == ["Shelves (Island)", "Box ()"]
+  expect plan.items.map(it => it.parts.map(part => part.panel.name).join(", "))
+    == ["Shelf", "Side, Shelf, Back"]
+}
+
 // Two 24-inch sides and a blade are wider than a sheet, so each sheet gives only two sides.
 test "the price is that of the sheets that it takes, which is more than the area suggests" {
   plan = plan_for([boxes(3, sized(30, 36, 24))], sample_catalog())
