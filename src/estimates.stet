@@ -79,7 +79,7 @@ pub fn offer_of(db: State, open: OpenJob, plan: Plan) -> Offer {
 }
 
 fn shown_line(line: Line, catalog: Catalog) -> ShownLine {
-  template = catalog.templates.get(line.cabinet.template_id) else panic("templates aren't deleted")
+  template = catalog.template(line.cabinet.template_id)
   var shown = ShownLine { line, template_name: template.name, problem: none }
   _ = item_for(0, line.cabinet, catalog) catch problem { shown.problem = problem.reason }
   shown

@@ -11,10 +11,26 @@ import ./sheet_rules { is_sound, times_drawn }
 // All that an estimate depends on, besides its cabinets. The maps go by id.
 pub data Catalog { saw: Saw, plywoods: Map<Text, Plywood>, templates: Map<Text, Template> }
 
+// The store's rules keep a job or a template from naming something that isn't there.
+pub fn Catalog.template(self, id: Str) -> read Template {
+  @templates.get(id) else panic("templates aren't deleted")
+}
+
+fn Catalog.plywood(self, id: Str) -> read Plywood {
+  @plywoods.get(id) else panic("a template's plywood exists")
+}
+
 // Why there's no price, in an estimator's words.
 pub data Problem { reason: Text }
 
 pub fn plan_for(cabinets: [Cabinet], catalog: Catalog) -> Plan {
+  // A job gets a price just when each of its panels can be cut, and there aren't too many.
+  claim succeeds == can_be_priced(cabinets, catalog)
+
+  // Nor is a good job lost to a panic or a hang. A sum only panics if it passes 2^63.
+  claim never panics except [Catalog.template, Catalog.plywood, prelude.Slice.sum]
+  claim terminates
+
   // Each cabinet gives the panels that its template says, with the names and sizes that it says.
   claim if succeeds {
     result.items.size == cabinets.size
@@ -53,6 +69,32 @@ pub fn plan_for(cabinets: [Cabinet], catalog: Catalog) -> Plan {
   sheets = lay_out(panels_of(items), catalog.saw)
   total = sheets.sum(sheet => sheet.plywood.price)
   Plan { saw: catalog.saw, items, sheets, total }
+}
+
+spec fn can_be_priced(cabinets: [Cabinet], catalog: Catalog) -> Bool {
+  (every cabinet in cabinets { can_be_cut(cabinet, catalog) })
+    and cabinets.sum(cabinet => panels_in(cabinet, catalog)) <= 2_000
+}
+
+spec fn can_be_cut(cabinet: Cabinet, catalog: Catalog) -> Bool {
+  catalog.templates.get(cabinet.template_id) is some(template)
+    and every rule in template.panels { gives_panel(rule, cabinet.size, catalog) }
+}
+
+// The allowances leave something, and it fits on a trimmed sheet in a way that its grain allows.
+spec fn gives_panel(rule: PanelRule, size: CabinetSize, catalog: Catalog) -> Bool {
+  plywood = catalog.plywoods.get(rule.plywood_id) else return false
+  (length, width) = (rule.length.applied_to(size), rule.width.applied_to(size))
+  (along, across) = (plywood.length - catalog.saw.trim * 2, plywood.width - catalog.saw.trim * 2)
+  length > 0
+    and width > 0
+    and ((length <= along and width <= across)
+      or (not rule.grain_matters and width <= along and length <= across))
+}
+
+spec fn panels_in(cabinet: Cabinet, catalog: Catalog) -> Int {
+  template = catalog.templates.get(cabinet.template_id) else return 0
+  template.panels.sum(rule => rule.count * cabinet.quantity)
 }
 
 spec fn is_item_for(item: Item, position: Int, cabinet: Cabinet, catalog: Catalog) -> Bool {
@@ -113,9 +155,10 @@ fn panels_of(items: [Item]) -> List<Panel> {
 
 // Fails if one of the cabinet's panels can't be cut.
 pub fn item_for(position: Size, cabinet: Cabinet, catalog: Catalog) -> Item {
+  claim succeeds == can_be_cut(cabinet, catalog)
   claim if succeeds { is_item_for(result, position, cabinet, catalog) }
 
-  template = catalog.templates.get(cabinet.template_id) else panic("templates aren't deleted")
+  template = catalog.template(cabinet.template_id)
   var parts = List<Part>()
   for row, rule in template.panels {
     panel = panel_for(position, row, rule, cabinet, catalog)
@@ -127,7 +170,7 @@ pub fn item_for(position: Size, cabinet: Cabinet, catalog: Catalog) -> Item {
 }
 
 fn panel_for(item: Size, row: Size, rule: PanelRule, cabinet: Cabinet, catalog: Catalog) -> Panel {
-  plywood = catalog.plywoods.get(rule.plywood_id) else panic("a template's plywood exists")
+  plywood = catalog.plywood(rule.plywood_id)
   length = side_of(rule.name, rule.length, cabinet.size)
   width = side_of(rule.name, rule.width, cabinet.size)
   panel = Panel {

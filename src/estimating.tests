@@ -71,6 +71,22 @@ test "a panel as long as the sheet fits until the edges are trimmed" {
   expect reason_against([tall], Saw { trim: inch / 4 }).ends_with("gives only 95 1/2 × 47 1/2.")
 }
 
+test "a panel may be as small as 1/32, and fills the sheet if it may be turned" {
+  box = sized(30, 36, 24)
+  expect reason_against([boxes(1, CabinetSize { ..box, depth: inch + inch / 32 })]) == ""
+
+  var catalog = sample_catalog()
+  catalog.templates["box"] = Template { ..box_template(), panels: [box_template().panels[2]] }
+  full = CabinetSize { ..box, width: inch * 96 + inch / 2, height: inch * 48 + inch / 2 }
+  expect plan_for([boxes(1, full)], catalog).total == 30
+  for size in [
+    CabinetSize { ..full, width: full.width + inch / 32 },
+    CabinetSize { ..full, height: full.height + inch / 32 },
+  ] {
+    expect plan_for([boxes(1, size)], catalog) fails Problem { .. }
+  }
+}
+
 test "a job may have 2,000 panels and no more" {
   hundreds = List.filled(10, boxes(50, sized(40, 90, 40)))
   expect reason_against(hundreds + [boxes(1, sized(30, 36, 24))])
