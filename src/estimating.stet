@@ -6,7 +6,7 @@ import ../share/plan { Item, Part, Plan }
 import ../share/sheet { Panel, trimmed }
 import ../share/template { CabinetSize, PanelRule, SideRule, Template }
 import ./packing { fits_on_sheet, lay_out }
-import ./sheet_rules { is_sound, times_drawn }
+import ./sheet_rules { cuts_give_panels, is_sound, times_drawn }
 
 // All that an estimate depends on, besides its cabinets. The maps go by id.
 pub data Catalog { saw: Saw, plywoods: Map<Text, Plywood>, templates: Map<Text, Template> }
@@ -49,6 +49,11 @@ pub fn plan_for(cabinets: [Cabinet], catalog: Catalog) -> Plan {
     result.saw == catalog.saw and every sheet in result.sheets {
       is_sound(sheet, catalog.saw) and not sheet.placements.is_empty()
     }
+  }
+
+  // Each sheet's cuts go straight across, and give just its panels and its offcuts.
+  claim if succeeds {
+    every sheet in result.sheets { cuts_give_panels(sheet, catalog.saw) }
   }
 
   // The price is that of the sheets drawn.

@@ -3,7 +3,7 @@
 import ../share/catalog { Plywood, Saw }
 import ../share/sheet { Direction, Panel, Rect, Sheet, area, trimmed }
 import ./sawing { Stance, cut_out, is_workable, stances }
-import ./sheet_rules { is_sound, times_drawn }
+import ./sheet_rules { cuts_give_panels, is_sound, times_drawn }
 
 // Which offcut a panel goes in: the one that it fills most nearly in one direction, or else the
 // smallest, with its long side along the grain or across it if it may be turned.
@@ -35,6 +35,9 @@ pub fn lay_out(panels: [Panel], saw: Saw) -> List<Sheet> {
 
   // Each is on its own plywood, inside the trim, clear of the others and true to its grain.
   claim every sheet in result { is_sound(sheet, saw) }
+
+  // Each sheet's cuts go straight across, and give just its panels and its offcuts.
+  claim every sheet in result { cuts_give_panels(sheet, saw) }
 
   // No customer pays for a blank sheet.
   claim every sheet in result { not sheet.placements.is_empty() }
@@ -72,7 +75,9 @@ spec fn is_ready_to_pack(panels: [Panel], plywood: Plywood, saw: Saw) -> Bool {
 
 spec fn is_packing_of(sheets: [Sheet], panels: [Panel], saw: Saw) -> Bool {
   (every panel: Panel { times_drawn(sheets, panel) == panels.count_of(panel) })
-    and every sheet in sheets { is_sound(sheet, saw) and not sheet.placements.is_empty() }
+    and every sheet in sheets {
+      is_sound(sheet, saw) and cuts_give_panels(sheet, saw) and not sheet.placements.is_empty()
+    }
 }
 
 fn pack_best(panels: [Panel], plywood: Plywood, saw: Saw) -> List<Sheet> {
@@ -99,6 +104,8 @@ fn pack(panels: [Panel], plywood: Plywood, saw: Saw, strategy: Strategy) -> List
     invariant every sheet in sheets {
       is_workable(sheet, saw) and sheet.plywood == plywood and not sheet.placements.is_empty()
     }
+
+    invariant every sheet in sheets { cuts_give_panels(sheet, saw) }
 
     var found = find_spot(sheets, panel, strategy.fit)
     if found is none {

@@ -2,7 +2,9 @@
 import ../share/catalog { Saw }
 import ../share/inches { Span }
 import ../share/sheet { Cut, Direction, Panel, Placement, Rect, Sheet }
-import ./sheet_rules { are_apart, is_inside_trim, is_sound, is_well_placed, times_on }
+import ./sheet_rules {
+  are_apart, cuts_give_panels, is_inside_trim, is_sound, is_well_placed, times_on,
+}
 
 // Whether a panel could go anywhere in this piece without touching another, or an offcut.
 spec fn is_clear(piece: Rect, sheet: Sheet, saw: Saw) -> Bool {
@@ -44,6 +46,7 @@ pub fn cut_out(
   proved require offcut < sheet.offcuts.size and stance.fits(sheet.offcuts[offcut])
   proved require stances(panel).has(stance)
   claim is_workable(sheet, saw) and sheet.plywood == old sheet.plywood
+  claim if cuts_give_panels(old sheet, saw) { cuts_give_panels(sheet, saw) }
   claim sheet.placements.size == old sheet.placements.size + 1
   claim every other: Panel {
     times_on(sheet, other) == times_on(old sheet, other) + (if other == panel { 1 } else { 0 })

@@ -1,6 +1,6 @@
 // What makes a layout right. The packer is proved against these, and shares no code with them.
 import ../share/catalog { Plywood, Saw }
-import ../share/sheet { Panel, Placement, Rect, Sheet }
+import ../share/sheet { Cut, Panel, Placement, Rect, Sheet }
 
 // Whether the blade can pass between them.
 pub fn are_apart(a: Rect, b: Rect, saw: Saw) -> Bool {
@@ -44,4 +44,66 @@ pub spec fn times_on(sheet: Sheet, panel: Panel) -> Int {
 
 pub spec fn times_drawn(sheets: [Sheet], panel: Panel) -> Int {
   sheets.sum(sheet => times_on(sheet, panel))
+}
+
+// Someone who starts with the trimmed sheet can make the cuts in order, each straight across a
+// piece that's on the bench by then, and is left with just the panels and the offcuts.
+pub spec fn cuts_give_panels(sheet: Sheet, saw: Saw) -> Bool {
+  can_be_made(sheet.cuts, sheet.plywood, saw) and every piece: Rect {
+    times_on_bench(piece, sheet.cuts, sheet.plywood, saw) == times_left(piece, sheet)
+  }
+}
+
+pub spec fn can_be_made(cuts: [Cut], plywood: Plywood, saw: Saw) -> Bool {
+  every i, cut in cuts {
+    meets_its_piece(cut) and times_on_bench(cut.piece, cuts[..i], plywood, saw) > 0
+  }
+}
+
+pub spec fn times_left(piece: Rect, sheet: Sheet) -> Int {
+  sheet.placements.count(placed => placed.place == piece) + sheet.offcuts.count_of(piece)
+}
+
+// Each cut uses up its piece, and leaves what's on either side of the blade.
+pub spec fn times_on_bench(piece: Rect, cuts: [Cut], plywood: Plywood, saw: Saw) -> Int {
+  one_if(is_trimmed_sheet(piece, plywood, saw)) + cuts.sum(cut => {
+    one_if(is_before_blade(piece, cut))
+      + one_if(is_beyond_blade(piece, cut, saw))
+      - one_if(piece == cut.piece)
+  })
+}
+
+pub spec fn one_if(is_so: Bool) -> Int {
+  if is_so { 1 } else { 0 }
+}
+
+spec fn is_trimmed_sheet(piece: Rect, plywood: Plywood, saw: Saw) -> Bool {
+  piece.left == saw.trim
+    and piece.top == saw.trim
+    and piece.right + saw.trim == plywood.length
+    and piece.bottom + saw.trim == plywood.width
+}
+
+spec fn meets_its_piece(cut: Cut) -> Bool {
+  match cut.direction {
+    :rip => cut.piece.top + cut.keeps < cut.piece.bottom
+    :crosscut => cut.piece.left + cut.keeps < cut.piece.right
+  }
+}
+
+spec fn is_before_blade(part: Rect, cut: Cut) -> Bool {
+  whole = cut.piece
+  part.left == whole.left and part.top == whole.top and match cut.direction {
+    :rip => part.right == whole.right and part.bottom == whole.top + cut.keeps
+    :crosscut => part.bottom == whole.bottom and part.right == whole.left + cut.keeps
+  }
+}
+
+// Nothing is beyond a blade that reaches the far edge.
+spec fn is_beyond_blade(part: Rect, cut: Cut, saw: Saw) -> Bool {
+  (whole, gone) = (cut.piece, cut.keeps + saw.kerf)
+  part.right == whole.right and part.bottom == whole.bottom and match cut.direction {
+    :rip => part.left == whole.left and part.top == whole.top + gone and part.top < part.bottom
+    :crosscut => part.top == whole.top and part.left == whole.left + gone and part.left < part.right
+  }
 }
