@@ -1,11 +1,17 @@
 // Checks a finished plan as the person at the saw would, knowing nothing of how it was made.
 // `State.rules` runs this on each new quote, so no later code can save a wrong one.
 import ../share/catalog { Saw }
-import ../share/plan { Plan }
-import ../share/sheet { Cut, Rect, Sheet, trimmed }
-import ./sheet_rules { is_sound }
+import ../share/plan { Item, Plan }
+import ../share/sheet { Cut, Panel, Rect, Sheet, trimmed }
+import ./sheet_rules {
+  is_marked, is_right_layout, times_drawn, times_in, times_wanted, can_be_made, cuts_give_panels,
+  is_sound, times_left, times_on_bench,
+}
 
 pub fn can_be_built(plan: Plan) -> Bool {
+  // The two were written apart, so a slip in either would show here.
+  claim if is_marked(plan.items) { result == is_right_layout(plan) }
+
   has_each_panel_once(plan) and plan.sheets.all(sheet => {
     not sheet.placements.is_empty()
       and is_sound(sheet, plan.saw)
@@ -15,9 +21,30 @@ pub fn can_be_built(plan: Plan) -> Bool {
 
 // Crosses each panel that's drawn off the cut list, which has to leave nothing over.
 fn has_each_panel_once(plan: Plan) -> Bool {
+  claim if is_marked(plan.items) {
+    result == every panel: Panel {
+      times_drawn(plan.sheets, panel) == times_wanted(plan.items, panel)
+    }
+  }
+
+  proof marks_are_enough(plan.items)
   var items = copy plan.items
-  for sheet in plan.sheets {
-    for placed in sheet.placements {
+  for done, sheet in plan.sheets {
+    invariant if is_marked(plan.items) { is_marked(items) }
+    invariant every other: Panel {
+      times_at_mark(items, other) + times_drawn(plan.sheets[..done], other)
+        == times_at_mark(plan.items, other)
+    }
+
+    for crossed, placed in sheet.placements {
+      invariant if is_marked(plan.items) { is_marked(items) }
+      invariant every other: Panel {
+        times_at_mark(items, other)
+            + times_drawn(plan.sheets[..done], other)
+            + sheet.placements[..crossed].count(it => it.panel == other)
+          == times_at_mark(plan.items, other)
+      }
+
       panel = placed.panel
       if panel.item >= items.size or panel.row >= items[panel.item].parts.size { return false }
       edit part = items[panel.item].parts[panel.row]
@@ -29,16 +56,42 @@ fn has_each_panel_once(plan: Plan) -> Bool {
   items.all(item => item.parts.all(part => part.count == 0))
 }
 
+spec fn times_at_mark(items: [Item], panel: Panel) -> Int {
+  item = items.get(panel.item) else return 0
+  part = item.parts.get(panel.row) else return 0
+  if part.panel == panel { part.count } else { 0 }
+}
+
+proof fn marks_are_enough(items: [Item]) {
+  claim if is_marked(items) {
+    every panel: Panel { times_wanted(items, panel) == times_at_mark(items, panel) }
+  }
+}
+
 // Makes the cuts in order. Each has to go straight across a piece that's on the bench by then, and
 // the pieces at the end have to be just the panels and the offcuts.
 fn cuts_free_panels(sheet: Sheet, saw: Saw) -> Bool {
+  claim result == cuts_give_panels(sheet, saw)
+
   var bench: List<Rect> = [trimmed(sheet.plywood, saw)]
-  for cut in sheet.cuts {
+  for made, cut in sheet.cuts {
+    invariant can_be_made(sheet.cuts[..made], sheet.plywood, saw)
+    invariant every piece: Rect {
+      bench.count_of(piece) == times_on_bench(piece, sheet.cuts[..made], sheet.plywood, saw)
+    }
+
     _ = bench.swap_remove(bench.find(cut.piece) else return false)
     bench.extend(pieces_from(cut, saw) else return false)
   }
 
-  for piece in sheet.placements.map(placed => placed.place) + sheet.offcuts {
+  wanted = sheet.placements.map(placed => placed.place) + sheet.offcuts
+  prove every piece: Rect { wanted.count_of(piece) == times_left(piece, sheet) }
+  for found, piece in wanted {
+    invariant every other: Rect {
+      bench.count_of(other) + wanted[..found].count_of(other)
+        == times_on_bench(other, sheet.cuts, sheet.plywood, saw)
+    }
+
     _ = bench.swap_remove(bench.find(piece) else return false)
   }
 

@@ -6,7 +6,7 @@ import ../share/plan { Item, Part, Plan }
 import ../share/sheet { Panel, trimmed }
 import ../share/template { CabinetSize, PanelRule, SideRule, Template }
 import ./packing { fits_on_sheet, lay_out }
-import ./sheet_rules { cuts_give_panels, is_sound, times_drawn }
+import ./sheet_rules { cuts_give_panels, is_sound, times_drawn, times_in, times_wanted }
 
 // All that an estimate depends on, besides its cabinets. The maps go by id.
 pub data Catalog { saw: Saw, plywoods: Map<Text, Plywood>, templates: Map<Text, Template> }
@@ -124,14 +124,6 @@ spec fn follows_rule(part: Part, rule: PanelRule, cabinet: Cabinet, catalog: Cat
     and part.panel.grain_matters == rule.grain_matters
     and catalog.plywoods.get(rule.plywood_id) == part.panel.plywood
     and fits_on_sheet(part.panel, catalog.saw)
-}
-
-spec fn times_in(parts: [Part], panel: Panel) -> Int {
-  parts.sum(part => if part.panel == panel { part.count } else { 0 })
-}
-
-spec fn times_wanted(items: [Item], panel: Panel) -> Int {
-  items.sum(item => times_in(item.parts, panel))
 }
 
 fn panels_of(items: [Item]) -> List<Panel> {

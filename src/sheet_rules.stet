@@ -1,5 +1,6 @@
 // What makes a layout right. The packer is proved against these, and shares no code with them.
 import ../share/catalog { Plywood, Saw }
+import ../share/plan { Item, Part, Plan }
 import ../share/sheet { Cut, Panel, Placement, Rect, Sheet }
 
 // Whether the blade can pass between them.
@@ -44,6 +45,33 @@ pub spec fn times_on(sheet: Sheet, panel: Panel) -> Int {
 
 pub spec fn times_drawn(sheets: [Sheet], panel: Panel) -> Int {
   sheets.sum(sheet => times_on(sheet, panel))
+}
+
+pub spec fn times_in(parts: [Part], panel: Panel) -> Int {
+  parts.sum(part => if part.panel == panel { part.count } else { 0 })
+}
+
+pub spec fn times_wanted(items: [Item], panel: Panel) -> Int {
+  items.sum(item => times_in(item.parts, panel))
+}
+
+// Each panel's mark leads to its own row of the cut list.
+pub spec fn is_marked(items: [Item]) -> Bool {
+  every i, item in items {
+    every row, part in item.parts { part.panel.item == i and part.panel.row == row }
+  }
+}
+
+// The sheets have just the cut list's panels, none is blank, and each can be sawn as it's drawn.
+pub spec fn is_right_layout(plan: Plan) -> Bool {
+  (every panel: Panel {
+    times_drawn(plan.sheets, panel) == times_wanted(plan.items, panel)
+  })
+    and every sheet in plan.sheets {
+      not sheet.placements.is_empty()
+        and is_sound(sheet, plan.saw)
+        and cuts_give_panels(sheet, plan.saw)
+    }
 }
 
 // Someone who starts with the trimmed sheet can make the cuts in order, each straight across a

@@ -127,7 +127,9 @@ pub State is saved_state.Stored {
 
     can_be_built =
       quote_bodies.all_new_values(before.quote_bodies, body => body.plan, audit.can_be_built)
-    tx.guard_rule("a quote's sheets give each of its panels, by straight cuts", can_be_built)
+    kept_layouts =
+      tx.keeps_rule("a quote's sheets give each of its panels, by straight cuts", can_be_built)
+    proved require kept_layouts
 
     only_own_quotes = quotes.all_new_values(
       before.quotes,
