@@ -24,20 +24,58 @@ pub data Plan { saw: Saw, items: List<Item>, sheets: List<Sheet>, total: Dollars
 pub data Charge { plywood: Plywood, sheet_count: Int, amount: Dollars, by_area: Int }
 
 pub fn Plan.charges(self) -> List<Charge> {
+  // Each line counts the sheets of its plywood that are drawn, and charges for just those.
+  claim every charge in result {
+    charge.sheet_count == sheets_of(charge.plywood, @sheets)
+      and charge.sheet_count > 0
+      and charge.amount == charge.plywood.price * charge.sheet_count
+  }
+
+  // Each plywood that's drawn has one line.
+  claim every sheet in @sheets { result.count(charge => charge.plywood == sheet.plywood) == 1 }
+
+  // A customer who adds the lines up gets the price of all the sheets, and their number.
+  claim result.sum(charge => charge.amount) == @sheets.sum(sheet => sheet.plywood.price)
+  claim result.sum(charge => charge.sheet_count) == @sheets.size
+
+  plywoods = plywoods_of(@sheets)
+  proof groups_add_up(@sheets, plywoods)
+  plywoods.map(plywood => charge_for(plywood, @sheets))
+}
+
+// In the order that they're first drawn.
+fn plywoods_of(sheets: [Sheet]) -> List<Plywood> {
+  claim every plywood: Plywood {
+    result.count_of(plywood) == min(sheets_of(plywood, sheets), 1)
+  }
+
   var plywoods = List<Plywood>()
-  for sheet in @sheets {
+  for done, sheet in sheets {
+    invariant every plywood: Plywood {
+      plywoods.count_of(plywood) == min(sheets_of(plywood, sheets[..done]), 1)
+    }
+
     if not plywoods.has(sheet.plywood) { plywoods.push(sheet.plywood) }
   }
 
-  plywoods.map(plywood => {
-    sheets = @sheets.filter(sheet => sheet.plywood == plywood)
-    Charge {
-      plywood,
-      sheet_count: sheets.size,
-      amount: plywood.price * sheets.size,
-      by_area: sheets.sum(used_area).ceil_div(area(plywood.length, plywood.width)),
-    }
-  })
+  plywoods
+}
+
+fn charge_for(plywood: Plywood, all_sheets: [Sheet]) -> Charge {
+  claim result.plywood == plywood and result.sheet_count == sheets_of(plywood, all_sheets)
+  claim result.amount == plywood.price * sheets_of(plywood, all_sheets)
+
+  sheets = all_sheets.filter(sheet => sheet.plywood == plywood)
+  Charge {
+    plywood,
+    sheet_count: sheets.size,
+    amount: plywood.price * sheets.size,
+    by_area: sheets.sum(used_area).ceil_div(area(plywood.length, plywood.width)),
+  }
+}
+
+spec fn sheets_of(plywood: Plywood, sheets: [Sheet]) -> Int {
+  sheets.count(sheet => sheet.plywood == plywood)
 }
 
 pub fn Plan.panel_count(self) -> Int { @sheets.sum(sheet => sheet.placements.size) }
@@ -48,4 +86,31 @@ fn used_area(sheet: Sheet) -> Int { sheet.placements.sum(placed => placed.panel.
 pub fn percent_used(sheets: [Sheet]) -> Int {
   whole = sheets.sum(sheet => area(sheet.plywood.length, sheet.plywood.width))
   if whole == 0 { 0 } else { sheets.sum(used_area) * 100 / whole }
+}
+
+// A total is the same whether it's taken by sheet or by plywood.
+proof fn groups_add_up(sheets: [Sheet], plywoods: [Plywood]) {
+  require every sheet in sheets { plywoods.count_of(sheet.plywood) == 1 }
+  claim plywoods.sum(plywood => sheets_of(plywood, sheets)) == sheets.size
+  claim plywoods.sum(plywood => plywood.price * sheets_of(plywood, sheets))
+    == sheets.sum(sheet => sheet.plywood.price)
+
+  if sheets.size > 0 {
+    groups_add_up(sheets[..sheets.size - 1], plywoods)
+    last_sheet_adds(sheets, plywoods)
+  }
+}
+
+proof fn last_sheet_adds(sheets: [Sheet], plywoods: [Plywood]) {
+  require sheets.size > 0
+
+  spec earlier = sheets[..sheets.size - 1]
+  spec added = sheets[sheets.size - 1].plywood
+  claim plywoods.sum(plywood => sheets_of(plywood, sheets))
+    == plywoods.sum(plywood => sheets_of(plywood, earlier)) + plywoods.count_of(added)
+  claim plywoods.sum(plywood => plywood.price * sheets_of(plywood, sheets))
+    == plywoods.sum(plywood => plywood.price * sheets_of(plywood, earlier))
+      + added.price * plywoods.count_of(added)
+
+  if plywoods.size > 0 { last_sheet_adds(sheets, plywoods[..plywoods.size - 1]) }
 }
