@@ -44,6 +44,18 @@ fn latest_number(db: State, quote: Quote) -> Int {
 }
 
 pub fn standing(db: State, number: Int, quote: Quote) -> Standing {
+  proved require db.quotes.row(number) == quote
+  claim result.number == number
+
+  // A quote reads as replaced just when its job has a later one, and otherwise as it was answered.
+  claim (result.status is :replaced) == db.is_replaced(number)
+  claim match result.status {
+    :open => db.answers.row(number) is none
+    :accepted => db.answers.row(number) == some(:accepted)
+    :declined => db.answers.row(number) == some(:declined)
+    :replaced => true
+  }
+
   if latest_number(db, quote) != number { return Standing { number, status: :replaced } }
   status: Status = match db.answers.get(number) {
     some(:accepted) => :accepted
@@ -55,6 +67,8 @@ pub fn standing(db: State, number: Int, quote: Quote) -> Standing {
 }
 
 pub fn listed(db: State, number: Int, quote: Quote) -> ListedQuote {
+  proved require db.quotes.row(number) == quote
+
   Quote { customer, title, issued_by, issued_at, sheet_count, total, .. } = quote
   status = standing(db, number, quote).status
   ListedQuote { number, status, customer, title, issued_by, issued_at, sheet_count, total }

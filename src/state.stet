@@ -144,6 +144,26 @@ pub State is saved_state.Stored {
     kept_quoting =
       tx.keeps_rule("only its estimator or an owner quotes a job", is_owner or only_own_quotes)
     proved require kept_quoting
+
+    answers_latest = answers.all_changes(before.answers, (number, _, _) => after.is_latest(number))
+    kept_answers = tx.keeps_rule("only a job's latest quote is answered", answers_latest)
+    proved require kept_answers
+
+    may_replace = quotes.all_changes(before.quotes, (_, _, now) => {
+      quote = now else return true
+      (number, latest) = before.latest_quote(quote.job_id) else return true
+      before.answers.get(number) != some(:accepted) and latest.fingerprint != quote.fingerprint
+    })
+
+    kept_standing = tx.keeps_rule("no quote replaces an accepted one, or repeats one", may_replace)
+    proved require kept_standing
+
+    in_order = quotes.all_changes(
+      before.quotes,
+      (number, _, _) => 1_001 + before.quotes.size() <= number < 1_001 + quotes.size(),
+    )
+    kept_order = tx.keeps_rule("quotes are numbered in order from 1001", in_order)
+    proved require kept_order
   }
 
   // These are true of all the rows, and a new release tests them as it starts.
@@ -167,7 +187,35 @@ pub State is saved_state.Stored {
       })
 
     checks.guard_rule("a quote's job exists", has_job)
+
+    // The walk is for a start, where `before` is empty. The proof and `rules` cover each change.
+    accepted_stand = before.answers.size() > 0 or after.has_only_latest_accepted()
+    checks.guard_rule("an accepted quote is never replaced", accepted_stand)
+    proved require if before.accepted_quotes_stand() and checks.have_passed() {
+      after.accepted_quotes_stand()
+    }
   }
+}
+
+// So no job ever has two accepted quotes, and no customer's accepted price gives way to another.
+spec fn State.accepted_quotes_stand(self) -> Bool {
+  every number: Int {
+    if @answers.row(number) == some(:accepted) {
+      @quotes.row(number) is not none and not @is_replaced(number)
+    }
+  }
+}
+
+pub proof fn new_state_is_valid() { claim State {}.accepted_quotes_stand() }
+
+fn State.has_only_latest_accepted(self) -> Bool {
+  claim result == @accepted_quotes_stand()
+
+  for row in @answers.all() {
+    if row.value() is :accepted and not @is_latest(row.key()) { return false }
+  }
+
+  true
 }
 
 fn State.is_estimator_of(self, job_id: Str, user_id: Str) -> Bool {
@@ -188,6 +236,25 @@ pub fn State.next_quote_number(self) -> Int { 1_001 + @quotes.size() }
 
 // Returns the job's newest quote, with its number.
 pub fn State.latest_quote(self, job_id: Str) -> (Int, Quote)? {
+  claim match result {
+    some((number, quote)) =>
+      @quotes.row(number) == quote and quote.job_id == job_id and not @is_replaced(number)
+    none => every number: Int { @quotes.row(number)?.job_id != job_id }
+  }
+
   number = try @quotes.all_with_key(it => it.job, job_id).keys().max()
   (number, try @quotes.get(number))
+}
+
+fn State.is_latest(self, number: Int) -> Bool {
+  claim result == (@quotes.row(number) is not none and not @is_replaced(number))
+
+  @quotes.get(number) is some(quote) and @latest_quote(quote.job_id)?.0 == number
+}
+
+// Whether its job has a quote with a higher number.
+pub spec fn State.is_replaced(self, number: Int) -> Bool {
+  @quotes.row(number) is some(quote) and any later: Int {
+    later > number and @quotes.row(later)?.job_id == quote.job_id
+  }
 }

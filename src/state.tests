@@ -29,7 +29,7 @@ fn add_quote(
     issued_at: Moment.epoch(),
     total,
     sheet_count: plan.sheets.size,
-    fingerprint: "",
+    fingerprint: "of {number}",
   }
 
   db.quotes.put(number, quote)
@@ -49,8 +49,11 @@ fn sample_state() -> State {
 
 // Returns the name of the rule that stops this edit, or "" if none does. Olga is the owner.
 fn broken_rule(user_id: Str, make_edit: fn(edit State)) -> Text {
+  broken_from(sample_state(), user_id, make_edit)
+}
+
+fn broken_from(before: State, user_id: Str, make_edit: fn(edit State)) -> Text {
   role = if user_id == "olga" { Role.owner } else { Role.estimator }
-  before = sample_state()
   var after = copy before, tx = saved_state.fake_tx(user_id, Moment.epoch(), role.rank())
   make_edit(edit after)
   saved_state.run_rules(before, after, edit tx)
@@ -122,6 +125,50 @@ test "only its estimator or an owner quotes a job" {
   (user_id, expected) = each(("olga", ""), ("cy", ""), ("ann", rule))
   expect broken_rule(user_id, db => add_quote(edit db, 1002, "study")) == expected
   expect broken_rule(user_id, db => db.answers.put(1001, :accepted)) == expected
+}
+
+test "only a job's latest quote is answered" {
+  rule = "only a job's latest quote is answered"
+  var requoted = sample_state()
+  requoted.answers.put(1001, :declined)
+  add_quote(edit requoted, 1002, "study")
+  add_quote(edit requoted, 1003, "kitchen")
+  expect broken_from(requoted, "olga", db => db.answers.put(each(1002, 1003), :accepted)) == ""
+  expect broken_from(requoted, "olga", db => db.answers.put(each(1001, 1004), :accepted)) == rule
+  expect broken_from(requoted, "olga", db => db.answers.remove(1001)) == rule
+}
+
+test "a quote can't be accepted by the change that replaces it" {
+  expect broken_rule("olga", db => {
+    db.answers.put(1001, :accepted)
+    add_quote(edit db, 1002, "study")
+  }) == "only a job's latest quote is answered"
+}
+
+test "no quote replaces an accepted one, or repeats one" {
+  rule = "no quote replaces an accepted one, or repeats one"
+  (answer, expected) = each((Answer.declined, ""), (Answer.accepted, rule))
+  var answered = sample_state()
+  answered.answers.put(1001, answer)
+  expect broken_from(answered, "olga", db => add_quote(edit db, 1002, "study")) == expected
+  expect broken_from(answered, "olga", db => add_quote(edit db, 1002, "kitchen")) == ""
+  expect broken_rule("olga", db => {
+    add_quote(edit db, 1002, "study")
+    _ = db.quotes.update(1002, it => { it.fingerprint = "of 1001" })
+  }) == rule
+}
+
+test "saved rows in which an accepted quote was replaced are noticed" {
+  var saved = sample_state()
+  saved.answers.put(1001, :accepted)
+  expect saved.has_only_latest_accepted()
+  add_quote(edit saved, 1002, "study")
+  expect not saved.has_only_latest_accepted()
+}
+
+test "quotes are numbered in order from 1001" {
+  expect broken_rule("olga", db => add_quote(edit db, each(1000, 1003), "kitchen"))
+    == "quotes are numbered in order from 1001"
 }
 
 test "a quote's job exists" {
