@@ -1,11 +1,42 @@
 // Checks a finished plan as the person at the saw would, knowing nothing of how it was made.
 // `State.rules` runs this on each new quote, so no later code can save a wrong one.
 import ../share/catalog { Saw }
-import ../share/plan { Item, Plan }
+import ../share/job { Cabinet }
+import ../share/plan { Item, Part, Plan }
 import ../share/sheet { Cut, Panel, Rect, Sheet, trimmed }
+import ../share/template { PanelRule }
 import ./sheet_rules {
   is_marked, is_right_layout, times_drawn, times_in, times_wanted, can_be_made, cuts_give_panels,
   is_sound, times_left, times_on_bench,
+}
+import ./state { SavedJob, State }
+
+// Whether the cut list is that of the job's cabinets, by the saved templates, plywood and saw.
+pub fn is_for_job(plan: Plan, job: SavedJob, db: State) -> Bool {
+  plan.saw == db.shop.saw
+    and not plan.items.is_empty()
+    and plan.items.size == job.lines.size
+    and every i, item in plan.items { is_of_cabinet(item, i, job.lines[i].cabinet, db) }
+}
+
+fn is_of_cabinet(item: Item, position: Size, cabinet: Cabinet, db: State) -> Bool {
+  template = db.templates.get(cabinet.template_id)?.template else return false
+  item.template_name == template.name
+    and (item.size, item.quantity, item.label) == (cabinet.size, cabinet.quantity, cabinet.label)
+    and item.parts.size == template.panels.size
+    and every row, part in item.parts {
+      (part.panel.item, part.panel.row) == (position, row)
+        and is_of_rule(part, template.panels[row], cabinet, db)
+    }
+}
+
+fn is_of_rule(part: Part, rule: PanelRule, cabinet: Cabinet, db: State) -> Bool {
+  panel = part.panel
+  part.count == rule.count * cabinet.quantity
+    and (panel.name, panel.grain_matters) == (rule.name, rule.grain_matters)
+    and panel.length == rule.length.applied_to(cabinet.size)
+    and panel.width == rule.width.applied_to(cabinet.size)
+    and db.plywoods.get(rule.plywood_id)?.plywood == panel.plywood
 }
 
 pub fn can_be_built(plan: Plan) -> Bool {

@@ -48,6 +48,10 @@ export query of_job(user: User, db: State, id: Text) -> ShownJob {
 }
 
 pub fn catalog_in(db: State) -> Catalog {
+  claim result.saw == db.shop.saw
+  claim every id: Text { result.plywoods.get(id) == db.plywoods.row(id)?.plywood }
+  claim every id: Text { result.templates.get(id) == db.templates.row(id)?.template }
+
   var catalog = Catalog { saw: db.shop.saw, plywoods: Map(), templates: Map() }
   for row in db.plywoods.all() { catalog.plywoods[row.key()] = row.value().plywood }
   for row in db.templates.all() { catalog.templates[row.key()] = row.value().template }

@@ -3,6 +3,7 @@ import calls { Seen }
 import server/backend { Tx, User }
 import ./access
 import ./account
+import ./audit
 import ./estimates { Offer }
 import ./quotes { Standing }
 import ./state { Quote, QuoteBody, State }
@@ -18,6 +19,7 @@ export mutation issue(user: User, edit db: State, edit tx: Tx, seen: Seen<Offer>
     :unpriced(reason) => fail calls.invalid(reason)
   }
 
+  prove audit.is_for_job(plan, open.job, db)  // `State.rules` asks for this.
   offer = estimates.offer_of(db, open, plan)
   seen.check_unchanged(
     offer,

@@ -120,6 +120,7 @@ pub State is saved_state.Stored {
       quote_bodies.get(number) is some(body)
         and quote?.sheet_count == body.plan.sheets.size
         and quote?.total == body.plan.sheets.sum(sheet => sheet.plywood.price)
+        and quote?.total == body.plan.total
     })
 
     kept_totals = tx.keeps_rule("a quote charges for exactly the sheets drawn", charges_for_sheets)
@@ -130,6 +131,22 @@ pub State is saved_state.Stored {
     kept_layouts =
       tx.keeps_rule("a quote's sheets give each of its panels, by straight cuts", can_be_built)
     proved require kept_layouts
+
+    // With the rule above, this ties each sheet to the job's cabinets and to the day's prices.
+    is_up_to_date = quotes.all_changes(before.quotes, (number, _, now) => {
+      quote = now else return true
+      body = quote_bodies.get(number) else return false
+      stored = before.jobs.get(quote.job_id) else return false
+      job = stored.read(private_rows.read_as(stored.owner)) else return false
+      audit.is_for_job(body.plan, job, before)
+        and (quote.customer, quote.title) == (job.details.customer, job.details.title)
+        and (body.shop_name, body.contact) == (before.shop.name, before.shop.contact)
+        and (quote.issued_by, quote.issued_at) == (before.names.get(tx.user_id) else "", tx.now)
+    })
+
+    kept_bodies =
+      tx.keeps_rule("a quote is of its job and the catalog as they stand", is_up_to_date)
+    proved require kept_bodies
 
     only_own_quotes = quotes.all_new_values(
       before.quotes,

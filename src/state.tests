@@ -1,17 +1,28 @@
 // These tests break each rule in `State.rules` on purpose. The mutations never do, so nothing else
 // would notice if a rule were weakened or removed.
 import ../share/inches { inch }
+import ../share/catalog { Price, Saw }
+import ../share/job { Cabinet }
+import ../share/template { PanelRule }
 import ./audit { kitchen_plan }
+import ./estimating { boxes, plan_for, sample_catalog }
 import ./plywood { four_by_eight }
-import ./templates { box_template }
+import ./templates { box_template, sized }
 
-fn saved_plywood(name: Str) -> SavedPlywood {
-  SavedPlywood { plywood: four_by_eight(name, 80), priced_at: Moment.epoch() }
+fn saved_plywood(name: Str, price: Price = 80) -> SavedPlywood {
+  SavedPlywood { plywood: four_by_eight(name, price), priced_at: Moment.epoch() }
 }
 
-fn job_of(estimator_id: Str, title: Str = "Kitchen") -> Private<SavedJob> {
+fn three_boxes() -> Cabinet { boxes(3, sized(30, 36, 24)) }
+
+fn job_of(
+  estimator_id: Str,
+  title: Str = "Kitchen",
+  cabinets: [Cabinet] = [three_boxes()],
+) -> Private<SavedJob> {
   details = JobDetails { customer: "Ruiz", title }
-  Private(estimator_id, SavedJob { details, changed_at: Moment.epoch() })
+  lines = cabinets.map(cabinet => Line { id: "line", cabinet })
+  Private(estimator_id, SavedJob { details, lines, changed_at: Moment.epoch() })
 }
 
 fn add_quote(
@@ -25,7 +36,7 @@ fn add_quote(
     job_id,
     customer: "Ruiz",
     title: "Kitchen",
-    issued_by: "Ann",
+    issued_by: "Sam",
     issued_at: Moment.epoch(),
     total,
     sheet_count: plan.sheets.size,
@@ -33,13 +44,17 @@ fn add_quote(
   }
 
   db.quotes.put(number, quote)
-  db.quote_bodies.put(number, QuoteBody { shop_name: "Shop", contact: "", plan })
+  db.quote_bodies.put(number, QuoteBody { shop_name: "Cabinet shop", contact: "", plan })
 }
 
-// Ann has a job that hasn't been quoted, and Cy has one that has.
+// Ann has a job that hasn't been quoted, and Cy has one that has. Everyone goes by Sam, so that any
+// of them can add the same quote.
 fn sample_state() -> State {
   var sample = State {}
-  for id in ["birch", "backer", "spare"] { sample.plywoods.put(id, saved_plywood(id)) }
+  for id in ["ann", "cy", "olga"] { sample.names.put(id, "Sam") }
+  sample.plywoods.put("birch", saved_plywood("Birch"))
+  sample.plywoods.put("backer", saved_plywood("Backer", 30))
+  sample.plywoods.put("spare", saved_plywood("Spare"))
   sample.templates.put("box", SavedTemplate { template: box_template() })
   sample.jobs.put("kitchen", job_of("ann"))
   sample.jobs.put("study", job_of("cy"))
@@ -113,8 +128,90 @@ test "a quote charges for exactly the sheets drawn" {
     == "a quote charges for exactly the sheets drawn"
 }
 
+test "a quote's body has the same total as the quote" {
+  cheap = Plan { ..kitchen_plan(), total: 190 }
+  expect broken_rule("ann", db => add_quote(edit db, 1002, "kitchen", plan: cheap))
+    == "a quote charges for exactly the sheets drawn"
+}
+
+const out_of_date = "a quote is of its job and the catalog as they stand"
+
+// The quote is a right one for the sample, so only the difference can be at fault.
+fn broken_by_quoting_after(change: fn(edit State)) -> Text {
+  var changed = sample_state()
+  change(edit changed)
+  broken_from(changed, "ann", db => add_quote(edit db, 1002, "kitchen"))
+}
+
+test "a quote has its job's cabinets, and no others" {
+  box = three_boxes()
+  expect broken_by_quoting_after(db => db.jobs.put("kitchen", job_of("ann", cabinets: [box]))) == ""
+  others: List<List<Cabinet>> = [
+    [],
+    [box, box],
+    [Cabinet { ..box, quantity: 4 }],
+    [Cabinet { ..box, size: sized(31, 36, 24) }],
+    [Cabinet { ..box, label: "Island" }],
+  ]
+
+  for cabinets in others {
+    job = job_of("ann", cabinets: cabinets)
+    expect broken_by_quoting_after(db => db.jobs.put("kitchen", job)) == out_of_date
+  }
+}
+
+test "a job with no cabinets gets no quote" {
+  var emptied = sample_state()
+  emptied.jobs.put("kitchen", job_of("ann", cabinets: []))
+  plan = plan_for([], sample_catalog())
+  expect broken_from(
+    emptied,
+    "ann",
+    db => add_quote(edit db, 1002, "kitchen", total: 0, plan: plan),
+  ) == out_of_date
+}
+
+test "a quote has the day's prices and saw" {
+  expect broken_by_quoting_after(db => db.plywoods.put("spare", saved_plywood("Spare", 1))) == ""
+  expect broken_by_quoting_after(db => db.plywoods.put("birch", saved_plywood("Birch", 80.01)))
+    == out_of_date
+  saw = each(Saw { kerf: inch / 16 }, Saw { trim: inch / 32 })
+  expect broken_by_quoting_after(db => { db.shop.saw = saw }) == out_of_date
+}
+
+test "a quote has the day's templates" {
+  var template = box_template()
+  match each(1..=8) {
+    1 => template.name = "Crate"
+    2 => template.panels[1].name = "Tray"
+    3 => template.panels[1].count = 2
+    4 => template.panels[1].length.allowance = inch
+    5 => template.panels[1].width.dimension = :height
+    6 => template.panels[1].grain_matters = false
+    7 => template.panels[1].plywood_id = "spare"
+    else => template.panels.push(PanelRule { ..template.panels[1], id: 4 })
+  }
+
+  expect broken_by_quoting_after(db => db.templates.put("box", SavedTemplate { template }))
+    == out_of_date
+}
+
+test "a quote has the day's names and date" {
+  expect broken_rule("ann", db => {
+    add_quote(edit db, 1002, "kitchen")
+    _ = match each(1..=6) {
+      1 => db.quotes.update(1002, it => { it.customer = "Okafor" })
+      2 => db.quotes.update(1002, it => { it.title = "Bath" })
+      3 => db.quotes.update(1002, it => { it.issued_by = "Olga" })
+      4 => db.quotes.update(1002, it => { it.issued_at += 24h })
+      5 => db.quote_bodies.update(1002, it => { it.shop_name = "Old name" })
+      else => db.quote_bodies.update(1002, it => { it.contact = "Old address" })
+    }
+  }) == out_of_date
+}
+
 test "a quote can't be made cheaper by leaving a sheet out" {
-  var short = kitchen_plan()
+  var short = Plan { ..kitchen_plan(), total: 190 }
   _ = short.sheets.remove(1)
   expect broken_rule("ann", db => add_quote(edit db, 1002, "kitchen", total: 190, plan: short))
     == "a quote's sheets give each of its panels, by straight cuts"
@@ -173,5 +270,9 @@ test "quotes are numbered in order from 1001" {
 
 test "a quote's job exists" {
   expect broken_rule("olga", db => db.jobs.remove("study")) == "a quote's job exists"
-  expect broken_rule("olga", db => add_quote(edit db, 1002, "gone")) == "a quote's job exists"
+  expect broken_rule("olga", db => add_quote(edit db, 1002, "gone")) == out_of_date
+  expect broken_rule("olga", db => {
+    add_quote(edit db, 1002, "kitchen")
+    db.jobs.remove("kitchen")
+  }) == "a quote's job exists"
 }
