@@ -17,10 +17,8 @@ fn may_open(user: User, stored: Private<SavedJob>) -> Bool {
 pub fn read_job(user: User, stored: Private<SavedJob>) -> read SavedJob? {
   from stored
 
-  // A job is read only by its estimator or an owner.
-  claim if result is not none {
-    stored.owner == user.id or user.role >= roles.Role.owner.rank()
-  }
+  // A job can be read by its estimator and by owners, and by nobody else.
+  claim (result is not none) == (stored.owner == user.id or user.role >= roles.Role.owner.rank())
 
   if not may_open(user, stored) { return none }
   stored.read(private_rows.read_as(stored.owner))

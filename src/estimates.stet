@@ -7,9 +7,11 @@ import ../share/catalog { Dollars }
 import ../share/job { JobDetails, Line }
 import ../share/plan { Plan }
 import ./access { OpenJob }
-import ./estimating { Catalog, item_for, plan_for }
+import ./audit
+import ./estimating { Catalog, can_be_priced, item_for, plan_for }
 import ./jobs { ListedJob }
 import ./quotes { ListedQuote }
+import ./sheet_rules { is_right_layout }
 import ./state { SavedJob, State }
 
 // `problem` says why one of its panels can't be cut.
@@ -32,6 +34,24 @@ pub data ShownJob {
 }
 
 export query of_job(user: User, db: State, id: Text) -> ShownJob {
+  claim succeeds == (db.jobs.row(id) is some(stored) and access.read_job(user, stored) is not none)
+
+  // The estimate is that of this job, by the catalog that's saved now.
+  claim if succeeds {
+    db.jobs.row(id) is some(stored)
+      and access.read_job(user, stored) is some(job)
+      and is_estimate_of(result.estimate, job, db)
+  }
+
+  // It can be issued just when it has a price, and for that price.
+  claim if succeeds {
+    match result.estimate {
+      :priced(plan) =>
+        result.offer is some(offer) and offer.job_id == id and offer.total == plan.total
+      :unpriced(_) => result.offer is none
+    }
+  }
+
   (open, catalog) = (access.job(db, user, id), catalog_in(db))
   today = estimate(open.job, catalog)
   offer = if today is :priced(plan) { offer_of(db, open, plan) } else { none }
@@ -44,6 +64,16 @@ export query of_job(user: User, db: State, id: Text) -> ShownJob {
       and latest.fingerprint == offer?.fingerprint,
     offer,
     quotes: quotes.of_job(db, id),
+  }
+}
+
+spec fn is_estimate_of(shown: Estimate, job: SavedJob, db: State) -> Bool {
+  match shown {
+    :priced(plan) => audit.is_for_job(plan, job, db)
+      and is_right_layout(plan)
+      and plan.total == plan.sheets.sum(sheet => sheet.plywood.price)
+    :unpriced(_) =>
+      job.lines.is_empty() or not can_be_priced(job.lines.map(line => line.cabinet), catalog_in(db))
   }
 }
 
@@ -71,14 +101,14 @@ data Contents { names: List<Text>, plan: Plan }
 
 Contents is Json
 
+pub fn fingerprint_of(names: [Text], plan: Plan) -> Text {
+  codec.hex(sha256.sha256(json.encode(Contents { names, plan })))
+}
+
 pub fn offer_of(db: State, open: OpenJob, plan: Plan) -> Offer {
   details = open.job.details
-  contents = Contents {
-    names: [db.shop.name, db.shop.contact, details.customer, details.title],
-    plan,
-  }
-
-  fingerprint = codec.hex(sha256.sha256(json.encode(contents)))
+  fingerprint =
+    fingerprint_of([db.shop.name, db.shop.contact, details.customer, details.title], plan)
   Offer { job_id: open.id, total: plan.total, fingerprint }
 }
 

@@ -76,7 +76,7 @@ pub fn plan_for(cabinets: [Cabinet], catalog: Catalog) -> Plan {
   Plan { saw: catalog.saw, items, sheets, total }
 }
 
-spec fn can_be_priced(cabinets: [Cabinet], catalog: Catalog) -> Bool {
+pub spec fn can_be_priced(cabinets: [Cabinet], catalog: Catalog) -> Bool {
   (every cabinet in cabinets { can_be_cut(cabinet, catalog) })
     and cabinets.sum(cabinet => panels_in(cabinet, catalog)) <= 2_000
 }

@@ -66,8 +66,18 @@ pub fn standing(db: State, number: Int, quote: Quote) -> Standing {
   Standing { number, status }
 }
 
+spec fn is_as_saved(shown: ListedQuote, number: Int, db: State) -> Bool {
+  saved = db.quotes.row(number) else return false
+  shown.number == number
+    and (shown.customer, shown.title) == (saved.customer, saved.title)
+    and (shown.issued_by, shown.issued_at) == (saved.issued_by, saved.issued_at)
+    and (shown.sheet_count, shown.total) == (saved.sheet_count, saved.total)
+    and (shown.status is :replaced) == db.is_replaced(number)
+}
+
 pub fn listed(db: State, number: Int, quote: Quote) -> ListedQuote {
   proved require db.quotes.row(number) == quote
+  claim is_as_saved(result, number, db)
 
   Quote { customer, title, issued_by, issued_at, sheet_count, total, .. } = quote
   status = standing(db, number, quote).status
@@ -84,6 +94,15 @@ export query list(_user: User, db: State) -> List<ListedQuote> {
 }
 
 export query one(user: User, db: State, number: Int) -> ShownQuote {
+  // Anyone in the shop gets any quote, just as it was saved.
+  claim succeeds == (db.quotes.row(number) is not none)
+  claim if succeeds {
+    is_as_saved(result.summary, number, db)
+      and db.quote_bodies.row(number) is some(body)
+      and (result.shop_name, result.contact, result.plan)
+        == (body.shop_name, body.contact, body.plan)
+  }
+
   quote = find(db, number)
   body = db.quote_bodies.get(number) else panic("a quote is saved with its body")
   ShownQuote {

@@ -4,7 +4,7 @@ import server/backend { Tx, User }
 import ./access
 import ./account
 import ./audit
-import ./estimates { Offer }
+import ./estimates { Offer, fingerprint_of }
 import ./quotes { Standing }
 import ./state { Quote, QuoteBody, State }
 
@@ -13,6 +13,15 @@ pub type Answer = state.Answer
 // The page sends only what it showed. The layout and the price are worked out again here, and the
 // call is refused unless they're the same. Returns the quote's number.
 export mutation issue(user: User, edit db: State, edit tx: Tx, seen: Seen<Offer>) -> Int {
+  // The quote that's saved has the price and the fingerprint that were on the screen.
+  claim if succeeds {
+    db.quotes.row(result) is some(quote)
+      and db.quote_bodies.row(result) is some(body)
+      and (quote.job_id, quote.total) == (seen.value.job_id, seen.value.total)
+      and seen.value.fingerprint
+        == fingerprint_of([body.shop_name, body.contact, quote.customer, quote.title], body.plan)
+  }
+
   open = access.job(db, user, seen.value.job_id)
   plan = match estimates.estimate(open.job, estimates.catalog_in(db)) {
     :priced(priced) => priced
@@ -64,6 +73,9 @@ fn check_may_replace(db: State, job_id: Str, offer: Offer) {
 
 // With no answer, the quote is open again.
 export mutation set_answer(user: User, edit db: State, seen: Seen<Standing>, answer: Answer?) {
+  claim if succeeds { db.answers.row(seen.value.number) == answer }
+  claim db.answers.differs_only_at(old db.answers, seen.value.number)
+
   number = seen.value.number
   quote = quotes.find(db, number)
   access.check_may_answer(db, user, quote)

@@ -3,6 +3,7 @@ import tasks
 import server/scenarios { TestClient, anonymous, kill, start }
 import ../share/catalog { Saw, Shop }
 import ../share/inches { inch }
+import ../share/job { Cabinet, JobDetails }
 import ./account { joined, signed_in }
 import ./jobs { add_kitchen, set_quantity, shown }
 import ./main { play }
@@ -76,6 +77,46 @@ test "nothing is issued from a screen that's behind, even if the total is the sa
 
     expect ann.send(stale) fails e and e.message.contains("Check the new estimate")
     expect statuses(ann).is_empty()
+  })
+}
+
+// The proofs say that the fingerprint on the screen is the quote's, and this that it tells two
+// apart.
+test "any one thing that a quote would show makes the screen out of date, and a note doesn't" {
+  play(() => {
+    owner = signed_in("owner")
+    id = add_kitchen(owner, stock_shop(owner))
+    job = shown(owner, id)
+    line = job.lines[0].line
+    var fingerprints: List<Text?> = [job.offer?.fingerprint]
+    for shop in [
+      Shop { name: "Berg" },
+      Shop { contact: "Mill Road" },
+      Shop { saw: Saw { kerf: inch / 16 } },
+      Shop { saw: Saw { trim: inch / 32 } },
+    ] {
+      _ = owner.send(Server.shop.update(Edit.of(Shop {}, shop)))
+      fingerprints.push(shown(owner, id).offer?.fingerprint)
+      _ = owner.send(Server.shop.update(Edit.of(shop, Shop {})))
+    }
+
+    for details in [
+      JobDetails { ..job.details, customer: "Okafor" },
+      JobDetails { ..job.details, title: "Galley" },
+    ] {
+      _ = owner.send(Server.jobs.update(id, Edit.of(job.details, details)))
+      fingerprints.push(shown(owner, id).offer?.fingerprint)
+      _ = owner.send(Server.jobs.update(id, Edit.of(details, job.details)))
+    }
+
+    noted = JobDetails { ..job.details, notes: "Slow to pay" }
+    _ = owner.send(Server.jobs.update(id, Edit.of(job.details, noted)))
+    expect shown(owner, id).offer == job.offer
+
+    labeled = Cabinet { ..line.cabinet, label: "Island" }
+    _ = owner.send(Server.cabinets.update(id, line.id, Edit.of(line.cabinet, labeled)))
+    fingerprints.push(shown(owner, id).offer?.fingerprint)
+    expect fingerprints.all(it => it is not none) and Set.of(fingerprints).size == 8
   })
 }
 
