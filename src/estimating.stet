@@ -6,7 +6,9 @@ import ../share/plan { Item, Part, Plan }
 import ../share/sheet { Panel, trimmed }
 import ../share/template { CabinetSize, PanelRule, SideRule, Template }
 import ./packing { fits_on_sheet, lay_out }
-import ./sheet_rules { cuts_give_panels, is_sound, times_drawn, times_in, times_wanted }
+import ./sheet_rules {
+  cuts_give_panels, is_largest_first, is_sound, is_thrifty, times_drawn, times_in, times_wanted,
+}
 
 // All that an estimate depends on, besides its cabinets. The maps go by id.
 pub data Catalog { saw: Saw, plywoods: Map<Text, Plywood>, templates: Map<Text, Template> }
@@ -54,6 +56,11 @@ pub fn plan_for(cabinets: [Cabinet], catalog: Catalog) -> Plan {
   // Each sheet's cuts go straight across, and give just its panels and its offcuts.
   claim if succeeds {
     every sheet in result.sheets { cuts_give_panels(sheet, catalog.saw) }
+  }
+
+  // Each sheet is cut largest first, and none is begun when an offcut would have done.
+  claim if succeeds {
+    is_thrifty(result.sheets) and every sheet in result.sheets { is_largest_first(sheet) }
   }
 
   // The price is that of the sheets drawn.

@@ -3,7 +3,10 @@
 import ../share/catalog { Plywood, Saw }
 import ../share/sheet { Direction, Panel, Rect, Sheet, area, trimmed }
 import ./sawing { Stance, cut_out, is_workable, stances }
-import ./sheet_rules { cuts_give_panels, is_sound, times_drawn }
+import ./sheet_rules {
+  could_give, cuts_give_panels, has_room, is_largest_first, is_no_smaller, is_sound, is_thrifty,
+  times_drawn,
+}
 
 // Which offcut a panel goes in: the one that it fills most nearly in one direction, or else the
 // smallest, with its long side along the grain or across it if it may be turned.
@@ -42,11 +45,22 @@ pub fn lay_out(panels: [Panel], saw: Saw) -> List<Sheet> {
   // No customer pays for a blank sheet.
   claim every sheet in result { not sheet.placements.is_empty() }
 
+  // Nor for a sheet that was begun when an offcut would have done.
+  claim is_thrifty(result)
+
+  // Each sheet's panels are cut largest first.
+  claim every sheet in result { is_largest_first(sheet) }
+
   var sheets = List<Sheet>(), waiting: List<Panel> = copy panels
   while not waiting.is_empty() {
     invariant every panel in waiting { fits_on_sheet(panel, saw) }
     invariant every panel: Panel {
       times_drawn(sheets, panel) + waiting.count_of(panel) == panels.count_of(panel)
+    }
+
+    invariant is_thrifty(sheets)
+    invariant every sheet in sheets {
+      every panel in waiting { panel.plywood != sheet.plywood }
     }
 
     plywood = copy waiting[0].plywood
@@ -60,12 +74,9 @@ pub fn lay_out(panels: [Panel], saw: Saw) -> List<Sheet> {
 
 fn largest_first(panels: [Panel]) -> List<Panel> {
   claim is_permutation(result, panels)
+  claim every i in 1..result.size { is_no_smaller(result[i - 1], result[i]) }
 
   panels.sorted_by(panel => (-panel.area(), -Int(max(panel.length, panel.width))))
-}
-
-spec fn is_no_smaller(a: Panel, b: Panel) -> Bool {
-  Int(a.length) * Int(a.width) >= Int(b.length) * Int(b.width)
 }
 
 spec fn is_ready_to_pack(panels: [Panel], plywood: Plywood, saw: Saw) -> Bool {
@@ -83,6 +94,8 @@ spec fn is_packing_of(sheets: [Sheet], panels: [Panel], saw: Saw) -> Bool {
 fn pack_best(panels: [Panel], plywood: Plywood, saw: Saw) -> List<Sheet> {
   proved require is_ready_to_pack(panels, plywood, saw)
   claim is_packing_of(result, panels, saw)
+  claim is_thrifty(result)
+  claim every sheet in result { sheet.plywood == plywood and is_largest_first(sheet) }
 
   strategies = Fit.all.flat_map(fit => Split.all.map(split => Strategy { fit, split }))
   var best = pack(panels, plywood, saw, strategies[0])
@@ -97,6 +110,8 @@ fn pack_best(panels: [Panel], plywood: Plywood, saw: Saw) -> List<Sheet> {
 fn pack(panels: [Panel], plywood: Plywood, saw: Saw, strategy: Strategy) -> List<Sheet> {
   proved require is_ready_to_pack(panels, plywood, saw)
   claim is_packing_of(result, panels, saw)
+  claim is_thrifty(result)
+  claim every sheet in result { sheet.plywood == plywood and is_largest_first(sheet) }
 
   var sheets = List<Sheet>()
   for done, panel in panels {
@@ -106,6 +121,13 @@ fn pack(panels: [Panel], plywood: Plywood, saw: Saw, strategy: Strategy) -> List
     }
 
     invariant every sheet in sheets { cuts_give_panels(sheet, saw) }
+    invariant is_thrifty(sheets)
+    invariant every sheet in sheets {
+      is_largest_first(sheet)
+        and if done < panels.size {
+          is_no_smaller(sheet.placements[sheet.placements.size - 1].panel, panels[done])
+        }
+    }
 
     var found = find_spot(sheets, panel, strategy.fit)
     if found is none {
@@ -123,12 +145,6 @@ fn pack(panels: [Panel], plywood: Plywood, saw: Saw, strategy: Strategy) -> List
   sheets
 }
 
-spec fn has_room(sheet: Sheet, panel: Panel) -> Bool {
-  any offcut in sheet.offcuts {
-    any stance in stances(panel) { stance.fits(offcut) }
-  }
-}
-
 fn find_spot(sheets: [Sheet], panel: Panel, fit: Fit) -> Spot? {
   claim if result is some(spot) {
     spot.sheet < sheets.size
@@ -143,9 +159,22 @@ fn find_spot(sheets: [Sheet], panel: Panel, fit: Fit) -> Spot? {
   }
 
   ways = stances(panel)
+  prove every offcut: Rect {
+    could_give(offcut, panel) == any stance in ways { stance.fits(offcut) }
+  }
+
   var best: Spot? = none, least = (0, 0)
   for i, sheet in sheets {
+    invariant if best is none {
+      every earlier in sheets[..i] { not has_room(earlier, panel) }
+    }
+
     for j, offcut in sheet.offcuts {
+      invariant if best is none {
+        (every earlier in sheets[..i] { not has_room(earlier, panel) })
+          and every tried in sheet.offcuts[..j] { not could_give(tried, panel) }
+      }
+
       for stance in ways {
         if not stance.fits(offcut) { continue }
         cost = cost_of(offcut, stance, fit)

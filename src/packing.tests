@@ -32,6 +32,11 @@ test "the largest panel is placed first, and the small ones fill its offcuts" {
   expect places(panels) == [["90 x 40 at 0, 0", "80 x 7 at 0, 40 1/8"], ["10 x 10 at 0, 0"]]
 }
 
+test "of two panels with the same area, the longer goes first" {
+  (square, strip) = (birch_panel("20", "20"), birch_panel("10", "40"))
+  expect lay_out([square, strip], Saw {})[0].placements.map(it => it.panel) == [strip, square]
+}
+
 test "panels of different plywood never share a sheet" {
   small = birch_panel("10", "10")
   of_oak = Panel { ..small, plywood: four_by_eight("Oak", 120) }

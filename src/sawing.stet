@@ -3,7 +3,7 @@ import ../share/catalog { Saw }
 import ../share/inches { Span }
 import ../share/sheet { Cut, Direction, Panel, Placement, Rect, Sheet }
 import ./sheet_rules {
-  are_apart, cuts_give_panels, is_inside_trim, is_sound, is_well_placed, times_on,
+  are_apart, cuts_give_panels, has_room, is_inside_trim, is_sound, is_well_placed, times_on,
 }
 
 // Whether a panel could go anywhere in this piece without touching another, or an offcut.
@@ -48,6 +48,12 @@ pub fn cut_out(
   claim is_workable(sheet, saw) and sheet.plywood == old sheet.plywood
   claim if cuts_give_panels(old sheet, saw) { cuts_give_panels(sheet, saw) }
   claim sheet.placements.size == old sheet.placements.size + 1
+  claim sheet.placements[..sheet.placements.size - 1] == old sheet.placements
+  claim sheet.placements[sheet.placements.size - 1].panel == panel
+  claim every other: Panel {
+    if has_room(sheet, other) { has_room(old sheet, other) }
+  }
+
   claim every other: Panel {
     times_on(sheet, other) == times_on(old sheet, other) + (if other == panel { 1 } else { 0 })
   }

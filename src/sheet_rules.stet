@@ -39,6 +39,39 @@ pub fn is_sound(sheet: Sheet, saw: Saw) -> Bool {
     }
 }
 
+// By area, and then by the longer side.
+pub spec fn is_no_smaller(a: Panel, b: Panel) -> Bool {
+  (area_a, area_b) = (Int(a.length) * Int(a.width), Int(b.length) * Int(b.width))
+  area_a > area_b or (area_a == area_b and max(a.length, a.width) >= max(b.length, b.width))
+}
+
+pub spec fn is_largest_first(sheet: Sheet) -> Bool {
+  every i in 1..sheet.placements.size {
+    is_no_smaller(sheet.placements[i - 1].panel, sheet.placements[i].panel)
+  }
+}
+
+pub spec fn could_give(offcut: Rect, panel: Panel) -> Bool {
+  (along, across) = (offcut.right - offcut.left, offcut.bottom - offcut.top)
+  (panel.length <= along and panel.width <= across)
+    or (not panel.grain_matters and panel.width <= along and panel.length <= across)
+}
+
+pub spec fn has_room(sheet: Sheet, panel: Panel) -> Bool {
+  any offcut in sheet.offcuts { could_give(offcut, panel) }
+}
+
+// No sheet was begun for a panel that could come from what's left of an earlier one.
+pub spec fn is_thrifty(sheets: [Sheet]) -> Bool {
+  every later, sheet in sheets {
+    every earlier in 0..later {
+      if sheets[earlier].plywood == sheet.plywood {
+        sheet.placements.size > 0 and not has_room(sheets[earlier], sheet.placements[0].panel)
+      }
+    }
+  }
+}
+
 pub spec fn times_on(sheet: Sheet, panel: Panel) -> Int {
   sheet.placements.count(placed => placed.panel == panel)
 }
