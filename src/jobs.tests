@@ -1,11 +1,13 @@
 import tasks
 import server/scenarios { TestClient, anonymous, kill, start }
 import ../share/job { Cabinet, Quantity, max_cabinets }
+import ../share/template { Template }
 import ./account { joined, signed_in }
 import ./estimates { ShownJob }
 import ./estimating { boxes }
 import ./main { play }
 import ./people { invited }
+import ./quoting { issue_now }
 import ./templates { sized, stock_shop }
 import ./cabinets
 
@@ -87,6 +89,41 @@ test "a retired template stays in its jobs, and can't be added to one" with scen
 
     set_quantity(owner, id, 1)
     expect shown(owner, id).estimate is :priced(plan) and plan.panel_count() == 4
+  })
+}
+
+test "a cabinet can't be changed to a template that's retired or isn't there" with scenarios {
+  play(() => {
+    owner = signed_in("owner")
+    box = stock_shop(owner)
+    id = add_kitchen(owner, box)
+    crate = owner.send(Server.templates.add(Template {
+      ..owner.send(Server.templates.one(box)).template,
+      name: "Crate",
+    }))
+
+    owner.send(Server.templates.set_retired(crate, true))
+    line = shown(owner, id).lines[0].line
+    for template_id in [crate, "made-up"] {
+      cabinet = Cabinet { ..line.cabinet, template_id }
+      expect owner.send(Server.cabinets.update(id, line.id, Edit.of(line.cabinet, cabinet))) fails e
+        and e.kind is :invalid
+      expect owner.send(Server.cabinets.add(id, cabinet)) fails e and e.kind is :invalid
+    }
+  })
+}
+
+test "a copy belongs to whoever made it, has no quotes, and keeps a retired template"
+    with scenarios {
+  play(() => {
+    (owner, ann) = (signed_in("owner"), joined("ann"))
+    box = stock_shop(owner)
+    id = add_kitchen(ann, box)
+    _ = issue_now(ann, id)
+    owner.send(Server.templates.set_retired(box, true))
+    copied = shown(owner, owner.send(Server.jobs.duplicate(id)))
+    expect copied.summary.estimator == "Owner" and customers(ann).size == 1
+    expect copied.quotes.is_empty() and copied.offer?.total == 270
   })
 }
 

@@ -66,6 +66,13 @@ test "two plywoods can't share a name" with scenarios {
     _ = owner.send(Server.plywood.add(four_by_eight("Birch", 80)))
     expect owner.send(Server.plywood.add(four_by_eight(" birch", 90))) fails e
       and e.message == "Another plywood already has that name."
+
+    oak = four_by_eight("Oak", 120)
+    id = owner.send(Server.plywood.add(oak))
+    expect owner.send(Server.plywood.update(id, Edit.of(oak, Plywood {
+      ..oak,
+      name: "BIRCH",
+    }))) fails e and e.message == "Another plywood already has that name."
   })
 }
 

@@ -1,10 +1,11 @@
 // What the server saves, and the rules that it follows. Rows are held in memory, and each change is
 // synced to a log on disk before the reply is sent.
+import unicode
 import server/members
 import server/private_rows { Private }
 import server/saved_state
 import server/store
-import ../share/catalog { Dollars, Plywood, Shop }
+import ../share/catalog { Dollars, Name, Plywood, Shop }
 import ../share/job { JobDetails, Line }
 import ../share/plan { Plan }
 import ../share/template { Template }
@@ -105,11 +106,32 @@ pub State is saved_state.Stored {
     kept_templates = tx.keeps_rule("a template is never deleted", templates_stay)
     proved require kept_templates
 
+    has_own_names = plywoods.all_new_values(
+      before.plywoods,
+      saved => saved.plywood.name,
+      name => is_named_once(name, plywoods.all().map(row => row.value().plywood.name)),
+    )
+      and templates.all_new_values(
+        before.templates,
+        saved => saved.template.name,
+        name => is_named_once(name, templates.all().map(row => row.value().template.name)),
+      )
+
+    tx.guard_rule("no two plywoods or templates have the same name", has_own_names)
+
     only_own_jobs = jobs.all_old_rows(before.jobs, job => job.owner == tx.user_id)
       and jobs.all_new_values(before.jobs, job => job.owner, id => id == tx.user_id)
     kept_jobs =
       tx.keeps_rule("only its estimator or an owner changes a job", is_owner or only_own_jobs)
     proved require kept_jobs
+
+    has_templates = jobs.all_changes(before.jobs, (_, _, now) => {
+      stored = now else return true
+      job = stored.read(private_rows.read_as(stored.owner)) else return false
+      job.lines.all(line => templates.has(line.cabinet.template_id))
+    })
+
+    tx.guard_rule("a cabinet's template exists", has_templates)
 
     quotes_stay = quotes.all_old_rows(before.quotes, _ => false)
       and quote_bodies.all_old_rows(before.quote_bodies, _ => false)
@@ -196,14 +218,16 @@ pub State is saved_state.Stored {
         now is not none or after.template_using(id) is none
       })
 
-    checks.guard_rule("a template's plywood exists", has_plywood)
+    kept_plywood = checks.keeps_rule("a template's plywood exists", has_plywood)
+    proved require kept_plywood
 
     has_job = quotes.all_new_values(before.quotes, quote => quote.job_id, id => jobs.has(id))
       and jobs.all_changes(before.jobs, (id, _, now) => {
         now is not none or quotes.count_by(it => it.job, id) == 0
       })
 
-    checks.guard_rule("a quote's job exists", has_job)
+    kept_jobs = checks.keeps_rule("a quote's job exists", has_job)
+    proved require kept_jobs
 
     // The walk is for a start, where `before` is empty. The proof and `rules` cover each change.
     accepted_stand = before.answers.size() > 0 or after.has_only_latest_accepted()
@@ -247,6 +271,10 @@ pub fn State.template_using(self, plywood_id: Str) -> Text? {
   }
 
   none
+}
+
+fn is_named_once(name: Str, names: [Name]) -> Bool {
+  names.count(other => unicode.name_key(other) == unicode.name_key(name)) == 1
 }
 
 pub fn State.next_quote_number(self) -> Int { 1_001 + @quotes.size() }

@@ -92,8 +92,24 @@ test "only an owner changes the catalog" {
 test "a template's plywood exists" {
   rule = "a template's plywood exists"
   expect broken_rule("olga", db => db.plywoods.remove("backer")) == rule
-  of_oak = SavedTemplate { template: box_template("oak") }
+  of_oak = SavedTemplate { template: Template { ..box_template("oak"), name: "Oak box" } }
   expect broken_rule("olga", db => db.templates.put(each("box", "new"), of_oak)) == rule
+}
+
+test "no two plywoods or templates have the same name" {
+  rule = "no two plywoods or templates have the same name"
+  (name, expected) = each(("Oak", ""), (" BIRCH", rule))
+  expect broken_rule("olga", db => db.plywoods.put(each("spare", "new"), saved_plywood(name)))
+    == expected
+  expect broken_rule("olga", db => db.templates.put("new", SavedTemplate {
+    template: box_template(),
+  })) == rule
+}
+
+test "a cabinet's template exists" {
+  job = job_of("ann", cabinets: [three_boxes(), boxes(1, sized(30, 36, 24), "gone")])
+  expect broken_rule("ann", db => db.jobs.put(each("kitchen", "new"), job))
+    == "a cabinet's template exists"
 }
 
 test "a template is never deleted" {

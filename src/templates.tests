@@ -67,6 +67,9 @@ test "a template needs a name of its own, and plywood that exists" with scenario
     saved = owner.send(Server.templates.one(id)).template
     expect owner.send(Server.templates.add(Template { ..saved, name: "BOX" })) fails e
       and e.message == "Another template already has that name."
+    _ = owner.send(Server.templates.add(Template { ..saved, name: "Crate" }))
+    expect edit_template(owner, id, box => { box.name = "crate" }) fails e
+      and e.message == "Another template already has that name."
     expect edit_template(owner, id, box => { box.panels[2].plywood_id = "gone" }) fails e
       and e.message == "The plywood for “Back” has been removed. Choose another."
     expect edit_template(owner, id, box => { box.panels[2].id = 1 }) fails e and e.kind is :invalid
