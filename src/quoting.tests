@@ -7,7 +7,7 @@ import ../share/job { Cabinet, JobDetails }
 import ./account { joined, signed_in }
 import ./jobs { add_kitchen, set_quantity, shown }
 import ./main { play }
-import ./plywood { set_price }
+import ./plywood { four_by_eight, set_price }
 import ./quotes { Status }
 import ./templates { edit_template, stock_shop }
 import ./shop
@@ -154,6 +154,65 @@ test "when people issue at once, each job gets one quote and each quote its own 
       expect issued.map(quote => quote.number) == [1001, 1002]
       expect issued.map(quote => quote.customer).sorted() == ["Okafor", "Ruiz"]
     })
+  })
+}
+
+// Sends both at once, and says which of them went through. Neither may break the server.
+fn race<A: Owned, B: Owned>(
+  client: TestClient,
+  call: ExportCall<A>,
+  rival: TestClient,
+  other: ExportCall<B>,
+) -> (Bool, Bool) {
+  codes = simulate(only: [], () => {
+    tasks.map_index(2, i => if i == 0 {
+      client.post_call(call).status()
+    } else {
+      rival.post_call(other).status()
+    })
+  })
+
+  expect codes.all(code => code < 500)
+  (codes[0] < 300, codes[1] < 300)
+}
+
+test "a quote that's accepted as another is issued either stands or is replaced, and not both" {
+  play(() => {
+    (owner, ann) = (signed_in("owner"), joined("ann"))
+    id = add_kitchen(ann, stock_shop(owner))
+    accepting = answering(issue_now(ann, id), :open, :accepted)
+    set_quantity(ann, id, 1)
+    match race(owner, accepting, ann, issuing(ann, id)) {
+      (true, false) => expect statuses(ann) == [:accepted]
+      (false, true) => expect statuses(ann) == [:replaced, :open]
+      else => panic("just one of them should go through")
+    }
+  })
+}
+
+test "a quote that's issued as the price changes has the price that was shown, or isn't issued" {
+  play(() => {
+    (owner, ann) = (signed_in("owner"), joined("ann"))
+    id = add_kitchen(ann, stock_shop(owner))
+    birch = owner.send(Server.plywood.list())[0]
+    raising = Server.plywood.update(birch.id, Edit.of(birch.plywood, four_by_eight("Birch", 100)))
+    (is_raised, is_issued) = race(owner, raising, ann, issuing(ann, id))
+    totals = ann.send(Server.quotes.list()).map(quote => quote.total)
+    expect is_raised
+    if is_issued { expect totals == [270] } else { expect totals.is_empty() }
+  })
+}
+
+test "a job that's deleted as it's quoted is either gone or quoted, and not both" {
+  play(() => {
+    (owner, ann) = (signed_in("owner"), joined("ann"))
+    id = add_kitchen(ann, stock_shop(owner))
+    deleting = Server.jobs.delete(Seen.of(shown(owner, id).summary))
+    match race(owner, deleting, ann, issuing(ann, id)) {
+      (true, false) => expect statuses(ann).is_empty() and ann.send(Server.jobs.list()).is_empty()
+      (false, true) => expect statuses(ann) == [:open] and ann.send(Server.jobs.list()).size == 1
+      else => panic("just one of them should go through")
+    }
   })
 }
 
