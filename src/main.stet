@@ -18,9 +18,8 @@ import ./people
 import ./routes
 import ./state { database }
 
-// Only access.read_job can look inside a saved job, apart from the store's rules, which show nobody
-// what they see.
-claim never uses private_rows.read_as except [access.read_job, state.State.rules]
+// Only access.read_job can look inside a saved job.
+claim never uses private_rows.read_as except [access.read_job]
 
 fn main() {
   system.private_file_modes()  // so that this machine's other users can't read what it saves

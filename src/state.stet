@@ -1,6 +1,7 @@
 // What the server saves, and the rules that it follows. Rows are held in memory, and each change is
 // synced to a log on disk before the reply is sent.
 import unicode
+import server/backend { User }
 import server/members
 import server/private_rows { Private }
 import server/saved_state
@@ -9,6 +10,7 @@ import ../share/catalog { Dollars, Name, Plywood, Shop }
 import ../share/job { JobDetails, Line }
 import ../share/plan { Plan }
 import ../share/template { Template }
+import ./access
 import ./audit
 import ./roles
 import ./roles { Role }
@@ -125,14 +127,6 @@ pub State is saved_state.Stored {
       tx.keeps_rule("only its estimator or an owner changes a job", is_owner or only_own_jobs)
     proved require kept_jobs
 
-    has_templates = jobs.all_changes(before.jobs, (_, _, now) => {
-      stored = now else return true
-      job = stored.read(private_rows.read_as(stored.owner)) else return false
-      job.lines.all(line => templates.has(line.cabinet.template_id))
-    })
-
-    tx.guard_rule("a cabinet's template exists", has_templates)
-
     quotes_stay = quotes.all_old_rows(before.quotes, _ => false)
       and quote_bodies.all_old_rows(before.quote_bodies, _ => false)
     kept_quotes = tx.keeps_rule("an issued quote never changes", quotes_stay)
@@ -154,21 +148,28 @@ pub State is saved_state.Stored {
       tx.keeps_rule("a quote's sheets give each of its panels, by straight cuts", can_be_built)
     proved require kept_layouts
 
-    // With the rule above, this ties each sheet to the job's cabinets and to the day's prices.
     is_up_to_date = quotes.all_changes(before.quotes, (number, _, now) => {
       quote = now else return true
       body = quote_bodies.get(number) else return false
-      stored = before.jobs.get(quote.job_id) else return false
-      job = stored.read(private_rows.read_as(stored.owner)) else return false
-      audit.is_for_job(body.plan, job, before)
-        and (quote.customer, quote.title) == (job.details.customer, job.details.title)
-        and (body.shop_name, body.contact) == (before.shop.name, before.shop.contact)
+      Shop { name, contact, saw } = before.shop
+      (body.shop_name, body.contact, body.plan.saw) == (name, contact, saw)
         and (quote.issued_by, quote.issued_at) == (before.names.get(tx.user_id) else "", tx.now)
     })
 
-    kept_bodies =
-      tx.keeps_rule("a quote is of its job and the catalog as they stand", is_up_to_date)
+    kept_bodies = tx.keeps_rule("a quote has the day's letterhead, saw and issuer", is_up_to_date)
     proved require kept_bodies
+
+    // Nothing that runs here may look inside a job, so these two are proved and have no guard. With
+    // the audit, the first ties each sheet to the job's cabinets and to the day's prices.
+    if not tx.skips_proof {
+      proved require every number: Int {
+        if before.quotes.row(number) is none and quotes.row(number) is some(quote) {
+          quote_bodies.row(number) is some(body) and before.is_source_of(quote, body)
+        }
+      }
+
+      proved require if before.has_templates_of_jobs() { after.has_templates_of_jobs() }
+    }
 
     only_own_quotes = quotes.all_new_values(
       before.quotes,
@@ -247,7 +248,28 @@ spec fn State.accepted_quotes_stand(self) -> Bool {
   }
 }
 
-pub proof fn new_state_is_valid() { claim State {}.accepted_quotes_stand() }
+spec fn State.is_source_of(self, quote: Quote, body: QuoteBody) -> Bool {
+  @jobs.row(quote.job_id) is some(stored) and every user: User {
+    if access.read_job(user, stored) is some(job) {
+      (quote.customer, quote.title) == (job.details.customer, job.details.title)
+        and audit.is_for_job(body.plan, job, self)
+    }
+  }
+}
+
+spec fn State.has_templates_of_jobs(self) -> Bool {
+  every id: Text {
+    every user: User {
+      if @jobs.row(id) is some(stored) and access.read_job(user, stored) is some(job) {
+        every line in job.lines { @templates.row(line.cabinet.template_id) is not none }
+      }
+    }
+  }
+}
+
+pub proof fn new_state_is_valid() {
+  claim State {}.accepted_quotes_stand() and State {}.has_templates_of_jobs()
+}
 
 fn State.has_only_latest_accepted(self) -> Bool {
   claim result == @accepted_quotes_stand()

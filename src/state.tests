@@ -15,14 +15,13 @@ fn saved_plywood(name: Str, price: Price = 80) -> SavedPlywood {
 
 fn three_boxes() -> Cabinet { boxes(3, sized(30, 36, 24)) }
 
-fn job_of(
-  estimator_id: Str,
-  title: Str = "Kitchen",
-  cabinets: [Cabinet] = [three_boxes()],
-) -> Private<SavedJob> {
-  details = JobDetails { customer: "Ruiz", title }
+fn job_with(cabinets: [Cabinet], title: Str = "Kitchen") -> SavedJob {
   lines = cabinets.map(cabinet => Line { id: "line", cabinet })
-  Private(estimator_id, SavedJob { details, lines, changed_at: Moment.epoch() })
+  SavedJob { details: JobDetails { customer: "Ruiz", title }, lines, changed_at: Moment.epoch() }
+}
+
+fn job_of(estimator_id: Str, title: Str = "Kitchen") -> Private<SavedJob> {
+  Private(estimator_id, job_with([three_boxes()], title))
 }
 
 fn add_quote(
@@ -106,12 +105,6 @@ test "no two plywoods or templates have the same name" {
   })) == rule
 }
 
-test "a cabinet's template exists" {
-  job = job_of("ann", cabinets: [three_boxes(), boxes(1, sized(30, 36, 24), "gone")])
-  expect broken_rule("ann", db => db.jobs.put(each("kitchen", "new"), job))
-    == "a cabinet's template exists"
-}
-
 test "a template is never deleted" {
   expect broken_rule("olga", db => db.templates.remove("box")) == "a template is never deleted"
 }
@@ -150,49 +143,36 @@ test "a quote's body has the same total as the quote" {
     == "a quote charges for exactly the sheets drawn"
 }
 
-const out_of_date = "a quote is of its job and the catalog as they stand"
+// The rule that a quote is of its job has no guard to break, so these try the check that its proof
+// uses. The plan is a right one for the sample, so only the difference can be at fault.
+fn is_plan_of(cabinets: [Cabinet], plan: Plan = kitchen_plan()) -> Bool {
+  audit.is_for_job(plan, job_with(cabinets), sample_state())
+}
 
-// The quote is a right one for the sample, so only the difference can be at fault.
-fn broken_by_quoting_after(change: fn(edit State)) -> Text {
+fn is_current_after(change: fn(edit State)) -> Bool {
   var changed = sample_state()
   change(edit changed)
-  broken_from(changed, "ann", db => add_quote(edit db, 1002, "kitchen"))
+  audit.is_for_job(kitchen_plan(), job_with([three_boxes()]), changed)
 }
 
 test "a quote has its job's cabinets, and no others" {
   box = three_boxes()
-  expect broken_by_quoting_after(db => db.jobs.put("kitchen", job_of("ann", cabinets: [box]))) == ""
-  others: List<List<Cabinet>> = [
-    [],
-    [box, box],
-    [Cabinet { ..box, quantity: 4 }],
-    [Cabinet { ..box, size: sized(31, 36, 24) }],
-    [Cabinet { ..box, label: "Island" }],
-  ]
-
-  for cabinets in others {
-    job = job_of("ann", cabinets: cabinets)
-    expect broken_by_quoting_after(db => db.jobs.put("kitchen", job)) == out_of_date
-  }
+  expect is_plan_of([box])
+  expect not is_plan_of([]) and not is_plan_of([box, box])
+  expect not is_plan_of([Cabinet { ..box, quantity: 4 }])
+  expect not is_plan_of([Cabinet { ..box, size: sized(31, 36, 24) }])
+  expect not is_plan_of([Cabinet { ..box, label: "Island" }])
 }
 
 test "a job with no cabinets gets no quote" {
-  var emptied = sample_state()
-  emptied.jobs.put("kitchen", job_of("ann", cabinets: []))
-  plan = plan_for([], sample_catalog())
-  expect broken_from(
-    emptied,
-    "ann",
-    db => add_quote(edit db, 1002, "kitchen", total: 0, plan: plan),
-  ) == out_of_date
+  expect not is_plan_of([], plan: plan_for([], sample_catalog()))
 }
 
 test "a quote has the day's prices and saw" {
-  expect broken_by_quoting_after(db => db.plywoods.put("spare", saved_plywood("Spare", 1))) == ""
-  expect broken_by_quoting_after(db => db.plywoods.put("birch", saved_plywood("Birch", 80.01)))
-    == out_of_date
+  expect is_current_after(db => db.plywoods.put("spare", saved_plywood("Spare", 1)))
+  expect not is_current_after(db => db.plywoods.put("birch", saved_plywood("Birch", 80.01)))
   saw = each(Saw { kerf: inch / 16 }, Saw { trim: inch / 32 })
-  expect broken_by_quoting_after(db => { db.shop.saw = saw }) == out_of_date
+  expect not is_current_after(db => { db.shop.saw = saw })
 }
 
 test "a quote has the day's templates" {
@@ -208,22 +188,24 @@ test "a quote has the day's templates" {
     else => template.panels.push(PanelRule { ..template.panels[1], id: 4 })
   }
 
-  expect broken_by_quoting_after(db => db.templates.put("box", SavedTemplate { template }))
-    == out_of_date
+  expect not is_current_after(db => db.templates.put("box", SavedTemplate { template }))
 }
 
-test "a quote has the day's names and date" {
-  expect broken_rule("ann", db => {
+test "a quote has the day's letterhead, saw and issuer" {
+  var changed = sample_state()
+  var issued_at = Moment.epoch()
+  match each(1..=5) {
+    1 => changed.shop.name = "New name"
+    2 => changed.shop.contact = "New address"
+    3 => changed.shop.saw.kerf = inch / 16
+    4 => changed.names.put("ann", "Ann Lee")
+    else => issued_at += 24h
+  }
+
+  expect broken_from(changed, "ann", db => {
     add_quote(edit db, 1002, "kitchen")
-    _ = match each(1..=6) {
-      1 => db.quotes.update(1002, it => { it.customer = "Okafor" })
-      2 => db.quotes.update(1002, it => { it.title = "Bath" })
-      3 => db.quotes.update(1002, it => { it.issued_by = "Olga" })
-      4 => db.quotes.update(1002, it => { it.issued_at += 24h })
-      5 => db.quote_bodies.update(1002, it => { it.shop_name = "Old name" })
-      else => db.quote_bodies.update(1002, it => { it.contact = "Old address" })
-    }
-  }) == out_of_date
+    _ = db.quotes.update(1002, it => { it.issued_at = issued_at })
+  }) == "a quote has the day's letterhead, saw and issuer"
 }
 
 test "a quote can't be made cheaper by leaving a sheet out" {
@@ -286,7 +268,7 @@ test "quotes are numbered in order from 1001" {
 
 test "a quote's job exists" {
   expect broken_rule("olga", db => db.jobs.remove("study")) == "a quote's job exists"
-  expect broken_rule("olga", db => add_quote(edit db, 1002, "gone")) == out_of_date
+  expect broken_rule("olga", db => add_quote(edit db, 1002, "gone")) == "a quote's job exists"
   expect broken_rule("olga", db => {
     add_quote(edit db, 1002, "kitchen")
     db.jobs.remove("kitchen")
