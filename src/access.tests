@@ -1,14 +1,16 @@
+import calls { Edit, Seen }
 import server/access_test { Customer }
 import server/scenarios { anonymous }
 import server/two_worlds
 import ../share/job { JobDetails }
 import ../share/template { Template }
 import ./account { joined, signed_in }
-import ./jobs { add_kitchen, set_quantity }
+import ./jobs { add_kitchen, set_quantity, shown }
 import ./main { play }
 import ./people { invited }
 import ./quoting { answering, issue_now }
 import ./templates { ListedTemplate, stock_shop }
+import ./cabinets
 
 // This finds each export by itself, and fails if one lets an estimator see or change what's
 // another's, or use what's only for owners. What the whole shop shares is listed here.
@@ -52,6 +54,30 @@ test "an estimator can't tell that another has a job" with scenarios {
     })
 
     set_quantity(bo, own_id, 2)  // The test can't make up a call whose ids have to agree.
+  })
+}
+
+// A quote is the one thing that's copied from a private job to where everyone can read it.
+test "a job's quote tells another estimator nothing of its notes" with scenarios {
+  set_time_limit(5m)
+  two_worlds.run(play, worlds => {
+    (ann, bo, box) = (joined("ann"), joined("bo"), stock_shop(signed_in("owner")))
+    (id, own_id) = (add_kitchen(ann, box), add_kitchen(bo, box, "Okafor"))
+    details = JobDetails { customer: "Ruiz", title: "Kitchen" }
+    slow = Edit.of(details, JobDetails { ..details, notes: "Slow to pay" })
+    quick = Edit.of(details, JobDetails { ..details, notes: "Pays on the spot" })
+    _ = worlds.secretly_either(
+      owner: ann,
+      outsiders: [bo, anonymous()],
+      () => ann.post_call(Server.jobs.update(id, slow)),
+      () => ann.post_call(Server.jobs.update(id, quick)),
+    )
+
+    number = issue_now(ann, id)
+    expect bo.send(answering(number, :open, :declined)) fails e and e.kind is :forbidden
+    set_quantity(bo, own_id, 2)
+    bo.send(answering(issue_now(bo, own_id), :open, :declined))
+    bo.send(Server.cabinets.remove(own_id, Seen.of(shown(bo, own_id).lines[0].line)))
   })
 }
 
