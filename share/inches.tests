@@ -11,6 +11,21 @@ test "a length is refused if it would have to be rounded or guessed at" {
   expect Inches.read(each("1/2/3", "1.5/2", "600mm", "--1", "-", "9999999999999999999")) is none
 }
 
+// 1/32 is 0.03125, so five places are enough for any length.
+test "a decimal or a fraction is read just when it's a whole number of 32nds" {
+  for decimals in 0..100_000 {
+    expected = if decimals % 3_125 == 0 { some(inch * 23 + Inches(decimals / 3_125)) } else { none }
+    expect Inches.read("23.{decimals.zero_pad(5)}") == expected
+  }
+
+  for bottom in 1..=128 {
+    for top in 0..bottom {
+      steps = List.filled_by(32, i => i).first_where(it => it * bottom == top * 32)
+      expect Inches.read("23 {top}/{bottom}") == steps.map(it => inch * 23 + Inches(it))
+    }
+  }
+}
+
 test "a length is written with its fraction in lowest terms" {
   expect [0, 1, 16, 23, 32, 744, -8].map(steps => "{Inches(steps)}")
     == ["0", "1/32", "1/2", "23/32", "1", "23 1/4", "-1/4"]
