@@ -20,13 +20,16 @@
 - Every panel of a job appears exactly once, on a sheet of the plywood that its template names.
 - Every panel lies inside its sheet's trimmed edges, and at least a blade's width from every other.
 - A panel whose grain matters is never turned. Its length runs along the sheet's length.
-- Panels are placed largest first, and every cut goes straight across the piece that it's made in.
+- Panels are placed largest first, and every cut goes straight across the piece that it's made in. The cuts leave just the panels and the offcuts.
+- A sheet is begun only for a panel that no offcut can take.
 
 ### Quotes
-- A quote charges for exactly the sheets drawn, and no sheet is drawn empty.
+- A quote charges for exactly the sheets drawn, and no sheet is drawn empty. Its subtotals add up to its total.
+- A quote is of its job's cabinets, by the templates, prices and saw as they stand when it's issued.
 - An issued quote is never changed or deleted, whatever happens to the templates, the prices or its job.
 - Nobody issues a price or a layout other than the one on their screen.
-- A job that has a panel that can't be cut gets no price and no quote.
+- A job that has a panel that can't be cut gets no price and no quote. Any other gets a price, if it has from 1 to 2,000 panels.
+- An accepted quote is never replaced.
 
 ## Other rules
 - A length that isn't a whole number of 32nds is refused, and never rounded. So is a fraction such as 231/4, which has probably lost a space.

@@ -8,24 +8,38 @@ Open http://127.0.0.1:8081 and sign in with those. Load the starter set of plywo
 
 ## What's proved and what's tested
 
-**Proved for every estimate that gives a price** (`plan_for`, in src/estimating.stet):
-- Each panel's sides are its cabinet's dimensions less the template's allowances, in the numbers that the template and the quantity ask for.
+**Proved for every estimate** (`plan_for` in src/estimating.stet, and `of_job` in src/estimates.stet):
+- A job gets a price just when it has a cabinet, each of its panels can be cut, and it has at most 2,000. Working that out always ends, and doesn't panic unless a template or a plywood is missing, or a sum passes 2^63.
+- The estimate is of the job that was asked for, by the templates, plywood and saw that are saved now.
+- Each panel's sides are its cabinet's dimensions less the template's allowances, in the numbers that the template and the quantity ask for. The names of the panels and templates, and each cabinet's label, are the ones that were entered.
 - Every panel is placed exactly once, on its own plywood, inside the trim and a blade's width from every other. One whose grain matters isn't turned.
-- The panels of each plywood go to the packer largest first, and no sheet is blank.
-- The total is the sum of those sheets' prices.
+- A sheet's cuts can be made in order, each straight across a piece that's on the bench, and they leave just its panels and offcuts.
+- The panels of each plywood go to the packer largest first, and each sheet lists its own in that order. No sheet is blank, or is begun for a panel that would fit in an offcut that's left on an earlier one.
+- The total is the sum of those sheets' prices. There's one subtotal for each plywood, which counts its sheets, and they add up to that sum (`Plan.charges`, in share/plan.stet).
 
-That an estimate is given the right job and today's catalog is only tested, and so is which jobs are refused a price.
-
-**Proved for every mutation** (`State.rules`, in src/state.stet):
-- An issued quote is never changed or deleted, and its total is the price of the sheets that are saved with it.
-- Only an owner changes the plywood, the templates, the saw or the letterhead, and no template is deleted.
+**Proved for every mutation,** including any that's added later (src/state.stet):
+- A new quote has its job's cabinets, customer and title, and the templates, prices, saw and letterhead, as they stand when it's issued. It has the time, and the name of whoever issued it.
+- Its sheets hold each of those panels once, by the rules above for placing and cutting, and none is blank. Its total, in the list and in its body, is the price of those sheets.
+- An issued quote is never changed or deleted, nor is its job deleted. Quotes are numbered in order from 1001.
+- Only a job's latest quote can be accepted, declined or reopened. An accepted quote is never replaced, and no quote has the same fingerprint as the one that it replaces.
+- Only an owner changes the plywood, the templates, the saw or the letterhead. No template is deleted, a template's plywood exists, and no change leaves a cabinet without its template.
 - Only a job's estimator or an owner changes it, issues its quotes or records an answer.
 
-It's also proved that the one function that can look inside a saved job does so only for its estimator or an owner.
+**Proved of today's exports:**
+- `issue` saves only a quote with the total and the fingerprint that the page sent, and `set_answer` saves the answer that was given, on that quote alone.
+- A quote is read back as it was saved, and shows as replaced just when its job has a later one.
+- The one function that can look inside a saved job does so for its estimator and for owners, and nobody else.
 
-**Checked whenever a quote is saved, and not proved:** that its cuts, made in order and each straight across a piece, give just its panels and offcuts (src/audit.stet).
+**Where the proofs stop.** They take the store and the sign-in library on trust, and end at what an export returns, so the page isn't covered, apart from `Plan.charges`. They're about changes, and not about rows that another release saved. A new release tests three things of those as it starts: that a template's plywood and a quote's job exist, and that an accepted quote is its job's latest. A mutation that refused everything would keep the rules above, so that a fair one goes through is only tested.
 
-**Only tested:** everything on the page, including the drawings and the subtotals. Also reading and writing inches, signing in, that a visitor sees nothing, that nothing is issued from a screen that's out of date, which quote stands, and what happens in a race, a crash or a lost reply.
+**Checked at each change, and not proved:** that no two plywoods or templates have the same name, and that only an owner sets someone else's name.
+
+**Only tested:**
+- Everything on the page, including the drawings, the cut list and the count of sheets by area.
+- That two different quotes have different fingerprints, which is what stops one from being issued from a screen that's out of date.
+- That a job's notes can't be told from its quote, that one estimator can't tell that another has a job, and that a visitor sees nothing.
+- Signing in, inviting, retired templates, copying and handing over a job, and reading and writing inches.
+- What happens in a race, a crash or a lost reply. src/main.tests also compares quoting with a plain model.
 
 **Not promised:** the fewest sheets possible. The app keeps the best of nine largest-first layouts for each plywood.
 
@@ -34,7 +48,7 @@ It's also proved that the one function that can look inside a saved job does so 
 
 ## Finding your way
 - share/ has the types that both sides use, from a length in inches to a whole plan.
-- src/ is the server. A job goes through estimating.stet, packing.stet and sawing.stet, and sheet_rules.stet says what a right layout is. state.stet has what's saved, and access.stet who may open a job.
+- src/ is the server. A job goes through estimating.stet, packing.stet and sawing.stet. sheet_rules.stet says what a right layout is, and audit.stet what a right quote is. state.stet has what's saved, and access.stet who may open a job.
 - site/src/ is the page, which starts in app.stet.
 - After changing a saved type, run `stet accept`.
 

@@ -1,13 +1,13 @@
 // Checks a finished plan as the person at the saw would, knowing nothing of how it was made.
-// `State.rules` runs this on each new quote, so no later code can save a wrong one.
+// `State.rules` asks this of each new quote, so no later code can save a wrong one.
 import ../share/catalog { Saw }
 import ../share/job { Cabinet }
 import ../share/plan { Item, Part, Plan }
 import ../share/sheet { Cut, Panel, Rect, Sheet, trimmed }
 import ../share/template { PanelRule }
 import ./sheet_rules {
-  is_marked, is_right_layout, times_drawn, times_in, times_wanted, can_be_made, cuts_give_panels,
-  is_sound, times_left, times_on_bench,
+  can_be_made, cuts_give_panels, is_marked, is_right_layout, is_sound, times_drawn, times_left,
+  times_on_bench, times_wanted,
 }
 import ./state { SavedJob, State }
 
@@ -40,7 +40,7 @@ fn is_of_rule(part: Part, rule: PanelRule, cabinet: Cabinet, db: State) -> Bool 
 }
 
 pub fn can_be_built(plan: Plan) -> Bool {
-  // The two were written apart, so a slip in either would show here.
+  // This and sheet_rules.stet say it in different ways, so a slip in one would show here.
   claim if is_marked(plan.items) { result == is_right_layout(plan) }
 
   has_each_panel_once(plan) and plan.sheets.all(sheet => {

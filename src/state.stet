@@ -248,6 +248,7 @@ spec fn State.accepted_quotes_stand(self) -> Bool {
   }
 }
 
+// A job is private, so this and the next say it of whoever can read one, as every owner can.
 spec fn State.is_source_of(self, quote: Quote, body: QuoteBody) -> Bool {
   @jobs.row(quote.job_id) is some(stored) and every user: User {
     if access.read_job(user, stored) is some(job) {
