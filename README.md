@@ -19,7 +19,7 @@ Open http://127.0.0.1:8081 and sign in with those. Load the starter set of plywo
 
 **Proved for every mutation,** including any that's added later (src/state.stet):
 - A new quote has its job's cabinets, customer and title, and the templates, prices, saw and letterhead, as they stand when it's issued. It has the time, and the name of whoever issued it.
-- Its sheets hold each of those panels once, by the rules above for placing and cutting, and none is blank. Its total, in the list and in its body, is the price of those sheets.
+- Its sheets hold each of those panels once, with room for the blade and true to its grain. Their cuts go straight across and give just those panels, and no sheet is blank. Its total, in the list and in its body, is the price of those sheets.
 - An issued quote is never changed or deleted, nor is its job deleted. Quotes are numbered in order from 1001.
 - Only a job's latest quote can be accepted, declined or reopened. An accepted quote is never replaced, and no quote has the same fingerprint as the one that it replaces.
 - Only an owner changes the plywood, the templates, the saw or the letterhead. No template is deleted, a template's plywood exists, and no change leaves a cabinet without its template.

@@ -11,7 +11,7 @@ import ./audit
 import ./estimating { Catalog, can_be_priced, item_for, plan_for }
 import ./jobs { ListedJob }
 import ./quotes { ListedQuote }
-import ./sheet_rules { is_right_layout }
+import ./sheet_rules { is_largest_first, is_right_layout, is_thrifty }
 import ./state { SavedJob, State }
 
 // `problem` says why one of its panels can't be cut.
@@ -71,6 +71,8 @@ spec fn is_estimate_of(shown: Estimate, job: SavedJob, db: State) -> Bool {
   match shown {
     :priced(plan) => audit.is_for_job(plan, job, db)
       and is_right_layout(plan)
+      and is_thrifty(plan.sheets)
+      and (every sheet in plan.sheets { is_largest_first(sheet) })
       and plan.total == plan.sheets.sum(sheet => sheet.plywood.price)
     :unpriced(_) =>
       job.lines.is_empty() or not can_be_priced(job.lines.map(line => line.cabinet), catalog_in(db))
