@@ -112,6 +112,22 @@ test "the job's estimator records the answer, and another can only read the quot
   })
 }
 
+test "a Reopen that arrives late doesn't undo a newer acceptance" {
+  play(() => {
+    (owner, ann) = (signed_in("owner"), joined("ann"))
+    number = issue_now(ann, add_kitchen(ann, stock_shop(owner)))
+    office = owner.open_tab("/quotes/{number}")
+    office.click("Mark accepted")
+    tab = ann.open_tab("/quotes/{number}")
+    tab.set_network(:late_request(20s))
+    tab.click("Reopen")
+    office.click("Reopen")
+    office.click("Mark accepted")
+    wait(40s)
+    expect owner.send(Server.quotes.one(number)).summary.status is :accepted
+  })
+}
+
 test "a job's notes stay off its quote, and its new title needs a new one" {
   play(() => {
     (ann, bo) = (joined("ann"), joined("bo"))
