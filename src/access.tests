@@ -74,9 +74,9 @@ test "a job's quote tells another estimator nothing of its notes" with scenarios
     )
 
     number = issue_now(ann, id)
-    expect bo.send(answering(number, :open, :declined)) fails e and e.kind is :forbidden
+    expect bo.send(answering(bo, number, :declined)) fails e and e.kind is :forbidden
     set_quantity(bo, own_id, 2)
-    bo.send(answering(issue_now(bo, own_id), :open, :declined))
+    bo.send(answering(bo, issue_now(bo, own_id), :declined))
     bo.send(Server.cabinets.remove(own_id, Seen.of(shown(bo, own_id).lines[0].line)))
   })
 }
@@ -107,7 +107,7 @@ fn set_up_users(name: Str) -> Customer {
 
   _ = add_kitchen(leaver, box, "left-{name}")
   set_quantity(user, add_kitchen(user, box, name), 2)
-  user.send(answering(issue_now(user, add_kitchen(user, box, name)), :open, :declined))
+  user.send(answering(user, issue_now(user, add_kitchen(user, box, name)), :declined))
   owner.send(Server.jobs.hand_over(add_kitchen(owner, box, name), user_id))
   Customer {
     people: [user],

@@ -101,7 +101,7 @@ fn compare_with_model(actions: [Action]) {
       :answer(person, job, is_latest, answer) => {
         first = model.quotes.find_where(quote => quote.job == job)
         at = (if is_latest { model.latest(job) } else { first }) else continue
-        reply = clients[Int(person)].post_call(answering(1001 + at, model.status(at), answer))
+        reply = clients[Int(person)].post_call(answering(owner, 1001 + at, answer))
         expect is_allowed(reply.status()) == model.answer(person, at, answer)
       }
       :resize(job) => {

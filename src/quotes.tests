@@ -162,7 +162,7 @@ test "the lists show each quote, and count only a job's latest" {
     _ = (issue_now(owner, ids[0]), issue_now(owner, ids[1]))
     set_quantity(owner, ids[0], 1)
     _ = issue_now(owner, ids[0])
-    owner.send(answering(issue_now(owner, ids[2]), :open, :accepted))
+    owner.send(answering(owner, issue_now(owner, ids[2]), :accepted))
     tab.reload()
     expect tab.texts(css(".stats dd"))
       == ["$380.00", "2 quotes", "$270.00", "1 quote", "$0.00", "0 quotes"]

@@ -22,8 +22,10 @@ fn issuing(client: TestClient, job_id: Str) -> ExportCall<Int> {
 
 pub fn issue_now(client: TestClient, job_id: Str) -> Int { client.send(issuing(client, job_id)) }
 
-pub fn answering(number: Int, seen: Status, answer: Answer?) -> ExportCall<()> {
-  Server.quoting.set_answer(Seen.of(Standing { number, status: seen }), answer)
+// The call that answers the quote as it's shown now.
+pub fn answering(client: TestClient, number: Int, answer: Answer?) -> ExportCall<()> {
+  status = client.send(Server.quotes.one(number)).summary.status
+  Server.quoting.set_answer(Seen.of(Standing { number, status }), answer)
 }
 
 fn statuses(client: TestClient) -> List<Status> {
@@ -180,7 +182,7 @@ test "a quote that's accepted as another is issued either stands or is replaced,
   play(() => {
     (owner, ann) = (signed_in("owner"), joined("ann"))
     id = add_kitchen(ann, stock_shop(owner))
-    accepting = answering(issue_now(ann, id), :open, :accepted)
+    accepting = answering(ann, issue_now(ann, id), :accepted)
     set_quantity(ann, id, 1)
     match race(owner, accepting, ann, issuing(ann, id)) {
       (true, false) => expect statuses(ann) == [:accepted]
@@ -232,15 +234,39 @@ test "a new quote replaces the last, unless the customer has accepted that" {
   play(() => {
     owner = signed_in("owner")
     id = add_kitchen(owner, stock_shop(owner))
-    owner.send(answering(issue_now(owner, id), :open, :accepted))
+    declining = answering(owner, issue_now(owner, id), :declined)
+    owner.send(answering(owner, 1001, :accepted))
     set_quantity(owner, id, 1)
     expect issue_now(owner, id) fails e and e.message.contains("has accepted quote 1001")
-    expect owner.send(answering(1001, :open, :declined)) fails e and e.code == "changed_elsewhere"
+    expect owner.send(declining) fails e and e.code == "changed_elsewhere"
 
-    owner.send(answering(1001, :accepted, each(none, some(:declined))))
+    owner.send(answering(owner, 1001, each(none, some(:declined))))
+    stale = answering(owner, 1001, :accepted)
     expect issue_now(owner, id) == 1002 and statuses(owner) == [:replaced, :open]
-    expect owner.send(answering(1001, each(:open, :replaced), :accepted)) fails e
+    expect owner.send(each(stale, answering(owner, 1001, :accepted))) fails e
       and e.message == "A newer quote has replaced this one."
+  })
+}
+
+type Answers = List<Answer?> where it.size <= 6
+
+test "an answer is refused if any other has been recorded since its screen was drawn" (
+  answers: Answers,
+  late_answer: Answer?,
+) {
+  play(() => {
+    (owner, ann) = (signed_in("owner"), joined("ann"))
+    number = issue_now(ann, add_kitchen(ann, stock_shop(owner)))
+    var held_up = List<ExportCall<()>>(), recorded: Answer? = none
+    for answer in answers {
+      if answer == recorded { continue }  // The page has no button for that.
+      recorded = answer
+      held_up.push(answering(ann, number, late_answer))
+      owner.send(answering(owner, number, answer))
+      for call in held_up {
+        expect ann.send(call) fails e and e.code == "changed_elsewhere"
+      }
+    }
   })
 }
 
@@ -251,7 +277,7 @@ test "another estimator reads a quote but can't issue or answer one, and a visit
     expect bo.send(issuing(ann, id)) fails e and e.kind is :not_found
     number = issue_now(ann, id)
     expect bo.send(Server.quotes.one(number)).job_id is none
-    expect bo.send(answering(number, :open, :declined)) fails e and e.kind is :forbidden
+    expect bo.send(answering(bo, number, :declined)) fails e and e.kind is :forbidden
     expect anonymous().send(Server.quotes.one(number)) fails e and e.kind is :signed_out
   })
 }
