@@ -30,6 +30,7 @@
 - Nobody issues a price or a layout other than the one on their screen.
 - A job that has a panel that can't be cut gets no price and no quote. Any other gets a price, if it has from 1 to 2,000 panels.
 - An accepted quote is never replaced.
+- An answer is refused if another has been recorded since its screen was drawn, even one that left the same status.
 
 ## Other rules
 - A length that isn't a whole number of 32nds is refused, and never rounded. So is a fraction such as 231/4, which has probably lost a space.

@@ -26,7 +26,7 @@ Open http://127.0.0.1:8081 and sign in with those. Load the starter set of plywo
 - Only a job's estimator or an owner changes it, issues its quotes or records an answer.
 
 **Proved of today's exports:**
-- `issue` saves only a quote with the total and the fingerprint that the page sent, and `set_answer` saves the answer that was given, on that quote alone.
+- `issue` saves only a quote with the total and the fingerprint that the page sent, and `set_answer` saves the answer that was given, on that quote alone, and only if no other has been recorded since the revision that the page sent.
 - A quote is read back as it was saved, and shows as replaced just when its job has a later one.
 - The one function that can look inside a saved job does so for its estimator and for owners, and nobody else.
 

@@ -10,7 +10,8 @@ import ./state { Quote, State }
 // Only a job's latest quote stands, and the rest are replaced.
 pub type Status = open | accepted | declined | replaced
 
-pub data Standing { number: Int, status: Status }
+// What someone who records an answer has seen.
+pub data Standing { number: Int, status: Status, revision: Int }
 
 pub data ListedQuote {
   key number: Int,
@@ -28,6 +29,7 @@ pub ListedQuote is fields.Fields
 // `job_id` is none unless the user may open the job, and so record an answer.
 pub data ShownQuote {
   summary: ListedQuote,
+  standing: Standing,
   shop_name: Text,
   contact: Text,
   plan: Plan,
@@ -45,7 +47,7 @@ fn latest_number(db: State, quote: Quote) -> Int {
 
 pub fn standing(db: State, number: Int, quote: Quote) -> Standing {
   proved require db.quotes.row(number) == quote
-  claim result.number == number
+  claim result.number == number and result.revision == db.answer_revision(number)
 
   // A quote reads as replaced just when its job has a later one, and otherwise as it was answered.
   claim (result.status is :replaced) == db.is_replaced(number)
@@ -56,14 +58,14 @@ pub fn standing(db: State, number: Int, quote: Quote) -> Standing {
     :replaced => true
   }
 
-  if latest_number(db, quote) != number { return Standing { number, status: :replaced } }
   status: Status = match db.answers.get(number) {
+    _ if latest_number(db, quote) != number => :replaced
     some(:accepted) => :accepted
     some(:declined) => :declined
     none => :open
   }
 
-  Standing { number, status }
+  Standing { number, status, revision: db.answer_revision(number) }
 }
 
 spec fn is_as_saved(shown: ListedQuote, number: Int, db: State) -> Bool {
@@ -107,6 +109,7 @@ export query one(user: User, db: State, number: Int) -> ShownQuote {
   body = db.quote_bodies.get(number) else panic("a quote is saved with its body")
   ShownQuote {
     summary: listed(db, number, quote),
+    standing: standing(db, number, quote),
     shop_name: body.shop_name,
     contact: body.contact,
     plan: body.plan,

@@ -76,6 +76,11 @@ export mutation set_answer(user: User, edit db: State, seen: Seen<Standing>, ans
   claim if succeeds { db.answers.row(seen.value.number) == answer }
   claim db.answers.differs_only_at(old db.answers, seen.value.number)
 
+  // No answer undoes one that its sender hadn't seen.
+  claim if succeeds {
+    seen.value.revision == (old db).answer_revision(seen.value.number)
+  }
+
   number = seen.value.number
   quote = quotes.find(db, number)
   access.check_may_answer(db, user, quote)
@@ -83,4 +88,5 @@ export mutation set_answer(user: User, edit db: State, seen: Seen<Standing>, ans
   if standing.status is :replaced { fail calls.invalid("A newer quote has replaced this one.") }
   seen.check_unchanged(standing)
   if answer is some(given) { db.answers.put(number, given) } else { db.answers.remove(number) }
+  db.answer_revisions.put(number, standing.revision + 1)
 }

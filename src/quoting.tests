@@ -24,8 +24,7 @@ pub fn issue_now(client: TestClient, job_id: Str) -> Int { client.send(issuing(c
 
 // The call that answers the quote as it's shown now.
 pub fn answering(client: TestClient, number: Int, answer: Answer?) -> ExportCall<()> {
-  status = client.send(Server.quotes.one(number)).summary.status
-  Server.quoting.set_answer(Seen.of(Standing { number, status }), answer)
+  Server.quoting.set_answer(Seen.of(client.send(Server.quotes.one(number)).standing), answer)
 }
 
 fn statuses(client: TestClient) -> List<Status> {

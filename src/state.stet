@@ -69,6 +69,7 @@ pub type State {
   pub quotes: store.Table<Int, Quote, store.InMemory, QuoteIndexes> = store.Table(),
   pub quote_bodies: store.Table<Int, QuoteBody, store.OnDisk> = store.Table(),
   pub answers: store.Table<Int, Answer> = store.Table(),
+  pub answer_revisions: store.Table<Int, Int> = store.Table(),
 }
 
 pub State is store.Tables
@@ -92,7 +93,18 @@ pub State is saved_state.Stored {
   // This runs after every change, and if a rule is broken, nothing is saved. A rule that has a
   // `proved require` is also proved for every mutation, including any that's added later.
   fn rules(before: State, after: State, edit tx: saved_state.Tx) {
-    State { names, shop, plywoods, templates, jobs, quotes, quote_bodies, answers } = after
+    State {
+      names,
+      shop,
+      plywoods,
+      templates,
+      jobs,
+      quotes,
+      quote_bodies,
+      answers,
+      answer_revisions,
+    } = after
+
     is_owner = roles.is_owner(tx.role)
 
     only_own_name = names.all_changes(before.names, (member_id, _, _) => member_id == tx.user_id)
@@ -188,6 +200,16 @@ pub State is saved_state.Stored {
     answers_latest = answers.all_changes(before.answers, (number, _, _) => after.is_latest(number))
     kept_answers = tx.keeps_rule("only a job's latest quote is answered", answers_latest)
     proved require kept_answers
+
+    has_new_revisions = answers.all_changes(before.answers, (number, _, _) => {
+      after.answer_revision(number) > before.answer_revision(number)
+    })
+      and answer_revisions.all_changes(before.answer_revisions, (number, _, _) => {
+        after.answer_revision(number) > before.answer_revision(number)
+      })
+
+    kept_revisions = tx.keeps_rule("each answer has a higher revision", has_new_revisions)
+    proved require kept_revisions
 
     may_replace = quotes.all_changes(before.quotes, (_, _, now) => {
       quote = now else return true
@@ -301,6 +323,10 @@ fn is_named_once(name: Str, names: [Name]) -> Bool {
 }
 
 pub fn State.next_quote_number(self) -> Int { 1_001 + @quotes.size() }
+
+// This rises with each answer, so it tells a quote that was reopened and accepted again from one
+// that has stayed accepted.
+pub fn State.answer_revision(self, number: Int) -> Int { @answer_revisions.get(number) else 0 }
 
 // Returns the job's newest quote, with its number.
 pub fn State.latest_quote(self, job_id: Str) -> (Int, Quote)? {

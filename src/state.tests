@@ -46,6 +46,11 @@ fn add_quote(
   db.quote_bodies.put(number, QuoteBody { shop_name: "Cabinet shop", contact: "", plan })
 }
 
+fn set_answer(edit db: State, number: Int, answer: Answer?) {
+  if answer is some(given) { db.answers.put(number, given) } else { db.answers.remove(number) }
+  db.answer_revisions.put(number, db.answer_revision(number) + 1)
+}
+
 // Ann has a job that hasn't been quoted, and Cy has one that has. Everyone goes by Sam, so that any
 // of them can add the same quote.
 fn sample_state() -> State {
@@ -219,7 +224,7 @@ test "only its estimator or an owner quotes a job" {
   rule = "only its estimator or an owner quotes a job"
   (user_id, expected) = each(("olga", ""), ("cy", ""), ("ann", rule))
   expect broken_rule(user_id, db => add_quote(edit db, 1002, "study")) == expected
-  expect broken_rule(user_id, db => db.answers.put(1001, :accepted)) == expected
+  expect broken_rule(user_id, db => set_answer(edit db, 1001, :accepted)) == expected
 }
 
 test "only a job's latest quote is answered" {
@@ -228,9 +233,19 @@ test "only a job's latest quote is answered" {
   requoted.answers.put(1001, :declined)
   add_quote(edit requoted, 1002, "study")
   add_quote(edit requoted, 1003, "kitchen")
-  expect broken_from(requoted, "olga", db => db.answers.put(each(1002, 1003), :accepted)) == ""
-  expect broken_from(requoted, "olga", db => db.answers.put(each(1001, 1004), :accepted)) == rule
-  expect broken_from(requoted, "olga", db => db.answers.remove(1001)) == rule
+  expect broken_from(requoted, "olga", db => set_answer(edit db, each(1002, 1003), :accepted)) == ""
+  expect broken_from(requoted, "olga", db => set_answer(edit db, each(1001, 1004), :accepted))
+    == rule
+  expect broken_from(requoted, "olga", db => set_answer(edit db, 1001, none)) == rule
+}
+
+test "each answer has a higher revision" {
+  rule = "each answer has a higher revision"
+  var answered = sample_state()
+  set_answer(edit answered, 1001, :accepted)
+  expect broken_from(answered, "olga", db => set_answer(edit db, 1001, none)) == ""
+  expect broken_from(answered, "olga", db => db.answers.remove(1001)) == rule
+  expect broken_from(answered, "olga", db => db.answer_revisions.remove(1001)) == rule
 }
 
 test "a quote can't be accepted by the change that replaces it" {

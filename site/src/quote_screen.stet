@@ -37,7 +37,7 @@ view QuoteToolbar(quote: ShownQuote) {
     <div class="row end">
       if quote.job_id is some(id) {
         <a class="button ghost" href="/jobs/{id}">"Open the job"</a>
-        <AnswerButtons standing={Standing { number, status }}/>
+        <AnswerButtons standing={quote.standing}/>
       }
       <button class="primary" on.click={Window.print()}><Icon name={icons.printer}/>"Print"</button>
     </div>
