@@ -2,7 +2,7 @@ import ../share/inches { inch }
 import ../share/job { Quantity }
 import ../share/plan { percent_used }
 import ./plywood { four_by_eight }
-import ./templates { box_template, sized }
+import ./templates { box_template, less, sized }
 
 pub fn sample_catalog(saw: Saw = Saw {}) -> Catalog {
   var catalog = Catalog { saw, plywoods: Map(), templates: Map() }
@@ -112,4 +112,12 @@ test "the charges add up to the total, and area alone never asks for more sheets
   expect plan.charges().sum(charge => charge.amount) == plan.total
   expect plan.charges().sum(charge => charge.sheet_count) == plan.sheets.size
   expect plan.charges().all(charge => 1 <= charge.by_area <= charge.sheet_count)
+}
+
+test "the same doors cost the same, whichever is listed first" {
+  var catalog = sample_catalog()
+  door = PanelRule { ..box_template().panels[0], count: 1, width: less(:width) }
+  catalog.templates["door"] = Template { ..box_template(), panels: [door] }
+  doors = [sized(23, 30, 1), sized(12, 46, 1), sized(30, 23, 1)].map(it => boxes(1, it, "door"))
+  expect plan_for(doors, catalog).total == plan_for(doors.reversed(), catalog).total
 }
