@@ -1,3 +1,4 @@
+import random
 import ../share/inches { Inches, inch }
 import ./plywood { four_by_eight }
 import ./sawing { birch_panel, describe }
@@ -66,4 +67,26 @@ test "on each sheet, the panels come largest first" (drawn: List<DrawnPanel>, sa
     areas = sheet.placements.map(placed => placed.panel.area())
     expect areas == areas.sorted().reversed()
   }
+}
+
+// With so few sides, panels often have the same area, or are each other turned.
+table CommonSide | inches: Str {
+  short          | "23"
+  medium         | "30"
+  long           | "46"
+}
+
+data CommonPanel { length: CommonSide, width: CommonSide, grain_matters: Bool }
+
+test "the same panels get the same layout, in whatever order they're listed" (
+  drawn: List<CommonPanel>,
+  seed: u32,
+  saw: Saw,
+) {
+  panels = drawn
+    .map(it => birch_panel(it.length.inches, it.width.inches, it.grain_matters))
+    .filter(panel => fits_on_sheet(panel, saw))
+  var shuffled = copy panels, rng = random.new(seed)
+  rng.shuffle(edit shuffled)
+  expect lay_out(shuffled, saw) == lay_out(panels, saw)
 }
