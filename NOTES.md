@@ -5,7 +5,7 @@
 - **Inches and dollars?** The brief names no units. Lengths are in inches, to 1/32, and prices are in US dollars.
 - **Is one kind of plywood enough?** The brief speaks of one sheet size and price. Backs are usually thinner than boxes, so the owner may list several kinds, and each panel of a template names one.
 - **What about a stretcher, or a pair of doors?** A panel's side is always a width, height or depth less an allowance, as the brief says. So a template can't say "4 inches" or "half the width".
-- **Does "largest" mean by area?** It does here. Of two panels with the same area, the longer goes first.
+- **Does "largest" mean by area?** It does here. Of two panels with the same area, the longer goes first, then one whose grain matters, and then the wider.
 
 ## Rules that always hold
 
@@ -22,6 +22,7 @@
 - A panel whose grain matters is never turned. Its length runs along the sheet's length.
 - Panels are placed largest first, and every cut goes straight across the piece that it's made in. The cuts leave just the panels and the offcuts.
 - A sheet is begun only for a panel that no offcut can take.
+- The order in which a job lists its cabinets makes no difference to its price.
 
 ### Quotes
 - A quote charges for exactly the sheets drawn, and no sheet is drawn empty. Its subtotals add up to its total.

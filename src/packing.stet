@@ -76,7 +76,12 @@ fn largest_first(panels: [Panel]) -> List<Panel> {
   claim is_permutation(result, panels)
   claim every i in 1..result.size { is_no_smaller(result[i - 1], result[i]) }
 
-  panels.sorted_by(panel => (-panel.area(), -Int(max(panel.length, panel.width))))
+  // Only panels that lie in just the same ways may tie, or the price would depend on the order in
+  // which the cabinets were listed. Those that are harder to place go first.
+  panels.sorted_by(panel => {
+    longer_side = Int(max(panel.length, panel.width))
+    (-panel.area(), -longer_side, not panel.grain_matters, -Int(panel.width))
+  })
 }
 
 spec fn is_ready_to_pack(panels: [Panel], plywood: Plywood, saw: Saw) -> Bool {
