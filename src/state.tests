@@ -8,6 +8,7 @@ import ./audit { kitchen_plan }
 import ./estimating { boxes, plan_for, sample_catalog }
 import ./plywood { four_by_eight }
 import ./templates { box_template, sized }
+import ./quotes
 
 fn saved_plywood(name: Str, price: Price = 80) -> SavedPlywood {
   SavedPlywood { plywood: four_by_eight(name, price), priced_at: Moment.epoch() }
@@ -288,4 +289,15 @@ test "a quote's job exists" {
     add_quote(edit db, 1002, "kitchen")
     db.jobs.remove("kitchen")
   }) == "a quote's job exists"
+}
+
+// This takes well under a second. It runs out of time if each quote's status reads all the others.
+test "a job that has been quoted again and again doesn't slow the lists" {
+  set_time_limit(30s)
+  var db = sample_state()
+  quote = db.quotes.get(1001) else never
+  for number in 1002..=51_000 { db.quotes.put(number, quote) }
+  listed = quotes.of_job(db, "study")
+  expect listed.size == 50_000 and listed[0].status is :open
+  expect listed[1..].all(it => it.status is :replaced)
 }
