@@ -336,8 +336,12 @@ pub fn State.latest_quote(self, job_id: Str) -> (Int, Quote)? {
     none => every number: Int { @quotes.row(number)?.job_id != job_id }
   }
 
-  number = try @quotes.all_with_key(it => it.job, job_id).keys().max()
-  (number, try @quotes.get(number))
+  // Lists ask this for each of their rows, so it reads only the one quote.
+  for row in @quotes.all_with_key(it => it.job, job_id).reversed() {
+    return (row.key(), row.value())
+  }
+
+  none
 }
 
 fn State.is_latest(self, number: Int) -> Bool {
