@@ -75,6 +75,21 @@ test "choosing a template fills in its usual size, and it's offered again for th
   })
 }
 
+test "a cabinet that's half entered is still there after a reload" {
+  play(() => {
+    owner = signed_in("owner")
+    owner.send(Server.starter_catalog.load())
+    all_templates = owner.send(Server.templates.list())
+    tab = owner.open_tab("/jobs/{add_kitchen(owner, all_templates[0].id)}")
+    tab.type("Template", all_templates[3].id)
+    tab.type("Height", "90")
+    tab.reload()
+    tab.click("Add cabinet")
+    expect tab.texts(css(".cabinets li:nth-child(2) :is(strong, small)"))
+      == ["1 × Tall pantry", "18 W × 90 H × 24 D"]
+  })
+}
+
 test "an open job follows the owner's new price" {
   play(() => {
     (owner, ann) = (signed_in("owner"), joined("ann"))

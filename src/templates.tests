@@ -187,3 +187,29 @@ test "an owner's edit doesn't undo another's, made while the editor was open"
     expect panels[0].width.allowance == inch * 3 / 4 and panels[1].count == 5
   })
 }
+
+test "a template that's half written is still there after a look at the plywood, or a reload"
+    with scenarios, test_tabs {
+  play(() => {
+    owner = signed_in("owner")
+    id = stock_shop(owner)
+    tab = owner.open_tab(
+      if each(true, false) { "/templates/{id}" } else { "/templates/new?like={id}" }
+    )
+    tab.type("Name", "Crate")
+    tab.click("Add a panel")
+    tab.type(in_row(4, "[placeholder=Side]"), "Floor")
+    tab.type(in_row(4, "[aria-label='Length allowance']"), "1 1/2")
+    tab.click(in_row(4, "[type=checkbox]"))
+    if each(true, false) {
+      tab.click(css("nav a", text: "Plywood"))
+      tab.back()
+    } else {
+      tab.reload()
+    }
+
+    expect tab.value("Name") == "Crate"
+    tab.click("Save template")
+    expect shown_rules(tab).reversed()[..2] == ["(height − 1 1/2) × depth", "Birch, may be turned"]
+  })
+}
