@@ -47,5 +47,6 @@
 - A template is retired, and never deleted. It stays in the jobs that have it and in their copies, and can't be added to one.
 - A plywood can't be removed while any template uses it, even a retired one.
 - No two plywoods, and no two templates, have the same name.
+- A half-written template or new cabinet stays on the device, for that account, until it's saved, canceled or discarded.
 - The starter set loads only into a shop that has no plywood.
 - Owners can demote or disable each other, but not themselves.

@@ -55,6 +55,7 @@
 .new-cabinet { display: grid; grid-template-columns: 1fr 2fr; gap: .75rem; max-width: none; padding: 1rem; border-radius: var(--radius); background: var(--muted) }
 .new-cabinet > .count-and-label { grid-area: 2 / 1 / auto / -1; margin-inline-end: 9.25rem }
 .new-cabinet > button { grid-area: 2 / 2; place-self: end; background: var(--card); border: 1px solid var(--input) }
+.new-cabinet > button ~ * { grid-column: 1 / -1 }  /* Messages about a draft. */
 .count-and-label { display: grid; grid-template-columns: 5.5rem 1fr; gap: .75rem }
 .price-card .total { font-size: 2.25rem; font-weight: 700; line-height: 1; letter-spacing: -.02em }
 @media screen { .cut-list { max-height: 80vh } }

@@ -213,3 +213,18 @@ test "a template that's half written is still there after a look at the plywood,
     expect shown_rules(tab).reversed()[..2] == ["(height − 1 1/2) × depth", "Birch, may be turned"]
   })
 }
+
+test "a template that's saved or canceled leaves no draft behind" with scenarios, test_tabs {
+  play(() => {
+    owner = signed_in("owner")
+    _ = stock_shop(owner)
+    tab = owner.open_tab("/templates")
+    tab.click("More for Box")
+    tab.click("Make a copy")
+    tab.type("Name", "Crate")
+    tab.click(each("Save template", "Cancel"))
+    tab.click("More for Box")
+    tab.click("Make a copy")
+    expect tab.value("Name") == "Box (copy)" and not tab.screen().contains("Crate")
+  })
+}

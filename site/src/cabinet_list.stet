@@ -1,5 +1,6 @@
 // A job's cabinets, with the forms that add and change them.
 import calls
+import drafts
 import editing { Draft }
 import icons { Icon }
 import ../../share/job { Cabinet, Line }
@@ -92,6 +93,7 @@ view NewCabinetForm(job_id: Text, offered: [ListedTemplate]) {
   >
     <CabinetFields cabinet={edit @draft} offered={offered} takes_usual_size={true}/>
     <button><Icon name={icons.plus}/>"Add cabinet"</button>
+    <drafts.Autosave name="new cabinet"/>
   </form>
 }
 

@@ -1,4 +1,5 @@
 // Where an owner writes a template, and sees what each panel comes to as they type.
+import drafts
 import editing { Draft }
 import icons { Icon }
 import router
@@ -8,7 +9,7 @@ import ../../share/template {
 }
 import ../../src/plywood { ListedPlywood }
 import ../../src/templates
-import ./form_parts { Field, FormButtons, InchField, SizeFields }
+import ./form_parts { Field, InchField, SizeFields }
 import ./layout { Shell }
 import ./wording { by }
 
@@ -36,6 +37,7 @@ view NewTemplateScreen(like: Text? = none) at "/templates/new" in Shell {
       router.push("/templates")
     }
   >
+    <drafts.Autosave name="template like {like else "nothing"}"/>
     <TemplateFields design={edit @draft} plywoods={@plywoods}/>
   </form>
 }
@@ -59,6 +61,7 @@ view EditTemplateScreen(id: Text) at "/templates/{id}" in Shell {
       router.push("/templates")
     }
   >
+    <drafts.Autosave name="template"/>
     <TemplateFields design={edit @draft} plywoods={@plywoods}/>
   </form>
 }
@@ -97,7 +100,18 @@ view TemplateFields(edit design: Draft<Template>, plywoods: [ListedPlywood]) {
       <Icon name={icons.plus}/>"Add a panel"
     </button>
   </div>
-  <FormButtons save="Save template" on.cancel={router.push("/templates")}/>
+  <footer>
+    <button
+      type="button"
+      on.click={
+        form.reset()  // This erases the draft.
+        router.push("/templates")
+      }
+    >
+      "Cancel"
+    </button>
+    <button class="primary">"Save template"</button>
+  </footer>
 }
 
 view RuleFields(
