@@ -1,9 +1,9 @@
 // The drawings and the cut list, read back from the page. A unit of a drawing is 1/32 inch.
 import test_tabs { BrowserTab, css }
-import server/scenarios
+import server/scenarios { becomes_true }
 import ../share/inches { Inches }
 import ./account { signed_in }
-import ./jobs { add_kitchen }
+import ./jobs { add_kitchen, set_quantity }
 import ./main { play }
 import ./templates { stock_shop }
 
@@ -69,6 +69,20 @@ test "a sheet's cuts are listed in order, and the chosen one is marked" with sce
     tab.click(css(".cut-steps li:nth-child(3) button"))
     expect rectangle(tab, ".piece") == "59 7/8 x 24 at 36 1/8, 0"
     expect rectangle(tab, ".blade") == "1/8 x 24 at 72 1/8, 0"
+  })
+}
+
+test "the cuts of a sheet that's no longer needed close, and stay closed"
+    with scenarios, test_tabs {
+  play(() => {
+    owner = signed_in("owner")
+    id = add_kitchen(owner, stock_shop(owner))
+    tab = owner.open_tab("/jobs/{id}")
+    tab.click("Cuts for sheet 4")
+    set_quantity(owner, id, 1)
+    expect becomes_true(5s, () => tab.is_visible("Sheets (2)")) and tab.count(css("dialog")) == 0
+    set_quantity(owner, id, 3)
+    expect becomes_true(5s, () => tab.is_visible("Sheets (4)")) and tab.count(css("dialog")) == 0
   })
 }
 
