@@ -11,6 +11,13 @@ import ./wording { by, mark }
 pub view SheetGallery(plan: Plan) {
   var opened: Size? = none
 
+  // A job's plan can lose the sheet that's open.
+  task forget_lost_sheet {
+    restart on plan.sheets.size
+
+    if @opened is some(index) and index >= plan.sheets.size { @opened = none }
+  }
+
   <p class="muted legend">
     "Sizes are in inches. The grain runs from left to right, and striped panels have to follow it. Pale areas are offcuts. "
     "The blade takes {plan.saw.kerf} in"
