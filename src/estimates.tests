@@ -5,6 +5,7 @@ import ../share/inches { Inches }
 import ./account { signed_in }
 import ./jobs { add_kitchen, set_quantity }
 import ./main { play }
+import ./quoting { issue_now }
 import ./templates { stock_shop }
 
 fn open_kitchen() -> BrowserTab {
@@ -83,6 +84,19 @@ test "the cuts of a sheet that's no longer needed close, and stay closed"
     expect becomes_true(5s, () => tab.is_visible("Sheets (2)")) and tab.count(css("dialog")) == 0
     set_quantity(owner, id, 3)
     expect becomes_true(5s, () => tab.is_visible("Sheets (4)")) and tab.count(css("dialog")) == 0
+  })
+}
+
+// The dialog's backdrop whites out the rest of the page, which would print as blank paper.
+test "a sheet's cuts are printed with nothing after them" with scenarios, test_tabs {
+  play(() => {
+    owner = signed_in("owner")
+    id = add_kitchen(owner, stock_shop(owner))
+    tab = owner.open_tab(each("/jobs/{id}", "/quotes/{issue_now(owner, id)}"))
+    tab.click("Cuts for sheet 1")
+    tab.set_printing(true)
+    (cuts, page) = (tab.bounding_box(css("dialog")), tab.bounding_box(css("main")))
+    expect tab.is_visible("Cuts, in order") and page.height <= cuts.height
   })
 }
 
