@@ -42,6 +42,7 @@
 - Quotes are numbered from 1001. A job's new quote replaces its last, and only the latest can be accepted, declined or reopened. Quotes don't expire.
 - A job gets no new quote while its latest is accepted, or if the new one would say just the same.
 - A quote keeps the customer, the title, the letterhead and the issuer's name that it was issued with. It never shows the job's notes.
+- A quote is printed with its sheets or with its list of panels, whichever is showing. A sheet's cuts are printed by themselves.
 - A job that has been quoted can't be deleted.
 - An owner can hand a job to anyone who can sign in. A copy of a job belongs to whoever made it, and has no quotes.
 - A template is retired, and never deleted. It stays in the jobs that have it and in their copies, and can't be added to one.

@@ -16,7 +16,12 @@
 .tiles.large { grid-template-columns: repeat(auto-fill, minmax(min(27rem, 100%), 1fr)) }
 .tiles > li { margin: 0 }
 
-@media print { .screen-only { display: none } }
+@media print {
+  .screen-only { display: none }
+
+  /* Whatever is behind a sheet's cuts would come out as blank pages. */
+  :is(main, [role=tabpanel]):has(.sheet-dialog) > :not(.sheet-dialog, :has(.sheet-dialog)) { display: none }
+}
 
 /* A sheet of plywood looks the same by day and by night. */
 :root { --veneer: #ecd9b4; --veneer-edge: #b8935a; --pencil: #3d2b17 }
