@@ -127,6 +127,15 @@ test "a copy belongs to whoever made it, has no quotes, and keeps a retired temp
   })
 }
 
+test "a copy keeps all of a title that isn't in English" with scenarios {
+  play(() => {
+    owner = signed_in("owner")
+    title = "Кухня и кладовая на втором этаже, вариант с островом"
+    id = owner.send(Server.jobs.add(JobDetails { customer: "Ruiz", title }))
+    expect shown(owner, owner.send(Server.jobs.duplicate(id))).details.title == "{title} (copy)"
+  })
+}
+
 test "a job or a cabinet that has changed isn't removed from a screen that's behind"
     with scenarios {
   play(() => {
