@@ -7,7 +7,7 @@ pub type Name = Text
   where not it.is_blank() and it.char_count() <= 80, "Enter a name of up to 80 characters."
 
 // A long name is shortened to make room.
-pub fn name_of_copy(name: Name) -> Name { "{name.first_bytes(73)} (copy)" }
+pub fn name_of_copy(name: Name) -> Name { "{name.first_chars(73)} (copy)" }
 
 pub type Note = Text where it.char_count() <= 1_000, "Keep this to 1,000 characters."
 
