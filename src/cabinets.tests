@@ -1,6 +1,8 @@
 // An estimator's work on a job, through the page.
+import calls { Edit }
 import test_tabs { BrowserTab, css }
 import server/scenarios { becomes_true, wait }
+import ../share/job { JobDetails }
 import ./account { joined, signed_in }
 import ./jobs { add_kitchen, shown }
 import ./main { play }
@@ -87,6 +89,17 @@ test "a cabinet that's half entered is still there after a reload" {
     tab.click("Add cabinet")
     expect tab.texts(css(".cabinets li:nth-child(2) :is(strong, small)"))
       == ["1 × Tall pantry", "18 W × 90 H × 24 D"]
+  })
+}
+
+test "a long link in a job's notes stays on the screen" {
+  play(() => {
+    owner = signed_in("owner")
+    id = add_kitchen(owner, stock_shop(owner))
+    details = shown(owner, id).details
+    noted = JobDetails { ..details, notes: "https://example.com/{"1aB2cD3e".repeat(25)}" }
+    _ = owner.send(Server.jobs.update(id, Edit.of(details, noted)))
+    expect not owner.open_tab("/jobs/{id}").overflows_horizontally(css("html"))
   })
 }
 
