@@ -6,6 +6,9 @@
 .account { flex-wrap: nowrap; justify-content: space-between }
 .account > a { display: flex; align-items: center; gap: .5rem; min-width: 0; color: inherit; text-decoration: none }
 
+/* A name or a note may have no spaces, as a link hasn't. */
+hgroup, figcaption, .lines, .list, .stats { overflow-wrap: anywhere }
+
 .grow { flex: 1; min-width: 0 }
 .nowrap { flex-wrap: nowrap }
 .stats { margin-block-end: 1.75rem }
