@@ -62,6 +62,19 @@ test "a cabinet that can't be cut is marked, and the job has no price until it's
   })
 }
 
+test "the reason that a cabinet can't be cut is shown in full" {
+  play(() => {
+    owner = signed_in("owner")
+    tab = owner.open_tab("/jobs/{add_kitchen(owner, stock_shop(owner))}")
+    tab.resize(each(1280, 390), 800)
+    tab.type("Depth", "49")
+    tab.click("Add cabinet")
+    reason = css(".cabinets small:has(.danger)")
+    expect tab.has_text(reason, "since its grain matters.")
+      and not tab.overflows_horizontally(reason)
+  })
+}
+
 test "choosing a template fills in its usual size, and it's offered again for the next cabinet" {
   play(() => {
     owner = signed_in("owner")
