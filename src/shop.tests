@@ -46,7 +46,8 @@ test "a quote is laid out for the shop's saw, under its letterhead" with scenari
   })
 }
 
-test "no screen scrolls sideways, even with the longest names and notes" with scenarios, test_tabs {
+test "no screen scrolls sideways or cuts text off, even with the longest names and notes"
+    with scenarios, test_tabs {
   set_time_limit(2m)
   play(() => {
     owner = signed_in("owner")
@@ -80,7 +81,7 @@ test "no screen scrolls sideways, even with the longest names and notes" with sc
       "/people",
     ] {
       tab.visit(address)
-      if tab.overflows_horizontally(css("html")) { too_wide.push(address) }
+      if tab.overflows_horizontally(css("html, main small")) { too_wide.push(address) }
     }
 
     expect too_wide == []
