@@ -9,6 +9,9 @@
 /* A name or a note may have no spaces, as a link hasn't. */
 hgroup, figcaption, .lines, .list, .stats { overflow-wrap: anywhere }
 
+/* The look would cut these off at one line, and they hold sizes and reasons. */
+.list small { white-space: normal }
+
 .grow { flex: 1; min-width: 0 }
 .nowrap { flex-wrap: nowrap }
 .stats { margin-block-end: 1.75rem }
