@@ -27,7 +27,8 @@ Open http://127.0.0.1:8081 and sign in with those. Load the starter set of plywo
 
 **Proved of today's exports:**
 - `issue` saves only a quote with the total and the fingerprint that the page sent, and `set_answer` saves the answer that was given, on that quote alone, and only if no other has been recorded since the revision that the page sent.
-- A quote is read back as it was saved, and shows as replaced just when its job has a later one.
+- The fingerprint that a job's screen gets is that of the layout and the names that it gets.
+- A quote is read back as it was saved. It shows as replaced just when its job has a later one, and otherwise with the answer that was recorded.
 - The one function that can look inside a saved job does so for its estimator and for owners, and nobody else.
 
 **Where the proofs stop.** They take the store and the sign-in library on trust, and end at what an export returns, so the page isn't covered, apart from `Plan.charges`. They're about changes, and not about rows that another release saved. A new release tests three things of those as it starts: that a template's plywood and a quote's job exist, and that an accepted quote is its job's latest. A mutation that refused everything would keep the rules above, so that a fair one goes through is only tested.

@@ -52,6 +52,14 @@ export query of_job(user: User, db: State, id: Text) -> ShownJob {
     }
   }
 
+  // What would be issued is the layout that's shown, under the names that are shown.
+  claim if succeeds and result.estimate is :priced(plan) {
+    result.offer?.fingerprint == fingerprint_of(
+      [db.shop.name, db.shop.contact, result.details.customer, result.details.title],
+      plan,
+    )
+  }
+
   (open, catalog) = (access.job(db, user, id), catalog_in(db))
   today = estimate(open.job, catalog)
   offer = if today is :priced(plan) { offer_of(db, open, plan) } else { none }

@@ -45,18 +45,24 @@ fn latest_number(db: State, quote: Quote) -> Int {
   (db.latest_quote(quote.job_id) else panic("its job has at least this quote")).0
 }
 
-pub fn standing(db: State, number: Int, quote: Quote) -> Standing {
-  proved require db.quotes.row(number) == quote
-  claim result.number == number and result.revision == db.answer_revision(number)
-
-  // A quote reads as replaced just when its job has a later one, and otherwise as it was answered.
-  claim (result.status is :replaced) == db.is_replaced(number)
-  claim match result.status {
+// A quote reads as replaced just when its job has a later one, and otherwise as it was answered.
+spec fn is_status_of(status: Status, number: Int, db: State) -> Bool {
+  (status is :replaced) == db.is_replaced(number) and match status {
     :open => db.answers.row(number) is none
     :accepted => db.answers.row(number) == some(:accepted)
     :declined => db.answers.row(number) == some(:declined)
     :replaced => true
   }
+}
+
+spec fn is_standing_of(shown: Standing, number: Int, db: State) -> Bool {
+  (shown.number, shown.revision) == (number, db.answer_revision(number))
+    and is_status_of(shown.status, number, db)
+}
+
+pub fn standing(db: State, number: Int, quote: Quote) -> Standing {
+  proved require db.quotes.row(number) == quote
+  claim is_standing_of(result, number, db)
 
   status: Status = match db.answers.get(number) {
     _ if latest_number(db, quote) != number => :replaced
@@ -74,7 +80,7 @@ spec fn is_as_saved(shown: ListedQuote, number: Int, db: State) -> Bool {
     and (shown.customer, shown.title) == (saved.customer, saved.title)
     and (shown.issued_by, shown.issued_at) == (saved.issued_by, saved.issued_at)
     and (shown.sheet_count, shown.total) == (saved.sheet_count, saved.total)
-    and (shown.status is :replaced) == db.is_replaced(number)
+    and is_status_of(shown.status, number, db)
 }
 
 pub fn listed(db: State, number: Int, quote: Quote) -> ListedQuote {
@@ -100,6 +106,7 @@ export query one(user: User, db: State, number: Int) -> ShownQuote {
   claim succeeds == (db.quotes.row(number) is not none)
   claim if succeeds {
     is_as_saved(result.summary, number, db)
+      and is_standing_of(result.standing, number, db)
       and db.quote_bodies.row(number) is some(body)
       and (result.shop_name, result.contact, result.plan)
         == (body.shop_name, body.contact, body.plan)

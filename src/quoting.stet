@@ -18,7 +18,8 @@ export mutation issue(user: User, edit db: State, edit tx: Tx, seen: Seen<Offer>
     db.quotes.row(result) is some(quote)
       and db.quote_bodies.row(result) is some(body)
       and (quote.job_id, quote.total) == (seen.value.job_id, seen.value.total)
-      and seen.value.fingerprint
+      and quote.fingerprint == seen.value.fingerprint
+      and quote.fingerprint
         == fingerprint_of([body.shop_name, body.contact, quote.customer, quote.title], body.plan)
   }
 
