@@ -220,6 +220,22 @@ pub State is saved_state.Stored {
     kept_standing = tx.keeps_rule("no quote replaces an accepted one, or repeats one", may_replace)
     proved require kept_standing
 
+    // The rule above looks only at the quotes that were there before.
+    one_each = quotes.all_new_values(
+      before.quotes,
+      quote => quote.job_id,
+      id => quotes.count_by(it => it.job, id) <= before.quotes.count_by(it => it.job, id) + 1,
+    )
+
+    kept_single = tx.keeps_rule("a change gives a job only one new quote", one_each)
+    proved require kept_single
+
+    // A stray body could never be removed, and would stop the quote that's due its number.
+    have_quotes =
+      quote_bodies.all_changes(before.quote_bodies, (number, _, _) => quotes.has(number))
+    kept_pairs = tx.keeps_rule("a body is saved only with its quote", have_quotes)
+    proved require kept_pairs
+
     in_order = quotes.all_changes(
       before.quotes,
       (number, _, _) => 1_001 + before.quotes.size() <= number < 1_001 + quotes.size(),

@@ -269,6 +269,19 @@ test "no quote replaces an accepted one, or repeats one" {
   }) == rule
 }
 
+test "a change gives a job only one new quote" {
+  expect broken_rule("olga", db => {
+    add_quote(edit db, 1002, "kitchen")
+    add_quote(edit db, 1003, "kitchen")
+  }) == "a change gives a job only one new quote"
+}
+
+test "a body is saved only with its quote" {
+  body = sample_state().quote_bodies.get(1001) else never
+  expect broken_rule("olga", db => db.quote_bodies.put(1002, body))
+    == "a body is saved only with its quote"
+}
+
 test "saved rows in which an accepted quote was replaced are noticed" {
   var saved = sample_state()
   saved.answers.put(1001, :accepted)
