@@ -8,6 +8,13 @@ import ./main { play }
 import ./quoting { issue_now }
 import ./templates { stock_shop }
 
+// So two quotes share a fingerprint only if they're the same, or if SHA-256 collides.
+test "a whole quote can be read back from what its fingerprint hashes" (contents: Contents) {
+  hashed = json.encode(contents)
+  expect fingerprint_of(contents.names, contents.plan) == codec.hex(sha256.sha256(hashed))
+  expect json.decode<Contents>(hashed) == contents
+}
+
 fn open_kitchen() -> BrowserTab {
   owner = signed_in("owner")
   owner.open_tab("/jobs/{add_kitchen(owner, stock_shop(owner))}")
