@@ -6,6 +6,12 @@
 - **Is one kind of plywood enough?** The brief speaks of one sheet size and price. Backs are usually thinner than boxes, so the owner may list several kinds, and each panel of a template names one.
 - **What about a stretcher, or a pair of doors?** A panel's side is always a width, height or depth less an allowance, as the brief says. So a template can't say "4 inches" or "half the width".
 - **Does "largest" mean by area?** It does here. Of two panels with the same area, the longer goes first, then one whose grain matters, and then the wider.
+- **Is it worth a longer wait to save a sheet now and then?** The app tries nine largest-first layouts. For 14 of 200 jobs made from the starter set, trying 300 more saved one sheet. Very rarely, a job with one panel fewer takes a sheet more.
+- **Should an owner's invitations end when they're disabled or demoted?** They don't, so someone who is leaving can invite another address of theirs as an owner, and use it for a week. It's listed under People, where it can be withdrawn.
+- **May people choose the name on their quotes?** They do, and it may be a colleague's. A quote keeps only that name. An owner could set the names instead.
+- **Should removing a cabinet ask first?** It takes one press and has no undo, and one of a retired template can't be added back.
+- **Should a late press be refused outside jobs and quotes too?** For handing over a job, retiring a template, and giving a role or disabling someone, the last to arrive wins, even if it was held up on the way.
+- **Should an account have a limit?** Everyone is invited, so there's none. The largest quote takes megabytes of disk for good, and holds up other saves for half a second.
 
 ## Rules that always hold
 
@@ -47,7 +53,7 @@
 - An owner can hand a job to anyone who can sign in. A copy of a job belongs to whoever made it, and has no quotes.
 - A template is retired, and never deleted. It stays in the jobs that have it and in their copies, and can't be added to one.
 - A plywood can't be removed while any template uses it, even a retired one.
-- No two plywoods, and no two templates, have the same name.
+- No two plywoods, and no two templates, have the same name. Case and spaces at the ends are ignored, but an extra space inside makes another name.
 - A half-written template or new cabinet stays on the device, for that account, until it's saved, canceled or discarded.
 - The starter set loads only into a shop that has no plywood.
 - Owners can demote or disable each other, but not themselves.

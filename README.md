@@ -20,8 +20,8 @@ Open http://127.0.0.1:8081 and sign in with those. Load the starter set of plywo
 **Proved for every mutation,** including any that's added later (src/state.stet):
 - A new quote has its job's cabinets, customer and title, and the templates, prices, saw and letterhead, as they stand when it's issued. It has the time, and the name of whoever issued it.
 - Its sheets hold each of those panels once, with room for the blade and true to its grain. Their cuts go straight across and give just those panels, and no sheet is blank. Its total, in the list and in its body, is the price of those sheets.
-- An issued quote is never changed or deleted, nor is its job deleted. Quotes are numbered in order from 1001.
-- Only a job's latest quote can be accepted, declined or reopened. An accepted quote is never replaced, and no quote has the same fingerprint as the one that it replaces.
+- An issued quote is never changed or deleted, nor is its job deleted. Quotes are numbered in order from 1001, and no body is saved without its quote.
+- Only a job's latest quote can be accepted, declined or reopened, and each of those raises its revision. An accepted quote is never replaced, and no quote has the same fingerprint as the one that it replaces.
 - Only an owner changes the plywood, the templates, the saw or the letterhead. No template is deleted, a template's plywood exists, and no change leaves a cabinet without its template.
 - Only a job's estimator or an owner changes it, issues its quotes or records an answer.
 
@@ -38,6 +38,7 @@ Open http://127.0.0.1:8081 and sign in with those. Load the starter set of plywo
 **Only tested:**
 - Everything on the page, including the drawings, the cut list and the count of sheets by area.
 - That two different quotes have different fingerprints, which is what stops one from being issued from a screen that's out of date.
+- That the order of a job's cabinets doesn't change its price, and that the lists stay quick however often a job is quoted.
 - That a job's notes can't be told from its quote, that one estimator can't tell that another has a job, and that a visitor sees nothing.
 - Signing in, inviting, retired templates, copying and handing over a job, and reading and writing inches.
 - What happens in a race, a crash or a lost reply. src/main.tests also compares quoting with a plain model.
@@ -53,7 +54,7 @@ Open http://127.0.0.1:8081 and sign in with those. Load the starter set of plywo
 - site/src/ is the page, which starts in app.stet.
 - After changing a saved type, run `stet accept`.
 
-The page uses Stet's look, data tables, dialogs, menus, tabs, toasts, icons and zoomable. It leaves out the combobox, since a shop's templates fit in a plain select, and the data table's grid for a template's panels, since they're saved together as one form. Cabinets and charges are short lists with no columns to sort, so they aren't data tables.
+The page uses Stet's look, data tables, dialogs, drafts, menus, tabs, toasts, icons and zoomable. It leaves out the combobox, since a shop's templates fit in a plain select, and the data table's grid for a template's panels, since they're saved together as one form. Cabinets and charges are short lists with no columns to sort, so they aren't data tables.
 
 ## Putting it online
 For a hosting service, run `stet release --verify --target x86_64-linux-gnu` and then `stet deploy docker`, which adds a Dockerfile and out/backup. Ship everything in out/, and give it these settings. `stet doc DEPLOY BACKUPS` has the rest.
