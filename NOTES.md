@@ -10,7 +10,7 @@
 - **Should an owner's invitations end when they're disabled or demoted?** They don't, so someone who is leaving can invite another address of theirs as an owner, and use it for a week. It's listed under People, where it can be withdrawn.
 - **May people choose the name on their quotes?** They do, and it may be a colleague's. A quote keeps only that name. An owner could set the names instead.
 - **Should removing a cabinet ask first?** It takes one press and has no undo, and one of a retired template can't be added back.
-- **Should a late press be refused outside jobs and quotes too?** For handing over a job, retiring a template, and giving a role or disabling someone, the last to arrive wins, even if it was held up on the way.
+- **Should every late press be refused, as a late answer is?** For handing over a job, retiring a template, and giving a role or disabling someone, the last to arrive wins, even if it was held up on the way.
 - **Should an account have a limit?** Everyone is invited, so there's none. The largest quote takes megabytes of disk for good, and holds up other saves for half a second.
 
 ## Rules that always hold
