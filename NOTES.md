@@ -1,17 +1,9 @@
 # Notes
 
 ## Open questions for the owner
-- **Is a sheet's price the customer's price?** The brief says that a quote charges for exactly the sheets drawn, so there's no line for labor, hardware, markup or tax. Whatever the shop wants to earn has to be in the price of a sheet.
-- **Inches and dollars?** The brief names no units. Lengths are in inches, to 1/32, and prices are in US dollars.
-- **Is one kind of plywood enough?** The brief speaks of one sheet size and price. Backs are usually thinner than boxes, so the owner may list several kinds, and each panel of a template names one.
-- **What about a stretcher, or a pair of doors?** A panel's side is always a width, height or depth less an allowance, as the brief says. So a template can't say "4 inches" or "half the width".
-- **Does "largest" mean by area?** It does here. Of two panels with the same area, the longer goes first, then one whose grain matters, and then the wider.
 - **Is it worth a longer wait to save a sheet now and then?** The app tries nine largest-first layouts. For 14 of 200 jobs made from the starter set, trying 300 more saved one sheet. Very rarely, a job with one panel fewer takes a sheet more.
 - **Should an owner's invitations end when they're disabled or demoted?** They don't, so someone who is leaving can invite another address of theirs as an owner, and use it for a week. It's listed under People, where it can be withdrawn.
-- **May people choose the name on their quotes?** They do, and it may be a colleague's. A quote keeps only that name. An owner could set the names instead.
 - **Should removing a cabinet ask first?** It takes one press and has no undo, and one of a retired template can't be added back.
-- **Should every late press be refused, as a late answer is?** For handing over a job, retiring a template, and giving a role or disabling someone, the last to arrive wins, even if it was held up on the way.
-- **Should an account have a limit?** Everyone is invited, so there's none. The largest quote takes megabytes of disk for good, and holds up other saves for half a second.
 
 ## Rules that always hold
 
@@ -40,6 +32,10 @@
 - An answer is refused if another has been recorded since its screen was drawn, even one that left the same status.
 
 ## Other rules
+- A quote is for plywood alone, with no line for labor, hardware, markup or tax.
+- Lengths are in inches, to 1/32, and prices are in US dollars.
+- The owner may list several kinds of plywood, and each panel of a template names one.
+- "Largest" means by area. Of two panels with the same area, the longer goes first, then one whose grain matters, and then the wider.
 - A length that isn't a whole number of 32nds is refused, and never rounded. So is a fraction such as 231/4, which has probably lost a space.
 - A job follows the catalog as it changes. A cabinet that can't be cut is still saved, and says what's wrong.
 - A job lists up to 200 cabinets, each up to 99 times, and gets a price for up to 2,000 panels. A template has up to 26 rows of panels, each up to 20 times.
@@ -57,3 +53,6 @@
 - A half-written template or new cabinet stays on the device, for that account, until it's saved, canceled or discarded.
 - The starter set loads only into a shop that has no plywood.
 - Owners can demote or disable each other, but not themselves.
+- People choose their own names, even a colleague's. A quote keeps only the name.
+- For handing over a job, retiring a template, and giving a role or disabling someone, the last press to arrive wins.
+- An account has no limit on its jobs or its quotes.
