@@ -63,3 +63,85 @@ test "an invitation belongs to whoever sent it last, even after a restart" with 
     expect names(a) == ["Owner", "b", "y"]
   })
 }
+
+// A plain model of who gets in, written from the rules in NOTES.md. The shop starts with two
+// owners.
+type Who = owner | b | x | y
+
+type Step =
+  | invite(by: Who, Who, Role)
+  | accept(Who)
+  | set_role(by: Who, Who, Role)
+  | set_disabled(by: Who, Who, Bool)
+  | restart
+
+type Steps = List<Step> where it.size <= 16
+
+// `link` is the one that should work, if any.
+data Account { role: Role, is_disabled: Bool = false, invited_by: Who? = none, link: Text? = none }
+
+data Model { accounts: Map<Who, Account>, links_sent: List<(Who, Text)> = [] }
+
+fn Model.is_in_charge(self, who: Who) -> Bool {
+  @accounts.get(who) == some(Account { role: :owner })
+}
+
+// If the one who was drawn can't do this, another owner does, so that few steps are wasted.
+fn Model.acting_on(self, who: Who, drawn: Who) -> Who? {
+  Who.all.filter(it => it != who and @is_in_charge(it)).min_by(it => it != drawn)
+}
+
+fn Model.take_step(edit self, step: Step) {
+  match step {
+    :invite(drawn, who, role) => {
+      by = @acting_on(who, drawn) else return
+      if @accounts.get(who) is some(it) and (it.invited_by is none or it.is_disabled) { return }
+      link = invite(signed_in(by.name), who.name, role)
+      @accounts[who] = Account { role, invited_by: by, link }
+      @links_sent.push((who, link))
+    }
+    :accept(who) => for (_, link) in @links_sent.filter(sent => sent.0 == who) {
+      expect accept(link) == (@accounts.get(who)?.link == link)
+      if @accounts.get(who)?.link == link { @accounts[who] = Account { role: @accounts[who].role } }
+    }
+    :set_role(drawn, who, role) => {
+      (some(by), true) = (@acting_on(who, drawn), @accounts.has(who)) else return
+      client = signed_in(by.name)
+      client.send(Server.people.set_role(id_of(client, who.name), role))
+      @accounts[who].role = role
+    }
+    :set_disabled(drawn, who, is_disabled) => {
+      (some(by), true) = (@acting_on(who, drawn), @accounts.has(who)) else return
+      client = signed_in(by.name)
+      client.send(Server.people.set_disabled(id_of(client, who.name), is_disabled))
+      @accounts[who].is_disabled = is_disabled
+      if is_disabled { @accounts[who].link = none }
+    }
+    :restart => {
+      kill()
+      start([])
+    }
+  }
+}
+
+test "an invitation works just as long as its sender stays an owner" (steps: Steps) with scenarios {
+  set_time_limit(2m)
+  play(() => {
+    _ = invited("b", :owner)
+    var model = Model { accounts: Map.of([Who.owner, :b], it => (it, Account { role: :owner })) }
+    opening: List<Step> = [:invite(:b, :x, :owner), :invite(:owner, :y, :estimator)]
+    for step in opening + steps + Who.all.map(who => Step.accept(who)) {
+      model.take_step(step)
+      in_charge = Who.all.filter(who => model.is_in_charge(who))
+      model.accounts.retain((_, it) => it.invited_by is not some(by) or in_charge.has(by))
+
+      listed = signed_in(in_charge[0].name).send(Server.people.list())
+      expect listed.map(it => (it.email, it.role.name, it.is_invited, it.is_disabled)).sorted()
+        == model.accounts
+          .map((who, it) => {
+            ("{who.name}@example.com", it.role.name, it.invited_by is not none, it.is_disabled)
+          })
+          .sorted()
+    }
+  })
+}
