@@ -2,13 +2,13 @@
 
 ## Open questions for the owner
 - **Is it worth a longer wait to save a sheet now and then?** The app tries nine largest-first layouts. For 14 of 200 jobs made from the starter set, trying 300 more saved one sheet. Very rarely, a job with one panel fewer takes a sheet more.
-- **Should an owner's invitations end when they're disabled or demoted?** They don't, so someone who is leaving can invite another address of theirs as an owner, and use it for a week. It's listed under People, where it can be withdrawn.
 - **Should removing a cabinet ask first?** It takes one press and has no undo, and one of a retired template can't be added back.
 
 ## Rules that always hold
 
 ### Who may do what
 - Nobody sees anything without an account, and only an owner can invite someone.
+- Nobody gets in by an invitation whose sender has since been disabled or made an estimator.
 - Only an owner changes the plywood, the templates, the saw or the shop's details. Estimators can read them.
 - A job is seen and changed only by its estimator and by owners. Only they can issue its quotes, or record what the customer answered.
 - Everyone in the shop can read every issued quote, so that anyone can answer the phone or run the saw.
@@ -53,6 +53,8 @@
 - A half-written template or new cabinet stays on the device, for that account, until it's saved, canceled or discarded.
 - The starter set loads only into a shop that has no plywood.
 - Owners can demote or disable each other, but not themselves.
+- When an owner is disabled or made an estimator, their open invitations are withdrawn, and restoring them revives none. People who have accepted stay.
+- An invitation belongs to whoever sent it last. One with no recorded sender ends when anyone who is listed as an owner, even an invited one, is next disabled or made an estimator.
 - People choose their own names, even a colleague's. A quote keeps only the name.
 - For handing over a job, retiring a template, and giving a role or disabling someone, the last press to arrive wins.
 - An account has no limit on its jobs or its quotes.

@@ -23,6 +23,7 @@ Open http://127.0.0.1:8081 and sign in with those. Load the starter set of plywo
 - An issued quote is never changed or deleted, nor is its job deleted. Quotes are numbered in order from 1001, and no body is saved without its quote.
 - Only a job's latest quote can be accepted, declined or reopened, and each of those raises its revision. An accepted quote is never replaced, and no quote has the same fingerprint as the one that it replaces.
 - Only an owner changes the plywood, the templates, the saw or the letterhead. No template is deleted, a template's plywood exists, and no change leaves a cabinet without its template.
+- An invitation is recorded only in the name of whoever is making the change.
 - Only a job's estimator or an owner changes it, issues its quotes or records an answer.
 
 **Proved of today's exports:**
@@ -33,13 +34,14 @@ Open http://127.0.0.1:8081 and sign in with those. Load the starter set of plywo
 
 **Where the proofs stop.** They take the store and the sign-in library on trust, and end at what an export returns, so the page isn't covered, apart from `Plan.charges`. They're about changes, and not about rows that another release saved. A new release tests three things of those as it starts: that a template's plywood and a quote's job exist, and that an accepted quote is its job's latest. A mutation that refused everything would keep the rules above, so that a fair one goes through is only tested.
 
-**Checked at each change, and not proved:** that no two plywoods or templates have the same name, and that only an owner sets someone else's name.
+**Checked at each change, and not proved:** that no two plywoods or templates have the same name, that only an owner sets someone else's name, and that the recorded sender of each open invitation is an owner who isn't disabled.
 
 **Only tested:**
 - Everything on the page, including the drawings, the cut list and the count of sheets by area.
 - That two different quotes have different fingerprints, which is what stops one from being issued from a screen that's out of date.
 - That the order of a job's cabinets doesn't change its price, and that the lists stay quick however often a job is quoted.
 - That a job's notes can't be told from its quote, that one estimator can't tell that another has a job, and that a visitor sees nothing.
+- That each invitation's sender is recorded, and that just the right invitations end with an owner. src/invitations.tests compares that with a plain model.
 - Signing in, inviting, retired templates, copying and handing over a job, and reading and writing inches.
 - What happens in a race, a crash or a lost reply. src/main.tests also compares quoting with a plain model.
 

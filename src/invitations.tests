@@ -2,8 +2,9 @@
 import test_tabs { css }
 import server/scenarios { TestClient, anonymous, checkpoint, kill, start, wait }
 import ./account { mailed_code, signed_in }
-import ./main { play }
+import ./main { play, restart_after }
 import ./people { id_of, invited }
+import ./quoting { race }
 import ./reset
 import ./roles { Role }
 
@@ -61,6 +62,48 @@ test "an invitation belongs to whoever sent it last, even after a restart" with 
     a.send(Server.people.set_role(b_id, :estimator))
     expect not accept(to_x) and accept(to_y)
     expect names(a) == ["Owner", "b", "y"]
+  })
+}
+
+test "an invitation that's sent as its sender is stopped doesn't outlast them" with scenarios {
+  play(() => {
+    (a, (b, b_id)) = (signed_in("owner"), invited("b", :owner))
+    stopping =
+      each(Server.people.set_disabled(b_id, true), Server.people.set_role(b_id, :estimator))
+    (is_stopped, _) = race(a, stopping, b, Server.people.invite("x", "x@example.com", :owner))
+    expect is_stopped and names(a) == ["Owner", "b"]
+  })
+}
+
+test "someone who accepts as their sender is disabled is either in or gone" with scenarios {
+  play(() => {
+    (a, (b, b_id)) = (signed_in("owner"), invited("b", :owner))
+    accepting = Server.reset.set_password(invite(b, "x"), "a-password")
+    (is_disabled, is_in) = race(a, Server.people.set_disabled(b_id, true), anonymous(), accepting)
+    expect is_disabled and names(a).has("x") == is_in
+    expect anonymous().post_call(Server.account.sign_in("x@example.com", "a-password")).status()
+      == (if is_in { 200 } else { 400 })
+  })
+}
+
+test "an invitation with no recorded sender ends when any owner is next stopped" with scenarios {
+  play(() => {
+    (a, (_, b_id), (_, c_id)) = (signed_in("owner"), invited("b", :owner), invited("c"))
+    (to_x, to_y, _) = (invite(a, "x"), invite(a, "y"), invite(a, "z"))
+    restart_after(b_id, (db, _) => {
+      for id in db.invited_by.all().keys() { db.invited_by.remove(id) }
+    })
+
+    to_z = invite(a, "z")
+    a.send(Server.people.set_role(c_id, :estimator))
+    a.send(Server.people.set_disabled(c_id, true))
+    a.send(Server.people.set_role(b_id, :owner))
+    a.send(Server.people.set_disabled(b_id, false))
+    expect accept(to_y) and names(a) == ["Owner", "b", "c", "x", "y", "z"]
+
+    a.send(each(Server.people.set_disabled(b_id, true), Server.people.set_role(b_id, :estimator)))
+    expect not accept(to_x) and accept(to_z)
+    expect names(a) == ["Owner", "b", "c", "y", "z"]
   })
 }
 

@@ -1,5 +1,6 @@
 // Scenes run the real main on a simulated network, disk and clock.
 import calls { Seen }
+import server/rules
 import server/scenarios { kill, start }
 import ../share/catalog { Dollars }
 import ./account { joined, signed_in }  // so that stet eval has them
@@ -8,6 +9,7 @@ import ./people { invited }
 import ./plywood { set_price }
 import ./quotes { Status }
 import ./quoting { Answer, answering }
+import ./state { State }
 import ./templates { stock_shop }
 
 // Starts the server and runs a scene. Put any settings that the server needs here, as in "LIMIT=5".
@@ -21,6 +23,24 @@ pub fn play(scene: fn()) {
   ]
 
   scenarios.run(main, settings: settings, scene)
+}
+
+// Stops the server and edits its store in a user's name, to have rows as an older release saved
+// them.
+pub fn restart_after(user_id: Str, change: pure fn(edit State, Moment)) {
+  kill()
+  scenarios.main_host().run_function(() => {
+    var opened = saved_state_disk.open(database, state.store_options)
+    operator = opened.operator()
+    with saved_state.Store = edit opened {
+      database.change(rules.no_caller(), (db, tx) => {
+        tx.act_for(operator, user_id)
+        change(edit db, tx.now)
+      })
+    }
+  })
+
+  start([])
 }
 
 // A plain model of quoting, written from NOTES.md. Ann starts with one job, and Bo with the other.

@@ -159,7 +159,7 @@ test "when people issue at once, each job gets one quote and each quote its own 
 }
 
 // Sends both at once, and says which of them went through. Neither may break the server.
-fn race<A: Owned, B: Owned>(
+pub fn race<A: Owned, B: Owned>(
   client: TestClient,
   call: ExportCall<A>,
   rival: TestClient,

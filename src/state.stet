@@ -60,6 +60,10 @@ pub type Answer = accepted | declined
 pub type State {
   // By user id. Show these to others, and not email addresses.
   pub names: store.Table<Text, UserName> = store.Table(),
+
+  // The id of whoever last sent each open invitation, by the invitee's. The oldest have no row.
+  pub invited_by: store.Table<Text, Text> = store.Table(),
+
   pub shop: Shop = Shop {},
   pub plywoods: store.Table<Text, SavedPlywood> = store.Table(),    // by id
   pub templates: store.Table<Text, SavedTemplate> = store.Table(),  // by id
@@ -95,6 +99,7 @@ pub State is saved_state.Stored {
   fn rules(before: State, after: State, edit tx: saved_state.Tx) {
     State {
       names,
+      invited_by,
       shop,
       plywoods,
       templates,
@@ -109,6 +114,20 @@ pub State is saved_state.Stored {
 
     only_own_name = names.all_changes(before.names, (member_id, _, _) => member_id == tx.user_id)
     tx.guard_rule("only an owner sets someone else's name", is_owner or only_own_name)
+
+    own_invitations = invited_by.all_new_values(before.invited_by, id => id, id => id == tx.user_id)
+    kept_senders = tx.keeps_rule("an invitation belongs to whoever sent it", own_invitations)
+    proved require kept_senders
+
+    // This looks at every open invitation, since a change to an account edits no table.
+    have_senders = invited_by.all().to_list().all(((invitee_id, sender_id)) => {
+      tx.members.get(invitee_id)?.invited != true
+        or (tx.members.get(sender_id) is some(sender)
+          and roles.is_owner(sender.role)
+          and not sender.disabled)
+    })
+
+    tx.guard_rule("an open invitation's sender is an owner who isn't disabled", have_senders)
 
     is_same_catalog = shop == before.shop
       and plywoods.all_changes(before.plywoods, (_, _, _) => false)

@@ -85,6 +85,27 @@ test "only an owner sets someone else's name" {
   expect broken_rule("bo", db => db.names.put("ann", "Ann")).contains("someone else's name")
 }
 
+test "an invitation belongs to whoever sent it" {
+  expect broken_rule("olga", db => db.invited_by.put("x", "olga")) == ""
+  expect broken_rule("olga", db => db.invited_by.put("x", "ann"))
+    == "an invitation belongs to whoever sent it"
+}
+
+test "an open invitation's sender is an owner who isn't disabled" {
+  (role, is_disabled) = (each(Role.owner, Role.estimator), each(false, true))
+  var db = State {}, tx = saved_state.fake_tx("olga", Moment.epoch(), Role.owner.rank())
+  sender = members.add_account(edit tx, "sender", members.no_password(), database)
+  invitee = members.add_account(edit tx, "invitee", members.no_password(), database)
+  members.set_role(edit tx, sender.id, role.rank(), members.allowed_by_app(), database)
+  if is_disabled {
+    members.disable(edit tx, sender.id, members.allowed_by_app(), database)
+  }
+
+  db.invited_by.put(invitee.id, sender.id)
+  saved_state.run_rules(db, db, edit tx)
+  expect (tx.broken_rule is none) == (role is :owner and not is_disabled)
+}
+
 test "only an owner changes the catalog" {
   (user_id, expected) = each(("olga", ""), ("ann", "only an owner changes the catalog"))
   expect broken_rule(user_id, db => db.plywoods.put("oak", saved_plywood("Oak"))) == expected
