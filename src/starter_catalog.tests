@@ -1,7 +1,54 @@
 import test_tabs { css }
 import server/scenarios
+import ../share/catalog { Saw }
+import ../share/job { Cabinet, Quantity }
 import ./account { joined, signed_in }
+import ./estimating { Catalog, plan_for }
 import ./main { play }
+import ./plywood { four_by_eight }
+import ./sawing { describe }
+
+// Here a template's id is its name.
+pub fn starter_set() -> Catalog {
+  var plywoods = Map<Text, Plywood>()
+  plywoods["maple"] = four_by_eight("3/4 maple", 92)
+  plywoods["backer"] = four_by_eight("1/4 maple", 38)
+  plywoods["walnut"] = four_by_eight("3/4 walnut", 168)
+  by_name = Map.of(templates("maple", "backer", "walnut"), it => (Text(it.name), it))
+  Catalog { saw: Saw {}, plywoods, templates: by_name }
+}
+
+pub fn wall(width: Int, height: Int, quantity: Quantity = 1) -> Cabinet {
+  Cabinet { template_id: "Wall cabinet", size: size(width, height, 12), quantity }
+}
+
+fn base(width: Int) -> Cabinet {
+  Cabinet { template_id: "Base cabinet", size: size(width, 30, 24) }
+}
+
+fn price_of(cabinets: [Cabinet]) -> Text {
+  plan = plan_for(cabinets, starter_set()) catch problem { return problem.reason }
+  "{plan.charges().map(it => "{it.sheet_count} of {it.plywood.name}").join(", ")}: {plan.total}"
+}
+
+const one_of_each = "1 of 3/4 maple, 1 of 1/4 maple, 1 of 3/4 walnut: 298.00"
+
+test "three narrow wall cabinets take one sheet of each plywood" {
+  expect price_of([wall(15, 36, quantity: 3)]) == one_of_each
+}
+
+test "a wall cabinet and a base cabinet take one sheet of each plywood, in either order" {
+  expect price_of([wall(24, 30), base(18)]) == one_of_each
+  expect price_of([base(18), wall(24, 30)]) == one_of_each
+}
+
+test "a wide door takes one end of the walnut, and two more lie side by side in the rest" {
+  cabinets = [wall(21, 36), wall(33, 36), base(27)]
+  expect price_of(cabinets) == "2 of 3/4 maple, 1 of 1/4 maple, 1 of 3/4 walnut: 390.00"
+  doors = plan_for(cabinets, starter_set()).sheets[3].placements
+  expect doors.map(it => describe(it.place))
+    == ["35 7/8 x 32 7/8 at 0, 0", "29 7/8 x 26 7/8 at 36, 0", "35 7/8 x 20 7/8 at 36, 27"]
+}
 
 test "an owner loads the starter set into an empty shop, and only once" with scenarios, test_tabs {
   play(() => {
