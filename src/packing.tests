@@ -1,5 +1,6 @@
 import random
 import ../share/inches { Inches, inch }
+import ./plain_packer { fewest_of_first_release, fewest_possible }
 import ./plywood { four_by_eight }
 import ./sawing { birch_panel, describe }
 
@@ -67,6 +68,24 @@ test "on each sheet, the panels come largest first" (drawn: List<DrawnPanel>, sa
     areas = sheet.placements.map(placed => placed.panel.area())
     expect areas == areas.sorted().reversed()
   }
+}
+
+test "no panels take more sheets than they did in the first release" (
+  drawn: List<DrawnPanel>,
+  saw: Saw,
+) {
+  panels = panels_of(drawn)
+  expect lay_out(panels, saw).size <= fewest_of_first_release(panels, saw)
+}
+
+// Drawn numbers lean toward slivers, which always fit, so these sizes come from a seed.
+test "a few panels take as few sheets as any largest-first layout" (seed: u32, saw: Saw) {
+  var rng = random.new(seed)
+  panels = List.filled_by(6, _ => {
+    birch_panel("{rng.between(15, 50)}", "{rng.between(10, 35)}", rng.chance(0.7))
+  })
+
+  expect lay_out(panels, saw).size == fewest_possible(panels, saw)
 }
 
 // With so few sides, panels often have the same area, or are each other turned.

@@ -1,3 +1,4 @@
+import random
 import test_tabs { css }
 import server/scenarios
 import ../share/catalog { Saw }
@@ -5,6 +6,7 @@ import ../share/job { Cabinet, Quantity }
 import ./account { joined, signed_in }
 import ./estimating { Catalog, plan_for }
 import ./main { play }
+import ./plain_packer { fewest_by_chance, fewest_of_first_release }
 import ./plywood { four_by_eight }
 import ./sawing { describe }
 
@@ -62,4 +64,32 @@ test "an owner loads the starter set into an empty shop, and only once" with sce
       == ["Base cabinet", "Sink base", "Wall cabinet", "Tall pantry", "Open bookcase"]
     expect owner.send(Server.starter_catalog.load()) fails e and e.kind is :invalid
   })
+}
+
+fn drawn_kitchen(edit rng: random.Rng) -> List<Cabinet> {
+  kinds = templates("maple", "backer", "walnut")
+  List.filled_by(rng.between(2, 6), _ => {
+    kind = rng.choice(kinds) else never
+    width = inch * 3 * rng.between(4, 12)
+    Cabinet {
+      template_id: kind.name,
+      size: CabinetSize { ..kind.usual_size, width },
+      quantity: rng.between(1, 2),
+    }
+  })
+}
+
+// The fewest sheets aren't promised, so these are always the same hundred kitchens.
+test "300 more tries find no cheaper layout for a kitchen" {
+  set_time_limit(2m)
+  var rng = random.new(each(0..100))
+  plan = plan_for(drawn_kitchen(edit rng), starter_set())
+  parts = plan.items.flat_map(item => item.parts)
+  for charge in plan.charges() {
+    panels = parts
+      .filter(part => part.panel.plywood == charge.plywood)
+      .flat_map(part => List.filled(part.count, part.panel))
+    expect charge.sheet_count <= fewest_of_first_release(panels, plan.saw)
+    expect charge.sheet_count <= fewest_by_chance(panels, plan.saw, 300, edit rng)
+  }
 }
