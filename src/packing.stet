@@ -1,21 +1,13 @@
 // Lays panels out on sheets, largest first. Where each one goes is a guess, so this tries several
 // strategies and keeps the one that takes the fewest sheets. The claims hold for all of them.
 import ../share/catalog { Plywood, Saw }
-import ../share/sheet { Direction, Panel, Rect, Sheet, area, trimmed }
+import ../share/sheet { Panel, Rect, Sheet, trimmed }
 import ./sawing { Stance, cut_out, is_workable, stances }
 import ./sheet_rules {
   could_give, cuts_give_panels, has_room, is_largest_first, is_no_smaller, is_sound, is_thrifty,
   times_drawn,
 }
-
-// Which offcut a panel goes in: the one that it fills most nearly in one direction, or else the
-// smallest, with its long side along the grain or across it if it may be turned.
-type Fit = snug | lengthwise | crosswise
-
-// Which of a panel's two cuts goes across the whole offcut.
-type Split = rip_first | crosscut_first | largest_offcut
-
-data Strategy { fit: Fit, split: Split }
+import ./strategies { Advice, usual_strategies }
 
 data Spot { sheet: Size, offcut: Size, stance: Stance }
 
@@ -102,18 +94,18 @@ fn pack_best(panels: [Panel], plywood: Plywood, saw: Saw) -> List<Sheet> {
   claim is_thrifty(result)
   claim every sheet in result { sheet.plywood == plywood and is_largest_first(sheet) }
 
-  strategies = Fit.all.flat_map(fit => Split.all.map(split => Strategy { fit, split }))
-  var best = pack(panels, plywood, saw, strategies[0])
-  for strategy in strategies[1..] {
-    sheets = pack(panels, plywood, saw, strategy)
+  usual = usual_strategies()
+  var best = pack(panels, plywood, saw, List.filled(panels.size, :follow(usual[0])))
+  for strategy in usual[1..] {
+    sheets = pack(panels, plywood, saw, List.filled(panels.size, :follow(strategy)))
     if sheets.size < best.size { best = sheets }
   }
 
   best
 }
 
-fn pack(panels: [Panel], plywood: Plywood, saw: Saw, strategy: Strategy) -> List<Sheet> {
-  proved require is_ready_to_pack(panels, plywood, saw)
+fn pack(panels: [Panel], plywood: Plywood, saw: Saw, advice: [Advice]) -> List<Sheet> {
+  proved require is_ready_to_pack(panels, plywood, saw) and advice.size == panels.size
   claim is_packing_of(result, panels, saw)
   claim is_thrifty(result)
   claim every sheet in result { sheet.plywood == plywood and is_largest_first(sheet) }
@@ -134,23 +126,23 @@ fn pack(panels: [Panel], plywood: Plywood, saw: Saw, strategy: Strategy) -> List
         }
     }
 
-    var found = find_spot(sheets, panel, strategy.fit)
+    var found = find_spot(sheets, panel, advice[done])
     if found is none {
       sheets.push(Sheet { plywood, offcuts: [trimmed(plywood, saw)] })
-      found = find_spot(sheets, panel, strategy.fit)
+      found = find_spot(sheets, panel, advice[done])
     }
 
     prove found is not none  // So the next line never panics.
     spot = found else panic("every panel fits on a blank sheet")
     edit sheet = sheets[spot.sheet]
-    first_cut = choose_first_cut(sheet.offcuts[spot.offcut], spot.stance, strategy.split)
+    first_cut = advice[done].first_cut(sheet.offcuts[spot.offcut], spot.stance)
     cut_out(edit sheet, spot.offcut, panel, spot.stance, first_cut, saw)
   }
 
   sheets
 }
 
-fn find_spot(sheets: [Sheet], panel: Panel, fit: Fit) -> Spot? {
+fn find_spot(sheets: [Sheet], panel: Panel, advice: Advice) -> Spot? {
   claim if result is some(spot) {
     spot.sheet < sheets.size
       and spot.offcut < sheets[spot.sheet].offcuts.size
@@ -182,7 +174,7 @@ fn find_spot(sheets: [Sheet], panel: Panel, fit: Fit) -> Spot? {
 
       for stance in ways {
         if not stance.fits(offcut) { continue }
-        cost = cost_of(offcut, stance, fit)
+        cost = advice.cost(offcut, stance)
         if best is none or cost < least {
           (best, least) = (Spot { sheet: i, offcut: j, stance }, cost)
         }
@@ -191,24 +183,4 @@ fn find_spot(sheets: [Sheet], panel: Panel, fit: Fit) -> Spot? {
   }
 
   best
-}
-
-// The second number breaks a tie.
-fn cost_of(offcut: Rect, stance: Stance, fit: Fit) -> (Int, Int) {
-  (right, below) = (Int(offcut.length() - stance.along), Int(offcut.width() - stance.across))
-  match fit {
-    :snug => (min(right, below), max(right, below))
-    :lengthwise => (offcut.area(), right)
-    :crosswise => (offcut.area(), below)
-  }
-}
-
-fn choose_first_cut(offcut: Rect, stance: Stance, split: Split) -> Direction {
-  after_rip = area(offcut.length(), offcut.width() - stance.across)
-  after_crosscut = area(offcut.length() - stance.along, offcut.width())
-  match split {
-    :rip_first => :rip
-    :crosscut_first => :crosscut
-    :largest_offcut => if after_rip >= after_crosscut { :rip } else { :crosscut }
-  }
 }

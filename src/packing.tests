@@ -3,6 +3,7 @@ import ../share/inches { Inches, inch }
 import ./plain_packer { fewest_of_first_release, fewest_possible }
 import ./plywood { four_by_eight }
 import ./sawing { birch_panel, describe }
+import ./strategies { Move, Strategy }
 
 fn places(panels: [Panel], saw: Saw = Saw {}) -> List<List<Text>> {
   lay_out(panels, saw).map(sheet => sheet.placements.map(placed => describe(placed.place)))
@@ -49,8 +50,23 @@ test "panels of different plywood never share a sheet" {
 test "the strategy with the fewest sheets wins" {
   shelves = List.filled(8, birch_panel("46", "11", grain_matters: false)) + [birch_panel("95", "3")]
   crosscutting = Strategy { fit: :crosswise, split: :crosscut_first }
-  expect pack(largest_first(shelves), shelves[0].plywood, Saw {}, crosscutting).size == 2
+  advice = List.filled(shelves.size, Advice.follow(crosscutting))
+  expect pack(largest_first(shelves), shelves[0].plywood, Saw {}, advice).size == 2
   expect lay_out(shelves, Saw {}).size == 1
+}
+
+test "a move is made as it's given, and one that can't be made does no harm" {
+  panel = birch_panel("40", "30", grain_matters: false)
+  turned = Move {
+    offcut: trimmed(panel.plywood, Saw {}),
+    stance: stances(panel)[1],
+    first_cut: :crosscut,
+  }
+
+  sheets = pack([panel, panel], panel.plywood, Saw {}, [:make(turned), :make(turned)])
+  expect sheets.size == 1
+    and sheets[0].placements.map(placed => describe(placed.place))
+      == ["30 x 40 at 0, 0", "40 x 30 at 30 1/8, 0"]
 }
 
 // Any of these fits on a trimmed sheet.
