@@ -1,7 +1,6 @@
 # Notes
 
 ## Open questions for the owner
-- **Is it worth a longer wait to save a sheet now and then?** The app tries nine largest-first layouts. For 14 of 200 jobs made from the starter set, trying 300 more saved one sheet. Very rarely, a job with one panel fewer takes a sheet more.
 - **Should removing a cabinet ask first?** It takes one press and has no undo, and one of a retired template can't be added back.
 
 ## Rules that always hold
@@ -21,6 +20,8 @@
 - Panels are placed largest first, and every cut goes straight across the piece that it's made in. The cuts leave just the panels and the offcuts.
 - A sheet is begun only for a panel that no offcut can take.
 - The order in which a job lists its cabinets makes no difference to its price.
+- Searching never costs a sheet. No job takes more of any plywood than the best of the first release's nine layouts.
+- The same job always gets the same layout, after a restart and on any machine.
 
 ### Quotes
 - A quote charges for exactly the sheets drawn, and no sheet is drawn empty. Its subtotals add up to its total.
@@ -39,6 +40,8 @@
 - A length that isn't a whole number of 32nds is refused, and never rounded. So is a fraction such as 231/4, which has probably lost a space.
 - A job follows the catalog as it changes. A cabinet that can't be cut is still saved, and says what's wrong.
 - A job lists up to 200 cabinets, each up to 99 times, and gets a price for up to 2,000 panels. A template has up to 26 rows of panels, each up to 20 times.
+- A job of 200 panels is priced within half a second, and the largest within two.
+- A job keeps the best of the nine usual layouts unless the search saves a sheet. Very rarely, a job with one panel fewer takes a sheet more.
 - Offcuts serve only the job that made them. Each job starts from whole sheets.
 - The edge trim includes the blade's width for that cut. A panel may touch the trimmed edge.
 - Quotes are numbered from 1001. A job's new quote replaces its last, and only the latest can be accepted, declined or reopened. Quotes don't expire.

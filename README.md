@@ -15,6 +15,7 @@ Open http://127.0.0.1:8081 and sign in with those. Load the starter set of plywo
 - Every panel is placed exactly once, on its own plywood, inside the trim and a blade's width from every other. One whose grain matters isn't turned.
 - A sheet's cuts can be made in order, each straight across a piece that's on the bench, and they leave just its panels and offcuts.
 - The panels of each plywood go to the packer largest first, and each sheet lists its own in that order. No sheet is blank, or is begun for a panel that would fit in an offcut that's left on an earlier one.
+- The layout that's kept for a plywood's panels has no more sheets than any of the nine usual strategies gives them (`pack_best`, in src/packing.stet). No layout depends on the clock or on chance.
 - The total is the sum of those sheets' prices. There's one subtotal for each plywood, which counts its sheets, and they add up to that sum (`Plan.charges`, in share/plan.stet).
 
 **Proved for every mutation,** including any that's added later (src/state.stet):
@@ -39,20 +40,23 @@ Open http://127.0.0.1:8081 and sign in with those. Load the starter set of plywo
 **Only tested:**
 - Everything on the page, including the drawings, the cut list and the count of sheets by area.
 - That two different quotes have different fingerprints, which is what stops one from being issued from a screen that's out of date.
+- That those nine strategies are still the first release's, so that no job takes more sheets than it did then, and that the search finds what 300 tries by chance would. src/plain_packer.tests is the model for both.
+- How long a price takes, which slow/pricing_time.sh checks on an optimized build.
 - That the order of a job's cabinets doesn't change its price, and that the lists stay quick however often a job is quoted.
 - That a job's notes can't be told from its quote, that one estimator can't tell that another has a job, and that a visitor sees nothing.
 - That each invitation's sender is recorded, and that just the right invitations end with an owner. src/invitations.tests compares that with a plain model.
 - Signing in, inviting, retired templates, copying and handing over a job, and reading and writing inches.
 - What happens in a race, a crash or a lost reply. src/main.tests also compares quoting with a plain model.
 
-**Not promised:** the fewest sheets possible. The app keeps the best of nine largest-first layouts for each plywood.
+**Not promised:** the fewest sheets possible. For each plywood, the app takes the best of nine largest-first layouts, and then does a fixed amount of searching for one with fewer sheets.
 
     stet prove --thorough
     stet test --thorough --scripts
+    slow/pricing_time.sh
 
 ## Finding your way
 - share/ has the types that both sides use, from a length in inches to a whole plan.
-- src/ is the server. A job goes through estimating.stet, packing.stet and sawing.stet. sheet_rules.stet says what a right layout is, and audit.stet what a right quote is. state.stet has what's saved, and access.stet who may open a job.
+- src/ is the server. A job goes through estimating.stet, packing.stet and sawing.stet, with advice from strategies.stet and searching.stet. sheet_rules.stet says what a right layout is, and audit.stet what a right quote is. state.stet has what's saved, and access.stet who may open a job.
 - site/src/ is the page, which starts in app.stet.
 - After changing a saved type, run `stet accept`.
 

@@ -33,6 +33,10 @@ pub fn plan_for(cabinets: [Cabinet], catalog: Catalog) -> Plan {
   claim never panics except [Catalog.template, Catalog.plywood, prelude.Slice.sum]
   claim terminates
 
+  // Nor does its layout depend on luck, or on how fast the machine is.
+  claim never uses Clock
+  claim never uses Random
+
   // Each cabinet gives the panels that its template says, with the names and sizes that it says.
   claim if succeeds {
     result.items.size == cabinets.size

@@ -1,13 +1,15 @@
-// Lays panels out on sheets, largest first. Where each one goes is a guess, so this tries several
-// strategies and keeps the one that takes the fewest sheets. The claims hold for all of them.
+// Lays panels out on sheets, largest first. Where each one goes is a guess, so this tries the usual
+// strategies, searches on from the best, and keeps whichever layout takes the fewest sheets. The
+// claims hold for all of them.
 import ../share/catalog { Plywood, Saw }
 import ../share/sheet { Panel, Rect, Sheet, trimmed }
 import ./sawing { Stance, cut_out, is_workable, stances }
+import ./searching { moves_for_fewer_sheets }
 import ./sheet_rules {
   could_give, cuts_give_panels, has_room, is_largest_first, is_no_smaller, is_sound, is_thrifty,
   times_drawn,
 }
-import ./strategies { Advice, usual_strategies }
+import ./strategies { Advice, Strategy, usual_strategies }
 
 data Spot { sheet: Size, offcut: Size, stance: Stance }
 
@@ -89,19 +91,34 @@ spec fn is_packing_of(sheets: [Sheet], panels: [Panel], saw: Saw) -> Bool {
 }
 
 fn pack_best(panels: [Panel], plywood: Plywood, saw: Saw) -> List<Sheet> {
-  proved require is_ready_to_pack(panels, plywood, saw)
+  proved require is_ready_to_pack(panels, plywood, saw) and not panels.is_empty()
   claim is_packing_of(result, panels, saw)
   claim is_thrifty(result)
   claim every sheet in result { sheet.plywood == plywood and is_largest_first(sheet) }
 
-  usual = usual_strategies()
-  var best = pack(panels, plywood, saw, List.filled(panels.size, :follow(usual[0])))
-  for strategy in usual[1..] {
-    sheets = pack(panels, plywood, saw, List.filled(panels.size, :follow(strategy)))
-    if sheets.size < best.size { best = sheets }
+  // Searching never costs a sheet.
+  claim every strategy in usual_strategies() {
+    result.size <= pack_by(panels, plywood, saw, strategy).size
   }
 
-  best
+  usual = usual_strategies()
+  var best = pack_by(panels, plywood, saw, usual[0])
+  var winner = usual[0]
+  for strategy in usual[1..] {
+    sheets = pack_by(panels, plywood, saw, strategy)
+    if sheets.size < best.size { (best, winner) = (sheets, strategy) }
+  }
+
+  moves =
+    moves_for_fewer_sheets(panels, trimmed(plywood, saw), saw, winner, best.size) else return best
+  searched = pack(panels, plywood, saw, moves.map(move => Advice.make(move)))
+  if searched.size < best.size { searched } else { best }
+}
+
+fn pack_by(panels: [Panel], plywood: Plywood, saw: Saw, strategy: Strategy) -> List<Sheet> {
+  proved require is_ready_to_pack(panels, plywood, saw)
+
+  pack(panels, plywood, saw, List.filled(panels.size, :follow(strategy)))
 }
 
 fn pack(panels: [Panel], plywood: Plywood, saw: Saw, advice: [Advice]) -> List<Sheet> {

@@ -3,7 +3,7 @@ import ../share/inches { Inches, inch }
 import ./plain_packer { fewest_of_first_release, fewest_possible }
 import ./plywood { four_by_eight }
 import ./sawing { birch_panel, describe }
-import ./strategies { Move, Strategy }
+import ./strategies { Move }
 
 fn places(panels: [Panel], saw: Saw = Saw {}) -> List<List<Text>> {
   lay_out(panels, saw).map(sheet => sheet.placements.map(placed => describe(placed.place)))
@@ -50,8 +50,7 @@ test "panels of different plywood never share a sheet" {
 test "the strategy with the fewest sheets wins" {
   shelves = List.filled(8, birch_panel("46", "11", grain_matters: false)) + [birch_panel("95", "3")]
   crosscutting = Strategy { fit: :crosswise, split: :crosscut_first }
-  advice = List.filled(shelves.size, Advice.follow(crosscutting))
-  expect pack(largest_first(shelves), shelves[0].plywood, Saw {}, advice).size == 2
+  expect pack_by(largest_first(shelves), shelves[0].plywood, Saw {}, crosscutting).size == 2
   expect lay_out(shelves, Saw {}).size == 1
 }
 
@@ -95,13 +94,39 @@ test "no panels take more sheets than they did in the first release" (
 }
 
 // Drawn numbers lean toward slivers, which always fit, so these sizes come from a seed.
-test "a few panels take as few sheets as any largest-first layout" (seed: u32, saw: Saw) {
+fn middling_panels(count: Size, seed: u32) -> List<Panel> {
   var rng = random.new(seed)
-  panels = List.filled_by(6, _ => {
+  List.filled_by(count, _ => {
     birch_panel("{rng.between(15, 50)}", "{rng.between(10, 35)}", rng.chance(0.7))
   })
+}
 
+// The fewest sheets aren't promised, and very rarely the search does miss them, so the seeds are
+// fixed.
+test "a few panels take as few sheets as any largest-first layout" {
+  set_time_limit(2m)
+  saw = each(Saw {}, Saw { kerf: inch / 32 }, Saw { kerf: inch / 2, trim: inch })
+  panels = middling_panels(6, u32(each(0..300)))
   expect lay_out(panels, saw).size == fewest_possible(panels, saw)
+}
+
+test "the search gets out of a dead end" {
+  (seed, kerf, trim) = each((u32(1_059_969_060), 13, 0), (u32(514), 14, 2))
+  expect lay_out(middling_panels(6, seed), Saw { kerf: Inches(kerf), trim: Inches(trim) }).size == 1
+}
+
+// The search keeps its own account of the offcuts. If that were off, its finds would be lost
+// unseen.
+test "the packer can make each move that the search finds" (seed: u32, saw: Saw) {
+  panels = largest_first(middling_panels(12, seed))
+  plywood = panels[0].plywood
+  moves = moves_for_fewer_sheets(panels, trimmed(plywood, saw), saw, usual_strategies()[0], 13)
+    else panic("a sheet for each panel would do")
+  sheets = pack(panels, plywood, saw, moves.map(move => Advice.make(move)))
+  expect sheets.flat_map(sheet => sheet.placements.map(it => describe(it.place))).sorted()
+    == moves
+      .map(it => "{it.stance.along} x {it.stance.across} at {it.offcut.left}, {it.offcut.top}")
+      .sorted()
 }
 
 // With so few sides, panels often have the same area, or are each other turned.

@@ -1,5 +1,5 @@
-// A slow, plain model of largest-first layouts, which only counts sheets. It shares no code with the
-// packer, and takes panels of one plywood.
+// A slow, plain model of largest-first layouts, which only counts sheets. It shares no code with
+// the packer, and takes panels of one plywood.
 import random { Rng }
 import ../share/catalog { Saw }
 import ../share/sheet { Panel }
@@ -38,6 +38,7 @@ fn Bench.ways_for(edit self, panel: Panel, saw: Saw) -> List<Way> {
     length: Int(panel.plywood.length - saw.trim * 2),
     width: Int(panel.plywood.width - saw.trim * 2),
   })
+
   @ways_for(panel, saw)
 }
 

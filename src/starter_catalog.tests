@@ -93,3 +93,12 @@ test "300 more tries find no cheaper layout for a kitchen" {
     expect charge.sheet_count <= fewest_by_chance(panels, plan.saw, 300, edit rng)
   }
 }
+
+test "a kitchen costs the same, in whatever order its cabinets are listed" {
+  set_time_limit(2m)
+  var rng = random.new(each(0..100))
+  cabinets = drawn_kitchen(edit rng)
+  var shuffled = copy cabinets
+  rng.shuffle(edit shuffled)
+  expect plan_for(shuffled, starter_set()).total == plan_for(cabinets, starter_set()).total
+}

@@ -1,13 +1,15 @@
 // Rules of thumb for where a panel goes. They only choose among places that are right, so a poor
 // one can cost a sheet, but can't spoil a layout.
+import random { Rng }
 import ../share/sheet { Direction, Rect, area }
 import ./sawing { Stance }
 
 // Which offcut a panel goes in, and which way round.
 pub type Fit =
-  | snug       // the one that it fills most nearly in one direction
-  | lengthwise // the smallest, with its long side along the grain if it may be turned
-  | crosswise  // the smallest, with its long side across the grain if it may be turned
+  | snug                  // the one that it fills most nearly in one direction
+  | lengthwise            // the smallest, with its long side along the grain if it may be turned
+  | crosswise             // the smallest, with its long side across the grain if it may be turned
+  | scattered(salt: u16)  // any one at all, according to the salt
 
 // Which of a panel's two cuts goes across the whole offcut.
 pub type Split = rip_first | crosscut_first | largest_offcut
@@ -16,7 +18,15 @@ pub data Strategy { fit: Fit, split: Split }
 
 // Each of these is tried for all of a plywood's panels.
 pub fn usual_strategies() -> List<Strategy> {
-  Fit.all.flat_map(fit => Split.all.map(split => Strategy { fit, split }))
+  [Fit.snug, :lengthwise, :crosswise].flat_map(fit => Split.all.map(split => Strategy {
+    fit,
+    split,
+  }))
+}
+
+pub fn drawn_strategy(edit rng: Rng) -> Strategy {
+  fits = [Fit.snug, :lengthwise, :crosswise, :scattered(u16.wrap(rng.next()))]
+  Strategy { fit: fits[rng.below(fits.size)], split: Split.all[rng.below(Split.all.size)] }
 }
 
 // The lowest cost wins, and the second number breaks a tie.
@@ -26,6 +36,7 @@ pub fn Strategy.cost(self, offcut: Rect, stance: Stance) -> (Int, Int) {
     :snug => (min(right, below), max(right, below))
     :lengthwise => (offcut.area(), right)
     :crosswise => (offcut.area(), below)
+    :scattered(salt) => ((right * 7_919 + below + 1) * salt % 65_521, 0)
   }
 }
 

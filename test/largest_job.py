@@ -1,12 +1,17 @@
 #!/usr/bin/env python3
-"""Quotes the largest jobs that are allowed, on the built server, and reads them after a restart."""
+"""Quotes the largest jobs that are allowed, on the built server, and prices them again after a restart.
+
+The build that a test is given may not be optimized, so slow/pricing_time.sh checks the times.
+"""
 import contextlib
 import json
 import os
 import socket
 import subprocess
+import sys
 import tempfile
 import time
+import timeit
 import urllib.request
 import uuid
 
@@ -56,22 +61,28 @@ def add_template(call):
     return call("templates/add", template={"name": "Stack", "usual_size": size, "panels": [panel]})
 
 
-def quote(call, template, size_of):
-    """Issues a job of 200 lines and 2,000 panels, and returns the quote."""
+def quote(call, template, size_of, lines=200, seconds=2):
+    """Issues a job with ten panels to a line, and returns its id and its quote."""
     job = call("jobs/add", details={"customer": "Hotel", "title": "Every room"})
-    for line in range(200):
+    for line in range(lines):
         height, width = size_of(line)
         size = {"width": str(width), "height": str(height), "depth": "10"}
         call("cabinets/add", job_id=job, cabinet={"template_id": template, "size": size})
 
-    started = time.monotonic()
+    # The quickest of three leaves out whatever else the machine was doing.
+    taken = min(timeit.repeat(lambda: call("estimates/of_job", id=job), number=1, repeat=3))
     offer = call("estimates/of_job", id=job)["offer"]
     issued = call("quotes/one", number=call("quoting/issue", seen=offer))
     sheets = issued["plan"]["sheets"]
-    print(f"{len(sheets)} sheets, estimated and issued in {time.monotonic() - started:.2f} s")
-    assert sum(len(sheet["placements"]) for sheet in sheets) == 2000
+    print(f"{lines * 10} panels on {len(sheets)} sheets, priced in {taken:.2f} s")
+    assert taken < seconds or "--timed" not in sys.argv
+    assert sum(len(sheet["placements"]) for sheet in sheets) == lines * 10
     assert issued["summary"]["total"] == 80 * len(sheets)
-    return issued
+    return job, issued
+
+
+def mixed_size(line):
+    return 5 + line * 37 % 80, 3 + line * 11 % 30
 
 
 with tempfile.TemporaryDirectory() as folder:
@@ -79,10 +90,12 @@ with tempfile.TemporaryDirectory() as folder:
         template = add_template(call)
         one_sheet = quote(call, template, lambda line: (1, 1))
         a_sheet_each = quote(call, template, lambda line: (60 + line % 30, 30 + line % 11))
-        mixed = quote(call, template, lambda line: (5 + line * 37 % 80, 3 + line * 11 % 30))
-        assert len(one_sheet["plan"]["sheets"]) == 1
-        assert len(a_sheet_each["plan"]["sheets"]) == 2000
+        mixed = quote(call, template, mixed_size)
+        kitchen = quote(call, template, mixed_size, lines=20, seconds=0.5)
+        assert len(one_sheet[1]["plan"]["sheets"]) == 1
+        assert len(a_sheet_each[1]["plan"]["sheets"]) == 2000
 
     with signed_in(f"{folder}/data") as call:
-        for issued in (one_sheet, a_sheet_each, mixed):
+        for job, issued in (one_sheet, a_sheet_each, mixed, kitchen):
             assert call("quotes/one", number=issued["summary"]["number"]) == issued
+            assert call("estimates/of_job", id=job)["is_as_quoted"]
