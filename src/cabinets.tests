@@ -4,12 +4,12 @@ import test_tabs { BrowserTab, css }
 import server/scenarios { becomes_true, wait }
 import ../share/job { JobDetails }
 import ./account { joined, signed_in }
-import ./jobs { add_kitchen, shown }
+import ./jobs { add_kitchen, set_quantity, shown }
 import ./main { play }
 import ./people { invited }
 import ./plywood { set_price }
 import ./templates { stock_shop }
-import ./starter_catalog
+import ./starter_catalog { add_wall_cabinets }
 
 with scenarios, test_tabs
 
@@ -43,6 +43,32 @@ test "an estimator starts a job, and its price follows each cabinet" {
 
     tab.click("Remove cabinet 1")
     expect total(tab) == ""
+  })
+}
+
+test "removing a cabinet asks first, and is refused if the cabinet changes meanwhile" {
+  play(() => {
+    owner = signed_in("owner")
+    id = add_wall_cabinets(owner)
+    (tab, other) = (owner.open_tab("/jobs/{id}"), owner.open_tab("/jobs/{id}"))
+    tab.click("Remove cabinet 1")
+    expect tab.is_visible("Remove 3 × Wall cabinet?") and tab.is_visible("It's 15 W × 36 H × 12 D.")
+    tab.click("Cancel")
+    expect total(tab) == "$298.00"
+
+    tab.click("Remove cabinet 1")
+    other.click("Edit cabinet 1")
+    other.type(css("dialog .count-and-label > :first-child input"), "2")
+    other.click("Save")
+    wait(each(0s, 20s))
+    tab.click("Remove")
+    expect tab.has_text(css("body"), "changed")
+    expect tab.texts(css(".cabinets strong")) == ["2 × Wall cabinet"]
+
+    tab.click("Remove cabinet 1")
+    expect tab.is_visible("Remove 2 × Wall cabinet?")
+    tab.click("Remove")
+    expect total(tab) == "" and shown(owner, id).lines.is_empty()
   })
 }
 

@@ -1,14 +1,17 @@
 import random
 import test_tabs { css }
-import server/scenarios
+import server/scenarios { TestClient }
 import ../share/catalog { Saw }
-import ../share/job { Cabinet, Quantity }
+import ../share/job { Cabinet, JobDetails, Quantity }
 import ./account { joined, signed_in }
 import ./estimating { Catalog, plan_for }
 import ./main { play }
 import ./plain_packer { fewest_by_chance, fewest_of_first_release }
 import ./plywood { four_by_eight }
 import ./sawing { describe }
+import ./templates
+import ./jobs
+import ./cabinets
 
 // Here a template's id is its name.
 pub fn starter_set() -> Catalog {
@@ -20,12 +23,21 @@ pub fn starter_set() -> Catalog {
   Catalog { saw: Saw {}, plywoods, templates: by_name }
 }
 
-pub fn wall(width: Int, height: Int, quantity: Quantity = 1) -> Cabinet {
+fn wall(width: Int, height: Int, quantity: Quantity = 1) -> Cabinet {
   Cabinet { template_id: "Wall cabinet", size: size(width, height, 12), quantity }
 }
 
 fn base(width: Int) -> Cabinet {
   Cabinet { template_id: "Base cabinet", size: size(width, 30, 24) }
+}
+
+// Loads the starter set, and returns the id of a job of three wall cabinets, which costs $298.
+pub fn add_wall_cabinets(owner: TestClient) -> Text {
+  owner.send(Server.starter_catalog.load())
+  template_id = copy owner.send(Server.templates.list())[2].id
+  id = owner.send(Server.jobs.add(JobDetails { customer: "Ruiz", title: "Laundry" }))
+  owner.send(Server.cabinets.add(id, Cabinet { ..wall(15, 36, quantity: 3), template_id }))
+  id
 }
 
 fn price_of(cabinets: [Cabinet]) -> Text {
