@@ -7,7 +7,7 @@ import ./account { joined, signed_in }
 import ./jobs { add_kitchen, set_quantity, shown }
 import ./main { play }
 import ./people { invited }
-import ./plywood { set_price }
+import ./plywood { four_by_eight, set_price }
 import ./templates { stock_shop }
 import ./starter_catalog { add_wall_cabinets }
 
@@ -197,5 +197,23 @@ test "a template that's retired is no longer offered, until it's brought back" {
     office.click("More for Box")
     office.click("Bring back")
     expect becomes_true(15s, () => job.is_visible("Add cabinet"))
+  })
+}
+
+// Tab reaches every control in turn, including any that's added later.
+test "no single press removes a cabinet, a job, a template or a plywood" {
+  set_time_limit(3m)
+  play(() => {
+    (owner, witness) = (signed_in("owner"), signed_in("owner"))
+    id = add_kitchen(owner, stock_shop(owner))
+    _ = owner.send(Server.plywood.add(four_by_eight("Spare", 50)))
+    line = shown(owner, id).lines[0].line
+    tab = owner.open_tab(each("/jobs/{id}", "/plywood", "/templates"))
+    controls = tab.count(css(":is(a, button, input, select, textarea)"))
+    for _ in 0..each(1..=controls) { tab.press("tab") }
+    tab.press("enter")
+    expect shown(witness, id).lines.any(it => it.line == line)
+    expect witness.send(Server.plywood.list()).size == 3
+    expect witness.send(Server.templates.list()).map(it => it.is_retired) == [false]
   })
 }
