@@ -1,7 +1,7 @@
 # Notes
 
 ## Open questions for the owner
-- **Should removing a cabinet ask first?** It takes one press and has no undo, and one of a retired template can't be added back.
+None.
 
 ## Rules that always hold
 
@@ -39,6 +39,7 @@
 - "Largest" means by area. Of two panels with the same area, the longer goes first, then one whose grain matters, and then the wider.
 - A length that isn't a whole number of 32nds is refused, and never rounded. So is a fraction such as 231/4, which has probably lost a space.
 - A job follows the catalog as it changes. A cabinet that can't be cut is still saved, and says what's wrong.
+- Removing a cabinet asks first, naming its quantity, template, size and any label. It's refused if the cabinet is changed while the question is open, even if it's changed back.
 - A job lists up to 200 cabinets, each up to 99 times, and gets a price for up to 2,000 panels. A template has up to 26 rows of panels, each up to 20 times.
 - A job of 200 panels is priced within half a second, and the largest within two.
 - A job keeps the best of the nine usual layouts unless the search saves a sheet. Very rarely, a job with one panel fewer takes a sheet more.

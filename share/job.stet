@@ -11,7 +11,8 @@ pub type Quantity = Int where 1 <= it <= 99, "Enter from 1 to 99."
 // The label may say where the cabinets go.
 pub data Cabinet { template_id: Text, size: CabinetSize, quantity: Quantity = 1, label: Label = "" }
 
-pub data Line { key id: Text, cabinet: Cabinet }
+// `revision` counts its changes, so one that was changed and changed back isn't taken as untouched.
+pub data Line { key id: Text, cabinet: Cabinet, revision: Int = 0 }
 
 // A job is laid out afresh each time that it's shown, and these keep that quick.
 pub const max_cabinets = 200

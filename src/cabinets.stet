@@ -32,6 +32,7 @@ export mutation update(
   cabinet = change.over(saved)
   if cabinet.template_id != saved.template_id { check_is_offered(db, cabinet.template_id) }
   open.job.lines[position].cabinet = cabinet
+  if cabinet != saved { open.job.lines[position].revision += 1 }
   jobs.save(edit db, tx, open)
   cabinet
 }

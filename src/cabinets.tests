@@ -1,5 +1,5 @@
 // An estimator's work on a job, through the page.
-import calls { Edit }
+import calls { Edit, Seen }
 import test_tabs { BrowserTab, css }
 import server/scenarios { becomes_true, wait }
 import ../share/job { JobDetails }
@@ -42,6 +42,7 @@ test "an estimator starts a job, and its price follows each cabinet" {
     expect tab.is_visible("By area alone you'd have counted 3 sheets too.")
 
     tab.click("Remove cabinet 1")
+    tab.click("Remove")
     expect total(tab) == ""
   })
 }
@@ -72,6 +73,51 @@ test "removing a cabinet asks first, and is refused if the cabinet changes meanw
   })
 }
 
+test "the question names the cabinet as it is now, with its label, and only that one goes" {
+  play(() => {
+    owner = signed_in("owner")
+    id = add_kitchen(owner, stock_shop(owner))
+    tab = owner.open_tab("/jobs/{id}")
+    tab.type("Label, if any", "Island")
+    tab.click("Add cabinet")
+    tab.click("Remove cabinet 2")
+    expect tab.is_visible("It's 30 W × 36 H × 24 D, labeled “Island”.")
+    tab.press("escape")
+
+    set_quantity(owner, id, 5)
+    expect becomes_true(15s, () => tab.is_visible("5 × Box"))
+    tab.click("Remove cabinet 1")
+    expect tab.is_visible("Remove 5 × Box?")
+    tab.click("Remove")
+    expect shown(owner, id).lines.map(it => it.line.cabinet.label) == ["Island"]
+  })
+}
+
+test "a cabinet that's changed and changed back while the question is open isn't removed" {
+  play(() => {
+    owner = signed_in("owner")
+    id = add_kitchen(owner, stock_shop(owner))
+    tab = owner.open_tab("/jobs/{id}")
+    tab.click("Remove cabinet 1")
+    for quantity in [2, 3] { set_quantity(owner, id, quantity) }
+    tab.click("Remove")
+    expect tab.has_text(css("body"), "changed") and total(tab) == "$270.00"
+  })
+}
+
+test "the question goes if its cabinet is removed elsewhere" {
+  play(() => {
+    owner = signed_in("owner")
+    id = add_kitchen(owner, stock_shop(owner))
+    tab = owner.open_tab("/jobs/{id}")
+    tab.click("Add cabinet")
+    tab.click("Remove cabinet 1")
+    owner.send(Server.cabinets.remove(id, Seen.of(shown(owner, id).lines[0].line)))
+    expect becomes_true(15s, () => tab.count(css("dialog")) == 0)
+    expect tab.texts(css(".cabinets strong")) == ["1 × Box"] and shown(owner, id).lines.size == 1
+  })
+}
+
 test "a cabinet that can't be cut is marked, and the job has no price until it's mended" {
   play(() => {
     owner = signed_in("owner")
@@ -84,6 +130,7 @@ test "a cabinet that can't be cut is marked, and the job has no price until it's
     expect tab.is_visible("There's no price, since cabinet 2 can't be cut.")
     expect not tab.is_visible("Issue quote")
     tab.click("Remove cabinet 2")
+    tab.click("Remove")
     expect total(tab) == "$270.00"
   })
 }

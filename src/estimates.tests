@@ -129,6 +129,7 @@ test "a panel's mark follows its cabinet's number" with scenarios, test_tabs {
     expect tab.texts(css(".cabinets .item-number")) == ["1", "2"]
     expect drawn_on(tab, 1)[0] == "2A Side: 90 x 24 at 0, 0"
     tab.click("Remove cabinet 1")
+    tab.click("Remove")
     expect drawn_on(tab, 1)[0] == "1A Side: 90 x 24 at 0, 0"
   })
 }

@@ -1,8 +1,9 @@
 // A job's cabinets, with the forms that add and change them.
-import calls
+import calls { Seen }
 import drafts
 import editing { Draft }
 import icons { Icon }
+import widgets/dialog
 import ../../share/job { Cabinet, Line }
 import ../../src/cabinets
 import ../../src/estimates { ShownLine }
@@ -34,9 +35,24 @@ pub view CabinetList(job_id: Text, lines: [ShownLine], all_templates: [ListedTem
 
 view CabinetRow(job_id: Text, position: Size, shown: ShownLine, all_templates: [ListedTemplate]) {
   live cabinet = shown.line.cabinet
-  live decision = calls.deciding_on(shown.line)
   live offered = all_templates.filter(it => not it.is_retired or it.id == @cabinet.template_id)
   var is_editing = false
+
+  action remove() {
+    skip if running
+
+    // The server refuses if this is no longer the cabinet that they were asked about.
+    seen = Seen.of(shown.line)
+    label = if @cabinet.label.is_blank() { "" } else { ", labeled “{@cabinet.label}”" }
+    if await dialog.confirm(
+      "Remove {@cabinet.quantity} × {shown.template_name}?",
+      "It's {outside_size(@cabinet.size)}{label}.",
+      accept: "Remove",
+      is_destructive: true,
+    ) {
+      await Server.cabinets.remove(job_id, seen)
+    }
+  }
 
   <li>
     <ItemNumber position={position}/>
@@ -57,7 +73,7 @@ view CabinetRow(job_id: Text, position: Size, shown: ShownLine, all_templates: [
     <button
       class="ghost icon small"
       aria-label="Remove cabinet {position + 1}"
-      on.click={await Server.cabinets.remove(job_id, @decision.seen)}
+      on.click={remove()}
     >
       <Icon name={icons.trash_2}/>
     </button>
