@@ -6,6 +6,7 @@ import ./account { signed_in }
 import ./jobs { add_kitchen, set_quantity }
 import ./main { play }
 import ./quoting { issue_now }
+import ./starter_catalog { add_wall_cabinets }
 import ./templates { stock_shop }
 
 // So two quotes share a fingerprint only if they're the same, or if SHA-256 collides.
@@ -37,6 +38,28 @@ pub fn drawn_on(tab: BrowserTab, number: Int) -> List<Text> {
   )
   List.filled_by(tab.count(css(panels)), i => {
     "{names[i]}: {rectangle(tab, "{panels}:nth-of-type({offcuts + i + 1}) rect")}"
+  })
+}
+
+pub fn key_of(tab: BrowserTab, number: Int) -> List<Text> {
+  tab.texts(css("figure:nth-child({number}) .panel-key li"))
+}
+
+test "the key under a sheet names its panels, and counts those that are turned"
+    with scenarios, test_tabs {
+  play(() => {
+    owner = signed_in("owner")
+    id = add_wall_cabinets(owner)
+    tab = owner.open_tab(each("/jobs/{id}", "/quotes/{issue_now(owner, id)}"))
+    tab.set_printing(each(false, true))
+    turned_shelves = drawn_on(tab, 1).count(it => it.starts_with("1C") and it.contains(": 10 x 13 3/8"))
+    expect key_of(tab, 1) == [
+      "1A Side, 6 at 36 × 11 1/4",
+      "1B Top or bottom, 6 at 13 1/2 × 11 1/4",
+      "1C Shelf, 6 at 13 3/8 × 10, {turned_shelves} turned",
+    ]
+    expect key_of(tab, 2) == ["1D Back, 3 at 35 × 14, 3 turned"]
+    expect key_of(tab, 3) == ["1E Door, 3 at 35 7/8 × 14 7/8"]
   })
 }
 

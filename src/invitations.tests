@@ -2,7 +2,7 @@
 import test_tabs { css }
 import server/scenarios { TestClient, anonymous, checkpoint, kill, start, wait }
 import ./account { mailed_code, signed_in }
-import ./main { play, restart_after }
+import ./main { play, restart_with }
 import ./people { id_of, invited }
 import ./quoting { race }
 import ./reset
@@ -90,10 +90,7 @@ test "an invitation with no recorded sender ends when any owner is next stopped"
   play(() => {
     (a, (_, b_id), (_, c_id)) = (signed_in("owner"), invited("b", :owner), invited("c"))
     (to_x, to_y, _) = (invite(a, "x"), invite(a, "y"), invite(a, "z"))
-    restart_after(b_id, (db, _) => {
-      for id in db.invited_by.all().keys() { db.invited_by.remove(id) }
-    })
-
+    restart_with(:no_senders, b_id)
     to_z = invite(a, "z")
     a.send(Server.people.set_role(c_id, :estimator))
     a.send(Server.people.set_disabled(c_id, true))

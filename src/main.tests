@@ -9,7 +9,7 @@ import ./people { invited }
 import ./plywood { set_price }
 import ./quotes { Status }
 import ./quoting { Answer, answering }
-import ./state { State }
+import ./state { Quote, QuoteBody }
 import ./templates { stock_shop }
 
 // Starts the server and runs a scene. Put any settings that the server needs here, as in "LIMIT=5".
@@ -25,9 +25,11 @@ pub fn play(scene: fn()) {
   scenarios.run(main, settings: settings, scene)
 }
 
-// Stops the server and edits its store in a user's name, to have rows as an older release saved
-// them.
-pub fn restart_after(user_id: Str, change: pure fn(edit State, Moment)) {
+// What an older release could have saved, and this one can't.
+pub type OlderRows = no_senders | first_quote(Quote, QuoteBody)
+
+// Stops the server, changes its store in this user's name, and starts it again.
+pub fn restart_with(older: OlderRows, user_id: Str) {
   kill()
   scenarios.main_host().run_function(() => {
     var opened = saved_state_disk.open(database, state.store_options)
@@ -35,7 +37,13 @@ pub fn restart_after(user_id: Str, change: pure fn(edit State, Moment)) {
     with saved_state.Store = edit opened {
       database.change(rules.no_caller(), (db, tx) => {
         tx.act_for(operator, user_id)
-        change(edit db, tx.now)
+        match older {
+          :no_senders => for id in db.invited_by.all().keys() { db.invited_by.remove(id) }
+          :first_quote(quote, body) => {
+            db.quotes.insert(1001, Quote { ..quote, issued_at: tx.now })
+            db.quote_bodies.insert(1001, body)
+          }
+        }
       })
     }
   })

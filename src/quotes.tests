@@ -1,12 +1,15 @@
 // Issuing and reading quotes, through the page.
 import test_tabs { BrowserTab, css }
-import server/scenarios { becomes_true, wait }
+import server/scenarios { TestClient, becomes_true, wait }
 import ./account { joined, signed_in }
-import ./estimates { drawn_on }
-import ./jobs { add_kitchen, set_quantity }
-import ./main { play }
+import ./estimates { drawn_on, fingerprint_of, key_of }
+import ./jobs { add_kitchen, set_quantity, shown }
+import ./main { play, restart_with }
+import ./packing { unsearched }
+import ./people { id_of }
 import ./plywood { set_price }
 import ./quoting { answering, issue_now }
+import ./starter_catalog { add_wall_cabinets }
 import ./templates { edit_template, stock_shop }
 
 with scenarios, test_tabs
@@ -57,6 +60,41 @@ test "a quote shows what was estimated, and still does after the owner's changes
     expect figures(tab) == kitchen_figures and drawings(tab) == estimated
     expect tab.is_visible("This quote has been replaced by quote 1002.")
     expect not tab.is_visible("Mark accepted")
+  })
+}
+
+// Saves quote 1001 for the job, with its first plywood laid out as it was before there was a
+// search.
+fn issue_unsearched(owner: TestClient, job_id: Str) {
+  :priced(today) = shown(owner, job_id).estimate else never
+  maple = today.sheets[0].placements.map(placed => placed.panel)
+  sheets = unsearched(maple, today.saw) + today.sheets[1..]
+  plan = Plan { ..today, sheets, total: sheets.sum(sheet => sheet.plywood.price) }
+  body = state.QuoteBody { shop_name: "Cabinet shop", contact: "", plan }
+  quote = Quote {
+    job_id,
+    customer: "Ruiz",
+    title: "Laundry",
+    issued_by: "Owner",
+    issued_at: Clock.now(),
+    total: plan.total,
+    sheet_count: plan.sheets.size,
+    fingerprint: fingerprint_of([body.shop_name, body.contact, "Ruiz", "Laundry"], plan),
+  }
+
+  restart_with(:first_quote(quote, body), id_of(owner, "owner"))
+}
+
+test "a quote from before the search keeps its four sheets, and each has its key" {
+  play(() => {
+    owner = signed_in("owner")
+    issue_unsearched(owner, add_wall_cabinets(owner))
+    tab = owner.open_tab("/quotes/1001")
+    expect tab.texts(css(".sum > *")) == ["Total for 4 sheets", "$390.00"]
+    expect drawings(tab).map(it => it.size) == [16, 2, 3, 3]
+    expect key_of(tab, 2) == ["1C Shelf, 2 at 13 3/8 × 10, 2 turned"]
+    tab.click("Open the job")
+    expect tab.texts(css(".total")) == ["$298.00"]
   })
 }
 
