@@ -1,13 +1,17 @@
 // The drawings and the cut list, read back from the page. A unit of a drawing is 1/32 inch.
+import random
 import test_tabs { BrowserTab, css }
 import server/scenarios { becomes_true }
 import ../share/inches { Inches }
+import ../share/sheet { Panel }
 import ./account { signed_in }
-import ./jobs { add_kitchen, set_quantity }
+import ./estimating { boxes }
+import ./jobs { add_kitchen, set_quantity, shown }
 import ./main { play }
 import ./quoting { issue_now }
 import ./starter_catalog { add_wall_cabinets }
-import ./templates { stock_shop }
+import ./templates { sized, stock_shop }
+import ./cabinets
 
 // So two quotes share a fingerprint only if they're the same, or if SHA-256 collides.
 test "a whole quote can be read back from what its fingerprint hashes" (contents: Contents) {
@@ -52,7 +56,8 @@ test "the key under a sheet names its panels, and counts those that are turned"
     id = add_wall_cabinets(owner)
     tab = owner.open_tab(each("/jobs/{id}", "/quotes/{issue_now(owner, id)}"))
     tab.set_printing(each(false, true))
-    turned_shelves = drawn_on(tab, 1).count(it => it.starts_with("1C") and it.contains(": 10 x 13 3/8"))
+    turned_shelves =
+      drawn_on(tab, 1).count(it => it.starts_with("1C") and it.contains(": 10 x 13 3/8"))
     expect key_of(tab, 1) == [
       "1A Side, 6 at 36 × 11 1/4",
       "1B Top or bottom, 6 at 13 1/2 × 11 1/4",
@@ -60,6 +65,42 @@ test "the key under a sheet names its panels, and counts those that are turned"
     ]
     expect key_of(tab, 2) == ["1D Back, 3 at 35 × 14, 3 turned"]
     expect key_of(tab, 3) == ["1E Door, 3 at 35 7/8 × 14 7/8"]
+  })
+}
+
+// Small sizes from so few give panels that are square, turned, or alike but for their marks.
+test "each sheet's key accounts for just the panels that are drawn on it" (seed: u32)
+    with scenarios, test_tabs {
+  set_time_limit(2m)
+  play(() => {
+    owner = signed_in("owner")
+    box = stock_shop(owner)
+    id = add_kitchen(owner, box)
+    var rng = random.new(seed)
+    for _ in 0..10 {
+      size = sized(6 * rng.between(1, 4), 6 * rng.between(1, 4), 6)
+      owner.send(Server.cabinets.add(id, boxes(rng.between(1, 3), size, box)))
+    }
+
+    tab = owner.open_tab("/jobs/{id}")
+    :priced(plan) = shown(owner, id).estimate else never
+    for i, sheet in plan.sheets {
+      var expected = List<Text>()
+      for part in plan.items.flat_map(item => item.parts) {
+        Panel { item, row, name, length, width, .. } = part.panel
+        drawn = sheet.placements.filter(it => (it.panel.item, it.panel.row) == (item, row))
+        turned = drawn.count(it => length != width and it.place.width() == length)
+        line = "{item + 1}{["A", "B", "C"][row]} {name}, {drawn.size} at {length} × {width}"
+        if turned > 0 {
+          expected.push("{line}, {turned} turned")
+        } else if drawn.size > 0 {
+          expected.push(line)
+        }
+      }
+
+      expect key_of(tab, i + 1) == expected
+      expect tab.count(css("figure:nth-child({i + 1}) .panel")) == sheet.placements.size
+    }
   })
 }
 
