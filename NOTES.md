@@ -21,6 +21,7 @@ None.
 - A sheet is begun only for a panel that no offcut can take.
 - The order in which a job lists its cabinets makes no difference to its price.
 - Searching never costs a sheet. No job takes more of any plywood than the best of the first release's nine layouts.
+- A sheet's key accounts for exactly the panels drawn on it.
 - The same job always gets the same layout, after a restart and on any machine.
 
 ### Quotes
@@ -49,6 +50,8 @@ None.
 - A job gets no new quote while its latest is accepted, or if the new one would say just the same.
 - A quote keeps the customer, the title, the letterhead and the issuer's name that it was issued with. It never shows the job's notes.
 - A quote is printed with its sheets or with its list of panels, whichever is showing. A sheet's cuts are printed by themselves.
+- Under each drawing is a key, with a line for each mark in order: its name, how many are on this sheet, its length × width, and how many are turned. A panel is turned when its length runs across the sheet, and a square one never is.
+- A key is printed on the same page as its sheet, in smaller type if it's long. Only one with hundreds of lines runs on to the next.
 - A job that has been quoted can't be deleted.
 - An owner can hand a job to anyone who can sign in. A copy of a job belongs to whoever made it, and has no quotes.
 - A template is retired, and never deleted. It stays in the jobs that have it and in their copies, and can't be added to one.

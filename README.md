@@ -17,6 +17,7 @@ Open http://127.0.0.1:8081 and sign in with those. Load the starter set of plywo
 - The panels of each plywood go to the packer largest first, and each sheet lists its own in that order. No sheet is blank, or is begun for a panel that would fit in an offcut that's left on an earlier one.
 - The layout that's kept for a plywood's panels has no more sheets than any of the nine usual strategies gives them (`pack_best`, in src/packing.stet). No layout depends on the clock or on chance.
 - The total is the sum of those sheets' prices. There's one subtotal for each plywood, which counts its sheets, and they add up to that sum (`Plan.charges`, in share/plan.stet).
+- A sheet's key has one line for each different panel on it and no others, with how many are drawn and how many of those are turned (`Sheet.key_lines`, in share/sheet.stet).
 
 **Proved for every mutation,** including any that's added later (src/state.stet):
 - A new quote has its job's cabinets, customer and title, and the templates, prices, saw and letterhead, as they stand when it's issued. It has the time, and the name of whoever issued it.
@@ -33,12 +34,12 @@ Open http://127.0.0.1:8081 and sign in with those. Load the starter set of plywo
 - A quote is read back as it was saved. It shows as replaced just when its job has a later one, and otherwise with the answer that was recorded.
 - The one function that can look inside a saved job does so for its estimator and for owners, and nobody else.
 
-**Where the proofs stop.** They take the store and the sign-in library on trust, and end at what an export returns, so the page isn't covered, apart from `Plan.charges`. They're about changes, and not about rows that another release saved. A new release tests three things of those as it starts: that a template's plywood and a quote's job exist, and that an accepted quote is its job's latest. A mutation that refused everything would keep the rules above, so that a fair one goes through is only tested.
+**Where the proofs stop.** They take the store and the sign-in library on trust, and end at what an export returns, so the page isn't covered, apart from `Plan.charges` and `Sheet.key_lines`. They're about changes, and not about rows that another release saved. A new release tests three things of those as it starts: that a template's plywood and a quote's job exist, and that an accepted quote is its job's latest. A mutation that refused everything would keep the rules above, so that a fair one goes through is only tested.
 
 **Checked at each change, and not proved:** that no two plywoods or templates have the same name, that only an owner sets someone else's name, and that the recorded sender of each open invitation is an owner who isn't disabled.
 
 **Only tested:**
-- Everything on the page, including the drawings, the cut list and the count of sheets by area.
+- Everything on the page, including the drawings, how a key is worded and printed, the cut list, the count of sheets by area, and the question before a cabinet is removed.
 - That two different quotes have different fingerprints, which is what stops one from being issued from a screen that's out of date.
 - That those nine strategies are still the first release's, so that no job takes more sheets than it did then, and that the search finds what 300 tries by chance would. src/plain_packer.tests is the model for both.
 - How long a price takes, which slow/pricing_time.sh checks on an optimized build.

@@ -51,3 +51,50 @@ pub fn trimmed(plywood: Plywood, saw: Saw) -> Rect {
     bottom: plywood.width - saw.trim,
   }
 }
+
+// Whether its length runs across the sheet. A square panel's never does.
+fn Placement.is_turned(self) -> Bool { @place.length() != @panel.length }
+
+// How many of a panel are on one sheet, and how many of those are turned.
+pub data KeyLine { panel: Panel, count: Int, turned: Int }
+
+// In the order of their marks.
+pub fn Sheet.key_lines(self) -> List<KeyLine> {
+  // Each panel that's drawn has one line.
+  claim every placed in @placements { result.count(line => line.panel == placed.panel) == 1 }
+
+  // Each line counts the panels that are drawn for it, and there's at least one.
+  claim every line in result {
+    line.count == @placements.count(placed => placed.panel == line.panel) and line.count > 0
+  }
+
+  // Of those, it counts as turned the ones whose length doesn't run from left to right.
+  claim every line in result {
+    line.turned == @placements.count(placed => {
+      placed.panel == line.panel and placed.place.right - placed.place.left != line.panel.length
+    })
+  }
+
+  panels_of(@placements).map(panel => KeyLine {
+    panel,
+    count: @placements.count(placed => placed.panel == panel),
+    turned: @placements.count(placed => placed.panel == panel and placed.is_turned()),
+  })
+}
+
+fn panels_of(placements: [Placement]) -> List<Panel> {
+  claim every panel: Panel {
+    result.count_of(panel) == min(placements.count(placed => placed.panel == panel), 1)
+  }
+
+  var panels = List<Panel>()
+  for done, next in placements {
+    invariant every panel: Panel {
+      panels.count_of(panel) == min(placements[..done].count(placed => placed.panel == panel), 1)
+    }
+
+    if not panels.has(next.panel) { panels.push(next.panel) }
+  }
+
+  panels.sorted_by(panel => (panel.item, panel.row))
+}

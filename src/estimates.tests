@@ -3,6 +3,7 @@ import random
 import test_tabs { BrowserTab, css }
 import server/scenarios { becomes_true }
 import ../share/inches { Inches }
+import ../share/job { JobDetails }
 import ../share/sheet { Panel }
 import ./account { signed_in }
 import ./estimating { boxes }
@@ -65,6 +66,25 @@ test "the key under a sheet names its panels, and counts those that are turned"
     ]
     expect key_of(tab, 2) == ["1D Back, 3 at 35 × 14, 3 turned"]
     expect key_of(tab, 3) == ["1E Door, 3 at 35 7/8 × 14 7/8"]
+  })
+}
+
+// Inside its margins, a letter page is about 720 by 960.
+test "a sheet with many marks still fits on a page with its key" with scenarios, test_tabs {
+  play(() => {
+    owner = signed_in("owner")
+    box = stock_shop(owner)
+    id = owner.send(Server.jobs.add(JobDetails { customer: "Ruiz", title: "Drawers" }))
+    count = each(6, 30, 100)
+    for _ in 0..count {
+      owner.send(Server.cabinets.add(id, boxes(1, sized(4, 3, 3), box)))
+    }
+
+    tab = owner.open_tab("/jobs/{id}")
+    tab.resize(720, 960)
+    tab.set_printing(true)
+    expect key_of(tab, 1).size == 2 * count
+    expect tab.bounding_box(css("figure:first-child")).height < 960.0
   })
 }
 
@@ -135,7 +155,7 @@ test "a sheet's cuts are listed in order, and the chosen one is marked" with sce
       "Crosscut at 36 from 96 × 24",
       "Crosscut at 36 from 59 7/8 × 24",
     ]
-    expect tab.texts(css(".panel-key li")) == ["1A Side, 2 at 36 × 24"]
+    expect tab.texts(css("dialog .panel-key li")) == ["1A Side, 2 at 36 × 24"]
     expect rectangle(tab, ".blade") == "96 x 1/8 at 0, 24"
 
     tab.click(css(".cut-steps li:nth-child(3) button"))

@@ -16,8 +16,9 @@ fn sheets_for(count: Size, panel: Panel, saw: Saw = Saw {}) -> Int {
 // The layout that these panels of one plywood had before there was a search.
 pub fn unsearched(panels: [Panel], saw: Saw) -> List<Sheet> {
   usual_strategies()
-    .map(strategy => pack_by(largest_first(panels), panels[0].plywood, saw, strategy))
-    .min_by(sheets => sheets.size) else never
+      .map(strategy => pack_by(largest_first(panels), panels[0].plywood, saw, strategy))
+      .min_by(sheets => sheets.size)
+    else never
 }
 
 test "no panels take no sheets" { expect lay_out([], Saw {}).is_empty() }

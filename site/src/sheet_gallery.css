@@ -5,8 +5,9 @@ figcaption { color: inherit }
 
 .sheet-dialog { width: min(80rem, 96vw); max-width: none }
 .sheet-and-cuts { display: grid; grid-template-columns: minmax(0, 1fr) 19rem; gap: 1.5rem; align-items: start }
-.panel-key { columns: 14rem; margin: 0; padding: 0; list-style: none; font-size: .875rem }
-.panel-key li { margin: 0 0 .125rem }
+.panel-key { columns: 21em; max-width: none; margin: 0; padding: 0; list-style: none; font-size: .875rem; overflow-wrap: anywhere }
+.panel-key li { margin: 0 0 .125em; break-inside: avoid }
+.panel-key span { white-space: nowrap }  /* Or 11 1/4 could be read as 11. */
 
 .cut-steps ol { margin: 0; padding-inline-start: 1.75rem }
 .cut-steps li { margin: 0 }
@@ -23,4 +24,8 @@ figcaption { color: inherit }
 
 @media print {
   .gallery { grid-template-columns: 1fr }
+
+  /* A long key gets smaller type and a shorter drawing, so that the two still share a page. */
+  .panel-key { font-size: clamp(6px, 90px / sqrt(var(--lines)), .875rem); line-height: 1.25 }
+  figure:has(li:nth-child(13)) .sheet { max-height: 40vh }
 }

@@ -19,7 +19,7 @@ pub view SheetGallery(plan: Plan) {
   }
 
   <p class="muted legend">
-    "Sizes are in inches. The grain runs from left to right, and striped panels have to follow it. Pale areas are offcuts. "
+    "Sizes are in inches. The grain runs from left to right, and striped panels have to follow it. Pale areas are offcuts. A turned panel's length runs across the sheet. "
     "The blade takes {plan.saw.kerf} in"
     if plan.saw.trim > 0 { ", and each edge loses {plan.saw.trim} in." } else { "." }
   </p>
@@ -38,6 +38,7 @@ pub view SheetGallery(plan: Plan) {
           </button>
         </figcaption>
         <SheetDrawing sheet={sheet} label="Sheet {i + 1}"/>
+        <PanelKey sheet={sheet}/>
       </figure>
     }
   </div>
@@ -101,14 +102,15 @@ view SheetDialog(plan: Plan, index: Size, on.move: Size, on.close) {
 
 // A small panel has no room for its size in the drawing, so this names them all.
 view PanelKey(sheet: Sheet) {
-  live panels = sheet.placements.map(placed => placed.panel)
+  live lines = sheet.key_lines()
 
-  <ul class="panel-key">
-    for i, panel in @panels key i {
-      if @panels.find(panel) != i { continue }
-      count = @panels.count(other => other == panel)
+  <ul class="panel-key" style.--lines={@lines.size}>
+    for i, line in @lines key i {
+      panel = line.panel
       <li>
-        <strong>{mark(panel)}</strong>" {panel.name}, {count} at {panel.length} × {panel.width}"
+        <strong>{mark(panel)}</strong>" {panel.name}, "
+        <span>"{line.count} at {panel.length} × {panel.width}"</span>
+        if line.turned > 0 { ", " <span>"{line.turned} turned"</span> }
       </li>
     }
   </ul>
