@@ -7,7 +7,7 @@
 .account > a { display: flex; align-items: center; gap: .5rem; min-width: 0; color: inherit; text-decoration: none }
 
 /* A name or a note may have no spaces, as a link hasn't. */
-hgroup, figcaption, .lines, .list, .stats { overflow-wrap: anywhere }
+hgroup, figcaption, dialog :is(h2, p), .lines, .list, .stats { overflow-wrap: anywhere }
 
 /* The look would cut these off at one line, and they hold sizes and reasons. */
 .list small { white-space: normal }

@@ -93,6 +93,18 @@ test "the question names the cabinet as it is now, with its label, and only that
   })
 }
 
+test "the question shows the whole of a long label" {
+  play(() => {
+    owner = signed_in("owner")
+    tab = owner.open_tab("/jobs/{add_kitchen(owner, stock_shop(owner))}")
+    tab.resize(390, 800)
+    tab.type("Label, if any", "W".repeat(80))
+    tab.click("Add cabinet")
+    tab.click("Remove cabinet 2")
+    expect not tab.overflows_horizontally(css("dialog"))
+  })
+}
+
 test "a cabinet that's changed and changed back while the question is open isn't removed" {
   play(() => {
     owner = signed_in("owner")

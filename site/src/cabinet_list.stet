@@ -41,7 +41,7 @@ view CabinetRow(job_id: Text, position: Size, shown: ShownLine, all_templates: [
   action remove() {
     skip if running
 
-    // The server refuses if this is no longer the cabinet that they were asked about.
+    // allow(unchecked-edit): the question names this very value, and any later change is refused.
     seen = Seen.of(shown.line)
     label = if @cabinet.label.is_blank() { "" } else { ", labeled “{@cabinet.label}”" }
     if await dialog.confirm(
@@ -70,11 +70,7 @@ view CabinetRow(job_id: Text, position: Size, shown: ShownLine, all_templates: [
     >
       <Icon name={icons.pencil}/>
     </button>
-    <button
-      class="ghost icon small"
-      aria-label="Remove cabinet {position + 1}"
-      on.click={remove()}
-    >
+    <button class="ghost icon small" aria-label="Remove cabinet {position + 1}" on.click={remove()}>
       <Icon name={icons.trash_2}/>
     </button>
     if @is_editing {
