@@ -31,8 +31,8 @@ export mutation update(
   saved = copy open.job.lines[position].cabinet
   cabinet = change.over(saved)
   if cabinet.template_id != saved.template_id { check_is_offered(db, cabinet.template_id) }
-  open.job.lines[position].cabinet = cabinet
-  if cabinet != saved { open.job.lines[position].revision += 1 }
+  revision = open.job.lines[position].revision + (if cabinet == saved { 0 } else { 1 })
+  open.job.lines[position] = Line { id: line_id, cabinet, revision }
   jobs.save(edit db, tx, open)
   cabinet
 }
