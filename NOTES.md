@@ -7,7 +7,7 @@
 
 ### Who may do what
 - Nobody sees anything without an account, and only an owner can invite someone.
-- Nobody gets in by an invitation whose recorded sender has since been disabled or made an estimator.
+- Nobody gets in by an invitation whose sender has since been disabled or made an estimator.
 - Only an owner changes the plywood, the templates, the saw or the shop's details. Estimators can read them.
 - A job is seen and changed only by its estimator and by owners. Only they can issue its quotes, or record what the customer answered.
 - Everyone in the shop can read every issued quote, so that anyone can answer the phone or run the saw.
