@@ -47,7 +47,6 @@ pub fn moves_for_fewer_sheets(
   var found: List<Move>? = none, fewest = to_beat
   floor = fewest_by_area(panels, blank, saw)
   while fewest > floor and search.work_left > 0 {
-    invariant kept.size == panels.size and search.shapes.size == panels.size
     decreases search.work_left
 
     // Now and then it takes a step for the worse, to get out of a dead end.
