@@ -41,7 +41,7 @@ Open http://127.0.0.1:8081 and sign in with those. Load the starter set of plywo
 **Only tested:**
 - Everything on the page, including the drawings, how a key is worded and printed, the cut list, the count of sheets by area, and the question before a cabinet is removed.
 - That two different quotes have different fingerprints, which is what stops one from being issued from a screen that's out of date.
-- That those nine strategies are still the first release's, so that no job takes more sheets than it did then, and that the search finds what 300 tries by chance would. src/plain_packer.tests is the model for both.
+- That those nine strategies are still the first release's, so that no job takes more sheets than it did then, and, for 100 kitchens, that the search does as well as 300 tries by chance. src/plain_packer.tests is the model for both.
 - How long a price takes, which slow/pricing_time.sh checks on an optimized build.
 - That the order of a job's cabinets doesn't change its price, and that the lists stay quick however often a job is quoted.
 - That a job's notes can't be told from its quote, that one estimator can't tell that another has a job, and that a visitor sees nothing.
