@@ -1,7 +1,7 @@
 # Notes
 
 ## Open questions for the owner
-- **Should invitations with no recorded sender end at once?** They last until an owner is next disabled or made an estimator, as the owner asked. So one from an owner who left before senders were recorded works for the rest of its week, unless it's withdrawn under People.
+None.
 
 ## Rules that always hold
 
@@ -13,23 +13,26 @@
 - Everyone in the shop can read every issued quote, so that anyone can answer the phone or run the saw.
 
 ### Layouts
-- Each side of a panel is its cabinet's width, height or depth, less the template's allowance.
-- Every panel of a job appears exactly once, on a sheet of the plywood that its template names.
+- Each side of a cabinet's panel is what its row says: a fixed length, the cabinet's width, height or depth less an allowance, or one of 2 to 20 equal shares of that.
+- A side's shares and their gaps never take more than the dimension less its allowance, and shares that were 1/32 longer would.
+- A row that's limited to some sizes gives nothing at any other. "Up to" includes its length, and "over" doesn't. The other rows keep their letters.
+- A job's sheets hold each of its loose panels, and each panel of the rows that apply, exactly once, and nothing else. Each is on the plywood that it names.
+- A plywood can't be removed while any job has a loose panel of it. The refusal names such a job.
 - Every panel lies inside its sheet's trimmed edges, and at least a blade's width from every other.
 - A panel whose grain matters is never turned. Its length runs along the sheet's length.
 - Panels are placed largest first, and every cut goes straight across the piece that it's made in. The cuts leave just the panels and the offcuts.
 - A sheet is begun only for a panel that no offcut can take.
-- The order in which a job lists its cabinets makes no difference to its price.
+- The order in which a job lists its cabinets and loose panels makes no difference to its price.
 - Searching never costs a sheet. No job takes more of any plywood than the best of the first release's nine layouts.
 - A sheet's key accounts for exactly the panels drawn on it.
 - The same job always gets the same layout, after a restart and on any machine.
 
 ### Quotes
 - A quote charges for exactly the sheets drawn, and no sheet is drawn empty. Its subtotals add up to its total.
-- A quote is of its job's cabinets, by the templates, prices and saw as they stand when it's issued.
-- An issued quote is never changed or deleted, whatever happens to the templates, the prices or its job.
+- A quote is of its job's cabinets and loose panels, by the templates, prices and saw as they stand when it's issued.
+- An issued quote is never changed or deleted, whatever happens to the templates, the plywood or its job. It keeps its panels and its price.
 - Nobody issues a price or a layout other than the one on their screen.
-- A job that has a panel that can't be cut gets no price and no quote. Any other gets a price, if it has from 1 to 2,000 panels.
+- A job that has a panel that can't be cut, or a cabinet with no panels, gets no price and no quote. Any other gets a price, if it has from 1 to 2,000 panels.
 - An accepted quote is never replaced.
 - An answer is refused if another has been recorded since its screen was drawn, even one that left the same status.
 
@@ -38,10 +41,14 @@
 - Lengths are in inches, to 1/32, and prices are in US dollars.
 - The owner may list several kinds of plywood, and each panel of a template names one.
 - "Largest" means by area. Of two panels with the same area, the longer goes first, then one whose grain matters, and then the wider.
-- A length that isn't a whole number of 32nds is refused, and never rounded. So is a fraction such as 231/4, which has probably lost a space.
-- A job follows the catalog as it changes. A cabinet that can't be cut is still saved, and says what's wrong.
-- Removing a cabinet asks first, naming its quantity, template, size and any label. It's refused if the cabinet is changed while the question is open, even if it's changed back.
-- A job lists up to 200 cabinets, each up to 99 times, and gets a price for up to 2,000 panels. A template has up to 26 rows of panels, each up to 20 times.
+- A typed length that isn't a whole number of 32nds is refused, and never rounded. So is a fraction such as 231/4, which has probably lost a space.
+- A fixed side is from 1/32 to 240 inches, and the gap between shares from 0 to 240. A share is rounded down to 1/32, and can't be cut if it comes to less. A row's count is set apart from its shares.
+- A row's range is of one dimension, and needs at least one end. One that no size can be in is refused, such as over 18 and up to 18, or over 240.
+- A template's count of panels is for its usual size. It may be saved even if no row applies there.
+- A job follows the catalog as it changes. A cabinet or a loose panel that can't be cut is still saved, and says what's wrong. So is a cabinet with no panels.
+- A loose panel is a numbered line among the cabinets, marked with that number and A. It isn't counted as a cabinet, and a line never changes from one kind to the other.
+- Removing a cabinet asks first, naming its quantity, template, size and any label, and so does removing a loose panel. It's refused if the line is changed while the question is open, even if it's changed back.
+- A job has up to 200 lines of cabinets and loose panels, each up to 99 times, and gets a price for up to 2,000 panels. A template has up to 26 rows of panels, each up to 20 times.
 - A job of 200 panels is priced within half a second, and the largest within two.
 - A job keeps the best of the nine usual layouts unless the search saves a sheet. Very rarely, a job with one panel fewer takes a sheet more.
 - Offcuts serve only the job that made them. Each job starts from whole sheets.
@@ -57,8 +64,8 @@
 - A template is retired, and never deleted. It stays in the jobs that have it and in their copies, and can't be added to one.
 - A plywood can't be removed while any template uses it, even a retired one.
 - No two plywoods, and no two templates, have the same name. Case and spaces at the ends are ignored, but an extra space inside makes another name.
-- A half-written template or new cabinet stays on the device, for that account, until it's saved, canceled or discarded.
-- The starter set loads only into a shop that has no plywood.
+- A half-written template, new cabinet or new loose panel stays on the device, for that account, until it's saved, canceled or discarded.
+- The starter set loads only into a shop that has no plywood, so a shop that loaded it before it had Door base and Drawer base doesn't gain them.
 - Owners can demote or disable each other, but not themselves.
 - When an owner is disabled or made an estimator, their open invitations are withdrawn, and restoring them revives none. People who have accepted stay.
 - An invitation belongs to whoever sent it last. One with no recorded sender ends when anyone who is listed as an owner, even an invited one, is next disabled or made an estimator.
