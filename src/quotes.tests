@@ -98,6 +98,17 @@ test "a quote from before the search keeps its four sheets, and each has its key
   })
 }
 
+// A build from before there were loose panels gave this fingerprint. If it moves, every job that's
+// been quoted says that it has changed.
+test "a job that an earlier release quoted still has the same fingerprint" {
+  play(() => {
+    owner = signed_in("owner")
+    offer = shown(owner, add_wall_cabinets(owner)).offer else never
+    expect offer.total == 298
+    expect offer.fingerprint == "e430eaa54b03950cc5366e6b88a75de558df23245f405f0c0b8e294e0f1372d8"
+  })
+}
+
 test "a price that changes while the estimator is being asked isn't issued" {
   play(() => {
     (owner, ann) = (signed_in("owner"), joined("ann"))
