@@ -1,10 +1,10 @@
 // Turns a job's cabinets into panels, lays those out, and prices the sheets.
 import ../share/catalog { Plywood, Saw }
-import ../share/inches { Span }
+import ../share/inches { Inches, Span }
 import ../share/job { Cabinet, max_panels }
 import ../share/plan { Item, Part, Plan }
 import ../share/sheet { Panel, trimmed }
-import ../share/template { CabinetSize, PanelRule, SideRule, Template }
+import ../share/template { CabinetSize, Measure, PanelRule, SideRule, Template }
 import ./packing { fits_on_sheet, lay_out }
 import ./sheet_rules {
   cuts_give_panels, is_largest_first, is_sound, is_thrifty, times_drawn, times_in, times_wanted,
@@ -196,8 +196,20 @@ fn panel_for(item: Size, row: Size, rule: PanelRule, cabinet: Cabinet, catalog: 
 }
 
 fn side_of(name: Str, side: SideRule, size: CabinetSize) -> Span {
-  Span.of(side.applied_to(size)) else fail Problem {
-    reason: "“{name}” needs a {side.dimension.name} of more than {side.allowance} in.",
+  match side {
+    :fixed(length) => length
+    :measured(measure) => Span.of(side.applied_to(size)) else fail too_small(name, measure)
+  }
+}
+
+fn too_small(name: Str, measure: Measure) -> Problem {
+  (dimension, allowance) = (measure.dimension.name, measure.allowance)
+  shares = measure.shares
+    else return Problem { reason: "“{name}” needs a {dimension} of more than {allowance} in." }
+
+  least = allowance + shares.gaps() + Inches(shares.count)
+  Problem {
+    reason: "“{name}” can't be cut, since each of its {shares.count} shares is less than 1/32 in. It needs a {dimension} of at least {least} in.",
   }
 }
 

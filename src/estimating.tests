@@ -2,7 +2,7 @@ import ../share/inches { inch }
 import ../share/job { Quantity }
 import ../share/plan { percent_used }
 import ./plywood { four_by_eight }
-import ./templates { box_template, less, sized }
+import ./templates { box_template, less, share, sized }
 
 pub fn sample_catalog(saw: Saw = Saw {}) -> Catalog {
   var catalog = Catalog { saw, plywoods: Map(), templates: Map() }
@@ -84,6 +84,44 @@ test "a panel may be as small as 1/32, and fills the sheet if it may be turned" 
     CabinetSize { ..full, height: full.height + inch / 32 },
   ] {
     expect plan_for([boxes(1, size)], catalog) fails Problem { .. }
+  }
+}
+
+fn catalog_with(rule: PanelRule) -> Catalog {
+  var catalog = sample_catalog()
+  catalog.templates["box"] = Template { ..box_template(), panels: [rule] }
+  catalog
+}
+
+test "a fixed side is the same at every size" (size: CabinetSize) {
+  rail = PanelRule {
+    ..box_template().panels[0],
+    length: :fixed(inch * 30),
+    width: :fixed(inch / 32),
+  }
+
+  panel = item_for(0, boxes(1, size), catalog_with(rail)).parts[0].panel
+  expect "{panel.length} x {panel.width}" == "30 x 1/32"
+}
+
+test "a share may be as small as 1/32, and a cabinet that leaves less says which panel and why" {
+  var catalog = catalog_with(PanelRule {
+    ..box_template().panels[1],
+    name: "Slat",
+    length: less(:height),
+    width: share(20, :width, 0, inch),
+  })
+
+  catalog.plywoods["birch"] = four_by_eight("3/4 maple", 92)
+  least = CabinetSize { ..sized(1, 30, 12), width: inch * 19 + inch * 5 / 8 }
+  plan = plan_for([boxes(1, least)], catalog)
+  expect plan.items[0].parts.map(it => "{it.count} of {it.panel.length} x {it.panel.width}")
+    == ["1 of 30 x 1/32"]
+  expect plan.total == 92
+
+  width = each(least.width - inch / 32, inch * 19, inch)
+  expect plan_for([boxes(1, CabinetSize { ..least, width })], catalog) fails Problem {
+    reason: "“Slat” can't be cut, since each of its 20 shares is less than 1/32 in. It needs a width of at least 19 5/8 in.",
   }
 }
 

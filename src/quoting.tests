@@ -9,7 +9,7 @@ import ./jobs { add_kitchen, set_quantity, shown }
 import ./main { play }
 import ./plywood { four_by_eight, set_price }
 import ./quotes { Status }
-import ./templates { edit_template, stock_shop }
+import ./templates { edit_template, less, stock_shop }
 import ./shop
 import ./cabinets
 
@@ -72,7 +72,7 @@ test "nothing is issued from a screen that's behind, even if the total is the sa
     match each(1..=4) {
       1 => set_price(owner, "Backer", 31)
       2 => set_quantity(owner, id, 2)
-      3 => edit_template(owner, box, design => { design.panels[1].width.allowance = inch * 2 })
+      3 => edit_template(owner, box, design => { design.panels[1].width = less(:depth, inch * 2) })
       else => widen_blade(owner)
     }
 
@@ -130,7 +130,7 @@ test "a caller can't name their own price, or quote a job that's empty or can't 
     expect owner.send(Server.quoting.issue(Seen.of(Offer { ..offer, total: 1 }))) fails e
       and e.code == "changed_elsewhere"
 
-    edit_template(owner, box, design => { design.panels[1].width.allowance = inch * 24 })
+    edit_template(owner, box, design => { design.panels[1].width = less(:depth, inch * 24) })
     expect owner.send(Server.quoting.issue(Seen.of(offer))) fails e
       and e.message == "“Shelf” needs a depth of more than 24 in."
 

@@ -3,7 +3,9 @@ import calls
 import server/backend { Staff, Tx }
 import ../share/catalog { Name, Plywood, Price }
 import ../share/inches { inch }
-import ../share/template { CabinetSize, Dimension, PanelCount, PanelRule, SideRule, Template }
+import ../share/template {
+  CabinetSize, Dimension, Measure, PanelCount, PanelRule, SideRule, Template,
+}
 import ./state { SavedPlywood, SavedTemplate, State }
 
 export mutation load(_owner: Staff, edit db: State, edit tx: Tx) {
@@ -60,7 +62,7 @@ fn size(width: Int, height: Int, depth: Int) -> CabinetSize {
 }
 
 fn less(dimension: Dimension, eighths: Int) -> SideRule {
-  SideRule { dimension, allowance: inch * eighths / 8 }
+  :measured(Measure { dimension, allowance: inch * eighths / 8 })
 }
 
 fn panel(

@@ -7,7 +7,7 @@ import ../share/template { PanelRule }
 import ./audit { kitchen_plan }
 import ./estimating { boxes, plan_for, sample_catalog }
 import ./plywood { four_by_eight }
-import ./templates { box_template, sized }
+import ./templates { box_template, less, sized }
 import ./quotes
 
 fn saved_plywood(name: Str, price: Price = 80) -> SavedPlywood {
@@ -208,8 +208,8 @@ test "a quote has the day's templates" {
     1 => template.name = "Crate"
     2 => template.panels[1].name = "Tray"
     3 => template.panels[1].count = 2
-    4 => template.panels[1].length.allowance = inch
-    5 => template.panels[1].width.dimension = :height
+    4 => template.panels[1].length = less(:width, inch)
+    5 => template.panels[1].width = less(:height, inch)
     6 => template.panels[1].grain_matters = false
     7 => template.panels[1].plywood_id = "spare"
     else => template.panels.push(PanelRule { ..template.panels[1], id: 4 })

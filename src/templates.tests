@@ -2,13 +2,19 @@ import calls { Seen }
 import test_tabs { BrowserTab, css }
 import server/scenarios { TestClient }
 import ../share/inches { Offset, inch }
-import ../share/template { CabinetSize, Dimension, PanelRule, SideRule }
+import ../share/template {
+  CabinetSize, Dimension, Measure, PanelRule, ShareCount, Shares, SideRule,
+}
 import ./account { joined, signed_in }
 import ./main { play }
 import ./plywood { four_by_eight }
 
 pub fn less(dimension: Dimension, allowance: Offset = 0) -> SideRule {
-  SideRule { dimension, allowance }
+  :measured(Measure { dimension, allowance })
+}
+
+pub fn share(count: ShareCount, dimension: Dimension, allowance: Offset, gap: Offset) -> SideRule {
+  :measured(Measure { dimension, allowance, shares: Shares { count, gap } })
 }
 
 pub fn sized(width: Int, height: Int, depth: Int) -> CabinetSize {
@@ -142,6 +148,90 @@ test "an owner writes a template, and sees each panel's size as they type"
   })
 }
 
+// Opens the editor on a template of one row, Slat, whose length is the height.
+fn start_slats(owner: TestClient) -> BrowserTab {
+  _ = owner.send(Server.plywood.add(four_by_eight("Birch", 80)))
+  tab = owner.open_tab("/templates/new")
+  for (label, typed) in [
+    ("Name", "Slats"), ("Width", "19 5/8"), ("Height", "30"), ("Depth", "12"), ("Panel", "Slat"),
+  ] {
+    tab.type(label, typed)
+  }
+
+  tab
+}
+
+test "an owner gives a row a fixed side and a share, and everyone can read them"
+    with scenarios, test_tabs {
+  play(() => {
+    tab = start_slats(signed_in("owner"))
+    tab.type("Length of the panel", "fixed")
+    expect tab.value("Fixed length") == "" and tab.texts(css("output")) == [""]
+    tab.type("Fixed length", "4 1/2")
+    tab.type("Width of the panel", "width_share")
+    tab.type("Width shares", "20")
+    tab.type("Width gap", "1")
+    expect tab.texts(css("output")) == ["4 1/2 × 1/32 in at the usual size"]
+    tab.type("Width allowance", "1/32")
+    expect tab.texts(css("output")) == ["Nothing is left at the usual size"]
+    tab.type("Width shares", "2")
+    if each(false, true) { tab.reload() }
+    expect tab.texts(css("output")) == ["4 1/2 × 9 9/32 in at the usual size"]
+    expect tab.value("Length of the panel") == "fixed"
+      and tab.value("Width of the panel") == "width_share"
+
+    tab.click("Save template")
+    expect tab.is_visible("1 panel, usually 19 5/8 W × 30 H × 12 D")
+    expect shown_rules(joined("ann").open_tab("/templates"))
+      == ["Birch, along the grain", "fixed 4 1/2 × (one of 2 shares of width − 1/32, gap 1)"]
+  })
+}
+
+test "the editor refuses a side that's outside its limits, and never rounds one"
+    with scenarios, test_tabs {
+  play(() => {
+    owner = signed_in("owner")
+    tab = start_slats(owner)
+    tab.type("Length of the panel", "fixed")
+    tab.type("Fixed length", "240")
+    tab.type("Width of the panel", "width_share")
+    tab.type("Width shares", "2")
+    (label, typed, message) = each(
+      ("Width shares", "1", "Enter from 2 to 20."),
+      ("Width shares", "21", "Enter from 2 to 20."),
+      ("Width gap", "240 1/32", "Enter from 0 to 240 inches."),
+      ("Fixed length", "0", "Enter more than 0 and at most 240 inches."),
+      ("Fixed length", "240 1/32", "Enter more than 0 and at most 240 inches."),
+      ("Fixed length", "3.3", "This must be inches to the nearest 1/32, as in 23 1/4 or 23.25."),
+    )
+
+    tab.type(label, typed)
+    tab.click("Save template")
+    expect tab.texts(css(".field-error")) == [message]
+    expect owner.send(Server.templates.list()).is_empty()
+  })
+}
+
+test "a side that's made plain again keeps nothing of its other kind" with scenarios, test_tabs {
+  play(() => {
+    owner = signed_in("owner")
+    id = stock_shop(owner)
+    edit_template(owner, id, box => {
+      box.panels[0].length = :fixed(inch * 4)
+      box.panels[0].width = share(3, :width, inch, inch / 8)
+    })
+
+    tab = owner.open_tab("/templates/{id}")
+    tab.type("Fixed length", each("4", "nonsense"))
+    tab.type("Width shares", each("3", "nonsense"))
+    tab.type(in_row(1, "> :nth-child(3) select"), "depth")
+    tab.type(in_row(1, "> :nth-child(4) select"), "height")
+    tab.click("Save template")
+    rule = owner.send(Server.templates.one(id)).template.panels[0]
+    expect rule.length == less(:depth) and rule.width == less(:height, inch)
+  })
+}
+
 test "a copy is edited without touching the original, and can't lose every panel"
     with scenarios, test_tabs {
   play(() => {
@@ -184,7 +274,7 @@ test "an owner's edit doesn't undo another's, made while the editor was open"
 
     tab.click("Save template")
     panels = owner.send(Server.templates.one(id)).template.panels
-    expect panels[0].width.allowance == inch * 3 / 4 and panels[1].count == 5
+    expect panels[0].width == less(:depth, inch * 3 / 4) and panels[1].count == 5
   })
 }
 

@@ -56,7 +56,7 @@ def add_template(call):
     """Ten panels of the cabinet's height by its width, which may be turned."""
     plywood = call("plywood/add", plywood={"name": "Birch", "length": "96", "width": "48", "price": 80})
     panel = {"id": 1, "name": "Panel", "count": 10, "plywood_id": plywood, "grain_matters": False,
-             "length": {"dimension": "height"}, "width": {"dimension": "width"}}
+             "length": {"measured": {"dimension": "height"}}, "width": {"measured": {"dimension": "width"}}}
     size = {"width": "10", "height": "10", "depth": "10"}
     return call("templates/add", template={"name": "Stack", "usual_size": size, "panels": [panel]})
 

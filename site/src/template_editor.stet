@@ -4,8 +4,9 @@ import editing { Draft }
 import icons { Icon }
 import router
 import ../../share/catalog { name_of_copy }
+import ../../share/inches { inch }
 import ../../share/template {
-  CabinetSize, Dimension, PanelRule, SideRule, Template, max_panel_rules,
+  CabinetSize, Dimension, Measure, PanelRule, Shares, SideRule, Template, max_panel_rules,
 }
 import ../../src/plywood { ListedPlywood }
 import ../../src/templates
@@ -68,8 +69,8 @@ view EditTemplateScreen(id: Text) at "/templates/{id}" in Shell {
 
 fn start_row(edit rule: Draft<PanelRule>, id: Int, plywoods: [ListedPlywood]) {
   rule.id.set(id)
-  rule.length.set(SideRule { dimension: :height })
-  rule.width.set(SideRule { dimension: :depth })
+  rule.length.set(:measured(Measure { dimension: :height }))
+  rule.width.set(:measured(Measure { dimension: :depth }))
   if plywoods.first() is some(first) { rule.plywood_id.set(first.id) }
 }
 
@@ -150,18 +151,59 @@ view RuleFields(
   </div>
 }
 
+// One select offers every kind of side, so a plain one takes no more presses than any other.
+table SideKind   | label: Str        | dimension: Dimension? | is_share: Bool {
+  width          | "Cabinet width"   | :width                | false
+  height         | "Cabinet height"  | :height               | false
+  depth          | "Cabinet depth"   | :depth                | false
+  width_share    | "Share of width"  | :width                | true
+  height_share   | "Share of height" | :height               | true
+  depth_share    | "Share of depth"  | :depth                | true
+  fixed          | "Fixed length"    | none                  | false
+}
+
+fn kind_of(side: Draft<SideRule>) -> SideKind {
+  if side.fixed.is_on() { return :fixed }
+  (dimension, is_share) = (side.measured.dimension.value(), side.measured.shares.is_on())
+  SideKind.all.first_where(kind => kind.dimension == dimension and kind.is_share == is_share)
+    else panic("each dimension has both kinds")
+}
+
+fn choose_kind(edit side: Draft<SideRule>, kind: SideKind) {
+  dimension = kind.dimension else {
+    // A case can only be chosen with a value, but the length is the owner's to give.
+    side.set(:fixed(inch))
+    editing.enter(edit side.fixed, "")
+    return
+  }
+
+  if side.fixed.is_on() { side.set(:measured(Measure {})) }
+  side.measured.dimension.set(dimension)
+  side.measured.shares.switch(kind.is_share)
+}
+
 view SideFields(edit side: Draft<SideRule>, label: Str) {
-  <div class="side-by-side">
+  live chosen = kind_of(@side)
+
+  <div class="side-rule">
     <label>
       "{label} of the panel"
-      <select value={edit @side.dimension}>
-        for dimension in Dimension.all {
-          <option value={dimension.name}>"Cabinet {dimension.name}"</option>
-        }
+      <select value={@chosen} on.change={choose_kind(edit @side, value)}>
+        for kind in SideKind.all { <option value={kind.name}>{kind.label}</option> }
       </select>
     </label>
-    <InchField label="less" aria-label="{label} allowance" value={edit @side.allowance}/>
+    if @chosen is :fixed {
+      <InchField label="of" aria-label="Fixed {label.lower_ascii()}" value={edit @side.fixed}/>
+    } else {
+      <InchField label="less" aria-label="{label} allowance" value={edit @side.measured.allowance}/>
+    }
+    if @chosen.is_share { <ShareFields shares={edit @side.measured.shares} label={label}/> }
   </div>
+}
+
+view ShareFields(edit shares: Draft<Shares?>, label: Str) {
+  <Field label="Equal shares" aria-label="{label} shares" value={edit @shares.count} inputmode="numeric" required/>
+  <InchField label="Gap" aria-label="{label} gap" value={edit @shares.gap}/>
 }
 
 view SizePreview(length: SideRule?, width: SideRule?, size: CabinetSize?) {

@@ -19,7 +19,9 @@ view TemplatesScreen() at "/templates" in Shell {
   <header>
     <hgroup>
       <h1>"Templates"</h1>
-      <p>"Each side of a panel is the cabinet's width, height or depth, less an allowance."</p>
+      <p>
+        "Each side of a panel is the cabinet's width, height or depth less an allowance, a share of that, or a fixed length."
+      </p>
     </hgroup>
     if @me.is_owner and not @plywoods.is_empty() {
       <a class="button primary" href="/templates/new"><Icon name={icons.plus}/>"New template"</a>

@@ -3,7 +3,7 @@ import locale
 import ../../share/catalog { Dollars }
 import ../../share/inches { Inches }
 import ../../share/sheet { Panel }
-import ../../share/template { CabinetSize, SideRule }
+import ../../share/template { CabinetSize, Measure, Shares, SideRule }
 
 pub fn money(amount: Dollars) -> Text { locale.money(amount, "USD") }
 
@@ -14,10 +14,18 @@ pub fn outside_size(size: CabinetSize) -> Text {
 }
 
 pub fn formula(side: SideRule) -> Text {
-  if side.allowance == 0 {
-    side.dimension.name
-  } else {
-    "({side.dimension.name} − {side.allowance})"
+  match side {
+    :fixed(length) => "fixed {length}"
+    :measured(measure) => measure_formula(measure)
+  }
+}
+
+fn measure_formula(measure: Measure) -> Text {
+  Measure { dimension, allowance, shares } = measure
+  whole: Text = if allowance == 0 { dimension.name } else { "{dimension.name} − {allowance}" }
+  match shares {
+    some(Shares { count, gap }) => "(one of {count} shares of {whole}, gap {gap})"
+    none => if allowance == 0 { whole } else { "({whole})" }
   }
 }
 
