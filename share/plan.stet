@@ -8,7 +8,7 @@ import ./template { CabinetSize }
 // A row of the cut list. `count` is for all of its item's cabinets together.
 pub data Part { panel: Panel, count: Size }
 
-// A line of the job, with the panels that its template gave.
+// A line of the job, with a part for each row of its template that applied.
 pub data Item {
   template_name: Name,
   size: CabinetSize,

@@ -1,7 +1,7 @@
 // A template says which panels a cabinet is made of, whatever its size.
 import server/store
 import ./catalog { Name }
-import ./inches { Inches, Offset, Span }
+import ./inches { Inches, Offset, Span, longest }
 
 pub data CabinetSize { width: Span, height: Span, depth: Span }
 
@@ -18,6 +18,11 @@ pub data Measure { dimension: Dimension = :width, allowance: Offset = 0, shares:
 // One side of a panel either follows the cabinet's size or doesn't.
 pub type SideRule = measured(Measure) | fixed(Span)
 
+// The sizes that a row is for. An end that's left out sets no limit.
+pub data SizeRange { dimension: Dimension = :width, over: Offset? = none, up_to: Span? = none }
+  where over is not none or up_to is not none, "Enter at least one end of the range.",
+    (over else 0) < (up_to else longest), "No size can be in this range."
+
 pub type PanelCount = Int where 1 <= it <= 20, "Enter from 1 to 20."
 
 // If the grain matters, it runs along the panel's length.
@@ -29,6 +34,7 @@ pub data PanelRule {
   length: SideRule,
   width: SideRule,
   grain_matters: Bool = true,
+  only_for: SizeRange? = none,
 }
 
 pub PanelRule is store.Row {
@@ -108,4 +114,26 @@ pub fn Shares.gaps(self) -> Inches { @gap * (@count - 1) }
 // From the start of the first share to the end of the last, in 32nds.
 spec fn Shares.taken_by(self, share: Int) -> Int { share * @count + Int(@gap) * (@count - 1) }
 
-pub fn Template.panel_count(self) -> Int { @panels.sum(rule => rule.count) }
+pub fn SizeRange.has(self, size: CabinetSize) -> Bool {
+  length = size.along(@dimension)
+  if @over is some(over) and length <= over { return false }
+  length <= (@up_to else longest)
+}
+
+pub fn PanelRule.applies_to(self, size: CabinetSize) -> Bool {
+  claim if @only_for is none { result }
+
+  // “Up to” includes its length, and “over” doesn't.
+  claim if @only_for is some(range) {
+    result
+      == ((if range.over is some(over) { size.along(range.dimension) > over })
+        and (if range.up_to is some(up_to) { size.along(range.dimension) <= up_to }))
+  }
+
+  @only_for?.has(size) else true
+}
+
+// At its usual size.
+pub fn Template.panel_count(self) -> Int {
+  @panels.filter(rule => rule.applies_to(@usual_size)).sum(rule => rule.count)
+}

@@ -6,8 +6,8 @@ import ../share/plan { Item, Part, Plan }
 import ../share/sheet { Cut, Panel, Rect, Sheet, trimmed }
 import ../share/template { PanelRule }
 import ./sheet_rules {
-  can_be_made, cuts_give_panels, is_marked, is_right_layout, is_sound, times_drawn, times_left,
-  times_on_bench, times_wanted,
+  can_be_made, cuts_give_panels, is_marked, is_right_layout, is_sound, times_drawn, times_in,
+  times_left, times_on_bench, times_wanted,
 }
 import ./state { SavedJob, State }
 
@@ -23,11 +23,16 @@ fn is_of_cabinet(item: Item, position: Size, cabinet: Cabinet, db: State) -> Boo
   template = db.templates.get(cabinet.template_id)?.template else return false
   item.template_name == template.name
     and (item.size, item.quantity, item.label) == (cabinet.size, cabinet.quantity, cabinet.label)
-    and item.parts.size == template.panels.size
-    and every row, part in item.parts {
-      (part.panel.item, part.panel.row) == (position, row)
-        and is_of_rule(part, template.panels[row], cabinet, db)
-    }
+    and not item.parts.is_empty()
+    and (every row, rule in template.panels {
+      item.parts.count(part => part.panel.row == row)
+        == (if rule.applies_to(cabinet.size) { 1 } else { 0 })
+    })
+    and item.parts.all(part => {
+      part.panel.item == position
+        and template.panels.get(part.panel.row) is some(rule)
+        and is_of_rule(part, rule, cabinet, db)
+    })
 }
 
 fn is_of_rule(part: Part, rule: PanelRule, cabinet: Cabinet, db: State) -> Bool {
@@ -77,10 +82,10 @@ fn has_each_panel_once(plan: Plan) -> Bool {
       }
 
       panel = placed.panel
-      if panel.item >= items.size or panel.row >= items[panel.item].parts.size { return false }
-      edit part = items[panel.item].parts[panel.row]
-      if part.panel != panel or part.count == 0 { return false }
-      part.count -= 1
+      if panel.item >= items.size { return false }
+      edit parts = items[panel.item].parts
+      at = parts.find_where(part => part.panel == panel and part.count > 0) else return false
+      parts[at].count -= 1
     }
   }
 
@@ -89,8 +94,7 @@ fn has_each_panel_once(plan: Plan) -> Bool {
 
 spec fn times_at_mark(items: [Item], panel: Panel) -> Int {
   item = items.get(panel.item) else return 0
-  part = item.parts.get(panel.row) else return 0
-  if part.panel == panel { part.count } else { 0 }
+  times_in(item.parts, panel)
 }
 
 proof fn marks_are_enough(items: [Item]) {

@@ -7,7 +7,8 @@ import ../share/sheet { Panel, trimmed }
 import ../share/template { CabinetSize, Measure, PanelRule, SideRule, Template }
 import ./packing { fits_on_sheet, lay_out }
 import ./sheet_rules {
-  cuts_give_panels, is_largest_first, is_sound, is_thrifty, times_drawn, times_in, times_wanted,
+  cuts_give_panels, is_largest_first, is_sound, is_thrifty, one_if, times_drawn, times_in,
+  times_wanted,
 }
 
 // All that an estimate depends on, besides its cabinets. The maps go by id.
@@ -94,7 +95,10 @@ pub spec fn can_be_priced(cabinets: [Cabinet], catalog: Catalog) -> Bool {
 
 spec fn can_be_cut(cabinet: Cabinet, catalog: Catalog) -> Bool {
   catalog.templates.get(cabinet.template_id) is some(template)
-    and every rule in template.panels { gives_panel(rule, cabinet.size, catalog) }
+    and (any rule in template.panels { rule.applies_to(cabinet.size) })
+    and every rule in template.panels {
+      if rule.applies_to(cabinet.size) { gives_panel(rule, cabinet.size, catalog) }
+    }
 }
 
 // The allowances leave something, and it fits on a trimmed sheet in a way that its grain allows.
@@ -110,7 +114,11 @@ spec fn gives_panel(rule: PanelRule, size: CabinetSize, catalog: Catalog) -> Boo
 
 spec fn panels_in(cabinet: Cabinet, catalog: Catalog) -> Int {
   template = catalog.templates.get(cabinet.template_id) else return 0
-  template.panels.sum(rule => rule.count * cabinet.quantity)
+  template.panels.sum(rule => if rule.applies_to(cabinet.size) {
+    rule.count * cabinet.quantity
+  } else {
+    0
+  })
 }
 
 spec fn is_item_for(item: Item, position: Int, cabinet: Cabinet, catalog: Catalog) -> Bool {
@@ -119,11 +127,14 @@ spec fn is_item_for(item: Item, position: Int, cabinet: Cabinet, catalog: Catalo
     and item.label == cabinet.label
     and item.size == cabinet.size
     and item.quantity == cabinet.quantity
-    and item.parts.size == template.panels.size
-    and every row, part in item.parts {
+    and not item.parts.is_empty()
+    and (every row, rule in template.panels {
+      item.parts.count(part => part.panel.row == row) == one_if(rule.applies_to(cabinet.size))
+    })
+    and every part in item.parts {
       part.panel.item == position
-        and part.panel.row == row
-        and follows_rule(part, template.panels[row], cabinet, catalog)
+        and template.panels.get(part.panel.row) is some(rule)
+        and follows_rule(part, rule, cabinet, catalog)
     }
 }
 
@@ -161,7 +172,7 @@ fn panels_of(items: [Item]) -> List<Panel> {
   panels
 }
 
-// Fails if one of the cabinet's panels can't be cut.
+// Fails if the cabinet has no panels, or one that can't be cut.
 pub fn item_for(position: Size, cabinet: Cabinet, catalog: Catalog) -> Item {
   claim succeeds == can_be_cut(cabinet, catalog)
   claim if succeeds { is_item_for(result, position, cabinet, catalog) }
@@ -169,8 +180,13 @@ pub fn item_for(position: Size, cabinet: Cabinet, catalog: Catalog) -> Item {
   template = catalog.template(cabinet.template_id)
   var parts = List<Part>()
   for row, rule in template.panels {
+    if not rule.applies_to(cabinet.size) { continue }
     panel = panel_for(position, row, rule, cabinet, catalog)
     parts.push(Part { panel, count: rule.count * cabinet.quantity })
+  }
+
+  if parts.is_empty() {
+    fail Problem { reason: "“{template.name}” has no panels at this size." }
   }
 
   Cabinet { size, quantity, label, .. } = cabinet

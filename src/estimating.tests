@@ -1,6 +1,8 @@
 import ../share/inches { inch }
 import ../share/job { Quantity }
 import ../share/plan { percent_used }
+import ../share/template { SizeRange }
+import ./audit { can_be_built }
 import ./plywood { four_by_eight }
 import ./templates { box_template, less, share, sized }
 
@@ -123,6 +125,19 @@ test "a share may be as small as 1/32, and a cabinet that leaves less says which
   expect plan_for([boxes(1, CabinetSize { ..least, width })], catalog) fails Problem {
     reason: "“Slat” can't be cut, since each of its 20 shares is less than 1/32 in. It needs a width of at least 19 5/8 in.",
   }
+}
+
+test "a row that doesn't apply isn't checked or counted, and the others keep their letters" {
+  var catalog = sample_catalog(), template = box_template()
+  template.panels[1].only_for = SizeRange { dimension: :height, up_to: inch * 30 }
+  template.panels[1].length = each(less(:width, inch * 50), :fixed(inch * 200))
+  template.panels[1].count = 20
+  catalog.templates["box"] = template
+  plan = plan_for([boxes(99, sized(30, 36, 24))], catalog)
+  expect plan.items[0].parts.map(it => (it.panel.row, it.panel.name[..]))
+    == [(0, "Side"), (2, "Back")]
+  expect plan.panel_count() == 297 and can_be_built(plan)
+  expect plan_for([boxes(1, sized(30, 30, 24))], catalog) fails Problem { .. }
 }
 
 test "a job may have 2,000 panels and no more" {

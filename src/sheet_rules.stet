@@ -88,10 +88,10 @@ pub spec fn times_wanted(items: [Item], panel: Panel) -> Int {
   items.sum(item => times_in(item.parts, panel))
 }
 
-// Each panel's mark leads to its own row of the cut list.
+// Each panel's mark leads to its own line of the job.
 pub spec fn is_marked(items: [Item]) -> Bool {
   every i, item in items {
-    every row, part in item.parts { part.panel.item == i and part.panel.row == row }
+    every part in item.parts { part.panel.item == i }
   }
 }
 

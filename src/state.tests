@@ -3,7 +3,7 @@
 import ../share/inches { inch }
 import ../share/catalog { Price, Saw }
 import ../share/job { Cabinet }
-import ../share/template { PanelRule }
+import ../share/template { PanelRule, SizeRange }
 import ./audit { kitchen_plan }
 import ./estimating { boxes, plan_for, sample_catalog }
 import ./plywood { four_by_eight }
@@ -204,7 +204,7 @@ test "a quote has the day's prices and saw" {
 
 test "a quote has the day's templates" {
   var template = box_template()
-  match each(1..=8) {
+  match each(1..=9) {
     1 => template.name = "Crate"
     2 => template.panels[1].name = "Tray"
     3 => template.panels[1].count = 2
@@ -212,6 +212,7 @@ test "a quote has the day's templates" {
     5 => template.panels[1].width = less(:height, inch)
     6 => template.panels[1].grain_matters = false
     7 => template.panels[1].plywood_id = "spare"
+    8 => template.panels[1].only_for = SizeRange { over: inch * 30 }
     else => template.panels.push(PanelRule { ..template.panels[1], id: 4 })
   }
 

@@ -111,6 +111,8 @@ test "an estimator can't write, edit or retire a template" with scenarios {
 
 fn in_row(number: Int, selector: Str) -> Text { css("[aria-label='Panel {number}'] {selector}") }
 
+fn grain_box(number: Int) -> Text { in_row(number, ".rule-foot > :first-child input") }
+
 fn shown_rules(tab: BrowserTab) -> List<Text> { tab.texts(css(".template li small, .formula")) }
 
 test "an owner writes a template, and sees each panel's size as they type"
@@ -135,7 +137,7 @@ test "an owner writes a template, and sees each panel's size as they type"
     tab.type(in_row(2, "[placeholder=Side]"), "Floor")
     tab.type(in_row(2, "> :nth-child(3) select"), "width")
     tab.type(in_row(2, "[aria-label='Length allowance']"), "1.5")
-    tab.click(in_row(2, "[type=checkbox]"))
+    tab.click(grain_box(2))
     expect tab.texts(css("output"))
       == ["34 1/2 × 23 1/4 in at the usual size", "28 1/2 × 24 in at the usual size"]
 
@@ -232,6 +234,58 @@ test "a side that's made plain again keeps nothing of its other kind" with scena
   })
 }
 
+test "an owner limits a row to some sizes, and sees whether the usual size has it"
+    with scenarios, test_tabs {
+  play(() => {
+    tab = start_slats(signed_in("owner"))
+    tab.click("Only for some sizes")
+    tab.type("Limited by", "depth")
+    tab.type("Up to", "12")
+    expect tab.texts(css("output")) == ["30 × 12 in at the usual size"]
+    tab.type("Up to", "18")
+    tab.type("Over", "12")
+    if each(false, true) { tab.reload() }
+    expect tab.texts(css("output")) == ["Left out at the usual size"]
+
+    tab.click("Save template")
+    expect tab.is_visible("0 panels, usually 19 5/8 W × 30 H × 12 D")
+    expect shown_rules(joined("ann").open_tab("/templates"))
+      == ["Birch, along the grain", "Only for a depth over 12 and up to 18", "height × depth"]
+
+    tab.click("Edit Slats")
+    tab.click("Only for some sizes")
+    tab.click("Save template")
+    expect tab.is_visible("1 panel, usually 19 5/8 W × 30 H × 12 D") and shown_rules(tab).size == 2
+  })
+}
+
+test "the editor refuses a range that no size can be in, or that has no end"
+    with scenarios, test_tabs {
+  play(() => {
+    owner = signed_in("owner")
+    tab = start_slats(owner)
+    (over, up_to, message) = each(
+      ("18", "18", "No size can be in this range."),
+      ("18", "12", "No size can be in this range."),
+      ("240", "", "No size can be in this range."),
+      ("", "0", "Enter more than 0 and at most 240 inches."),
+      ("", "", "Enter at least one end of the range."),
+    )
+
+    tab.click("Only for some sizes")
+    tab.type("Over", over)
+    tab.type("Up to", up_to)
+    tab.click("Save template")
+    expect tab.texts(in_row(1, ".field-error")) == [message]
+    expect owner.send(Server.templates.list()).is_empty()
+
+    tab.type("Over", "18")
+    tab.type("Up to", "18 1/32")
+    tab.click("Save template")
+    expect tab.is_visible("Only for a width over 18 and up to 18 1/32")
+  })
+}
+
 test "a copy is edited without touching the original, and can't lose every panel"
     with scenarios, test_tabs {
   play(() => {
@@ -290,7 +344,7 @@ test "a template that's half written is still there after a look at the plywood,
     tab.click("Add a panel")
     tab.type(in_row(4, "[placeholder=Side]"), "Floor")
     tab.type(in_row(4, "[aria-label='Length allowance']"), "1 1/2")
-    tab.click(in_row(4, "[type=checkbox]"))
+    tab.click(grain_box(4))
     if each(true, false) {
       tab.click(css("nav a", text: "Plywood"))
       tab.back()

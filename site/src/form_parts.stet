@@ -23,10 +23,10 @@ pub view FormButtons(save: Str, on.cancel) {
 pub view Field(label: Str, ...input) {<div><label>{label} <input .../></label></div>}
 
 // A field for a length. The style sheet writes its unit, so that the label is just its name.
-pub view InchField(label: Str, ...input) {
+pub view InchField(label: Str, is_required: Bool = true, ...input) {
   <div>
     <label>
-      {label} <span class="input inches"><input autocomplete="off" required .../></span>
+      {label} <span class="input inches"><input autocomplete="off" required={is_required} .../></span>
     </label>
   </div>
 }

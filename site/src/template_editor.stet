@@ -6,7 +6,7 @@ import router
 import ../../share/catalog { name_of_copy }
 import ../../share/inches { inch }
 import ../../share/template {
-  CabinetSize, Dimension, Measure, PanelRule, Shares, SideRule, Template, max_panel_rules,
+  CabinetSize, Dimension, Measure, PanelRule, Shares, SideRule, SizeRange, Template, max_panel_rules,
 }
 import ../../src/plywood { ListedPlywood }
 import ../../src/templates
@@ -138,7 +138,9 @@ view RuleFields(
         <input type="checkbox" checked={edit @rule.grain_matters}/>
         "The grain has to run along its length"
       </label>
-      <SizePreview length={@rule.length.value()} width={@rule.width.value()} size={size}/>
+      <label><input type="checkbox" checked={edit @rule.only_for}/>"Only for some sizes"</label>
+      if @rule.only_for.is_on() { <RangeFields range={edit @rule.only_for}/> }
+      <SizePreview rule={@rule} size={size}/>
       <button
         type="button"
         class="ghost icon small"
@@ -206,14 +208,33 @@ view ShareFields(edit shares: Draft<Shares?>, label: Str) {
   <InchField label="Gap" aria-label="{label} gap" value={edit @shares.gap}/>
 }
 
-view SizePreview(length: SideRule?, width: SideRule?, size: CabinetSize?) {
+view RangeFields(edit range: Draft<SizeRange?>) {
+  <div class="size-range" form-part={edit @range}>
+    <label>
+      "Limited by"
+      <select value={edit @range.dimension}>
+        for dimension in Dimension.all {
+          <option value={dimension.name}>"Cabinet {dimension.name}"</option>
+        }
+      </select>
+    </label>
+    <InchField label="Over" value={edit @range.over} is_required={false}/>
+    <InchField label="Up to" value={edit @range.up_to} is_required={false}/>
+  </div>
+}
+
+view SizePreview(rule: Draft<PanelRule>, size: CabinetSize?) {
   <output class="end muted">
-    if (length, width, size) is (some(length_rule), some(width_rule), some(usual)) {
-      (long, wide) = (length_rule.applied_to(usual), width_rule.applied_to(usual))
-      if long > 0 and wide > 0 {
-        "{by(long, wide)} at the usual size"
-      } else {
-        <span class="danger">"Nothing is left at the usual size"</span>
+    if size is some(usual) {
+      if rule.only_for.value() is some(range) and not range.has(usual) {
+        "Left out at the usual size"
+      } else if (rule.length.value(), rule.width.value()) is (some(length), some(width)) {
+        (long, wide) = (length.applied_to(usual), width.applied_to(usual))
+        if long > 0 and wide > 0 {
+          "{by(long, wide)} at the usual size"
+        } else {
+          <span class="danger">"Nothing is left at the usual size"</span>
+        }
       }
     }
   </output>

@@ -8,7 +8,7 @@ import ../../src/templates { ListedTemplate }
 import ./cabinet_sketch { CabinetSketch }
 import ./first_steps { FirstSteps }
 import ./layout { Shell }
-import ./wording { formula, outside_size }
+import ./wording { formula, outside_size, sizes_in }
 
 view TemplatesScreen() at "/templates" in Shell {
   live me = await Server.account.me()
@@ -78,7 +78,10 @@ view RuleRow(rule: PanelRule, plywoods: [ListedPlywood]) {
   grain = if rule.grain_matters { "along the grain" } else { "may be turned" }
 
   <li>
-    <div>"{rule.count} × {rule.name}"<small>"{plywood_name}, {grain}"</small></div>
+    <div>
+      "{rule.count} × {rule.name}"<small>"{plywood_name}, {grain}"</small>
+      if rule.only_for is some(range) { <small>"Only for {sizes_in(range)}"</small> }
+    </div>
     <span class="formula">"{formula(rule.length)} × {formula(rule.width)}"</span>
   </li>
 }

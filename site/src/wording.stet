@@ -3,7 +3,7 @@ import locale
 import ../../share/catalog { Dollars }
 import ../../share/inches { Inches }
 import ../../share/sheet { Panel }
-import ../../share/template { CabinetSize, Measure, Shares, SideRule }
+import ../../share/template { CabinetSize, Measure, Shares, SideRule, SizeRange }
 
 pub fn money(amount: Dollars) -> Text { locale.money(amount, "USD") }
 
@@ -27,6 +27,14 @@ fn measure_formula(measure: Measure) -> Text {
     some(Shares { count, gap }) => "(one of {count} shares of {whole}, gap {gap})"
     none => if allowance == 0 { whole } else { "({whole})" }
   }
+}
+
+// As in “a width over 12 and up to 18”.
+pub fn sizes_in(range: SizeRange) -> Text {
+  var ends = List<Text>()
+  if range.over is some(over) { ends.push("over {over}") }
+  if range.up_to is some(up_to) { ends.push("up to {up_to}") }
+  "a {range.dimension.name} {ends.join(" and ")}"
 }
 
 pub fn sheet_count(count: Int) -> Text { count.with_noun("sheet", "sheets") }
