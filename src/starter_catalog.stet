@@ -4,7 +4,8 @@ import server/backend { Staff, Tx }
 import ../share/catalog { Name, Plywood, Price }
 import ../share/inches { inch }
 import ../share/template {
-  CabinetSize, Dimension, Measure, PanelCount, PanelRule, SideRule, Template,
+  CabinetSize, Dimension, Measure, PanelCount, PanelRule, ShareCount, Shares, SideRule, SizeRange,
+  Template,
 }
 import ./state { SavedPlywood, SavedTemplate, State }
 
@@ -28,7 +29,7 @@ fn add_plywood(edit db: State, edit tx: Tx, name: Name, price: Price) -> Text {
   id
 }
 
-// These are frameless boxes, with a slab door and a back that sits in a groove.
+// These are frameless boxes, with slab fronts and a back that sits in a groove.
 fn templates(maple: Str, backer: Str, walnut: Str) -> List<Template> {
   sides = panel("Side", 2, maple, less(:height, 0), less(:depth, 6))
   ends = panel("Top or bottom", 2, maple, less(:width, 12), less(:depth, 6))
@@ -43,12 +44,29 @@ fn templates(maple: Str, backer: Str, walnut: Str) -> List<Template> {
     PanelRule { ..back, grain_matters: true },
   ]
 
+  stretchers = panel("Stretcher", 2, maple, less(:width, 12), :fixed(inch * 4))
+  doors = [
+    PanelRule { ..door, only_for: SizeRange { dimension: :width, up_to: inch * 24 } },
+    PanelRule {
+      ..panel("Paired door", 2, walnut, less(:height, 1), front_share(2, :width)),
+      only_for: SizeRange { dimension: :width, over: inch * 24 },
+    },
+  ]
+  drawers = [
+    panel("Front", 3, walnut, front_share(3, :height), less(:width, 1)),
+    panel("Drawer side", 6, maple, less(:depth, 24), :fixed(inch * 6)),
+    panel("Drawer end", 6, maple, less(:width, 32), :fixed(inch * 6)),
+    turnable(panel("Drawer bottom", 3, backer, less(:depth, 32), less(:width, 28))),
+  ]
+
   [
     numbered("Base cabinet", size(18, 30, 24), [sides, turnable(ends), shelf, back, door]),
     numbered("Sink base", size(24, 30, 24), [sides, bottom, back, door]),
     numbered("Wall cabinet", size(18, 30, 12), [sides, ends, times(2, shelf), back, door]),
     numbered("Tall pantry", size(18, 84, 24), [sides, turnable(ends), times(5, shelf), back, door]),
     numbered("Open bookcase", size(30, 72, 11), open_box),
+    numbered("Door base", size(30, 30, 24), [sides, bottom, stretchers] + doors + [shelf, back]),
+    numbered("Drawer base", size(18, 30, 24), [sides, bottom, stretchers] + drawers + [back]),
   ]
 }
 
@@ -63,6 +81,11 @@ fn size(width: Int, height: Int, depth: Int) -> CabinetSize {
 
 fn less(dimension: Dimension, eighths: Int) -> SideRule {
   :measured(Measure { dimension, allowance: inch * eighths / 8 })
+}
+
+// Fronts are 1/8 apart, and together 1/8 short of the cabinet.
+fn front_share(count: ShareCount, dimension: Dimension) -> SideRule {
+  :measured(Measure { dimension, allowance: inch / 8, shares: Shares { count, gap: inch / 8 } })
 }
 
 fn panel(

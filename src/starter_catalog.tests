@@ -2,8 +2,10 @@ import random
 import test_tabs { css }
 import server/scenarios { TestClient }
 import ../share/catalog { Saw }
+import ../share/inches { Span }
 import ../share/job { Cabinet, JobDetails, Quantity }
 import ./account { joined, signed_in }
+import ./audit { can_be_built }
 import ./estimating { Catalog, plan_for }
 import ./main { play }
 import ./plain_packer { fewest_by_chance, fewest_of_first_release }
@@ -64,6 +66,148 @@ test "a wide door takes one end of the walnut, and two more lie side by side in 
     == ["35 7/8 x 32 7/8 at 0, 0", "29 7/8 x 26 7/8 at 36, 0", "35 7/8 x 20 7/8 at 36, 27"]
 }
 
+pub fn door_base(width: Span, quantity: Quantity = 1) -> Cabinet {
+  Cabinet { template_id: "Door base", size: CabinetSize { ..size(1, 30, 24), width }, quantity }
+}
+
+// The charges follow the order of the rows, and these templates have their backs last.
+const walnut_second = "1 of 3/4 maple, 1 of 3/4 walnut, 1 of 1/4 maple: 298.00"
+
+// Its cut list, with each row's letter.
+fn cut_list(cabinet: Cabinet) -> List<Text> {
+  plan = plan_for([cabinet], starter_set()) catch problem { return [problem.reason] }
+  expect can_be_built(plan)
+  plan.items[0].parts.map(part => {
+    panel = part.panel
+    "{Char(u8(Int('A') + panel.row))} {part.count} {panel.name} {panel.length} x {panel.width}"
+  })
+}
+
+test "a door base that's 30 wide has stretchers and a pair of doors, and no row D" {
+  expect cut_list(door_base(inch * 30)) == [
+    "A 2 Side 30 x 23 1/4",
+    "B 1 Bottom 28 1/2 x 23 1/4",
+    "C 2 Stretcher 28 1/2 x 4",
+    "E 2 Paired door 29 7/8 x 14 7/8",
+    "F 1 Shelf 28 3/8 x 22",
+    "G 1 Back 29 x 29",
+  ]
+  expect price_of([door_base(inch * 30)]) == walnut_second
+}
+
+test "a door base has one door up to a width of 24, and a pair over it" {
+  (width, doors) = each(
+    (inch * 24, "D 1 Door 29 7/8 x 23 7/8"),
+    (inch * 24 + inch / 32, "E 2 Paired door 29 7/8 x 11 7/8"),
+    (inch * 60, "E 2 Paired door 29 7/8 x 29 7/8"),
+  )
+
+  rows = cut_list(door_base(width))
+  expect rows.size == 6 and rows[3] == doors
+}
+
+test "a door base gets a price though its single door would fit no sheet" {
+  expect price_of([door_base(inch * 60)]).ends_with(": 390.00")
+}
+
+test "a drawer base's fronts share its height, rounded down, and its drawers don't change" {
+  usual = Cabinet { template_id: "Drawer base", size: size(18, 30, 24) }
+  expect cut_list(usual) == [
+    "A 2 Side 30 x 23 1/4",
+    "B 1 Bottom 16 1/2 x 23 1/4",
+    "C 2 Stretcher 16 1/2 x 4",
+    "D 3 Front 9 7/8 x 17 7/8",
+    "E 6 Drawer side 21 x 6",
+    "F 6 Drawer end 14 x 6",
+    "G 3 Drawer bottom 20 x 14 1/2",
+    "H 1 Back 29 x 17",
+  ]
+  expect price_of([usual]) == walnut_second
+  expect cut_list(Cabinet { ..usual, size: size(18, 31, 24) })[3..5]
+    == ["D 3 Front 10 3/16 x 17 7/8", "E 6 Drawer side 21 x 6"]
+}
+
+test "everyone can read the rows of the door base and the drawer base" with scenarios, test_tabs {
+  play(() => {
+    signed_in("owner").send(Server.starter_catalog.load())
+    tab = joined("ann").open_tab("/templates")
+    expect tab.texts(css(".template hgroup p"))[5..]
+      == ["9 panels, usually 30 W × 30 H × 24 D", "24 panels, usually 18 W × 30 H × 24 D"]
+    carcass: List<Text> = [
+      "3/4 maple, along the grain", "height × (depth − 3/4)",
+      "3/4 maple, may be turned", "(width − 1 1/2) × (depth − 3/4)",
+      "3/4 maple, along the grain", "(width − 1 1/2) × fixed 4",
+    ]
+    back: List<Text> = ["1/4 maple, may be turned", "(height − 1) × (width − 1)"]
+    doors: List<Text> = [
+      "3/4 walnut, along the grain",
+      "Only for a width up to 24",
+      "(height − 1/8) × (width − 1/8)",
+      "3/4 walnut, along the grain",
+      "Only for a width over 24",
+      "(height − 1/8) × (one of 2 shares of width − 1/8, gap 1/8)",
+      "3/4 maple, may be turned",
+      "(width − 1 5/8) × (depth − 2)",
+    ]
+    drawers: List<Text> = [
+      "3/4 walnut, along the grain",
+      "(one of 3 shares of height − 1/8, gap 1/8) × (width − 1/8)",
+      "3/4 maple, along the grain",
+      "(depth − 3) × fixed 6",
+      "3/4 maple, along the grain",
+      "(width − 4) × fixed 6",
+      "1/4 maple, may be turned",
+      "(depth − 4) × (width − 3 1/2)",
+    ]
+    expect tab.texts(css(".template:nth-child(6) :is(li small, .formula)"))
+      == carcass + doors + back
+    expect tab.texts(css(".template:nth-child(7) :is(li small, .formula)"))
+      == carcass + drawers + back
+  })
+}
+
+// Loads the starter set, and returns the id of the estimator's job of one door base, 30 wide.
+pub fn add_door_base(owner: TestClient, estimator: TestClient) -> Text {
+  owner.send(Server.starter_catalog.load())
+  template_id = copy owner.send(Server.templates.list())[5].id
+  id = estimator.send(Server.jobs.add(JobDetails { customer: "Ruiz", title: "Kitchen" }))
+  estimator.send(Server.cabinets.add(id, Cabinet { ..door_base(inch * 30), template_id }))
+  id
+}
+
+test "a cabinet that gets no panel is saved and says so, and its job has no price"
+    with scenarios, test_tabs {
+  play(() => {
+    owner = signed_in("owner")
+    id = add_door_base(owner, owner)
+    face = PanelRule {
+      ..panel(
+        "Face",
+        1,
+        owner.send(Server.plywood.list())[0].id,
+        less(:height, 0),
+        less(:width, 0),
+      ),
+      only_for: SizeRange { dimension: :width, over: inch * 12, up_to: inch * 18 },
+    }
+
+    template_id = owner.send(Server.templates.add(numbered("Narrow", size(18, 30, 12), [face])))
+    tab = owner.open_tab("/jobs/{id}")
+    tab.type("Template", template_id)
+    tab.click("Add cabinet")
+    tab.click("Panels (10)")
+    expect tab.texts(css("tbody tr > :first-child")) == ["1A", "1B", "1C", "1E", "1F", "1G", "2A"]
+
+    tab.click("Edit cabinet 2")
+    tab.type(css("dialog .side-by-side > :first-child input"), each("12", "18 1/32"))
+    tab.click("Save")
+    expect tab.texts(css(".cabinets li:nth-child(2) .danger"))
+      == ["“Narrow” has no panels at this size."]
+    expect tab.is_visible("There's no price, since cabinet 2 can't be cut.")
+    expect tab.count(css(".total")) == 0 and not tab.is_visible("Issue quote")
+  })
+}
+
 test "an owner loads the starter set into an empty shop, and only once" with scenarios, test_tabs {
   play(() => {
     (owner, ann) = (signed_in("owner"), joined("ann"))
@@ -72,14 +216,17 @@ test "an owner loads the starter set into an empty shop, and only once" with sce
 
     tab = owner.open_tab("/templates")
     tab.click("Load a starter set")
-    expect tab.texts(css(".template h3"))
-      == ["Base cabinet", "Sink base", "Wall cabinet", "Tall pantry", "Open bookcase"]
+    expect tab.texts(css(".template h3")) == [
+      "Base cabinet", "Sink base", "Wall cabinet", "Tall pantry", "Open bookcase", "Door base",
+      "Drawer base",
+    ]
     expect owner.send(Server.starter_catalog.load()) fails e and e.kind is :invalid
   })
 }
 
-fn drawn_kitchen(edit rng: random.Rng) -> List<Cabinet> {
-  kinds = templates("maple", "backer", "walnut")
+// Its cabinets are of the starter set's first `kind_count` templates.
+fn drawn_kitchen(edit rng: random.Rng, kind_count: Size) -> List<Cabinet> {
+  kinds = templates("maple", "backer", "walnut")[..kind_count]
   List.filled_by(rng.between(2, 6), _ => {
     kind = rng.choice(kinds) else never
     width = inch * 3 * rng.between(4, 12)
@@ -95,7 +242,7 @@ fn drawn_kitchen(edit rng: random.Rng) -> List<Cabinet> {
 test "300 more tries find no cheaper layout for a kitchen" {
   set_time_limit(2m)
   var rng = random.new(each(0..100))
-  plan = plan_for(drawn_kitchen(edit rng), starter_set())
+  plan = plan_for(drawn_kitchen(edit rng, 5), starter_set())
   parts = plan.items.flat_map(item => item.parts)
   for charge in plan.charges() {
     panels = parts
@@ -109,7 +256,7 @@ test "300 more tries find no cheaper layout for a kitchen" {
 test "a kitchen costs the same, in whatever order its cabinets are listed" {
   set_time_limit(2m)
   var rng = random.new(each(0..100))
-  cabinets = drawn_kitchen(edit rng)
+  cabinets = drawn_kitchen(edit rng, each(5, 7))
   var shuffled = copy cabinets
   rng.shuffle(edit shuffled)
   expect plan_for(shuffled, starter_set()).total == plan_for(cabinets, starter_set()).total

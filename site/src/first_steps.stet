@@ -13,7 +13,7 @@ view Advice(is_owner: Bool) {
   <h2>"The shop isn't set up yet"</h2>
   if is_owner {
     <p>
-      "Quotes need plywood and templates. Load three plywoods and five cabinets to adjust, or begin with your own."
+      "Quotes need plywood and templates. Load three plywoods and seven cabinets to adjust, or begin with your own."
     </p>
     <div class="row">
       <button class="primary" on.click={await Server.starter_catalog.load()}>
