@@ -1,5 +1,7 @@
 // A job as it would be cut and priced. A plan has its own copy of everything that it was made from,
 // so nothing that changes later can reach it.
+import json { Json }
+import server/store
 import ./catalog { Dollars, Name, Plywood, Saw }
 import ./job { Label, Quantity }
 import ./sheet { Panel, Sheet, area }
@@ -8,14 +10,19 @@ import ./template { CabinetSize }
 // A row of the cut list. `count` is for all of its item's cabinets together.
 pub data Part { panel: Panel, count: Size }
 
-// A line of the job, with a part for each row of its template that applied.
+// A line of the job. A cabinet has its template's name, and a part for each row that applied. A
+// loose panel has its own name, no size, and one part.
 pub data Item {
-  template_name: Name,
-  size: CabinetSize,
+  name: Name,
+  size: CabinetSize?,
   quantity: Quantity,
   label: Label,
   parts: List<Part>,
 }
+
+// Issued quotes were saved under this name, and their fingerprints are of JSON that has it.
+pub Item is Json { name as "template_name" }
+pub Item is store.Row { name as "template_name" }
 
 pub data Plan { saw: Saw, items: List<Item>, sheets: List<Sheet>, total: Dollars }
 

@@ -3,7 +3,8 @@
 import ./catalog { Name, Plywood, Saw }
 import ./inches { Inches, Offset, Span }
 
-// `item` is the position of its cabinet in the job, and `row` that of its rule in the template.
+// `item` is the position of its line in the job, and `row` that of its rule in the template. A
+// loose panel's row is 0.
 pub data Panel {
   item: Size,
   row: Size,

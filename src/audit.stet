@@ -1,7 +1,7 @@
 // Checks a finished plan as the person at the saw would, knowing nothing of how it was made.
 // `State.rules` asks this of each new quote, so no later code can save a wrong one.
 import ../share/catalog { Saw }
-import ../share/job { Cabinet }
+import ../share/job { Cabinet, Entry, LoosePanel }
 import ../share/plan { Item, Part, Plan }
 import ../share/sheet { Cut, Panel, Rect, Sheet, trimmed }
 import ../share/template { PanelRule }
@@ -11,27 +11,45 @@ import ./sheet_rules {
 }
 import ./state { SavedJob, State }
 
-// Whether the cut list is that of the job's cabinets, by the saved templates, plywood and saw.
+// Whether the cut list is that of the job's lines, by the saved templates, plywood and saw.
 pub fn is_for_job(plan: Plan, job: SavedJob, db: State) -> Bool {
   plan.saw == db.shop.saw
     and not plan.items.is_empty()
     and plan.items.size == job.lines.size
-    and every i, item in plan.items { is_of_cabinet(item, i, job.lines[i].cabinet, db) }
+    and every i, item in plan.items { is_of_entry(item, i, job.lines[i].entry, db) }
 }
 
-fn is_of_cabinet(item: Item, position: Size, cabinet: Cabinet, db: State) -> Bool {
+fn is_of_entry(item: Item, position: Size, entry: Entry, db: State) -> Bool {
+  item.parts.all(part => part.panel.item == position) and match entry {
+    :cabinet(cabinet) => is_of_cabinet(item, cabinet, db)
+    :loose(loose) => is_of_loose_panel(item, loose, db)
+  }
+}
+
+fn is_of_loose_panel(item: Item, loose: LoosePanel, db: State) -> Bool {
+  [Part { panel, count }] = item.parts else return false
+  (item.name, item.quantity) == (loose.name, loose.quantity)
+    and item.size is none
+    and item.label.is_empty()
+    and count == loose.quantity
+    and panel.row == 0
+    and (panel.name, panel.grain_matters) == (loose.name, loose.grain_matters)
+    and (panel.length, panel.width) == (loose.length, loose.width)
+    and db.plywoods.get(loose.plywood_id)?.plywood == panel.plywood
+}
+
+fn is_of_cabinet(item: Item, cabinet: Cabinet, db: State) -> Bool {
   template = db.templates.get(cabinet.template_id)?.template else return false
-  item.template_name == template.name
-    and (item.size, item.quantity, item.label) == (cabinet.size, cabinet.quantity, cabinet.label)
+  item.name == template.name
+    and item.size == cabinet.size
+    and (item.quantity, item.label) == (cabinet.quantity, cabinet.label)
     and not item.parts.is_empty()
     and (every row, rule in template.panels {
       item.parts.count(part => part.panel.row == row)
         == (if rule.applies_to(cabinet.size) { 1 } else { 0 })
     })
     and item.parts.all(part => {
-      part.panel.item == position
-        and template.panels.get(part.panel.row) is some(rule)
-        and is_of_rule(part, rule, cabinet, db)
+      template.panels.get(part.panel.row) is some(rule) and is_of_rule(part, rule, cabinet, db)
     })
 }
 

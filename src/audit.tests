@@ -1,11 +1,11 @@
 import ../share/inches { Inches, inch }
-import ./estimating { DrawnBox, boxes, cabinets_of, plan_for, sample_catalog }
+import ./estimating { DrawnBox, boxes, cabinets_of, plan_of, sample_catalog }
 import ./packing { DrawnPanel, lay_out, panels_of }
 import ./templates { sized }
 
 // Its first sheet has two sides above three shelves, and its last has the backs. It costs $270.
 pub fn kitchen_plan() -> Plan {
-  plan_for([boxes(3, sized(30, 36, 24))], sample_catalog()) catch _ { panic("it can be cut") }
+  plan_of([boxes(3, sized(30, 36, 24))], sample_catalog()) catch _ { panic("it can be cut") }
 }
 
 fn passes_after(spoil: fn(edit Plan)) -> Bool {
@@ -15,7 +15,7 @@ fn passes_after(spoil: fn(edit Plan)) -> Bool {
 }
 
 test "every estimate passes" (drawn: List<DrawnBox>, saw: Saw) {
-  expect can_be_built(plan_for(cabinets_of(drawn), sample_catalog(saw)))
+  expect can_be_built(plan_of(cabinets_of(drawn), sample_catalog(saw)))
 }
 
 test "the cuts free every panel, down to slivers" (drawn: List<DrawnPanel>, saw: Saw) {

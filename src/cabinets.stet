@@ -2,19 +2,19 @@
 // the job shows what's wrong with it, as it does when a change to the catalog is the cause.
 import calls { Edit, Seen }
 import server/backend { Tx, User }
-import ../share/job { Cabinet, Line, max_cabinets }
+import ../share/job { Cabinet, Line, max_lines }
 import ./access
 import ./jobs
 import ./state { SavedJob, State }
 
 export mutation add(user: User, edit db: State, edit tx: Tx, job_id: Text, cabinet: Cabinet) {
   var open = access.job(db, user, job_id)
-  if open.job.lines.size >= max_cabinets {
-    fail calls.invalid("A job can list {max_cabinets} cabinets. Start another for the rest.")
+  if open.job.lines.size >= max_lines {
+    fail calls.invalid("A job can list {max_lines} cabinets. Start another for the rest.")
   }
 
   check_is_offered(db, cabinet.template_id)
-  open.job.lines.push(Line { id: tx.new_id(), cabinet })
+  open.job.lines.push(Line { id: tx.new_id(), entry: :cabinet(cabinet) })
   jobs.save(edit db, tx, open)
 }
 
@@ -28,11 +28,12 @@ export mutation update(
 ) -> Cabinet {
   var open = access.job(db, user, job_id)
   position = position_of(open.job, line_id)
-  saved = copy open.job.lines[position].cabinet
+  :cabinet(saved) =
+    copy open.job.lines[position].entry else fail calls.invalid("That line isn't a cabinet.")
   cabinet = change.over(saved)
   if cabinet.template_id != saved.template_id { check_is_offered(db, cabinet.template_id) }
   revision = open.job.lines[position].revision + (if cabinet == saved { 0 } else { 1 })
-  open.job.lines[position] = Line { id: line_id, cabinet, revision }
+  open.job.lines[position] = Line { id: line_id, entry: :cabinet(cabinet), revision }
   jobs.save(edit db, tx, open)
   cabinet
 }

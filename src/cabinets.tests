@@ -4,7 +4,7 @@ import test_tabs { BrowserTab, css }
 import server/scenarios { becomes_true, wait }
 import ../share/job { JobDetails }
 import ./account { joined, signed_in }
-import ./jobs { add_kitchen, set_quantity, shown }
+import ./jobs { add_kitchen, cabinet_in, set_quantity, shown }
 import ./main { play }
 import ./people { invited }
 import ./plywood { four_by_eight, set_price }
@@ -89,7 +89,7 @@ test "the question names the cabinet as it is now, with its label, and only that
     tab.click("Remove cabinet 1")
     expect tab.is_visible("Remove 5 × Box?")
     tab.click("Remove")
-    expect shown(owner, id).lines.map(it => it.line.cabinet.label) == ["Island"]
+    expect shown(owner, id).lines.map(it => cabinet_in(it.line).label) == ["Island"]
   })
 }
 

@@ -14,8 +14,8 @@ import ./quotes { ListedQuote }
 import ./sheet_rules { is_largest_first, is_right_layout, is_thrifty }
 import ./state { SavedJob, State }
 
-// `problem` says why one of its panels can't be cut.
-pub data ShownLine { line: Line, template_name: Text, problem: Text? }
+// `name` is a cabinet's template's, or a loose panel's own. `problem` says why it can't be cut.
+pub data ShownLine { line: Line, name: Text, problem: Text? }
 
 pub type Estimate = priced(Plan) | unpriced(reason: Text)
 
@@ -83,7 +83,7 @@ spec fn is_estimate_of(shown: Estimate, job: SavedJob, db: State) -> Bool {
       and (every sheet in plan.sheets { is_largest_first(sheet) })
       and plan.total == plan.sheets.sum(sheet => sheet.plywood.price)
     :unpriced(_) =>
-      job.lines.is_empty() or not can_be_priced(job.lines.map(line => line.cabinet), catalog_in(db))
+      job.lines.is_empty() or not can_be_priced(job.lines.map(line => line.entry), catalog_in(db))
   }
 }
 
@@ -103,8 +103,8 @@ pub fn estimate(job: SavedJob, catalog: Catalog) -> Estimate {
     return :unpriced("Add a cabinet to see its sheets and its price.")
   }
 
-  cabinets = job.lines.map(line => line.cabinet)
-  :priced(plan_for(cabinets, catalog) catch problem { return :unpriced(problem.reason) })
+  entries = job.lines.map(line => line.entry)
+  :priced(plan_for(entries, catalog) catch problem { return :unpriced(problem.reason) })
 }
 
 data Contents { names: List<Text>, plan: Plan }
@@ -123,8 +123,12 @@ pub fn offer_of(db: State, open: OpenJob, plan: Plan) -> Offer {
 }
 
 fn shown_line(line: Line, catalog: Catalog) -> ShownLine {
-  template = catalog.template(line.cabinet.template_id)
-  var shown = ShownLine { line, template_name: template.name, problem: none }
-  _ = item_for(0, line.cabinet, catalog) catch problem { shown.problem = problem.reason }
+  name = match line.entry {
+    :cabinet(cabinet) => catalog.template(cabinet.template_id).name
+    :loose(loose) => loose.name
+  }
+
+  var shown = ShownLine { line, name, problem: none }
+  _ = item_for(0, line.entry, catalog) catch problem { shown.problem = problem.reason }
   shown
 }

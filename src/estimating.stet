@@ -1,7 +1,7 @@
-// Turns a job's cabinets into panels, lays those out, and prices the sheets.
+// Turns a job's lines into panels, lays those out, and prices the sheets.
 import ../share/catalog { Plywood, Saw }
 import ../share/inches { Inches, Span }
-import ../share/job { Cabinet, max_panels }
+import ../share/job { Cabinet, Entry, LoosePanel, max_panels }
 import ../share/plan { Item, Part, Plan }
 import ../share/sheet { Panel, trimmed }
 import ../share/template { CabinetSize, Measure, PanelRule, SideRule, Template }
@@ -11,7 +11,7 @@ import ./sheet_rules {
   times_wanted,
 }
 
-// All that an estimate depends on, besides its cabinets. The maps go by id.
+// All that an estimate depends on, besides its lines. The maps go by id.
 pub data Catalog { saw: Saw, plywoods: Map<Text, Plywood>, templates: Map<Text, Template> }
 
 // The store's rules keep a job or a template from naming something that isn't there.
@@ -20,15 +20,16 @@ pub fn Catalog.template(self, id: Str) -> read Template {
 }
 
 fn Catalog.plywood(self, id: Str) -> read Plywood {
-  @plywoods.get(id) else panic("a template's plywood exists")
+  @plywoods.get(id) else panic("a plywood isn't removed while it's in use")
 }
 
 // Why there's no price, in an estimator's words.
 pub data Problem { reason: Text }
 
-pub fn plan_for(cabinets: [Cabinet], catalog: Catalog) -> Plan {
-  // A job gets a price just when each of its panels can be cut, and there aren't too many.
-  claim succeeds == can_be_priced(cabinets, catalog)
+pub fn plan_for(entries: [Entry], catalog: Catalog) -> Plan {
+  // A job gets a price just when each line has panels, they can all be cut, and there aren't too
+  // many.
+  claim succeeds == can_be_priced(entries, catalog)
 
   // Nor is a good job lost to a panic or a hang. A sum only panics if it passes 2^63.
   claim never panics except [Catalog.template, Catalog.plywood, prelude.Slice.sum]
@@ -38,10 +39,10 @@ pub fn plan_for(cabinets: [Cabinet], catalog: Catalog) -> Plan {
   claim never uses Clock
   claim never uses Random
 
-  // Each cabinet gives the panels that its template says, with the names and sizes that it says.
+  // Each cabinet gives the panels of the rows that apply to it, and each loose panel gives itself.
   claim if succeeds {
-    result.items.size == cabinets.size
-      and every i, item in result.items { is_item_for(item, i, cabinets[i], catalog) }
+    result.items.size == entries.size
+      and every i, item in result.items { is_item_for(item, i, entries[i], catalog) }
   }
 
   // Each of those panels is drawn exactly once, and nothing else is drawn.
@@ -74,7 +75,7 @@ pub fn plan_for(cabinets: [Cabinet], catalog: Catalog) -> Plan {
   }
 
   var items = List<Item>()
-  for i, cabinet in cabinets { items.push(item_for(i, cabinet, catalog)) }
+  for i, entry in entries { items.push(item_for(i, entry, catalog)) }
 
   count = items.sum(item => item.parts.sum(part => part.count))
   if count > max_panels {
@@ -88,42 +89,85 @@ pub fn plan_for(cabinets: [Cabinet], catalog: Catalog) -> Plan {
   Plan { saw: catalog.saw, items, sheets, total }
 }
 
-pub spec fn can_be_priced(cabinets: [Cabinet], catalog: Catalog) -> Bool {
-  (every cabinet in cabinets { can_be_cut(cabinet, catalog) })
-    and cabinets.sum(cabinet => panels_in(cabinet, catalog)) <= 2_000
+pub spec fn can_be_priced(entries: [Entry], catalog: Catalog) -> Bool {
+  (every entry in entries { can_be_cut(entry, catalog) })
+    and entries.sum(entry => panels_in(entry, catalog)) <= 2_000
 }
 
-spec fn can_be_cut(cabinet: Cabinet, catalog: Catalog) -> Bool {
-  catalog.templates.get(cabinet.template_id) is some(template)
-    and (any rule in template.panels { rule.applies_to(cabinet.size) })
-    and every rule in template.panels {
-      if rule.applies_to(cabinet.size) { gives_panel(rule, cabinet.size, catalog) }
+spec fn can_be_cut(entry: Entry, catalog: Catalog) -> Bool {
+  match entry {
+    :cabinet(cabinet) => catalog.templates.get(cabinet.template_id) is some(template)
+      and (any rule in template.panels { rule.applies_to(cabinet.size) })
+      and every rule in template.panels {
+        if rule.applies_to(cabinet.size) { gives_panel(rule, cabinet.size, catalog) }
+      }
+    :loose(loose) => fits(loose.length, loose.width, loose.grain_matters, loose.plywood_id, catalog)
+  }
+}
+
+// The allowances and the gaps leave something, and it fits.
+spec fn gives_panel(rule: PanelRule, size: CabinetSize, catalog: Catalog) -> Bool {
+  (length, width) = (rule.length.applied_to(size), rule.width.applied_to(size))
+  length > 0 and width > 0 and fits(length, width, rule.grain_matters, rule.plywood_id, catalog)
+}
+
+// Whether it fits on a trimmed sheet, in a way that its grain allows.
+spec fn fits(
+  length: Inches,
+  width: Inches,
+  grain_matters: Bool,
+  plywood_id: Str,
+  catalog: Catalog,
+) -> Bool {
+  plywood = catalog.plywoods.get(plywood_id) else return false
+  (along, across) = (plywood.length - catalog.saw.trim * 2, plywood.width - catalog.saw.trim * 2)
+  (length <= along and width <= across)
+    or (not grain_matters and width <= along and length <= across)
+}
+
+spec fn panels_in(entry: Entry, catalog: Catalog) -> Int {
+  match entry {
+    :cabinet(cabinet) => {
+      template = catalog.templates.get(cabinet.template_id) else return 0
+      template.panels.sum(rule => if rule.applies_to(cabinet.size) {
+        rule.count * cabinet.quantity
+      } else {
+        0
+      })
+    }
+    :loose(loose) => loose.quantity
+  }
+}
+
+spec fn is_item_for(item: Item, position: Int, entry: Entry, catalog: Catalog) -> Bool {
+  (every part in item.parts {
+    part.panel.item == position and fits_on_sheet(part.panel, catalog.saw)
+  })
+    and match entry {
+      :cabinet(cabinet) => follows_template(item, cabinet, catalog)
+      :loose(loose) => is_as_entered(item, loose, catalog)
     }
 }
 
-// The allowances leave something, and it fits on a trimmed sheet in a way that its grain allows.
-spec fn gives_panel(rule: PanelRule, size: CabinetSize, catalog: Catalog) -> Bool {
-  plywood = catalog.plywoods.get(rule.plywood_id) else return false
-  (length, width) = (rule.length.applied_to(size), rule.width.applied_to(size))
-  (along, across) = (plywood.length - catalog.saw.trim * 2, plywood.width - catalog.saw.trim * 2)
-  length > 0
-    and width > 0
-    and ((length <= along and width <= across)
-      or (not rule.grain_matters and width <= along and length <= across))
+spec fn is_as_entered(item: Item, loose: LoosePanel, catalog: Catalog) -> Bool {
+  item.name == loose.name
+    and item.label == ""
+    and item.size is none
+    and item.quantity == loose.quantity
+    and item.parts is [part]
+    and part.count == loose.quantity
+    and part.panel.row == 0
+    and part.panel.name == loose.name
+    and part.panel.length == loose.length
+    and part.panel.width == loose.width
+    and part.panel.grain_matters == loose.grain_matters
+    and catalog.plywoods.get(loose.plywood_id) == part.panel.plywood
 }
 
-spec fn panels_in(cabinet: Cabinet, catalog: Catalog) -> Int {
-  template = catalog.templates.get(cabinet.template_id) else return 0
-  template.panels.sum(rule => if rule.applies_to(cabinet.size) {
-    rule.count * cabinet.quantity
-  } else {
-    0
-  })
-}
-
-spec fn is_item_for(item: Item, position: Int, cabinet: Cabinet, catalog: Catalog) -> Bool {
+// Each row that applies has one part, under its own letter, and no other row has any.
+spec fn follows_template(item: Item, cabinet: Cabinet, catalog: Catalog) -> Bool {
   catalog.templates.get(cabinet.template_id) is some(template)
-    and item.template_name == template.name
+    and item.name == template.name
     and item.label == cabinet.label
     and item.size == cabinet.size
     and item.quantity == cabinet.quantity
@@ -132,8 +176,7 @@ spec fn is_item_for(item: Item, position: Int, cabinet: Cabinet, catalog: Catalo
       item.parts.count(part => part.panel.row == row) == one_if(rule.applies_to(cabinet.size))
     })
     and every part in item.parts {
-      part.panel.item == position
-        and template.panels.get(part.panel.row) is some(rule)
+      template.panels.get(part.panel.row) is some(rule)
         and follows_rule(part, rule, cabinet, catalog)
     }
 }
@@ -145,7 +188,6 @@ spec fn follows_rule(part: Part, rule: PanelRule, cabinet: Cabinet, catalog: Cat
     and part.panel.width == rule.width.applied_to(cabinet.size)
     and part.panel.grain_matters == rule.grain_matters
     and catalog.plywoods.get(rule.plywood_id) == part.panel.plywood
-    and fits_on_sheet(part.panel, catalog.saw)
 }
 
 fn panels_of(items: [Item]) -> List<Panel> {
@@ -172,11 +214,26 @@ fn panels_of(items: [Item]) -> List<Panel> {
   panels
 }
 
-// Fails if the cabinet has no panels, or one that can't be cut.
-pub fn item_for(position: Size, cabinet: Cabinet, catalog: Catalog) -> Item {
-  claim succeeds == can_be_cut(cabinet, catalog)
-  claim if succeeds { is_item_for(result, position, cabinet, catalog) }
+// Fails if the line has no panels, or one that can't be cut.
+pub fn item_for(position: Size, entry: Entry, catalog: Catalog) -> Item {
+  claim succeeds == can_be_cut(entry, catalog)
+  claim if succeeds { is_item_for(result, position, entry, catalog) }
 
+  match entry {
+    :cabinet(cabinet) => cabinet_item(position, cabinet, catalog)
+    :loose(loose) => loose_item(position, loose, catalog)
+  }
+}
+
+fn loose_item(position: Size, loose: LoosePanel, catalog: Catalog) -> Item {
+  LoosePanel { name, plywood_id, length, width, quantity, grain_matters } = loose
+  plywood = catalog.plywood(plywood_id)
+  panel = Panel { item: position, row: 0, name, plywood, length, width, grain_matters }
+  if not fits_on_sheet(panel, catalog.saw) { fail too_large(panel, catalog.saw) }
+  Item { name, size: none, quantity, label: "", parts: [Part { panel, count: quantity }] }
+}
+
+fn cabinet_item(position: Size, cabinet: Cabinet, catalog: Catalog) -> Item {
   template = catalog.template(cabinet.template_id)
   var parts = List<Part>()
   for row, rule in template.panels {
@@ -190,7 +247,7 @@ pub fn item_for(position: Size, cabinet: Cabinet, catalog: Catalog) -> Item {
   }
 
   Cabinet { size, quantity, label, .. } = cabinet
-  Item { template_name: template.name, size, quantity, label, parts }
+  Item { name: template.name, size, quantity, label, parts }
 }
 
 fn panel_for(item: Size, row: Size, rule: PanelRule, cabinet: Cabinet, catalog: Catalog) -> Panel {

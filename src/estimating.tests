@@ -18,13 +18,27 @@ pub fn boxes(quantity: Quantity, size: CabinetSize, template_id: Str = "box") ->
   Cabinet { template_id, size, quantity }
 }
 
+pub fn plan_of(cabinets: [Cabinet], catalog: Catalog) -> Plan {
+  plan_for(cabinets.map(cabinet => Entry.cabinet(cabinet)), catalog)
+}
+
+pub fn loose(
+  name: Str,
+  length: Int,
+  width: Int,
+  plywood_id: Str = "birch",
+  quantity: Quantity = 1,
+) -> LoosePanel {
+  LoosePanel { name, plywood_id, length: inch * length, width: inch * width, quantity }
+}
+
 fn reason_against(cabinets: [Cabinet], saw: Saw = Saw {}) -> Text {
-  _ = plan_for(cabinets, sample_catalog(saw)) catch problem { return problem.reason }
+  _ = plan_of(cabinets, sample_catalog(saw)) catch problem { return problem.reason }
   ""
 }
 
 test "a cabinet's panels are its dimensions less the allowances, times its quantity" {
-  parts = item_for(0, boxes(3, sized(30, 36, 24)), sample_catalog()).parts
+  parts = cabinet_item(0, boxes(3, sized(30, 36, 24)), sample_catalog()).parts
   expect parts.map(it => "{it.count} {it.panel.name} {it.panel.length} x {it.panel.width}")
     == ["6 Side 36 x 24", "3 Shelf 28 1/2 x 23", "3 Back 35 1/2 x 29 1/2"]
 }
@@ -38,15 +52,15 @@ test "each item has its own template's name and its own cabinet's label" {
   }
 
   island = Cabinet { ..boxes(1, sized(30, 36, 24), "shelves"), label: "Island" }
-  plan = plan_for([island, boxes(1, sized(30, 36, 24))], catalog)
-  expect plan.items.map(it => "{it.template_name} ({it.label})") == ["Shelves (Island)", "Box ()"]
+  plan = plan_of([island, boxes(1, sized(30, 36, 24))], catalog)
+  expect plan.items.map(it => "{it.name} ({it.label})") == ["Shelves (Island)", "Box ()"]
   expect plan.items.map(it => it.parts.map(part => part.panel.name).join(", "))
     == ["Shelf", "Side, Shelf, Back"]
 }
 
 // Two 24-inch sides and a blade are wider than a sheet, so each sheet gives only two sides.
 test "the price is that of the sheets that it takes, which is more than the area suggests" {
-  plan = plan_for([boxes(3, sized(30, 36, 24))], sample_catalog())
+  plan = plan_of([boxes(3, sized(30, 36, 24))], sample_catalog())
   expect plan.charges().map(it => (it.plywood.name[..], it.sheet_count, it.by_area, it.amount))
     == [("Birch", 3, 2, 240), ("Backer", 1, 1, 30)]
   expect plan.total == 270 and plan.panel_count() == 12
@@ -54,7 +68,7 @@ test "the price is that of the sheets that it takes, which is more than the area
 }
 
 test "a job with no cabinets costs nothing" {
-  plan = plan_for([], sample_catalog())
+  plan = plan_of([], sample_catalog())
   expect plan.total == 0 and plan.charges().is_empty() and percent_used(plan.sheets) == 0
 }
 
@@ -80,12 +94,12 @@ test "a panel may be as small as 1/32, and fills the sheet if it may be turned" 
   var catalog = sample_catalog()
   catalog.templates["box"] = Template { ..box_template(), panels: [box_template().panels[2]] }
   full = CabinetSize { ..box, width: inch * 96 + inch / 2, height: inch * 48 + inch / 2 }
-  expect plan_for([boxes(1, full)], catalog).total == 30
+  expect plan_of([boxes(1, full)], catalog).total == 30
   for size in [
     CabinetSize { ..full, width: full.width + inch / 32 },
     CabinetSize { ..full, height: full.height + inch / 32 },
   ] {
-    expect plan_for([boxes(1, size)], catalog) fails Problem { .. }
+    expect plan_of([boxes(1, size)], catalog) fails Problem { .. }
   }
 }
 
@@ -102,7 +116,7 @@ test "a fixed side is the same at every size" (size: CabinetSize) {
     width: :fixed(inch / 32),
   }
 
-  panel = item_for(0, boxes(1, size), catalog_with(rail)).parts[0].panel
+  panel = cabinet_item(0, boxes(1, size), catalog_with(rail)).parts[0].panel
   expect "{panel.length} x {panel.width}" == "30 x 1/32"
 }
 
@@ -116,13 +130,13 @@ test "a share may be as small as 1/32, and a cabinet that leaves less says which
 
   catalog.plywoods["birch"] = four_by_eight("3/4 maple", 92)
   least = CabinetSize { ..sized(1, 30, 12), width: inch * 19 + inch * 5 / 8 }
-  plan = plan_for([boxes(1, least)], catalog)
+  plan = plan_of([boxes(1, least)], catalog)
   expect plan.items[0].parts.map(it => "{it.count} of {it.panel.length} x {it.panel.width}")
     == ["1 of 30 x 1/32"]
   expect plan.total == 92
 
   width = each(least.width - inch / 32, inch * 19, inch)
-  expect plan_for([boxes(1, CabinetSize { ..least, width })], catalog) fails Problem {
+  expect plan_of([boxes(1, CabinetSize { ..least, width })], catalog) fails Problem {
     reason: "“Slat” can't be cut, since each of its 20 shares is less than 1/32 in. It needs a width of at least 19 5/8 in.",
   }
 }
@@ -133,18 +147,38 @@ test "a row that doesn't apply isn't checked or counted, and the others keep the
   template.panels[1].length = each(less(:width, inch * 50), :fixed(inch * 200))
   template.panels[1].count = 20
   catalog.templates["box"] = template
-  plan = plan_for([boxes(99, sized(30, 36, 24))], catalog)
+  plan = plan_of([boxes(99, sized(30, 36, 24))], catalog)
   expect plan.items[0].parts.map(it => (it.panel.row, it.panel.name[..]))
     == [(0, "Side"), (2, "Back")]
   expect plan.panel_count() == 297 and can_be_built(plan)
-  expect plan_for([boxes(1, sized(30, 30, 24))], catalog) fails Problem { .. }
+  expect plan_of([boxes(1, sized(30, 30, 24))], catalog) fails Problem { .. }
+}
+
+test "a loose panel is row A of its own line, and shares the cabinets' sheets" {
+  box = Entry.cabinet(boxes(3, sized(30, 36, 24)))
+  plan = plan_for([box, :loose(loose("Filler", 30, 3, quantity: 2))], sample_catalog())
+  fillers = plan.sheets.flat_map(it => it.placements).filter(it => it.panel.name == "Filler")
+  expect fillers.map(
+    it => (it.panel.item, it.panel.row, "{it.place.length()} x {it.place.width()}")
+  ) == List.filled(2, (1, 0, "30 x 3"))
+  expect plan.total == 270 and plan.panel_count() == 14 and can_be_built(plan)
+}
+
+test "a loose panel has to fit its sheet, and is turned only if its grain doesn't matter" {
+  top = loose("Top", 40, 60)
+  expect plan_for([:loose(top)], sample_catalog()) fails Problem {
+    reason: "“Top” is 40 × 60 in, and a sheet of Birch gives only 96 × 48. It can't be turned, since its grain matters.",
+  }
+
+  expect plan_for([:loose(LoosePanel { ..top, grain_matters: false })], sample_catalog()).total
+    == 80
 }
 
 test "a job may have 2,000 panels and no more" {
   hundreds = List.filled(10, boxes(50, sized(40, 90, 40)))
   expect reason_against(hundreds + [boxes(1, sized(30, 36, 24))])
     == "This job has 2,004 panels. Split it into jobs of up to 2,000."
-  expect plan_for(hundreds, sample_catalog()).panel_count() == 2_000
+  expect plan_of(hundreds, sample_catalog()).panel_count() == 2_000
 }
 
 // Any of these can be cut.
@@ -161,7 +195,7 @@ test "the charges add up to the total, and area alone never asks for more sheets
   drawn: List<DrawnBox>,
   saw: Saw,
 ) {
-  plan = plan_for(cabinets_of(drawn), sample_catalog(saw))
+  plan = plan_of(cabinets_of(drawn), sample_catalog(saw))
   expect plan.charges().sum(charge => charge.amount) == plan.total
   expect plan.charges().sum(charge => charge.sheet_count) == plan.sheets.size
   expect plan.charges().all(charge => 1 <= charge.by_area <= charge.sheet_count)
@@ -172,5 +206,5 @@ test "the same doors cost the same, whichever is listed first" {
   door = PanelRule { ..box_template().panels[0], count: 1, width: less(:width) }
   catalog.templates["door"] = Template { ..box_template(), panels: [door] }
   doors = [sized(23, 30, 1), sized(12, 46, 1), sized(30, 23, 1)].map(it => boxes(1, it, "door"))
-  expect plan_for(doors, catalog).total == plan_for(doors.reversed(), catalog).total
+  expect plan_of(doors, catalog).total == plan_of(doors.reversed(), catalog).total
 }

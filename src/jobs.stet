@@ -1,4 +1,4 @@
-// A job is a customer's list of cabinets. access.stet says whose it is.
+// A job is a customer's list of cabinets and loose panels. access.stet says whose it is.
 import calls { Edit, Seen }
 import fields
 import server/backend { Staff, Tx, User }
@@ -30,7 +30,7 @@ pub fn listed(db: State, open: OpenJob) -> ListedJob {
     customer: open.job.details.customer,
     title: open.job.details.title,
     estimator: account.name_of(db, open.estimator_id),
-    cabinet_count: open.job.lines.sum(line => line.cabinet.quantity),
+    cabinet_count: open.job.lines.sum(line => line.cabinet_count()),
     changed_at: open.job.changed_at,
     status: latest?.status,
     quoted: latest?.total,
@@ -64,7 +64,7 @@ export mutation update(
   open.job.details
 }
 
-// Starts a job of the user's own with the same cabinets, as for a second option. Returns its id.
+// Starts a job of the user's own with the same lines, as for a second option. Returns its id.
 export mutation duplicate(user: User, edit db: State, edit tx: Tx, id: Text) -> Text {
   var job = access.job(db, user, id).job
   job.details.title = catalog.name_of_copy(job.details.title)

@@ -1,6 +1,6 @@
 import tasks
 import server/scenarios { TestClient, anonymous, kill, start }
-import ../share/job { Cabinet, Quantity, max_cabinets }
+import ../share/job { Cabinet, Line, Quantity, max_lines }
 import ../share/template { Template }
 import ./account { joined, signed_in }
 import ./estimates { ShownJob }
@@ -20,10 +20,15 @@ pub fn add_kitchen(estimator: TestClient, template_id: Str, customer: Str = "Rui
 
 pub fn shown(client: TestClient, id: Str) -> ShownJob { client.send(Server.estimates.of_job(id)) }
 
+pub fn cabinet_in(line: Line) -> Cabinet {
+  :cabinet(cabinet) = line.entry else panic("that's a loose panel")
+  cabinet
+}
+
 // Changes how many there are of a job's first cabinet.
 pub fn set_quantity(client: TestClient, id: Str, quantity: Quantity) {
   line = shown(client, id).lines[0].line
-  change = Edit.of(line.cabinet, Cabinet { ..line.cabinet, quantity })
+  change = Edit.of(cabinet_in(line), Cabinet { ..cabinet_in(line), quantity })
   _ = client.send(Server.cabinets.update(id, line.id, change))
 }
 
@@ -52,8 +57,10 @@ test "another estimator can't read, copy, change, take or delete a job" with sce
       bo.post_call(Server.jobs.duplicate(id)),
       bo.post_call(Server.jobs.update(id, Edit.of(job.details, job.details))),
       bo.post_call(Server.jobs.delete(Seen.of(job.summary))),
-      bo.post_call(Server.cabinets.add(id, line.cabinet)),
-      bo.post_call(Server.cabinets.update(id, line.id, Edit.of(line.cabinet, line.cabinet))),
+      bo.post_call(Server.cabinets.add(id, cabinet_in(line))),
+      bo.post_call(
+        Server.cabinets.update(id, line.id, Edit.of(cabinet_in(line), cabinet_in(line)))
+      ),
       bo.post_call(Server.cabinets.remove(id, Seen.of(line))),
     ] {
       expect reply.status() == 404
@@ -84,7 +91,7 @@ test "a retired template stays in its jobs, and can't be added to one" with scen
     id = add_kitchen(owner, box)
     owner.send(Server.templates.set_retired(box, true))
     line = shown(owner, id).lines[0].line
-    expect owner.send(Server.cabinets.add(id, line.cabinet)) fails e
+    expect owner.send(Server.cabinets.add(id, cabinet_in(line))) fails e
       and e.message == "“Box” has been retired. Choose another template."
 
     set_quantity(owner, id, 1)
@@ -105,9 +112,10 @@ test "a cabinet can't be changed to a template that's retired or isn't there" wi
     owner.send(Server.templates.set_retired(crate, true))
     line = shown(owner, id).lines[0].line
     for template_id in [crate, "made-up"] {
-      cabinet = Cabinet { ..line.cabinet, template_id }
-      expect owner.send(Server.cabinets.update(id, line.id, Edit.of(line.cabinet, cabinet))) fails e
-        and e.kind is :invalid
+      cabinet = Cabinet { ..cabinet_in(line), template_id }
+      expect owner.send(
+        Server.cabinets.update(id, line.id, Edit.of(cabinet_in(line), cabinet))
+      ) fails e and e.kind is :invalid
       expect owner.send(Server.cabinets.add(id, cabinet)) fails e and e.kind is :invalid
     }
   })
@@ -189,7 +197,7 @@ test "a job that's full takes no more cabinets" with scenarios {
     box = stock_shop(owner)
     id = add_kitchen(owner, box)
     adding = Server.cabinets.add(id, boxes(1, sized(18, 30, 12), box))
-    for _ in 1..max_cabinets { owner.send(adding) }
+    for _ in 1..max_lines { owner.send(adding) }
     expect owner.send(adding) fails e and e.message.starts_with("A job can list 200 cabinets.")
   })
 }

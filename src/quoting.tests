@@ -5,7 +5,7 @@ import ../share/catalog { Saw, Shop }
 import ../share/inches { inch }
 import ../share/job { Cabinet, JobDetails }
 import ./account { joined, signed_in }
-import ./jobs { add_kitchen, set_quantity, shown }
+import ./jobs { add_kitchen, cabinet_in, set_quantity, shown }
 import ./main { play }
 import ./plywood { four_by_eight, set_price }
 import ./quotes { Status }
@@ -114,8 +114,8 @@ test "any one thing that a quote would show makes the screen out of date, and a 
     _ = owner.send(Server.jobs.update(id, Edit.of(job.details, noted)))
     expect shown(owner, id).offer == job.offer
 
-    labeled = Cabinet { ..line.cabinet, label: "Island" }
-    _ = owner.send(Server.cabinets.update(id, line.id, Edit.of(line.cabinet, labeled)))
+    labeled = Cabinet { ..cabinet_in(line), label: "Island" }
+    _ = owner.send(Server.cabinets.update(id, line.id, Edit.of(cabinet_in(line), labeled)))
     fingerprints.push(shown(owner, id).offer?.fingerprint)
     expect fingerprints.all(it => it is not none) and Set.of(fingerprints).size == 8
   })

@@ -6,7 +6,7 @@ import ../share/inches { Span }
 import ../share/job { Cabinet, JobDetails, Quantity }
 import ./account { joined, signed_in }
 import ./audit { can_be_built }
-import ./estimating { Catalog, plan_for }
+import ./estimating { Catalog, plan_of }
 import ./main { play }
 import ./plain_packer { fewest_by_chance, fewest_of_first_release }
 import ./plywood { four_by_eight }
@@ -43,7 +43,7 @@ pub fn add_wall_cabinets(owner: TestClient) -> Text {
 }
 
 fn price_of(cabinets: [Cabinet]) -> Text {
-  plan = plan_for(cabinets, starter_set()) catch problem { return problem.reason }
+  plan = plan_of(cabinets, starter_set()) catch problem { return problem.reason }
   "{plan.charges().map(it => "{it.sheet_count} of {it.plywood.name}").join(", ")}: {plan.total}"
 }
 
@@ -61,7 +61,7 @@ test "a wall cabinet and a base cabinet take one sheet of each plywood, in eithe
 test "a wide door takes one end of the walnut, and two more lie side by side in the rest" {
   cabinets = [wall(21, 36), wall(33, 36), base(27)]
   expect price_of(cabinets) == "2 of 3/4 maple, 1 of 1/4 maple, 1 of 3/4 walnut: 390.00"
-  doors = plan_for(cabinets, starter_set()).sheets[3].placements
+  doors = plan_of(cabinets, starter_set()).sheets[3].placements
   expect doors.map(it => describe(it.place))
     == ["35 7/8 x 32 7/8 at 0, 0", "29 7/8 x 26 7/8 at 36, 0", "35 7/8 x 20 7/8 at 36, 27"]
 }
@@ -75,7 +75,7 @@ const walnut_second = "1 of 3/4 maple, 1 of 3/4 walnut, 1 of 1/4 maple: 298.00"
 
 // Its cut list, with each row's letter.
 fn cut_list(cabinet: Cabinet) -> List<Text> {
-  plan = plan_for([cabinet], starter_set()) catch problem { return [problem.reason] }
+  plan = plan_of([cabinet], starter_set()) catch problem { return [problem.reason] }
   expect can_be_built(plan)
   plan.items[0].parts.map(part => {
     panel = part.panel
@@ -242,7 +242,7 @@ fn drawn_kitchen(edit rng: random.Rng, kind_count: Size) -> List<Cabinet> {
 test "300 more tries find no cheaper layout for a kitchen" {
   set_time_limit(2m)
   var rng = random.new(each(0..100))
-  plan = plan_for(drawn_kitchen(edit rng, 5), starter_set())
+  plan = plan_of(drawn_kitchen(edit rng, 5), starter_set())
   parts = plan.items.flat_map(item => item.parts)
   for charge in plan.charges() {
     panels = parts
@@ -259,5 +259,5 @@ test "a kitchen costs the same, in whatever order its cabinets are listed" {
   cabinets = drawn_kitchen(edit rng, each(5, 7))
   var shuffled = copy cabinets
   rng.shuffle(edit shuffled)
-  expect plan_for(shuffled, starter_set()).total == plan_for(cabinets, starter_set()).total
+  expect plan_of(shuffled, starter_set()).total == plan_of(cabinets, starter_set()).total
 }

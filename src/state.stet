@@ -191,7 +191,7 @@ pub State is saved_state.Stored {
     proved require kept_bodies
 
     // Nothing that runs here may look inside a job, so these two are proved and have no guard. With
-    // the audit, the first ties each sheet to the job's cabinets and to the day's prices.
+    // the audit, the first ties each sheet to the job's lines and to the day's prices.
     if not tx.skips_proof {
       proved require every number: Int {
         if before.quotes.row(number) is none and quotes.row(number) is some(quote) {
@@ -319,7 +319,9 @@ spec fn State.has_templates_of_jobs(self) -> Bool {
   every id: Text {
     every user: User {
       if @jobs.row(id) is some(stored) and access.read_job(user, stored) is some(job) {
-        every line in job.lines { @templates.row(line.cabinet.template_id) is not none }
+        every line in job.lines {
+          if line.entry is :cabinet(cabinet) { @templates.row(cabinet.template_id) is not none }
+        }
       }
     }
   }

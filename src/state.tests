@@ -2,10 +2,10 @@
 // would notice if a rule were weakened or removed.
 import ../share/inches { inch }
 import ../share/catalog { Price, Saw }
-import ../share/job { Cabinet }
+import ../share/job { Cabinet, LoosePanel }
 import ../share/template { PanelRule, SizeRange }
 import ./audit { kitchen_plan }
-import ./estimating { boxes, plan_for, sample_catalog }
+import ./estimating { boxes, loose, plan_for, plan_of, sample_catalog }
 import ./plywood { four_by_eight }
 import ./templates { box_template, less, sized }
 import ./quotes
@@ -17,7 +17,7 @@ fn saved_plywood(name: Str, price: Price = 80) -> SavedPlywood {
 fn three_boxes() -> Cabinet { boxes(3, sized(30, 36, 24)) }
 
 fn job_with(cabinets: [Cabinet], title: Str = "Kitchen") -> SavedJob {
-  lines = cabinets.map(cabinet => Line { id: "line", cabinet })
+  lines = cabinets.map(cabinet => Line { id: "line", entry: :cabinet(cabinet) })
   SavedJob { details: JobDetails { customer: "Ruiz", title }, lines, changed_at: Moment.epoch() }
 }
 
@@ -191,8 +191,26 @@ test "a quote has its job's cabinets, and no others" {
   expect not is_plan_of([Cabinet { ..box, label: "Island" }])
 }
 
+test "a quote has its job's loose panels, just as they were entered" {
+  filler = loose("Filler", 30, 3)
+  plan = plan_for([:loose(filler)], sample_catalog())
+  entered = each(
+    filler,
+    LoosePanel { ..filler, name: "Strip" },
+    LoosePanel { ..filler, plywood_id: "spare" },
+    LoosePanel { ..filler, length: inch * 31 },
+    LoosePanel { ..filler, width: inch * 4 },
+    LoosePanel { ..filler, quantity: 2 },
+    LoosePanel { ..filler, grain_matters: false },
+  )
+
+  job = SavedJob { ..job_with([]), lines: [Line { id: "line", entry: :loose(entered) }] }
+  expect audit.is_for_job(plan, job, sample_state()) == (entered == filler)
+  expect not is_plan_of([three_boxes()], plan: plan)
+}
+
 test "a job with no cabinets gets no quote" {
-  expect not is_plan_of([], plan: plan_for([], sample_catalog()))
+  expect not is_plan_of([], plan: plan_of([], sample_catalog()))
 }
 
 test "a quote has the day's prices and saw" {

@@ -4,7 +4,7 @@ import drafts
 import editing { Draft }
 import icons { Icon }
 import widgets/dialog
-import ../../share/job { Cabinet, Line }
+import ../../share/job { Cabinet }
 import ../../src/cabinets
 import ../../src/estimates { ShownLine }
 import ../../src/templates { ListedTemplate }
@@ -20,8 +20,15 @@ pub view CabinetList(job_id: Text, lines: [ShownLine], all_templates: [ListedTem
     if not lines.is_empty() {
       <ul class="list cabinets">
         for i, shown in lines key shown.line.id {
+          :cabinet(cabinet) = shown.line.entry else continue
           // allow(old-index): the position only numbers the row, and its calls go by the line's id.
-          <CabinetRow job_id={job_id} position={i} shown={shown} all_templates={all_templates}/>
+          <CabinetRow
+            job_id={job_id}
+            position={i}
+            shown={shown}
+            cabinet={cabinet}
+            all_templates={all_templates}
+          />
         }
       </ul>
     }
@@ -33,9 +40,14 @@ pub view CabinetList(job_id: Text, lines: [ShownLine], all_templates: [ListedTem
   </div>
 }
 
-view CabinetRow(job_id: Text, position: Size, shown: ShownLine, all_templates: [ListedTemplate]) {
-  live cabinet = shown.line.cabinet
-  live offered = all_templates.filter(it => not it.is_retired or it.id == @cabinet.template_id)
+view CabinetRow(
+  job_id: Text,
+  position: Size,
+  shown: ShownLine,
+  cabinet: Cabinet,
+  all_templates: [ListedTemplate],
+) {
+  live offered = all_templates.filter(it => not it.is_retired or it.id == cabinet.template_id)
   var is_editing = false
 
   action remove() {
@@ -43,10 +55,10 @@ view CabinetRow(job_id: Text, position: Size, shown: ShownLine, all_templates: [
 
     // allow(unchecked-edit): the question names this very value, and any later change is refused.
     seen = Seen.of(shown.line)
-    label = if @cabinet.label.is_blank() { "" } else { ", labeled “{@cabinet.label}”" }
+    label = if cabinet.label.is_blank() { "" } else { ", labeled “{cabinet.label}”" }
     if await dialog.confirm(
-      "Remove {@cabinet.quantity} × {shown.template_name}?",
-      "It's {outside_size(@cabinet.size)}{label}.",
+      "Remove {cabinet.quantity} × {shown.name}?",
+      "It's {outside_size(cabinet.size)}{label}.",
       accept: "Remove",
       is_destructive: true,
     ) {
@@ -56,11 +68,11 @@ view CabinetRow(job_id: Text, position: Size, shown: ShownLine, all_templates: [
 
   <li>
     <ItemNumber position={position}/>
-    <CabinetSketch size={@cabinet.size}/>
+    <CabinetSketch size={cabinet.size}/>
     <div class="grow">
-      <strong>"{@cabinet.quantity} × {shown.template_name}"</strong>
-      if not @cabinet.label.is_blank() { <span class="muted">" {@cabinet.label}"</span> }
-      <small>{outside_size(@cabinet.size)}</small>
+      <strong>"{cabinet.quantity} × {shown.name}"</strong>
+      if not cabinet.label.is_blank() { <span class="muted">" {cabinet.label}"</span> }
+      <small>{outside_size(cabinet.size)}</small>
       if shown.problem is some(problem) { <small><span class="danger">{problem}</span></small> }
     </div>
     <button
@@ -76,7 +88,8 @@ view CabinetRow(job_id: Text, position: Size, shown: ShownLine, all_templates: [
     if @is_editing {
       <EditCabinetDialog
         job_id={job_id}
-        line={shown.line}
+        line_id={shown.line.id}
+        cabinet={cabinet}
         offered={@offered}
         on.close={@is_editing = false}
       />
@@ -109,15 +122,21 @@ view NewCabinetForm(job_id: Text, offered: [ListedTemplate]) {
   </form>
 }
 
-view EditCabinetDialog(job_id: Text, line: Line, offered: [ListedTemplate], on.close) {
-  var draft = Draft.of(line.cabinet)
+view EditCabinetDialog(
+  job_id: Text,
+  line_id: Text,
+  cabinet: Cabinet,
+  offered: [ListedTemplate],
+  on.close,
+) {
+  var draft = Draft.of(cabinet)
 
   <FormDialog title="Edit cabinet" on.close={on.close()}>
     <form
       edits={edit @draft}
-      key={line.id}
+      key={line_id}
       on.submit={
-        await Server.cabinets.update(job_id, line.id, form)
+        await Server.cabinets.update(job_id, line_id, form)
         on.close()
       }
     >

@@ -26,7 +26,9 @@ pub view Field(label: Str, ...input) {<div><label>{label} <input .../></label></
 pub view InchField(label: Str, is_required: Bool = true, ...input) {
   <div>
     <label>
-      {label} <span class="input inches"><input autocomplete="off" required={is_required} .../></span>
+      {label} <span class="input inches">
+        <input autocomplete="off" required={is_required} .../>
+      </span>
     </label>
   </div>
 }

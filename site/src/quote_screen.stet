@@ -100,9 +100,9 @@ view ItemRow(position: Size, item: Item) {
   <li>
     <ItemNumber position={position}/>
     <div class="grow">
-      "{item.quantity} × {item.template_name}"
+      "{item.quantity} × {item.name}"
       if not item.label.is_blank() { <span class="muted">" {item.label}"</span> }
-      <small>{outside_size(item.size)}</small>
+      if item.size is some(size) { <small>{outside_size(size)}</small> }
     </div>
   </li>
 }

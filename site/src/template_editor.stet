@@ -6,7 +6,8 @@ import router
 import ../../share/catalog { name_of_copy }
 import ../../share/inches { inch }
 import ../../share/template {
-  CabinetSize, Dimension, Measure, PanelRule, Shares, SideRule, SizeRange, Template, max_panel_rules,
+  CabinetSize, Dimension, Measure, PanelRule, Shares, SideRule, SizeRange, Template,
+  max_panel_rules,
 }
 import ../../src/plywood { ListedPlywood }
 import ../../src/templates
@@ -154,14 +155,14 @@ view RuleFields(
 }
 
 // One select offers every kind of side, so a plain one takes no more presses than any other.
-table SideKind   | label: Str        | dimension: Dimension? | is_share: Bool {
-  width          | "Cabinet width"   | :width                | false
-  height         | "Cabinet height"  | :height               | false
-  depth          | "Cabinet depth"   | :depth                | false
-  width_share    | "Share of width"  | :width                | true
-  height_share   | "Share of height" | :height               | true
-  depth_share    | "Share of depth"  | :depth                | true
-  fixed          | "Fixed length"    | none                  | false
+table SideKind | label: Str        | dimension: Dimension? | is_share: Bool {
+  width        | "Cabinet width"   | :width                | false
+  height       | "Cabinet height"  | :height               | false
+  depth        | "Cabinet depth"   | :depth                | false
+  width_share  | "Share of width"  | :width                | true
+  height_share | "Share of height" | :height               | true
+  depth_share  | "Share of depth"  | :depth                | true
+  fixed        | "Fixed length"    | none                  | false
 }
 
 fn kind_of(side: Draft<SideRule>) -> SideKind {
@@ -199,12 +200,20 @@ view SideFields(edit side: Draft<SideRule>, label: Str) {
     } else {
       <InchField label="less" aria-label="{label} allowance" value={edit @side.measured.allowance}/>
     }
-    if @chosen.is_share { <ShareFields shares={edit @side.measured.shares} label={label}/> }
+    if @chosen.is_share {
+      <ShareFields shares={edit @side.measured.shares} label={label}/>
+    }
   </div>
 }
 
 view ShareFields(edit shares: Draft<Shares?>, label: Str) {
-  <Field label="Equal shares" aria-label="{label} shares" value={edit @shares.count} inputmode="numeric" required/>
+  <Field
+    label="Equal shares"
+    aria-label="{label} shares"
+    value={edit @shares.count}
+    inputmode="numeric"
+    required
+  />
   <InchField label="Gap" aria-label="{label} gap" value={edit @shares.gap}/>
 }
 
