@@ -26,6 +26,11 @@ pub data LoosePanel {
 
 pub type Entry = cabinet(Cabinet) | loose(LoosePanel)
 
+pub table Entry.noun(self) -> Str {
+  :cabinet(_) => "cabinet"
+  :loose(_)   => "loose panel"
+}
+
 // `revision` counts its changes, so one that was changed and changed back isn't taken as untouched.
 pub data Line { key id: Text, entry: Entry, revision: Int = 0 }
 

@@ -1,15 +1,16 @@
 import calls { Edit, Seen }
 import server/access_test { Customer }
-import server/scenarios { anonymous }
+import server/scenarios { TestClient, anonymous }
 import server/two_worlds
+import ../share/inches { inch }
 import ../share/job { JobDetails }
-import ../share/template { Template }
+import ../share/template { SizeRange, Template }
 import ./account { joined, signed_in }
-import ./jobs { add_kitchen, set_quantity, shown }
+import ./jobs { add_filler, add_kitchen, edit_loose, set_quantity, shown }
 import ./main { play }
 import ./people { invited }
 import ./quoting { answering, issue_now }
-import ./templates { ListedTemplate, stock_shop }
+import ./templates { ListedTemplate, share, stock_shop }
 import ./cabinets
 
 // This finds each export by itself, and fails if one lets an estimator see or change what's
@@ -24,6 +25,7 @@ test "each route keeps users apart" with scenarios {
     :shared("/_calls/shop/details"),
     :shared("/_calls/templates/list /_calls/templates/one"),
     :shared_input("/_calls/cabinets/*", "template_id"),
+    :shared_input("/_calls/cabinets/*", "plywood_id"),
   ])
 }
 
@@ -54,6 +56,7 @@ test "an estimator can't tell that another has a job" with scenarios {
     })
 
     set_quantity(bo, own_id, 2)  // The test can't make up a call whose ids have to agree.
+    add_and_edit_filler(bo, own_id)
   })
 }
 
@@ -76,6 +79,7 @@ test "a job's quote tells another estimator nothing of its notes" with scenarios
     number = issue_now(ann, id)
     expect bo.send(answering(bo, number, :declined)) fails e and e.kind is :forbidden
     set_quantity(bo, own_id, 2)
+    add_and_edit_filler(bo, own_id)
     bo.send(answering(bo, issue_now(bo, own_id), :declined))
     bo.send(Server.cabinets.remove(own_id, Seen.of(shown(bo, own_id).lines[0].line)))
   })
@@ -87,6 +91,11 @@ const only_for_owners = """
   /_calls/jobs/hand_over
   except /_calls/plywood/list /_calls/shop/details /_calls/templates/list /_calls/templates/one
   """
+
+fn add_and_edit_filler(client: TestClient, job_id: Str) {
+  add_filler(client, job_id)
+  edit_loose(client, job_id, 1, filler => { filler.quantity = 2 })
+}
 
 fn play_with_catalog(scene: fn()) {
   play(() => {
@@ -102,11 +111,14 @@ fn set_up_users(name: Str) -> Customer {
   expect signed_out.post("/_calls/sign_out", "").status() == 204
   (leaver, leaver_id) = invited("left-{name}", :owner)
   ListedTemplate { id: box, template, .. } = copy owner.send(Server.templates.list())[0]
-  variant = Template { ..template, name: "Box {access_test.names.find(name) else 0}" }
+  var variant = Template { ..template, name: "Box {access_test.names.find(name) else 0}" }
+  variant.panels[0].width = share(2, :depth, 0, inch)
+  variant.panels[0].only_for = SizeRange { over: inch, up_to: inch * 40 }
   _ = owner.send(Server.templates.add(variant))
 
   _ = add_kitchen(leaver, box, "left-{name}")
   set_quantity(user, add_kitchen(user, box, name), 2)
+  add_and_edit_filler(user, add_kitchen(user, box, name))
   user.send(answering(user, issue_now(user, add_kitchen(user, box, name)), :declined))
   owner.send(Server.jobs.hand_over(add_kitchen(owner, box, name), user_id))
   Customer {

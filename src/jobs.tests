@@ -1,15 +1,17 @@
 import tasks
 import server/scenarios { TestClient, anonymous, kill, start }
-import ../share/job { Cabinet, Line, Quantity, max_lines }
+import ../share/job { Cabinet, Line, LoosePanel, Quantity, max_lines }
 import ../share/template { Template }
 import ./account { joined, signed_in }
 import ./estimates { ShownJob }
-import ./estimating { boxes }
+import ./estimating { boxes, loose }
 import ./main { play }
 import ./people { invited }
 import ./quoting { issue_now }
 import ./templates { sized, stock_shop }
 import ./cabinets
+import ./plywood
+import ./starter_catalog
 
 // Three boxes, which take three sheets of Birch at $80 and one of Backer at $30. Returns its id.
 pub fn add_kitchen(estimator: TestClient, template_id: Str, customer: Str = "Ruiz") -> Text {
@@ -198,6 +200,101 @@ test "a job that's full takes no more cabinets" with scenarios {
     id = add_kitchen(owner, box)
     adding = Server.cabinets.add(id, boxes(1, sized(18, 30, 12), box))
     for _ in 1..max_lines { owner.send(adding) }
-    expect owner.send(adding) fails e and e.message.starts_with("A job can list 200 cabinets.")
+    expect owner.send(adding) fails e
+      and e.message.starts_with("A job can list 200 cabinets and loose panels.")
+  })
+}
+
+// ## Loose panels
+
+pub fn loose_in(line: Line) -> LoosePanel {
+  :loose(panel) = line.entry else panic("that's a cabinet")
+  panel
+}
+
+// Adds a line of one 30 × 3 filler, in the shop's first plywood.
+pub fn add_filler(client: TestClient, id: Str) {
+  plywood_id = copy client.send(Server.plywood.list())[0].id
+  client.send(Server.cabinets.add_loose(id, loose("Filler", 30, 3, plywood_id)))
+}
+
+pub fn edit_loose(client: TestClient, id: Str, position: Size, change: fn(edit LoosePanel)) {
+  line = shown(client, id).lines[position].line
+  var edited = loose_in(line)
+  change(edit edited)
+  _ = client.send(Server.cabinets.update_loose(id, line.id, Edit.of(loose_in(line), edited)))
+}
+
+test "only a job's estimator or an owner adds, changes or removes a loose panel" with scenarios {
+  play(() => {
+    (owner, ann, bo) = (signed_in("owner"), joined("ann"), joined("bo"))
+    id = add_kitchen(ann, stock_shop(owner))
+    add_filler(ann, id)
+    edit_loose(owner, id, 1, filler => { filler.quantity = 2 })
+    line = shown(ann, id).lines[1].line
+    for reply in [
+      bo.post_call(Server.cabinets.add_loose(id, loose_in(line))),
+      bo.post_call(
+        Server.cabinets.update_loose(id, line.id, Edit.of(loose_in(line), loose_in(line)))
+      ),
+      bo.post_call(Server.cabinets.remove(id, Seen.of(line))),
+    ] {
+      expect reply.status() == 404
+    }
+
+    expect loose_in(line).quantity == 2 and shown(ann, id).summary.cabinet_count == 3
+  })
+}
+
+test "a loose panel needs a plywood that exists, and a line keeps its kind" with scenarios {
+  play(() => {
+    owner = signed_in("owner")
+    id = add_kitchen(owner, stock_shop(owner))
+    add_filler(owner, id)
+    gone = "That plywood has been removed. Choose another."
+    expect owner.send(Server.cabinets.add_loose(id, loose("Filler", 30, 3, "gone"))) fails e
+      and e.message == gone
+    expect edit_loose(owner, id, 1, filler => { filler.plywood_id = "gone" }) fails e
+      and e.message == gone
+
+    lines = shown(owner, id).lines.map(it => it.line)
+    (box, filler) = (cabinet_in(lines[0]), loose_in(lines[1]))
+    expect owner.send(Server.cabinets.update(id, lines[1].id, Edit.of(box, box))) fails e
+      and e.kind is :invalid
+    expect owner.send(
+      Server.cabinets.update_loose(id, lines[0].id, Edit.of(filler, filler))
+    ) fails e and e.kind is :invalid
+  })
+}
+
+test "a loose panel counts toward the 2,000, and a row that's left out doesn't" with scenarios {
+  set_time_limit(2m)
+  play(() => {
+    owner = signed_in("owner")
+    owner.send(Server.starter_catalog.load())
+    door_base = copy owner.send(Server.templates.list())[5].id
+    id = owner.send(Server.jobs.add(JobDetails { customer: "Hotel", title: "Every room" }))
+    for quantity in [99, 99, 52] {
+      owner.send(Server.cabinets.add(id, boxes(quantity, sized(24, 30, 24), door_base)))
+    }
+
+    expect shown(owner, id).estimate is :priced(plan) and plan.panel_count() == 2_000
+    add_filler(owner, id)
+    expect shown(owner, id).estimate
+      == :unpriced("This job has 2,001 panels. Split it into jobs of up to 2,000.")
+  })
+}
+
+test "a loose panel is one of a job's 200 lines" with scenarios {
+  set_time_limit(2m)
+  play(() => {
+    owner = signed_in("owner")
+    box = stock_shop(owner)
+    id = add_kitchen(owner, box)
+    adding = Server.cabinets.add(id, boxes(1, sized(18, 30, 12), box))
+    for _ in 1..199 { owner.send(adding) }
+    add_filler(owner, id)
+    expect owner.send(adding) fails e and e.message.starts_with("A job can list 200")
+    expect add_filler(owner, id) fails e and e.message.starts_with("A job can list 200")
   })
 }

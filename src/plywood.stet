@@ -3,7 +3,8 @@ import calls { Edit, Seen }
 import unicode
 import server/backend { Staff, Tx, User }
 import ../share/catalog { Plywood }
-import ./state { SavedPlywood, State }
+import ./access
+import ./state { SavedJob, SavedPlywood, State }
 
 pub data ListedPlywood { key id: Text, plywood: Plywood, priced_at: Moment }
 
@@ -37,7 +38,7 @@ export mutation update(
   plywood
 }
 
-export mutation remove(_owner: Staff, edit db: State, seen: Seen<ListedPlywood>) {
+export mutation remove(owner: Staff, edit db: State, seen: Seen<ListedPlywood>) {
   id = seen.value.id
   saved = db.plywoods.get(id) else return
   seen.check_unchanged(listed(id, saved))
@@ -45,7 +46,26 @@ export mutation remove(_owner: Staff, edit db: State, seen: Seen<ListedPlywood>)
     fail calls.invalid("The template “{name}” uses this plywood. Change that first.")
   }
 
+  if job_using(db, User.of_staff(owner), id) is some(job) {
+    fail calls.invalid(
+      "The job “{job.details.title}” for {job.details.customer} has a loose panel of this plywood. Change that first."
+    )
+  }
+
   db.plywoods.remove(id)
+}
+
+// Returns the first job that has a loose panel of this plywood. It opens every job, as only an
+// owner can.
+fn job_using(db: State, owner: User, plywood_id: Str) -> SavedJob? {
+  for id in db.jobs.all().keys() {
+    job = access.job(db, owner, id).job
+    if job.lines.any(line => line.entry is :loose(panel) and panel.plywood_id == plywood_id) {
+      return job
+    }
+  }
+
+  none
 }
 
 // A template's panels choose their plywood by its name.

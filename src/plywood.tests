@@ -1,9 +1,15 @@
+import calls { ExportCall }
 import test_tabs { css }
 import server/scenarios { TestClient, wait }
 import ../share/catalog { Price }
 import ../share/inches { inch }
 import ./account { joined, signed_in }
+import ./estimating { loose }
+import ./jobs { add_kitchen, edit_loose, shown }
 import ./main { play }
+import ./quoting { race }
+import ./templates { stock_shop }
+import ./cabinets
 
 pub fn four_by_eight(name: Str, price: Price) -> Plywood {
   Plywood { name, length: inch * 96, width: inch * 48, price }
@@ -83,5 +89,49 @@ test "an estimator reads the prices and can't change them" with scenarios, test_
     tab = ann.open_tab("/plywood")
     expect tab.is_visible("$80.00 a sheet") and tab.count(css("main button")) == 0
     expect set_price(ann, "Birch", 1) fails e and e.kind is :forbidden
+  })
+}
+
+pub fn removing(owner: TestClient, name: Str) -> ExportCall<()> {
+  listed = owner.send(Server.plywood.list()).first_where(it => it.plywood.name == name) else never
+  Server.plywood.remove(Seen.of(listed))
+}
+
+test "a plywood stays while anyone's job has a loose panel of it" with scenarios {
+  play(() => {
+    (owner, ann) = (signed_in("owner"), joined("ann"))
+    box = stock_shop(owner)
+    (oak, ash) = (
+      owner.send(Server.plywood.add(four_by_eight("Oak", 120))),
+      owner.send(Server.plywood.add(four_by_eight("Ash", 110))),
+    )
+
+    _ = add_kitchen(owner, box, "Okafor")
+    id = add_kitchen(ann, box)
+    ann.send(Server.cabinets.add_loose(id, loose("Top", each(30, 200), 20, oak)))
+    expect owner.send(removing(owner, "Oak")) fails e
+      and e.message
+        == "The job “Kitchen” for Ruiz has a loose panel of this plywood. Change that first."
+
+    edit_loose(ann, id, 1, top => { top.plywood_id = ash })
+    owner.send(removing(owner, "Oak"))
+    expect owner.send(removing(owner, "Ash")) fails e and e.kind is :invalid
+    ann.send(Server.jobs.delete(Seen.of(shown(ann, id).summary)))
+    owner.send(removing(owner, "Ash"))
+  })
+}
+
+test "a plywood that's removed as a loose panel takes it is either gone or in use, and not both"
+    with scenarios {
+  play(() => {
+    (owner, ann) = (signed_in("owner"), joined("ann"))
+    id = add_kitchen(ann, stock_shop(owner))
+    oak = owner.send(Server.plywood.add(four_by_eight("Oak", 120)))
+    adding = Server.cabinets.add_loose(id, loose("Top", 30, 20, oak))
+    match race(owner, removing(owner, "Oak"), ann, adding) {
+      (true, false) => expect shown(ann, id).offer?.total == 270
+      (false, true) => expect shown(ann, id).offer?.total == 390
+      else => panic("just one of them should go through")
+    }
   })
 }
