@@ -26,6 +26,13 @@ pub data LoosePanel {
 
 pub type Entry = cabinet(Cabinet) | loose(LoosePanel)
 
+pub fn Entry.quantity(self) -> Quantity {
+  match self {
+    :cabinet(cabinet) => cabinet.quantity
+    :loose(panel) => panel.quantity
+  }
+}
+
 pub table Entry.noun(self) -> Str {
   :cabinet(_) => "cabinet"
   :loose(_)   => "loose panel"

@@ -68,6 +68,8 @@ hgroup, figcaption, dialog :is(h2, p), .lines, .list, .stats { overflow-wrap: an
 .new-cabinet > .count-and-label { grid-area: 2 / 1 / auto / -1; margin-inline-end: 9.25rem }
 .new-cabinet > button { grid-area: 2 / 2; place-self: end; background: var(--card); border: 1px solid var(--input) }
 .new-cabinet > button ~ * { grid-column: 1 / -1 }  /* Messages about a draft. */
+.new-panel { gap: .75rem; max-width: none; padding: 1rem; border-radius: var(--radius); background: var(--muted) }
+.new-panel > footer > :last-child { background: var(--card); border: 1px solid var(--input) }
 .count-and-label { display: grid; grid-template-columns: 5.5rem 1fr; gap: .75rem }
 .price-card .total { font-size: 2.25rem; font-weight: 700; line-height: 1; letter-spacing: -.02em }
 @media screen { .cut-list { max-height: 80vh } }
@@ -79,7 +81,8 @@ hgroup, figcaption, dialog :is(h2, p), .lines, .list, .stats { overflow-wrap: an
 }
 
 @media (width < 40rem) {
-  .new-cabinet { grid-template-columns: 1fr; padding: .75rem }
+  .new-cabinet { grid-template-columns: 1fr }
+  .new-cabinet, .new-panel { padding: .75rem }
   .new-cabinet > .count-and-label, .new-cabinet > button { grid-area: auto; margin: 0; justify-self: stretch }
 }
 

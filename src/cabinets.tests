@@ -2,14 +2,16 @@
 import calls { Edit, Seen }
 import test_tabs { BrowserTab, css }
 import server/scenarios { becomes_true, wait }
+import ../share/inches { inch }
 import ../share/job { JobDetails }
 import ./account { joined, signed_in }
-import ./jobs { add_kitchen, cabinet_in, set_quantity, shown }
+import ./estimates { key_of }
+import ./jobs { add_filler, add_kitchen, cabinet_in, edit_loose, set_quantity, shown }
 import ./main { play }
 import ./people { invited }
-import ./plywood { four_by_eight, set_price }
-import ./templates { stock_shop }
-import ./starter_catalog { add_wall_cabinets }
+import ./plywood { four_by_eight, removing, set_price }
+import ./templates { edit_template, stock_shop }
+import ./starter_catalog { add_door_base, add_wall_cabinets }
 
 with scenarios, test_tabs
 
@@ -259,19 +261,176 @@ test "a template that's retired is no longer offered, until it's brought back" {
   })
 }
 
+// ## Loose panels
+
+fn fill_in_panel(tab: BrowserTab, name: Str, plywood_id: Str, length: Str, width: Str) {
+  tab.type("Panel name", name)
+  tab.type(css(".new-panel select"), plywood_id)
+  tab.type("Panel length", length)
+  tab.type("Panel width", width)
+}
+
+fn cut_list(tab: BrowserTab) -> List<Text> {
+  tab.texts(css("tbody tr > *")).chunks(9).map(row => row.join(" | "))
+}
+
+test "fillers and an end panel share the doors' sheet, and the quote keeps them as they were" {
+  play(() => {
+    (owner, ann) = (signed_in("owner"), joined("ann"))
+    id = add_door_base(owner, ann)
+    walnut = copy ann.send(Server.plywood.list())[2].id
+    tab = ann.open_tab("/jobs/{id}")
+    tab.click("Add a loose panel…")
+    fill_in_panel(tab, "Filler", walnut, "30", "3")
+    tab.type("How many", "2")
+    tab.click("Add loose panel")
+    expect tab.value(css(".new-panel select")) == walnut and tab.value("Panel name") == ""
+    fill_in_panel(tab, "End panel", walnut, "84", "24")
+    tab.click("Add loose panel")
+    expect tab.texts(css(".cabinets :is(.item-number, strong, small)"))[3..] == [
+      "2",
+      "2 × Filler",
+      "30 × 3 in, 3/4 walnut, along the grain",
+      "3",
+      "1 × End panel",
+      "84 × 24 in, 3/4 walnut, along the grain",
+    ]
+    walnut_key: List<Text> = [
+      "1E Paired door, 2 at 29 7/8 × 14 7/8",
+      "2A Filler, 2 at 30 × 3",
+      "3A End panel, 1 at 84 × 24",
+    ]
+    expect key_of(tab, 2) == walnut_key and total(tab) == "$298.00"
+    expect shown(ann, id).summary.cabinet_count == 1
+
+    tab.click("Issue quote")
+    tab.click("Issue")
+    tab.click("Open the job")
+    tab.click("Edit loose panel 3")
+    tab.type("Panel width", "36")
+    tab.click("Save")
+    expect total(tab) == "$466.00" and tab.is_visible("2 sheets at $168.00")
+    edit_template(owner, owner.send(Server.templates.list())[5].id, design => {
+      design.panels[2].width = :fixed(inch * 3)
+    })
+
+    tab.click("Quote 1001")
+    expect tab.texts(css(".items small"))
+      == ["30 W × 30 H × 24 D", "30 × 3 in, 3/4 walnut", "84 × 24 in, 3/4 walnut"]
+    expect tab.has_text(css(".items"), "2 × Filler")
+      and tab.texts(css(".sum strong")) == ["$298.00"]
+    expect key_of(tab, 2) == walnut_key
+    tab.click("Panels (12)")
+    expect cut_list(tab)[2]
+      == "1C | Stretcher | Door base | 2 | 28 1/2 | 4 | 3/4 maple | Along its length | 1"
+    expect cut_list(tab)[6..] == [
+      "2A | Filler | Loose panel | 2 | 30 | 3 | 3/4 walnut | Along its length | 2",
+      "3A | End panel | Loose panel | 1 | 84 | 24 | 3/4 walnut | Along its length | 2",
+    ]
+  })
+}
+
+fn remove_first_panel(tab: BrowserTab) {
+  tab.click("Remove loose panel 1")
+  expect tab.is_visible("Remove 1 × Top?")
+    and tab.is_visible("It's 40 × 60 in, Oak, may be turned.")
+  tab.click("Remove")
+}
+
+test "a job of one loose panel gets a quote, which outlasts the panel and its plywood" {
+  play(() => {
+    (owner, ann) = (signed_in("owner"), joined("ann"))
+    if each(true, false) { owner.send(Server.starter_catalog.load()) }
+    oak = owner.send(Server.plywood.add(four_by_eight("Oak", 120)))
+    id = ann.send(Server.jobs.add(JobDetails { customer: "Ruiz", title: "Desk" }))
+    tab = ann.open_tab("/jobs/{id}")
+    tab.click("Add a loose panel…")
+    fill_in_panel(tab, "Top", oak, "40", "60")
+    tab.click("Add loose panel")
+    tab.click("Cancel")
+    expect tab.has_text(
+      css(".cabinets .danger"),
+      "“Top” is 40 × 60 in, and a sheet of Oak gives only 96 × 48.",
+    )
+    expect tab.is_visible("There's no price, since loose panel 1 can't be cut.")
+      and total(tab) == ""
+
+    tab.click("Edit loose panel 1")
+    tab.click("The grain has to run along its length")
+    tab.click("Save")
+    expect total(tab) == "$120.00" and shown(ann, id).summary.cabinet_count == 0
+    tab.click("Issue quote")
+    tab.click("Issue")
+    copy_id = ann.send(Server.jobs.duplicate(id))
+
+    for (job_id, title) in [(id, "“Desk”"), (copy_id, "“Desk (copy)”")] {
+      expect owner.send(removing(owner, "Oak")) fails e and e.message.contains("{title} for Ruiz")
+      tab.visit("/jobs/{job_id}")
+      remove_first_panel(tab)
+    }
+
+    owner.send(removing(owner, "Oak"))
+    tab.visit("/quotes/1001")
+    expect tab.texts(css(".halves h3")).size == 2 and tab.is_visible("Loose panels")
+    expect tab.texts(css("figcaption span, .sum strong")) == ["$120.00", "Oak, 52% used"]
+    expect key_of(tab, 1) == ["1A Top, 1 at 40 × 60, 1 turned"]
+  })
+}
+
+test "a loose panel that's half entered is still there after a reload, until it's added or canceled" {
+  play(() => {
+    owner = signed_in("owner")
+    id = add_kitchen(owner, stock_shop(owner))
+    backer = copy owner.send(Server.plywood.list())[1].id
+    tab = owner.open_tab("/jobs/{id}")
+    tab.click("Add a loose panel…")
+    tab.click("The grain has to run along its length")
+    fill_in_panel(tab, "Liner", backer, "20", "")
+    if each(true, false) {
+      tab.click(css("nav a", text: "Plywood"))
+      tab.back()
+    } else {
+      tab.reload()
+    }
+
+    tab.type("Panel width", "10 1/2")
+    is_added = each(true, false)
+    tab.click(if is_added { "Add loose panel" } else { "Cancel" })
+    tab.reload()
+    expect tab.is_visible("Add a loose panel…")
+    expect tab.is_visible("20 × 10 1/2 in, Backer, may be turned") == is_added
+    expect tab.screen().contains("Liner") == is_added
+  })
+}
+
+test "a loose panel that's changed while the question is open isn't removed, even if it's changed back" {
+  play(() => {
+    owner = signed_in("owner")
+    id = add_kitchen(owner, stock_shop(owner))
+    add_filler(owner, id)
+    tab = owner.open_tab("/jobs/{id}")
+    tab.click("Remove loose panel 2")
+    edit_loose(owner, id, 1, filler => { filler.quantity = 2 })
+    edit_loose(owner, id, 1, filler => { filler.quantity = each(1, 3) })
+    tab.click("Remove")
+    expect tab.has_text(css("body"), "changed") and shown(owner, id).lines.size == 2
+  })
+}
+
 // Tab reaches every control in turn, including any that's added later.
-test "no single press removes a cabinet, a job, a template or a plywood" {
+test "no single press removes a cabinet, a loose panel, a job, a template or a plywood" {
   set_time_limit(3m)
   play(() => {
     (owner, witness) = (signed_in("owner"), signed_in("owner"))
     id = add_kitchen(owner, stock_shop(owner))
     _ = owner.send(Server.plywood.add(four_by_eight("Spare", 50)))
-    line = shown(owner, id).lines[0].line
+    add_filler(owner, id)
+    lines = shown(owner, id).lines
     tab = owner.open_tab(each("/jobs/{id}", "/plywood", "/templates"))
     controls = tab.count(css(":is(a, button, input, select, textarea)"))
     for _ in 0..each(1..=controls) { tab.press("tab") }
     tab.press("enter")
-    expect shown(witness, id).lines.any(it => it.line == line)
+    expect lines.all(line => shown(witness, id).lines.has(line))
     expect witness.send(Server.plywood.list()).size == 3
     expect witness.send(Server.templates.list()).map(it => it.is_retired) == [false]
   })

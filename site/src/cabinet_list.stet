@@ -1,4 +1,4 @@
-// A job's cabinets, with the forms that add and change them.
+// A job's cabinets and loose panels, with the forms that add and change a cabinet.
 import calls { Seen }
 import drafts
 import editing { Draft }
@@ -7,27 +7,33 @@ import widgets/dialog
 import ../../share/job { Cabinet }
 import ../../src/cabinets
 import ../../src/estimates { ShownLine }
+import ../../src/plywood { ListedPlywood }
 import ../../src/templates { ListedTemplate }
-import ./cabinet_sketch { CabinetSketch, ItemNumber }
+import ./cabinet_sketch { CabinetSketch, ItemNumber, PanelSketch }
 import ./form_parts { Field, FormButtons, FormDialog, SizeFields }
-import ./wording { outside_size }
+import ./loose_panel_forms { EditPanelDialog, NewLoosePanel }
+import ./wording { by, material, outside_size }
 
-pub view CabinetList(job_id: Text, lines: [ShownLine], all_templates: [ListedTemplate]) {
+pub view CabinetList(
+  job_id: Text,
+  lines: [ShownLine],
+  all_templates: [ListedTemplate],
+  plywoods: [ListedPlywood],
+) {
   live offered = all_templates.filter(listed => not listed.is_retired)
 
   <div class="card stack">
-    <h2>"Cabinets"</h2>
+    <h2>"Cabinets and loose panels"</h2>
     if not lines.is_empty() {
       <ul class="list cabinets">
         for i, shown in lines key shown.line.id {
-          :cabinet(cabinet) = shown.line.entry else continue
           // allow(old-index): the position only numbers the row, and its calls go by the line's id.
-          <CabinetRow
+          <LineRow
             job_id={job_id}
             position={i}
             shown={shown}
-            cabinet={cabinet}
             all_templates={all_templates}
+            plywoods={plywoods}
           />
         }
       </ul>
@@ -37,17 +43,30 @@ pub view CabinetList(job_id: Text, lines: [ShownLine], all_templates: [ListedTem
     } else {
       <NewCabinetForm job_id={job_id} offered={@offered}/>
     }
+    if not plywoods.is_empty() { <NewLoosePanel job_id={job_id} plywoods={plywoods}/> }
   </div>
 }
 
-view CabinetRow(
+view LineRow(
   job_id: Text,
   position: Size,
   shown: ShownLine,
-  cabinet: Cabinet,
   all_templates: [ListedTemplate],
+  plywoods: [ListedPlywood],
 ) {
-  live offered = all_templates.filter(it => not it.is_retired or it.id == cabinet.template_id)
+  live entry = shown.line.entry
+  live title = "{@entry.quantity()} × {shown.name}"
+  live label = match @entry {
+    :cabinet(cabinet) => cabinet.label
+    :loose(_) => ""
+  }
+
+  live size = match @entry {
+    :cabinet(cabinet) => outside_size(cabinet.size)
+    :loose(panel) =>
+      "{by(panel.length, panel.width)}, {material(panel.plywood_id, panel.grain_matters, plywoods)}"
+  }
+
   var is_editing = false
 
   action remove() {
@@ -55,10 +74,10 @@ view CabinetRow(
 
     // allow(unchecked-edit): the question names this very value, and any later change is refused.
     seen = Seen.of(shown.line)
-    label = if cabinet.label.is_blank() { "" } else { ", labeled “{cabinet.label}”" }
+    labeled = if @label.is_blank() { "" } else { ", labeled “{@label}”" }
     if await dialog.confirm(
-      "Remove {cabinet.quantity} × {shown.name}?",
-      "It's {outside_size(cabinet.size)}{label}.",
+      "Remove {@title}?",
+      "It's {@size}{labeled}.",
       accept: "Remove",
       is_destructive: true,
     ) {
@@ -68,31 +87,47 @@ view CabinetRow(
 
   <li>
     <ItemNumber position={position}/>
-    <CabinetSketch size={cabinet.size}/>
+    match @entry {
+      :cabinet(cabinet) => <CabinetSketch size={cabinet.size}/>
+      :loose(panel) => <PanelSketch length={panel.length} width={panel.width}/>
+    }
     <div class="grow">
-      <strong>"{cabinet.quantity} × {shown.name}"</strong>
-      if not cabinet.label.is_blank() { <span class="muted">" {cabinet.label}"</span> }
-      <small>{outside_size(cabinet.size)}</small>
+      <strong>{@title}</strong>
+      if not @label.is_blank() { <span class="muted">" {@label}"</span> }
+      <small>{@size}</small>
       if shown.problem is some(problem) { <small><span class="danger">{problem}</span></small> }
     </div>
     <button
       class="ghost icon small"
-      aria-label="Edit cabinet {position + 1}"
+      aria-label="Edit {@entry.noun()} {position + 1}"
       on.click={@is_editing = true}
     >
       <Icon name={icons.pencil}/>
     </button>
-    <button class="ghost icon small" aria-label="Remove cabinet {position + 1}" on.click={remove()}>
+    <button
+      class="ghost icon small"
+      aria-label="Remove {@entry.noun()} {position + 1}"
+      on.click={remove()}
+    >
       <Icon name={icons.trash_2}/>
     </button>
     if @is_editing {
-      <EditCabinetDialog
-        job_id={job_id}
-        line_id={shown.line.id}
-        cabinet={cabinet}
-        offered={@offered}
-        on.close={@is_editing = false}
-      />
+      match @entry {
+        :cabinet(cabinet) => <EditCabinetDialog
+          job_id={job_id}
+          line_id={shown.line.id}
+          cabinet={cabinet}
+          offered={all_templates.filter(it => not it.is_retired or it.id == cabinet.template_id)}
+          on.close={@is_editing = false}
+        />
+        :loose(panel) => <EditPanelDialog
+          job_id={job_id}
+          line_id={shown.line.id}
+          panel={panel}
+          plywoods={plywoods}
+          on.close={@is_editing = false}
+        />
+      }
     }
   </li>
 }

@@ -1,4 +1,5 @@
 // A small drawing of a cabinet, so that its proportions can be seen at a glance.
+import ../../share/inches { Inches }
 import ../../share/template { CabinetSize }
 
 pub view CabinetSketch(size: CabinetSize) {
@@ -12,6 +13,13 @@ pub view CabinetSketch(size: CabinetSize) {
       points="{width},{slant} {width + slant},0 {width + slant},{height} {width},{height + slant}"
     />
     <rect class="front" y={slant} width={width} height={height}/>
+  </svg>
+}
+
+// A loose panel is drawn flat, and standing up.
+pub view PanelSketch(length: Inches, width: Inches) {
+  <svg class="sketch" viewBox="0 0 {Int(width)} {Int(length)}" aria-hidden="true">
+    <rect class="front" width={Int(width)} height={Int(length)}/>
   </svg>
 }
 

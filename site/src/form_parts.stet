@@ -2,6 +2,7 @@
 import editing { Draft }
 import widgets/dialog
 import ../../share/template { CabinetSize }
+import ../../src/plywood { ListedPlywood }
 
 // A dialog around a form, which ends with `FormButtons`.
 pub view FormDialog(title: Str, on.close, children: view()) {
@@ -39,4 +40,22 @@ pub view SizeFields(edit size: Draft<CabinetSize>) {
     <InchField label="Height" value={edit @size.height}/>
     <InchField label="Depth" value={edit @size.depth}/>
   </div>
+}
+
+pub view PlywoodField(edit plywood_id: Draft<Text>, plywoods: [ListedPlywood]) {
+  <div>
+    <label>
+      "Plywood"
+      <select value={edit @plywood_id}>
+        for listed in plywoods { <option value={listed.id}>{listed.plywood.name}</option> }
+      </select>
+    </label>
+  </div>
+}
+
+pub view GrainField(edit matters: Draft<Bool>) {
+  <label>
+    <input type="checkbox" checked={edit @matters}/>
+    "The grain has to run along its length"
+  </label>
 }

@@ -1,4 +1,4 @@
-// One job: its cabinets, and the sheets and price that they come to today.
+// One job: its cabinets and loose panels, and the sheets and price that they come to today.
 import calls
 import icons { Icon }
 import locale
@@ -8,6 +8,7 @@ import widgets/menus
 import ../../src/account
 import ../../src/estimates { ShownJob }
 import ../../src/jobs
+import ../../src/plywood
 import ../../src/quotes { ListedQuote }
 import ../../src/templates
 import ./cabinet_list { CabinetList }
@@ -22,13 +23,19 @@ view JobScreen(id: Text) at "/jobs/{id}" in Shell {
   live me = await Server.account.me()
   live job = await Server.estimates.of_job(id)
   live all_templates = await Server.templates.list()
+  live plywoods = await Server.plywood.list()
 
   <title>"{@job.details.customer}: {@job.details.title}"</title>
   <JobHeader job={@job} is_owner={@me.is_owner}/>
   if not @job.details.notes.is_blank() { <p class="lines muted">{@job.details.notes}</p> }
   if not @job.quotes.is_empty() { <QuoteHistory issued={@job.quotes}/> }
   <div class="workbench">
-    <CabinetList job_id={id} lines={@job.lines} all_templates={@all_templates}/>
+    <CabinetList
+      job_id={id}
+      lines={@job.lines}
+      all_templates={@all_templates}
+      plywoods={@plywoods}
+    />
     <PriceCard job={@job}/>
   </div>
   if @job.estimate is :priced(plan) { <PlanTabs plan={plan}/> }

@@ -25,7 +25,9 @@ view NoPrice(lines: [ShownLine], reason: Str) {
   if lines.is_empty() {
     <p class="muted">{reason}</p>
   } else if lines.find_where(line => line.problem is not none) is some(position) {
-    <p class="alert danger">"There's no price, since cabinet {position + 1} can't be cut."</p>
+    <p class="alert danger">
+      "There's no price, since {lines[position].line.entry.noun()} {position + 1} can't be cut."
+    </p>
   } else {
     <p class="alert danger">{reason}</p>
   }

@@ -10,7 +10,7 @@ import ./layout { Shell }
 import ./plan_tabs { PlanTabs }
 import ./price_card { Charges }
 import ./status_badge { StatusBadge }
-import ./wording { money, outside_size, sheet_count }
+import ./wording { by, money, outside_size, sheet_count }
 
 view QuoteScreen(number: Int) at "/quotes/{number}" in Shell {
   live quote = await Server.quotes.one(number)
@@ -79,7 +79,7 @@ view Paper(quote: ShownQuote) {
     <p class="addressee"><strong>{summary.title}</strong>" for {summary.customer}"</p>
     <div class="halves">
       <div>
-        <h3>"Cabinets"</h3>
+        <h3>{items_heading(quote.plan.items)}</h3>
         <ul class="list items">
           for i, item in quote.plan.items key i { <ItemRow position={i} item={item}/> }
         </ul>
@@ -96,13 +96,23 @@ view Paper(quote: ShownQuote) {
   </article>
 }
 
+fn items_heading(items: [Item]) -> Str {
+  if items.all(item => item.size is not none) { return "Cabinets" }
+  if items.all(item => item.size is none) { "Loose panels" } else { "Cabinets and loose panels" }
+}
+
 view ItemRow(position: Size, item: Item) {
   <li>
     <ItemNumber position={position}/>
     <div class="grow">
       "{item.quantity} × {item.name}"
       if not item.label.is_blank() { <span class="muted">" {item.label}"</span> }
-      if item.size is some(size) { <small>{outside_size(size)}</small> }
+      if item.size is some(size) {
+        <small>{outside_size(size)}</small>
+      } else {
+        panel = item.parts[0].panel
+        <small>"{by(panel.length, panel.width)}, {panel.plywood.name}"</small>
+      }
     </div>
   </li>
 }

@@ -11,7 +11,7 @@ import ../../share/template {
 }
 import ../../src/plywood { ListedPlywood }
 import ../../src/templates
-import ./form_parts { Field, InchField, SizeFields }
+import ./form_parts { Field, GrainField, InchField, PlywoodField, SizeFields }
 import ./layout { Shell }
 import ./wording { by }
 
@@ -128,17 +128,9 @@ view RuleFields(
     <Field label="How many" value={edit @rule.count} inputmode="numeric" required/>
     <SideFields side={edit @rule.length} label="Length"/>
     <SideFields side={edit @rule.width} label="Width"/>
-    <label>
-      "Plywood"
-      <select value={edit @rule.plywood_id}>
-        for listed in plywoods { <option value={listed.id}>{listed.plywood.name}</option> }
-      </select>
-    </label>
+    <PlywoodField plywood_id={edit @rule.plywood_id} plywoods={plywoods}/>
     <div class="row rule-foot">
-      <label>
-        <input type="checkbox" checked={edit @rule.grain_matters}/>
-        "The grain has to run along its length"
-      </label>
+      <GrainField matters={edit @rule.grain_matters}/>
       <label><input type="checkbox" checked={edit @rule.only_for}/>"Only for some sizes"</label>
       if @rule.only_for.is_on() { <RangeFields range={edit @rule.only_for}/> }
       <SizePreview rule={@rule} size={size}/>

@@ -8,7 +8,7 @@ import ../../src/templates { ListedTemplate }
 import ./cabinet_sketch { CabinetSketch }
 import ./first_steps { FirstSteps }
 import ./layout { Shell }
-import ./wording { formula, outside_size, sizes_in }
+import ./wording { formula, material, outside_size, sizes_in }
 
 view TemplatesScreen() at "/templates" in Shell {
   live me = await Server.account.me()
@@ -74,12 +74,10 @@ view TemplateMenu(listed: ListedTemplate) {
 }
 
 view RuleRow(rule: PanelRule, plywoods: [ListedPlywood]) {
-  plywood_name = plywoods.first_where(it => it.id == rule.plywood_id)?.plywood.name else ""
-  grain = if rule.grain_matters { "along the grain" } else { "may be turned" }
-
   <li>
     <div>
-      "{rule.count} × {rule.name}"<small>"{plywood_name}, {grain}"</small>
+      "{rule.count} × {rule.name}"
+      <small>{material(rule.plywood_id, rule.grain_matters, plywoods)}</small>
       if rule.only_for is some(range) { <small>"Only for {sizes_in(range)}"</small> }
     </div>
     <span class="formula">"{formula(rule.length)} × {formula(rule.width)}"</span>

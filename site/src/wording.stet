@@ -3,6 +3,7 @@ import locale
 import ../../share/catalog { Dollars }
 import ../../share/inches { Inches }
 import ../../share/sheet { Panel }
+import ../../src/plywood { ListedPlywood }
 import ../../share/template { CabinetSize, Measure, Shares, SideRule, SizeRange }
 
 pub fn money(amount: Dollars) -> Text { locale.money(amount, "USD") }
@@ -11,6 +12,12 @@ pub fn by(length: Inches, width: Inches) -> Text { "{length} × {width} in" }
 
 pub fn outside_size(size: CabinetSize) -> Text {
   "{size.width} W × {size.height} H × {size.depth} D"
+}
+
+// As in “3/4 maple, along the grain”.
+pub fn material(plywood_id: Str, grain_matters: Bool, plywoods: [ListedPlywood]) -> Text {
+  name = plywoods.first_where(listed => listed.id == plywood_id)?.plywood.name else ""
+  "{name}, {if grain_matters { "along the grain" } else { "may be turned" }}"
 }
 
 pub fn formula(side: SideRule) -> Text {
