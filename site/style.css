@@ -45,13 +45,14 @@ hgroup, figcaption, dialog :is(h2, p), .lines, .list, .stats { overflow-wrap: an
 
 /* Templates */
 .template { align-content: start }
-.formula { font-size: .875rem; text-align: end }
+.formula { max-width: 55%; font-size: .875rem; text-align: end }
 .template-form { max-width: none }
 .template-form > .columns { max-width: 48rem }
 .rule { display: grid; grid-template-columns: 1.3fr 5rem 2.3fr 2.3fr 1.4fr; gap: .75rem 1rem; align-items: start }
 .side-rule { display: grid; grid-template-columns: 1fr 6rem; gap: .75rem .375rem }
-.size-range { display: grid; grid-template-columns: minmax(0, 10rem) 6rem 6rem; gap: .375rem }
+.size-range { display: grid; grid-template-columns: minmax(0, 7rem) 6rem 6rem; gap: .375rem }
 .rule-foot { grid-column: 1 / -1 }
+.rule-foot > label { margin-inline-end: .75rem }
 
 @media (width < 82rem) {
   .rule { grid-template-columns: 1fr 5.5rem }

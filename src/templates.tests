@@ -239,11 +239,11 @@ test "an owner limits a row to some sizes, and sees whether the usual size has i
   play(() => {
     tab = start_slats(signed_in("owner"))
     tab.click("Only for some sizes")
-    tab.type("Limited by", "depth")
-    tab.type("Up to", "12")
+    tab.type("Cabinet's", "depth")
+    tab.type("up to", "12")
     expect tab.texts(css("output")) == ["30 × 12 in at the usual size"]
-    tab.type("Up to", "18")
-    tab.type("Over", "12")
+    tab.type("up to", "18")
+    tab.type("over", "12")
     if each(false, true) { tab.reload() }
     expect tab.texts(css("output")) == ["Left out at the usual size"]
 
@@ -273,14 +273,14 @@ test "the editor refuses a range that no size can be in, or that has no end"
     )
 
     tab.click("Only for some sizes")
-    tab.type("Over", over)
-    tab.type("Up to", up_to)
+    tab.type("over", over)
+    tab.type("up to", up_to)
     tab.click("Save template")
     expect tab.texts(in_row(1, ".field-error")) == [message]
     expect owner.send(Server.templates.list()).is_empty()
 
-    tab.type("Over", "18")
-    tab.type("Up to", "18 1/32")
+    tab.type("over", "18")
+    tab.type("up to", "18 1/32")
     tab.click("Save template")
     expect tab.is_visible("Only for a width over 18 and up to 18 1/32")
   })

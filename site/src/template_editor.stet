@@ -212,15 +212,15 @@ view ShareFields(edit shares: Draft<Shares?>, label: Str) {
 view RangeFields(edit range: Draft<SizeRange?>) {
   <div class="size-range" form-part={edit @range}>
     <label>
-      "Limited by"
+      "Cabinet's"
       <select value={edit @range.dimension}>
         for dimension in Dimension.all {
-          <option value={dimension.name}>"Cabinet {dimension.name}"</option>
+          <option value={dimension.name}>{dimension.name}</option>
         }
       </select>
     </label>
-    <InchField label="Over" value={edit @range.over} is_required={false}/>
-    <InchField label="Up to" value={edit @range.up_to} is_required={false}/>
+    <InchField label="over" value={edit @range.over} is_required={false}/>
+    <InchField label="up to" value={edit @range.up_to} is_required={false}/>
   </div>
 }
 
