@@ -44,7 +44,7 @@ export mutation update(
     copy open.job.lines[position].entry else fail calls.invalid("That line isn't a cabinet.")
   cabinet = change.over(saved)
   if cabinet.template_id != saved.template_id { check_is_offered(db, cabinet.template_id) }
-  revise(edit open.job.lines[position], :cabinet(cabinet))
+  open.job.lines[position] = revised(open.job.lines[position], :cabinet(cabinet))
   jobs.save(edit db, tx, open)
   cabinet
 }
@@ -63,7 +63,7 @@ export mutation update_loose(
     copy open.job.lines[position].entry else fail calls.invalid("That line isn't a loose panel.")
   panel = change.over(saved)
   check_is_stocked(db, panel.plywood_id)
-  revise(edit open.job.lines[position], :loose(panel))
+  open.job.lines[position] = revised(open.job.lines[position], :loose(panel))
   jobs.save(edit db, tx, open)
   panel
 }
@@ -75,9 +75,8 @@ export mutation remove(user: User, edit db: State, edit tx: Tx, job_id: Text, se
   jobs.save(edit db, tx, open)
 }
 
-fn revise(edit line: Line, entry: Entry) {
-  if entry != line.entry { line.revision += 1 }
-  line.entry = entry
+fn revised(line: Line, entry: Entry) -> Line {
+  Line { id: line.id, entry, revision: line.revision + (if entry == line.entry { 0 } else { 1 }) }
 }
 
 fn position_of(job: SavedJob, line_id: Str, noun: Str) -> Size {

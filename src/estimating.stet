@@ -75,7 +75,12 @@ pub fn plan_for(entries: [Entry], catalog: Catalog) -> Plan {
   }
 
   var items = List<Item>()
-  for i, entry in entries { items.push(item_for(i, entry, catalog)) }
+  for i, entry in entries {
+    invariant items.sum(item => item.parts.sum(part => part.count))
+      == entries[..i].sum(it => panels_in(it, catalog))
+
+    items.push(item_for(i, entry, catalog))
+  }
 
   count = items.sum(item => item.parts.sum(part => part.count))
   if count > max_panels {
@@ -129,14 +134,14 @@ spec fn panels_in(entry: Entry, catalog: Catalog) -> Int {
   match entry {
     :cabinet(cabinet) => {
       template = catalog.templates.get(cabinet.template_id) else return 0
-      template.panels.sum(rule => if rule.applies_to(cabinet.size) {
-        rule.count * cabinet.quantity
-      } else {
-        0
-      })
+      template.panels.sum(rule => panels_from(rule, cabinet))
     }
     :loose(loose) => loose.quantity
   }
+}
+
+spec fn panels_from(rule: PanelRule, cabinet: Cabinet) -> Int {
+  if rule.applies_to(cabinet.size) { rule.count * cabinet.quantity } else { 0 }
 }
 
 spec fn is_item_for(item: Item, position: Int, entry: Entry, catalog: Catalog) -> Bool {
@@ -218,6 +223,9 @@ fn panels_of(items: [Item]) -> List<Panel> {
 pub fn item_for(position: Size, entry: Entry, catalog: Catalog) -> Item {
   claim succeeds == can_be_cut(entry, catalog)
   claim if succeeds { is_item_for(result, position, entry, catalog) }
+  claim if succeeds {
+    result.parts.sum(part => part.count) == panels_in(entry, catalog)
+  }
 
   match entry {
     :cabinet(cabinet) => cabinet_item(position, cabinet, catalog)
@@ -237,6 +245,21 @@ fn cabinet_item(position: Size, cabinet: Cabinet, catalog: Catalog) -> Item {
   template = catalog.template(cabinet.template_id)
   var parts = List<Part>()
   for row, rule in template.panels {
+    invariant every part in parts {
+      part.panel.item == position
+        and part.panel.row < row
+        and fits_on_sheet(part.panel, catalog.saw)
+        and follows_rule(part, template.panels[part.panel.row], cabinet, catalog)
+    }
+
+    invariant every other, it in template.panels {
+      parts.count(part => part.panel.row == other)
+        == one_if(other < row and it.applies_to(cabinet.size))
+    }
+
+    invariant parts.sum(part => part.count)
+      == template.panels[..row].sum(it => panels_from(it, cabinet))
+
     if not rule.applies_to(cabinet.size) { continue }
     panel = panel_for(position, row, rule, cabinet, catalog)
     parts.push(Part { panel, count: rule.count * cabinet.quantity })

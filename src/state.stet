@@ -190,8 +190,8 @@ pub State is saved_state.Stored {
     kept_bodies = tx.keeps_rule("a quote has the day's letterhead, saw and issuer", is_up_to_date)
     proved require kept_bodies
 
-    // Nothing that runs here may look inside a job, so these two are proved and have no guard. With
-    // the audit, the first ties each sheet to the job's lines and to the day's prices.
+    // Nothing that runs here may look inside a job, so these three are proved and have no guard.
+    // With the audit, the first ties each sheet to the job's lines and to the day's prices.
     if not tx.skips_proof {
       proved require every number: Int {
         if before.quotes.row(number) is none and quotes.row(number) is some(quote) {
@@ -200,6 +200,7 @@ pub State is saved_state.Stored {
       }
 
       proved require if before.has_templates_of_jobs() { after.has_templates_of_jobs() }
+      proved require if before.has_plywood_of_jobs() { after.has_plywood_of_jobs() }
     }
 
     only_own_quotes = quotes.all_new_values(
@@ -305,7 +306,7 @@ spec fn State.accepted_quotes_stand(self) -> Bool {
   }
 }
 
-// A job is private, so this and the next say it of whoever can read one, as every owner can.
+// A job is private, so this and the next two say it of whoever can read one, as every owner can.
 spec fn State.is_source_of(self, quote: Quote, body: QuoteBody) -> Bool {
   @jobs.row(quote.job_id) is some(stored) and every user: User {
     if access.read_job(user, stored) is some(job) {
@@ -327,8 +328,22 @@ spec fn State.has_templates_of_jobs(self) -> Bool {
   }
 }
 
+// So no plywood is removed while a job has a loose panel of it.
+spec fn State.has_plywood_of_jobs(self) -> Bool {
+  every id: Text {
+    every user: User {
+      if @jobs.row(id) is some(stored) and access.read_job(user, stored) is some(job) {
+        every line in job.lines {
+          if line.entry is :loose(panel) { @plywoods.row(panel.plywood_id) is not none }
+        }
+      }
+    }
+  }
+}
+
 pub proof fn new_state_is_valid() {
   claim State {}.accepted_quotes_stand() and State {}.has_templates_of_jobs()
+  claim State {}.has_plywood_of_jobs()
 }
 
 fn State.has_only_latest_accepted(self) -> Bool {
