@@ -276,7 +276,7 @@ test "the editor refuses a range that no size can be in, or that has no end"
     tab.type("over", over)
     tab.type("up to", up_to)
     tab.click("Save template")
-    expect tab.texts(in_row(1, ".field-error")) == [message]
+    expect tab.texts(in_row(1, ".field-error")) == [message] and tab.texts(css("output")) == [""]
     expect owner.send(Server.templates.list()).is_empty()
 
     tab.type("over", "18")

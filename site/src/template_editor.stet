@@ -226,8 +226,11 @@ view RangeFields(edit range: Draft<SizeRange?>) {
 
 view SizePreview(rule: Draft<PanelRule>, size: CabinetSize?) {
   <output class="end muted">
-    if size is some(usual) {
-      if rule.only_for.value() is some(range) and not range.has(usual) {
+    only_for = rule.only_for.value()
+
+    // Until its range is a valid one, there's no telling whether the row applies.
+    if size is some(usual) and (only_for is not none or not rule.only_for.is_on()) {
+      if only_for is some(range) and not range.has(usual) {
         "Left out at the usual size"
       } else if (rule.length.value(), rule.width.value()) is (some(length), some(width)) {
         (long, wide) = (length.applied_to(usual), width.applied_to(usual))
