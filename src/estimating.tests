@@ -208,3 +208,21 @@ test "the same doors cost the same, whichever is listed first" {
   doors = [sized(23, 30, 1), sized(12, 46, 1), sized(30, 23, 1)].map(it => boxes(1, it, "door"))
   expect plan_of(doors, catalog).total == plan_of(doors.reversed(), catalog).total
 }
+
+test "loose panels cost the same, wherever they're listed among the cabinets" (
+  drawn: List<DrawnBox>,
+) {
+  cabinets = cabinets_of(drawn[..min(drawn.size, 4)])
+  entries = cabinets.flat_map(cabinet => {
+    end = LoosePanel {
+      ..loose("End", 1, 1),
+      length: cabinet.size.height,
+      width: cabinet.size.depth,
+    }
+
+    [Entry.cabinet(cabinet), Entry.loose(end)]
+  })
+
+  expect plan_for(entries, sample_catalog()).total
+    == plan_for(entries.reversed(), sample_catalog()).total
+}
