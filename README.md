@@ -1,18 +1,20 @@
 # Cabinet Quotes
 
-A cabinet shop's quoting tool. The owner sets the plywood and writes templates, and estimators list a job's cabinets. The app lays every panel out on sheets, draws each sheet with its cuts in order, and prices the job by the sheets that it really takes. An issued quote keeps that layout and price for good.
+A cabinet shop's quoting tool. The owner sets the plywood and writes templates, and estimators list a job's cabinets and its loose panels, such as fillers. The app lays every panel out on sheets, draws each sheet with its cuts in order, and prices the job by the sheets that it really takes. An issued quote keeps that layout and price for good.
 
     ADMIN_EMAIL=you@example.com ADMIN_PASSWORD=a-long-password stet run --watch
 
-Open http://127.0.0.1:8081 and sign in with those. Load the starter set of plywood and templates, or add your own, and invite estimators under People. `stet run` prints the mail that it would send. It and the tests need Node 22.15 or later, and one script needs Python 3. [NOTES.md](NOTES.md) has the rules and the open questions.
+Open http://127.0.0.1:8081 and sign in with those. Load the starter set of plywood and templates, or add your own, and invite estimators under People. `stet run` prints the mail that it would send. It and the tests need Node 22.15 or later, and the scripts need Python 3. [NOTES.md](NOTES.md) has the rules and the open questions.
 
 ## What's proved and what's tested
 
 **Proved for every estimate** (`plan_for` in src/estimating.stet, and `of_job` in src/estimates.stet):
-- A job gets a price just when it has a cabinet, each of its panels can be cut, and it has at most 2,000. Working that out always ends, and doesn't panic unless a template or a plywood is missing, or a sum passes 2^63.
+- A job gets a price just when it has a cabinet or a loose panel, every cabinet has a panel, each panel can be cut, and there are at most 2,000. A row that doesn't apply is neither checked nor counted. Working that out always ends, and doesn't panic unless a template or a plywood is missing, or a sum passes 2^63.
 - The estimate is of the job that was asked for, by the templates, plywood and saw that are saved now.
-- Each panel's sides are its cabinet's dimensions less the template's allowances, in the numbers that the template and the quantity ask for. The names of the panels and templates, and each cabinet's label, are the ones that were entered.
-- Every panel is placed exactly once, on its own plywood, inside the trim and a blade's width from every other. One whose grain matters isn't turned.
+- A cabinet has the panels of just the rows that apply at its size, each under its own letter, in the numbers that the row and the quantity ask for. "Up to" includes its length, and "over" doesn't (`PanelRule.applies_to`, in share/template.stet).
+- Each of their sides is what its row says: a fixed length, a dimension less an allowance, or a share of that. The shares and their gaps never take more than the allowance leaves, and would if they were 1/32 longer (`SideRule.applied_to`).
+- A loose panel is row A of its own line, with the size, grain, plywood and quantity that were entered. The names of the panels and templates, and each cabinet's label, are the ones that were entered too.
+- Every panel is placed exactly once, and nothing else is. Each is on its own plywood, inside the trim and a blade's width from every other. One whose grain matters isn't turned.
 - A sheet's cuts can be made in order, each straight across a piece that's on the bench, and they leave just its panels and offcuts.
 - The panels of each plywood go to the packer largest first, and each sheet lists its own in that order. No sheet is blank, or is begun for a panel that would fit in an offcut that's left on an earlier one.
 - The layout that's kept for a plywood's panels has no more sheets than any of the nine usual strategies gives them (`pack_best`, in src/packing.stet). No layout depends on the clock or on chance.
@@ -20,11 +22,11 @@ Open http://127.0.0.1:8081 and sign in with those. Load the starter set of plywo
 - A sheet's key has one line for each different panel on it and no others, with how many are drawn and how many of those are turned (`Sheet.key_lines`, in share/sheet.stet).
 
 **Proved for every mutation,** including any that's added later (src/state.stet):
-- A new quote has its job's cabinets, customer and title, and the templates, prices, saw and letterhead, as they stand when it's issued. It has the time, and the name of whoever issued it.
+- A new quote has its job's cabinets, loose panels, customer and title, and the templates, prices, saw and letterhead, as they stand when it's issued. It has the time, and the name of whoever issued it.
 - Its sheets hold each of those panels once, with room for the blade and true to its grain. Their cuts go straight across and give just those panels, and no sheet is blank. Its total, in the list and in its body, is the price of those sheets.
 - An issued quote is never changed or deleted, nor is its job deleted. Quotes are numbered in order from 1001, and no body is saved without its quote.
 - Only a job's latest quote can be accepted, declined or reopened, and each of those raises its revision. An accepted quote is never replaced, and no quote has the same fingerprint as the one that it replaces.
-- Only an owner changes the plywood, the templates, the saw or the letterhead. No template is deleted, a template's plywood exists, and no change leaves a cabinet without its template.
+- Only an owner changes the plywood, the templates, the saw or the letterhead. No template is deleted, a template's plywood exists, and no change leaves a cabinet without its template, or a loose panel without its plywood.
 - An invitation is recorded only in the name of whoever is making the change.
 - Only a job's estimator or an owner changes it, issues its quotes or records an answer.
 
@@ -34,16 +36,18 @@ Open http://127.0.0.1:8081 and sign in with those. Load the starter set of plywo
 - A quote is read back as it was saved. It shows as replaced just when its job has a later one, and otherwise with the answer that was recorded.
 - The one function that can look inside a saved job does so for its estimator and for owners, and nobody else.
 
-**Where the proofs stop.** They take the store and the sign-in library on trust, and end at what an export returns, so the page isn't covered, apart from `Plan.charges` and `Sheet.key_lines`. They're about changes, and not about rows that another release saved. A new release tests three things of those as it starts: that a template's plywood and a quote's job exist, and that an accepted quote is its job's latest. A mutation that refused everything would keep the rules above, so that a fair one goes through is only tested.
+**Where the proofs stop.** They take the store and the sign-in library on trust, and end at what an export returns, so the page isn't covered, apart from `Plan.charges` and `Sheet.key_lines`. They're about changes, and not about rows that another release saved, or how those are upgraded. A new release tests three things of those as it starts: that a template's plywood and a quote's job exist, and that an accepted quote is its job's latest. A mutation that refused everything would keep the rules above, so that a fair one goes through is only tested.
 
 **Checked at each change, and not proved:** that no two plywoods or templates have the same name, that only an owner sets someone else's name, and that the recorded sender of each open invitation is an owner who isn't disabled.
 
 **Only tested:**
-- Everything on the page, including the drawings, how a key is worded and printed, the cut list, the count of sheets by area, and the question before a cabinet is removed.
+- Everything on the page, including the drawings, how a key is worded and printed, the cut list, the count of sheets by area, and the question before a cabinet or a loose panel is removed.
+- That a plywood's refusal names a job that has a loose panel of it, that a job has at most 200 lines, and the counts of a job's cabinets and a template's panels.
+- That a shop from before there were loose panels keeps its templates, jobs and quotes. The gate checks one quoted job's fingerprint, and slow/older_shop.py opens what that release really saved.
 - That two different quotes have different fingerprints, which is what stops one from being issued from a screen that's out of date.
 - That those nine strategies are still the first release's, so that no job takes more sheets than it did then, and, for 100 kitchens, that the search does as well as 300 tries by chance. src/plain_packer.tests is the model for both.
 - How long a price takes, which slow/pricing_time.sh checks on an optimized build.
-- That the order of a job's cabinets doesn't change its price, and that the lists stay quick however often a job is quoted.
+- That the order of a job's lines doesn't change its price, and that the lists stay quick however often a job is quoted.
 - That a job's notes can't be told from its quote, that one estimator can't tell that another has a job, and that a visitor sees nothing.
 - That each invitation's sender is recorded, and that just the right invitations end with an owner. src/invitations.tests compares that with a plain model.
 - Signing in, inviting, retired templates, copying and handing over a job, and reading and writing inches.
@@ -54,6 +58,7 @@ Open http://127.0.0.1:8081 and sign in with those. Load the starter set of plywo
     stet prove --thorough
     stet test --thorough --scripts
     slow/pricing_time.sh
+    slow/older_shop.py
 
 ## Finding your way
 - share/ has the types that both sides use, from a length in inches to a whole plan.
@@ -61,7 +66,7 @@ Open http://127.0.0.1:8081 and sign in with those. Load the starter set of plywo
 - site/src/ is the page, which starts in app.stet.
 - After changing a saved type, run `stet accept`.
 
-The page uses Stet's look, data tables, dialogs, drafts, menus, tabs, toasts, icons and zoomable. It leaves out the combobox, since a shop's templates fit in a plain select, and the data table's grid for a template's panels, since they're saved together as one form. Cabinets and charges are short lists with no columns to sort, so they aren't data tables.
+The page uses Stet's look, data tables, dialogs, drafts, menus, tabs, toasts, icons and zoomable. It leaves out the combobox, since a shop's templates and plywoods fit in a plain select, and the data table's grid for a template's panels, since they're saved together as one form. A job's lines and its charges are short lists with no columns to sort, so they aren't data tables.
 
 ## Putting it online
 For a hosting service, run `stet release --verify --target x86_64-linux-gnu` and then `stet deploy docker`, which adds a Dockerfile and out/backup. Ship everything in out/, and give it these settings. `stet doc DEPLOY BACKUPS` has the rest.
