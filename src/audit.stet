@@ -44,6 +44,7 @@ fn is_of_cabinet(item: Item, cabinet: Cabinet, db: State) -> Bool {
     and item.size == cabinet.size
     and (item.quantity, item.label) == (cabinet.quantity, cabinet.label)
     and not item.parts.is_empty()
+    and (every i in 1..item.parts.size { item.parts[i - 1].panel.row < item.parts[i].panel.row })
     and (every row, rule in template.panels {
       item.parts.count(part => part.panel.row == row)
         == (if rule.applies_to(cabinet.size) { 1 } else { 0 })

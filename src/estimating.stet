@@ -169,7 +169,7 @@ spec fn is_as_entered(item: Item, loose: LoosePanel, catalog: Catalog) -> Bool {
     and catalog.plywoods.get(loose.plywood_id) == part.panel.plywood
 }
 
-// Each row that applies has one part, under its own letter, and no other row has any.
+// Each row that applies has one part, in order and under its own letter, and no other row has any.
 spec fn follows_template(item: Item, cabinet: Cabinet, catalog: Catalog) -> Bool {
   catalog.templates.get(cabinet.template_id) is some(template)
     and item.name == template.name
@@ -177,6 +177,7 @@ spec fn follows_template(item: Item, cabinet: Cabinet, catalog: Catalog) -> Bool
     and item.size == cabinet.size
     and item.quantity == cabinet.quantity
     and not item.parts.is_empty()
+    and (every i in 1..item.parts.size { item.parts[i - 1].panel.row < item.parts[i].panel.row })
     and (every row, rule in template.panels {
       item.parts.count(part => part.panel.row == row) == one_if(rule.applies_to(cabinet.size))
     })
@@ -252,6 +253,7 @@ fn cabinet_item(position: Size, cabinet: Cabinet, catalog: Catalog) -> Item {
         and follows_rule(part, template.panels[part.panel.row], cabinet, catalog)
     }
 
+    invariant every i in 1..parts.size { parts[i - 1].panel.row < parts[i].panel.row }
     invariant every other, it in template.panels {
       parts.count(part => part.panel.row == other)
         == one_if(other < row and it.applies_to(cabinet.size))
