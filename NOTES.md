@@ -1,7 +1,7 @@
 # Notes
 
 ## Open questions for the owner
-None.
+- Should a job's notes go to another estimator who starts a job from its quote? The ticket says that the notes come along, but everyone can read a quote, and a job is seen only by its estimator and by owners. For now that rule stands, so anyone else gets the new job without the notes.
 
 ## Rules that always hold
 
@@ -35,6 +35,8 @@ None.
 - A job that has a panel that can't be cut, or a cabinet with no panels, gets no price and no quote. Any other gets a price, if it has from 1 to 2,000 panels.
 - An accepted quote is never replaced.
 - An answer is refused if another has been recorded since its screen was drawn, even one that left the same status.
+- A job that's started from a quote has just that quote's lines, in their order.
+- Starting one changes no quote and no other job.
 
 ## Other rules
 - A quote is for plywood alone, with no line for labor, hardware, markup or tax.
@@ -61,7 +63,10 @@ None.
 - A key is printed on the same page as its sheet, in smaller type if it's long. Only one with hundreds of lines runs on to the next.
 - A job that has been quoted can't be deleted.
 - An owner can hand a job to anyone who can sign in. A copy of a job belongs to whoever made it, and has no quotes.
-- A template is retired, and never deleted. It stays in the jobs that have it and in their copies, and can't be added to one.
+- Anyone in the shop can start a job from any quote, whatever its status, by a button that isn't printed. The job is theirs, has no quotes, and has the quote's customer and its title with "(copy)".
+- That job gets the present notes of the quote's job, if whoever starts it may open that job. Otherwise it has no notes.
+- Its lines take the templates and plywoods that have the quote's names today, ignoring case and spaces at the ends. If a line has no match, no job is made, and the refusal gives the first such line's number and the missing name.
+- A template is retired, and never deleted. It stays in the jobs that have it, and comes along in a copy or in a job that's started from a quote. It can't be added to a job.
 - A plywood can't be removed while any template uses it, even a retired one.
 - No two plywoods, and no two templates, have the same name. Case and spaces at the ends are ignored, but an extra space inside makes another name.
 - A half-written template, new cabinet or new loose panel stays on the device, for that account, until it's saved, canceled or discarded.
