@@ -12,6 +12,7 @@ import ./people { invited }
 import ./quoting { answering, issue_now }
 import ./templates { ListedTemplate, share, stock_shop }
 import ./cabinets
+import ./from_quote
 
 // This finds each export by itself, and fails if one lets an estimator see or change what's
 // another's, or use what's only for owners. What the whole shop shares is listed here.
@@ -26,6 +27,7 @@ test "each route keeps users apart" with scenarios {
     :shared("/_calls/templates/list /_calls/templates/one"),
     :shared_input("/_calls/cabinets/*", "template_id"),
     :shared_input("/_calls/cabinets/*", "plywood_id"),
+    :shared_input("/_calls/from_quote/start_job", "number"),
   ])
 }
 
@@ -78,6 +80,7 @@ test "a job's quote tells another estimator nothing of its notes" with scenarios
 
     number = issue_now(ann, id)
     expect bo.send(answering(bo, number, :declined)) fails e and e.kind is :forbidden
+    _ = shown(bo, bo.send(Server.from_quote.start_job(number)))
     set_quantity(bo, own_id, 2)
     add_and_edit_filler(bo, own_id)
     bo.send(answering(bo, issue_now(bo, own_id), :declined))

@@ -15,10 +15,15 @@ pub fn four_by_eight(name: Str, price: Price) -> Plywood {
   Plywood { name, length: inch * 96, width: inch * 48, price }
 }
 
-pub fn set_price(owner: TestClient, name: Str, price: Price) {
+pub fn edit_plywood(owner: TestClient, name: Str, change: fn(edit Plywood)) {
   saved = owner.send(Server.plywood.list()).first_where(it => it.plywood.name == name) else never
-  change = Edit.of(saved.plywood, Plywood { ..saved.plywood, price })
-  _ = owner.send(Server.plywood.update(saved.id, change))
+  var edited = copy saved.plywood
+  change(edit edited)
+  _ = owner.send(Server.plywood.update(saved.id, Edit.of(saved.plywood, edited)))
+}
+
+pub fn set_price(owner: TestClient, name: Str, price: Price) {
+  edit_plywood(owner, name, plywood => { plywood.price = price })
 }
 
 test "plywood is added once its mistakes are mended" with scenarios, test_tabs {

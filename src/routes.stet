@@ -5,6 +5,7 @@ import ./account
 import ./account_mail
 import ./cabinets
 import ./estimates
+import ./from_quote
 import ./jobs
 import ./people
 import ./plywood
@@ -28,6 +29,7 @@ pub fn add(edit router: backend.Router) {
   account.add_routes(edit router)
   cabinets.add_routes(edit router)
   estimates.add_routes(edit router)
+  from_quote.add_routes(edit router)
   jobs.add_routes(edit router)
   people.add_routes(edit router)
   plywood.add_routes(edit router)
