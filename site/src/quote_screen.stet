@@ -2,7 +2,9 @@
 import calls
 import icons { Icon }
 import locale
+import router
 import ../../share/plan { Item }
+import ../../src/from_quote
 import ../../src/quotes { ShownQuote, Standing }
 import ../../src/quoting
 import ./cabinet_sketch { ItemNumber }
@@ -39,6 +41,14 @@ view QuoteToolbar(quote: ShownQuote) {
         <a class="button ghost" href="/jobs/{id}">"Open the job"</a>
         <AnswerButtons standing={quote.standing}/>
       }
+      <button
+        on.click={
+          job_id = await Server.from_quote.start_job(number)
+          router.push("/jobs/{job_id}")
+        }
+      >
+        "Start a job from this"
+      </button>
       <button class="primary" on.click={Window.print()}><Icon name={icons.printer}/>"Print"</button>
     </div>
   </header>
