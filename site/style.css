@@ -54,7 +54,14 @@ hgroup, figcaption, dialog :is(h2, p), .lines, .list, .stats { overflow-wrap: an
 .rule-foot { grid-column: 1 / -1 }
 .rule-foot > label { margin-inline-end: .75rem }
 
-@media (width < 82rem) {
+/* One line would squeeze the selects here, so the length and the width share a second. */
+@media (70rem <= width < 82rem) {
+  .rule { grid-template-columns: 3fr 3fr 2fr }
+  .rule > :nth-child(2) { width: 5.5rem }
+  .rule > :nth-child(3) { grid-column: 1 }
+}
+
+@media (width < 70rem) {
   .rule { grid-template-columns: 1fr 5.5rem }
   .rule > :nth-child(n + 3) { grid-column: 1 / -1 }
 }

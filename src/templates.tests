@@ -8,6 +8,7 @@ import ../share/template {
 import ./account { joined, signed_in }
 import ./main { play }
 import ./plywood { four_by_eight }
+import ./starter_catalog
 
 pub fn less(dimension: Dimension, allowance: Offset = 0) -> SideRule {
   :measured(Measure { dimension, allowance })
@@ -370,5 +371,29 @@ test "a template that's saved or canceled leaves no draft behind" with scenarios
     tab.click("More for Box")
     tab.click("Make a copy")
     expect tab.value("Name") == "Box (copy)" and not tab.screen().contains("Crate")
+  })
+}
+
+test "a row's length and width are side by side on a laptop, and the editor fits a phone"
+    with scenarios, test_tabs {
+  play(() => {
+    owner = signed_in("owner")
+    owner.send(Server.starter_catalog.load())
+    tab = owner.open_tab("/templates")
+    tab.click("Edit Door base")
+    tab.resize(1280, 800)
+    sides = tab.bounding_boxes(css(".side-rule"))
+    expect sides.size == 14
+    for pair in sides.chunks(2) {
+      expect pair[0].y == pair[1].y and pair[0].x + pair[0].width < pair[1].x
+    }
+
+    expect not tab.overflows_horizontally(css("html, .rule, .rule :is(label, input)"))
+
+    // A select hides what doesn't fit, and “Share of height” needs about this much.
+    expect tab.bounding_boxes(css(".side-rule select")).all(box => box.width >= 150.0)
+
+    tab.resize(375, 800)
+    expect not tab.overflows_horizontally(css("html, main, .rule"))
   })
 }

@@ -133,15 +133,17 @@ view RuleFields(
       <GrainField matters={edit @rule.grain_matters}/>
       <label><input type="checkbox" checked={edit @rule.only_for}/>"Only for some sizes"</label>
       if @rule.only_for.is_on() { <RangeFields range={edit @rule.only_for}/> }
-      <SizePreview rule={@rule} size={size}/>
-      <button
-        type="button"
-        class="ghost icon small"
-        aria-label="Remove panel {number}"
-        on.click={on.remove()}
-      >
-        <Icon name={icons.trash_2}/>
-      </button>
+      <div class="row nowrap end">
+        <SizePreview rule={@rule} size={size}/>
+        <button
+          type="button"
+          class="ghost icon small"
+          aria-label="Remove panel {number}"
+          on.click={on.remove()}
+        >
+          <Icon name={icons.trash_2}/>
+        </button>
+      </div>
     </div>
   </div>
 }
@@ -225,7 +227,7 @@ view RangeFields(edit range: Draft<SizeRange?>) {
 }
 
 view SizePreview(rule: Draft<PanelRule>, size: CabinetSize?) {
-  <output class="end muted">
+  <output class="muted">
     only_for = rule.only_for.value()
 
     // Until its range is a valid one, there's no telling whether the row applies.
