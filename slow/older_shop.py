@@ -63,4 +63,8 @@ with tempfile.TemporaryDirectory() as folder:
             assert refusal(call, "quoting/issue", seen=after["offer"]) == "Quote 1001 already has this layout and price."
             call("cabinets/update", job_id=job, line_id=line_id, change={"was": three, "now": three})
 
-print("The older shop's templates, job and quote are as they were.")
+            started = call("estimates/of_job", id=call("from_quote/start_job", number=1001))
+            assert [it["line"]["entry"] for it in started["lines"]] == [{"cabinet": three}]
+            assert started["offer"]["total"] == 298
+
+print("The older shop's templates, job and quote are as they were, and a job starts from the quote.")

@@ -9,7 +9,7 @@ import ./jobs { edit_loose, shown }
 import ./main { play }
 import ./people { invited }
 import ./plywood { edit_plywood, four_by_eight, removing, set_price }
-import ./quoting { answering, issue_now }
+import ./quoting { answering, issue_now, race }
 import ./templates { edit_template, sized }
 import ./cabinets
 import ./starter_catalog
@@ -203,5 +203,29 @@ test "a long title is shortened to make room for (copy)" {
     id = quote_kitchen_twice(owner, owner).id
     set_details(owner, id, JobDetails { customer: "Я".repeat(80), title: "Я".repeat(80) })
     expect started(owner, issue_now(owner, id)).details.title == "{"Я".repeat(73)} (copy)"
+  })
+}
+
+test "two people start jobs from one quote at the same moment, and each gets their own" {
+  play(() => {
+    (owner, ann, bo) = (signed_in("owner"), joined("ann"), joined("bo"))
+    _ = quote_kitchen_twice(owner, owner)
+    starting = Server.from_quote.start_job(1001)
+    expect race(ann, starting, bo, starting) == (true, true)
+    expect owner.send(Server.jobs.list()).map(it => it.estimator).sorted() == ["Owner", "ann", "bo"]
+  })
+}
+
+test "a plywood that's removed as a job is started is either gone or in use, and not both" {
+  play(() => {
+    (owner, ann) = (signed_in("owner"), joined("ann"))
+    Kitchen { id, walnut, .. } = quote_kitchen_twice(owner, ann)
+    oak = owner.send(Server.plywood.add(four_by_eight("Oak", 120)))
+    edit_loose(ann, id, 2, panel => { panel.plywood_id = oak })
+    starting = Server.from_quote.start_job(issue_now(ann, id))
+    edit_loose(ann, id, 2, panel => { panel.plywood_id = walnut })
+    (is_removed, is_started) = race(owner, removing(owner, "Oak"), ann, starting)
+    expect is_removed != is_started
+    expect ann.send(Server.jobs.list()).size == (if is_started { 2 } else { 1 })
   })
 }

@@ -1,5 +1,6 @@
 #!/usr/bin/env python3
 """Quotes the largest jobs that are allowed, on the built server, and prices them again after a restart.
+Then it starts a job from each quote.
 
 The build that a test is given may not be optimized, so slow/pricing_time.sh checks the times.
 """
@@ -112,6 +113,8 @@ def main(folder):
         for job, issued in (one_sheet, a_sheet_each, mixed, kitchen, slats, loose):
             assert call("quotes/one", number=issued["summary"]["number"]) == issued
             assert call("estimates/of_job", id=job)["is_as_quoted"]
+            started = call("from_quote/start_job", number=issued["summary"]["number"])
+            assert call("estimates/of_job", id=started)["estimate"] == {"priced": issued["plan"]}
 
 
 if __name__ == "__main__":
