@@ -6,6 +6,11 @@ A cabinet shop's quoting tool. The owner sets the plywood and writes templates, 
 
 Open http://127.0.0.1:8081 and sign in with those. Load the starter set of plywood and templates, or add your own, and invite estimators under People. `stet run` prints the mail that it would send. It and the tests need Node 22.15 or later, and the scripts need Python 3. [NOTES.md](NOTES.md) has the rules and the open questions.
 
+## Starting a job from a quote
+"Start a job from this", on any quote's page, opens a new job of your own with that quote's lines, at today's prices. The present notes of the quote's job come along if you're its estimator or an owner.
+
+**Templates and plywoods are matched by name alone,** ignoring case and spaces at the ends, and a retired template counts. If one has been renamed or removed since the quote, no job is made until an owner gives one that name again. If the name has passed to a different template or plywood, the line takes that one.
+
 ## What's proved and what's tested
 
 **Proved for every estimate** (`plan_for` in src/estimating.stet, and `of_job` in src/estimates.stet):
@@ -34,9 +39,11 @@ Open http://127.0.0.1:8081 and sign in with those. Load the starter set of plywo
 - `issue` saves only a quote with the total and the fingerprint that the page sent, and `set_answer` saves the answer that was given, on that quote alone, and only if no other has been recorded since the revision that the page sent.
 - The fingerprint that a job's screen gets is that of the layout and the names that it gets.
 - A quote is read back as it was saved. It shows as replaced just when its job has a later one, and otherwise with the answer that was recorded.
+- A job that's started from a quote is the caller's, and has the quote's customer and just its lines, in their order. Each has the quoted size, quantity and label, or name and grain, and a template or a plywood of the quoted name (`start_job`, in src/from_quote.stet).
+- Starting one adds that job and changes none of the shop's other data. It's refused just when there's no such quote or a line has no match. Its notes are those of the quote's job if the caller may read that, and are otherwise empty.
 - The one function that can look inside a saved job does so for its estimator and for owners, and nobody else.
 
-**Where the proofs stop.** They take the store and the sign-in library on trust, and end at what an export returns, so the page isn't covered, apart from `Plan.charges` and `Sheet.key_lines`. They're about changes, and not about rows that another release saved, or how those are upgraded. A new release tests three things of those as it starts: that a template's plywood and a quote's job exist, and that an accepted quote is its job's latest. A mutation that refused everything would keep the rules above, so that a fair one goes through is only tested.
+**Where the proofs stop.** They take the store and the sign-in library on trust, and end at what an export returns, so the page isn't covered, apart from `Plan.charges` and `Sheet.key_lines`. They're about changes, and not about rows that another release saved, or how those are upgraded. A new release tests three things of those as it starts: that a template's plywood and a quote's job exist, and that an accepted quote is its job's latest. Apart from `start_job`, a mutation that refused everything would keep the rules above, so that a fair one goes through is only tested.
 
 **Checked at each change, and not proved:** that no two plywoods or templates have the same name, that only an owner sets someone else's name, and that the recorded sender of each open invitation is an owner who isn't disabled.
 
@@ -44,6 +51,7 @@ Open http://127.0.0.1:8081 and sign in with those. Load the starter set of plywo
 - Everything on the page, including the drawings, how a key is worded and printed, the cut list, the count of sheets by area, and the question before a cabinet or a loose panel is removed.
 - That a plywood's refusal names a job that has a loose panel of it, that a job has at most 200 lines, and the counts of a job's cabinets and a template's panels.
 - That a shop from before there were loose panels keeps its templates, jobs and quotes. The gate checks one quoted job's fingerprint, and slow/older_shop.py opens what that release really saved.
+- That a job from a quote gets "(copy)" in its title and has no quotes, which names count as the same, and that a refusal names the first line with no match. So is that starting one doesn't panic, even on an older release's quote.
 - That two different quotes have different fingerprints, which is what stops one from being issued from a screen that's out of date.
 - That those nine strategies are still the first release's, so that no job takes more sheets than it did then, and, for 100 kitchens, that the search does as well as 300 tries by chance. src/plain_packer.tests is the model for both.
 - How long a price takes, which slow/pricing_time.sh checks on an optimized build.
