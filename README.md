@@ -13,47 +13,55 @@ Open http://127.0.0.1:8081 and sign in with those. Load the starter set of plywo
 
 ## What's proved and what's tested
 
+**The proofs start from the jobs, templates, plywood and saw as they're saved.** That those are saved just as someone typed them is only tested.
+
 **Proved for every estimate** (`plan_for` in src/estimating.stet, and `of_job` in src/estimates.stet):
-- A job gets a price just when it has a cabinet or a loose panel, every cabinet has a panel, each panel can be cut, and there are at most 2,000. A row that doesn't apply is neither checked nor counted. Working that out always ends, and doesn't panic unless a template or a plywood is missing, or a sum passes 2^63.
+- A job gets no price if it's empty, or has a cabinet with no panels, a panel that can't be cut, or over 2,000 panels. Any other job gets one. A template's row that doesn't apply is neither checked nor counted.
+- Working out a price always ends, and doesn't panic unless a template or a plywood is missing, or a sum passes 2^63.
 - The estimate is of the job that was asked for, by the templates, plywood and saw that are saved now.
 - A cabinet has the panels of just the rows that apply at its size, each under its own letter, in the numbers that the row and the quantity ask for. "Up to" includes its length, and "over" doesn't (`PanelRule.applies_to`, in share/template.stet).
 - Each of their sides is what its row says: a fixed length, a dimension less an allowance, or a share of that. The shares and their gaps never take more than the allowance leaves, and would if they were 1/32 longer (`SideRule.applied_to`).
-- A loose panel is row A of its own line, with the size, grain, plywood and quantity that were entered. The names of the panels and templates, and each cabinet's label, are the ones that were entered too.
+- A loose panel is row A of its own line, with that line's size, grain, plywood and quantity. The names of the panels and templates, and each cabinet's label, are the saved ones.
 - Every panel is placed exactly once, and nothing else is. Each is on its own plywood, inside the trim and a blade's width from every other. One whose grain matters isn't turned.
 - A sheet's cuts can be made in order, each straight across a piece that's on the bench, and they leave just its panels and offcuts.
 - The panels of each plywood go to the packer largest first, and each sheet lists its own in that order. No sheet is blank, or is begun for a panel that would fit in an offcut that's left on an earlier one.
-- The layout that's kept for a plywood's panels has no more sheets than any of the nine usual strategies gives them (`pack_best`, in src/packing.stet). No layout depends on the clock or on chance.
+- The packer tries nine usual ways to lay out a plywood's panels, and searches for a better one. What it picks has no more sheets than any of the nine (`pack_best`, in src/packing.stet). That the estimate uses that pick is only tested.
+- No layout depends on the clock or on chance.
 - The total is the sum of those sheets' prices. There's one subtotal for each plywood, which counts its sheets, and they add up to that sum (`Plan.charges`, in share/plan.stet).
 - A sheet's key has one line for each different panel on it and no others, with how many are drawn and how many of those are turned (`Sheet.key_lines`, in share/sheet.stet).
 
-**Proved for every mutation,** including any that's added later (src/state.stet):
+**Proved for every change to the shop's data,** including any kind that's added later (src/state.stet):
 - A new quote has its job's cabinets, loose panels, customer and title, and the templates, prices, saw and letterhead, as they stand when it's issued. It has the time, and the name of whoever issued it.
-- Its sheets hold each of those panels once, with room for the blade and true to its grain. Their cuts go straight across and give just those panels, and no sheet is blank. Its total, in the list and in its body, is the price of those sheets.
-- An issued quote is never changed or deleted, nor is its job deleted. Quotes are numbered in order from 1001, and no body is saved without its quote.
-- Only a job's latest quote can be accepted, declined or reopened, and each of those raises its revision. An accepted quote is never replaced, and no quote has the same fingerprint as the one that it replaces.
+- Its sheets hold each of those panels once, with room for the blade and true to its grain. Their cuts go straight across and give just those panels, and no sheet is blank. Its total, in the list and on the quote itself, is the price of those sheets.
+- An issued quote is never changed or deleted, nor is its job deleted. Quotes are numbered in order from 1001, and no layout is saved without its quote.
+- Only a job's latest quote can be accepted, declined or reopened. An accepted quote is never replaced.
+- No quote has the same fingerprint as the one that it replaces. A *fingerprint* is a hash of a quote's lines, layout, price, customer, title and letterhead.
 - Only an owner changes the plywood, the templates, the saw or the letterhead. No template is deleted, a template's plywood exists, and no change leaves a cabinet without its template, or a loose panel without its plywood.
 - An invitation is recorded only in the name of whoever is making the change.
 - Only a job's estimator or an owner changes it, issues its quotes or records an answer.
 
-**Proved of today's exports:**
-- `issue` saves only a quote with the total and the fingerprint that the page sent, and `set_answer` saves the answer that was given, on that quote alone, and only if no other has been recorded since the revision that the page sent.
-- The fingerprint that a job's screen gets is that of the layout and the names that it gets.
+**Proved of the calls that the page makes today:**
+- A job's screen gets the fingerprint of the estimate that it's sent. A quote is issued only with the total and the fingerprint that the page sends back (`issue`).
+- A customer's answer is saved as it was given, on that quote alone. It's refused if another has been recorded since the page read the quote (`set_answer`).
 - A quote is read back as it was saved. It shows as replaced just when its job has a later one, and otherwise with the answer that was recorded.
 - A job that's started from a quote is the caller's, and has the quote's customer and just its lines, in their order. Each has the quoted size, quantity and label, or name and grain, and a template or a plywood of the quoted name (`start_job`, in src/from_quote.stet).
 - Starting one adds that job and changes none of the shop's other data. It's refused just when there's no such quote or a line has no match. Its notes are those of the quote's job if the caller may read that, and are otherwise empty.
-- The one function that can look inside a saved job does so for its estimator and for owners, and nobody else.
+- A saved job can be opened only in the name of its estimator or an owner (`read_job`, in src/access.stet). That no call passes a job on to anyone else is only tested.
 
-**Where the proofs stop.** They take the store and the sign-in library on trust, and end at what an export returns, so the page isn't covered, apart from `Plan.charges` and `Sheet.key_lines`. They're about changes, and not about rows that another release saved, or how those are upgraded. A new release tests three things of those as it starts: that a template's plywood and a quote's job exist, and that an accepted quote is its job's latest. Apart from `start_job`, a mutation that refused everything would keep the rules above, so that a fair one goes through is only tested.
+**Where the proofs stop.** They take the store and the sign-in library on trust, and end at the server's reply, so the page isn't covered, apart from working out the subtotals and the keys. They're about changes, and not about rows that another release saved, or how those are upgraded. A new release tests three things of those as it starts: that a template's plywood and a quote's job exist, and that an accepted quote is its job's latest. Apart from starting a job from a quote, it's only tested that a change that's allowed goes through.
 
 **Checked at each change, and not proved:** that no two plywoods or templates have the same name, that only an owner sets someone else's name, and that the recorded sender of each open invitation is an owner who isn't disabled.
 
 **Only tested:**
 - Everything on the page, including the drawings, how a key is worded and printed, the cut list, the count of sheets by area, and the question before a cabinet or a loose panel is removed.
+- That only an owner can invite someone, give a role or disable an account.
+- That the lists of jobs and quotes leave none out.
+- What a job's screen gets besides its estimate: its list of lines, why one can't be cut, and whether anything has changed since its last quote.
 - That a plywood's refusal names a job that has a loose panel of it, that a job has at most 200 lines, and the counts of a job's cabinets and a template's panels.
 - That a shop from before there were loose panels keeps its templates, jobs and quotes. The gate checks one quoted job's fingerprint, and slow/older_shop.py opens what that release really saved.
 - That a job from a quote gets "(copy)" in its title and has no quotes, which names count as the same, and that a refusal names the first line with no match. So is that starting one doesn't panic, even on an older release's quote.
 - That two different quotes have different fingerprints, which is what stops one from being issued from a screen that's out of date.
-- That those nine strategies are still the first release's, so that no job takes more sheets than it did then, and, for 100 kitchens, that the search does as well as 300 tries by chance. src/plain_packer.tests is the model for both.
+- That the packer's nine usual ways are still the first release's, so that no job takes more sheets than it did then, and, for 100 kitchens, that the search does as well as 300 tries by chance. src/plain_packer.tests is the model for both.
 - How long a price takes, which slow/pricing_time.sh checks on an optimized build.
 - That the order of a job's lines doesn't change its price, and that the lists stay quick however often a job is quoted.
 - That a job's notes can't be told from its quote, that one estimator can't tell that another has a job, and that a visitor sees nothing.
