@@ -22,3 +22,30 @@ Each of these was seen. The ticket, README.md or NOTES.md allows it, but it coul
 - A printed quote can split a line between pages. With 14 cabinets on letter paper, the 13th's size is on the page after its name.
 - The list of panels is printed with its search box and buttons, and a sheet's cuts with the zoom buttons.
 - On the screen, a cut's number from 100 up loses part of its first digit.
+
+## 2027-01-09, at 41fb21c: one small bug
+
+### Bug: the list of panels cuts off the plywood's name
+- **Input:** load the starter set, and add 3/4 mahogany, 96 × 48 at $210. Quote a job of two loose panels named Filler, 30 × 3, one of 3/4 maple and one of mahogany. Open the quote's Panels tab in Chromium, in a window 1,280 pixels wide.
+- **Right answer:** each row shows its plywood, since whoever runs the saw goes by this list.
+- **What it did:** both rows say "3/4 ma…", so they differ only in their marks, and pointing at one shows no more. The starter set's own three names are all cut off at 1,024, 1,280 and 1,400 pixels, and "3/4 mahogany" still is at 1,920. So are panels' names: "Finished end panel, left" and "Finished end panel, right" are both "Finished end…". Plywoods' names are whole on paper, and at 768 and 375 pixels. No price or layout is affected.
+
+### What was tried
+This looked where the review above didn't.
+- **Older releases:** 120 quotes issued across 14c70e8, 2dc1891 and 06571c9, all read back unchanged and started as jobs. Their answers, sessions and invitations, going back a release, and tabs and drafts left open through an upgrade.
+- **The data folder:** a stopped server's copy with 300 quotes, each of its files removed and each large one cut in half, a link to it, and a second server on it. The server either had every quote or refused to start.
+- **Mail, through a relay on this machine with no TLS or login:** one that's down, slow or refuses an address, a restart with mail waiting, and a sender who is disabled meanwhile. Also ADMIN_EMAIL as an address that's taken.
+- **In Chromium:** 14 random runs of edits and reloads in the template editor, drafts across jobs and copies, double clicks, and Back after signing out. Searching and sorting the lists, prices typed in a German browser, printing in dark mode, and sheets wider than they're long.
+- **Size:** a shop of 10,000 jobs and quotes, and jobs of 1,976 panels in many sizes, which were each issued within 0.4 s.
+- **Not tried:** out/backup, which this machine's toolchain doesn't write, and a relay with TLS or a login.
+
+### For the owner to decide
+Each of these was seen, and none breaks a rule.
+1. **A gap between two rows' ranges drops a panel with no warning.** Change Door base's Door to "up to 21", and leave Paired door at "over 24". The template is saved, and a Door base 24 wide then has no door. It's quoted at $130 in place of $298.
+2. **A quote is accepted with no word that its job has grown.** Quote one Wall cabinet at $298, add four Tall pantries, and mark the quote accepted. Jobs shows "Accepted", 5 cabinets and $298, though those five cost $1,262. Only the job's own page shows both prices.
+3. **People shows "Invited" for an invitation that can't be used.** If the relay refuses the address, the page still says "They've been mailed a link", and only the log says otherwise. Disabling and enabling someone who is invited ends their link, too.
+
+### Blemishes
+- Choosing a template for a new cabinet overwrites a size that was typed first, so 27 × 42 becomes 18 × 30.
+- A job that an older release quoted says "The job or the catalog has changed" when only the packer has, and it now saves a sheet.
+- New template lists a half-written copy of a template with only Discard beside it. Nothing says that "Make a copy" brings it back.
