@@ -1,7 +1,7 @@
 # Notes
 
 ## Open questions for the owner
-- Should a job's notes go to another estimator who starts a job from its quote? The ticket says that the notes come along, but everyone can read a quote, and a job is seen only by its estimator and by owners. For now that rule stands, so anyone else gets the new job without the notes.
+There are none.
 
 ## Rules that always hold
 
@@ -10,6 +10,7 @@
 - Nobody gets in by an invitation whose sender has since been disabled or made an estimator.
 - Only an owner changes the plywood, the templates, the saw or the shop's details. Estimators can read them.
 - A job is seen and changed only by its estimator and by owners. Only they can issue its quotes, or record what the customer answered.
+- A job's notes go only to someone who may open that job. A job that they start from its quote gets its present notes, and anyone else's gets none.
 - Everyone in the shop can read every issued quote, so that anyone can answer the phone or run the saw.
 
 ### Layouts
@@ -64,7 +65,6 @@
 - A job that has been quoted can't be deleted.
 - An owner can hand a job to anyone who can sign in. A copy of a job belongs to whoever made it, and has no quotes.
 - Anyone in the shop can start a job from any quote, whatever its status, by a button that isn't printed. The job is theirs, has no quotes, and has the quote's customer and its title with "(copy)".
-- That job gets the present notes of the quote's job, if whoever starts it may open that job. Otherwise it has no notes.
 - Its lines take the templates and plywoods that have the quote's names today, ignoring case and spaces at the ends. If a line has no match, no job is made, and the refusal gives the first such line's number and the missing name.
 - A template is retired, and never deleted. It stays in the jobs that have it, and comes along in a copy or in a job that's started from a quote. It can't be added to a job.
 - A plywood can't be removed while any template uses it, even a retired one.
