@@ -11,6 +11,11 @@ test "a length is refused if it would have to be rounded or guessed at" {
   expect Inches.read(each("1/2/3", "1.5/2", "600mm", "--1", "-", "9999999999999999999")) is none
 }
 
+test "a dash that might be a minus is refused, and one that joins a fraction isn't" {
+  expect Inches.read(each("24 - 1/2", "24 -1/2", "24- 1/2", "24--1/2", "24 1/2-", "1/2-")) is none
+  expect Inches.read("{each("24-1/2", "24 1/2", "24.5")}{each("", `"`)}") == inch * 24 + inch / 2
+}
+
 // 1/32 is 0.03125, so five places are enough for any length.
 test "a decimal or a fraction is read just when it's a whole number of 32nds" {
   for decimals in 0..100_000 {

@@ -1,7 +1,7 @@
 // An estimator's work on a job, through the page.
 import calls { Edit, Seen }
 import test_tabs { BrowserTab, css }
-import server/scenarios { becomes_true, wait }
+import server/scenarios { TestClient, becomes_true, wait }
 import ../share/inches { inch }
 import ../share/job { JobDetails }
 import ./account { joined, signed_in }
@@ -433,5 +433,49 @@ test "no single press removes a cabinet, a loose panel, a job, a template or a p
     expect lines.all(line => shown(witness, id).lines.has(line))
     expect witness.send(Server.plywood.list()).size == 3
     expect witness.send(Server.templates.list()).map(it => it.is_retired) == [false]
+  })
+}
+
+// ## Dashes in a length
+
+// Opens a form that lacks only one length. Returns its tab, that field and the button that saves.
+fn form_for(length: Str, owner: TestClient, job_id: Str) -> (BrowserTab, Text, Text) {
+  tab = owner.open_tab("/jobs/{job_id}")
+  match length {
+    "cabinet" => (tab, "Width", "Add cabinet")
+    "loose panel" => {
+      tab.click("Add a loose panel…")
+      fill_in_panel(tab, "Filler", owner.send(Server.plywood.list())[0].id, "", "3")
+      (tab, "Panel length", "Add loose panel")
+    }
+    "allowance" => {
+      tab.visit("/templates/{owner.send(Server.templates.list())[0].id}")
+      (tab, css("[aria-label='Panel 1'] [aria-label='Length allowance']"), "Save template")
+    }
+    else => {
+      tab.visit("/plywood")
+      tab.click("Edit Birch")
+      (tab, "Width", "Save")
+    }
+  }
+}
+
+test "a length with a stray dash is refused at its field, and nothing is saved" {
+  play(() => {
+    owner = signed_in("owner")
+    id = add_kitchen(owner, stock_shop(owner))
+    before = shown(owner, id)
+    (tab, field, save) = form_for(each("cabinet", "loose panel", "allowance", "sheet"), owner, id)
+    for typed in ["24 - 1/2", "24 -1/2", "24- 1/2", "24--1/2", "24 1/2-", "1/2-"] {
+      tab.type(field, typed)
+      tab.click(save)
+      expect tab.texts(css(".field-error"))
+        == ["This must be inches to the nearest 1/32, as in 23 1/4 or 23.25."]
+      expect tab.attribute(field, "aria-invalid") == "true" and shown(owner, id) == before
+    }
+
+    tab.type(field, "24-1/2")
+    tab.click(save)
+    expect tab.count(css(".field-error")) == 0 and shown(owner, id) != before
   })
 }
