@@ -16,6 +16,27 @@ test "a dash that might be a minus is refused, and one that joins a fraction isn
   expect Inches.read("{each("24-1/2", "24 1/2", "24.5")}{each("", `"`)}") == inch * 24 + inch / 2
 }
 
+// Every way to string up to `count` of these pieces together.
+fn spellings(count: Int) -> List<Text> {
+  if count == 0 { return [""] }
+  pieces: List<Text> = ["", "0", "24", "1/2", "/", ".", "-", " ", `"`]
+  spellings(count - 1).flat_map(start => pieces.map(piece => "{start}{piece}"))
+}
+
+fn is_dash_misread(typed: Str) -> Bool {
+  (before, some(after)) = typed.cut('-') else return false
+  joins = before.trim().parse_digits(10) is not none
+    and not before.ends_with(" ")
+    and not after.starts_with(" ")
+    and after.has('/')
+    and not after.has('-')
+  Inches.read(typed) != (if joins { Inches.read("{before} {after}") } else { none })
+}
+
+test "a dash is read only where it alone joins the whole inches to the fraction" {
+  for typed in spellings(6) { expect not is_dash_misread(typed) }
+}
+
 // 1/32 is 0.03125, so five places are enough for any length.
 test "a decimal or a fraction is read just when it's a whole number of 32nds" {
   for decimals in 0..100_000 {
