@@ -6,6 +6,9 @@ A cabinet shop's quoting tool. The owner sets the plywood and writes templates, 
 
 Open http://127.0.0.1:8081 and sign in with those. Load the starter set of plywood and templates, or add your own, and invite estimators under People. `stet run` prints the mail that it would send. It and the tests need Node 22.15 or later, and the scripts need Python 3. [NOTES.md](NOTES.md) has the rules and the open questions.
 
+## Typing a length
+Lengths are in inches, to 1/32. Type whole inches (`24`), a decimal (`24.5`), a fraction (`1/2`), or whole inches and a fraction (`24 1/2` or `24-1/2`), with or without an inch mark (`"`) after it. One dash may join the whole inches to the fraction, with no space on either side. Any other is refused, as in `24 - 1/2`, since the app does no subtraction.
+
 ## Starting a job from a quote
 "Start a job from this", on any quote's page, opens a new job of your own with that quote's lines, at today's prices. The present notes of the quote's job come along if you're its estimator or an owner.
 

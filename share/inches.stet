@@ -27,9 +27,7 @@ pub Inches is FromText {
 
   fn read(text: Str) -> Inches? {
     typed = text.trim()
-    number = (typed.strip_suffix("\"") else typed).trim()
-    if number.strip_prefix("-") is some(rest) { return Inches(-(try read_steps(rest))) }
-    Inches(try read_steps(number))
+    Inches(try read_steps((typed.strip_suffix("\"") else typed).trim()))
   }
 }
 
@@ -47,20 +45,23 @@ fn fraction_text(steps: Int) -> Text {
 
 // Reads 23, 23.25, 1/4, 23 1/4 or 23-1/4.
 fn read_steps(number: Str) -> Int? {
-  if number.has('/') { return read_fraction(number.replace("-", " ")) }
+  // No space may stand beside the dash, since 24 - 1/2 may well mean 23 1/2.
+  if number.cut('-') is (whole, some(fraction)) { return read_fraction(whole, fraction) }
+  if number.has('/') {
+    return match number.words().list() {
+      [fraction] => read_fraction("0", fraction)
+      [whole, fraction] => read_fraction(whole, fraction)
+      else => none
+    }
+  }
+
   (whole, some(decimals)) = number.cut('.') else return try read_digits(number) * steps_per_inch
   top = try read_digits("{whole}{decimals}")
   if decimals.size > 6 { return none }
   exact_steps(top, Int(10).pow(decimals.size))
 }
 
-fn read_fraction(number: Str) -> Int? {
-  (whole, fraction) = match number.words().list() {
-    [only] => ("0", only)
-    [first, second] => (first, second)
-    else => return none
-  }
-
+fn read_fraction(whole: Str, fraction: Str) -> Int? {
   (above, below) = fraction.cut('/')
   (top, bottom) = (try read_digits(above), try read_digits(try below))
 

@@ -57,9 +57,10 @@ test "a length is written with its fraction in lowest terms" {
     == ["0", "1/32", "1/2", "23/32", "1", "23 1/4", "-1/4"]
 }
 
-test "every length reads back as it was written" {
-  for steps in -Int(longest)..=Int(longest) {
+test "every length reads back as it was written, and none with a minus" {
+  for steps in 0..=Int(longest) {
     expect Inches.read("{Inches(steps)}") == Inches(steps)
+    expect Inches.read("-{Inches(steps)}") is none
   }
 }
 
