@@ -166,12 +166,12 @@ test "everyone can read the rows of the door base and the drawer base" with scen
   })
 }
 
-// Loads the starter set, and returns the id of the estimator's job of one door base, 30 wide.
-pub fn add_door_base(owner: TestClient, estimator: TestClient) -> Text {
+// Loads the starter set, and returns the id of the estimator's job of one door base.
+pub fn add_door_base(owner: TestClient, estimator: TestClient, width: Int = 30) -> Text {
   owner.send(Server.starter_catalog.load())
   template_id = copy owner.send(Server.templates.list())[5].id
   id = estimator.send(Server.jobs.add(JobDetails { customer: "Ruiz", title: "Kitchen" }))
-  estimator.send(Server.cabinets.add(id, Cabinet { ..door_base(inch * 30), template_id }))
+  estimator.send(Server.cabinets.add(id, Cabinet { ..door_base(inch * width), template_id }))
   id
 }
 

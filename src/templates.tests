@@ -2,13 +2,15 @@ import calls { Seen }
 import test_tabs { BrowserTab, css }
 import server/scenarios { TestClient }
 import ../share/inches { Offset, inch }
+import ../share/plan { Part }
 import ../share/template {
   CabinetSize, Dimension, Measure, PanelRule, ShareCount, Shares, SideRule,
 }
 import ./account { joined, signed_in }
+import ./jobs { shown }
 import ./main { play }
 import ./plywood { four_by_eight }
-import ./starter_catalog
+import ./starter_catalog { add_door_base }
 
 pub fn less(dimension: Dimension, allowance: Offset = 0) -> SideRule {
   :measured(Measure { dimension, allowance })
@@ -395,5 +397,44 @@ test "a row's length and width are side by side on a laptop, and the editor fits
 
     tab.resize(375, 800)
     expect not tab.overflows_horizontally(css("html, main, .rule"))
+  })
+}
+
+// ## Gaps between the rows' ranges
+
+fn question(tab: BrowserTab) -> Text { tab.texts(css("dialog p")).join("") }
+
+fn asking_about(gaps: Str) -> Text {
+  "The rows' ranges leave out {gaps}. A cabinet of such a size may be missing a panel."
+}
+
+fn range_end(number: Int, end: Str) -> Text {
+  in_row(number, ".size-range > :nth-child({if end == "over" { 2 } else { 3 }}) input")
+}
+
+test "a change that leaves some widths with no door asks first" with scenarios, test_tabs {
+  play(() => {
+    owner = signed_in("owner")
+    id = add_door_base(owner, owner, width: 24)
+    tab = owner.open_tab("/templates")
+    tab.click("Edit Door base")
+    tab.type(range_end(4, "up to"), "21")
+    tab.click("Save template")
+    expect question(tab) == asking_about("widths over 21 and up to 24")
+    tab.click(css("dialog button", text: "Cancel"))
+    if each(false, true) { tab.reload() }
+    expect tab.value(range_end(4, "up to")) == "21" and shown(owner, id).offer?.total == 298
+
+    tab.click("Save template")
+    tab.click("Save anyway")
+    expect tab.address() == "/templates" and shown(owner, id).offer?.total == 130
+
+    tab.click("Edit Door base")
+    tab.type(range_end(5, "over"), "21")
+    tab.click("Save template")
+    :priced(plan) = shown(owner, id).estimate else never
+    Part { panel, count } = plan.items[0].parts[3]
+    expect tab.address() == "/templates" and plan.total == 298
+    expect "{count} {panel.name} {panel.length} x {panel.width}" == "2 Paired door 29 7/8 x 11 7/8"
   })
 }
