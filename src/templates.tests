@@ -1,10 +1,11 @@
 import calls { Seen }
+import random
 import test_tabs { BrowserTab, css }
 import server/scenarios { TestClient }
-import ../share/inches { Offset, inch }
+import ../share/inches { Inches, Offset, inch }
 import ../share/plan { Part }
 import ../share/template {
-  CabinetSize, Dimension, Measure, PanelRule, ShareCount, Shares, SideRule,
+  CabinetSize, Dimension, Measure, PanelRule, ShareCount, Shares, SideRule, SizeRange,
 }
 import ./account { joined, signed_in }
 import ./jobs { shown }
@@ -436,5 +437,81 @@ test "a change that leaves some widths with no door asks first" with scenarios, 
     Part { panel, count } = plan.items[0].parts[3]
     expect tab.address() == "/templates" and plan.total == 298
     expect "{count} {panel.name} {panel.length} x {panel.width}" == "2 Paired door 29 7/8 x 11 7/8"
+  })
+}
+
+// Adds a template with a row for each of these, and returns its id.
+fn add_ranged(owner: TestClient, ranges: [SizeRange?]) -> Text {
+  birch = owner.send(Server.plywood.add(four_by_eight("Birch", 80)))
+  box = box_template(birch, birch)
+  panels =
+    List.filled_by(ranges.size, id => PanelRule { ..box.panels[0], id, only_for: ranges[id] })
+  owner.send(Server.templates.add(Template { ..box, panels }))
+}
+
+// Presses Save on that template or on a copy of it, and gives the question that's asked, if any.
+fn question_for(ranges: [SizeRange?], is_copy: Bool) -> Text {
+  owner = signed_in("owner")
+  id = add_ranged(owner, ranges)
+  tab = owner.open_tab(if is_copy { "/templates/new?like={id}" } else { "/templates/{id}" })
+  tab.type("Name", "Crate")
+  tab.click("Save template")
+  asked = question(tab)
+  if not asked.is_empty() {
+    expect owner.send(Server.templates.list()).map(it => it.template.name) == ["Box"]
+    tab.click("Save anyway")
+  }
+
+  saved = owner.send(Server.templates.list())[if is_copy { 1 } else { 0 }].template
+  expect saved.name == "Crate" and saved.panels.map(rule => rule.only_for) == ranges
+  asked
+}
+
+// A plain model, which tries every size in turn.
+fn gaps_by_trying(ranges: [SizeRange]) -> List<Text> {
+  var gaps = List<Text>()
+  for dimension in Dimension.all {
+    var last_in_range: Inches? = none
+    for steps in 1..=240 * 32 {
+      length = Inches(steps)
+      size = CabinetSize { width: length, height: length, depth: length }
+      if not ranges.any(range => range.dimension == dimension and range.has(size)) { continue }
+      if last_in_range is some(last) and Int(last) + 1 < steps {
+        gaps.push("{dimension.name}s over {last} and up to {Inches(steps - 1)}")
+      }
+
+      last_in_range = length
+    }
+  }
+
+  gaps
+}
+
+// The ends are so close together that ranges often touch, overlap, nest or are 1/32 apart.
+test "saving a template names just the gaps between its ranges" (seed: u32, is_copy: Bool)
+    with scenarios, test_tabs {
+  set_time_limit(2m)
+  var rng = random.new(seed), ranges = List<SizeRange>()
+  for _ in 0..rng.between(1, 12) {
+    over = inch * 24 + Inches(rng.below(10))
+    var range = SizeRange {
+      dimension: Dimension.all[rng.below(3)],
+      over,
+      up_to: over + Inches(rng.between(1, 4)),
+    }
+
+    match rng.below(6) {
+      0 => range.over = none
+      1 => range.up_to = none
+      else => {}
+    }
+
+    ranges.push(range)
+  }
+
+  gaps = gaps_by_trying(ranges)
+  play(() => {
+    expect question_for(ranges.map(range => some(range)) + [none], is_copy)
+      == if gaps.is_empty() { "" } else { asking_about(gaps.join(", and ")) }
   })
 }
