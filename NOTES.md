@@ -47,6 +47,7 @@ There are none.
 - A typed length that isn't a whole number of 32nds is refused, and never rounded. So is a fraction such as 231/4, which has probably lost a space.
 - A fixed side is from 1/32 to 240 inches, and the gap between shares from 0 to 240. A share is rounded down to 1/32, and can't be cut if it comes to less. A row's count is set apart from its shares.
 - A row's range is of one dimension, and needs at least one end. One that no size can be in is refused, such as over 18 and up to 18, or over 240.
+- Saving a template asks first whenever it has a gap between its rows' ranges, even one that it already had. Canceling saves nothing and keeps what's typed, and confirming saves it as it is.
 - A template's count of panels is for its usual size. It may be saved even if no row applies there.
 - A job follows the catalog as it changes. A cabinet or a loose panel that can't be cut is still saved, and says what's wrong. So is a cabinet with no panels.
 - A loose panel is a numbered line among the cabinets, marked with that number and A. It isn't counted as a cabinet, and a line never changes from one kind to the other.

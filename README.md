@@ -9,6 +9,11 @@ Open http://127.0.0.1:8081 and sign in with those. Load the starter set of plywo
 ## Typing a length
 Lengths are in inches, to 1/32. Type whole inches (`24`), a decimal (`24.5`), a fraction (`1/2`), or whole inches and a fraction (`24 1/2` or `24-1/2`), with or without an inch mark (`"`) after it. One dash may join the whole inches to the fraction, with no space on either side. Any other is refused, as in `24 - 1/2`, since the app does no subtraction.
 
+## Gaps between a template's sizes
+A row can be limited to a range of widths, heights or depths. A *gap* is a whole stretch of one dimension's sizes that's in none of its ranges, with one range below it and one above. Saving a template that has any asks first, and names each one.
+
+**The check doesn't know which rows stand in for each other.** If Door is for widths up to 21 and Paired door for those over 24, it asks. But it doesn't if a shelf for widths over 18 happens to cover the stretch between them, or if there's no Paired door at all, though some cabinets then have no door. It may also ask about two rows that have nothing to do with each other.
+
 ## Starting a job from a quote
 "Start a job from this", on any quote's page, opens a new job of your own with that quote's lines, at today's prices. The present notes of the quote's job come along if you're its estimator or an owner.
 

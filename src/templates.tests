@@ -1,7 +1,7 @@
 import calls { Seen }
 import random
 import test_tabs { BrowserTab, css }
-import server/scenarios { TestClient }
+import server/scenarios { TestClient, wait }
 import ../share/inches { Inches, Offset, inch }
 import ../share/plan { Part }
 import ../share/template {
@@ -513,5 +513,100 @@ test "saving a template names just the gaps between its ranges" (seed: u32, is_c
   play(() => {
     expect question_for(ranges.map(range => some(range)) + [none], is_copy)
       == if gaps.is_empty() { "" } else { asking_about(gaps.join(", and ")) }
+  })
+}
+
+fn widths(over: Int? = none, up_to: Int? = none) -> SizeRange? {
+  SizeRange { over: over.map(it => inch * it), up_to: up_to.map(it => inch * it) }
+}
+
+fn heights_over(over: Int) -> SizeRange? { SizeRange { dimension: :height, over: inch * over } }
+
+test "ranges that overlap or come in any order leave just their two gaps"
+    with scenarios, test_tabs {
+  play(() => {
+    ranges = [
+      widths(over: 36),
+      widths(up_to: 12),
+      widths(over: 18, up_to: 20),
+      widths(over: 15, up_to: 30),
+      heights_over(40),
+      none,
+    ]
+    expect question_for(ranges, is_copy: true)
+      == asking_about("widths over 12 and up to 15, and widths over 30 and up to 36")
+  })
+}
+
+test "there's no question for ranges that touch, overlap or are of different dimensions"
+    with scenarios, test_tabs {
+  play(() => {
+    second = each(widths(over: 21), widths(over: 18), heights_over(24))
+    expect question_for([widths(up_to: 21), second], each(false, true)) == ""
+  })
+}
+
+test "Door base saves with no question as it comes, or with a wider Door"
+    with scenarios, test_tabs {
+  play(() => {
+    owner = signed_in("owner")
+    owner.send(Server.starter_catalog.load())
+    tab = owner.open_tab("/templates")
+    tab.click("Edit Door base")
+    tab.type(range_end(4, "up to"), each("24", "27"))
+    tab.click("Save template")
+    expect tab.address() == "/templates"
+  })
+}
+
+test "a gap that another owner makes while the question is open isn't saved unasked"
+    with scenarios, test_tabs {
+  play(() => {
+    owner = signed_in("owner")
+    id = add_ranged(owner, [widths(up_to: 12), widths(over: 12, up_to: 24), widths(over: 24)])
+    tab = owner.open_tab("/templates/{id}")
+    tab.type(range_end(1, "up to"), "9")
+    tab.click("Save template")
+    edit_template(owner, id, box => { box.panels[2].only_for = widths(over: 30) })
+    wait(each(0s, 20s))
+    tab.click("Save anyway")
+    expect owner.send(Server.templates.one(id)).template.panels[0].only_for == widths(up_to: 12)
+
+    tab.click("Save template")
+    expect question(tab)
+      == asking_about("widths over 9 and up to 12, and widths over 24 and up to 30")
+    tab.click("Save anyway")
+    expect owner.send(Server.templates.one(id)).template.panels.map(rule => rule.only_for)
+      == [widths(up_to: 9), widths(over: 12, up_to: 24), widths(over: 30)]
+  })
+}
+
+test "a copy is saved as it was asked about, though its original changes meanwhile"
+    with scenarios, test_tabs {
+  play(() => {
+    owner = signed_in("owner")
+    id = add_ranged(owner, [widths(up_to: 12), widths(over: 24)])
+    tab = owner.open_tab("/templates/new?like={id}")
+    tab.click("Save template")
+    edit_template(owner, id, box => { box.panels[1].only_for = widths(over: 30) })
+    wait(20s)
+    tab.click("Save anyway")
+    expect owner.send(Server.templates.list())[1].template.panels[1].only_for == widths(over: 24)
+  })
+}
+
+test "a refusal after the question is shown at its field" with scenarios, test_tabs {
+  play(() => {
+    owner = signed_in("owner")
+    id = add_ranged(owner, [widths(up_to: 12), widths(over: 24)])
+    saved = owner.send(Server.templates.one(id)).template
+    _ = owner.send(Server.templates.add(Template { ..saved, name: "Crate" }))
+    tab = owner.open_tab(
+      if each(true, false) { "/templates/{id}" } else { "/templates/new?like={id}" }
+    )
+    tab.type("Name", "Crate")
+    tab.click("Save template")
+    tab.click("Save anyway")
+    expect tab.texts(css(".field-error")) == ["Another template already has that name."]
   })
 }

@@ -1,10 +1,14 @@
 // Where an owner writes a template, and sees what each panel comes to as they type.
+import calls { Edit }
 import drafts
 import editing { Draft }
+import form_state
 import icons { Icon }
 import router
+import widgets/dialog
 import ../../share/catalog { name_of_copy }
 import ../../share/inches { inch }
+import ../../share/size_gaps { gaps_in }
 import ../../share/template {
   CabinetSize, Dimension, Measure, PanelRule, Shares, SideRule, SizeRange, Template,
   max_panel_rules,
@@ -35,8 +39,10 @@ view NewTemplateScreen(like: Text? = none) at "/templates/new" in Shell {
     edits={edit @draft}
     key={1}
     on.submit={
-      _ = await Server.templates.add(form)
-      router.push("/templates")
+      if await accepts_gaps(form) {
+        _ = await Server.templates.add(form)
+        router.push("/templates")
+      }
     }
   >
     <drafts.Autosave name="template like {like else "nothing"}"/>
@@ -49,6 +55,14 @@ view EditTemplateScreen(id: Text) at "/templates/{id}" in Shell {
   live listed = await Server.templates.one(id)
   var draft = Draft.of(@listed.template)
 
+  // What's sent is the edit that they were asked about, so another's change meanwhile refuses it.
+  fn save(change: Edit<Template>) {
+    if await accepts_gaps(form_state.typed(change)) {
+      _ = await Server.templates.update(id, change)
+      router.push("/templates")
+    }
+  }
+
   <title>{@listed.template.name}</title>
   <hgroup>
     <h1>{@listed.template.name}</h1>
@@ -58,14 +72,22 @@ view EditTemplateScreen(id: Text) at "/templates/{id}" in Shell {
     class="template-form"
     edits={edit @draft}
     key={id}
-    on.submit={
-      await Server.templates.update(id, form)
-      router.push("/templates")
-    }
+    on.submit={await save(form)}
   >
     <drafts.Autosave name="template"/>
     <TemplateFields design={edit @draft} plywoods={@plywoods}/>
   </form>
+}
+
+// A gap may be meant, so it's asked about and not refused.
+fn accepts_gaps(design: Template) -> Bool {
+  gaps = gaps_in(design).map(gap => "{gap.dimension.name}s over {gap.over} and up to {gap.up_to}")
+  if gaps.is_empty() { return true }
+  await dialog.confirm(
+    "Save with {gaps.size.with_noun("gap", "gaps")} between sizes?",
+    "The rows' ranges leave out {gaps.join(", and ")}. A cabinet of such a size may be missing a panel.",
+    accept: "Save anyway",
+  )
 }
 
 fn start_row(edit rule: Draft<PanelRule>, id: Int, plywoods: [ListedPlywood]) {
