@@ -479,3 +479,50 @@ test "a length with a stray dash is refused at its field, and nothing is saved" 
     expect tab.count(css(".field-error")) == 0 and shown(owner, id) != before
   })
 }
+
+// ## A new cabinet's size
+
+fn open_empty_job(owner: TestClient) -> BrowserTab {
+  owner.send(Server.starter_catalog.load())
+  id = owner.send(Server.jobs.add(JobDetails { customer: "Ruiz", title: "Kitchen" }))
+  owner.open_tab("/jobs/{id}")
+}
+
+fn template_named(owner: TestClient, name: Str) -> Text {
+  all_templates = owner.send(Server.templates.list())
+  all_templates.first_where(it => it.template.name == name)?.id else panic("there's no {name}")
+}
+
+const size_labels: List<Text> = ["Width", "Height", "Depth"]
+
+fn size_in_form(tab: BrowserTab) -> Text { size_labels.map(label => tab.value(label)).join(" x ") }
+
+test "choosing a template keeps what was typed, until the cabinet is added" {
+  play(() => {
+    owner = signed_in("owner")
+    tab = open_empty_job(owner)
+    expect size_in_form(tab) == "18 x 30 x 24"
+    tab.type("Width", "27")
+    tab.type("Height", "42")
+    tab.type("Template", template_named(owner, "Wall cabinet"))
+    expect size_in_form(tab) == "27 x 42 x 12"
+    tab.reload()
+    tab.type("Template", template_named(owner, "Tall pantry"))
+    expect size_in_form(tab) == "27 x 42 x 24"
+
+    tab.click("Add cabinet")
+    expect tab.texts(css(".cabinets :is(strong, small)"))
+      == ["1 × Tall pantry", "27 W × 42 H × 24 D"]
+    expect tab.value("Template") == template_named(owner, "Tall pantry")
+      and size_in_form(tab) == "18 x 84 x 24"
+    tab.type("Template", template_named(owner, "Wall cabinet"))
+    expect size_in_form(tab) == "18 x 30 x 12"
+
+    // A sink base is usually 24 wide too.
+    tab.type("Width", "24")
+    tab.type("Template", template_named(owner, "Sink base"))
+    if each(false, true) { tab.reload() }
+    tab.type("Template", template_named(owner, "Base cabinet"))
+    expect size_in_form(tab) == "24 x 30 x 24"
+  })
+}
