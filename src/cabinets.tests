@@ -1,9 +1,11 @@
 // An estimator's work on a job, through the page.
 import calls { Edit, Seen }
+import random
 import test_tabs { BrowserTab, css }
 import server/scenarios { TestClient, becomes_true, wait }
-import ../share/inches { inch }
+import ../share/inches { Inches, inch }
 import ../share/job { JobDetails }
+import ../share/template { CabinetSize, Template }
 import ./account { joined, signed_in }
 import ./estimates { key_of }
 import ./jobs { add_filler, add_kitchen, cabinet_in, edit_loose, set_quantity, shown }
@@ -524,5 +526,53 @@ test "choosing a template keeps what was typed, until the cabinet is added" {
     if each(false, true) { tab.reload() }
     tab.type("Template", template_named(owner, "Base cabinet"))
     expect size_in_form(tab) == "24 x 30 x 24"
+  })
+}
+
+// These are among the templates' usual sizes, apart from the last three.
+const entries: List<Text> = ["18", "24", "30", "12", "27 1/2", "", "24 -"]
+
+// What's in a dimension's field, by a plain model.
+data ModelField { text: Text, is_typed: Bool = false }
+
+fn usual_fields(template: Template) -> List<ModelField> {
+  CabinetSize { width, height, depth } = template.usual_size
+  [width, height, depth].map(length => ModelField { text: "{length}" })
+}
+
+test "whatever the order, typed dimensions stay and the others follow the template" (seed: u32) {
+  set_time_limit(2m)
+  play(() => {
+    owner = signed_in("owner")
+    tab = open_empty_job(owner)
+    all_templates = owner.send(Server.templates.list())
+    var rng = random.new(seed), chosen = 0, fields = usual_fields(all_templates[0].template)
+    for _ in 0..20 {
+      match rng.below(8) {
+        0..=2 => {
+          (at, text) = (rng.below(3), entries[rng.below(entries.size)])
+          tab.type(size_labels[at], text)
+          fields[at] = ModelField { text, is_typed: not text.is_empty() }
+        }
+        3..=5 => {
+          chosen = (chosen + rng.between(1, all_templates.size - 1)) % all_templates.size
+          tab.type("Template", all_templates[chosen].id)
+          for at, usual in usual_fields(all_templates[chosen].template) {
+            if not fields[at].is_typed { fields[at] = usual }
+          }
+        }
+        6 => if fields.any(field => field.is_typed) { tab.reload() }
+        else => if fields.all(field => Inches.read(field.text) is not none) {
+          wait(2s)  // A press just after a save is taken for a double click.
+          tab.click("Add cabinet")
+          expect tab.texts(css(".cabinets li:last-child .grow > small")).first()
+            == "{fields[0].text} W × {fields[1].text} H × {fields[2].text} D"
+          fields = usual_fields(all_templates[chosen].template)
+        }
+      }
+
+      expect size_in_form(tab) == fields.map(field => field.text).join(" x ")
+      expect tab.value("Template") == all_templates[chosen].id
+    }
   })
 }
