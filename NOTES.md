@@ -13,6 +13,9 @@ There are none.
 - A job's notes go only to someone who may open that job. A job that they start from its quote gets its present notes, and anyone else's gets none.
 - Everyone in the shop can read every issued quote, so that anyone can answer the phone or run the saw.
 
+### Sizes
+- Choosing a template never changes a dimension that someone typed.
+
 ### Layouts
 - Each side of a cabinet's panel is what its row says: a fixed length, the cabinet's width, height or depth less an allowance, or one of 2 to 20 equal shares of that.
 - A side's shares and their gaps never take more than the dimension less its allowance, and shares that were 1/32 longer would.
@@ -70,7 +73,8 @@ There are none.
 - A template is retired, and never deleted. It stays in the jobs that have it, and comes along in a copy or in a job that's started from a quote. It can't be added to a job.
 - A plywood can't be removed while any template uses it, even a retired one.
 - No two plywoods, and no two templates, have the same name. Case and spaces at the ends are ignored, but an extra space inside makes another name.
-- A half-written template, new cabinet or new loose panel stays on the device, for that account, until it's saved, canceled or discarded.
+- A new cabinet keeps each dimension that has been typed since its form was last cleared, even one that's invalid or the same as a usual size. The others, and any that are blank, take the usual size of each template that's chosen. Editing a cabinet's template changes no dimension.
+- A half-written template, new cabinet or new loose panel stays on the device, for that account, until it's saved, canceled or discarded. If its form would now start differently, as when a usual size has changed, it waits for "Continue here".
 - The starter set loads only into a shop that has no plywood, so a shop that loaded it before it had Door base and Drawer base doesn't gain them.
 - Owners can demote or disable each other, but not themselves.
 - When an owner is disabled or made an estimator, their open invitations are withdrawn, and restoring them revives none. People who have accepted stay.

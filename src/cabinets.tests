@@ -562,17 +562,86 @@ test "whatever the order, typed dimensions stay and the others follow the templa
           }
         }
         6 => if fields.any(field => field.is_typed) { tab.reload() }
-        else => if fields.all(field => Inches.read(field.text) is not none) {
+        else => {
           wait(2s)  // A press just after a save is taken for a double click.
           tab.click("Add cabinet")
-          expect tab.texts(css(".cabinets li:last-child .grow > small")).first()
-            == "{fields[0].text} W × {fields[1].text} H × {fields[2].text} D"
-          fields = usual_fields(all_templates[chosen].template)
+          if fields.all(field => Inches.read(field.text) is not none) {
+            expect tab.texts(css(".cabinets li:last-child .grow > small")).first()
+              == "{fields[0].text} W × {fields[1].text} H × {fields[2].text} D"
+            fields = usual_fields(all_templates[chosen].template)
+          }
         }
       }
 
       expect size_in_form(tab) == fields.map(field => field.text).join(" x ")
       expect tab.value("Template") == all_templates[chosen].id
     }
+  })
+}
+
+test "a dimension that's typed just as it was suggested stays, and a blank one is filled in" {
+  play(() => {
+    owner = signed_in("owner")
+    tab = open_empty_job(owner)
+    tab.type("Width", "18")
+    (depth, expected) = each(("24", "24"), ("", "11"), (" ", "11"))
+    tab.type("Depth", depth)
+    tab.press_in("Height", "tab")  // To pass through a field isn't to type in it.
+    match each(1..=3) {
+      1 => tab.reload()
+      2 => {
+        tab.click(css("nav a", text: "Plywood"))
+        tab.back()
+      }
+      else => {}
+    }
+
+    tab.type("Template", template_named(owner, "Open bookcase"))
+    expect size_in_form(tab) == "18 x 72 x {expected}"
+  })
+}
+
+test "a suggested dimension follows the template, though the usual size has changed since" {
+  play(() => {
+    owner = signed_in("owner")
+    tab = open_empty_job(owner)
+    sink_base = template_named(owner, "Sink base")
+    tab.type("Template", sink_base)
+    tab.type("Height", "42")
+    edit_template(owner, sink_base, design => { design.usual_size.width = inch * 36 })
+    tab.reload()
+    tab.type("Template", template_named(owner, "Wall cabinet"))
+    expect size_in_form(tab) == "18 x 42 x 12"
+  })
+}
+
+test "a reload brings back the second cabinet's size, and otherwise starts from the first template" {
+  play(() => {
+    owner = signed_in("owner")
+    tab = open_empty_job(owner)
+    tab.type("Template", template_named(owner, "Tall pantry"))
+    tab.click("Add cabinet")
+    is_reloaded = each(false, true)
+    if is_reloaded { tab.reload() }
+    tab.type("Width", "27")
+    for _ in 0..2 {
+      tab.reload()
+      expect size_in_form(tab) == if is_reloaded { "27 x 30 x 24" } else { "27 x 84 x 24" }
+    }
+  })
+}
+
+test "a cabinet whose reply is lost is added once, and a reload starts the next afresh" {
+  play(() => {
+    owner = signed_in("owner")
+    tab = open_empty_job(owner)
+    tab.type("Width", "27")
+    tab.set_network(:lost_reply(9), only: "/_calls/cabinets/add")
+    tab.click("Add cabinet")
+    tab.reload()
+    tab.set_network(:ok)
+    wait(20s)
+    tab.type("Template", template_named(owner, "Sink base"))
+    expect tab.count(css(".cabinets li")) == 1 and size_in_form(tab) == "24 x 30 x 24"
   })
 }

@@ -3,8 +3,11 @@ import calls { Seen }
 import drafts
 import editing { Draft }
 import icons { Icon }
+import storage
 import widgets/dialog
+import ../../share/inches { Span }
 import ../../share/job { Cabinet }
+import ../../share/template { CabinetSize }
 import ../../src/cabinets
 import ../../src/estimates { ShownLine }
 import ../../src/plywood { ListedPlywood }
@@ -132,14 +135,24 @@ view LineRow(
   </li>
 }
 
+const draft_name = "new cabinet"
+
 view NewCabinetForm(job_id: Text, offered: [ListedTemplate]) {
-  // The next cabinet is often of the same kind as the last.
-  var last_used = ""
+  // The next cabinet is often of the same kind as the last. A draft comes back by itself only into
+  // a form that starts as its own did, so the tab remembers which that was.
+  live remembered = storage.slot("last template in {job_id}", Text(""), area: :session)
+  var last_used = if drafts.exists(draft_name) { @remembered.value } else { "" }
   live suggested = offered.first_where(listed => listed.id == @last_used) else offered[0]
   var draft = Draft<Cabinet>.blank().preset((edit new) => {
     new.template_id.set(@suggested.id)
-    new.size.set(@suggested.template.usual_size)
+    suggest_size(edit new.size, @suggested.template.usual_size)
   })
+
+  task remember {
+    restart on @last_used
+
+    @remembered.set(@last_used)
+  }
 
   <form
     class="new-cabinet"
@@ -153,7 +166,7 @@ view NewCabinetForm(job_id: Text, offered: [ListedTemplate]) {
   >
     <CabinetFields cabinet={edit @draft} offered={offered} takes_usual_size={true}/>
     <button><Icon name={icons.plus}/>"Add cabinet"</button>
-    <drafts.Autosave name="new cabinet"/>
+    <drafts.Autosave name={draft_name}/>
   </form>
 }
 
@@ -181,7 +194,7 @@ view EditCabinetDialog(
   </FormDialog>
 }
 
-// With `takes_usual_size`, choosing a template fills in its size.
+// With `takes_usual_size`, choosing a template fills in the dimensions that weren't typed.
 view CabinetFields(
   edit cabinet: Draft<Cabinet>,
   offered: [ListedTemplate],
@@ -189,7 +202,7 @@ view CabinetFields(
 ) {
   fn follow_template() {
     chosen = offered.first_where(listed => listed.id == @cabinet.template_id.text()) else return
-    if takes_usual_size { @cabinet.size.set(chosen.template.usual_size) }
+    if takes_usual_size { suggest_size(edit @cabinet.size, chosen.template.usual_size) }
   }
 
   <label>
@@ -205,4 +218,22 @@ view CabinetFields(
     <Field label="Quantity" value={edit @cabinet.quantity} inputmode="numeric" required/>
     <Field label="Label, if any" value={edit @cabinet.label} placeholder="Left of the stove"/>
   </div>
+}
+
+fn suggest_size(edit size: Draft<CabinetSize>, usual: CabinetSize) {
+  suggest(edit size.width, usual.width)
+  suggest(edit size.height, usual.height)
+  suggest(edit size.depth, usual.depth)
+}
+
+fn suggest(edit field: Draft<Span>, usual: Span) {
+  is_suggested = field == as_suggestion(field, field.text())
+  if is_suggested or field.text().is_blank() { field = as_suggestion(field, "{usual}") }
+}
+
+// A typed length may equal a suggested one, so the draft has to say which it is, even after a
+// reload. It holds a suggestion with an inch mark that the field doesn't show, until someone types.
+fn as_suggestion(take field: Draft<Span>, length: Str) -> Draft<Span> {
+  editing.enter(edit field, "{length}\"", shown: length)
+  field
 }
