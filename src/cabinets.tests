@@ -12,7 +12,7 @@ import ./jobs { add_filler, add_kitchen, cabinet_in, edit_loose, set_quantity, s
 import ./main { play }
 import ./people { invited }
 import ./plywood { four_by_eight, removing, set_price }
-import ./templates { edit_template, stock_shop }
+import ./templates { edit_template, stock_shop, template_named }
 import ./starter_catalog { add_door_base, add_wall_cabinets }
 
 with scenarios, test_tabs
@@ -488,11 +488,6 @@ fn open_empty_job(owner: TestClient) -> BrowserTab {
   owner.send(Server.starter_catalog.load())
   id = owner.send(Server.jobs.add(JobDetails { customer: "Ruiz", title: "Kitchen" }))
   owner.open_tab("/jobs/{id}")
-}
-
-fn template_named(owner: TestClient, name: Str) -> Text {
-  all_templates = owner.send(Server.templates.list())
-  all_templates.first_where(it => it.template.name == name)?.id else panic("there's no {name}")
 }
 
 const size_labels: List<Text> = ["Width", "Height", "Depth"]

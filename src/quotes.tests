@@ -1,16 +1,21 @@
 // Issuing and reading quotes, through the page.
+import calls { Seen }
 import test_tabs { BrowserTab, css }
 import server/scenarios { TestClient, becomes_true, wait }
+import ../share/inches { inch }
+import ../share/job { JobDetails }
 import ./account { joined, signed_in }
 import ./estimates { drawn_on, fingerprint_of, key_of }
-import ./jobs { add_kitchen, set_quantity, shown }
+import ./estimating { boxes }
+import ./jobs { add_filler, add_kitchen, edit_loose, set_quantity, shown }
 import ./main { play, restart_with }
 import ./packing { unsearched }
 import ./people { id_of }
 import ./plywood { set_price }
 import ./quoting { answering, issue_now }
 import ./starter_catalog { add_wall_cabinets }
-import ./templates { edit_template, stock_shop }
+import ./templates { edit_template, sized, stock_shop, template_named }
+import ./cabinets
 
 with scenarios, test_tabs
 
@@ -318,5 +323,84 @@ test "a second press while the new job's screen is loading starts no other" {
     tab.click("Start a job from this")
     wait(10s)
     expect tab.is_visible("Kitchen (copy)") and owner.send(Server.jobs.list()).size == 2
+  })
+}
+
+// ## A job that has changed since its quote
+
+// Loads the starter set, and returns the id of the estimator's job of one wall cabinet, at $298.
+pub fn add_wall_cabinet(owner: TestClient, estimator: TestClient) -> Text {
+  owner.send(Server.starter_catalog.load())
+  id = estimator.send(Server.jobs.add(JobDetails { customer: "Ruiz", title: "Laundry" }))
+  wall = boxes(1, sized(18, 30, 12), template_named(owner, "Wall cabinet"))
+  estimator.send(Server.cabinets.add(id, wall))
+  id
+}
+
+fn notices(tab: BrowserTab) -> List<Text> { tab.texts(css("main > .alert")) }
+
+fn notices_for(client: TestClient, number: Int) -> List<Text> {
+  notices(client.open_tab("/quotes/{number}"))
+}
+
+fn costs_today(price: Str) -> Text {
+  "Something has changed since this quote was issued. The job costs {price} today."
+}
+
+const has_no_price =
+  "Something has changed since this quote was issued. The job has no price today."
+
+// The status, the cabinets and the price in Jobs, for someone who has one job.
+fn in_jobs(client: TestClient) -> Text {
+  client.open_tab("/").texts(css("tbody tr > :nth-last-child(-n + 3)")).join(" | ")
+}
+
+test "a quote says that its job has grown, to those who may open the job, and can be accepted" {
+  play(() => {
+    (owner, ann, bo) = (signed_in("owner"), joined("ann"), joined("bo"))
+    id = add_wall_cabinet(owner, ann)
+    tab = ann.open_tab("/quotes/{issue_now(ann, id)}")
+    before = bo.open_tab("/quotes/1001").screen()
+    expect notices(tab).is_empty() and in_jobs(ann) == "Open | 1 | $298.00"
+
+    pantries = boxes(4, sized(18, 84, 24), template_named(owner, "Tall pantry"))
+    ann.send(Server.cabinets.add(id, pantries))
+    grown = [costs_today("$1,262.00")]
+    expect becomes_true(15s, () => notices(tab) == grown) and notices_for(owner, 1001) == grown
+    other = bo.open_tab("/quotes/1001")
+    expect other.screen() == before and not other.received_text().contains("\"total\":1262")
+    tab.set_printing(true)
+    expect notices(tab).is_empty() and tab.is_visible("Laundry for Ruiz")
+    tab.set_printing(false)
+
+    tab.click("Mark accepted")
+    expect tab.texts(css("main .badge, .sum strong")) == ["Accepted", "$298.00"]
+    expect notices(tab) == grown and in_jobs(ann) == "Accepted | 5 (1 quoted) | $298.00"
+
+    ann.send(Server.cabinets.remove(id, Seen.of(shown(ann, id).lines[1].line)))
+    expect becomes_true(15s, () => notices(tab).is_empty())
+    expect in_jobs(ann) == "Accepted | 1 | $298.00"
+  })
+}
+
+test "a latest quote tells of a change that leaves the price, or leaves none" {
+  play(() => {
+    owner = signed_in("owner")
+    id = add_wall_cabinet(owner, owner)
+    _ = issue_now(owner, id)
+    set_quantity(owner, id, 2)
+    expect in_jobs(owner) == "Open | 2 (1 quoted) | $298.00"
+
+    set_quantity(owner, id, 1)
+    add_filler(owner, id)
+    expect in_jobs(owner) == "Open | 1 | $298.00"
+    expect notices_for(owner, 1001) == [costs_today("$298.00")]
+    edit_loose(owner, id, 1, filler => { filler.length = inch * 100 })
+    expect notices_for(owner, 1001) == [has_no_price]
+
+    edit_loose(owner, id, 1, filler => { filler.length = inch * 30 })
+    expect notices_for(owner, issue_now(owner, id)).is_empty()
+    expect notices_for(owner, 1001) == ["This quote has been replaced by quote 1002."]
+    expect in_jobs(owner) == "Open | 1 | $298.00"
   })
 }

@@ -63,6 +63,11 @@ pub fn stock_shop(owner: TestClient) -> Text {
   owner.send(Server.templates.add(box_template(birch, backer)))
 }
 
+pub fn template_named(owner: TestClient, name: Str) -> Text {
+  all_templates = owner.send(Server.templates.list())
+  all_templates.first_where(it => it.template.name == name)?.id else panic("there's no {name}")
+}
+
 pub fn edit_template(owner: TestClient, id: Str, change: fn(edit Template)) {
   saved = owner.send(Server.templates.one(id)).template
   var edited = copy saved
