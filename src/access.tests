@@ -6,11 +6,12 @@ import ../share/inches { inch }
 import ../share/job { JobDetails }
 import ../share/template { SizeRange, Template }
 import ./account { joined, signed_in }
+import ./estimating { boxes }
 import ./jobs { add_filler, add_kitchen, edit_loose, set_quantity, shown }
 import ./main { play }
 import ./people { invited }
 import ./quoting { answering, issue_now }
-import ./templates { ListedTemplate, share, stock_shop }
+import ./templates { ListedTemplate, share, sized, stock_shop }
 import ./cabinets
 import ./from_quote
 
@@ -78,14 +79,35 @@ test "a job's quote tells another estimator nothing of its notes" with scenarios
       () => ann.post_call(Server.jobs.update(id, quick)),
     )
 
-    number = issue_now(ann, id)
-    expect bo.send(answering(bo, number, :declined)) fails e and e.kind is :forbidden
-    _ = shown(bo, bo.send(Server.from_quote.start_job(number)))
-    set_quantity(bo, own_id, 2)
-    add_and_edit_filler(bo, own_id)
-    bo.send(answering(bo, issue_now(bo, own_id), :declined))
-    bo.send(Server.cabinets.remove(own_id, Seen.of(shown(bo, own_id).lines[0].line)))
+    try_what_needs_matching_ids(bo, own_id, issue_now(ann, id))
   })
+}
+
+// In one world the job is still as it was quoted. In the other it has grown, or has lost its price.
+test "a job's quote tells another estimator nothing of how the job has changed" with scenarios {
+  set_time_limit(5m)
+  height = each(84, 100)
+  two_worlds.run(play, worlds => {
+    (ann, bo, box) = (joined("ann"), joined("bo"), stock_shop(signed_in("owner")))
+    (id, own_id) = (add_kitchen(ann, box), add_kitchen(bo, box, "Okafor"))
+    number = issue_now(ann, id)
+    added = boxes(4, sized(18, height, 24), box)
+    _ = worlds.secretly(owner: ann, outsiders: [bo, anonymous()], () => {
+      ann.post_call(Server.cabinets.add(id, added))
+    })
+
+    try_what_needs_matching_ids(bo, own_id, number)
+  })
+}
+
+// The test can't make up these calls. `number` is that of someone else's quote.
+fn try_what_needs_matching_ids(client: TestClient, own_id: Str, number: Int) {
+  expect client.send(answering(client, number, :declined)) fails e and e.kind is :forbidden
+  _ = shown(client, client.send(Server.from_quote.start_job(number)))
+  set_quantity(client, own_id, 2)
+  add_and_edit_filler(client, own_id)
+  client.send(answering(client, issue_now(client, own_id), :declined))
+  client.send(Server.cabinets.remove(own_id, Seen.of(shown(client, own_id).lines[0].line)))
 }
 
 // What an estimator may use follows `except`, so that a route that's added later is refused too.

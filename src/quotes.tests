@@ -1,21 +1,23 @@
 // Issuing and reading quotes, through the page.
-import calls { Seen }
+import calls { Edit, Seen }
 import test_tabs { BrowserTab, css }
 import server/scenarios { TestClient, becomes_true, wait }
+import ../share/catalog { Price, Shop }
 import ../share/inches { inch }
-import ../share/job { JobDetails }
+import ../share/job { JobDetails, Quantity }
 import ./account { joined, signed_in }
 import ./estimates { drawn_on, fingerprint_of, key_of }
 import ./estimating { boxes }
 import ./jobs { add_filler, add_kitchen, edit_loose, set_quantity, shown }
 import ./main { play, restart_with }
 import ./packing { unsearched }
-import ./people { id_of }
-import ./plywood { set_price }
+import ./people { id_of, invited }
+import ./plywood { four_by_eight, set_price }
 import ./quoting { answering, issue_now }
 import ./starter_catalog { add_wall_cabinets }
-import ./templates { edit_template, sized, stock_shop, template_named }
+import ./templates { edit_template, less, sized, stock_shop, template_named }
 import ./cabinets
+import ./shop
 
 with scenarios, test_tabs
 
@@ -402,5 +404,110 @@ test "a latest quote tells of a change that leaves the price, or leaves none" {
     expect notices_for(owner, issue_now(owner, id)).is_empty()
     expect notices_for(owner, 1001) == ["This quote has been replaced by quote 1002."]
     expect in_jobs(owner) == "Open | 1 | $298.00"
+  })
+}
+
+// Each of the first six changes what a quote would show, and is undone by doing it again.
+type Step =
+  | quantity
+  | filler
+  | uncuttable
+  | title
+  | price
+  | letterhead
+  | notes
+  | unused_price
+  | hand_over
+  | decline
+  | issue
+
+type Steps = List<Step> where it.size <= 8
+
+// What a quote issued today would show, by a plain model.
+data Quotable {
+  cabinets: Quantity = 3,
+  has_filler: Bool = false,
+  can_be_cut: Bool = true,
+  title: Text = "Kitchen",
+  birch: Price = 80,
+  contact: Text = "",
+}
+
+// Three boxes take three sheets of Birch and one takes one, with room for a filler in either case.
+fn Quotable.notices(self, quoted: Quotable) -> List<Text> {
+  if self == quoted { return [] }
+  if @can_be_cut { [costs_today("${@birch * @cabinets + 30}")] } else { [has_no_price] }
+}
+
+test "a latest quote says just when a new one would differ, and only to those who may open the job" (
+  steps: Steps,
+) {
+  set_time_limit(2m)
+  play(() => {
+    (owner, people) = (signed_in("owner"), [invited("ann"), invited("bo")])
+    box = stock_shop(owner)
+    _ = owner.send(Server.plywood.add(four_by_eight("Spare", 50)))
+    id = add_kitchen(people[0].0, box)
+    var number = issue_now(owner, id), today = Quotable {}, quoted = Quotable {}, estimator = 0
+    for step in steps {
+      job = shown(owner, id)
+      match step {
+        :quantity => {
+          today.cabinets = if today.cabinets == 3 { 1 } else { 3 }
+          set_quantity(owner, id, today.cabinets)
+        }
+        :filler => {
+          today.has_filler = not today.has_filler
+          if today.has_filler {
+            add_filler(owner, id)
+          } else {
+            owner.send(Server.cabinets.remove(id, Seen.of(job.lines[1].line)))
+          }
+        }
+        :uncuttable => {
+          today.can_be_cut = not today.can_be_cut
+          side = if today.can_be_cut { less(:height) } else { :fixed(inch * 100) }
+          edit_template(owner, box, design => { design.panels[0].length = side })
+        }
+        :title => {
+          today.title = if today.title == "Kitchen" { "Galley" } else { "Kitchen" }
+          retitled = JobDetails { ..job.details, title: today.title }
+          _ = owner.send(Server.jobs.update(id, Edit.of(job.details, retitled)))
+        }
+        :price => {
+          today.birch = if today.birch == 80 { 100 } else { 80 }
+          set_price(owner, "Birch", today.birch)
+        }
+        :letterhead => {
+          was = Shop { contact: today.contact }
+          today.contact = if today.contact.is_empty() { "Mill Road" } else { "" }
+          _ = owner.send(Server.shop.update(Edit.of(was, Shop { contact: today.contact })))
+        }
+        :notes => {
+          noted = JobDetails { ..job.details, notes: "{job.details.notes}!" }
+          _ = owner.send(Server.jobs.update(id, Edit.of(job.details, noted)))
+        }
+        :unused_price => set_price(owner, "Spare", 60)
+        :hand_over => {
+          estimator = 1 - estimator
+          owner.send(Server.jobs.hand_over(id, people[estimator].1))
+        }
+        :decline => owner.send(answering(owner, number, :declined))
+        :issue => if today.can_be_cut and today != quoted {
+          (number, quoted) = (issue_now(owner, id), copy today)
+        }
+      }
+    }
+
+    (insider, outsider) = (people[estimator].0, people[1 - estimator].0)
+    expect notices_for(insider, number) == today.notices(quoted)
+    expect notices_for(owner, number) == today.notices(quoted)
+    expect notices_for(outsider, number).is_empty()
+    if number > 1001 {
+      expect notices_for(insider, 1001) == ["This quote has been replaced by quote {number}."]
+    }
+
+    both = if today.cabinets == quoted.cabinets { "" } else { " ({quoted.cabinets} quoted)" }
+    expect in_jobs(insider).contains("| {today.cabinets}{both} |")
   })
 }
