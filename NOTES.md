@@ -12,6 +12,7 @@ There are none.
 - A job is seen and changed only by its estimator and by owners. Only they can issue its quotes, or record what the customer answered.
 - A job's notes go only to someone who may open that job. A job that they start from its quote gets its present notes, and anyone else's gets none.
 - Everyone in the shop can read every issued quote, so that anyone can answer the phone or run the saw.
+- Someone who may not open a job learns nothing from its quote of how the job has changed, or what it costs today.
 
 ### Sizes
 - Choosing a template never changes a dimension that someone typed.
@@ -62,6 +63,8 @@ There are none.
 - The edge trim includes the blade's width for that cut. A panel may touch the trimmed edge.
 - Quotes are numbered from 1001. A job's new quote replaces its last, and only the latest can be accepted, declined or reopened. Quotes don't expire.
 - A job gets no new quote while its latest is accepted, or if the new one would say just the same.
+- A job's latest quote, whatever its status, tells those who may open the job if a quote issued today would differ from it, or if the job has no price. Any difference in the lines, layout, price, customer, title or letterhead counts. The notice gives today's price, isn't printed, and stops no answer.
+- In Jobs, a job whose count of cabinets isn't its latest quote's shows both, as "5 (1 quoted)". The column sorts by the job's own count.
 - A quote keeps the customer, the title, the letterhead and the issuer's name that it was issued with. It never shows the job's notes.
 - A quote is printed with its sheets or with its list of panels, whichever is showing. A sheet's cuts are printed by themselves.
 - Under each drawing is a key, with a line for each mark in order: its name, how many are on this sheet, its length × width, and how many are turned. A panel is turned when its length runs across the sheet, and a square one never is.

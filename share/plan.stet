@@ -85,6 +85,10 @@ spec fn sheets_of(plywood: Plywood, sheets: [Sheet]) -> Int {
   sheets.count(sheet => sheet.plywood == plywood)
 }
 
+pub fn Plan.cabinet_count(self) -> Int {
+  @items.sum(item => if item.size is none { 0 } else { item.quantity })
+}
+
 pub fn Plan.panel_count(self) -> Int { @sheets.sum(sheet => sheet.placements.size) }
 
 fn used_area(sheet: Sheet) -> Int { sheet.placements.sum(placed => placed.panel.area()) }

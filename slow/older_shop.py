@@ -52,16 +52,22 @@ with tempfile.TemporaryDirectory() as folder:
         assert issued["summary"]["total"] == 298
 
     # The second time, the job has been saved again in its new form.
-    for _ in range(2):
+    for revision in (1, 3):
         with signed_in(f"{folder}/data", "tmp/main") as call:
             after = call("estimates/of_job", id=job)
             assert call("templates/list") == templates
             assert call("quotes/one", number=1001) == issued
-            assert [it["line"] for it in after["lines"]] == [{"id": line_id, "entry": {"cabinet": three}, "revision": 1}]
+            assert [it["line"] for it in after["lines"]] == [{"id": line_id, "entry": {"cabinet": three}, "revision": revision}]
             assert (after["estimate"], after["offer"]) == (before["estimate"], before["offer"])
             assert after["is_as_quoted"]
             assert refusal(call, "quoting/issue", seen=after["offer"]) == "Quote 1001 already has this layout and price."
-            call("cabinets/update", job_id=job, line_id=line_id, change={"was": three, "now": three})
+
+            two = call("cabinets/update", job_id=job, line_id=line_id, change={"was": three, "now": three | {"quantity": 2}})
+            listed = next(it for it in call("jobs/list") if it["id"] == job)
+            assert (listed["cabinet_count"], listed["quoted_cabinets"]) == (2, 3)
+            assert call("estimates/since_quote", number=1001) == {"priced": 298}
+            call("cabinets/update", job_id=job, line_id=line_id, change={"was": two, "now": three})
+            assert call("estimates/since_quote", number=1001) is None
 
             started = call("estimates/of_job", id=call("from_quote/start_job", number=1001))
             assert [it["line"]["entry"] for it in started["lines"]] == [{"cabinet": three}]

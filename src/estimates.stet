@@ -75,6 +75,19 @@ export query of_job(user: User, db: State, id: Text) -> ShownJob {
   }
 }
 
+// What a job comes to today, when that's no longer what its latest quote says.
+pub type Drift = priced(total: Dollars) | unpriced
+
+// This is apart from `quotes.one`, which everyone may read, and which never has to lay a job out.
+export query since_quote(user: User, db: State, number: Int) -> Drift? {
+  quote = quotes.find(db, number)
+  if not db.is_latest(number) or not access.may_answer(db, user, quote) { return none }
+  open = access.job(db, user, quote.job_id)
+  :priced(plan) = estimate(open.job, catalog_in(db)) else return :unpriced
+  if offer_of(db, open, plan).fingerprint == quote.fingerprint { return none }
+  :priced(plan.total)
+}
+
 spec fn is_estimate_of(shown: Estimate, job: SavedJob, db: State) -> Bool {
   match shown {
     :priced(plan) => audit.is_for_job(plan, job, db)

@@ -17,8 +17,9 @@ pub data ListedJob {
   estimator: Text,
   cabinet_count: Int,
   changed_at: Moment,
-  status: Status?,  // These two are its latest quote's.
+  status: Status?,  // These three are its latest quote's.
   quoted: Dollars?,
+  quoted_cabinets: Int?,
 }
 
 pub ListedJob is fields.Fields
@@ -34,6 +35,7 @@ pub fn listed(db: State, open: OpenJob) -> ListedJob {
     changed_at: open.job.changed_at,
     status: latest?.status,
     quoted: latest?.total,
+    quoted_cabinets: latest.map(quote => db.quote_bodies.sum_by(it => it.cabinets, quote.number)),
   }
 }
 

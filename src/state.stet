@@ -55,6 +55,15 @@ pub QuoteIndexes is store.Indexes<Int, Quote> {
 // The rest of a quote. These are large and are kept forever, so they stay on the disk.
 pub data QuoteBody { shop_name: Text, contact: Text, plan: Plan }
 
+// So that a list can say how many cabinets a quote has without reading its body.
+pub data BodyIndexes { cabinets: store.Index<Int> }
+
+pub BodyIndexes is store.Indexes<Int, QuoteBody> {
+  fn add_keys(edit self, number: Int, body: QuoteBody) {
+    @cabinets.add_amount(number, body.plan.cabinet_count())
+  }
+}
+
 pub type Answer = accepted | declined
 
 pub type State {
@@ -71,7 +80,7 @@ pub type State {
 
   // These go by the quote's number.
   pub quotes: store.Table<Int, Quote, store.InMemory, QuoteIndexes> = store.Table(),
-  pub quote_bodies: store.Table<Int, QuoteBody, store.OnDisk> = store.Table(),
+  pub quote_bodies: store.Table<Int, QuoteBody, store.OnDisk, BodyIndexes> = store.Table(),
   pub answers: store.Table<Int, Answer> = store.Table(),
   pub answer_revisions: store.Table<Int, Int> = store.Table(),
 }
@@ -396,7 +405,7 @@ pub fn State.latest_quote(self, job_id: Str) -> (Int, Quote)? {
   none
 }
 
-fn State.is_latest(self, number: Int) -> Bool {
+pub fn State.is_latest(self, number: Int) -> Bool {
   claim result == (@quotes.row(number) is not none and not @is_replaced(number))
 
   @quotes.get(number) is some(quote) and @latest_quote(quote.job_id)?.0 == number

@@ -112,7 +112,10 @@ def main(folder):
     with signed_in(f"{folder}/data") as call:
         for job, issued in (one_sheet, a_sheet_each, mixed, kitchen, slats, loose):
             assert call("quotes/one", number=issued["summary"]["number"]) == issued
-            assert call("estimates/of_job", id=job)["is_as_quoted"]
+            today = call("estimates/of_job", id=job)
+            assert today["is_as_quoted"]
+            assert today["summary"]["quoted_cabinets"] == today["summary"]["cabinet_count"]
+            assert call("estimates/since_quote", number=issued["summary"]["number"]) is None
             started = call("from_quote/start_job", number=issued["summary"]["number"])
             assert call("estimates/of_job", id=started)["estimate"] == {"priced": issued["plan"]}
 

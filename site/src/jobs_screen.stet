@@ -65,6 +65,12 @@ view JobTable(rows: List<ListedJob>, shows_estimators: Bool) {
         } else {
           <span class="muted">"Not quoted"</span>
         }
+        "cabinet_count" => {
+          "{@table.cell_text(job, field)}"
+          if job.quoted_cabinets is some(count) and count != job.cabinet_count {
+            " ({count.with_commas()} quoted)"
+          }
+        }
         "quoted" => "{job.quoted.map(money) else "–"}"
         else => "{@table.cell_text(job, field)}"
       }

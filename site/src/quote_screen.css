@@ -1,3 +1,4 @@
+.drift { max-width: none }  /* So that it runs under the answer buttons. */
 .paper { --gap: 1.5rem; padding: clamp(1rem, 3vw, 2.25rem); overflow-wrap: anywhere }
 .letterhead { display: flex; flex-wrap: wrap; justify-content: space-between; gap: 1rem; padding-block-end: 1.25rem; border-block-end: 3px solid var(--primary) }
 .letterhead h2 { margin-block-end: .25rem; font-size: 1.375rem }

@@ -4,6 +4,7 @@ import icons { Icon }
 import locale
 import router
 import ../../share/plan { Item }
+import ../../src/estimates { Drift }
 import ../../src/from_quote
 import ../../src/quotes { ShownQuote, Standing }
 import ../../src/quoting
@@ -16,9 +17,11 @@ import ./wording { by, money, outside_size, sheet_count }
 
 view QuoteScreen(number: Int) at "/quotes/{number}" in Shell {
   live quote = await Server.quotes.one(number)
+  live drift = await Server.estimates.since_quote(number)
 
   <title>"Quote {number} for {@quote.summary.customer}"</title>
   <QuoteToolbar quote={@quote}/>
+  if @drift is some(drift) { <DriftNotice drift={drift}/> }
   if @quote.summary.status is :replaced {
     <p class="alert warning">
       <span>
@@ -52,6 +55,17 @@ view QuoteToolbar(quote: ShownQuote) {
       <button class="primary" on.click={Window.print()}><Icon name={icons.printer}/>"Print"</button>
     </div>
   </header>
+}
+
+view DriftNotice(drift: Drift) {
+  today = match drift {
+    :priced(total) => "costs {money(total)}"
+    :unpriced => "has no price"
+  }
+
+  <p class="alert warning drift screen-only" role="status">
+    "Something has changed since this quote was issued. The job {today} today."
+  </p>
 }
 
 view AnswerButtons(standing: Standing) {
