@@ -1,17 +1,18 @@
 // The drawings and the cut list, read back from the page. A unit of a drawing is 1/32 inch.
 import random
 import test_tabs { BrowserTab, css }
-import server/scenarios { becomes_true }
-import ../share/inches { Inches }
-import ../share/job { JobDetails }
+import server/scenarios { TestClient, becomes_true }
+import ../share/inches { Inches, inch }
+import ../share/job { JobDetails, LoosePanel }
 import ../share/sheet { Panel }
 import ./account { signed_in }
-import ./estimating { boxes }
+import ./estimating { boxes, loose }
 import ./jobs { add_kitchen, set_quantity, shown }
 import ./main { play }
+import ./plywood { four_by_eight }
 import ./quoting { issue_now }
 import ./starter_catalog { add_wall_cabinets }
-import ./templates { sized, stock_shop }
+import ./templates { edit_template, sized, stock_shop, template_named }
 import ./cabinets
 
 // So two quotes share a fingerprint only if they're the same, or if SHA-256 collides.
@@ -215,5 +216,50 @@ test "a panel's mark follows its cabinet's number" with scenarios, test_tabs {
     tab.click("Remove cabinet 1")
     tab.click("Remove")
     expect drawn_on(tab, 1)[0] == "1A Side: 90 x 24 at 0, 0"
+  })
+}
+
+// ## The whole of each value in the list of panels
+
+// Opens the list on the job's page, or on its quote's.
+fn open_list(owner: TestClient, id: Str) -> BrowserTab {
+  tab = owner.open_tab(each("/jobs/{id}", "/quotes/{issue_now(owner, id)}"))
+  tab.click(css("[role=tab]:last-of-type"))
+  tab
+}
+
+fn cuts_anything_off(tab: BrowserTab) -> Bool {
+  tab.overflows_horizontally(css("html, .cut-list, .cut-list :is(th, th span, td)"))
+}
+
+test "two end panels and their plywoods can be told apart in the list" with scenarios, test_tabs {
+  play(() => {
+    owner = signed_in("owner")
+    owner.send(Server.starter_catalog.load())
+    maple = copy owner.send(Server.plywood.list())[0].id
+    mahogany = owner.send(Server.plywood.add(four_by_eight("3/4 mahogany", 210)))
+    id = owner.send(Server.jobs.add(JobDetails { customer: "Ruiz", title: "Island" }))
+    owner.send(Server.cabinets.add_loose(id, loose("Finished end panel, left", 30, 3, maple)))
+    owner.send(Server.cabinets.add_loose(id, loose("Finished end panel, right", 30, 3, mahogany)))
+    expect shown(owner, id).offer?.total == 302
+    if each(false, true) {
+      wall = boxes(1, sized(18, 30, 12), template_named(owner, "Wall cabinet"))
+      owner.send(Server.cabinets.add(id, wall))
+    }
+
+    tab = open_list(owner, id)
+    for width in [1_280, 375, 768, 1_024, 1_920] {
+      tab.resize(width, 900)
+      expect not cuts_anything_off(tab)
+      if width >= 1_280 { expect tab.bounding_boxes(css(".cut-list th")).size == 9 }
+    }
+
+    tab.resize(720, 960)
+    tab.set_printing(true)
+    expect not cuts_anything_off(tab)
+    expect tab.texts(css("tbody tr:has(td)"))[..2] == [
+      "1A Finished end panel, left Loose panel 1 30 3 3/4 maple Along its length 1",
+      "2A Finished end panel, right Loose panel 1 30 3 3/4 mahogany Along its length 2",
+    ]
   })
 }
