@@ -2,6 +2,7 @@
 import random
 import test_tabs { BrowserTab, css }
 import server/scenarios { TestClient, becomes_true }
+import ../share/catalog { Plywood }
 import ../share/inches { Inches, inch }
 import ../share/job { JobDetails, LoosePanel }
 import ../share/sheet { Panel }
@@ -262,4 +263,46 @@ test "two end panels and their plywoods can be told apart in the list" with scen
       "2A Finished end panel, right Loose panel 1 30 3 3/4 mahogany Along its length 2",
     ]
   })
+}
+
+// The lengths are the widest that can be written, and one row is on 99 sheets.
+test "the longest values are whole at every width and on paper, with each length on one line"
+    with scenarios, test_tabs {
+  set_time_limit(2m)
+  play(() => {
+    name = each("W".repeat(80), "Rift sawn white oak ".repeat(4))
+    side = inch * 239 + inch * 31 / 32
+    owner = signed_in("owner")
+    box = stock_shop(owner)
+    edit_template(owner, box, design => { design.name = name })
+    id = add_kitchen(owner, box)
+    plywood_id =
+      owner.send(Server.plywood.add(Plywood { name, length: side, width: side, price: 1 }))
+    panel = LoosePanel { name, plywood_id, length: side, width: side, quantity: 99 }
+    owner.send(Server.cabinets.add_loose(id, panel))
+
+    tab = open_list(owner, id)
+    for is_printing in [false, true] {
+      tab.set_printing(is_printing)
+      narrowest = if is_printing { 660 } else { 320 }
+      expect widths_where(tab, narrowest, () => cuts_anything_off(tab)) == []
+      lengths = css(".cut-list .length")
+      expect tab.texts(lengths).last() == "239 31/32"
+      expect widths_where(
+        tab,
+        narrowest,
+        () => tab.bounding_boxes(lengths).any(it => it.height > 24.0),
+      ) == []
+    }
+  })
+}
+
+fn widths_where(tab: BrowserTab, narrowest: Int, is_wrong: fn() -> Bool) -> List<Int> {
+  var found = List<Int>()
+  for width in narrowest..=1_920 by 64 {
+    tab.resize(width, 2_000)
+    if is_wrong() { found.push(width) }
+  }
+
+  found
 }
