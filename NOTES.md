@@ -67,6 +67,7 @@ There are none.
 - In Jobs, a job whose count of cabinets isn't its latest quote's shows both, as "5 (1 quoted)". The column sorts by the job's own count.
 - A quote keeps the customer, the title, the letterhead and the issuer's name that it was issued with. It never shows the job's notes.
 - A quote is printed with its sheets or with its list of panels, whichever is showing. A sheet's cuts are printed by themselves.
+- The list of panels shows every heading and value whole, at every width and on paper. A name may wrap, but a length stays on one line. In a window under about 1,100 pixels wide, each panel is a card.
 - Under each drawing is a key, with a line for each mark in order: its name, how many are on this sheet, its length × width, and how many are turned. A panel is turned when its length runs across the sheet, and a square one never is.
 - A key is printed on the same page as its sheet, in smaller type if it's long. Only one with hundreds of lines runs on to the next.
 - A job that has been quoted can't be deleted.

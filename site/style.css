@@ -80,7 +80,6 @@ hgroup, figcaption, dialog :is(h2, p), .lines, .list, .stats { overflow-wrap: an
 .new-panel > footer > :last-child { background: var(--card); border: 1px solid var(--input) }
 .count-and-label { display: grid; grid-template-columns: 5.5rem 1fr; gap: .75rem }
 .price-card .total { font-size: 2.25rem; font-weight: 700; line-height: 1; letter-spacing: -.02em }
-@media screen { .cut-list { max-height: 80vh } }
 .standing { color: var(--muted-foreground); font-size: .875rem }
 .by-area { padding: .625rem .75rem; border-radius: var(--radius); background: var(--muted); font-size: .875rem }
 
@@ -92,6 +91,20 @@ hgroup, figcaption, dialog :is(h2, p), .lines, .list, .stats { overflow-wrap: an
   .new-cabinet { grid-template-columns: 1fr }
   .new-cabinet, .new-panel { padding: .75rem }
   .new-cabinet > .count-and-label, .new-cabinet > button { grid-area: auto; margin: 0; justify-self: stretch }
+}
+
+/* The list of panels, where a data table would end a long value in "…". */
+.cut-list table { table-layout: auto; width: 100%; min-width: 0 }
+.cut-list td { max-width: none; white-space: normal }
+.cut-list .name { overflow-wrap: anywhere }
+.cut-list .length { white-space: nowrap }
+@media screen { .cut-list { max-height: 80vh } }
+
+@media print {
+  /* Paper has little room, but any closer and a width of 3 in 3/4 maple would read as 3 3/4. */
+  .cut-list .numeric + :not(.numeric) { padding-inline-start: 1.75rem }
+  .cut-list tr { break-inside: avoid }
+  .cut-list .sheet-numbers { min-width: 5rem }
 }
 
 /* Signing in */

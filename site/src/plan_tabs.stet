@@ -82,24 +82,25 @@ fn rows_of(plan: Plan) -> List<Row> {
 }
 
 view CutList(plan: Plan) {
+  // These widths keep the columns still as a long list scrolls, and give way to what has to fit.
   live columns = [
-    data_table.column("mark", "Mark"),
-    data_table.column("name", "Panel"),
-    data_table.column("cabinet", "Cabinet"),
-    data_table.column("count", "Count"),
-    data_table.column("length", "Length", searchable: false),
-    data_table.column("width", "Width", searchable: false),
-    data_table.column("plywood", "Plywood", filter: true),
-    data_table.column("grain", "Grain"),
-    data_table.column("sheets", "On sheets", sortable: false, cell_class: "wrap"),
+    data_table.column("mark", "Mark", width: 56),
+    data_table.column("name", "Panel", width: 168, cell_class: "name"),
+    data_table.column("cabinet", "Cabinet", width: 112, cell_class: "name"),
+    data_table.column("count", "Count", width: 72),
+    data_table.column("length", "Length", width: 84, searchable: false),
+    data_table.column("width", "Width", width: 84, searchable: false),
+    data_table.column("plywood", "Plywood", filter: true, width: 152, cell_class: "name"),
+    data_table.column("grain", "Grain", width: 124),
+    data_table.column("sheets", "On sheets", sortable: false, cell_class: "sheet-numbers"),
   ]
   live table = data_table.table(rows_of(plan), row => row.mark, @columns, is_paged: false)
 
-  <DataTable table={@table} label="Panels" class="cut-list">
+  <DataTable table={@table} label="Panels" class="cut-list in-pane">
     view cell(row, field) {
       match field {
-        "length" => "{Inches(row.length)}"
-        "width" => "{Inches(row.width)}"
+        "length" => <span class="length">"{Inches(row.length)}"</span>
+        "width" => <span class="length">"{Inches(row.width)}"</span>
         else => "{@table.cell_text(row, field)}"
       }
     }
