@@ -12,7 +12,7 @@ import ./estimating { Catalog, can_be_priced, item_for, plan_for }
 import ./jobs { ListedJob }
 import ./quotes { ListedQuote }
 import ./sheet_rules { is_largest_first, is_right_layout, is_thrifty }
-import ./state { SavedJob, State }
+import ./state { Quote, SavedJob, State }
 
 // `name` is a cabinet's template's, or a loose panel's own. `problem` says why it can't be cut.
 pub data ShownLine { line: Line, name: Text, problem: Text? }
@@ -80,12 +80,37 @@ pub type Drift = priced(total: Dollars) | unpriced
 
 // This is apart from `quotes.one`, which everyone may read, and which never has to lay a job out.
 export query since_quote(user: User, db: State, number: Int) -> Drift? {
+  claim succeeds == (db.quotes.row(number) is not none)
+
+  // Someone who may not open the job is told nothing, and nor is anyone who reads a replaced quote.
+  // Anyone else is told how the job's estimate today compares with the quote.
+  claim if succeeds and db.quotes.row(number) is some(issued) {
+    if db.jobs.row(issued.job_id) is some(stored)
+        and access.read_job(user, stored) is some(job)
+        and not db.is_replaced(number) {
+      is_drift_of(result, issued, job, db)
+    } else {
+      result is none
+    }
+  }
+
   quote = quotes.find(db, number)
   if not db.is_latest(number) or not access.may_answer(db, user, quote) { return none }
   open = access.job(db, user, quote.job_id)
   :priced(plan) = estimate(open.job, catalog_in(db)) else return :unpriced
+  prove is_estimate_of(:priced(plan), open.job, db)
   if offer_of(db, open, plan).fingerprint == quote.fingerprint { return none }
   :priced(plan.total)
+}
+
+spec fn is_drift_of(drift: Drift?, quote: Quote, job: SavedJob, db: State) -> Bool {
+  if drift is some(:unpriced) { return is_estimate_of(:unpriced(""), job, db) }
+  any plan: Plan {
+    names = [db.shop.name, db.shop.contact, job.details.customer, job.details.title]
+    is_same = fingerprint_of(names, plan) == quote.fingerprint
+    is_estimate_of(:priced(plan), job, db)
+      and drift == (if is_same { none } else { some(Drift.priced(plan.total)) })
+  }
 }
 
 spec fn is_estimate_of(shown: Estimate, job: SavedJob, db: State) -> Bool {
