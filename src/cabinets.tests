@@ -626,6 +626,18 @@ test "a reload brings back the second cabinet's size, and otherwise starts from 
   })
 }
 
+test "a size that's discarded no longer counts as typed" {
+  play(() => {
+    owner = signed_in("owner")
+    tab = open_empty_job(owner)
+    tab.type("Width", "27")
+    tab.reload()
+    tab.click("Discard")
+    tab.type("Template", template_named(owner, "Sink base"))
+    expect size_in_form(tab) == "24 x 30 x 24"
+  })
+}
+
 test "a cabinet whose reply is lost is added once, and a reload starts the next afresh" {
   play(() => {
     owner = signed_in("owner")

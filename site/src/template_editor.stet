@@ -68,12 +68,7 @@ view EditTemplateScreen(id: Text) at "/templates/{id}" in Shell {
     <h1>{@listed.template.name}</h1>
     <p>"Jobs follow a change at once. Issued quotes keep the panels that they had."</p>
   </hgroup>
-  <form
-    class="template-form"
-    edits={edit @draft}
-    key={id}
-    on.submit={await save(form)}
-  >
+  <form class="template-form" edits={edit @draft} key={id} on.submit={await save(form)}>
     <drafts.Autosave name="template"/>
     <TemplateFields design={edit @draft} plywoods={@plywoods}/>
   </form>
