@@ -14,6 +14,9 @@ A row can be limited to a range of widths, heights or depths. A *gap* is a whole
 
 **The check doesn't know which rows stand in for each other.** If Door is for widths up to 21 and Paired door for those over 24, it asks. But it doesn't if a shelf for widths over 18 happens to cover the stretch between them, or if there's no Paired door at all, though some cabinets then have no door. It may also ask about two rows that have nothing to do with each other.
 
+## When a job changes after its quote
+A job's latest quote tells its estimator and the owners whenever a quote issued today would differ from it, and gives today's price or says that there's none. Nobody else sees that, and it isn't printed. The quote can still be accepted, at its own price. In Jobs, a count of cabinets that isn't the latest quote's reads as "5 (1 quoted)".
+
 ## Starting a job from a quote
 "Start a job from this", on any quote's page, opens a new job of your own with that quote's lines, at today's prices. The present notes of the quote's job come along if you're its estimator or an owner.
 
@@ -38,6 +41,8 @@ A row can be limited to a range of widths, heights or depths. A *gap* is a whole
 - The total is the sum of those sheets' prices. There's one subtotal for each plywood, which counts its sheets, and they add up to that sum (`Plan.charges`, in share/plan.stet).
 - A sheet's key has one line for each different panel on it and no others, with how many are drawn and how many of those are turned (`Sheet.key_lines`, in share/sheet.stet).
 
+**Proved for every template** (`gaps_in`, in share/size_gaps.stet): each size that's in a gap is in one that's found, and each that's found is a whole gap. That the editor asks about them, once each and in order, is only tested.
+
 **Proved for every change to the shop's data,** including any kind that's added later (src/state.stet):
 - A new quote has its job's cabinets, loose panels, customer and title, and the templates, prices, saw and letterhead, as they stand when it's issued. It has the time, and the name of whoever issued it.
 - Its sheets hold each of those panels once, with room for the blade and true to its grain. Their cuts go straight across and give just those panels, and no sheet is blank. Its total, in the list and on the quote itself, is the price of those sheets.
@@ -52,27 +57,28 @@ A row can be limited to a range of widths, heights or depths. A *gap* is a whole
 - A job's screen gets the fingerprint of the estimate that it's sent. A quote is issued only with the total and the fingerprint that the page sends back (`issue`).
 - A customer's answer is saved as it was given, on that quote alone. It's refused if another has been recorded since the page read the quote (`set_answer`).
 - A quote is read back as it was saved. It shows as replaced just when its job has a later one, and otherwise with the answer that was recorded.
+- Asking whether a quote's job has changed gives nothing to someone who may not open the job, and nothing for a replaced quote (`since_quote`, in src/estimates.stet). Anyone else is told that the job has no price, if so. Otherwise they get the total of a right estimate for it today, unless that has the quote's fingerprint.
 - A job that's started from a quote is the caller's, and has the quote's customer and just its lines, in their order. Each has the quoted size, quantity and label, or name and grain, and a template or a plywood of the quoted name (`start_job`, in src/from_quote.stet).
 - Starting one adds that job and changes none of the shop's other data. It's refused just when there's no such quote or a line has no match. Its notes are those of the quote's job if the caller may read that, and are otherwise empty.
 - A saved job can be opened only in the name of its estimator or an owner (`read_job`, in src/access.stet). That no call passes a job on to anyone else is only tested.
 
-**Where the proofs stop.** They take the store and the sign-in library on trust, and end at the server's reply, so the page isn't covered, apart from working out the subtotals and the keys. They're about changes, and not about rows that another release saved, or how those are upgraded. A new release tests three things of those as it starts: that a template's plywood and a quote's job exist, and that an accepted quote is its job's latest. Apart from starting a job from a quote, it's only tested that a change that's allowed goes through.
+**Where the proofs stop.** They take the store and the sign-in library on trust, and end at the server's reply, so the page isn't covered, apart from working out the subtotals, the keys and the gaps. They're about changes, and not about rows that another release saved, or how those are upgraded. A new release tests three things of those as it starts: that a template's plywood and a quote's job exist, and that an accepted quote is its job's latest. Apart from starting a job from a quote, it's only tested that a change that's allowed goes through.
 
 **Checked at each change, and not proved:** that no two plywoods or templates have the same name, that only an owner sets someone else's name, and that the recorded sender of each open invitation is an owner who isn't disabled.
 
 **Only tested:**
-- Everything on the page, including the drawings, how a key is worded and printed, the cut list, the count of sheets by area, and the question before a cabinet or a loose panel is removed.
+- Everything on the page, including the drawings, how a key is worded and printed, the cut list and that nothing in it is cut off, the count of sheets by area, the question before a cabinet or a loose panel is removed, and that a new cabinet keeps its typed dimensions.
 - That only an owner can invite someone, give a role or disable an account.
 - That the lists of jobs and quotes leave none out.
 - What a job's screen gets besides its estimate: its list of lines, why one can't be cut, and whether anything has changed since its last quote.
-- That a plywood's refusal names a job that has a loose panel of it, that a job has at most 200 lines, and the counts of a job's cabinets and a template's panels.
+- That a plywood's refusal names a job that has a loose panel of it, that a job has at most 200 lines, and the counts of a job's cabinets, a quote's cabinets and a template's panels.
 - That a shop from before there were loose panels keeps its templates, jobs and quotes. The gate checks one quoted job's fingerprint, and slow/older_shop.py opens what that release really saved.
 - That a job from a quote gets "(copy)" in its title and has no quotes, which names count as the same, and that a refusal names the first line with no match. So is that starting one doesn't panic, even on an older release's quote.
-- That two different quotes have different fingerprints, which is what stops one from being issued from a screen that's out of date.
+- That two different quotes have different fingerprints, which is what stops one from being issued from a screen that's out of date, and what tells that a job has changed since its quote.
 - That the packer's nine usual ways are still the first release's, so that no job takes more sheets than it did then, and, for 100 kitchens, that the search does as well as 300 tries by chance. src/plain_packer.tests is the model for both.
 - How long a price takes, which slow/pricing_time.sh checks on an optimized build.
 - That the order of a job's lines doesn't change its price, and that the lists stay quick however often a job is quoted.
-- That a job's notes can't be told from its quote, that one estimator can't tell that another has a job, and that a visitor sees nothing.
+- That a job's notes can't be told from its quote, that no other call tells another estimator how a quoted job has changed, that one estimator can't tell that another has a job, and that a visitor sees nothing.
 - That each invitation's sender is recorded, and that just the right invitations end with an owner. src/invitations.tests compares that with a plain model.
 - Signing in, inviting, retired templates, copying and handing over a job, and reading and writing inches.
 - What happens in a race, a crash or a lost reply. src/main.tests also compares quoting with a plain model.
