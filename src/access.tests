@@ -29,6 +29,7 @@ test "each route keeps users apart" with scenarios {
     :shared_input("/_calls/cabinets/*", "template_id"),
     :shared_input("/_calls/cabinets/*", "plywood_id"),
     :shared_input("/_calls/from_quote/start_job", "number"),
+    :shared_input("/_calls/estimates/since_quote", "number"),
   ])
 }
 
