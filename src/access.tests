@@ -5,15 +5,19 @@ import server/two_worlds
 import ../share/inches { inch }
 import ../share/job { JobDetails }
 import ../share/template { SizeRange, Template }
-import ./account { joined, signed_in }
-import ./estimating { boxes }
-import ./jobs { add_filler, add_kitchen, edit_loose, set_quantity, shown }
-import ./main { play }
-import ./people { invited }
-import ./quoting { answering, issue_now }
-import ./templates { ListedTemplate, share, sized, stock_shop }
+import ./account { joined }
 import ./cabinets
 import ./from_quote
+import ./jobs
+import ./main { play }
+import ./people
+import ./templates { ListedTemplate }
+import ./helpers/accounts { invited, signed_in }
+import ./helpers/estimator {
+  add_filler, add_kitchen, answering, edit_loose, issue_now, set_quantity, shown,
+}
+import ./helpers/owner { stock_shop }
+import ./helpers/samples { boxes, share, sized }
 
 // This finds each export by itself, and fails if one lets an estimator see or change what's
 // another's, or use what's only for owners. What the whole shop shares is listed here.

@@ -1,7 +1,6 @@
 import ../share/inches { Inches, inch }
-import ./estimating { DrawnBox, boxes, cabinets_of, plan_of, sample_catalog }
 import ./packing { DrawnPanel, lay_out, panels_of }
-import ./templates { sized }
+import ./helpers/samples { DrawnBox, boxes, cabinets_of, plan_of, sample_catalog, sized }
 
 // Its first sheet has two sides above three shelves, and its last has the backs. It costs $270.
 pub fn kitchen_plan() -> Plan {

@@ -6,14 +6,16 @@ import server/scenarios { TestClient, becomes_true, wait }
 import ../share/inches { Inches, inch }
 import ../share/job { JobDetails }
 import ../share/template { CabinetSize, Template }
-import ./account { joined, signed_in }
-import ./estimates { key_of }
-import ./jobs { add_filler, add_kitchen, cabinet_in, edit_loose, set_quantity, shown }
+import ./account { joined }
 import ./main { play }
-import ./people { invited }
-import ./plywood { four_by_eight, removing, set_price }
-import ./templates { edit_template, stock_shop, template_named }
+import ./plywood
 import ./starter_catalog { add_door_base, add_wall_cabinets }
+import ./templates
+import ./helpers/accounts { invited, signed_in }
+import ./helpers/estimator { add_filler, add_kitchen, cabinet_in, edit_loose, set_quantity, shown }
+import ./helpers/owner { edit_template, removing, set_price, stock_shop, template_named }
+import ./helpers/page { key_of }
+import ./helpers/samples { four_by_eight }
 
 with scenarios, test_tabs
 

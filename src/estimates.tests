@@ -1,20 +1,20 @@
-// The drawings and the cut list, read back from the page. A unit of a drawing is 1/32 inch.
+// The drawings and the cut list, read back from the page.
 import random
 import test_tabs { BrowserTab, css }
 import server/scenarios { TestClient, becomes_true }
 import ../share/catalog { Plywood }
-import ../share/inches { Inches, inch }
+import ../share/inches { inch }
 import ../share/job { JobDetails, LoosePanel }
 import ../share/sheet { Panel }
-import ./account { signed_in }
-import ./estimating { boxes, loose }
-import ./jobs { add_kitchen, set_quantity, shown }
-import ./main { play }
-import ./plywood { four_by_eight }
-import ./quoting { issue_now }
-import ./starter_catalog { add_wall_cabinets }
-import ./templates { edit_template, sized, stock_shop, template_named }
 import ./cabinets
+import ./main { play }
+import ./plywood
+import ./starter_catalog { add_wall_cabinets }
+import ./helpers/accounts { signed_in }
+import ./helpers/estimator { add_kitchen, issue_now, set_quantity, shown }
+import ./helpers/owner { edit_template, stock_shop, template_named }
+import ./helpers/page { drawn_on, key_of, rectangle }
+import ./helpers/samples { boxes, four_by_eight, loose, sized }
 
 // So two quotes share a fingerprint only if they're the same, or if SHA-256 collides.
 test "a whole quote can be read back from what its fingerprint hashes" (contents: Contents) {
@@ -26,30 +26,6 @@ test "a whole quote can be read back from what its fingerprint hashes" (contents
 fn open_kitchen() -> BrowserTab {
   owner = signed_in("owner")
   owner.open_tab("/jobs/{add_kitchen(owner, stock_shop(owner))}")
-}
-
-fn rectangle(tab: BrowserTab, selector: Str) -> Text {
-  sides = ["width", "height", "x", "y"].map(name => {
-    Inches(tab.attribute(css(selector), name)?.to_int() else panic("{selector} has no {name}"))
-  })
-
-  "{sides[0]} x {sides[1]} at {sides[2]}, {sides[3]}"
-}
-
-// Gives each panel on a sheet, with the rectangle that's drawn for it.
-pub fn drawn_on(tab: BrowserTab, number: Int) -> List<Text> {
-  panels = "figure:nth-child({number}) svg > .panel"
-  (names, offcuts) = (
-    tab.texts(css("{panels} text:first-child")),
-    tab.count(css("figure:nth-child({number}) .offcut")),
-  )
-  List.filled_by(tab.count(css(panels)), i => {
-    "{names[i]}: {rectangle(tab, "{panels}:nth-of-type({offcuts + i + 1}) rect")}"
-  })
-}
-
-pub fn key_of(tab: BrowserTab, number: Int) -> List<Text> {
-  tab.texts(css("figure:nth-child({number}) .panel-key li"))
 }
 
 test "the key under a sheet names its panels, and counts those that are turned"

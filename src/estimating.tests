@@ -1,35 +1,10 @@
 import ../share/inches { inch }
-import ../share/job { Quantity }
 import ../share/plan { percent_used }
 import ../share/template { SizeRange }
 import ./audit { can_be_built }
-import ./plywood { four_by_eight }
-import ./templates { box_template, less, share, sized }
-
-pub fn sample_catalog(saw: Saw = Saw {}) -> Catalog {
-  var catalog = Catalog { saw, plywoods: Map(), templates: Map() }
-  catalog.plywoods["birch"] = four_by_eight("Birch", 80)
-  catalog.plywoods["backer"] = four_by_eight("Backer", 30)
-  catalog.templates["box"] = box_template()
-  catalog
-}
-
-pub fn boxes(quantity: Quantity, size: CabinetSize, template_id: Str = "box") -> Cabinet {
-  Cabinet { template_id, size, quantity }
-}
-
-pub fn plan_of(cabinets: [Cabinet], catalog: Catalog) -> Plan {
-  plan_for(cabinets.map(cabinet => Entry.cabinet(cabinet)), catalog)
-}
-
-pub fn loose(
-  name: Str,
-  length: Int,
-  width: Int,
-  plywood_id: Str = "birch",
-  quantity: Quantity = 1,
-) -> LoosePanel {
-  LoosePanel { name, plywood_id, length: inch * length, width: inch * width, quantity }
+import ./helpers/samples {
+  DrawnBox, box_template, boxes, cabinets_of, four_by_eight, less, loose, plan_of, sample_catalog,
+  share, sized,
 }
 
 fn reason_against(cabinets: [Cabinet], saw: Saw = Saw {}) -> Text {
@@ -179,16 +154,6 @@ test "a job may have 2,000 panels and no more" {
   expect reason_against(hundreds + [boxes(1, sized(30, 36, 24))])
     == "This job has 2,004 panels. Split it into jobs of up to 2,000."
   expect plan_of(hundreds, sample_catalog()).panel_count() == 2_000
-}
-
-// Any of these can be cut.
-pub data DrawnBox { width: u8, height: u8, depth: u8, quantity: u8 }
-
-pub fn cabinets_of(drawn: [DrawnBox]) -> List<Cabinet> {
-  drawn[..min(drawn.size, 20)].map(box => {
-    size = sized(Int(box.width) % 43 + 2, Int(box.height) % 92 + 1, Int(box.depth) % 43 + 2)
-    boxes(Int(box.quantity) % 3 + 1, size)
-  })
 }
 
 test "the charges add up to the total, and area alone never asks for more sheets" (

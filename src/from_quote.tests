@@ -2,17 +2,19 @@ import calls { Edit, Seen }
 import server/scenarios { TestClient, anonymous }
 import ../share/catalog { Plywood }
 import ../share/inches { inch }
-import ./account { joined, signed_in }
-import ./estimates { ShownJob }
-import ./estimating { boxes, loose }
-import ./jobs { edit_loose, shown }
-import ./main { play }
-import ./people { invited }
-import ./plywood { edit_plywood, four_by_eight, removing, set_price }
-import ./quoting { answering, issue_now, race }
-import ./templates { edit_template, sized }
+import ./account { joined }
 import ./cabinets
+import ./estimates { ShownJob }
+import ./jobs
+import ./main { play }
+import ./plywood
 import ./starter_catalog
+import ./templates
+import ./helpers/accounts { invited, signed_in }
+import ./helpers/estimator { answering, edit_loose, issue_now, shown }
+import ./helpers/owner { edit_plywood, edit_template, removing, set_price }
+import ./helpers/racing { race }
+import ./helpers/samples { boxes, four_by_eight, loose, sized }
 
 with scenarios
 

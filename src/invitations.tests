@@ -1,12 +1,13 @@
 // What becomes of an owner's invitations when they stop being one.
 import test_tabs { css }
 import server/scenarios { TestClient, anonymous, checkpoint, kill, start, wait }
-import ./account { mailed_code, signed_in }
+import ./account
 import ./main { play, restart_with }
-import ./people { id_of, invited }
-import ./quoting { race }
+import ./people
 import ./reset
 import ./roles { Role }
+import ./helpers/accounts { id_of, invited, mailed_code, signed_in }
+import ./helpers/racing { race }
 
 // Returns the code in the link that they're mailed.
 fn invite(sender: TestClient, name: Str, role: Role = :owner) -> Text {

@@ -1,38 +1,20 @@
 import tasks
 import server/scenarios { TestClient, anonymous, kill, start }
-import ../share/job { Cabinet, Line, LoosePanel, Quantity, max_lines }
+import ../share/job { Cabinet, max_lines }
 import ../share/template { Template }
-import ./account { joined, signed_in }
-import ./estimates { ShownJob }
-import ./estimating { boxes, loose }
-import ./main { play }
-import ./people { invited }
-import ./quoting { issue_now }
-import ./templates { sized, stock_shop }
+import ./account { joined }
 import ./cabinets
-import ./plywood
+import ./estimates
+import ./main { play }
+import ./people
 import ./starter_catalog
-
-// Three boxes, which take three sheets of Birch at $80 and one of Backer at $30. Returns its id.
-pub fn add_kitchen(estimator: TestClient, template_id: Str, customer: Str = "Ruiz") -> Text {
-  id = estimator.send(Server.jobs.add(JobDetails { customer, title: "Kitchen" }))
-  estimator.send(Server.cabinets.add(id, boxes(3, sized(30, 36, 24), template_id)))
-  id
+import ./templates
+import ./helpers/accounts { invited, signed_in }
+import ./helpers/estimator {
+  add_filler, add_kitchen, cabinet_in, edit_loose, issue_now, loose_in, set_quantity, shown,
 }
-
-pub fn shown(client: TestClient, id: Str) -> ShownJob { client.send(Server.estimates.of_job(id)) }
-
-pub fn cabinet_in(line: Line) -> Cabinet {
-  :cabinet(cabinet) = line.entry else panic("that's a loose panel")
-  cabinet
-}
-
-// Changes how many there are of a job's first cabinet.
-pub fn set_quantity(client: TestClient, id: Str, quantity: Quantity) {
-  line = shown(client, id).lines[0].line
-  change = Edit.of(cabinet_in(line), Cabinet { ..cabinet_in(line), quantity })
-  _ = client.send(Server.cabinets.update(id, line.id, change))
-}
+import ./helpers/owner { stock_shop }
+import ./helpers/samples { boxes, loose, sized }
 
 fn customers(client: TestClient) -> List<Text> {
   client.send(Server.jobs.list()).map(job => job.customer)
@@ -206,24 +188,6 @@ test "a job that's full takes no more cabinets" with scenarios {
 }
 
 // ## Loose panels
-
-pub fn loose_in(line: Line) -> LoosePanel {
-  :loose(panel) = line.entry else panic("that's a cabinet")
-  panel
-}
-
-// Adds a line of one 30 × 3 filler, in the shop's first plywood.
-pub fn add_filler(client: TestClient, id: Str) {
-  plywood_id = copy client.send(Server.plywood.list())[0].id
-  client.send(Server.cabinets.add_loose(id, loose("Filler", 30, 3, plywood_id)))
-}
-
-pub fn edit_loose(client: TestClient, id: Str, position: Size, change: fn(edit LoosePanel)) {
-  line = shown(client, id).lines[position].line
-  var edited = loose_in(line)
-  change(edit edited)
-  _ = client.send(Server.cabinets.update_loose(id, line.id, Edit.of(loose_in(line), edited)))
-}
 
 test "only a job's estimator or an owner adds, changes or removes a loose panel" with scenarios {
   play(() => {

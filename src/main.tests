@@ -3,14 +3,13 @@ import calls { Seen }
 import server/rules
 import server/scenarios { kill, start }
 import ../share/catalog { Dollars }
-import ./account { joined, signed_in }  // so that stet eval has them
-import ./jobs { add_kitchen, set_quantity, shown }
-import ./people { invited }
-import ./plywood { set_price }
+import ./jobs
 import ./quotes { Status }
-import ./quoting { Answer, answering }
+import ./quoting { Answer }
 import ./state { Quote, QuoteBody }
-import ./templates { stock_shop }
+import ./helpers/accounts { invited, signed_in }
+import ./helpers/estimator { add_kitchen, answering, set_quantity, shown }
+import ./helpers/owner { set_price, stock_shop }
 
 // Starts the server and runs a scene. Put any settings that the server needs here, as in "LIMIT=5".
 pub fn play(scene: fn()) {

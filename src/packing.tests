@@ -1,9 +1,9 @@
 import random
 import ../share/inches { Inches, inch }
 import ./plain_packer { fewest_of_first_release, fewest_possible }
-import ./plywood { four_by_eight }
 import ./sawing { birch_panel, describe }
 import ./strategies { Move }
+import ./helpers/samples { four_by_eight }
 
 fn places(panels: [Panel], saw: Saw = Saw {}) -> List<List<Text>> {
   lay_out(panels, saw).map(sheet => sheet.placements.map(placed => describe(placed.place)))

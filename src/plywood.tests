@@ -1,30 +1,15 @@
-import calls { ExportCall }
 import test_tabs { css }
-import server/scenarios { TestClient, wait }
+import server/scenarios { wait }
 import ../share/catalog { Price }
-import ../share/inches { inch }
-import ./account { joined, signed_in }
-import ./estimating { loose }
-import ./jobs { add_kitchen, edit_loose, shown }
-import ./main { play }
-import ./quoting { race }
-import ./templates { stock_shop }
+import ./account { joined }
 import ./cabinets
-
-pub fn four_by_eight(name: Str, price: Price) -> Plywood {
-  Plywood { name, length: inch * 96, width: inch * 48, price }
-}
-
-pub fn edit_plywood(owner: TestClient, name: Str, change: fn(edit Plywood)) {
-  saved = owner.send(Server.plywood.list()).first_where(it => it.plywood.name == name) else never
-  var edited = copy saved.plywood
-  change(edit edited)
-  _ = owner.send(Server.plywood.update(saved.id, Edit.of(saved.plywood, edited)))
-}
-
-pub fn set_price(owner: TestClient, name: Str, price: Price) {
-  edit_plywood(owner, name, plywood => { plywood.price = price })
-}
+import ./jobs
+import ./main { play }
+import ./helpers/accounts { signed_in }
+import ./helpers/estimator { add_kitchen, edit_loose, shown }
+import ./helpers/owner { removing, set_price, stock_shop }
+import ./helpers/racing { race }
+import ./helpers/samples { four_by_eight, loose }
 
 test "plywood is added once its mistakes are mended" with scenarios, test_tabs {
   play(() => {
@@ -95,11 +80,6 @@ test "an estimator reads the prices and can't change them" with scenarios, test_
     expect tab.is_visible("$80.00 a sheet") and tab.count(css("main button")) == 0
     expect set_price(ann, "Birch", 1) fails e and e.kind is :forbidden
   })
-}
-
-pub fn removing(owner: TestClient, name: Str) -> ExportCall<()> {
-  listed = owner.send(Server.plywood.list()).first_where(it => it.plywood.name == name) else never
-  Server.plywood.remove(Seen.of(listed))
 }
 
 test "a plywood stays while anyone's job has a loose panel of it" with scenarios {

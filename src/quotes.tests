@@ -5,19 +5,22 @@ import server/scenarios { TestClient, becomes_true, wait }
 import ../share/catalog { Price, Shop }
 import ../share/inches { inch }
 import ../share/job { JobDetails, Quantity }
-import ./account { joined, signed_in }
-import ./estimates { drawn_on, fingerprint_of, key_of }
-import ./estimating { boxes }
-import ./jobs { add_filler, add_kitchen, edit_loose, set_quantity, shown }
+import ./account { joined }
+import ./cabinets
+import ./estimates { fingerprint_of }
+import ./jobs
 import ./main { play, restart_with }
 import ./packing { unsearched }
-import ./people { id_of, invited }
-import ./plywood { four_by_eight, set_price }
-import ./quoting { answering, issue_now }
-import ./starter_catalog { add_wall_cabinets }
-import ./templates { edit_template, less, sized, stock_shop, template_named }
-import ./cabinets
+import ./plywood
 import ./shop
+import ./starter_catalog { add_wall_cabinets }
+import ./helpers/accounts { id_of, invited, signed_in }
+import ./helpers/estimator {
+  add_filler, add_kitchen, answering, edit_loose, issue_now, set_quantity, shown,
+}
+import ./helpers/owner { edit_template, set_price, stock_shop, template_named }
+import ./helpers/page { drawn_on, key_of }
+import ./helpers/samples { boxes, four_by_eight, less, sized }
 
 with scenarios, test_tabs
 

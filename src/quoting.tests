@@ -4,28 +4,22 @@ import server/scenarios { TestClient, anonymous, kill, start }
 import ../share/catalog { Saw, Shop }
 import ../share/inches { inch }
 import ../share/job { Cabinet, JobDetails }
-import ./account { joined, signed_in }
-import ./jobs { add_kitchen, cabinet_in, set_quantity, shown }
-import ./main { play }
-import ./plywood { four_by_eight, set_price }
-import ./quotes { Status }
-import ./templates { edit_template, less, stock_shop }
-import ./shop
+import ./account { joined }
 import ./cabinets
+import ./jobs
+import ./main { play }
+import ./plywood
+import ./quotes { Status }
+import ./shop
+import ./helpers/accounts { signed_in }
+import ./helpers/estimator {
+  add_kitchen, answering, cabinet_in, issue_now, issuing, set_quantity, shown,
+}
+import ./helpers/owner { edit_template, set_price, stock_shop }
+import ./helpers/racing { race }
+import ./helpers/samples { four_by_eight, less }
 
 with scenarios
-
-// The call that issues the job as it's shown now.
-fn issuing(client: TestClient, job_id: Str) -> ExportCall<Int> {
-  Server.quoting.issue(Seen.of(shown(client, job_id).offer else panic("it has no price")))
-}
-
-pub fn issue_now(client: TestClient, job_id: Str) -> Int { client.send(issuing(client, job_id)) }
-
-// The call that answers the quote as it's shown now.
-pub fn answering(client: TestClient, number: Int, answer: Answer?) -> ExportCall<()> {
-  Server.quoting.set_answer(Seen.of(client.send(Server.quotes.one(number)).standing), answer)
-}
 
 fn statuses(client: TestClient) -> List<Status> {
   client.send(Server.quotes.list()).map(quote => quote.status)
@@ -156,25 +150,6 @@ test "when people issue at once, each job gets one quote and each quote its own 
       expect issued.map(quote => quote.customer).sorted() == ["Okafor", "Ruiz"]
     })
   })
-}
-
-// Sends both at once, and says which of them went through. Neither may break the server.
-pub fn race<A: Owned, B: Owned>(
-  client: TestClient,
-  call: ExportCall<A>,
-  rival: TestClient,
-  other: ExportCall<B>,
-) -> (Bool, Bool) {
-  codes = simulate(only: [], () => {
-    tasks.map_index(2, i => if i == 0 {
-      client.post_call(call).status()
-    } else {
-      rival.post_call(other).status()
-    })
-  })
-
-  expect codes.all(code => code < 500)
-  (codes[0] < 300, codes[1] < 300)
 }
 
 test "a quote that's accepted as another is issued either stands or is replaced, and not both" {

@@ -1,6 +1,6 @@
 import ../share/inches { Inches, inch }
 import ../share/sheet { trimmed }
-import ./plywood { four_by_eight }
+import ./helpers/samples { four_by_eight }
 
 pub fn inches(typed: Str) -> Inches { Inches.read(typed) else panic("{typed} isn't a length") }
 

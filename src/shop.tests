@@ -4,14 +4,17 @@ import ../share/catalog { Saw }
 import ../share/inches { inch }
 import ../share/job { Cabinet, JobDetails }
 import ../share/template { Template }
-import ./account { signed_in }
-import ./estimates { drawn_on }
-import ./jobs { add_kitchen }
-import ./main { play }
-import ./plywood { four_by_eight }
-import ./quoting { issue_now }
-import ./templates { box_template, stock_shop }
+import ./account
 import ./cabinets
+import ./jobs
+import ./main { play }
+import ./plywood
+import ./templates
+import ./helpers/accounts { signed_in }
+import ./helpers/estimator { add_kitchen, issue_now }
+import ./helpers/owner { stock_shop }
+import ./helpers/page { drawn_on }
+import ./helpers/samples { box_template, four_by_eight }
 
 test "an owner sets the saw and the letterhead, and a blade has to have a width"
     with scenarios, test_tabs {

@@ -4,16 +4,18 @@ import server/scenarios { TestClient }
 import ../share/catalog { Saw }
 import ../share/inches { Span }
 import ../share/job { Cabinet, JobDetails, Quantity }
-import ./account { joined, signed_in }
+import ./account { joined }
 import ./audit { can_be_built }
-import ./estimating { Catalog, plan_of }
+import ./cabinets
+import ./estimating { Catalog }
+import ./jobs
 import ./main { play }
 import ./plain_packer { fewest_by_chance, fewest_of_first_release }
-import ./plywood { four_by_eight }
+import ./plywood
 import ./sawing { describe }
 import ./templates
-import ./jobs
-import ./cabinets
+import ./helpers/accounts { signed_in }
+import ./helpers/samples { four_by_eight, plan_of }
 
 // Here a template's id is its name.
 pub fn starter_set() -> Catalog {

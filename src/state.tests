@@ -1,14 +1,15 @@
 // These tests break each rule in `State.rules` on purpose. The mutations never do, so nothing else
 // would notice if a rule were weakened or removed.
-import ../share/inches { inch }
 import ../share/catalog { Price, Saw }
+import ../share/inches { inch }
 import ../share/job { Cabinet, LoosePanel }
 import ../share/template { PanelRule, SizeRange }
 import ./audit { kitchen_plan }
-import ./estimating { boxes, loose, plan_for, plan_of, sample_catalog }
-import ./plywood { four_by_eight }
-import ./templates { box_template, less, sized }
+import ./estimating { plan_for }
 import ./quotes
+import ./helpers/samples {
+  box_template, boxes, four_by_eight, less, loose, plan_of, sample_catalog, sized,
+}
 
 fn saved_plywood(name: Str, price: Price = 80) -> SavedPlywood {
   SavedPlywood { plywood: four_by_eight(name, price), priced_at: Moment.epoch() }

@@ -2,78 +2,17 @@ import calls { Seen }
 import random
 import test_tabs { BrowserTab, css }
 import server/scenarios { TestClient, wait }
-import ../share/inches { Inches, Offset, inch }
+import ../share/inches { Inches, inch }
 import ../share/plan { Part }
-import ../share/template {
-  CabinetSize, Dimension, Measure, PanelRule, ShareCount, Shares, SideRule, SizeRange,
-}
-import ./account { joined, signed_in }
-import ./jobs { shown }
+import ../share/template { CabinetSize, Dimension, PanelRule, SizeRange }
+import ./account { joined }
 import ./main { play }
-import ./plywood { four_by_eight }
+import ./plywood
 import ./starter_catalog { add_door_base }
-
-pub fn less(dimension: Dimension, allowance: Offset = 0) -> SideRule {
-  :measured(Measure { dimension, allowance })
-}
-
-pub fn share(count: ShareCount, dimension: Dimension, allowance: Offset, gap: Offset) -> SideRule {
-  :measured(Measure { dimension, allowance, shares: Shares { count, gap } })
-}
-
-pub fn sized(width: Int, height: Int, depth: Int) -> CabinetSize {
-  CabinetSize { width: inch * width, height: inch * height, depth: inch * depth }
-}
-
-// Two sides and a shelf, whose grain matters, and a thinner back that may be turned.
-pub fn box_template(thick_id: Str = "birch", thin_id: Str = "backer") -> Template {
-  side = PanelRule {
-    id: 1,
-    name: "Side",
-    count: 2,
-    plywood_id: thick_id,
-    length: less(:height),
-    width: less(:depth),
-  }
-
-  shelf = PanelRule {
-    id: 2,
-    name: "Shelf",
-    plywood_id: thick_id,
-    length: less(:width, inch * 3 / 2),
-    width: less(:depth, inch),
-  }
-
-  back = PanelRule {
-    id: 3,
-    name: "Back",
-    plywood_id: thin_id,
-    length: less(:height, inch / 2),
-    width: less(:width, inch / 2),
-    grain_matters: false,
-  }
-
-  Template { name: "Box", usual_size: sized(30, 36, 24), panels: [side, shelf, back] }
-}
-
-// Adds Birch at $80, Backer at $30 and the template Box, whose id it returns.
-pub fn stock_shop(owner: TestClient) -> Text {
-  birch = owner.send(Server.plywood.add(four_by_eight("Birch", 80)))
-  backer = owner.send(Server.plywood.add(four_by_eight("Backer", 30)))
-  owner.send(Server.templates.add(box_template(birch, backer)))
-}
-
-pub fn template_named(owner: TestClient, name: Str) -> Text {
-  all_templates = owner.send(Server.templates.list())
-  all_templates.first_where(it => it.template.name == name)?.id else panic("there's no {name}")
-}
-
-pub fn edit_template(owner: TestClient, id: Str, change: fn(edit Template)) {
-  saved = owner.send(Server.templates.one(id)).template
-  var edited = copy saved
-  change(edit edited)
-  _ = owner.send(Server.templates.update(id, Edit.of(saved, edited)))
-}
+import ./helpers/accounts { signed_in }
+import ./helpers/estimator { shown }
+import ./helpers/owner { edit_template, stock_shop }
+import ./helpers/samples { box_template, four_by_eight, less, share }
 
 test "a template needs a name of its own, and plywood that exists" with scenarios {
   play(() => {
