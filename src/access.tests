@@ -1,4 +1,3 @@
-import calls { Edit, Seen }
 import server/access_test { Customer }
 import server/scenarios { TestClient, anonymous }
 import server/two_worlds
@@ -11,12 +10,13 @@ import ./from_quote
 import ./jobs
 import ./main { play }
 import ./people
-import ./templates { ListedTemplate }
+import ./templates
 import ./helpers/accounts { invited, signed_in }
 import ./helpers/estimator {
-  add_filler, add_kitchen, answering, edit_loose, issue_now, set_quantity, shown,
+  add_filler, add_kitchen, answering, edit_loose, editing_details, issue_now, remove_line,
+  set_quantity, shown,
 }
-import ./helpers/owner { stock_shop }
+import ./helpers/owner { stock_shop, template_named }
 import ./helpers/samples { boxes, share, sized }
 
 // This finds each export by itself, and fails if one lets an estimator see or change what's
@@ -74,14 +74,13 @@ test "a job's quote tells another estimator nothing of its notes" with scenarios
   two_worlds.run(play, worlds => {
     (ann, bo, box) = (joined("ann"), joined("bo"), stock_shop(signed_in("owner")))
     (id, own_id) = (add_kitchen(ann, box), add_kitchen(bo, box, "Okafor"))
-    details = JobDetails { customer: "Ruiz", title: "Kitchen" }
-    slow = Edit.of(details, JobDetails { ..details, notes: "Slow to pay" })
-    quick = Edit.of(details, JobDetails { ..details, notes: "Pays on the spot" })
+    slow = editing_details(ann, id, job => { job.notes = "Slow to pay" })
+    quick = editing_details(ann, id, job => { job.notes = "Pays on the spot" })
     _ = worlds.secretly_either(
       owner: ann,
       outsiders: [bo, anonymous()],
-      () => ann.post_call(Server.jobs.update(id, slow)),
-      () => ann.post_call(Server.jobs.update(id, quick)),
+      () => ann.post_call(slow),
+      () => ann.post_call(quick),
     )
 
     try_what_needs_matching_ids(bo, own_id, issue_now(ann, id))
@@ -112,7 +111,7 @@ fn try_what_needs_matching_ids(client: TestClient, own_id: Str, number: Int) {
   set_quantity(client, own_id, 2)
   add_and_edit_filler(client, own_id)
   client.send(answering(client, issue_now(client, own_id), :declined))
-  client.send(Server.cabinets.remove(own_id, Seen.of(shown(client, own_id).lines[0].line)))
+  remove_line(client, own_id, 0)
 }
 
 // What an estimator may use follows `except`, so that a route that's added later is refused too.
@@ -140,7 +139,8 @@ fn set_up_users(name: Str) -> Customer {
   ((user, user_id), signed_out, owner) = (invited(name), joined("old-{name}"), signed_in("owner"))
   expect signed_out.post("/_calls/sign_out", "").status() == 204
   (leaver, leaver_id) = invited("left-{name}", :owner)
-  ListedTemplate { id: box, template, .. } = copy owner.send(Server.templates.list())[0]
+  box = template_named(owner, "Box")
+  template = owner.send(Server.templates.one(box)).template
   var variant = Template { ..template, name: "Box {access_test.names.find(name) else 0}" }
   variant.panels[0].width = share(2, :depth, 0, inch)
   variant.panels[0].only_for = SizeRange { over: inch, up_to: inch * 40 }

@@ -1,25 +1,27 @@
 // An estimator's work on a job, through the page.
-import calls { Edit, Seen }
+import calls { Edit }
 import random
 import test_tabs { BrowserTab, css }
 import server/scenarios { TestClient, becomes_true, wait }
 import ../share/inches { Inches, inch }
-import ../share/job { JobDetails }
 import ../share/template { CabinetSize, Template }
 import ./account { joined }
 import ./main { play }
 import ./plywood
-import ./starter_catalog { add_door_base, add_wall_cabinets }
+import ./starter_catalog
 import ./templates
 import ./helpers/accounts { invited, signed_in }
-import ./helpers/estimator { add_filler, add_kitchen, cabinet_in, edit_loose, set_quantity, shown }
-import ./helpers/owner { edit_template, removing, set_price, stock_shop, template_named }
-import ./helpers/page { key_of }
-import ./helpers/samples { four_by_eight }
+import ./helpers/estimator {
+  add_filler, add_job, add_kitchen, add_laundry, add_starter_job, cabinet_in, edit_details,
+  edit_loose, remove_line, set_quantity, shown,
+}
+import ./helpers/owner {
+  edit_template, plywood_named, removing, set_price, stock_shop, template_named,
+}
+import ./helpers/page { key_of, price_today, table_rows }
+import ./helpers/samples { four_by_eight, sized }
 
 with scenarios, test_tabs
-
-fn total(tab: BrowserTab) -> Text { tab.texts(css(".price-card .total")).join("") }
 
 test "an estimator starts a job, and its price follows each cabinet" {
   play(() => {
@@ -35,7 +37,7 @@ test "an estimator starts a job, and its price follows each cabinet" {
     expect tab.value("Height") == "36"
     tab.type("Quantity", "3")
     tab.click("Add cabinet")
-    expect total(tab) == "$270.00"
+    expect price_today(tab) == "$270.00"
     expect tab.texts(css(".charges small, .charges .number"))
       == ["3 sheets at $80.00", "$240.00", "1 sheet at $30.00", "$30.00"]
     expect tab.is_visible("By area alone you'd have counted 3 sheets, and lost $80.00.")
@@ -44,24 +46,24 @@ test "an estimator starts a job, and its price follows each cabinet" {
     tab.click("Edit cabinet 1")
     tab.type(css("dialog .side-by-side > :nth-child(3) input"), "23 15/16")
     tab.click("Save")
-    expect tab.is_visible("30 W × 36 H × 23 15/16 D") and total(tab) == "$190.00"
+    expect tab.is_visible("30 W × 36 H × 23 15/16 D") and price_today(tab) == "$190.00"
     expect tab.is_visible("By area alone you'd have counted 3 sheets too.")
 
     tab.click("Remove cabinet 1")
     tab.click("Remove")
-    expect total(tab) == ""
+    expect price_today(tab) == ""
   })
 }
 
 test "removing a cabinet asks first, and is refused if the cabinet changes meanwhile" {
   play(() => {
     owner = signed_in("owner")
-    id = add_wall_cabinets(owner)
+    id = add_laundry(owner)
     (tab, other) = (owner.open_tab("/jobs/{id}"), owner.open_tab("/jobs/{id}"))
     tab.click("Remove cabinet 1")
     expect tab.is_visible("Remove 3 × Wall cabinet?") and tab.is_visible("It's 15 W × 36 H × 12 D.")
     tab.click("Cancel")
-    expect total(tab) == "$298.00"
+    expect price_today(tab) == "$298.00"
 
     tab.click("Remove cabinet 1")
     other.click("Edit cabinet 1")
@@ -75,7 +77,7 @@ test "removing a cabinet asks first, and is refused if the cabinet changes meanw
     tab.click("Remove cabinet 1")
     expect tab.is_visible("Remove 2 × Wall cabinet?")
     tab.click("Remove")
-    expect total(tab) == "" and shown(owner, id).lines.is_empty()
+    expect price_today(tab) == "" and shown(owner, id).lines.is_empty()
   })
 }
 
@@ -119,7 +121,7 @@ test "a cabinet that's changed and changed back while the question is open isn't
     tab.click("Remove cabinet 1")
     for quantity in [2, 3] { set_quantity(owner, id, quantity) }
     tab.click("Remove")
-    expect tab.has_text(css("body"), "changed") and total(tab) == "$270.00"
+    expect tab.has_text(css("body"), "changed") and price_today(tab) == "$270.00"
   })
 }
 
@@ -130,7 +132,7 @@ test "the question goes if its cabinet is removed elsewhere" {
     tab = owner.open_tab("/jobs/{id}")
     tab.click("Add cabinet")
     tab.click("Remove cabinet 1")
-    owner.send(Server.cabinets.remove(id, Seen.of(shown(owner, id).lines[0].line)))
+    remove_line(owner, id, 0)
     expect becomes_true(15s, () => tab.count(css("dialog")) == 0)
     expect tab.texts(css(".cabinets strong")) == ["1 × Box"] and shown(owner, id).lines.size == 1
   })
@@ -144,12 +146,12 @@ test "a cabinet that can't be cut is marked, and the job has no price until it's
     tab.click("Add cabinet")
     expect tab.texts(css(".cabinets li:nth-child(2) .danger"))
       == ["“Side” is 100 × 24 in, and a sheet of Birch gives only 96 × 48."]
-    expect tab.count(css(".cabinets .danger")) == 1 and total(tab) == ""
+    expect tab.count(css(".cabinets .danger")) == 1 and price_today(tab) == ""
     expect tab.is_visible("There's no price, since cabinet 2 can't be cut.")
     expect not tab.is_visible("Issue quote")
     tab.click("Remove cabinet 2")
     tab.click("Remove")
-    expect total(tab) == "$270.00"
+    expect price_today(tab) == "$270.00"
   })
 }
 
@@ -170,14 +172,14 @@ test "choosing a template fills in its usual size, and it's offered again for th
   play(() => {
     owner = signed_in("owner")
     owner.send(Server.starter_catalog.load())
-    all_templates = owner.send(Server.templates.list())
-    tab = owner.open_tab("/jobs/{add_kitchen(owner, all_templates[0].id)}")
-    tab.type("Template", all_templates[3].id)
+    tab = owner.open_tab("/jobs/{add_kitchen(owner, template_named(owner, "Base cabinet"))}")
+    tab.type("Template", template_named(owner, "Tall pantry"))
     expect tab.value("Height") == "84"
     tab.type("Height", "90")
     tab.click("Add cabinet")
     expect tab.texts(css(".cabinets strong")) == ["3 × Base cabinet", "1 × Tall pantry"]
-    expect tab.value("Template") == all_templates[3].id and tab.value("Height") == "84"
+    expect tab.value("Template") == template_named(owner, "Tall pantry")
+      and tab.value("Height") == "84"
   })
 }
 
@@ -185,9 +187,8 @@ test "a cabinet that's half entered is still there after a reload" {
   play(() => {
     owner = signed_in("owner")
     owner.send(Server.starter_catalog.load())
-    all_templates = owner.send(Server.templates.list())
-    tab = owner.open_tab("/jobs/{add_kitchen(owner, all_templates[0].id)}")
-    tab.type("Template", all_templates[3].id)
+    tab = owner.open_tab("/jobs/{add_kitchen(owner, template_named(owner, "Base cabinet"))}")
+    tab.type("Template", template_named(owner, "Tall pantry"))
     tab.type("Height", "90")
     tab.reload()
     tab.click("Add cabinet")
@@ -200,9 +201,7 @@ test "a long link in a job's notes stays on the screen" {
   play(() => {
     owner = signed_in("owner")
     id = add_kitchen(owner, stock_shop(owner))
-    details = shown(owner, id).details
-    noted = JobDetails { ..details, notes: "https://example.com/{"1aB2cD3e".repeat(25)}" }
-    _ = owner.send(Server.jobs.update(id, Edit.of(details, noted)))
+    edit_details(owner, id, job => { job.notes = "https://example.com/{"1aB2cD3e".repeat(25)}" })
     expect not owner.open_tab("/jobs/{id}").overflows_horizontally(css("html"))
   })
 }
@@ -212,7 +211,7 @@ test "an open job follows the owner's new price" {
     (owner, ann) = (signed_in("owner"), joined("ann"))
     tab = ann.open_tab("/jobs/{add_kitchen(ann, stock_shop(owner))}")
     set_price(owner, "Birch", 100)
-    expect becomes_true(15s, () => total(tab) == "$330.00")
+    expect becomes_true(15s, () => price_today(tab) == "$330.00")
   })
 }
 
@@ -258,7 +257,8 @@ test "a template that's retired is no longer offered, until it's brought back" {
     office = owner.open_tab("/templates")
     office.click("More for Box")
     office.click("Retire")
-    expect becomes_true(15s, () => not job.is_visible("Add cabinet")) and total(job) == "$270.00"
+    expect becomes_true(15s, () => not job.is_visible("Add cabinet"))
+      and price_today(job) == "$270.00"
     office.click("More for Box")
     office.click("Bring back")
     expect becomes_true(15s, () => job.is_visible("Add cabinet"))
@@ -274,15 +274,11 @@ fn fill_in_panel(tab: BrowserTab, name: Str, plywood_id: Str, length: Str, width
   tab.type("Panel width", width)
 }
 
-fn cut_list(tab: BrowserTab) -> List<Text> {
-  tab.texts(css("tbody tr > *")).chunks(9).map(row => row.join(" | "))
-}
-
 test "fillers and an end panel share the doors' sheet, and the quote keeps them as they were" {
   play(() => {
     (owner, ann) = (signed_in("owner"), joined("ann"))
-    id = add_door_base(owner, ann)
-    walnut = copy ann.send(Server.plywood.list())[2].id
+    id = add_starter_job(ann, "Door base", sized(30, 30, 24))
+    walnut = plywood_named(ann, "3/4 walnut")
     tab = ann.open_tab("/jobs/{id}")
     tab.click("Add a loose panel…")
     fill_in_panel(tab, "Filler", walnut, "30", "3")
@@ -304,7 +300,7 @@ test "fillers and an end panel share the doors' sheet, and the quote keeps them 
       "2A Filler, 2 at 30 × 3",
       "3A End panel, 1 at 84 × 24",
     ]
-    expect key_of(tab, 2) == walnut_key and total(tab) == "$298.00"
+    expect key_of(tab, 2) == walnut_key and price_today(tab) == "$298.00"
     expect shown(ann, id).summary.cabinet_count == 1
 
     tab.click("Issue quote")
@@ -313,8 +309,8 @@ test "fillers and an end panel share the doors' sheet, and the quote keeps them 
     tab.click("Edit loose panel 3")
     tab.type("Panel width", "36")
     tab.click("Save")
-    expect total(tab) == "$466.00" and tab.is_visible("2 sheets at $168.00")
-    edit_template(owner, owner.send(Server.templates.list())[5].id, design => {
+    expect price_today(tab) == "$466.00" and tab.is_visible("2 sheets at $168.00")
+    edit_template(owner, template_named(owner, "Door base"), design => {
       design.panels[2].width = :fixed(inch * 3)
     })
 
@@ -325,9 +321,9 @@ test "fillers and an end panel share the doors' sheet, and the quote keeps them 
       and tab.texts(css(".sum strong")) == ["$298.00"]
     expect key_of(tab, 2) == walnut_key
     tab.click("Panels (12)")
-    expect cut_list(tab)[2]
+    expect table_rows(tab)[2]
       == "1C | Stretcher | Door base | 2 | 28 1/2 | 4 | 3/4 maple | Along its length | 1"
-    expect cut_list(tab)[6..] == [
+    expect table_rows(tab)[6..] == [
       "2A | Filler | Loose panel | 2 | 30 | 3 | 3/4 walnut | Along its length | 2",
       "3A | End panel | Loose panel | 1 | 84 | 24 | 3/4 walnut | Along its length | 2",
     ]
@@ -346,7 +342,7 @@ test "a job of one loose panel gets a quote, which outlasts the panel and its pl
     (owner, ann) = (signed_in("owner"), joined("ann"))
     if each(true, false) { owner.send(Server.starter_catalog.load()) }
     oak = owner.send(Server.plywood.add(four_by_eight("Oak", 120)))
-    id = ann.send(Server.jobs.add(JobDetails { customer: "Ruiz", title: "Desk" }))
+    id = add_job(ann, "Ruiz", "Desk")
     tab = ann.open_tab("/jobs/{id}")
     tab.click("Add a loose panel…")
     fill_in_panel(tab, "Top", oak, "40", "60")
@@ -357,12 +353,12 @@ test "a job of one loose panel gets a quote, which outlasts the panel and its pl
       "“Top” is 40 × 60 in, and a sheet of Oak gives only 96 × 48.",
     )
     expect tab.is_visible("There's no price, since loose panel 1 can't be cut.")
-      and total(tab) == ""
+      and price_today(tab) == ""
 
     tab.click("Edit loose panel 1")
     tab.click("The grain has to run along its length")
     tab.click("Save")
-    expect total(tab) == "$120.00" and shown(ann, id).summary.cabinet_count == 0
+    expect price_today(tab) == "$120.00" and shown(ann, id).summary.cabinet_count == 0
     tab.click("Issue quote")
     tab.click("Issue")
     copy_id = ann.send(Server.jobs.duplicate(id))
@@ -385,7 +381,7 @@ test "a loose panel that's half entered is still there after a reload, until it'
   play(() => {
     owner = signed_in("owner")
     id = add_kitchen(owner, stock_shop(owner))
-    backer = copy owner.send(Server.plywood.list())[1].id
+    backer = plywood_named(owner, "Backer")
     tab = owner.open_tab("/jobs/{id}")
     tab.click("Add a loose panel…")
     tab.click("The grain has to run along its length")
@@ -449,11 +445,11 @@ fn form_for(length: Str, owner: TestClient, job_id: Str) -> (BrowserTab, Text, T
     "cabinet" => (tab, "Width", "Add cabinet")
     "loose panel" => {
       tab.click("Add a loose panel…")
-      fill_in_panel(tab, "Filler", owner.send(Server.plywood.list())[0].id, "", "3")
+      fill_in_panel(tab, "Filler", plywood_named(owner, "Birch"), "", "3")
       (tab, "Panel length", "Add loose panel")
     }
     "allowance" => {
-      tab.visit("/templates/{owner.send(Server.templates.list())[0].id}")
+      tab.visit("/templates/{template_named(owner, "Box")}")
       (tab, css("[aria-label='Panel 1'] [aria-label='Length allowance']"), "Save template")
     }
     else => {
@@ -488,8 +484,7 @@ test "a length with a stray dash is refused at its field, and nothing is saved" 
 
 fn open_empty_job(owner: TestClient) -> BrowserTab {
   owner.send(Server.starter_catalog.load())
-  id = owner.send(Server.jobs.add(JobDetails { customer: "Ruiz", title: "Kitchen" }))
-  owner.open_tab("/jobs/{id}")
+  owner.open_tab("/jobs/{add_job(owner)}")
 }
 
 const size_labels: List<Text> = ["Width", "Height", "Depth"]

@@ -4,16 +4,18 @@ import test_tabs { BrowserTab, css }
 import server/scenarios { TestClient, becomes_true }
 import ../share/catalog { Plywood }
 import ../share/inches { inch }
-import ../share/job { JobDetails, LoosePanel }
+import ../share/job { LoosePanel }
 import ../share/sheet { Panel }
 import ./cabinets
 import ./main { play }
 import ./plywood
-import ./starter_catalog { add_wall_cabinets }
+import ./starter_catalog
 import ./helpers/accounts { signed_in }
-import ./helpers/estimator { add_kitchen, issue_now, set_quantity, shown }
-import ./helpers/owner { edit_template, stock_shop, template_named }
-import ./helpers/page { drawn_on, key_of, rectangle }
+import ./helpers/estimator {
+  add_cabinets, add_job, add_kitchen, add_laundry, issue_now, set_quantity, shown,
+}
+import ./helpers/owner { edit_template, plywood_named, stock_shop }
+import ./helpers/page { drawn_on, key_of, rectangle, table_rows }
 import ./helpers/samples { boxes, four_by_eight, loose, sized }
 
 // So two quotes share a fingerprint only if they're the same, or if SHA-256 collides.
@@ -32,7 +34,7 @@ test "the key under a sheet names its panels, and counts those that are turned"
     with scenarios, test_tabs {
   play(() => {
     owner = signed_in("owner")
-    id = add_wall_cabinets(owner)
+    id = add_laundry(owner)
     tab = owner.open_tab(each("/jobs/{id}", "/quotes/{issue_now(owner, id)}"))
     tab.set_printing(each(false, true))
     turned_shelves =
@@ -52,7 +54,7 @@ test "a sheet with many marks still fits on a page with its key" with scenarios,
   play(() => {
     owner = signed_in("owner")
     box = stock_shop(owner)
-    id = owner.send(Server.jobs.add(JobDetails { customer: "Ruiz", title: "Drawers" }))
+    id = add_job(owner, "Ruiz", "Drawers")
     count = each(6, 30, 100)
     for _ in 0..count {
       owner.send(Server.cabinets.add(id, boxes(1, sized(4, 3, 3), box)))
@@ -174,12 +176,11 @@ test "the cut list has each panel's count, size and sheets" with scenarios, test
     tab = open_kitchen()
     expect tab.is_visible("Sheets (4)")
     tab.click("Panels (12)")
-    expect tab.texts(css("tbody tr > *")).join(" | ")
-      == [
-        "1A | Side | Box | 6 | 36 | 24 | Birch | Along its length | 1, 2, 3",
-        "1B | Shelf | Box | 3 | 28 1/2 | 23 | Birch | Along its length | 1",
-        "1C | Back | Box | 3 | 35 1/2 | 29 1/2 | Backer | Either way | 4",
-      ].join(" | ")
+    expect table_rows(tab) == [
+      "1A | Side | Box | 6 | 36 | 24 | Birch | Along its length | 1, 2, 3",
+      "1B | Shelf | Box | 3 | 28 1/2 | 23 | Birch | Along its length | 1",
+      "1C | Back | Box | 3 | 35 1/2 | 29 1/2 | Backer | Either way | 4",
+    ]
   })
 }
 
@@ -213,15 +214,14 @@ test "two end panels and their plywoods can be told apart in the list" with scen
   play(() => {
     owner = signed_in("owner")
     owner.send(Server.starter_catalog.load())
-    maple = copy owner.send(Server.plywood.list())[0].id
+    maple = plywood_named(owner, "3/4 maple")
     mahogany = owner.send(Server.plywood.add(four_by_eight("3/4 mahogany", 210)))
-    id = owner.send(Server.jobs.add(JobDetails { customer: "Ruiz", title: "Island" }))
+    id = add_job(owner, "Ruiz", "Island")
     owner.send(Server.cabinets.add_loose(id, loose("Finished end panel, left", 30, 3, maple)))
     owner.send(Server.cabinets.add_loose(id, loose("Finished end panel, right", 30, 3, mahogany)))
     expect shown(owner, id).offer?.total == 302
     if each(false, true) {
-      wall = boxes(1, sized(18, 30, 12), template_named(owner, "Wall cabinet"))
-      owner.send(Server.cabinets.add(id, wall))
+      add_cabinets(owner, id, 1, "Wall cabinet", sized(18, 30, 12))
     }
 
     tab = open_list(owner, id)

@@ -1,4 +1,3 @@
-import calls { Edit, Seen }
 import server/scenarios { TestClient, anonymous }
 import ../share/catalog { Plywood }
 import ../share/inches { inch }
@@ -11,7 +10,9 @@ import ./plywood
 import ./starter_catalog
 import ./templates
 import ./helpers/accounts { invited, signed_in }
-import ./helpers/estimator { answering, edit_loose, issue_now, shown }
+import ./helpers/estimator {
+  add_job, answering, edit_details, edit_loose, issue_now, remove_line, shown,
+}
 import ./helpers/owner { edit_plywood, edit_template, removing, set_price }
 import ./helpers/racing { race }
 import ./helpers/samples { boxes, four_by_eight, loose, sized }
@@ -55,10 +56,6 @@ fn refusal(client: TestClient, number: Int) -> Text {
 
 fn entries(job: ShownJob) -> List<Entry> { job.lines.map(it => it.line.entry) }
 
-fn set_details(client: TestClient, id: Str, details: JobDetails) {
-  _ = client.send(Server.jobs.update(id, Edit.of(shown(client, id).details, details)))
-}
-
 fn all_quotes(client: TestClient) -> List<Text> {
   client.send(Server.quotes.list()).map(it => "{it.number} {it.status.name} {it.total}")
 }
@@ -68,7 +65,10 @@ test "a job from a replaced quote has its lines and names, and the job's present
     ann = joined("ann")
     Kitchen { id, door_base, walnut } = quote_kitchen_twice(signed_in("owner"), ann)
     customer = each("Ruiz", "Ruiz-Lee")
-    set_details(ann, id, JobDetails { customer, title: "Big kitchen", notes: "Ceiling 97" })
+    edit_details(ann, id, it => {
+      it = JobDetails { customer, title: "Big kitchen", notes: "Ceiling 97" }
+    })
+
     (original, quote) = (shown(ann, id), ann.send(Server.quotes.one(1001)))
 
     job = started(ann, 1001)
@@ -179,11 +179,11 @@ test "a plywood that's removed and added again is matched, even if the panel no 
     owner = signed_in("owner")
     owner.send(Server.starter_catalog.load())
     oak = owner.send(Server.plywood.add(four_by_eight("Oak", 120)))
-    id = owner.send(Server.jobs.add(JobDetails { customer: "Lund", title: "Desk" }))
+    id = add_job(owner, "Lund", "Desk")
     top = LoosePanel { ..loose("Top", 40, 60, oak), grain_matters: false }
     owner.send(Server.cabinets.add_loose(id, top))
     number = issue_now(owner, id)
-    owner.send(Server.cabinets.remove(id, Seen.of(shown(owner, id).lines[0].line)))
+    remove_line(owner, id, 0)
     owner.send(removing(owner, "Oak"))
     expect refusal(owner, number)
       == "No job was started. Line 1 needs a plywood named “Oak”, and there's none now."
@@ -203,7 +203,7 @@ test "a long title is shortened to make room for (copy)" {
   play(() => {
     owner = signed_in("owner")
     id = quote_kitchen_twice(owner, owner).id
-    set_details(owner, id, JobDetails { customer: "Я".repeat(80), title: "Я".repeat(80) })
+    edit_details(owner, id, it => { (it.customer, it.title) = ("Я".repeat(80), "Я".repeat(80)) })
     expect started(owner, issue_now(owner, id)).details.title == "{"Я".repeat(73)} (copy)"
   })
 }

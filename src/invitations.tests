@@ -6,15 +6,8 @@ import ./main { play, restart_with }
 import ./people
 import ./reset
 import ./roles { Role }
-import ./helpers/accounts { id_of, invited, mailed_code, signed_in }
+import ./helpers/accounts { id_of, invite, invited, signed_in }
 import ./helpers/racing { race }
-
-// Returns the code in the link that they're mailed.
-fn invite(sender: TestClient, name: Str, role: Role = :owner) -> Text {
-  since = checkpoint()
-  sender.send(Server.people.invite(name, "{name}@example.com", role))
-  mailed_code(name, since)
-}
 
 // Returns whether the link let them choose a password.
 fn accept(code: Str) -> Bool {

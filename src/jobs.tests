@@ -11,7 +11,8 @@ import ./starter_catalog
 import ./templates
 import ./helpers/accounts { invited, signed_in }
 import ./helpers/estimator {
-  add_filler, add_kitchen, cabinet_in, edit_loose, issue_now, loose_in, set_quantity, shown,
+  add_cabinets, add_filler, add_job, add_kitchen, cabinet_in, edit_loose, editing_details,
+  issue_now, loose_in, set_quantity, shown,
 }
 import ./helpers/owner { stock_shop }
 import ./helpers/samples { boxes, loose, sized }
@@ -39,7 +40,7 @@ test "another estimator can't read, copy, change, take or delete a job" with sce
     for reply in [
       bo.post_call(Server.estimates.of_job(id)),
       bo.post_call(Server.jobs.duplicate(id)),
-      bo.post_call(Server.jobs.update(id, Edit.of(job.details, job.details))),
+      bo.post_call(editing_details(ann, id, _ => {})),
       bo.post_call(Server.jobs.delete(Seen.of(job.summary))),
       bo.post_call(Server.cabinets.add(id, cabinet_in(line))),
       bo.post_call(
@@ -123,7 +124,7 @@ test "a copy keeps all of a title that isn't in English" with scenarios {
   play(() => {
     owner = signed_in("owner")
     title = "Кухня и кладовая на втором этаже, вариант с островом"
-    id = owner.send(Server.jobs.add(JobDetails { customer: "Ruiz", title }))
+    id = add_job(owner, title: title)
     expect shown(owner, owner.send(Server.jobs.duplicate(id))).details.title == "{title} (copy)"
   })
 }
@@ -236,10 +237,9 @@ test "a loose panel counts toward the 2,000, and a row that's left out doesn't" 
   play(() => {
     owner = signed_in("owner")
     owner.send(Server.starter_catalog.load())
-    door_base = copy owner.send(Server.templates.list())[5].id
-    id = owner.send(Server.jobs.add(JobDetails { customer: "Hotel", title: "Every room" }))
+    id = add_job(owner, "Hotel", "Every room")
     for quantity in [99, 99, 52] {
-      owner.send(Server.cabinets.add(id, boxes(quantity, sized(24, 30, 24), door_base)))
+      add_cabinets(owner, id, quantity, "Door base", sized(24, 30, 24))
     }
 
     expect shown(owner, id).estimate is :priced(plan) and plan.panel_count() == 2_000

@@ -1,26 +1,25 @@
 // Issuing and reading quotes, through the page.
-import calls { Edit, Seen }
+import calls { Edit }
 import test_tabs { BrowserTab, css }
 import server/scenarios { TestClient, becomes_true, wait }
 import ../share/catalog { Price, Shop }
 import ../share/inches { inch }
-import ../share/job { JobDetails, Quantity }
+import ../share/job { Quantity }
 import ./account { joined }
-import ./cabinets
 import ./estimates { fingerprint_of }
 import ./jobs
 import ./main { play, restart_with }
 import ./packing { unsearched }
 import ./plywood
 import ./shop
-import ./starter_catalog { add_wall_cabinets }
 import ./helpers/accounts { id_of, invited, signed_in }
 import ./helpers/estimator {
-  add_filler, add_kitchen, answering, edit_loose, issue_now, set_quantity, shown,
+  add_cabinets, add_filler, add_kitchen, add_laundry, add_starter_job, answering, edit_details,
+  edit_loose, issue_now, remove_line, set_quantity, shown,
 }
-import ./helpers/owner { edit_template, set_price, stock_shop, template_named }
-import ./helpers/page { drawn_on, key_of }
-import ./helpers/samples { boxes, four_by_eight, less, sized }
+import ./helpers/owner { edit_template, set_price, stock_shop }
+import ./helpers/page { drawn_on, key_of, table_rows }
+import ./helpers/samples { four_by_eight, less, sized }
 
 with scenarios, test_tabs
 
@@ -98,7 +97,7 @@ fn issue_unsearched(owner: TestClient, job_id: Str) {
 test "a quote from before the search keeps its four sheets, and each has its key" {
   play(() => {
     owner = signed_in("owner")
-    issue_unsearched(owner, add_wall_cabinets(owner))
+    issue_unsearched(owner, add_laundry(owner))
     tab = owner.open_tab("/quotes/1001")
     expect tab.texts(css(".sum > *")) == ["Total for 4 sheets", "$390.00"]
     expect drawings(tab).map(it => it.size) == [16, 2, 3, 3]
@@ -113,7 +112,7 @@ test "a quote from before the search keeps its four sheets, and each has its key
 test "a job that an earlier release quoted still has the same fingerprint" {
   play(() => {
     owner = signed_in("owner")
-    offer = shown(owner, add_wall_cabinets(owner)).offer else never
+    offer = shown(owner, add_laundry(owner)).offer else never
     expect offer.total == 298
     expect offer.fingerprint == "e430eaa54b03950cc5366e6b88a75de558df23245f405f0c0b8e294e0f1372d8"
   })
@@ -225,7 +224,7 @@ test "the lists show each quote, and count only a job's latest" {
     tab.reload()
     expect tab.texts(css(".stats dd"))
       == ["$380.00", "2 quotes", "$270.00", "1 quote", "$0.00", "0 quotes"]
-    expect rows(tab) == [
+    expect table_rows(tab) == [
       "1004 | Lund | Kitchen | Owner | Mar 1, 2027 | Accepted | 4 | $270.00",
       "1003 | Ruiz | Kitchen | Owner | Mar 1, 2027 | Open | 2 | $110.00",
       "1002 | Okafor | Kitchen | Owner | Mar 1, 2027 | Open | 4 | $270.00",
@@ -233,21 +232,17 @@ test "the lists show each quote, and count only a job's latest" {
     ]
 
     tab.type(css("input[type=search]"), "1002")
-    expect becomes_true(2s, () => rows(tab).size == 1) and rows(tab)[0].contains("Okafor")
+    expect becomes_true(2s, () => table_rows(tab).size == 1)
+      and table_rows(tab)[0].contains("Okafor")
 
     tab.click("Jobs")
-    expect rows(tab) == [
+    expect table_rows(tab) == [
       "Ruiz | Kitchen | Owner | Mar 1, 2027 | Open | 1 | $110.00",
       "Draft | Kitchen | Owner | Mar 1, 2027 | Not quoted | 3 | –",
       "Lund | Kitchen | Owner | Mar 1, 2027 | Accepted | 3 | $270.00",
       "Okafor | Kitchen | Owner | Mar 1, 2027 | Open | 3 | $270.00",
     ]
   })
-}
-
-fn rows(tab: BrowserTab) -> List<Text> {
-  cells = tab.texts(css("tbody tr > *"))
-  cells.chunks(tab.count(css("thead th"))).map(row => row.join(" | "))
 }
 
 // ## Starting a job
@@ -280,7 +275,7 @@ test "one press opens a new job, from a quote in any state and for anyone" {
 test "a job starts from an older release's quote, by a button that isn't printed" {
   play(() => {
     owner = signed_in("owner")
-    issue_unsearched(owner, add_wall_cabinets(owner))
+    issue_unsearched(owner, add_laundry(owner))
     tab = owner.open_tab("/quotes/1001")
     tab.resize(375, 800)
     expect not tab.overflows_horizontally(css("html"))
@@ -333,15 +328,6 @@ test "a second press while the new job's screen is loading starts no other" {
 
 // ## A job that has changed since its quote
 
-// Loads the starter set, and returns the id of the estimator's job of one wall cabinet, at $298.
-pub fn add_wall_cabinet(owner: TestClient, estimator: TestClient) -> Text {
-  owner.send(Server.starter_catalog.load())
-  id = estimator.send(Server.jobs.add(JobDetails { customer: "Ruiz", title: "Laundry" }))
-  wall = boxes(1, sized(18, 30, 12), template_named(owner, "Wall cabinet"))
-  estimator.send(Server.cabinets.add(id, wall))
-  id
-}
-
 fn notices(tab: BrowserTab) -> List<Text> { tab.texts(css("main > .alert")) }
 
 fn notices_for(client: TestClient, number: Int) -> List<Text> {
@@ -363,13 +349,12 @@ fn in_jobs(client: TestClient) -> Text {
 test "a quote says that its job has grown, to those who may open the job, and can be accepted" {
   play(() => {
     (owner, ann, bo) = (signed_in("owner"), joined("ann"), joined("bo"))
-    id = add_wall_cabinet(owner, ann)
+    id = add_starter_job(ann, "Wall cabinet", sized(18, 30, 12), title: "Laundry")
     tab = ann.open_tab("/quotes/{issue_now(ann, id)}")
     before = bo.open_tab("/quotes/1001").screen()
     expect notices(tab).is_empty() and in_jobs(ann) == "Open | 1 | $298.00"
 
-    pantries = boxes(4, sized(18, 84, 24), template_named(owner, "Tall pantry"))
-    ann.send(Server.cabinets.add(id, pantries))
+    add_cabinets(ann, id, 4, "Tall pantry", sized(18, 84, 24))
     grown = [costs_today("$1,262.00")]
     expect becomes_true(15s, () => notices(tab) == grown) and notices_for(owner, 1001) == grown
     other = bo.open_tab("/quotes/1001")
@@ -382,7 +367,7 @@ test "a quote says that its job has grown, to those who may open the job, and ca
     expect tab.texts(css("main .badge, .sum strong")) == ["Accepted", "$298.00"]
     expect notices(tab) == grown and in_jobs(ann) == "Accepted | 5 (1 quoted) | $298.00"
 
-    ann.send(Server.cabinets.remove(id, Seen.of(shown(ann, id).lines[1].line)))
+    remove_line(ann, id, 1)
     expect becomes_true(15s, () => notices(tab).is_empty())
     expect in_jobs(ann) == "Accepted | 1 | $298.00"
   })
@@ -391,7 +376,7 @@ test "a quote says that its job has grown, to those who may open the job, and ca
 test "a latest quote tells of a change that leaves the price, or leaves none" {
   play(() => {
     owner = signed_in("owner")
-    id = add_wall_cabinet(owner, owner)
+    id = add_starter_job(owner, "Wall cabinet", sized(18, 30, 12), title: "Laundry")
     _ = issue_now(owner, id)
     set_quantity(owner, id, 2)
     expect in_jobs(owner) == "Open | 2 (1 quoted) | $298.00"
@@ -453,7 +438,6 @@ test "a latest quote says just when a new one would differ, and only to those wh
     id = add_kitchen(people[0].0, box)
     var number = issue_now(owner, id), today = Quotable {}, quoted = Quotable {}, estimator = 0
     for step in steps {
-      job = shown(owner, id)
       match step {
         :quantity => {
           today.cabinets = if today.cabinets == 3 { 1 } else { 3 }
@@ -461,11 +445,7 @@ test "a latest quote says just when a new one would differ, and only to those wh
         }
         :filler => {
           today.has_filler = not today.has_filler
-          if today.has_filler {
-            add_filler(owner, id)
-          } else {
-            owner.send(Server.cabinets.remove(id, Seen.of(job.lines[1].line)))
-          }
+          if today.has_filler { add_filler(owner, id) } else { remove_line(owner, id, 1) }
         }
         :uncuttable => {
           today.can_be_cut = not today.can_be_cut
@@ -474,8 +454,7 @@ test "a latest quote says just when a new one would differ, and only to those wh
         }
         :title => {
           today.title = if today.title == "Kitchen" { "Galley" } else { "Kitchen" }
-          retitled = JobDetails { ..job.details, title: today.title }
-          _ = owner.send(Server.jobs.update(id, Edit.of(job.details, retitled)))
+          edit_details(owner, id, job => { job.title = today.title })
         }
         :price => {
           today.birch = if today.birch == 80 { 100 } else { 80 }
@@ -486,10 +465,7 @@ test "a latest quote says just when a new one would differ, and only to those wh
           today.contact = if today.contact.is_empty() { "Mill Road" } else { "" }
           _ = owner.send(Server.shop.update(Edit.of(was, Shop { contact: today.contact })))
         }
-        :notes => {
-          noted = JobDetails { ..job.details, notes: "{job.details.notes}!" }
-          _ = owner.send(Server.jobs.update(id, Edit.of(job.details, noted)))
-        }
+        :notes => edit_details(owner, id, job => { job.notes = "{job.notes}!" })
         :unused_price => set_price(owner, "Spare", 60)
         :hand_over => {
           estimator = 1 - estimator

@@ -13,9 +13,10 @@ import ./quotes { Status }
 import ./shop
 import ./helpers/accounts { signed_in }
 import ./helpers/estimator {
-  add_kitchen, answering, cabinet_in, issue_now, issuing, set_quantity, shown,
+  add_kitchen, answering, cabinet_in, edit_details, issue_now, issuing, remove_line, set_quantity,
+  shown,
 }
-import ./helpers/owner { edit_template, set_price, stock_shop }
+import ./helpers/owner { edit_template, plywood_named, removing, set_price, stock_shop }
 import ./helpers/racing { race }
 import ./helpers/samples { four_by_eight, less }
 
@@ -46,7 +47,7 @@ test "a quote keeps its layout and price through every change, and a restart" {
       design.panels[2].plywood_id = design.panels[0].plywood_id
     })
 
-    owner.send(Server.plywood.remove(Seen.of(owner.send(Server.plywood.list())[1])))
+    owner.send(removing(owner, "Backer"))
     widen_blade(owner)
     set_quantity(ann, id, 7)
     _ = ann.send(Server.account.rename(Edit.of("ann", "Ann Lee")))
@@ -99,13 +100,11 @@ test "any one thing that a quote would show makes the screen out of date, and a 
       JobDetails { ..job.details, customer: "Okafor" },
       JobDetails { ..job.details, title: "Galley" },
     ] {
-      _ = owner.send(Server.jobs.update(id, Edit.of(job.details, details)))
+      edit_details(owner, id, it => { it = details })
       fingerprints.push(shown(owner, id).offer?.fingerprint)
-      _ = owner.send(Server.jobs.update(id, Edit.of(details, job.details)))
     }
 
-    noted = JobDetails { ..job.details, notes: "Slow to pay" }
-    _ = owner.send(Server.jobs.update(id, Edit.of(job.details, noted)))
+    edit_details(owner, id, it => { it = JobDetails { ..job.details, notes: "Slow to pay" } })
     expect shown(owner, id).offer == job.offer
 
     labeled = Cabinet { ..cabinet_in(line), label: "Island" }
@@ -128,7 +127,7 @@ test "a caller can't name their own price, or quote a job that's empty or can't 
     expect owner.send(Server.quoting.issue(Seen.of(offer))) fails e
       and e.message == "“Shelf” needs a depth of more than 24 in."
 
-    owner.send(Server.cabinets.remove(id, Seen.of(shown(owner, id).lines[0].line)))
+    remove_line(owner, id, 0)
     expect owner.send(Server.quoting.issue(Seen.of(offer))) fails e
       and e.message.starts_with("Add a cabinet")
   })
@@ -170,8 +169,8 @@ test "a quote that's issued as the price changes has the price that was shown, o
   play(() => {
     (owner, ann) = (signed_in("owner"), joined("ann"))
     id = add_kitchen(ann, stock_shop(owner))
-    birch = owner.send(Server.plywood.list())[0]
-    raising = Server.plywood.update(birch.id, Edit.of(birch.plywood, four_by_eight("Birch", 100)))
+    change = Edit.of(four_by_eight("Birch", 80), four_by_eight("Birch", 100))
+    raising = Server.plywood.update(plywood_named(owner, "Birch"), change)
     (is_raised, is_issued) = race(owner, raising, ann, issuing(ann, id))
     totals = ann.send(Server.quotes.list()).map(quote => quote.total)
     expect is_raised

@@ -1,24 +1,23 @@
 import random
 import test_tabs { css }
-import server/scenarios { TestClient }
+import server/scenarios
 import ../share/catalog { Saw }
 import ../share/inches { Span }
-import ../share/job { Cabinet, JobDetails, Quantity }
+import ../share/job { Cabinet, Quantity }
 import ./account { joined }
 import ./audit { can_be_built }
-import ./cabinets
 import ./estimating { Catalog }
-import ./jobs
 import ./main { play }
 import ./plain_packer { fewest_by_chance, fewest_of_first_release }
-import ./plywood
 import ./sawing { describe }
 import ./templates
 import ./helpers/accounts { signed_in }
-import ./helpers/samples { four_by_eight, plan_of }
+import ./helpers/estimator { add_starter_job }
+import ./helpers/owner { plywood_named }
+import ./helpers/samples { four_by_eight, plan_of, sized }
 
 // Here a template's id is its name.
-pub fn starter_set() -> Catalog {
+fn starter_set() -> Catalog {
   var plywoods = Map<Text, Plywood>()
   plywoods["maple"] = four_by_eight("3/4 maple", 92)
   plywoods["backer"] = four_by_eight("1/4 maple", 38)
@@ -33,15 +32,6 @@ fn wall(width: Int, height: Int, quantity: Quantity = 1) -> Cabinet {
 
 fn base(width: Int) -> Cabinet {
   Cabinet { template_id: "Base cabinet", size: size(width, 30, 24) }
-}
-
-// Loads the starter set, and returns the id of a job of three wall cabinets, which costs $298.
-pub fn add_wall_cabinets(owner: TestClient) -> Text {
-  owner.send(Server.starter_catalog.load())
-  template_id = copy owner.send(Server.templates.list())[2].id
-  id = owner.send(Server.jobs.add(JobDetails { customer: "Ruiz", title: "Laundry" }))
-  owner.send(Server.cabinets.add(id, Cabinet { ..wall(15, 36, quantity: 3), template_id }))
-  id
 }
 
 fn price_of(cabinets: [Cabinet]) -> Text {
@@ -68,7 +58,7 @@ test "a wide door takes one end of the walnut, and two more lie side by side in 
     == ["35 7/8 x 32 7/8 at 0, 0", "29 7/8 x 26 7/8 at 36, 0", "35 7/8 x 20 7/8 at 36, 27"]
 }
 
-pub fn door_base(width: Span, quantity: Quantity = 1) -> Cabinet {
+fn door_base(width: Span, quantity: Quantity = 1) -> Cabinet {
   Cabinet { template_id: "Door base", size: CabinetSize { ..size(1, 30, 24), width }, quantity }
 }
 
@@ -168,28 +158,13 @@ test "everyone can read the rows of the door base and the drawer base" with scen
   })
 }
 
-// Loads the starter set, and returns the id of the estimator's job of one door base.
-pub fn add_door_base(owner: TestClient, estimator: TestClient, width: Int = 30) -> Text {
-  owner.send(Server.starter_catalog.load())
-  template_id = copy owner.send(Server.templates.list())[5].id
-  id = estimator.send(Server.jobs.add(JobDetails { customer: "Ruiz", title: "Kitchen" }))
-  estimator.send(Server.cabinets.add(id, Cabinet { ..door_base(inch * width), template_id }))
-  id
-}
-
 test "a cabinet that gets no panel is saved and says so, and its job has no price"
     with scenarios, test_tabs {
   play(() => {
     owner = signed_in("owner")
-    id = add_door_base(owner, owner)
+    id = add_starter_job(owner, "Door base", sized(30, 30, 24))
     face = PanelRule {
-      ..panel(
-        "Face",
-        1,
-        owner.send(Server.plywood.list())[0].id,
-        less(:height, 0),
-        less(:width, 0),
-      ),
+      ..panel("Face", 1, plywood_named(owner, "3/4 maple"), less(:height, 0), less(:width, 0)),
       only_for: SizeRange { dimension: :width, over: inch * 12, up_to: inch * 18 },
     }
 

@@ -1,4 +1,3 @@
-import calls { Seen }
 import random
 import test_tabs { BrowserTab, css }
 import server/scenarios { TestClient, wait }
@@ -8,11 +7,11 @@ import ../share/template { CabinetSize, Dimension, PanelRule, SizeRange }
 import ./account { joined }
 import ./main { play }
 import ./plywood
-import ./starter_catalog { add_door_base }
+import ./starter_catalog
 import ./helpers/accounts { signed_in }
-import ./helpers/estimator { shown }
-import ./helpers/owner { edit_template, stock_shop }
-import ./helpers/samples { box_template, four_by_eight, less, share }
+import ./helpers/estimator { add_starter_job, shown }
+import ./helpers/owner { edit_template, plywood_named, removing, stock_shop }
+import ./helpers/samples { box_template, four_by_eight, less, share, sized }
 
 test "a template needs a name of its own, and plywood that exists" with scenarios {
   play(() => {
@@ -35,11 +34,10 @@ test "a plywood stays while a template uses it, even one that's retired" with sc
     owner = signed_in("owner")
     id = stock_shop(owner)
     owner.send(Server.templates.set_retired(id, each(false, true)))
-    plywoods = owner.send(Server.plywood.list())
-    remove_backer = Server.plywood.remove(Seen.of(plywoods[1]))
+    (birch, remove_backer) = (plywood_named(owner, "Birch"), removing(owner, "Backer"))
     expect owner.send(remove_backer) fails e
       and e.message == "The template “Box” uses this plywood. Change that first."
-    edit_template(owner, id, box => { box.panels[2].plywood_id = plywoods[0].id })
+    edit_template(owner, id, box => { box.panels[2].plywood_id = birch })
     owner.send(remove_backer)
   })
 }
@@ -360,7 +358,7 @@ fn range_end(number: Int, end: Str) -> Text {
 test "a change that leaves some widths with no door asks first" with scenarios, test_tabs {
   play(() => {
     owner = signed_in("owner")
-    id = add_door_base(owner, owner, width: 24)
+    id = add_starter_job(owner, "Door base", sized(24, 30, 24))
     tab = owner.open_tab("/templates")
     tab.click("Edit Door base")
     tab.type(range_end(4, "up to"), "21")

@@ -23,11 +23,17 @@ pub fn sign_in_by_form(tab: BrowserTab, name: Str, password: Str) {
   tab.click("Sign in")
 }
 
+// Returns the code in the link that they're mailed.
+pub fn invite(sender: TestClient, name: Str, role: Role = :owner) -> Text {
+  since = checkpoint()
+  sender.send(Server.people.invite(name, "{name}@example.com", role))
+  mailed_code(name, since)
+}
+
 // Returns someone whom the owner has invited, and their account's id.
 pub fn invited(name: Str, role: Role = :estimator) -> (TestClient, Text) {
-  (owner, since) = (signed_in("owner"), checkpoint())
-  owner.send(Server.people.invite(name, "{name}@example.com", role))
-  anonymous().send(Server.reset.set_password(mailed_code(name, since), "a-password"))
+  owner = signed_in("owner")
+  anonymous().send(Server.reset.set_password(invite(owner, name, role), "a-password"))
   (signed_in(name), id_of(owner, name))
 }
 

@@ -2,22 +2,68 @@
 import calls { Edit, ExportCall, Seen }
 import server/scenarios { TestClient }
 import ../../share/job { Cabinet, JobDetails, Line, LoosePanel, Quantity }
+import ../../share/template { CabinetSize }
 import ../cabinets
 import ../estimates { ShownJob }
 import ../jobs
 import ../plywood
 import ../quotes
 import ../quoting { Answer }
+import ../starter_catalog
+import ./accounts { signed_in }
+import ./owner { template_named }
 import ./samples { boxes, loose, sized }
 
-// Three boxes, which take three sheets of Birch at $80 and one of Backer at $30. Returns its id.
+// Each of the next four adds a job, and returns its id. This one has no lines.
+pub fn add_job(estimator: TestClient, customer: Str = "Ruiz", title: Str = "Kitchen") -> Text {
+  estimator.send(Server.jobs.add(JobDetails { customer, title }))
+}
+
+// Three boxes, which take three sheets of Birch at $80 and one of Backer at $30.
 pub fn add_kitchen(estimator: TestClient, template_id: Str, customer: Str = "Ruiz") -> Text {
-  id = estimator.send(Server.jobs.add(JobDetails { customer, title: "Kitchen" }))
+  id = add_job(estimator, customer)
   estimator.send(Server.cabinets.add(id, boxes(3, sized(30, 36, 24), template_id)))
   id
 }
 
+// Loads the starter set, and gives the job one line, of its template of that name.
+pub fn add_starter_job(
+  estimator: TestClient,
+  template: Str,
+  size: CabinetSize,
+  quantity: Quantity = 1,
+  title: Str = "Kitchen",
+) -> Text {
+  signed_in("owner").send(Server.starter_catalog.load())
+  id = add_job(estimator, title: title)
+  add_cabinets(estimator, id, quantity, template, size)
+  id
+}
+
+// Three narrow wall cabinets, which cost $298, and took a sheet more before there was a search.
+pub fn add_laundry(estimator: TestClient) -> Text {
+  add_starter_job(estimator, "Wall cabinet", sized(15, 36, 12), quantity: 3, title: "Laundry")
+}
+
 pub fn shown(client: TestClient, id: Str) -> ShownJob { client.send(Server.estimates.of_job(id)) }
+
+// The call that changes the job's details from how they're shown now.
+pub fn editing_details(
+  client: TestClient,
+  id: Str,
+  change: fn(edit JobDetails),
+) -> ExportCall<JobDetails> {
+  saved = shown(client, id).details
+  var edited = copy saved
+  change(edit edited)
+  Server.jobs.update(id, Edit.of(saved, edited))
+}
+
+pub fn edit_details(client: TestClient, id: Str, change: fn(edit JobDetails)) {
+  _ = client.send(editing_details(client, id, change))
+}
+
+// ## Its lines
 
 pub fn cabinet_in(line: Line) -> Cabinet {
   :cabinet(cabinet) = line.entry else panic("that's a loose panel")
@@ -27,6 +73,17 @@ pub fn cabinet_in(line: Line) -> Cabinet {
 pub fn loose_in(line: Line) -> LoosePanel {
   :loose(panel) = line.entry else panic("that's a cabinet")
   panel
+}
+
+// `template` is its name.
+pub fn add_cabinets(
+  client: TestClient,
+  id: Str,
+  quantity: Quantity,
+  template: Str,
+  size: CabinetSize,
+) {
+  client.send(Server.cabinets.add(id, boxes(quantity, size, template_named(client, template))))
 }
 
 // Changes how many there are of a job's first cabinet.
@@ -48,6 +105,12 @@ pub fn edit_loose(client: TestClient, id: Str, position: Size, change: fn(edit L
   change(edit edited)
   _ = client.send(Server.cabinets.update_loose(id, line.id, Edit.of(loose_in(line), edited)))
 }
+
+pub fn remove_line(client: TestClient, id: Str, position: Size) {
+  client.send(Server.cabinets.remove(id, Seen.of(shown(client, id).lines[position].line)))
+}
+
+// ## Its quotes
 
 // The call that issues the job as it's shown now.
 pub fn issuing(client: TestClient, job_id: Str) -> ExportCall<Int> {

@@ -3,7 +3,7 @@ import calls { Edit, ExportCall, Seen }
 import server/scenarios { TestClient }
 import ../../share/catalog { Plywood, Price }
 import ../../share/template { Template }
-import ../plywood
+import ../plywood { ListedPlywood }
 import ../templates
 import ./samples { box_template, four_by_eight }
 
@@ -14,9 +14,17 @@ pub fn stock_shop(owner: TestClient) -> Text {
   owner.send(Server.templates.add(box_template(birch, backer)))
 }
 
-pub fn template_named(owner: TestClient, name: Str) -> Text {
-  all_templates = owner.send(Server.templates.list())
+// This and the next return an id.
+pub fn template_named(client: TestClient, name: Str) -> Text {
+  all_templates = client.send(Server.templates.list())
   all_templates.first_where(it => it.template.name == name)?.id else panic("there's no {name}")
+}
+
+pub fn plywood_named(client: TestClient, name: Str) -> Text { listed_plywood(client, name).id }
+
+fn listed_plywood(client: TestClient, name: Str) -> ListedPlywood {
+  plywoods = client.send(Server.plywood.list())
+  plywoods.first_where(it => it.plywood.name == name) else panic("there's no {name}")
 }
 
 pub fn edit_template(owner: TestClient, id: Str, change: fn(edit Template)) {
@@ -27,7 +35,7 @@ pub fn edit_template(owner: TestClient, id: Str, change: fn(edit Template)) {
 }
 
 pub fn edit_plywood(owner: TestClient, name: Str, change: fn(edit Plywood)) {
-  saved = owner.send(Server.plywood.list()).first_where(it => it.plywood.name == name) else never
+  saved = listed_plywood(owner, name)
   var edited = copy saved.plywood
   change(edit edited)
   _ = owner.send(Server.plywood.update(saved.id, Edit.of(saved.plywood, edited)))
@@ -37,7 +45,7 @@ pub fn set_price(owner: TestClient, name: Str, price: Price) {
   edit_plywood(owner, name, plywood => { plywood.price = price })
 }
 
+// The call that removes this plywood as it's listed now.
 pub fn removing(owner: TestClient, name: Str) -> ExportCall<()> {
-  listed = owner.send(Server.plywood.list()).first_where(it => it.plywood.name == name) else never
-  Server.plywood.remove(Seen.of(listed))
+  Server.plywood.remove(Seen.of(listed_plywood(owner, name)))
 }

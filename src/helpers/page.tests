@@ -2,6 +2,15 @@
 import test_tabs { BrowserTab, css }
 import ../../share/inches { Inches }
 
+// What a job's page gives as its price, or "" if it has none.
+pub fn price_today(tab: BrowserTab) -> Text { tab.texts(css(".price-card .total")).join("") }
+
+// The rows of the page's table, with a bar between each cell and the next.
+pub fn table_rows(tab: BrowserTab) -> List<Text> {
+  cells = tab.texts(css("tbody tr > *"))
+  cells.chunks(tab.count(css("thead th"))).map(row => row.join(" | "))
+}
+
 pub fn rectangle(tab: BrowserTab, selector: Str) -> Text {
   sides = ["width", "height", "x", "y"].map(name => {
     Inches(tab.attribute(css(selector), name)?.to_int() else panic("{selector} has no {name}"))
