@@ -6,6 +6,7 @@ import ../share/catalog { Plywood }
 import ../share/inches { inch }
 import ../share/job { LoosePanel }
 import ../share/sheet { Panel }
+import ./account { joined }
 import ./cabinets
 import ./main { play }
 import ./plywood
@@ -14,8 +15,8 @@ import ./helpers/accounts { signed_in }
 import ./helpers/estimator {
   add_cabinets, add_job, add_kitchen, add_laundry, issue_now, set_quantity, shown,
 }
-import ./helpers/owner { edit_template, plywood_named, stock_shop }
-import ./helpers/page { drawn_on, key_of, rectangle, table_rows }
+import ./helpers/owner { edit_template, plywood_named, set_price, stock_shop }
+import ./helpers/page { drawn_on, key_of, price_today, rectangle, table_rows }
 import ./helpers/samples { boxes, four_by_eight, loose, sized }
 
 // So two quotes share a fingerprint only if they're the same, or if SHA-256 collides.
@@ -23,6 +24,15 @@ test "a whole quote can be read back from what its fingerprint hashes" (contents
   hashed = json.encode(contents)
   expect fingerprint_of(contents.names, contents.plan) == codec.hex(sha256.sha256(hashed))
   expect json.decode<Contents>(hashed) == contents
+}
+
+test "an open job follows the owner's new price" with scenarios, test_tabs {
+  play(() => {
+    (owner, ann) = (signed_in("owner"), joined("ann"))
+    tab = ann.open_tab("/jobs/{add_kitchen(ann, stock_shop(owner))}")
+    set_price(owner, "Birch", 100)
+    expect becomes_true(15s, () => price_today(tab) == "$330.00")
+  })
 }
 
 fn open_kitchen() -> BrowserTab {

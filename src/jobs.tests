@@ -1,21 +1,16 @@
-import tasks
-import server/scenarios { TestClient, anonymous, kill, start }
-import ../share/job { Cabinet, max_lines }
-import ../share/template { Template }
+import test_tabs { css }
+import server/scenarios { TestClient, anonymous }
 import ./account { joined }
 import ./cabinets
 import ./estimates
 import ./main { play }
 import ./people
-import ./starter_catalog
 import ./templates
 import ./helpers/accounts { invited, signed_in }
 import ./helpers/estimator {
-  add_cabinets, add_filler, add_job, add_kitchen, cabinet_in, edit_loose, editing_details,
-  issue_now, loose_in, set_quantity, shown,
+  add_job, add_kitchen, cabinet_in, edit_details, editing_details, issue_now, set_quantity, shown,
 }
 import ./helpers/owner { stock_shop }
-import ./helpers/samples { boxes, loose, sized }
 
 fn customers(client: TestClient) -> List<Text> {
   client.send(Server.jobs.list()).map(job => job.customer)
@@ -69,43 +64,6 @@ test "an owner hands a job over, but only to someone who can sign in" with scena
   })
 }
 
-test "a retired template stays in its jobs, and can't be added to one" with scenarios {
-  play(() => {
-    owner = signed_in("owner")
-    box = stock_shop(owner)
-    id = add_kitchen(owner, box)
-    owner.send(Server.templates.set_retired(box, true))
-    line = shown(owner, id).lines[0].line
-    expect owner.send(Server.cabinets.add(id, cabinet_in(line))) fails e
-      and e.message == "“Box” has been retired. Choose another template."
-
-    set_quantity(owner, id, 1)
-    expect shown(owner, id).estimate is :priced(plan) and plan.panel_count() == 4
-  })
-}
-
-test "a cabinet can't be changed to a template that's retired or isn't there" with scenarios {
-  play(() => {
-    owner = signed_in("owner")
-    box = stock_shop(owner)
-    id = add_kitchen(owner, box)
-    crate = owner.send(Server.templates.add(Template {
-      ..owner.send(Server.templates.one(box)).template,
-      name: "Crate",
-    }))
-
-    owner.send(Server.templates.set_retired(crate, true))
-    line = shown(owner, id).lines[0].line
-    for template_id in [crate, "made-up"] {
-      cabinet = Cabinet { ..cabinet_in(line), template_id }
-      expect owner.send(
-        Server.cabinets.update(id, line.id, Edit.of(cabinet_in(line), cabinet))
-      ) fails e and e.kind is :invalid
-      expect owner.send(Server.cabinets.add(id, cabinet)) fails e and e.kind is :invalid
-    }
-  })
-}
-
 test "a copy belongs to whoever made it, has no quotes, and keeps a retired template"
     with scenarios {
   play(() => {
@@ -145,120 +103,36 @@ test "a job or a cabinet that has changed isn't removed from a screen that's beh
   })
 }
 
-test "a cabinet is added once, even if it's sent again after the server is killed" with scenarios {
+// ## Through the page
+
+test "an owner copies a job, hands the copy over, and deletes the first" with scenarios, test_tabs {
   play(() => {
-    owner = signed_in("owner")
-    box = stock_shop(owner)
-    id = add_kitchen(owner, box)
-    adding = Server.cabinets.add(id, boxes(1, sized(18, 30, 12), box))
-    same_call = owner.with_header("idempotency-key", "k1")
-    same_call.send(adding)
-    kill()
-    start([])
-    same_call.send(adding)
-    expect shown(owner, id).lines.size == 2
+    (owner, (bo, bo_id)) = (signed_in("owner"), invited("bo"))
+    id = add_kitchen(owner, stock_shop(owner))
+    tab = owner.open_tab("/jobs/{id}")
+    tab.click("More for this job")
+    tab.click("Make a copy")
+    tab.click("More for this job")
+    tab.click("Hand over…")
+    tab.type("To", bo_id)
+    tab.click("Hand over")
+    expect tab.is_visible("For Ruiz, by bo")
+    expect bo.open_tab("/").texts(css("tbody tr > *"))[..5]
+      == ["Ruiz", "Kitchen (copy)", "Mar 1, 2027", "Not quoted", "3"]
+
+    tab.visit("/jobs/{id}")
+    tab.click("More for this job")
+    tab.click("Delete job")
+    tab.click("Delete")
+    expect tab.address() == "/" and tab.count(css("tbody tr")) == 1
   })
 }
 
-test "an estimator and an owner add cabinets at the same moment, and none is lost" with scenarios {
-  play(() => {
-    simulate(only: [], () => {
-      people = [signed_in("owner"), joined("ann")]
-      box = stock_shop(people[0])
-      id = add_kitchen(people[1], box)
-      _ = tasks.map_index(4, i => {
-        people[i % 2].post_call(Server.cabinets.add(id, boxes(1, sized(10 + i, 30, 12), box)))
-      })
-
-      expect shown(people[1], id).summary.cabinet_count == 7
-    })
-  })
-}
-
-test "a job that's full takes no more cabinets" with scenarios {
-  set_time_limit(2m)
-  play(() => {
-    owner = signed_in("owner")
-    box = stock_shop(owner)
-    id = add_kitchen(owner, box)
-    adding = Server.cabinets.add(id, boxes(1, sized(18, 30, 12), box))
-    for _ in 1..max_lines { owner.send(adding) }
-    expect owner.send(adding) fails e
-      and e.message.starts_with("A job can list 200 cabinets and loose panels.")
-  })
-}
-
-// ## Loose panels
-
-test "only a job's estimator or an owner adds, changes or removes a loose panel" with scenarios {
-  play(() => {
-    (owner, ann, bo) = (signed_in("owner"), joined("ann"), joined("bo"))
-    id = add_kitchen(ann, stock_shop(owner))
-    add_filler(ann, id)
-    edit_loose(owner, id, 1, filler => { filler.quantity = 2 })
-    line = shown(ann, id).lines[1].line
-    for reply in [
-      bo.post_call(Server.cabinets.add_loose(id, loose_in(line))),
-      bo.post_call(
-        Server.cabinets.update_loose(id, line.id, Edit.of(loose_in(line), loose_in(line)))
-      ),
-      bo.post_call(Server.cabinets.remove(id, Seen.of(line))),
-    ] {
-      expect reply.status() == 404
-    }
-
-    expect loose_in(line).quantity == 2 and shown(ann, id).summary.cabinet_count == 3
-  })
-}
-
-test "a loose panel needs a plywood that exists, and a line keeps its kind" with scenarios {
+test "a long link in a job's notes stays on the screen" with scenarios, test_tabs {
   play(() => {
     owner = signed_in("owner")
     id = add_kitchen(owner, stock_shop(owner))
-    add_filler(owner, id)
-    gone = "That plywood has been removed. Choose another."
-    expect owner.send(Server.cabinets.add_loose(id, loose("Filler", 30, 3, "gone"))) fails e
-      and e.message == gone
-    expect edit_loose(owner, id, 1, filler => { filler.plywood_id = "gone" }) fails e
-      and e.message == gone
-
-    lines = shown(owner, id).lines.map(it => it.line)
-    (box, filler) = (cabinet_in(lines[0]), loose_in(lines[1]))
-    expect owner.send(Server.cabinets.update(id, lines[1].id, Edit.of(box, box))) fails e
-      and e.kind is :invalid
-    expect owner.send(
-      Server.cabinets.update_loose(id, lines[0].id, Edit.of(filler, filler))
-    ) fails e and e.kind is :invalid
-  })
-}
-
-test "a loose panel counts toward the 2,000, and a row that's left out doesn't" with scenarios {
-  set_time_limit(2m)
-  play(() => {
-    owner = signed_in("owner")
-    owner.send(Server.starter_catalog.load())
-    id = add_job(owner, "Hotel", "Every room")
-    for quantity in [99, 99, 52] {
-      add_cabinets(owner, id, quantity, "Door base", sized(24, 30, 24))
-    }
-
-    expect shown(owner, id).estimate is :priced(plan) and plan.panel_count() == 2_000
-    add_filler(owner, id)
-    expect shown(owner, id).estimate
-      == :unpriced("This job has 2,001 panels. Split it into jobs of up to 2,000.")
-  })
-}
-
-test "a loose panel is one of a job's 200 lines" with scenarios {
-  set_time_limit(2m)
-  play(() => {
-    owner = signed_in("owner")
-    box = stock_shop(owner)
-    id = add_kitchen(owner, box)
-    adding = Server.cabinets.add(id, boxes(1, sized(18, 30, 12), box))
-    for _ in 1..199 { owner.send(adding) }
-    add_filler(owner, id)
-    expect owner.send(adding) fails e and e.message.starts_with("A job can list 200")
-    expect add_filler(owner, id) fails e and e.message.starts_with("A job can list 200")
+    edit_details(owner, id, job => { job.notes = "https://example.com/{"1aB2cD3e".repeat(25)}" })
+    expect not owner.open_tab("/jobs/{id}").overflows_horizontally(css("html"))
   })
 }

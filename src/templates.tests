@@ -1,6 +1,6 @@
 import random
 import test_tabs { BrowserTab, css }
-import server/scenarios { TestClient, wait }
+import server/scenarios { TestClient, becomes_true, wait }
 import ../share/inches { Inches, inch }
 import ../share/plan { Part }
 import ../share/template { CabinetSize, Dimension, PanelRule, SizeRange }
@@ -9,8 +9,9 @@ import ./main { play }
 import ./plywood
 import ./starter_catalog
 import ./helpers/accounts { signed_in }
-import ./helpers/estimator { add_starter_job, shown }
+import ./helpers/estimator { add_kitchen, add_starter_job, shown }
 import ./helpers/owner { edit_template, plywood_named, removing, stock_shop }
+import ./helpers/page { price_today }
 import ./helpers/samples { box_template, four_by_eight, less, share, sized }
 
 test "a template needs a name of its own, and plywood that exists" with scenarios {
@@ -340,6 +341,22 @@ test "a row's length and width are side by side on a laptop, and the editor fits
 
     tab.resize(375, 800)
     expect not tab.overflows_horizontally(css("html, main, .rule"))
+  })
+}
+
+test "a template that's retired is no longer offered, until it's brought back"
+    with scenarios, test_tabs {
+  play(() => {
+    owner = signed_in("owner")
+    job = owner.open_tab("/jobs/{add_kitchen(owner, stock_shop(owner))}")
+    office = owner.open_tab("/templates")
+    office.click("More for Box")
+    office.click("Retire")
+    expect becomes_true(15s, () => not job.is_visible("Add cabinet"))
+      and price_today(job) == "$270.00"
+    office.click("More for Box")
+    office.click("Bring back")
+    expect becomes_true(15s, () => job.is_visible("Add cabinet"))
   })
 }
 

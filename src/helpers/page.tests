@@ -1,6 +1,13 @@
-// Reading back what a tab shows. A unit of a drawing is 1/32 inch.
+// Filling in a tab's forms, and reading back what it shows. A unit of a drawing is 1/32 inch.
 import test_tabs { BrowserTab, css }
 import ../../share/inches { Inches }
+
+pub fn fill_in_panel(tab: BrowserTab, name: Str, plywood_id: Str, length: Str, width: Str) {
+  tab.type("Panel name", name)
+  tab.type(css(".new-panel select"), plywood_id)
+  tab.type("Panel length", length)
+  tab.type("Panel width", width)
+}
 
 // What a job's page gives as its price, or "" if it has none.
 pub fn price_today(tab: BrowserTab) -> Text { tab.texts(css(".price-card .total")).join("") }
