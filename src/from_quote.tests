@@ -1,4 +1,5 @@
-import server/scenarios { TestClient, anonymous }
+import test_tabs { css }
+import server/scenarios { TestClient, anonymous, wait }
 import ../share/catalog { Plywood }
 import ../share/inches { inch }
 import ./account { joined }
@@ -7,13 +8,16 @@ import ./estimates { ShownJob }
 import ./jobs
 import ./main { play }
 import ./plywood
+import ./quotes { Status }
 import ./starter_catalog
 import ./templates
 import ./helpers/accounts { invited, signed_in }
 import ./helpers/estimator {
-  add_job, answering, edit_details, edit_loose, issue_now, remove_line, shown,
+  add_job, add_kitchen, add_laundry, answering, edit_details, edit_loose, issue_now, remove_line,
+  set_quantity, shown,
 }
-import ./helpers/owner { edit_plywood, edit_template, removing, set_price }
+import ./helpers/older_quote { issue_unsearched }
+import ./helpers/owner { edit_plywood, edit_template, removing, set_price, stock_shop }
 import ./helpers/racing { race }
 import ./helpers/samples { boxes, four_by_eight, loose, sized }
 
@@ -229,5 +233,86 @@ test "a plywood that's removed as a job is started is either gone or in use, and
     (is_removed, is_started) = race(owner, removing(owner, "Oak"), ann, starting)
     expect is_removed != is_started
     expect ann.send(Server.jobs.list()).size == (if is_started { 2 } else { 1 })
+  })
+}
+
+// ## Through the page
+
+test "one press opens a new job, from a quote in any state and for anyone" with test_tabs {
+  play(() => {
+    (owner, ann) = (signed_in("owner"), joined("ann"))
+    id = add_kitchen(ann, stock_shop(owner))
+    number = issue_now(ann, id)
+    match each(Status.all) {
+      :open => {}
+      :accepted => ann.send(answering(ann, number, :accepted))
+      :declined => ann.send(answering(ann, number, :declined))
+      :replaced => {
+        set_quantity(ann, id, 1)
+        _ = issue_now(ann, id)
+      }
+    }
+
+    for (client, name) in [(ann, "ann"), (owner, "Owner"), (joined("bo"), "bo")] {
+      tab = client.open_tab("/quotes/{number}")
+      tab.click("Start a job from this")
+      expect tab.texts(css("main header hgroup > *")) == ["Kitchen (copy)", "For Ruiz, by {name}"]
+      expect tab.texts(css(".cabinets strong, .total")) == ["3 × Box", "$270.00"]
+      expect tab.count(css(".history")) == 0 and tab.is_visible("Issue quote")
+    }
+  })
+}
+
+test "a job starts from an older release's quote, by a button that isn't printed" with test_tabs {
+  play(() => {
+    owner = signed_in("owner")
+    issue_unsearched(owner, add_laundry(owner))
+    tab = owner.open_tab("/quotes/1001")
+    tab.resize(375, 800)
+    expect not tab.overflows_horizontally(css("html"))
+    tab.set_printing(true)
+    expect tab.is_visible("Laundry for Ruiz") and not tab.is_visible("Start a job from this")
+    tab.set_printing(false)
+    tab.click("Start a job from this")
+    expect tab.texts(css(".cabinets :is(strong, small), .total"))
+      == ["3 × Wall cabinet", "15 W × 36 H × 12 D", "$298.00"]
+  })
+}
+
+test "a quote's page says why no job was started" with test_tabs {
+  play(() => {
+    owner = signed_in("owner")
+    box = stock_shop(owner)
+    tab = owner.open_tab("/quotes/{issue_now(owner, add_kitchen(owner, box))}")
+    edit_template(owner, box, design => { design.name = "Crate" })
+    tab.click("Start a job from this")
+    reason = "No job was started. Line 1 needs a template named “Box”, and there's none now."
+    expect tab.is_visible(reason) and tab.is_visible("Kitchen for Ruiz")
+    tab.set_printing(true)
+    expect not tab.is_visible(reason)
+  })
+}
+
+test "a job is started once, whatever the network does, and even by a double click" with test_tabs {
+  play(() => {
+    owner = signed_in("owner")
+    tab = owner.open_tab("/quotes/{issue_now(owner, add_kitchen(owner, stock_shop(owner)))}")
+    tab.set_network(each(:ok, :lost_request(1), :lost_reply(1), :repeat(5s)))
+    tab.double_click("Start a job from this")
+    wait(45s)
+    expect tab.is_visible("Kitchen (copy)") and owner.send(Server.jobs.list()).size == 2
+  })
+}
+
+test "a second press while the new job's screen is loading starts no other" with test_tabs {
+  play(() => {
+    owner = signed_in("owner")
+    tab = owner.open_tab("/quotes/{issue_now(owner, add_kitchen(owner, stock_shop(owner)))}")
+    tab.set_network(:late_request(3s), only: "/_calls/estimates/of_job")
+    tab.click("Start a job from this")
+    wait(1s)
+    tab.click("Start a job from this")
+    wait(10s)
+    expect tab.is_visible("Kitchen (copy)") and owner.send(Server.jobs.list()).size == 2
   })
 }

@@ -1,5 +1,6 @@
 // What an estimator does to a job and its quotes.
 import calls { Edit, ExportCall, Seen }
+import test_tabs { BrowserTab }
 import server/scenarios { TestClient }
 import ../../share/job { Cabinet, JobDetails, Line, LoosePanel, Quantity }
 import ../../share/template { CabinetSize }
@@ -11,7 +12,7 @@ import ../quotes
 import ../quoting { Answer }
 import ../starter_catalog
 import ./accounts { signed_in }
-import ./owner { template_named }
+import ./owner { stock_shop, template_named }
 import ./samples { boxes, loose, sized }
 
 // Each of the next four adds a job, and returns its id. This one has no lines.
@@ -61,6 +62,12 @@ pub fn editing_details(
 
 pub fn edit_details(client: TestClient, id: Str, change: fn(edit JobDetails)) {
   _ = client.send(editing_details(client, id, change))
+}
+
+// Stocks the shop, and opens the page of the owner's kitchen.
+pub fn open_kitchen() -> BrowserTab {
+  owner = signed_in("owner")
+  owner.open_tab("/jobs/{add_kitchen(owner, stock_shop(owner))}")
 }
 
 // ## Its lines
