@@ -1,6 +1,7 @@
 import test_tabs { css, open_tab }
-import server/scenarios { Reply, TestClient, anonymous, as_user, checkpoint }
+import server/scenarios { Reply, TestClient, anonymous, as_user, checkpoint, wait }
 import ./main { play }
+import ./people
 import ./helpers/accounts { invited, mailed_code, sign_in_by_form, signed_in }
 
 pub fn joined(name: Str) -> TestClient {
@@ -45,5 +46,27 @@ test "nobody joins without the code that was mailed to their address" with scena
     refusal = if anyone_may_join { "That code is wrong" } else { "You need an invitation" }
     expect post_join("bo", code).contains(refusal)
     expect anonymous().send(Server.account.sign_in("bo@example.com", "a-password")) fails _
+  })
+}
+
+test "a visitor is told to ask for an invitation, and can't join by calling the server"
+    with scenarios, test_tabs {
+  play(() => {
+    tab = open_tab("/")
+    expect tab.is_visible("New here? Ask the shop's owner to invite you.")
+    expect tab.texts(css("button, a")) == ["Sign in", "Forgot your password?"]
+
+    since = checkpoint()
+    for code in [none, some(Text("123456"))] {
+      expect anonymous()
+          .send(Server.account.join("ann", "ann@example.com", "a-password", code)) fails e
+        and e.kind is :forbidden
+        and e.message == "You need an invitation to join."
+    }
+
+    wait(1m)
+    expect since.outgoing_calls("MAIL").is_empty()
+    expect signed_in("owner").send(Server.people.list()).map(it => it.name) == ["Owner"]
+    expect anonymous().send(Server.account.sign_in("ann@example.com", "a-password")) fails _
   })
 }

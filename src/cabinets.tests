@@ -10,7 +10,7 @@ import ./starter_catalog
 import ./templates
 import ./helpers/accounts { signed_in }
 import ./helpers/estimator {
-  add_kitchen, add_laundry, cabinet_in, remove_line, set_quantity, shown,
+  add_kitchen, add_laundry, add_starter_job, cabinet_in, remove_line, set_quantity, shown,
 }
 import ./helpers/owner { stock_shop, template_named }
 import ./helpers/page { price_today }
@@ -199,6 +199,22 @@ test "a cabinet that's changed and changed back while the question is open isn't
     for quantity in [2, 3] { set_quantity(owner, id, quantity) }
     tab.click("Remove")
     expect tab.has_text(css("body"), "changed") and price_today(tab) == "$270.00"
+  })
+}
+
+test "a cabinet that's saved unchanged while the question is open is removed, and can't then be edited" {
+  play(() => {
+    (owner, ann) = (signed_in("owner"), joined("ann"))
+    id = add_starter_job(ann, "Wall cabinet", sized(18, 30, 12))
+    line = shown(ann, id).lines[0].line
+    saving = Server.cabinets.update(id, line.id, Edit.of(cabinet_in(line), cabinet_in(line)))
+    tab = ann.open_tab("/jobs/{id}")
+    tab.click("Remove cabinet 1")
+    _ = owner.send(saving)
+    wait(each(0s, 20s))
+    tab.click("Remove")
+    expect shown(ann, id).lines.is_empty()
+    expect owner.send(saving) fails e and e.message == "That cabinet has been removed from the job."
   })
 }
 

@@ -9,12 +9,14 @@ import ./account { joined }
 import ./main { play }
 import ./plywood
 import ./shop
+import ./starter_catalog
+import ./templates
 import ./helpers/accounts { invited, signed_in }
 import ./helpers/estimator {
-  add_cabinets, add_filler, add_kitchen, add_laundry, add_starter_job, answering, edit_details,
-  edit_loose, issue_now, remove_line, set_quantity, shown,
+  add_cabinets, add_filler, add_job, add_kitchen, add_laundry, add_starter_job, answering,
+  edit_details, edit_loose, issue_now, remove_line, set_quantity, shown,
 }
-import ./helpers/owner { edit_template, set_price, stock_shop }
+import ./helpers/owner { edit_template, set_price, stock_shop, template_named }
 import ./helpers/page { price_today }
 import ./helpers/samples { four_by_eight, less, sized }
 
@@ -98,7 +100,7 @@ test "a latest quote tells of a change that leaves the price, or leaves none"
     with scenarios, test_tabs {
   play(() => {
     owner = signed_in("owner")
-    id = add_starter_job(owner, "Wall cabinet", sized(18, 30, 12), title: "Laundry")
+    id = add_starter_job(owner, "Wall cabinet", sized(18, 30, 12))
     _ = issue_now(owner, id)
     set_quantity(owner, id, 2)
     expect in_jobs(owner) == "Open | 2 (1 quoted) | $298.00"
@@ -114,6 +116,47 @@ test "a latest quote tells of a change that leaves the price, or leaves none"
     expect notices_for(owner, issue_now(owner, id)).is_empty()
     expect notices_for(owner, 1001) == ["This quote has been replaced by quote 1002."]
     expect in_jobs(owner) == "Open | 1 | $298.00"
+  })
+}
+
+test "a template's new name is a change until it's undone, and retiring it isn't one"
+    with scenarios, test_tabs {
+  play(() => {
+    (owner, ann) = (signed_in("owner"), joined("ann"))
+    id = add_starter_job(ann, "Wall cabinet", sized(18, 30, 12))
+    wall = template_named(owner, "Wall cabinet")
+    expect issue_now(ann, id) == 1001 and in_jobs(ann) == "Open | 1 | $298.00"
+    owner.send(Server.templates.set_retired(wall, true))
+    _ = ann.send(Server.account.rename(Edit.of("ann", "Ann Lee")))
+    (job, quote) = (ann.open_tab("/jobs/{id}"), ann.open_tab("/quotes/1001"))
+    before = (job.screen(), quote.screen())
+    expect job.is_visible("Nothing has changed since quote 1001.") and notices(quote).is_empty()
+    expect issue_now(ann, id) fails e
+      and e.message == "Quote 1001 already has this layout and price."
+
+    edit_template(owner, wall, design => { design.name = "Upper" })
+    expect becomes_true(15s, () => job.is_visible("Issue a new quote"))
+    expect becomes_true(15s, () => notices(quote) == [costs_today("$298.00")])
+
+    edit_template(owner, wall, design => { design.name = "Wall cabinet" })
+    expect becomes_true(15s, () => (job.screen(), quote.screen()) == before)
+  })
+}
+
+test "a quote of one loose panel has no cabinets, whatever its job gains or loses"
+    with scenarios, test_tabs {
+  play(() => {
+    owner = signed_in("owner")
+    owner.send(Server.starter_catalog.load())
+    id = add_job(owner)
+    add_filler(owner, id)
+    number = issue_now(owner, id)
+    add_cabinets(owner, id, 1, "Wall cabinet", sized(18, 30, 12))
+    expect in_jobs(owner) == "Open | 1 (0 quoted) | $92.00"
+    expect notices_for(owner, number) == [costs_today("$298.00")]
+
+    for _ in 0..2 { remove_line(owner, id, 0) }
+    expect in_jobs(owner) == "Open | 0 | $92.00" and notices_for(owner, number) == [has_no_price]
   })
 }
 

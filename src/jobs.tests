@@ -1,16 +1,20 @@
 import test_tabs { css }
 import server/scenarios { TestClient, anonymous }
+import ../share/job { Quantity }
 import ./account { joined }
 import ./cabinets
 import ./estimates
 import ./main { play }
 import ./people
+import ./starter_catalog
 import ./templates
 import ./helpers/accounts { invited, signed_in }
 import ./helpers/estimator {
-  add_job, add_kitchen, cabinet_in, edit_details, editing_details, issue_now, set_quantity, shown,
+  add_cabinets, add_job, add_kitchen, cabinet_in, edit_details, editing_details, issue_now,
+  set_quantity, shown,
 }
 import ./helpers/owner { stock_shop }
+import ./helpers/samples { sized }
 
 fn customers(client: TestClient) -> List<Text> {
   client.send(Server.jobs.list()).map(job => job.customer)
@@ -134,5 +138,25 @@ test "a long link in a job's notes stays on the screen" with scenarios, test_tab
     id = add_kitchen(owner, stock_shop(owner))
     edit_details(owner, id, job => { job.notes = "https://example.com/{"1aB2cD3e".repeat(25)}" })
     expect not owner.open_tab("/jobs/{id}").overflows_horizontally(css("html"))
+  })
+}
+
+test "Jobs sorts by a job's own count of cabinets, and not by its quote's"
+    with scenarios, test_tabs {
+  play(() => {
+    owner = signed_in("owner")
+    owner.send(Server.starter_catalog.load())
+    counts: List<(Quantity?, Quantity)> = [(1, 5), (9, 2), (none, 3), (none, 12)]
+    for (quoted, today) in counts {
+      id = add_job(owner)
+      add_cabinets(owner, id, quoted else today, "Wall cabinet", sized(18, 30, 12))
+      if quoted is not none { _ = issue_now(owner, id) }
+      set_quantity(owner, id, today)
+    }
+
+    tab = owner.open_tab("/")
+    tab.click(css("th button", text: "Cabinets"))
+    expect tab.texts(css("tbody tr > :nth-last-child(2)"))
+      == ["2 (9 quoted)", "3", "5 (1 quoted)", "12"]
   })
 }

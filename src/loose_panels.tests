@@ -1,7 +1,7 @@
 // Adding, changing and removing a job's loose panels.
 import calls { Edit, Seen }
 import test_tabs { BrowserTab, css }
-import server/scenarios
+import server/scenarios { wait }
 import ../share/inches { inch }
 import ./account { joined }
 import ./cabinets
@@ -235,5 +235,24 @@ test "a loose panel that's changed while the question is open isn't removed, eve
     edit_loose(owner, id, 1, filler => { filler.quantity = each(1, 3) })
     tab.click("Remove")
     expect tab.has_text(css("body"), "changed") and shown(owner, id).lines.size == 2
+  })
+}
+
+test "a loose panel that's saved unchanged while the question is open is removed, and can't then be edited" {
+  play(() => {
+    (owner, ann) = (signed_in("owner"), joined("ann"))
+    owner.send(Server.starter_catalog.load())
+    id = add_job(ann)
+    add_filler(ann, id)
+    line = shown(ann, id).lines[0].line
+    saving = Server.cabinets.update_loose(id, line.id, Edit.of(loose_in(line), loose_in(line)))
+    tab = ann.open_tab("/jobs/{id}")
+    tab.click("Remove loose panel 1")
+    _ = owner.send(saving)
+    wait(each(0s, 20s))
+    tab.click("Remove")
+    expect shown(ann, id).lines.is_empty()
+    expect owner.send(saving) fails e
+      and e.message == "That loose panel has been removed from the job."
   })
 }

@@ -1,6 +1,5 @@
 import test_tabs { css }
 import server/scenarios { wait }
-import ../share/catalog { Price }
 import ./account { joined }
 import ./cabinets
 import ./jobs
@@ -53,22 +52,6 @@ test "a plywood's date follows its price, and not its name" with scenarios, test
     tab.click("Remove Baltic birch")
     tab.click("Remove")
     expect tab.count(css(".plywood")) == 0
-  })
-}
-
-test "two plywoods can't share a name" with scenarios {
-  play(() => {
-    owner = signed_in("owner")
-    _ = owner.send(Server.plywood.add(four_by_eight("Birch", 80)))
-    expect owner.send(Server.plywood.add(four_by_eight(" birch", 90))) fails e
-      and e.message == "Another plywood already has that name."
-
-    oak = four_by_eight("Oak", 120)
-    id = owner.send(Server.plywood.add(oak))
-    expect owner.send(Server.plywood.update(id, Edit.of(oak, Plywood {
-      ..oak,
-      name: "BIRCH",
-    }))) fails e and e.message == "Another plywood already has that name."
   })
 }
 

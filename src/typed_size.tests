@@ -8,8 +8,10 @@ import ./main { play }
 import ./starter_catalog
 import ./templates
 import ./helpers/accounts { signed_in }
-import ./helpers/estimator { add_job, add_kitchen }
+import ./helpers/estimator { add_job, add_kitchen, add_starter_job }
 import ./helpers/owner { edit_template, template_named }
+import ./helpers/page { price_today }
+import ./helpers/samples { sized }
 
 with scenarios, test_tabs
 
@@ -193,5 +195,18 @@ test "a cabinet whose reply is lost is added once, and a reload starts the next 
     wait(20s)
     tab.type("Template", template_named(owner, "Sink base"))
     expect tab.count(css(".cabinets li")) == 1 and size_in_form(tab) == "24 x 30 x 24"
+  })
+}
+
+test "choosing another template for a saved cabinet changes no dimension" {
+  play(() => {
+    owner = signed_in("owner")
+    tab = owner.open_tab("/jobs/{add_starter_job(owner, "Wall cabinet", sized(18, 30, 12))}")
+    tab.click("Edit cabinet 1")
+    tab.type(css("dialog select"), template_named(owner, "Tall pantry"))
+    tab.click("Save")
+    expect tab.texts(css(".cabinets :is(strong, small)"))
+      == ["1 × Tall pantry", "18 W × 30 H × 12 D"]
+    expect tab.is_visible("Panels (11)") and price_today(tab) == "$298.00"
   })
 }
