@@ -43,12 +43,14 @@ pub fn jobs(db: State, user: User) -> List<OpenJob> {
   ids.map(id => job(db, user, id))
 }
 
-pub fn may_answer(db: State, user: User, quote: Quote) -> Bool {
+// Everyone reads a quote, but only these people get the link to its job, are told how that has
+// changed, or record the customer's answer.
+pub fn may_open_job_of(db: State, user: User, quote: Quote) -> Bool {
   db.jobs.get(quote.job_id) is some(stored) and may_open(user, stored)
 }
 
 pub fn check_may_answer(db: State, user: User, quote: Quote) {
-  if not may_answer(db, user, quote) {
+  if not may_open_job_of(db, user, quote) {
     fail calls.forbidden("Only the job's estimator or an owner can record the customer's answer.")
   }
 }

@@ -1,7 +1,4 @@
 // What a job would take and cost today. Nothing here is saved.
-import codec
-import json { Json }
-import sha256
 import server/backend { User }
 import ../share/catalog { Dollars }
 import ../share/job { JobDetails, Line }
@@ -9,6 +6,7 @@ import ../share/plan { Plan }
 import ./access { OpenJob }
 import ./audit
 import ./estimating { Catalog, can_be_priced, item_for, plan_for }
+import ./fingerprint { Heading, fingerprint_of }
 import ./jobs { ListedJob }
 import ./quotes { ListedQuote }
 import ./sheet_rules { is_largest_first, is_right_layout, is_thrifty }
@@ -20,7 +18,7 @@ pub data ShownLine { line: Line, name: Text, problem: Text? }
 pub type Estimate = priced(Plan) | unpriced(reason: Text)
 
 // What an estimator agrees to by issuing a quote. The fingerprint stands for the whole plan, and
-// for the names on it.
+// for its heading.
 pub data Offer { job_id: Text, total: Dollars, fingerprint: Text }
 
 pub data ShownJob {
@@ -54,10 +52,7 @@ export query of_job(user: User, db: State, id: Text) -> ShownJob {
 
   // What would be issued is the layout that's shown, under the names that are shown.
   claim if succeeds and result.estimate is :priced(plan) {
-    result.offer?.fingerprint == fingerprint_of(
-      [db.shop.name, db.shop.contact, result.details.customer, result.details.title],
-      plan,
-    )
+    result.offer?.fingerprint == fingerprint_of(heading_today(result.details, db), plan)
   }
 
   (open, catalog) = (access.job(db, user, id), catalog_in(db))
@@ -68,8 +63,7 @@ export query of_job(user: User, db: State, id: Text) -> ShownJob {
     details: open.job.details,
     lines: open.job.lines.map(line => shown_line(line, catalog)),
     estimate: today,
-    is_as_quoted: db.latest_quote(id) is some((_, latest))
-      and latest.fingerprint == offer?.fingerprint,
+    is_as_quoted: offer is some(offered) and is_as_quoted(db, offered),
     offer,
     quotes: quotes.of_job(db, id),
   }
@@ -95,21 +89,29 @@ export query since_quote(user: User, db: State, number: Int) -> Drift? {
   }
 
   quote = quotes.find(db, number)
-  if not db.is_latest(number) or not access.may_answer(db, user, quote) { return none }
+  if not db.is_latest(number) or not access.may_open_job_of(db, user, quote) { return none }
   open = access.job(db, user, quote.job_id)
   :priced(plan) = estimate(open.job, catalog_in(db)) else return :unpriced
   prove is_estimate_of(:priced(plan), open.job, db)
-  if offer_of(db, open, plan).fingerprint == quote.fingerprint { return none }
+  if is_as_quoted(db, offer_of(db, open, plan)) { return none }
   :priced(plan.total)
 }
 
 spec fn is_drift_of(drift: Drift?, quote: Quote, job: SavedJob, db: State) -> Bool {
   if drift is some(:unpriced) { return is_estimate_of(:unpriced(""), job, db) }
   any plan: Plan {
-    names = [db.shop.name, db.shop.contact, job.details.customer, job.details.title]
-    is_same = fingerprint_of(names, plan) == quote.fingerprint
+    is_same = fingerprint_of(heading_today(job.details, db), plan) == quote.fingerprint
     is_estimate_of(:priced(plan), job, db)
       and drift == (if is_same { none } else { some(Drift.priced(plan.total)) })
+  }
+}
+
+spec fn heading_today(details: JobDetails, db: State) -> Heading {
+  Heading {
+    shop_name: db.shop.name,
+    contact: db.shop.contact,
+    customer: details.customer,
+    title: details.title,
   }
 }
 
@@ -145,19 +147,16 @@ pub fn estimate(job: SavedJob, catalog: Catalog) -> Estimate {
   :priced(plan_for(entries, catalog) catch problem { return :unpriced(problem.reason) })
 }
 
-data Contents { names: List<Text>, plan: Plan }
-
-Contents is Json
-
-pub fn fingerprint_of(names: [Text], plan: Plan) -> Text {
-  codec.hex(sha256.sha256(json.encode(Contents { names, plan })))
+pub fn offer_of(db: State, open: OpenJob, plan: Plan) -> Offer {
+  JobDetails { customer, title, .. } = open.job.details
+  heading = Heading { shop_name: db.shop.name, contact: db.shop.contact, customer, title }
+  Offer { job_id: open.id, total: plan.total, fingerprint: fingerprint_of(heading, plan) }
 }
 
-pub fn offer_of(db: State, open: OpenJob, plan: Plan) -> Offer {
-  details = open.job.details
-  fingerprint =
-    fingerprint_of([db.shop.name, db.shop.contact, details.customer, details.title], plan)
-  Offer { job_id: open.id, total: plan.total, fingerprint }
+// Whether the job's latest quote already says just what this offer would. If it has a quote that
+// doesn't, the job has changed since.
+pub fn is_as_quoted(db: State, offer: Offer) -> Bool {
+  db.latest_quote(offer.job_id) is some((_, latest)) and latest.fingerprint == offer.fingerprint
 }
 
 fn shown_line(line: Line, catalog: Catalog) -> ShownLine {

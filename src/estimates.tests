@@ -13,19 +13,12 @@ import ./starter_catalog
 import ./templates
 import ./helpers/accounts { invited, signed_in }
 import ./helpers/estimator {
-  add_cabinets, add_filler, add_job, add_kitchen, add_laundry, add_starter_job, answering,
-  edit_details, edit_loose, issue_now, remove_line, set_quantity, shown,
+  add_cabinets, add_filler, add_job, add_kitchen, add_starter_job, answering, edit_details,
+  edit_loose, issue_now, remove_line, set_quantity,
 }
 import ./helpers/owner { edit_template, set_price, stock_shop, template_named }
 import ./helpers/page { price_today }
 import ./helpers/samples { four_by_eight, less, sized }
-
-// So two quotes share a fingerprint only if they're the same, or if SHA-256 collides.
-test "a whole quote can be read back from what its fingerprint hashes" (contents: Contents) {
-  hashed = json.encode(contents)
-  expect fingerprint_of(contents.names, contents.plan) == codec.hex(sha256.sha256(hashed))
-  expect json.decode<Contents>(hashed) == contents
-}
 
 test "an open job follows the owner's new price" with scenarios, test_tabs {
   play(() => {
@@ -33,18 +26,6 @@ test "an open job follows the owner's new price" with scenarios, test_tabs {
     tab = ann.open_tab("/jobs/{add_kitchen(ann, stock_shop(owner))}")
     set_price(owner, "Birch", 100)
     expect becomes_true(15s, () => price_today(tab) == "$330.00")
-  })
-}
-
-// A build from before there were loose panels gave this fingerprint. If it moves, every job that's
-// been quoted says that it has changed.
-test "a job that an earlier release quoted still has the same fingerprint"
-    with scenarios, test_tabs {
-  play(() => {
-    owner = signed_in("owner")
-    offer = shown(owner, add_laundry(owner)).offer else never
-    expect offer.total == 298
-    expect offer.fingerprint == "e430eaa54b03950cc5366e6b88a75de558df23245f405f0c0b8e294e0f1372d8"
   })
 }
 

@@ -121,6 +121,6 @@ export query one(user: User, db: State, number: Int) -> ShownQuote {
     contact: body.contact,
     plan: body.plan,
     latest_number: latest_number(db, quote),
-    job_id: if access.may_answer(db, user, quote) { quote.job_id } else { none },
+    job_id: if access.may_open_job_of(db, user, quote) { quote.job_id } else { none },
   }
 }

@@ -4,7 +4,8 @@ import server/backend { Tx, User }
 import ./access
 import ./account
 import ./audit
-import ./estimates { Offer, fingerprint_of }
+import ./estimates { Offer }
+import ./fingerprint { Heading, fingerprint_of }
 import ./quotes { Standing }
 import ./state { Quote, QuoteBody, State }
 
@@ -19,8 +20,7 @@ export mutation issue(user: User, edit db: State, edit tx: Tx, seen: Seen<Offer>
       and db.quote_bodies.row(result) is some(body)
       and (quote.job_id, quote.total) == (seen.value.job_id, seen.value.total)
       and quote.fingerprint == seen.value.fingerprint
-      and quote.fingerprint
-        == fingerprint_of([body.shop_name, body.contact, quote.customer, quote.title], body.plan)
+      and quote.fingerprint == fingerprint_of(heading_as_saved(quote, body), body.plan)
   }
 
   open = access.job(db, user, seen.value.job_id)
@@ -35,7 +35,7 @@ export mutation issue(user: User, edit db: State, edit tx: Tx, seen: Seen<Offer>
     offer,
     message: "The job, a template or a price has just changed. Check the new estimate, and issue it again.",
   )
-  check_may_replace(db, open.id, offer)
+  check_may_replace(db, offer)
 
   number = db.next_quote_number()
   quote = Quote {
@@ -59,15 +59,24 @@ export mutation issue(user: User, edit db: State, edit tx: Tx, seen: Seen<Offer>
   number
 }
 
-fn check_may_replace(db: State, job_id: Str, offer: Offer) {
-  (number, latest) = db.latest_quote(job_id) else return
+spec fn heading_as_saved(quote: Quote, body: QuoteBody) -> Heading {
+  Heading {
+    shop_name: body.shop_name,
+    contact: body.contact,
+    customer: quote.customer,
+    title: quote.title,
+  }
+}
+
+fn check_may_replace(db: State, offer: Offer) {
+  (number, _) = db.latest_quote(offer.job_id) else return
   if db.answers.get(number) == some(:accepted) {
     fail calls.invalid(
       "The customer has accepted quote {number}. Reopen that before issuing another."
     )
   }
 
-  if latest.fingerprint == offer.fingerprint {
+  if estimates.is_as_quoted(db, offer) {
     fail calls.invalid("Quote {number} already has this layout and price.")
   }
 }

@@ -1,7 +1,7 @@
 // A quote that an older release could have issued, and this one can't.
 import server/scenarios { TestClient }
 import ../../share/plan { Plan }
-import ../estimates { fingerprint_of }
+import ../fingerprint { Heading, fingerprint_of }
 import ../main { restart_with }
 import ../packing { unsearched }
 import ../state { Quote, QuoteBody }
@@ -15,16 +15,17 @@ pub fn issue_unsearched(owner: TestClient, job_id: Str) {
   maple = today.sheets[0].placements.map(placed => placed.panel)
   sheets = unsearched(maple, today.saw) + today.sheets[1..]
   plan = Plan { ..today, sheets, total: sheets.sum(sheet => sheet.plywood.price) }
-  body = QuoteBody { shop_name: "Cabinet shop", contact: "", plan }
+  heading = Heading { shop_name: "Cabinet shop", contact: "", customer: "Ruiz", title: "Laundry" }
+  body = QuoteBody { shop_name: heading.shop_name, contact: heading.contact, plan }
   quote = Quote {
     job_id,
-    customer: "Ruiz",
-    title: "Laundry",
+    customer: heading.customer,
+    title: heading.title,
     issued_by: "Owner",
     issued_at: Clock.now(),
     total: plan.total,
     sheet_count: plan.sheets.size,
-    fingerprint: fingerprint_of([body.shop_name, body.contact, "Ruiz", "Laundry"], plan),
+    fingerprint: fingerprint_of(heading, plan),
   }
 
   restart_with(:first_quote(quote, body), id_of(owner, "owner"))
