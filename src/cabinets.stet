@@ -4,16 +4,12 @@
 import calls { Edit, Seen }
 import server/backend { Tx, User }
 import ../share/job { Cabinet, Entry, Line, LoosePanel, max_lines }
-import ./access
+import ./access { OpenJob }
 import ./jobs
-import ./state { SavedJob, State }
+import ./state { State }
 
 export mutation add(user: User, edit db: State, edit tx: Tx, job_id: Text, cabinet: Cabinet) {
-  var open = access.job(db, user, job_id)
-  check_has_room(open.job)
-  check_is_offered(db, cabinet.template_id)
-  open.job.lines.push(Line { id: tx.new_id(), entry: :cabinet(cabinet) })
-  jobs.save(edit db, tx, open)
+  add_line(edit db, edit tx, access.job(db, user, job_id), :cabinet(cabinet))
 }
 
 export mutation add_loose(
@@ -23,11 +19,7 @@ export mutation add_loose(
   job_id: Text,
   panel: LoosePanel,
 ) {
-  var open = access.job(db, user, job_id)
-  check_has_room(open.job)
-  check_is_stocked(db, panel.plywood_id)
-  open.job.lines.push(Line { id: tx.new_id(), entry: :loose(panel) })
-  jobs.save(edit db, tx, open)
+  add_line(edit db, edit tx, access.job(db, user, job_id), :loose(panel))
 }
 
 export mutation update(
@@ -38,14 +30,10 @@ export mutation update(
   line_id: Text,
   change: Edit<Cabinet>,
 ) -> Cabinet {
-  var open = access.job(db, user, job_id)
-  position = position_of(open.job, line_id, "cabinet")
-  :cabinet(saved) =
-    copy open.job.lines[position].entry else fail calls.invalid("That line isn't a cabinet.")
+  found = find_line(access.job(db, user, job_id), line_id, "cabinet")
+  :cabinet(saved) = found.line().entry else fail calls.invalid("That line isn't a cabinet.")
   cabinet = change.over(saved)
-  if cabinet.template_id != saved.template_id { check_is_offered(db, cabinet.template_id) }
-  open.job.lines[position] = revised(open.job.lines[position], :cabinet(cabinet))
-  jobs.save(edit db, tx, open)
+  revise_line(edit db, tx, found, :cabinet(cabinet))
   cabinet
 }
 
@@ -57,50 +45,63 @@ export mutation update_loose(
   line_id: Text,
   change: Edit<LoosePanel>,
 ) -> LoosePanel {
-  var open = access.job(db, user, job_id)
-  position = position_of(open.job, line_id, "loose panel")
-  :loose(saved) =
-    copy open.job.lines[position].entry else fail calls.invalid("That line isn't a loose panel.")
+  found = find_line(access.job(db, user, job_id), line_id, "loose panel")
+  :loose(saved) = found.line().entry else fail calls.invalid("That line isn't a loose panel.")
   panel = change.over(saved)
-  check_is_stocked(db, panel.plywood_id)
-  open.job.lines[position] = revised(open.job.lines[position], :loose(panel))
-  jobs.save(edit db, tx, open)
+  revise_line(edit db, tx, found, :loose(panel))
   panel
 }
 
 export mutation remove(user: User, edit db: State, edit tx: Tx, job_id: Text, seen: Seen<Line>) {
-  var open = access.job(db, user, job_id)
-  removed = open.job.lines.remove(position_of(open.job, seen.value.id, seen.value.entry.noun()))
-  seen.check_unchanged(removed)
-  jobs.save(edit db, tx, open)
+  var found = find_line(access.job(db, user, job_id), seen.value.id, seen.value.entry.noun())
+  seen.check_unchanged(found.open.job.lines.remove(found.position))
+  jobs.save(edit db, tx, found.open)
 }
 
-fn revised(line: Line, entry: Entry) -> Line {
-  Line { id: line.id, entry, revision: line.revision + (if entry == line.entry { 0 } else { 1 }) }
-}
-
-fn position_of(job: SavedJob, line_id: Str, noun: Str) -> Size {
-  job.lines.find_where(line => line.id == line_id)
-    else fail calls.invalid("That {noun} has been removed from the job.")
-}
-
-fn check_has_room(job: SavedJob) {
-  if job.lines.size >= max_lines {
+fn add_line(edit db: State, edit tx: Tx, take open: OpenJob, entry: Entry) {
+  if open.job.lines.size >= max_lines {
     fail calls.invalid(
       "A job can list {max_lines} cabinets and loose panels. Start another for the rest."
     )
   }
+
+  check_catalog_has(db, entry, replacing: none)
+  open.job.lines.push(Line { id: tx.new_id(), entry })
+  jobs.save(edit db, tx, open)
 }
 
-fn check_is_stocked(db: State, plywood_id: Str) {
-  if not db.plywoods.has(plywood_id) {
-    fail calls.invalid("That plywood has been removed. Choose another.")
+data FoundLine { open: OpenJob, position: Size }
+
+fn FoundLine.line(self) -> read Line { @open.job.lines[@position] }
+
+fn find_line(take open: OpenJob, line_id: Str, noun: Str) -> FoundLine {
+  position = open.job.lines.find_where(line => line.id == line_id)
+    else fail calls.invalid("That {noun} has been removed from the job.")
+  FoundLine { open, position }
+}
+
+fn revise_line(edit db: State, tx: Tx, take found: FoundLine, entry: Entry) {
+  edit line = found.open.job.lines[found.position]
+  check_catalog_has(db, entry, replacing: line.entry)
+  if entry != line.entry {
+    line = Line { id: line.id, entry, revision: line.revision + 1 }
   }
+
+  jobs.save(edit db, tx, found.open)
 }
 
-fn check_is_offered(db: State, template_id: Str) {
-  saved = db.templates.get(template_id) else fail calls.invalid("Choose a template.")
-  if saved.is_retired {
-    fail calls.invalid("“{saved.template.name}” has been retired. Choose another template.")
+fn check_catalog_has(db: State, entry: Entry, replacing: Entry?) {
+  match entry {
+    :cabinet(cabinet) => {
+      // A line may keep the template that it has, even a retired one.
+      if replacing is some(:cabinet(was)) and was.template_id == cabinet.template_id { return }
+      saved = db.templates.get(cabinet.template_id) else fail calls.invalid("Choose a template.")
+      if saved.is_retired {
+        fail calls.invalid("“{saved.template.name}” has been retired. Choose another template.")
+      }
+    }
+    :loose(panel) => if not db.plywoods.has(panel.plywood_id) {
+      fail calls.invalid("That plywood has been removed. Choose another.")
+    }
   }
 }
