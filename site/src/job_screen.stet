@@ -11,9 +11,9 @@ import ../../src/jobs
 import ../../src/plywood
 import ../../src/quotes { ListedQuote }
 import ../../src/templates
-import ./cabinet_list { CabinetList }
 import ./job_forms { EditJobDialog, HandOverDialog }
 import ./layout { Shell }
+import ./line_list { LineList }
 import ./plan_tabs { PlanTabs }
 import ./price_card { PriceCard }
 import ./status_badge { StatusBadge }
@@ -30,12 +30,7 @@ view JobScreen(id: Text) at "/jobs/{id}" in Shell {
   if not @job.details.notes.is_blank() { <p class="lines muted">{@job.details.notes}</p> }
   if not @job.quotes.is_empty() { <QuoteHistory issued={@job.quotes}/> }
   <div class="workbench">
-    <CabinetList
-      job_id={id}
-      lines={@job.lines}
-      all_templates={@all_templates}
-      plywoods={@plywoods}
-    />
+    <LineList job_id={id} lines={@job.lines} all_templates={@all_templates} plywoods={@plywoods}/>
     <PriceCard job={@job}/>
   </div>
   if @job.estimate is :priced(plan) { <PlanTabs plan={plan}/> }
