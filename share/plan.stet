@@ -11,7 +11,7 @@ import ./template { CabinetSize }
 pub data Part { panel: Panel, count: Size }
 
 // A line of the job. A cabinet has its template's name, and a part for each row that applied. A
-// loose panel has its own name, no size, and one part.
+// loose panel has its own name, no size, and one part. `kind` tells them apart.
 pub data Item {
   name: Name,
   size: CabinetSize?,
@@ -23,6 +23,12 @@ pub data Item {
 // Issued quotes were saved under this name, and their fingerprints are of JSON that has it.
 pub Item is Json { name as "template_name" }
 pub Item is store.Row { name as "template_name" }
+
+pub type ItemKind = cabinet(CabinetSize) | loose(Panel)
+
+pub fn Item.kind(self) -> ItemKind {
+  if @size is some(size) { :cabinet(size) } else { :loose(@parts[0].panel) }
+}
 
 pub data Plan { saw: Saw, items: List<Item>, sheets: List<Sheet>, total: Dollars }
 
@@ -85,6 +91,8 @@ spec fn sheets_of(plywood: Plywood, sheets: [Sheet]) -> Int {
   sheets.count(sheet => sheet.plywood == plywood)
 }
 
+// Loose panels, which have no size, don't count. This doesn't call `kind`, since a saved index is
+// built by this code, and any edit to it makes the next start read every quote's layout again.
 pub fn Plan.cabinet_count(self) -> Int {
   @items.sum(item => if item.size is none { 0 } else { item.quantity })
 }

@@ -122,14 +122,17 @@ fn entry_for(db: State, position: Size, item: Item) -> Entry {
   claim if succeeds { is_as_quoted(result, item, db) }
 
   Item { name, quantity, label, .. } = item
-  if item.size is some(size) {
-    template_id = template_named(db, name) else fail no_match(position, "template", name)
-    return :cabinet(Cabinet { template_id, size, quantity, label })
+  match item.kind() {
+    :cabinet(size) => {
+      template_id = template_named(db, name) else fail no_match(position, "template", name)
+      :cabinet(Cabinet { template_id, size, quantity, label })
+    }
+    :loose(Panel { plywood, length, width, grain_matters, .. }) => {
+      plywood_id =
+        plywood_named(db, plywood.name) else fail no_match(position, "plywood", plywood.name)
+      :loose(LoosePanel { name, plywood_id, length, width, quantity, grain_matters })
+    }
   }
-
-  Panel { plywood, length, width, grain_matters, .. } = item.parts[0].panel
-  plywood_id = plywood_named(db, plywood.name) else fail no_match(position, "plywood", plywood.name)
-  :loose(LoosePanel { name, plywood_id, length, width, quantity, grain_matters })
 }
 
 // This and the next return an id. A retired template counts too.

@@ -67,7 +67,7 @@ fn rows_of(plan: Plan) -> List<Row> {
       rows.push(Row {
         mark: mark(panel),
         name: panel.name,
-        cabinet: if item.size is none { "Loose panel" } else { item.name },
+        cabinet: if item.kind() is :loose(_) { "Loose panel" } else { item.name },
         count: part.count,
         length: Int(panel.length),
         width: Int(panel.width),

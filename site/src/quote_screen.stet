@@ -121,8 +121,12 @@ view Paper(quote: ShownQuote) {
 }
 
 fn items_heading(items: [Item]) -> Str {
-  if items.all(item => item.size is not none) { return "Cabinets" }
-  if items.all(item => item.size is none) { "Loose panels" } else { "Cabinets and loose panels" }
+  if items.all(item => item.kind() is :cabinet(_)) { return "Cabinets" }
+  if items.all(item => item.kind() is :loose(_)) {
+    "Loose panels"
+  } else {
+    "Cabinets and loose panels"
+  }
 }
 
 view ItemRow(position: Size, item: Item) {
@@ -131,11 +135,9 @@ view ItemRow(position: Size, item: Item) {
     <div class="grow">
       "{item.quantity} × {item.name}"
       if not item.label.is_blank() { <span class="muted">" {item.label}"</span> }
-      if item.size is some(size) {
-        <small>{outside_size(size)}</small>
-      } else {
-        panel = item.parts[0].panel
-        <small>"{by(panel.length, panel.width)}, {panel.plywood.name}"</small>
+      match item.kind() {
+        :cabinet(size) => <small>{outside_size(size)}</small>
+        :loose(panel) => <small>"{by(panel.length, panel.width)}, {panel.plywood.name}"</small>
       }
     </div>
   </li>
