@@ -117,4 +117,3 @@ hgroup, figcaption, dialog :is(h2, p), .lines, .list, .stats { overflow-wrap: an
 .sign-in-again[open] { display: grid; gap: 1rem }
 .sign-in-again > .row { order: -1 }
 .sign-in-again::backdrop { background: var(--background) }
-fieldset[name=code] { display: contents }

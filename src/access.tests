@@ -4,14 +4,13 @@ import server/two_worlds
 import ../share/inches { inch }
 import ../share/job { JobDetails }
 import ../share/template { SizeRange, Template }
-import ./account { joined }
 import ./cabinets
 import ./from_quote
 import ./jobs
 import ./main { play }
 import ./people
 import ./templates
-import ./helpers/accounts { invited, signed_in }
+import ./helpers/accounts { invited, invited_with_id, signed_in }
 import ./helpers/estimator {
   add_filler, add_kitchen, answering, edit_loose, editing_details, issue_now, remove_line,
   set_quantity, shown,
@@ -43,7 +42,7 @@ test "each route keeps users apart" with scenarios {
 test "only an owner can tell what an estimator's email address is" with scenarios {
   set_time_limit(5m)
   two_worlds.run(play, worlds => {
-    (owner, (bo, _)) = (signed_in("owner"), invited("bo"))
+    (owner, bo) = (signed_in("owner"), invited("bo"))
     _ = worlds.secretly_either(
       owner: owner,
       outsiders: [bo, anonymous()],
@@ -56,7 +55,7 @@ test "only an owner can tell what an estimator's email address is" with scenario
 test "an estimator can't tell that another has a job" with scenarios {
   set_time_limit(5m)
   two_worlds.run(play, worlds => {
-    (ann, bo, box) = (joined("ann"), joined("bo"), stock_shop(signed_in("owner")))
+    (ann, bo, box) = (invited("ann"), invited("bo"), stock_shop(signed_in("owner")))
     own_id = add_kitchen(bo, box)
     details = JobDetails { customer: "Okafor", title: "Study" }
     _ = worlds.secretly(owner: ann, outsiders: [bo, anonymous()], () => {
@@ -72,7 +71,7 @@ test "an estimator can't tell that another has a job" with scenarios {
 test "a job's quote tells another estimator nothing of its notes" with scenarios {
   set_time_limit(5m)
   two_worlds.run(play, worlds => {
-    (ann, bo, box) = (joined("ann"), joined("bo"), stock_shop(signed_in("owner")))
+    (ann, bo, box) = (invited("ann"), invited("bo"), stock_shop(signed_in("owner")))
     (id, own_id) = (add_kitchen(ann, box), add_kitchen(bo, box, "Okafor"))
     slow = editing_details(ann, id, job => { job.notes = "Slow to pay" })
     quick = editing_details(ann, id, job => { job.notes = "Pays on the spot" })
@@ -92,7 +91,7 @@ test "a job's quote tells another estimator nothing of how the job has changed" 
   set_time_limit(5m)
   height = each(84, 100)
   two_worlds.run(play, worlds => {
-    (ann, bo, box) = (joined("ann"), joined("bo"), stock_shop(signed_in("owner")))
+    (ann, bo, box) = (invited("ann"), invited("bo"), stock_shop(signed_in("owner")))
     (id, own_id) = (add_kitchen(ann, box), add_kitchen(bo, box, "Okafor"))
     number = issue_now(ann, id)
     added = boxes(4, sized(18, height, 24), box)
@@ -136,9 +135,10 @@ fn play_with_catalog(scene: fn()) {
 // This is called for each of two users, on one server. If the test can't make an export work, it
 // prints a line to add here, and a release waits for that.
 fn set_up_users(name: Str) -> Customer {
-  ((user, user_id), signed_out, owner) = (invited(name), joined("old-{name}"), signed_in("owner"))
+  ((user, user_id), signed_out, owner) =
+    (invited_with_id(name), invited("old-{name}"), signed_in("owner"))
   expect signed_out.post("/_calls/sign_out", "").status() == 204
-  (leaver, leaver_id) = invited("left-{name}", :owner)
+  (leaver, leaver_id) = invited_with_id("left-{name}", :owner)
   box = template_named(owner, "Box")
   template = owner.send(Server.templates.one(box)).template
   var variant = Template { ..template, name: "Box {access_test.names.find(name) else 0}" }

@@ -1,23 +1,12 @@
 import test_tabs { css, open_tab }
-import server/scenarios { Reply, TestClient, anonymous, as_user, checkpoint, wait }
+import server/scenarios { anonymous, checkpoint, wait }
 import ./main { play }
 import ./people
-import ./helpers/accounts { invited, mailed_code, sign_in_by_form, signed_in }
-
-pub fn joined(name: Str) -> TestClient {
-  if not anyone_may_join { return invited(name).0 }
-  since = checkpoint()
-  _ = post_join(name, none)
-  as_user(name).with_login(post_join(name, mailed_code(name, since)))
-}
-
-fn post_join(name: Str, code: Text?) -> Reply {
-  anonymous().post_call(Server.account.join(name, "{name}@example.com", "a-password", code))
-}
+import ./helpers/accounts { invited, sign_in_by_form, signed_in }
 
 test "signing in takes the right password, which its owner can change" with scenarios, test_tabs {
   play(() => {
-    (_, tab) = (joined("ann"), open_tab("/"))
+    (_, tab) = (invited("ann"), open_tab("/"))
     sign_in_by_form(tab, "ann", "a-wrong-one")
     expect tab.is_visible("Those details don't match an account.")
     sign_in_by_form(tab, "ann", "a-password")
@@ -38,17 +27,6 @@ test "a person changes their own name" with scenarios, test_tabs {
   })
 }
 
-test "nobody joins without the code that was mailed to their address" with scenarios {
-  play(() => {
-    since = checkpoint()
-    _ = post_join("ann", none)
-    code = if anyone_may_join { mailed_code("ann", since) } else { "" }
-    refusal = if anyone_may_join { "That code is wrong" } else { "You need an invitation" }
-    expect post_join("bo", code).contains(refusal)
-    expect anonymous().send(Server.account.sign_in("bo@example.com", "a-password")) fails _
-  })
-}
-
 test "a visitor is told to ask for an invitation, and can't join by calling the server"
     with scenarios, test_tabs {
   play(() => {
@@ -63,6 +41,13 @@ test "a visitor is told to ask for an invitation, and can't join by calling the 
         and e.kind is :forbidden
         and e.message == "You need an invitation to join."
     }
+
+    // `Server` would follow a change to the names of the call's fields, and another caller
+    // wouldn't.
+    fields = `{"name": "ann", "email": "ann@example.com", "password": "a-password", "code": "1"}`
+    expect anonymous()
+      .post("/_calls/account/join", fields)
+      .contains("You need an invitation to join.")
 
     wait(1m)
     expect since.outgoing_calls("MAIL").is_empty()

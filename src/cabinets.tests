@@ -4,11 +4,10 @@ import tasks
 import test_tabs { css }
 import server/scenarios { becomes_true, kill, start, wait }
 import ../share/template { Template }
-import ./account { joined }
 import ./main { play }
 import ./starter_catalog
 import ./templates
-import ./helpers/accounts { signed_in }
+import ./helpers/accounts { invited, signed_in }
 import ./helpers/estimator {
   add_kitchen, add_laundry, add_starter_job, cabinet_in, remove_line, set_quantity, shown,
 }
@@ -73,7 +72,7 @@ test "a cabinet is added once, even if it's sent again after the server is kille
 test "an estimator and an owner add cabinets at the same moment, and none is lost" {
   play(() => {
     simulate(only: [], () => {
-      people = [signed_in("owner"), joined("ann")]
+      people = [signed_in("owner"), invited("ann")]
       box = stock_shop(people[0])
       id = add_kitchen(people[1], box)
       _ = tasks.map_index(4, i => {
@@ -103,7 +102,7 @@ test "a job that's full takes no more cabinets" {
 test "an estimator starts a job, and its price follows each cabinet" {
   play(() => {
     _ = stock_shop(signed_in("owner"))
-    tab = joined("ann").open_tab("/")
+    tab = invited("ann").open_tab("/")
     expect tab.is_visible("There are no jobs yet. Start one with New job.")
     tab.click("New job")
     tab.type("Customer", "Ruiz")
@@ -204,7 +203,7 @@ test "a cabinet that's changed and changed back while the question is open isn't
 
 test "a cabinet that's saved unchanged while the question is open is removed, and can't then be edited" {
   play(() => {
-    (owner, ann) = (signed_in("owner"), joined("ann"))
+    (owner, ann) = (signed_in("owner"), invited("ann"))
     id = add_starter_job(ann, "Wall cabinet", sized(18, 30, 12))
     line = shown(ann, id).lines[0].line
     saving = Server.cabinets.update(id, line.id, Edit.of(cabinet_in(line), cabinet_in(line)))

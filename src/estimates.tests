@@ -5,13 +5,13 @@ import server/scenarios { TestClient, becomes_true }
 import ../share/catalog { Price, Shop }
 import ../share/inches { inch }
 import ../share/job { Quantity }
-import ./account { joined }
+import ./account
 import ./main { play }
 import ./plywood
 import ./shop
 import ./starter_catalog
 import ./templates
-import ./helpers/accounts { invited, signed_in }
+import ./helpers/accounts { invited, invited_with_id, signed_in }
 import ./helpers/estimator {
   add_cabinets, add_filler, add_job, add_kitchen, add_starter_job, answering, edit_details,
   edit_loose, issue_now, remove_line, set_quantity,
@@ -22,7 +22,7 @@ import ./helpers/samples { four_by_eight, less, sized }
 
 test "an open job follows the owner's new price" with scenarios, test_tabs {
   play(() => {
-    (owner, ann) = (signed_in("owner"), joined("ann"))
+    (owner, ann) = (signed_in("owner"), invited("ann"))
     tab = ann.open_tab("/jobs/{add_kitchen(ann, stock_shop(owner))}")
     set_price(owner, "Birch", 100)
     expect becomes_true(15s, () => price_today(tab) == "$330.00")
@@ -52,7 +52,7 @@ fn in_jobs(client: TestClient) -> Text {
 test "a quote says that its job has grown, to those who may open the job, and can be accepted"
     with scenarios, test_tabs {
   play(() => {
-    (owner, ann, bo) = (signed_in("owner"), joined("ann"), joined("bo"))
+    (owner, ann, bo) = (signed_in("owner"), invited("ann"), invited("bo"))
     id = add_starter_job(ann, "Wall cabinet", sized(18, 30, 12), title: "Laundry")
     tab = ann.open_tab("/quotes/{issue_now(ann, id)}")
     before = bo.open_tab("/quotes/1001").screen()
@@ -103,7 +103,7 @@ test "a latest quote tells of a change that leaves the price, or leaves none"
 test "a template's new name is a change until it's undone, and retiring it isn't one"
     with scenarios, test_tabs {
   play(() => {
-    (owner, ann) = (signed_in("owner"), joined("ann"))
+    (owner, ann) = (signed_in("owner"), invited("ann"))
     id = add_starter_job(ann, "Wall cabinet", sized(18, 30, 12))
     wall = template_named(owner, "Wall cabinet")
     expect issue_now(ann, id) == 1001 and in_jobs(ann) == "Open | 1 | $298.00"
@@ -178,7 +178,7 @@ test "a latest quote says just when a new one would differ, and only to those wh
 ) with scenarios, test_tabs {
   set_time_limit(2m)
   play(() => {
-    (owner, people) = (signed_in("owner"), [invited("ann"), invited("bo")])
+    (owner, people) = (signed_in("owner"), [invited_with_id("ann"), invited_with_id("bo")])
     box = stock_shop(owner)
     _ = owner.send(Server.plywood.add(four_by_eight("Spare", 50)))
     id = add_kitchen(people[0].0, box)

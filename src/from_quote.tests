@@ -2,7 +2,6 @@ import test_tabs { css }
 import server/scenarios { TestClient, anonymous, wait }
 import ../share/catalog { Plywood }
 import ../share/inches { inch }
-import ./account { joined }
 import ./cabinets
 import ./estimates { ShownJob }
 import ./jobs
@@ -11,7 +10,7 @@ import ./plywood
 import ./quotes { Status }
 import ./starter_catalog
 import ./templates
-import ./helpers/accounts { invited, signed_in }
+import ./helpers/accounts { invited, invited_with_id, signed_in }
 import ./helpers/estimator {
   add_job, add_kitchen, add_laundry, answering, edit_details, edit_loose, issue_now, remove_line,
   set_quantity, shown,
@@ -66,7 +65,7 @@ fn all_quotes(client: TestClient) -> List<Text> {
 
 test "a job from a replaced quote has its lines and names, and the job's present notes" {
   play(() => {
-    ann = joined("ann")
+    ann = invited("ann")
     Kitchen { id, door_base, walnut } = quote_kitchen_twice(signed_in("owner"), ann)
     customer = each("Ruiz", "Ruiz-Lee")
     edit_details(ann, id, it => {
@@ -96,7 +95,7 @@ test "a job from a replaced quote has its lines and names, and the job's present
 
 test "an owner's job from an accepted quote is theirs, at today's prices, and is quoted by itself" {
   play(() => {
-    (owner, ann) = (signed_in("owner"), joined("ann"))
+    (owner, ann) = (signed_in("owner"), invited("ann"))
     _ = quote_kitchen_twice(owner, ann)
     ann.send(answering(ann, 1002, :accepted))
     set_price(owner, "3/4 walnut", 180)
@@ -110,7 +109,7 @@ test "an owner's job from an accepted quote is theirs, at today's prices, and is
 
 test "an estimator who can't open the quote's job gets its lines, and not its notes" {
   play(() => {
-    (owner, ann, (bo, bo_id)) = (signed_in("owner"), joined("ann"), invited("bo"))
+    (owner, ann, (bo, bo_id)) = (signed_in("owner"), invited("ann"), invited_with_id("bo"))
     id = quote_kitchen_twice(owner, ann).id
     job = started(bo, 1002)
     expect job.details == JobDetails { customer: "Ruiz", title: "Kitchen (copy)", notes: "" }
@@ -128,7 +127,7 @@ test "an estimator who can't open the quote's job gets its lines, and not its no
 
 test "a cabinet takes its template as it is today, even a retired one" {
   play(() => {
-    (owner, ann) = (signed_in("owner"), joined("ann"))
+    (owner, ann) = (signed_in("owner"), invited("ann"))
     door_base = quote_kitchen_twice(owner, ann).door_base
     owner.send(Server.templates.set_retired(door_base, true))
     edit_template(owner, door_base, design => { design.panels[2].width = :fixed(inch * 3) })
@@ -144,7 +143,7 @@ test "a cabinet takes its template as it is today, even a retired one" {
 
 test "a renamed template is missing, unless only its case or the spaces at its ends changed" {
   play(() => {
-    (owner, ann) = (signed_in("owner"), joined("ann"))
+    (owner, ann) = (signed_in("owner"), invited("ann"))
     door_base = quote_kitchen_twice(owner, ann).door_base
     for name in ["Base with doors", "Door  base"] {
       edit_template(owner, door_base, design => { design.name = name })
@@ -214,7 +213,7 @@ test "a long title is shortened to make room for (copy)" {
 
 test "two people start jobs from one quote at the same moment, and each gets their own" {
   play(() => {
-    (owner, ann, bo) = (signed_in("owner"), joined("ann"), joined("bo"))
+    (owner, ann, bo) = (signed_in("owner"), invited("ann"), invited("bo"))
     _ = quote_kitchen_twice(owner, owner)
     starting = Server.from_quote.start_job(1001)
     expect race(ann, starting, bo, starting) == (true, true)
@@ -224,7 +223,7 @@ test "two people start jobs from one quote at the same moment, and each gets the
 
 test "a plywood that's removed as a job is started is either gone or in use, and not both" {
   play(() => {
-    (owner, ann) = (signed_in("owner"), joined("ann"))
+    (owner, ann) = (signed_in("owner"), invited("ann"))
     Kitchen { id, walnut, .. } = quote_kitchen_twice(owner, ann)
     oak = owner.send(Server.plywood.add(four_by_eight("Oak", 120)))
     edit_loose(ann, id, 2, panel => { panel.plywood_id = oak })
@@ -240,7 +239,7 @@ test "a plywood that's removed as a job is started is either gone or in use, and
 
 test "one press opens a new job, from a quote in any state and for anyone" with test_tabs {
   play(() => {
-    (owner, ann) = (signed_in("owner"), joined("ann"))
+    (owner, ann) = (signed_in("owner"), invited("ann"))
     id = add_kitchen(ann, stock_shop(owner))
     number = issue_now(ann, id)
     match each(Status.all) {
@@ -253,7 +252,7 @@ test "one press opens a new job, from a quote in any state and for anyone" with 
       }
     }
 
-    for (client, name) in [(ann, "ann"), (owner, "Owner"), (joined("bo"), "bo")] {
+    for (client, name) in [(ann, "ann"), (owner, "Owner"), (invited("bo"), "bo")] {
       tab = client.open_tab("/quotes/{number}")
       tab.click("Start a job from this")
       expect tab.texts(css("main header hgroup > *")) == ["Kitchen (copy)", "For Ruiz, by {name}"]

@@ -6,7 +6,7 @@ import ./main { play, restart_with }
 import ./people
 import ./reset
 import ./roles { Role }
-import ./helpers/accounts { id_of, invite, invited, signed_in }
+import ./helpers/accounts { id_of, invite, invited_with_id, signed_in }
 import ./helpers/racing { race }
 
 // Returns whether the link let them choose a password.
@@ -24,7 +24,7 @@ fn names(owner: TestClient) -> List<Text> { owner.send(Server.people.list()).map
 test "a disabled owner's invitations end, and enabling them revives none"
     with scenarios, test_tabs {
   play(() => {
-    (a, (b, b_id)) = (signed_in("owner"), invited("b", :owner))
+    (a, (b, b_id)) = (signed_in("owner"), invited_with_id("b", :owner))
     (to_x, to_y, to_z) = (invite(b, "x"), invite(b, "y", :estimator), invite(a, "z"))
     expect accept(to_y)
     office = a.open_tab("/people")
@@ -48,7 +48,7 @@ test "a disabled owner's invitations end, and enabling them revives none"
 
 test "an invitation belongs to whoever sent it last, even after a restart" with scenarios {
   play(() => {
-    (a, (b, b_id)) = (signed_in("owner"), invited("b", :owner))
+    (a, (b, b_id)) = (signed_in("owner"), invited_with_id("b", :owner))
     (to_x, _) = (invite(b, "x"), invite(b, "y"))
     to_y = invite(a, "y")
     kill()
@@ -61,7 +61,7 @@ test "an invitation belongs to whoever sent it last, even after a restart" with 
 
 test "an invitation that's sent as its sender is stopped doesn't outlast them" with scenarios {
   play(() => {
-    (a, (b, b_id)) = (signed_in("owner"), invited("b", :owner))
+    (a, (b, b_id)) = (signed_in("owner"), invited_with_id("b", :owner))
     stopping =
       each(Server.people.set_disabled(b_id, true), Server.people.set_role(b_id, :estimator))
     (is_stopped, _) = race(a, stopping, b, Server.people.invite("x", "x@example.com", :owner))
@@ -71,7 +71,7 @@ test "an invitation that's sent as its sender is stopped doesn't outlast them" w
 
 test "someone who accepts as their sender is disabled is either in or gone" with scenarios {
   play(() => {
-    (a, (b, b_id)) = (signed_in("owner"), invited("b", :owner))
+    (a, (b, b_id)) = (signed_in("owner"), invited_with_id("b", :owner))
     accepting = Server.reset.set_password(invite(b, "x"), "a-password")
     (is_disabled, is_in) = race(a, Server.people.set_disabled(b_id, true), anonymous(), accepting)
     expect is_disabled and names(a).has("x") == is_in
@@ -82,7 +82,8 @@ test "someone who accepts as their sender is disabled is either in or gone" with
 
 test "an invitation with no recorded sender ends when any owner is next stopped" with scenarios {
   play(() => {
-    (a, (_, b_id), (_, c_id)) = (signed_in("owner"), invited("b", :owner), invited("c"))
+    (a, (_, b_id), (_, c_id)) =
+      (signed_in("owner"), invited_with_id("b", :owner), invited_with_id("c"))
     (to_x, to_y, _) = (invite(a, "x"), invite(a, "y"), invite(a, "z"))
     restart_with(:no_senders, b_id)
     to_z = invite(a, "z")
@@ -161,7 +162,7 @@ fn Model.take_step(edit self, step: Step) {
 test "an invitation works just as long as its sender stays an owner" (steps: Steps) with scenarios {
   set_time_limit(2m)
   play(() => {
-    _ = invited("b", :owner)
+    _ = invited_with_id("b", :owner)
     var model = Model { accounts: Map.of([Who.owner, :b], it => (it, Account { role: :owner })) }
     opening: List<Step> = [:invite(:b, :x, :owner), :invite(:owner, :y, :estimator)]
     for step in opening + steps + Who.all.map(who => Step.accept(who)) {

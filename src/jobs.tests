@@ -1,14 +1,13 @@
 import test_tabs { css }
 import server/scenarios { TestClient, anonymous }
 import ../share/job { Quantity }
-import ./account { joined }
 import ./cabinets
 import ./estimates
 import ./main { play }
 import ./people
 import ./starter_catalog
 import ./templates
-import ./helpers/accounts { invited, signed_in }
+import ./helpers/accounts { invited, invited_with_id, signed_in }
 import ./helpers/estimator {
   add_cabinets, add_job, add_kitchen, cabinet_in, edit_details, editing_details, issue_now,
   set_quantity, shown,
@@ -22,7 +21,7 @@ fn customers(client: TestClient) -> List<Text> {
 
 test "an estimator has their own jobs, and an owner has everyone's" with scenarios {
   play(() => {
-    (owner, ann, bo) = (signed_in("owner"), joined("ann"), joined("bo"))
+    (owner, ann, bo) = (signed_in("owner"), invited("ann"), invited("bo"))
     box = stock_shop(owner)
     _ = (add_kitchen(ann, box, "Ruiz"), add_kitchen(bo, box, "Okafor"))
     expect customers(ann) == ["Ruiz"] and customers(owner) == ["Ruiz", "Okafor"]
@@ -32,7 +31,7 @@ test "an estimator has their own jobs, and an owner has everyone's" with scenari
 
 test "another estimator can't read, copy, change, take or delete a job" with scenarios {
   play(() => {
-    (ann, (bo, bo_id)) = (joined("ann"), invited("bo"))
+    (ann, (bo, bo_id)) = (invited("ann"), invited_with_id("bo"))
     id = add_kitchen(ann, stock_shop(signed_in("owner")))
     job = shown(ann, id)
     line = job.lines[0].line
@@ -56,7 +55,8 @@ test "another estimator can't read, copy, change, take or delete a job" with sce
 
 test "an owner hands a job over, but only to someone who can sign in" with scenarios {
   play(() => {
-    (owner, (ann, ann_id), (bo, bo_id)) = (signed_in("owner"), invited("ann"), invited("bo"))
+    (owner, (ann, ann_id), (bo, bo_id)) =
+      (signed_in("owner"), invited_with_id("ann"), invited_with_id("bo"))
     id = add_kitchen(ann, stock_shop(owner))
     owner.send(Server.jobs.hand_over(id, bo_id))
     expect customers(ann).is_empty() and customers(bo) == ["Ruiz"]
@@ -71,7 +71,7 @@ test "an owner hands a job over, but only to someone who can sign in" with scena
 test "a copy belongs to whoever made it, has no quotes, and keeps a retired template"
     with scenarios {
   play(() => {
-    (owner, ann) = (signed_in("owner"), joined("ann"))
+    (owner, ann) = (signed_in("owner"), invited("ann"))
     box = stock_shop(owner)
     id = add_kitchen(ann, box)
     _ = issue_now(ann, id)
@@ -94,7 +94,7 @@ test "a copy keeps all of a title that isn't in English" with scenarios {
 test "a job or a cabinet that has changed isn't removed from a screen that's behind"
     with scenarios {
   play(() => {
-    (owner, ann) = (signed_in("owner"), joined("ann"))
+    (owner, ann) = (signed_in("owner"), invited("ann"))
     id = add_kitchen(ann, stock_shop(owner))
     stale = shown(ann, id)
     line = stale.lines[0].line
@@ -111,7 +111,7 @@ test "a job or a cabinet that has changed isn't removed from a screen that's beh
 
 test "an owner copies a job, hands the copy over, and deletes the first" with scenarios, test_tabs {
   play(() => {
-    (owner, (bo, bo_id)) = (signed_in("owner"), invited("bo"))
+    (owner, (bo, bo_id)) = (signed_in("owner"), invited_with_id("bo"))
     id = add_kitchen(owner, stock_shop(owner))
     tab = owner.open_tab("/jobs/{id}")
     tab.click("More for this job")

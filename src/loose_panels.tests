@@ -3,13 +3,12 @@ import calls { Edit, Seen }
 import test_tabs { BrowserTab, css }
 import server/scenarios { wait }
 import ../share/inches { inch }
-import ./account { joined }
 import ./cabinets
 import ./jobs
 import ./main { play }
 import ./plywood
 import ./starter_catalog
-import ./helpers/accounts { signed_in }
+import ./helpers/accounts { invited, signed_in }
 import ./helpers/estimator {
   add_cabinets, add_filler, add_job, add_kitchen, add_starter_job, cabinet_in, edit_loose, loose_in,
   shown,
@@ -22,7 +21,7 @@ with scenarios, test_tabs
 
 test "only a job's estimator or an owner adds, changes or removes a loose panel" {
   play(() => {
-    (owner, ann, bo) = (signed_in("owner"), joined("ann"), joined("bo"))
+    (owner, ann, bo) = (signed_in("owner"), invited("ann"), invited("bo"))
     id = add_kitchen(ann, stock_shop(owner))
     add_filler(ann, id)
     edit_loose(owner, id, 1, filler => { filler.quantity = 2 })
@@ -97,7 +96,7 @@ test "a loose panel is one of a job's 200 lines" {
 
 test "fillers and an end panel share the doors' sheet, and the quote keeps them as they were" {
   play(() => {
-    (owner, ann) = (signed_in("owner"), joined("ann"))
+    (owner, ann) = (signed_in("owner"), invited("ann"))
     id = add_starter_job(ann, "Door base", sized(30, 30, 24))
     walnut = plywood_named(ann, "3/4 walnut")
     tab = ann.open_tab("/jobs/{id}")
@@ -160,7 +159,7 @@ fn remove_first_panel(tab: BrowserTab) {
 
 test "a job of one loose panel gets a quote, which outlasts the panel and its plywood" {
   play(() => {
-    (owner, ann) = (signed_in("owner"), joined("ann"))
+    (owner, ann) = (signed_in("owner"), invited("ann"))
     if each(true, false) { owner.send(Server.starter_catalog.load()) }
     oak = owner.send(Server.plywood.add(four_by_eight("Oak", 120)))
     id = add_job(ann, "Ruiz", "Desk")
@@ -240,7 +239,7 @@ test "a loose panel that's changed while the question is open isn't removed, eve
 
 test "a loose panel that's saved unchanged while the question is open is removed, and can't then be edited" {
   play(() => {
-    (owner, ann) = (signed_in("owner"), joined("ann"))
+    (owner, ann) = (signed_in("owner"), invited("ann"))
     owner.send(Server.starter_catalog.load())
     id = add_job(ann)
     add_filler(ann, id)

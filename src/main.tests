@@ -7,7 +7,7 @@ import ./jobs
 import ./quotes { Status }
 import ./quoting { Answer }
 import ./state { Quote, QuoteBody }
-import ./helpers/accounts { invited, signed_in }
+import ./helpers/accounts { invited_with_id, signed_in }
 import ./helpers/estimator { add_kitchen, answering, set_quantity, shown }
 import ./helpers/owner { set_price, stock_shop }
 
@@ -114,7 +114,8 @@ fn is_allowed(status: Int) -> Bool {
 }
 
 fn compare_with_model(actions: [Action]) {
-  ((ann, ann_id), (bo, bo_id), owner) = (invited("ann"), invited("bo"), signed_in("owner"))
+  ((ann, ann_id), (bo, bo_id), owner) =
+    (invited_with_id("ann"), invited_with_id("bo"), signed_in("owner"))
   box = stock_shop(owner)
   ids = [add_kitchen(ann, box, "Ruiz"), add_kitchen(bo, box, "Okafor")]
   clients = [ann, bo, copy owner]

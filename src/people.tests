@@ -3,7 +3,7 @@ import server/scenarios { anonymous, checkpoint }
 import ./main { play }
 import ./people
 import ./reset
-import ./helpers/accounts { id_of, invited, mailed_code, signed_in }
+import ./helpers/accounts { id_of, invited_with_id, mailed_code, signed_in }
 
 test "an owner invites a partner, demotes them, and disables them" with scenarios, test_tabs {
   play(() => {
@@ -30,7 +30,7 @@ test "an owner invites a partner, demotes them, and disables them" with scenario
 test "an estimator can't invite anyone, promote themselves or disable an owner"
     with scenarios, test_tabs {
   play(() => {
-    ((ann, ann_id), owner_id) = (invited("ann"), id_of(signed_in("owner"), "owner"))
+    ((ann, ann_id), owner_id) = (invited_with_id("ann"), id_of(signed_in("owner"), "owner"))
     expect not ann.open_tab("/").is_visible("People")
     call = each(
       Server.people.invite("cy", "cy@example.com", :estimator),
@@ -43,7 +43,7 @@ test "an estimator can't invite anyone, promote themselves or disable an owner"
 
 test "an owner can disable another, even the first, but not themselves" with scenarios {
   play(() => {
-    ((ann, ann_id), first) = (invited("ann", :owner), signed_in("owner"))
+    ((ann, ann_id), first) = (invited_with_id("ann", :owner), signed_in("owner"))
     ann.send(Server.people.set_disabled(id_of(ann, "owner"), true))
     expect first.send(Server.people.list()) fails e and e.kind is :signed_out
     expect ann.send(Server.people.set_disabled(ann_id, true)) fails e and e.kind is :forbidden

@@ -1,10 +1,9 @@
 import test_tabs { css }
 import server/scenarios { wait }
-import ./account { joined }
 import ./cabinets
 import ./jobs
 import ./main { play }
-import ./helpers/accounts { signed_in }
+import ./helpers/accounts { invited, signed_in }
 import ./helpers/estimator { add_kitchen, edit_loose, shown }
 import ./helpers/owner { removing, set_price, stock_shop }
 import ./helpers/racing { race }
@@ -58,7 +57,7 @@ test "a plywood's date follows its price, and not its name" with scenarios, test
 test "an estimator reads the prices and can't change them" with scenarios, test_tabs {
   play(() => {
     _ = signed_in("owner").send(Server.plywood.add(four_by_eight("Birch", 80)))
-    ann = joined("ann")
+    ann = invited("ann")
     tab = ann.open_tab("/plywood")
     expect tab.is_visible("$80.00 a sheet") and tab.count(css("main button")) == 0
     expect set_price(ann, "Birch", 1) fails e and e.kind is :forbidden
@@ -67,7 +66,7 @@ test "an estimator reads the prices and can't change them" with scenarios, test_
 
 test "a plywood stays while anyone's job has a loose panel of it" with scenarios {
   play(() => {
-    (owner, ann) = (signed_in("owner"), joined("ann"))
+    (owner, ann) = (signed_in("owner"), invited("ann"))
     box = stock_shop(owner)
     (oak, ash) = (
       owner.send(Server.plywood.add(four_by_eight("Oak", 120))),
@@ -92,7 +91,7 @@ test "a plywood stays while anyone's job has a loose panel of it" with scenarios
 test "a plywood that's removed as a loose panel takes it is either gone or in use, and not both"
     with scenarios {
   play(() => {
-    (owner, ann) = (signed_in("owner"), joined("ann"))
+    (owner, ann) = (signed_in("owner"), invited("ann"))
     id = add_kitchen(ann, stock_shop(owner))
     oak = owner.send(Server.plywood.add(four_by_eight("Oak", 120)))
     adding = Server.cabinets.add_loose(id, loose("Top", 30, 20, oak))

@@ -2,9 +2,8 @@
 import calls { Edit }
 import test_tabs { BrowserTab, css }
 import server/scenarios { becomes_true, wait }
-import ./account { joined }
 import ./main { play }
-import ./helpers/accounts { signed_in }
+import ./helpers/accounts { invited, signed_in }
 import ./helpers/estimator { add_kitchen, add_laundry, answering, issue_now, set_quantity }
 import ./helpers/older_quote { issue_unsearched }
 import ./helpers/owner { edit_template, set_price, stock_shop }
@@ -26,7 +25,7 @@ const kitchen_figures: List<Text> = [
 
 test "a quote shows what was estimated, and still does after the owner's changes" {
   play(() => {
-    (owner, ann) = (signed_in("owner"), joined("ann"))
+    (owner, ann) = (signed_in("owner"), invited("ann"))
     box = stock_shop(owner)
     tab = ann.open_tab("/jobs/{add_kitchen(ann, box)}")
     estimated = drawings(tab)
@@ -76,7 +75,7 @@ test "a quote from before the search keeps its four sheets, and each has its key
 
 test "a price that changes while the estimator is being asked isn't issued" {
   play(() => {
-    (owner, ann) = (signed_in("owner"), joined("ann"))
+    (owner, ann) = (signed_in("owner"), invited("ann"))
     tab = ann.open_tab("/jobs/{add_kitchen(ann, stock_shop(owner))}")
     tab.click("Issue quote")
     set_price(owner, "Birch", 100)
@@ -106,7 +105,7 @@ test "a quote is issued once, whatever the network does" {
 
 test "the job's estimator records the answer, and another can't" {
   play(() => {
-    (ann, bo) = (joined("ann"), joined("bo"))
+    (ann, bo) = (invited("ann"), invited("bo"))
     id = add_kitchen(ann, stock_shop(signed_in("owner")))
     address = "/quotes/{issue_now(ann, id)}"
     other = bo.open_tab(address)
@@ -128,7 +127,7 @@ test "the job's estimator records the answer, and another can't" {
 
 test "a Reopen that arrives late doesn't undo a newer acceptance" {
   play(() => {
-    (owner, ann) = (signed_in("owner"), joined("ann"))
+    (owner, ann) = (signed_in("owner"), invited("ann"))
     number = issue_now(ann, add_kitchen(ann, stock_shop(owner)))
     office = owner.open_tab("/quotes/{number}")
     office.click("Mark accepted")
@@ -144,7 +143,7 @@ test "a Reopen that arrives late doesn't undo a newer acceptance" {
 
 test "a job's notes stay off its quote, and its new title needs a new one" {
   play(() => {
-    (ann, bo) = (joined("ann"), joined("bo"))
+    (ann, bo) = (invited("ann"), invited("bo"))
     id = add_kitchen(ann, stock_shop(signed_in("owner")))
     _ = issue_now(ann, id)
     tab = ann.open_tab("/jobs/{id}")

@@ -4,14 +4,14 @@ import server/scenarios { TestClient, anonymous, kill, start }
 import ../share/catalog { Saw, Shop }
 import ../share/inches { inch }
 import ../share/job { Cabinet, JobDetails }
-import ./account { joined }
+import ./account
 import ./cabinets
 import ./jobs
 import ./main { play }
 import ./plywood
 import ./quotes { Status }
 import ./shop
-import ./helpers/accounts { signed_in }
+import ./helpers/accounts { invited, signed_in }
 import ./helpers/estimator {
   add_kitchen, answering, cabinet_in, edit_details, issue_now, issuing, remove_line, set_quantity,
   shown,
@@ -34,7 +34,7 @@ fn widen_blade(owner: TestClient) {
 
 test "a quote keeps its layout and price through every change, and a restart" {
   play(() => {
-    (owner, ann) = (signed_in("owner"), joined("ann"))
+    (owner, ann) = (signed_in("owner"), invited("ann"))
     box = stock_shop(owner)
     id = add_kitchen(ann, box)
     :priced(estimated) = shown(ann, id).estimate else never
@@ -60,7 +60,7 @@ test "a quote keeps its layout and price through every change, and a restart" {
 
 test "nothing is issued from a screen that's behind, even if the total is the same" {
   play(() => {
-    (owner, ann) = (signed_in("owner"), joined("ann"))
+    (owner, ann) = (signed_in("owner"), invited("ann"))
     box = stock_shop(owner)
     id = add_kitchen(ann, box)
     stale = issuing(ann, id)
@@ -136,7 +136,7 @@ test "a caller can't name their own price, or quote a job that's empty or can't 
 test "when people issue at once, each job gets one quote and each quote its own number" {
   play(() => {
     simulate(only: [], () => {
-      (owner, ann, bo) = (signed_in("owner"), joined("ann"), joined("bo"))
+      (owner, ann, bo) = (signed_in("owner"), invited("ann"), invited("bo"))
       box = stock_shop(owner)
       (anns, bos) = (add_kitchen(ann, box, "Ruiz"), add_kitchen(bo, box, "Okafor"))
       racers = [(copy owner, copy anns), (ann, anns), (copy owner, copy bos), (bo, bos)]
@@ -153,7 +153,7 @@ test "when people issue at once, each job gets one quote and each quote its own 
 
 test "a quote that's accepted as another is issued either stands or is replaced, and not both" {
   play(() => {
-    (owner, ann) = (signed_in("owner"), joined("ann"))
+    (owner, ann) = (signed_in("owner"), invited("ann"))
     id = add_kitchen(ann, stock_shop(owner))
     accepting = answering(ann, issue_now(ann, id), :accepted)
     set_quantity(ann, id, 1)
@@ -167,7 +167,7 @@ test "a quote that's accepted as another is issued either stands or is replaced,
 
 test "a quote that's issued as the price changes has the price that was shown, or isn't issued" {
   play(() => {
-    (owner, ann) = (signed_in("owner"), joined("ann"))
+    (owner, ann) = (signed_in("owner"), invited("ann"))
     id = add_kitchen(ann, stock_shop(owner))
     change = Edit.of(four_by_eight("Birch", 80), four_by_eight("Birch", 100))
     raising = Server.plywood.update(plywood_named(owner, "Birch"), change)
@@ -180,7 +180,7 @@ test "a quote that's issued as the price changes has the price that was shown, o
 
 test "a job that's deleted as it's quoted is either gone or quoted, and not both" {
   play(() => {
-    (owner, ann) = (signed_in("owner"), joined("ann"))
+    (owner, ann) = (signed_in("owner"), invited("ann"))
     id = add_kitchen(ann, stock_shop(owner))
     deleting = Server.jobs.delete(Seen.of(shown(owner, id).summary))
     match race(owner, deleting, ann, issuing(ann, id)) {
@@ -228,7 +228,7 @@ test "an answer is refused if any other has been recorded since its screen was d
   late_answer: Answer?,
 ) {
   play(() => {
-    (owner, ann) = (signed_in("owner"), joined("ann"))
+    (owner, ann) = (signed_in("owner"), invited("ann"))
     number = issue_now(ann, add_kitchen(ann, stock_shop(owner)))
     var held_up = List<ExportCall<()>>(), recorded: Answer? = none
     for answer in answers {
@@ -245,7 +245,7 @@ test "an answer is refused if any other has been recorded since its screen was d
 
 test "another estimator reads a quote but can't issue or answer one, and a visitor can't read it" {
   play(() => {
-    (ann, bo) = (joined("ann"), joined("bo"))
+    (ann, bo) = (invited("ann"), invited("bo"))
     id = add_kitchen(ann, stock_shop(signed_in("owner")))
     expect bo.send(issuing(ann, id)) fails e and e.kind is :not_found
     number = issue_now(ann, id)

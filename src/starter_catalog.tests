@@ -4,14 +4,13 @@ import server/scenarios
 import ../share/catalog { Saw }
 import ../share/inches { Span }
 import ../share/job { Cabinet, Quantity }
-import ./account { joined }
 import ./audit { can_be_built }
 import ./estimating { Catalog }
 import ./main { play }
 import ./plain_packer { fewest_by_chance, fewest_of_first_release }
 import ./sawing { describe }
 import ./templates
-import ./helpers/accounts { signed_in }
+import ./helpers/accounts { invited, signed_in }
 import ./helpers/estimator { add_starter_job }
 import ./helpers/owner { plywood_named }
 import ./helpers/samples { four_by_eight, plan_of, sized }
@@ -122,7 +121,7 @@ test "a drawer base's fronts share its height, rounded down, and its drawers don
 test "everyone can read the rows of the door base and the drawer base" with scenarios, test_tabs {
   play(() => {
     signed_in("owner").send(Server.starter_catalog.load())
-    tab = joined("ann").open_tab("/templates")
+    tab = invited("ann").open_tab("/templates")
     expect tab.texts(css(".template hgroup p"))[5..]
       == ["9 panels, usually 30 W × 30 H × 24 D", "24 panels, usually 18 W × 30 H × 24 D"]
     carcass: List<Text> = [
@@ -187,7 +186,7 @@ test "a cabinet that gets no panel is saved and says so, and its job has no pric
 
 test "an owner loads the starter set into an empty shop, and only once" with scenarios, test_tabs {
   play(() => {
-    (owner, ann) = (signed_in("owner"), joined("ann"))
+    (owner, ann) = (signed_in("owner"), invited("ann"))
     expect not ann.open_tab("/templates").is_visible("Load a starter set")
     expect ann.send(Server.starter_catalog.load()) fails e and e.kind is :forbidden
 

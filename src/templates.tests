@@ -4,11 +4,10 @@ import server/scenarios { TestClient, becomes_true, wait }
 import ../share/inches { Inches, inch }
 import ../share/plan { Part }
 import ../share/template { CabinetSize, Dimension, PanelRule, SizeRange }
-import ./account { joined }
 import ./main { play }
 import ./plywood
 import ./starter_catalog
-import ./helpers/accounts { signed_in }
+import ./helpers/accounts { invited, signed_in }
 import ./helpers/estimator { add_kitchen, add_starter_job, shown }
 import ./helpers/owner { edit_template, plywood_named, removing, stock_shop }
 import ./helpers/page { price_today }
@@ -45,7 +44,7 @@ test "a plywood stays while a template uses it, even one that's retired" with sc
 
 test "an estimator can't write, edit or retire a template" with scenarios {
   play(() => {
-    (id, ann) = (stock_shop(signed_in("owner")), joined("ann"))
+    (id, ann) = (stock_shop(signed_in("owner")), invited("ann"))
     saved = ann.send(Server.templates.one(id)).template
     expect ann.send(Server.templates.add(Template { ..saved, name: "Mine" })) fails e
       and e.kind is :forbidden
@@ -131,7 +130,7 @@ test "an owner gives a row a fixed side and a share, and everyone can read them"
 
     tab.click("Save template")
     expect tab.is_visible("1 panel, usually 19 5/8 W × 30 H × 12 D")
-    expect shown_rules(joined("ann").open_tab("/templates"))
+    expect shown_rules(invited("ann").open_tab("/templates"))
       == ["Birch, along the grain", "fixed 4 1/2 × (one of 2 shares of width − 1/32, gap 1)"]
   })
 }
@@ -196,7 +195,7 @@ test "an owner limits a row to some sizes, and sees whether the usual size has i
 
     tab.click("Save template")
     expect tab.is_visible("0 panels, usually 19 5/8 W × 30 H × 12 D")
-    expect shown_rules(joined("ann").open_tab("/templates"))
+    expect shown_rules(invited("ann").open_tab("/templates"))
       == ["Birch, along the grain", "Only for a depth over 12 and up to 18", "height × depth"]
 
     tab.click("Edit Slats")
@@ -257,7 +256,7 @@ test "a copy is edited without touching the original, and can't lose every panel
 test "an estimator reads the templates without any buttons" with scenarios, test_tabs {
   play(() => {
     _ = stock_shop(signed_in("owner"))
-    tab = joined("ann").open_tab("/templates")
+    tab = invited("ann").open_tab("/templates")
     expect shown_rules(tab).size == 6 and tab.count(css("main button, main a")) == 0
   })
 }

@@ -30,8 +30,11 @@ pub fn invite(sender: TestClient, name: Str, role: Role = :owner) -> Text {
   mailed_code(name, since)
 }
 
-// Returns someone whom the owner has invited, and their account's id.
-pub fn invited(name: Str, role: Role = :estimator) -> (TestClient, Text) {
+// Returns someone whom the owner has invited, and who has accepted and signed in.
+pub fn invited(name: Str) -> TestClient { invited_with_id(name).0 }
+
+// The same, with their account's id.
+pub fn invited_with_id(name: Str, role: Role = :estimator) -> (TestClient, Text) {
   owner = signed_in("owner")
   anonymous().send(Server.reset.set_password(invite(owner, name, role), "a-password"))
   (signed_in(name), id_of(owner, name))
@@ -42,11 +45,10 @@ pub fn id_of(staff: TestClient, name: Str) -> Text {
   copy (everyone.first_where(it => it.email == "{name}@example.com") else panic("not listed")).id
 }
 
-// Returns the code in the newest mail to them, which starts with that or with a link that ends in
-// it.
+// Returns the code that ends the link in the newest mail to them.
 pub fn mailed_code(name: Str, since: Checkpoint) -> Text {
   to_them: Text = "MAIL {name.lower_ascii()}@example.com"
   expect becomes_true(20s, () => not since.outgoing_calls(to_them).is_empty())
   line = copy last_as_reply(since.outgoing_calls(to_them)).body.lines()[0]
-  Text(line.cut('#').1 else line)
+  Text(line.cut('#').1 else panic("the mail has no link"))
 }
