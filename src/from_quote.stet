@@ -9,6 +9,7 @@ import ../share/job { Cabinet, Entry, JobDetails, Line, LoosePanel }
 import ../share/plan { Item }
 import ../share/sheet { Panel }
 import ./access
+import ./catalog_names { find_plywood, find_template }
 import ./quotes
 import ./state { Quote, SavedJob, State }
 
@@ -124,34 +125,15 @@ fn entry_for(db: State, position: Size, item: Item) -> Entry {
   Item { name, quantity, label, .. } = item
   match item.kind() {
     :cabinet(size) => {
-      template_id = template_named(db, name) else fail no_match(position, "template", name)
+      template_id = find_template(db, name) else fail no_match(position, "template", name)
       :cabinet(Cabinet { template_id, size, quantity, label })
     }
     :loose(Panel { plywood, length, width, grain_matters, .. }) => {
       plywood_id =
-        plywood_named(db, plywood.name) else fail no_match(position, "plywood", plywood.name)
+        find_plywood(db, plywood.name) else fail no_match(position, "plywood", plywood.name)
       :loose(LoosePanel { name, plywood_id, length, width, quantity, grain_matters })
     }
   }
-}
-
-// This and the next return an id. A retired template counts too.
-fn template_named(db: State, name: Str) -> Text? {
-  wanted = unicode.name_key(name)
-  for row in db.templates.all() {
-    if unicode.name_key(row.value().template.name) == wanted { return row.key() }
-  }
-
-  none
-}
-
-fn plywood_named(db: State, name: Str) -> Text? {
-  wanted = unicode.name_key(name)
-  for row in db.plywoods.all() {
-    if unicode.name_key(row.value().plywood.name) == wanted { return row.key() }
-  }
-
-  none
 }
 
 fn no_match(position: Size, noun: Str, name: Str) -> calls.CallError {

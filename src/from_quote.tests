@@ -16,7 +16,9 @@ import ./helpers/estimator {
   set_quantity, shown,
 }
 import ./helpers/older_quote { issue_unsearched }
-import ./helpers/owner { edit_plywood, edit_template, removing, set_price, stock_shop }
+import ./helpers/owner {
+  edit_plywood, edit_template, plywood_named, removing, set_price, stock_shop, template_named,
+}
 import ./helpers/racing { race }
 import ./helpers/samples { boxes, four_by_eight, loose, sized }
 
@@ -28,8 +30,8 @@ data Kitchen { id: Text, door_base: Text, walnut: Text }
 // Quote 1001 is for $298. Then the end panel is widened from 24 to 36, and 1002 is for $466.
 fn quote_kitchen_twice(owner: TestClient, estimator: TestClient) -> Kitchen {
   owner.send(Server.starter_catalog.load())
-  door_base = copy owner.send(Server.templates.list())[5].id
-  walnut = copy owner.send(Server.plywood.list())[2].id
+  door_base = template_named(owner, "Door base")
+  walnut = plywood_named(owner, "3/4 walnut")
   details = JobDetails { customer: "Ruiz", title: "Kitchen", notes: "Ceiling 96 1/2" }
   id = estimator.send(Server.jobs.add(details))
   cabinet = Cabinet { ..boxes(1, sized(30, 30, 24), door_base), label: "By the window" }
@@ -165,11 +167,11 @@ test "the refusal is for the first line with no match, and a name may pass to so
     edit_template(owner, door_base, design => { design.name = "Old base" })
     edit_plywood(owner, "3/4 walnut", plywood => { plywood.name = "Old walnut" })
     expect refusal(owner, 1001).contains("Line 1 needs a plywood named “3/4 walnut”")
-    maple = copy owner.send(Server.plywood.list())[0].id
+    maple = plywood_named(owner, "3/4 maple")
     edit_plywood(owner, "3/4 maple", plywood => { plywood.name = " 3/4 WALNUT " })
     expect refusal(owner, 1001).contains("Line 2 needs a template named “Door base”")
 
-    sink_base = copy owner.send(Server.templates.list())[1].id
+    sink_base = template_named(owner, "Sink base")
     edit_template(owner, sink_base, design => { design.name = "Door base" })
     expect entries(started(owner, 1001)) is [:loose(filler), :cabinet(cabinet), _]
       and filler.plywood_id == maple

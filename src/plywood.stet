@@ -1,9 +1,9 @@
 // The kinds of plywood that the shop buys. Everyone can read them, and an owner sets them.
 import calls { Edit, Seen }
-import unicode
 import server/backend { Staff, Tx, User }
 import ../share/catalog { Plywood }
 import ./access
+import ./catalog_names { find_plywood }
 import ./state { SavedJob, SavedPlywood, State }
 
 pub data ListedPlywood { key id: Text, plywood: Plywood, priced_at: Moment }
@@ -70,9 +70,7 @@ fn job_using(db: State, owner: User, plywood_id: Str) -> SavedJob? {
 
 // A template's panels choose their plywood by its name.
 fn check_name_is_free(db: State, id: Str, name: Str) {
-  for row in db.plywoods.all() {
-    if row.key() != id and unicode.name_key(row.value().plywood.name) == unicode.name_key(name) {
-      fail calls.invalid("Another plywood already has that name.", field: "name")
-    }
+  if find_plywood(db, name, other_than: id) is not none {
+    fail calls.invalid("Another plywood already has that name.", field: "name")
   }
 }

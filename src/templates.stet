@@ -1,8 +1,8 @@
 // The shop's templates. Everyone can read them, and an owner writes them.
 import calls { Edit }
-import unicode
 import server/backend { Staff, Tx, User }
 import ../share/template { Template }
+import ./catalog_names { find_template }
 import ./state { SavedTemplate, State }
 
 pub data ListedTemplate { key id: Text, template: Template, is_retired: Bool }
@@ -47,11 +47,8 @@ export mutation set_retired(_owner: Staff, edit db: State, id: Text, is_retired:
 }
 
 fn check_template(db: State, id: Str, template: Template) {
-  name_key = unicode.name_key(template.name)
-  for row in db.templates.all() {
-    if row.key() != id and unicode.name_key(row.value().template.name) == name_key {
-      fail calls.invalid("Another template already has that name.", field: "name")
-    }
+  if find_template(db, template.name, other_than: id) is not none {
+    fail calls.invalid("Another template already has that name.", field: "name")
   }
 
   // The editor tells the rows apart by their ids.
