@@ -7,7 +7,7 @@ import ./job { Label, Quantity }
 import ./sheet { Panel, Sheet, area }
 import ./template { CabinetSize }
 
-// A row of the cut list. `count` is for all of its item's cabinets together.
+// A row of the list of panels. `count` is for all of its item's cabinets together.
 pub data Part { panel: Panel, count: Size }
 
 // A line of the job. A cabinet has its template's name, and a part for each row that applied. A

@@ -94,17 +94,17 @@ hgroup, figcaption, dialog :is(h2, p), .lines, .list, .stats { overflow-wrap: an
 }
 
 /* The list of panels, where a data table would end a long value in "…". */
-.cut-list table { table-layout: auto; width: 100%; min-width: 0 }
-.cut-list td { max-width: none; white-space: normal }
-.cut-list .name { overflow-wrap: anywhere }
-.cut-list .length { white-space: nowrap }
-@media screen { .cut-list { max-height: 80vh } }
+.panel-list table { table-layout: auto; width: 100%; min-width: 0 }
+.panel-list td { max-width: none; white-space: normal }
+.panel-list .name { overflow-wrap: anywhere }
+.panel-list .length { white-space: nowrap }
+@media screen { .panel-list { max-height: 80vh } }
 
 @media print {
   /* Paper has little room, but any closer and a width of 3 in 3/4 maple would read as 3 3/4. */
-  .cut-list .numeric + :not(.numeric) { padding-inline-start: 1.75rem }
-  .cut-list tr { break-inside: avoid }
-  .cut-list .sheet-numbers { min-width: 5rem }
+  .panel-list .numeric + :not(.numeric) { padding-inline-start: 1.75rem }
+  .panel-list tr { break-inside: avoid }
+  .panel-list .sheet-numbers { min-width: 5rem }
 }
 
 /* Signing in */

@@ -11,7 +11,7 @@ import ./sheet_rules {
 }
 import ./state { SavedJob, State }
 
-// Whether the cut list is that of the job's lines, by the saved templates, plywood and saw.
+// Whether the list of panels is that of the job's lines, by the saved templates, plywood and saw.
 pub fn is_for_job(plan: Plan, job: SavedJob, db: State) -> Bool {
   plan.saw == db.shop.saw
     and not plan.items.is_empty()
@@ -74,7 +74,7 @@ pub fn can_be_built(plan: Plan) -> Bool {
   })
 }
 
-// Crosses each panel that's drawn off the cut list, which has to leave nothing over.
+// Crosses each panel that's drawn off the list of panels, which has to leave nothing over.
 fn has_each_panel_once(plan: Plan) -> Bool {
   claim if is_marked(plan.items) {
     result == every panel: Panel {

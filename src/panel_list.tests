@@ -16,7 +16,7 @@ import ./helpers/samples { four_by_eight, loose, sized }
 
 with scenarios, test_tabs
 
-test "the cut list has each panel's count, size and sheets" {
+test "the list of panels has each panel's count, size and sheets" {
   play(() => {
     tab = open_kitchen()
     expect tab.is_visible("Sheets (4)")
@@ -39,7 +39,7 @@ fn open_list(owner: TestClient, id: Str) -> BrowserTab {
 }
 
 fn cuts_anything_off(tab: BrowserTab) -> Bool {
-  tab.overflows_horizontally(css("html, .cut-list, .cut-list :is(th, th span, td)"))
+  tab.overflows_horizontally(css("html, .panel-list, .panel-list :is(th, th span, td)"))
 }
 
 test "two end panels and their plywoods can be told apart in the list" {
@@ -60,7 +60,7 @@ test "two end panels and their plywoods can be told apart in the list" {
     for width in [1_280, 375, 768, 1_024, 1_920] {
       tab.resize(width, 900)
       expect not cuts_anything_off(tab)
-      if width >= 1_280 { expect tab.bounding_boxes(css(".cut-list th")).size == 9 }
+      if width >= 1_280 { expect tab.bounding_boxes(css(".panel-list th")).size == 9 }
     }
 
     tab.resize(720, 960)
@@ -93,7 +93,7 @@ test "the longest values are whole at every width and on paper, with each length
       tab.set_printing(is_printing)
       narrowest = if is_printing { 660 } else { 320 }
       expect widths_where(tab, narrowest, () => cuts_anything_off(tab)) == []
-      lengths = css(".cut-list .length")
+      lengths = css(".panel-list .length")
       expect tab.texts(lengths).last() == "239 31/32"
       expect widths_where(
         tab,

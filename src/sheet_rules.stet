@@ -95,7 +95,7 @@ pub spec fn is_marked(items: [Item]) -> Bool {
   }
 }
 
-// The sheets have just the cut list's panels, none is blank, and each can be sawn as it's drawn.
+// The sheets have just the listed panels, none is blank, and each can be sawn as it's drawn.
 pub spec fn is_right_layout(plan: Plan) -> Bool {
   (every panel: Panel {
     times_drawn(plan.sheets, panel) == times_wanted(plan.items, panel)

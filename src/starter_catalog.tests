@@ -64,8 +64,8 @@ fn door_base(width: Span, quantity: Quantity = 1) -> Cabinet {
 // The charges follow the order of the rows, and these templates have their backs last.
 const walnut_second = "1 of 3/4 maple, 1 of 3/4 walnut, 1 of 1/4 maple: 298.00"
 
-// Its cut list, with each row's letter.
-fn cut_list(cabinet: Cabinet) -> List<Text> {
+// Its list of panels, with each row's letter.
+fn panel_list(cabinet: Cabinet) -> List<Text> {
   plan = plan_of([cabinet], starter_set()) catch problem { return [problem.reason] }
   expect can_be_built(plan)
   plan.items[0].parts.map(part => {
@@ -75,7 +75,7 @@ fn cut_list(cabinet: Cabinet) -> List<Text> {
 }
 
 test "a door base that's 30 wide has stretchers and a pair of doors, and no row D" {
-  expect cut_list(door_base(inch * 30)) == [
+  expect panel_list(door_base(inch * 30)) == [
     "A 2 Side 30 x 23 1/4",
     "B 1 Bottom 28 1/2 x 23 1/4",
     "C 2 Stretcher 28 1/2 x 4",
@@ -93,7 +93,7 @@ test "a door base has one door up to a width of 24, and a pair over it" {
     (inch * 60, "E 2 Paired door 29 7/8 x 29 7/8"),
   )
 
-  rows = cut_list(door_base(width))
+  rows = panel_list(door_base(width))
   expect rows.size == 6 and rows[3] == doors
 }
 
@@ -103,7 +103,7 @@ test "a door base gets a price though its single door would fit no sheet" {
 
 test "a drawer base's fronts share its height, rounded down, and its drawers don't change" {
   usual = Cabinet { template_id: "Drawer base", size: size(18, 30, 24) }
-  expect cut_list(usual) == [
+  expect panel_list(usual) == [
     "A 2 Side 30 x 23 1/4",
     "B 1 Bottom 16 1/2 x 23 1/4",
     "C 2 Stretcher 16 1/2 x 4",
@@ -114,7 +114,7 @@ test "a drawer base's fronts share its height, rounded down, and its drawers don
     "H 1 Back 29 x 17",
   ]
   expect price_of([usual]) == walnut_second
-  expect cut_list(Cabinet { ..usual, size: size(18, 31, 24) })[3..5]
+  expect panel_list(Cabinet { ..usual, size: size(18, 31, 24) })[3..5]
     == ["D 3 Front 10 3/16 x 17 7/8", "E 6 Drawer side 21 x 6"]
 }
 

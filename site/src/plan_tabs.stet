@@ -1,4 +1,4 @@
-// A plan's sheets and its cut list, which a job and a quote both show.
+// A plan's sheets and its list of panels, which a job and a quote both show.
 import fields
 import extra/data_table { DataTable }
 import widgets/tabs
@@ -7,7 +7,7 @@ import ../../share/plan { Plan }
 import ./sheet_gallery { SheetGallery }
 import ./wording { mark }
 
-type Tab = sheets | cut_list
+type Tab = sheets | panel_list
 
 pub view PlanTabs(plan: Plan) {
   var selected = Tab.sheets
@@ -23,14 +23,14 @@ pub view PlanTabs(plan: Plan) {
     view label(tab) {
       match tab {
         :sheets => "Sheets ({plan.sheets.size})"
-        :cut_list => "Panels ({plan.panel_count()})"
+        :panel_list => "Panels ({plan.panel_count()})"
       }
     }
   </tabs.Tabs>
   <tabs.Panel id="plan" class="stack">
     match @selected {
       :sheets => <SheetGallery plan={plan}/>
-      :cut_list => <CutList plan={plan}/>
+      :panel_list => <PanelList plan={plan}/>
     }
   </tabs.Panel>
 }
@@ -81,7 +81,7 @@ fn rows_of(plan: Plan) -> List<Row> {
   rows
 }
 
-view CutList(plan: Plan) {
+view PanelList(plan: Plan) {
   // These widths keep the columns still as a long list scrolls, and give way to what has to fit.
   live columns = [
     data_table.column("mark", "Mark", width: 56),
@@ -96,7 +96,7 @@ view CutList(plan: Plan) {
   ]
   live table = data_table.table(rows_of(plan), row => row.mark, @columns, is_paged: false)
 
-  <DataTable table={@table} label="Panels" class="cut-list in-pane">
+  <DataTable table={@table} label="Panels" class="panel-list in-pane">
     view cell(row, field) {
       match field {
         "length" => <span class="length">"{Inches(row.length)}"</span>
