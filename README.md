@@ -1,89 +1,70 @@
 # Cabinet Quotes
 
-A cabinet shop's quoting tool. The owner sets the plywood and writes templates, and estimators list a job's cabinets and its loose panels, such as fillers. The app lays every panel out on sheets, draws each sheet with its cuts in order, and prices the job by the sheets that it really takes. An issued quote keeps that layout and price for good.
+A cabinet shop loses money when it estimates plywood by area, since panels never fill a sheet. This web app lays every panel of a job out on sheets, draws each sheet with its cuts in order, and prices the job by the sheets that it really takes. A quote is in US dollars and for plywood alone, with no line for labor, hardware, markup or tax.
+
+An *owner* lists the shop's kinds of plywood, and writes *templates*, which say what panels a cabinet has at any size and which plywood each is cut from. An *estimator* lists a job's cabinets and its *loose panels*, such as fillers, and issues a quote. The quote keeps its layout and its price for good.
+
+## Running it
+You need Stet, and Node 22.15 or later. Run this in the project's folder:
 
     ADMIN_EMAIL=you@example.com ADMIN_PASSWORD=a-long-password stet run --watch
 
-Open http://127.0.0.1:8081 and sign in with those. Load the starter set of plywood and templates, or add your own, and invite estimators under People. `stet run` prints the mail that it would send. It and the tests need Node 22.15 or later, and the scripts need Python 3. [NOTES.md](NOTES.md) has the rules and the open questions.
+Then open http://127.0.0.1:8081, and sign in with that address and password. You're the shop's first owner.
 
-## Typing a length
-Lengths are in inches, to 1/32. Type whole inches (`24`), a decimal (`24.5`), a fraction (`1/2`), or whole inches and a fraction (`24 1/2` or `24-1/2`), with or without an inch mark (`"`) after it. One dash may join the whole inches to the fraction, with no space on either side. Any other is refused, as in `24 - 1/2`, since the app does no subtraction.
+## From an empty shop to a quote
+1. Press **Load a starter set**. The shop now has three plywoods and seven templates, which you can change under Plywood and Templates.
+2. Press **New job**. Enter Ruiz as the customer and Laundry as the job, and press **Start job**.
+3. Choose the template Wall cabinet. Enter a width of 15, a height of 36 and a quantity of 3, leave the depth at 12, and press **Add cabinet**. The job costs $298, for one sheet each of 3/4 maple ($92), 1/4 maple ($38) and 3/4 walnut ($168).
+4. Press **Add a loose panel…**. Name it Filler, choose 3/4 walnut, enter a length of 36 and a width of `2 1/2`, and press **Add loose panel**. The job still costs $298, since the filler fits on the doors' sheet. Below the price, **Sheets (3)** has the drawings, and **Panels (25)** has the list of panels.
+5. Press **Issue quote**, and then **Issue**. That opens quote 1001, which you can print for the customer, and later mark accepted or declined.
+6. Under Plywood, change the price of 3/4 walnut to $180, and then open quote 1001 again. It's still for $298, and it tells you that the job costs $310 today.
 
-## Gaps between a template's sizes
-A row can be limited to a range of widths, heights or depths. A *gap* is a whole stretch of one dimension's sizes that's in none of its ranges, with one range below it and one above. Saving a template that has any asks first, and names each one.
+To add an estimator, invite them under People. `stet run` prints the mail with their link, and doesn't send it.
+
+## Using it
+[NOTES.md](NOTES.md) has the rest of the rules.
+
+### Typing a length
+Lengths are in inches, to 1/32. Type whole inches (`24`), a decimal (`24.5`), a fraction (`1/2`), or whole inches and a fraction (`24 1/2` or `24-1/2`), with or without an inch mark (`"`) after it. One dash may join the whole inches to the fraction, with no space on either side. Any other is refused, as in `24 - 1/2`, since the app does no subtraction. A length that falls between two 32nds is refused too, and never rounded, and so is `231/4`, which has probably lost a space.
+
+### Gaps between a template's sizes
+A template's row of panels can be limited to a range of widths, heights or depths. A *gap* is a whole stretch of one dimension's sizes that's in none of its ranges, with one range below it and one above. Saving a template that has any, even one that it already had, asks first and names each one. Confirming saves it as it is, and canceling saves nothing and keeps what's typed.
 
 **The check doesn't know which rows stand in for each other.** If Door is for widths up to 21 and Paired door for those over 24, it asks. But it doesn't if a shelf for widths over 18 happens to cover the stretch between them, or if there's no Paired door at all, though some cabinets then have no door. It may also ask about two rows that have nothing to do with each other.
 
-## When a job changes after its quote
-A job's latest quote tells its estimator and the owners whenever a quote issued today would differ from it, and gives today's price or says that there's none. Nobody else sees that, and it isn't printed. The quote can still be accepted, at its own price. In Jobs, a count of cabinets that isn't the latest quote's reads as "5 (1 quoted)".
+### When a job changes after its quote
+A job's latest quote, whatever its status, tells the job's estimator and the owners if a quote issued today would differ in its lines, layout, price, customer, title or letterhead. The notice gives today's price, or says that there's none. It isn't printed, and the quote can still be answered, at its own price. In Jobs, a count of cabinets that isn't the latest quote's reads as "5 (1 quoted)".
 
-## Starting a job from a quote
-"Start a job from this", on any quote's page, opens a new job of your own with that quote's lines, at today's prices. The present notes of the quote's job come along if you're its estimator or an owner.
+### Starting a job from a quote
+Anyone in the shop can press **Start a job from this** on any quote. That opens a new job of their own, with no quotes, at today's prices. It has the quote's customer and lines, and its title with "(copy)".
 
-**Templates and plywoods are matched by name alone,** ignoring case and spaces at the ends, and a retired template counts. If one has been renamed or removed since the quote, no job is made until an owner gives one that name again. If the name has passed to a different template or plywood, the line takes that one.
+**Templates and plywoods are matched by name alone,** ignoring case and spaces at the ends, and a retired template counts. If one has been renamed or removed since the quote, no job is made until an owner gives one that name again, and the refusal gives the first such line's number and the missing name. If the name has passed to a different template or plywood, the line takes that one.
 
 ## What's proved and what's tested
+The app doesn't promise the fewest sheets possible. For each plywood, it takes the best of nine largest-first layouts, and then does a fixed amount of searching for one with fewer sheets.
 
-**The proofs start from the jobs, templates, plywood and saw as they're saved.** That those are saved just as someone typed them is only tested.
+**These are proved,** for every input:
+- **Panels.** An estimate has just the job's loose panels and the panels that its templates call for, in the right sizes and numbers, by the catalog that's saved now. A job gets a price unless it's empty, or has a cabinet with no panels, a panel that can't be cut, or over 2,000 panels.
+- **Layouts.** Every panel is placed exactly once, on its own plywood, inside the trim and with room for the blade. None is turned if its grain matters. The cuts go straight across, and each sheet lists its panels largest first. No sheet is blank, or is begun for a panel that an earlier offcut could take. No layout depends on the clock or on chance.
+- **Prices.** The total is the price of the sheets drawn, and the subtotals add up to it. A sheet's key counts just the panels that are drawn on it.
+- **Quotes.** A new quote is of its job and the catalog as they stand, and has the total that the estimator's page sent back. An issued quote is never changed or deleted, and is read back as it was saved. Only a job's latest quote is answered, no answer undoes one that its sender hadn't seen, and an accepted quote is never replaced.
+- **Who may do what.** Only an owner changes the plywood, the templates, the saw or the letterhead. Only a job's estimator or an owner opens it, changes it, quotes it or records an answer, and its quote's notice goes to nobody else. No template is deleted, and no plywood is removed while it's in use.
+- **Starting from a quote.** The new job has just the quote's lines, in their order, and nothing else in the shop's data changes. It gets the old job's notes only if the caller may open that job.
+- **Gaps.** Every gap in a template is found, and each that's found is whole.
 
-**Proved for every estimate** (`plan_for` in src/estimating.stet, and `of_job` in src/estimates.stet):
-- A job gets no price if it's empty, or has a cabinet with no panels, a panel that can't be cut, or over 2,000 panels. Any other job gets one. A template's row that doesn't apply is neither checked nor counted.
-- Working out a price always ends, and doesn't panic unless a template or a plywood is missing, or a sum passes 2^63.
-- The estimate is of the job that was asked for, by the templates, plywood and saw that are saved now.
-- A cabinet has the panels of just the rows that apply at its size, each under its own letter, in the numbers that the row and the quantity ask for. "Up to" includes its length, and "over" doesn't (`PanelRule.applies_to`, in share/template.stet).
-- Each of their sides is what its row says: a fixed length, a dimension less an allowance, or a share of that. The shares and their gaps never take more than the allowance leaves, and would if they were 1/32 longer (`SideRule.applied_to`).
-- A loose panel is row A of its own line, with that line's size, grain, plywood and quantity. The names of the panels and templates, and each cabinet's label, are the saved ones.
-- Every panel is placed exactly once, and nothing else is. Each is on its own plywood, inside the trim and a blade's width from every other. One whose grain matters isn't turned.
-- A sheet's cuts can be made in order, each straight across a piece that's on the bench, and they leave just its panels and offcuts.
-- The panels of each plywood go to the packer largest first, and each sheet lists its own in that order. No sheet is blank, or is begun for a panel that would fit in an offcut that's left on an earlier one.
-- The packer tries nine usual ways to lay out a plywood's panels, and searches for a better one. What it picks has no more sheets than any of the nine (`pack_best`, in src/packing.stet). That the estimate uses that pick is only tested.
-- No layout depends on the clock or on chance.
-- The total is the sum of those sheets' prices. There's one subtotal for each plywood, which counts its sheets, and they add up to that sum (`Plan.charges`, in share/plan.stet).
-- A sheet's key has one line for each different panel on it and no others, with how many are drawn and how many of those are turned (`Sheet.key_lines`, in share/sheet.stet).
+The proofs start from what's saved, and end at the server's reply. They take the store and the sign-in library on trust, and don't cover rows that another release saved. On the page, they cover only working out the subtotals, the keys and the gaps.
 
-**Proved for every template** (`gaps_in`, in share/size_gaps.stet): each size that's in a gap is in one that's found, and each that's found is a whole gap. That the editor asks about them, once each and in order, is only tested.
+**These are checked at each change, and not proved.** No two plywoods or templates have the same name, only an owner sets someone else's name, and an open invitation's recorded sender is an owner who isn't disabled.
 
-**Proved for every change to the shop's data,** including any kind that's added later (src/state.stet):
-- A new quote has its job's cabinets, loose panels, customer and title, and the templates, prices, saw and letterhead, as they stand when it's issued. It has the time, and the name of whoever issued it.
-- Its sheets hold each of those panels once, with room for the blade and true to its grain. Their cuts go straight across and give just those panels, and no sheet is blank. Its total, in the list and on the quote itself, is the price of those sheets.
-- An issued quote is never changed or deleted, nor is its job deleted. Quotes are numbered in order from 1001, and no layout is saved without its quote.
-- Only a job's latest quote can be accepted, declined or reopened. An accepted quote is never replaced.
-- No quote has the same fingerprint as the one that it replaces. A *fingerprint* is a hash of a quote's lines, layout, price, customer, title and letterhead.
-- Only an owner changes the plywood, the templates, the saw or the letterhead. No template is deleted, a template's plywood exists, and no change leaves a cabinet without its template, or a loose panel without its plywood.
-- An invitation is recorded only in the name of whoever is making the change.
-- Only a job's estimator or an owner changes it, issues its quotes or records an answer.
+**Everything else is only tested,** including:
+- All that the page shows and prints, the example above, how lengths are read, and that what's typed is what's saved.
+- Signing in, invitations and roles, and that no other call gives away a job or its notes.
+- That two different quotes have different *fingerprints*. A fingerprint is a hash of what a quote says. It's what stops a quote from being issued from a screen that's out of date, and what tells that a job has changed.
+- Which names count as the same, and that an allowed change goes through, apart from starting a job from a quote.
+- That a job takes no more sheets than it did in the first release, that the order of its lines doesn't change its price, and how long a price takes.
+- What happens in a race, a crash or a lost reply, and that an older release's shop still opens.
 
-**Proved of the calls that the page makes today:**
-- A job's screen gets the fingerprint of the estimate that it's sent. A quote is issued only with the total and the fingerprint that the page sends back (`issue`).
-- A customer's answer is saved as it was given, on that quote alone. It's refused if another has been recorded since the page read the quote (`set_answer`).
-- A quote is read back as it was saved. It shows as replaced just when its job has a later one, and otherwise with the answer that was recorded.
-- Asking whether a quote's job has changed gives nothing to someone who may not open the job, and nothing for a replaced quote (`since_quote`, in src/estimates.stet). Anyone else is told that the job has no price, if so. Otherwise they get the total of a right estimate for it today, unless that has the quote's fingerprint.
-- A job that's started from a quote is the caller's, and has the quote's customer and just its lines, in their order. Each has the quoted size, quantity and label, or name and grain, and a template or a plywood of the quoted name (`start_job`, in src/from_quote.stet).
-- Starting one adds that job and changes none of the shop's other data. It's refused just when there's no such quote or a line has no match. Its notes are those of the quote's job if the caller may read that, and are otherwise empty.
-- A saved job can be opened only in the name of its estimator or an owner (`read_job`, in src/access.stet). That no call passes a job on to anyone else is only tested.
-
-**Where the proofs stop.** They take the store and the sign-in library on trust, and end at the server's reply, so the page isn't covered, apart from working out the subtotals, the keys and the gaps. They're about changes, and not about rows that another release saved, or how those are upgraded. A new release tests three things of those as it starts: that a template's plywood and a quote's job exist, and that an accepted quote is its job's latest. Apart from starting a job from a quote, it's only tested that a change that's allowed goes through.
-
-**Checked at each change, and not proved:** that no two plywoods or templates have the same name, that only an owner sets someone else's name, and that the recorded sender of each open invitation is an owner who isn't disabled.
-
-**Only tested:**
-- Everything on the page, including the drawings, how a key is worded and printed, the cut list and that nothing in it is cut off, the count of sheets by area, the question before a cabinet or a loose panel is removed, and that a new cabinet keeps its typed dimensions.
-- That only an owner can invite someone, give a role or disable an account.
-- That the lists of jobs and quotes leave none out.
-- What a job's screen gets besides its estimate: its list of lines, why one can't be cut, and whether anything has changed since its last quote.
-- That a plywood's refusal names a job that has a loose panel of it, that a job has at most 200 lines, and the counts of a job's cabinets, a quote's cabinets and a template's panels.
-- That a shop from before there were loose panels keeps its templates, jobs and quotes. The gate checks one quoted job's fingerprint, and slow/older_shop.py opens what that release really saved.
-- That a job from a quote gets "(copy)" in its title and has no quotes, which names count as the same, and that a refusal names the first line with no match. So is that starting one doesn't panic, even on an older release's quote.
-- That two different quotes have different fingerprints, which is what stops one from being issued from a screen that's out of date, and what tells that a job has changed since its quote.
-- That the packer's nine usual ways are still the first release's, so that no job takes more sheets than it did then, and, for 100 kitchens, that the search does as well as 300 tries by chance. src/plain_packer.tests is the model for both.
-- How long a price takes, which slow/pricing_time.sh checks on an optimized build.
-- That the order of a job's lines doesn't change its price, and that the lists stay quick however often a job is quoted.
-- That a job's notes can't be told from its quote, that no other call tells another estimator how a quoted job has changed, that one estimator can't tell that another has a job, and that a visitor sees nothing.
-- That each invitation's sender is recorded, and that just the right invitations end with an owner. src/invitations.tests compares that with a plain model.
-- Signing in, inviting, retired templates, copying and handing over a job, and reading and writing inches.
-- What happens in a race, a crash or a lost reply. src/main.tests also compares quoting with a plain model.
-
-**Not promised:** the fewest sheets possible. For each plywood, the app takes the best of nine largest-first layouts, and then does a fixed amount of searching for one with fewer sheets.
+These commands run the proofs and the tests. The scripts need Python 3.
 
     stet prove --thorough
     stet test --thorough --scripts
@@ -92,9 +73,11 @@ A job's latest quote tells its estimator and the owners whenever a quote issued 
 
 ## Finding your way
 - share/ has the types that both sides use, from a length in inches to a whole plan.
-- src/ is the server. A job goes through estimating.stet, packing.stet and sawing.stet, with advice from strategies.stet and searching.stet. sheet_rules.stet says what a right layout is, and audit.stet what a right quote is. state.stet has what's saved, and access.stet who may open a job.
+- src/ is the server. A job goes through estimating.stet, packing.stet and sawing.stet, with advice from strategies.stet and searching.stet. sheet_rules.stet says what a right layout is, and audit.stet what a right quote is. state.stet has what's saved, state_rules.stet how that may change, and access.stet who may open a job.
 - site/src/ is the page, which starts in app.stet.
-- After changing a saved type, run `stet accept`.
+- The tests of both are in src/, in a .tests file for each subject, and src/helpers/ has what they share.
+
+[AGENTS.md](AGENTS.md) says what to watch for when you change the code.
 
 The page uses Stet's look, data tables, dialogs, drafts, menus, tabs, toasts, icons and zoomable. It leaves out the combobox, since a shop's templates and plywoods fit in a plain select, and the data table's grid for a template's panels, since they're saved together as one form. A job's lines and its charges are short lists with no columns to sort, so they aren't data tables.
 
