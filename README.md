@@ -45,7 +45,7 @@ The app doesn't promise the fewest sheets possible. For each plywood, it takes t
 
 **These are proved,** for every input:
 - **Panels.** An estimate has just the job's loose panels and the panels that its templates call for, in the right sizes and numbers, by the catalog that's saved now. A job gets a price unless it's empty, or has a cabinet with no panels, a panel that can't be cut, or over 2,000 panels.
-- **Layouts.** Every panel is placed exactly once, on its own plywood, inside the trim and with room for the blade. None is turned if its grain matters. The cuts go straight across, and each sheet lists its panels largest first. No sheet is blank, or is begun for a panel that an earlier offcut could take. No layout depends on the clock or on chance.
+- **Layouts.** Every panel is placed exactly once, on its own plywood, inside the trim and with room for the blade. None is turned if its grain matters. The cuts go straight across, and each sheet lists its panels largest first. No sheet is blank, or is begun for a panel that would fit an offcut that's left on an earlier one. No layout depends on the clock or on chance.
 - **Prices.** The total is the price of the sheets drawn, and the subtotals add up to it. A sheet's key counts just the panels that are drawn on it.
 - **Quotes.** A new quote is of its job and the catalog as they stand, and has the total that the estimator's page sent back. An issued quote is never changed or deleted, and is read back as it was saved. Only a job's latest quote is answered, no answer undoes one that its sender hadn't seen, and an accepted quote is never replaced.
 - **Who may do what.** Only an owner changes the plywood, the templates, the saw or the letterhead. Only a job's estimator or an owner opens it, changes it, quotes it or records an answer, and its quote's notice goes to nobody else. No template is deleted, and no plywood is removed while it's in use.
@@ -56,9 +56,9 @@ The proofs start from what's saved, and end at the server's reply. They take the
 
 **These are checked at each change, and not proved.** No two plywoods or templates have the same name, only an owner sets someone else's name, and an open invitation's recorded sender is an owner who isn't disabled.
 
-**Everything else is only tested,** including:
+**These are only tested:**
 - All that the page shows and prints, the example above, how lengths are read, and that what's typed is what's saved.
-- Signing in, invitations and roles, and that no other call gives away a job or its notes.
+- Signing in, invitations, roles, retired templates, copying and handing over a job, the lists of jobs and quotes, and that no other call gives away a job or its notes.
 - That two different quotes have different *fingerprints*. A fingerprint is a hash of what a quote says. It's what stops a quote from being issued from a screen that's out of date, and what tells that a job has changed.
 - Which names count as the same, and that an allowed change goes through, apart from starting a job from a quote.
 - That a job takes no more sheets than it did in the first release, that the order of its lines doesn't change its price, and how long a price takes.
